@@ -1,0 +1,59 @@
+// What it means to fill in a sheet. Every claim about the range of a blank rests on `completes`.
+import ./sheet { Place, Sheet }
+
+// A number for every cell of a sheet, totals included.
+pub data Filling { rows: List<List<Int>> }
+
+pub fn Filling.at(self, place: Place) -> Int { @rows[place.row][place.column] }
+
+pub spec fn has_shape(sheet: Sheet, filling: Filling) -> Bool {
+  filling.rows.size == sheet.height() and every row in filling.rows { row.size == sheet.width() }
+}
+
+// The filling has no negative number, keeps every published cell and total, and adds up both ways.
+pub spec fn completes(sheet: Sheet, filling: Filling) -> Bool {
+  rows = filling.rows
+  last_row = sheet.height() - 1
+  last_column = sheet.width() - 1
+
+  has_shape(sheet, filling)
+    and (every r in 0..sheet.height() {
+      every c in 0..sheet.width() {
+        rows[r][c] >= 0 and if sheet.cells[r][c] is some(count) { rows[r][c] == count }
+      }
+    })
+    and (every r in 0..sheet.height() {
+      range_list(0, last_column).sum(c => rows[r][c]) == rows[r][last_column]
+    })
+    and (every c in 0..sheet.width() {
+      range_list(0, last_row).sum(r => rows[r][c]) == rows[last_row][c]
+    })
+}
+
+pub fn is_completion(sheet: Sheet, filling: Filling) -> Bool {
+  claim result == completes(sheet, filling)
+
+  rows = filling.rows
+  if rows.size != sheet.height() or rows.any(row => row.size != sheet.width()) { return false }
+
+  for r in 0..sheet.height() {
+    for c in 0..sheet.width() {
+      if rows[r][c] < 0 { return false }
+      if sheet.cells[r][c] is some(count) and rows[r][c] != count { return false }
+    }
+  }
+
+  for r in 0..sheet.height() {
+    var sum = 0
+    for c in 0..sheet.width() - 1 { sum += rows[r][c] }
+    if sum != rows[r][sheet.width() - 1] { return false }
+  }
+
+  for c in 0..sheet.width() {
+    var sum = 0
+    for r in 0..sheet.height() - 1 { sum += rows[r][c] }
+    if sum != rows[sheet.height() - 1][c] { return false }
+  }
+
+  true
+}

@@ -1,0 +1,50 @@
+// A table as it would be published, with some of its cells blanked out.
+
+// The limit keeps the sum of a whole table far inside an Int.
+pub const max_count = 999_999_999_999
+
+pub type Count = Int where 0 <= it <= max_count
+
+pub data Place { row: Size, column: Size }
+
+// The last row and the last column hold the totals. A blank is none, and a total may be blank too.
+pub type Sheet {
+  pub readonly row_names: List<Text>,
+  pub readonly column_names: List<Text>,
+  pub readonly cells: List<List<Count?>>,
+}
+  claim @row_names.size >= 2 and @column_names.size >= 2
+  claim @cells.size == @row_names.size
+  claim every row in @cells { row.size == @column_names.size }
+
+// Returns none unless the cells fill the named rows and columns, of which there are two or more.
+pub fn Sheet.from(
+  take row_names: List<Text>,
+  take column_names: List<Text>,
+  take cells: List<List<Count?>>,
+) -> Sheet? {
+  if row_names.size < 2 or column_names.size < 2 or cells.size != row_names.size { return none }
+  if cells.any(row => row.size != column_names.size) { return none }
+  Sheet { row_names, column_names, cells }
+}
+
+pub fn Sheet.height(self) -> Size { @row_names.size }
+pub fn Sheet.width(self) -> Size { @column_names.size }
+
+pub fn Sheet.has(self, place: Place) -> Bool { place.row < @height() and place.column < @width() }
+
+pub fn Sheet.is_blank(self, place: Place) -> Bool {
+  @has(place) and @cells[place.row][place.column] is none
+}
+
+// Every place, in reading order.
+pub fn Sheet.places(self) -> List<Place> {
+  var places = List<Place>()
+  for row in 0..@height() {
+    for column in 0..@width() { places.push(Place { row, column }) }
+  }
+
+  places
+}
+
+pub fn Sheet.blanks(self) -> List<Place> { @places().filter(place => @is_blank(place)) }
