@@ -1,0 +1,110 @@
+// An argument adds up some of a sheet's rows and columns, and takes others away. Each line says
+// what its blanks come to, so the argument says what some sum of blanks comes to, in every
+// completion. That's how a limit is shown to hold without trying every table.
+import ./completion { Filling, completes, has_shape }
+import ./sheet { Place, Sheet }
+
+part argument_proof
+
+// A line is added, taken away or not used.
+pub type Sign = Int where -1 <= it <= 1
+
+pub data Argument { rows: List<Sign>, columns: List<Sign> }
+
+pub fn Argument.suits(self, sheet: Sheet) -> Bool {
+  @rows.size == sheet.height() and @columns.size == sheet.width()
+}
+
+pub fn Argument.negated(self) -> Argument {
+  Argument { rows: @rows.map(sign => Sign(-sign)), columns: @columns.map(sign => Sign(-sign)) }
+}
+
+// How many times the argument counts a cell. A total counts against the line that it adds up.
+pub fn Argument.weight(self, row: Int, column: Int) -> Int {
+  across = if column == @columns.size - 1 { -@rows[row] } else { @rows[row] }
+  down = if row == @rows.size - 1 { -@columns[column] } else { @columns[column] }
+  across + down
+}
+
+fn published(sheet: Sheet, row: Int, column: Int) -> Int { sheet.cells[row][column] else 0 }
+
+// A row's total less its published cells, which is what its blanks have to make up.
+pub fn left_in_row(sheet: Sheet, row: Int) -> Int {
+  claim result == row_gap(sheet, row)
+
+  var parts = 0
+  for column in 0..sheet.width() - 1 { parts += published(sheet, row, column) }
+  published(sheet, row, sheet.width() - 1) - parts
+}
+
+pub fn left_in_column(sheet: Sheet, column: Int) -> Int {
+  claim result == column_gap(sheet, column)
+
+  var parts = 0
+  for row in 0..sheet.height() - 1 { parts += published(sheet, row, column) }
+  published(sheet, sheet.height() - 1, column) - parts
+}
+
+// What the blanks come to when each is counted as often as its weight says.
+pub fn Argument.remainder(self, sheet: Sheet) -> Int {
+  require @suits(sheet)
+  claim result == exact_remainder(sheet, self)
+
+  var across = 0, down = 0
+  for row in 0..sheet.height() { across += @rows[row] * left_in_row(sheet, row) }
+  for column in 0..sheet.width() { down += @columns[column] * left_in_column(sheet, column) }
+  across + down
+}
+
+fn Argument.subtracts_no_blank_but(self, sheet: Sheet, place: Place) -> Bool {
+  require @suits(sheet)
+  claim if result { adds_other_blanks(sheet, self, place) }
+
+  for row in 0..sheet.height() {
+    for column in 0..sheet.width() {
+      is_other = row != place.row or column != place.column
+      if is_other and sheet.cells[row][column] is none and @weight(row, column) < 0 { return false }
+    }
+  }
+
+  true
+}
+
+// Whether the argument shows that `weight` times the blank at `place` is at most `limit`. A weight
+// of 1 gives the blank a ceiling, and a weight of -1 gives it a floor.
+pub fn Argument.limits(self, sheet: Sheet, place: Place, weight: Sign, limit: Int) -> Bool {
+  require sheet.is_blank(place)
+  claim if result {
+    every filling: Filling {
+      if completes(sheet, filling) { weight * filling.at(place) <= limit }
+    }
+  }
+
+  if not @suits(sheet) or not @subtracts_no_blank_but(sheet, place) { return false }
+  if @weight(place.row, place.column) != weight { return false }
+  prove every filling: Filling {
+    if completes(sheet, filling) { weight * filling.at(place) <= exact_remainder(sheet, self) }
+  } by {
+    remainder_covers(sheet, self, filling, place)
+  }
+
+  @remainder(sheet) == limit
+}
+
+// Whether the argument has some blanks adding up to less than nothing.
+pub fn Argument.refutes(self, sheet: Sheet) -> Bool {
+  claim if result {
+    every filling: Filling { not completes(sheet, filling) }
+  }
+
+  corner = Place { row: 0, column: 0 }
+  if not @suits(sheet) or not @subtracts_no_blank_but(sheet, corner) { return false }
+  if sheet.is_blank(corner) and @weight(0, 0) < 0 { return false }
+  prove every filling: Filling {
+    if completes(sheet, filling) { exact_remainder(sheet, self) >= 0 }
+  } by {
+    remainder_covers(sheet, self, filling, corner)
+  }
+
+  @remainder(sheet) < 0
+}
