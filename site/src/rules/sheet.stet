@@ -6,6 +6,7 @@ pub const max_count = 999_999_999_999
 pub type Count = Int where 0 <= it <= max_count
 
 pub data Place { row: Size, column: Size }
+pub type Line = row(Size) | column(Size)
 
 // The last row and the last column hold the totals. A blank is none, and a total may be blank too.
 pub type Sheet {
@@ -48,3 +49,13 @@ pub fn Sheet.places(self) -> List<Place> {
 }
 
 pub fn Sheet.blanks(self) -> List<Place> { @places().filter(place => @is_blank(place)) }
+
+// The rows, and then the columns.
+pub fn Sheet.lines(self) -> List<Line> {
+  List.filled_by(@height(), row => Line.row(row))
+    + List.filled_by(@width(), column => Line.column(column))
+}
+
+pub fn Sheet.holds_totals(self, line: Line) -> Bool {
+  line == :row(@height() - 1) or line == :column(@width() - 1)
+}

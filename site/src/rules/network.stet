@@ -1,0 +1,171 @@
+// A sheet as a flow network. Each row and column is a node, and each blank is a pipe between its
+// row and its column, which carries the number that it hides. A table adds up just when as much
+// flows into each node as out of it.
+//
+// Nothing here is proved. It proposes fillings and arguments, which proved code then checks.
+import ./argument { Argument, Sign, left_in_column, left_in_row }
+import ./completion { Filling }
+import ./sheet { Line, Place, Sheet }
+
+// A node is a position in `Sheet.lines`.
+pub type Node = Size
+
+pub data Pipe { place: Place, from: Node, to: Node }
+
+// An inner cell flows from its row to its column. The column's total carries that on to the row of
+// totals, the grand total to the column of totals, and each row's total back to its row.
+pub fn pipe_at(sheet: Sheet, place: Place) -> Pipe {
+  (row, column) = (place.row, Node(sheet.height() + place.column))
+  if sheet.holds_totals(:row(place.row)) == sheet.holds_totals(:column(place.column)) {
+    Pipe { place, from: row, to: column }
+  } else {
+    Pipe { place, from: column, to: row }
+  }
+}
+
+// This is 1 for a line whose parts flow out of it, and -1 for one whose parts flow in.
+fn direction(sheet: Sheet, line: Line) -> Sign {
+  if (line is :row(_)) != sheet.holds_totals(line) { 1 } else { -1 }
+}
+
+// How much more the blanks have to carry out of a line than into it.
+fn supply(sheet: Sheet, line: Line) -> Int {
+  left = match line {
+    :row(row) => left_in_row(sheet, row)
+    :column(column) => left_in_column(sheet, column)
+  }
+
+  direction(sheet, line) * left
+}
+
+pub type Network { pipes: List<Pipe>, flows: List<Int>, pipes_at: List<List<Size>> }
+
+// No flow meets the totals, for this reason.
+pub data Blocked { argument: Argument }
+
+// Returns the sheet's network, with a flow that meets every total.
+pub fn Network.balanced(sheet: Sheet) -> Network fails Blocked {
+  var network = Network.empty(sheet)
+  var unsent = sheet.lines().map(line => supply(sheet, line))
+  for source in 0..unsent.size {
+    while unsent[source] > 0 {
+      search = network.search(source, :downstream, none, node => unsent[node] < 0)
+      sink = search.found else break
+      amount = network.send(search.route(network.pipes), min(unsent[source], -unsent[sink]))
+      unsent[source] -= amount
+      unsent[sink] += amount
+    }
+  }
+
+  if network.smallest_blockage(unsent) is some(search) {
+    fail Blocked { argument: search.argument(sheet) }
+  }
+
+  network
+}
+
+fn Network.empty(sheet: Sheet) -> Network {
+  pipes = sheet.blanks().map(place => pipe_at(sheet, place))
+  var pipes_at = List.filled(sheet.height() + sheet.width(), List<Size>())
+  for index, pipe in pipes {
+    pipes_at[pipe.from].push(index)
+    pipes_at[pipe.to].push(index)
+  }
+
+  Network { flows: List.filled(pipes.size, 0), pipes, pipes_at }
+}
+
+// Of the groups of lines that can't be balanced, the smallest is the easiest to check by hand.
+fn Network.smallest_blockage(self, unsent: [Int]) -> Search? {
+  var searches = List<Search>()
+  for node, amount in unsent {
+    if amount == 0 { continue }
+    searches.push(@search(node, if amount > 0 { :downstream } else { :upstream }, none, _ => false))
+  }
+
+  searches.min_by(search => search.reached.size)
+}
+
+// The sheet, with each blank holding what its pipe carries.
+pub fn Network.filling(self, sheet: Sheet) -> Filling {
+  var rows = sheet.cells.map(row => row.map(cell => Int(cell else 0)))
+  for index, pipe in @pipes { rows[pipe.place.row][pipe.place.column] = @flows[index] }
+  Filling { rows }
+}
+
+// A search goes downstream to find where more could be sent, or upstream for where it could come
+// from.
+type Heading = downstream | upstream
+
+// `came_by` has the pipe by which each node was reached.
+type Search { heading: Heading, reached: List<Node>, came_by: List<Size?>, found: Node? }
+
+// Flow can go along a pipe without limit, and against it by undoing what the pipe carries.
+type Step { pipe: Size, is_along: Bool }
+
+// The search is breadth first, which keeps the number of routes from growing with the counts.
+fn Network.search(
+  self,
+  start: Node,
+  heading: Heading,
+  closed: Size?,
+  is_goal: fn(Node) -> Bool,
+) -> Search {
+  var reached: List<Node> = [start], came_by = List<Size?>.filled(@pipes_at.size, none), done = 0
+  while reached.get(done) is some(node) {
+    done += 1
+    for index in @pipes_at[node] {
+      pipe = @pipes[index]
+      next = if pipe.from == node { pipe.to } else { pipe.from }
+      if next == start or came_by[next] is not none or closed == index { continue }
+      is_along = (pipe.from == node) == (heading == :downstream)
+      if not is_along and @flows[index] == 0 { continue }
+
+      came_by[next] = index
+      reached.push(next)
+      if is_goal(next) { return Search { heading, reached, came_by, found: next } }
+    }
+  }
+
+  Search { heading, reached, came_by, found: none }
+}
+
+// The steps to the node that a downstream search found, last first.
+fn Search.route(self, pipes: [Pipe]) -> List<Step> {
+  var steps = List<Step>(), node = @found else return []
+  while @came_by[node] is some(index) {
+    is_along = pipes[index].to == node
+    steps.push(Step { pipe: index, is_along })
+    node = if is_along { pipes[index].from } else { pipes[index].to }
+  }
+
+  steps
+}
+
+// A search that gets stuck has found a cut. In the sum of its lines, the blanks inside it cancel
+// out, which leaves just those that cross it.
+fn Search.argument(self, sheet: Sheet) -> Argument {
+  lines = sheet.lines()
+  var signs = List<Sign>.filled(lines.size, 0)
+  for node in @reached {
+    outward = direction(sheet, lines[node])
+    signs[node] = if @heading == :upstream { outward } else { -outward }
+  }
+
+  Argument { rows: signs[..sheet.height()], columns: signs[sheet.height()..] }
+}
+
+// The most that a route can take, or none if there's no limit.
+fn Network.room(self, route: [Step]) -> Int? {
+  route.filter(step => not step.is_along).map(step => @flows[step.pipe]).min()
+}
+
+// Sends as much of `wanted` as the route can take, and returns how much that was.
+fn Network.send(edit self, route: [Step], wanted: Int) -> Int {
+  amount = min(wanted, @room(route) else wanted)
+  for step in route {
+    @flows[step.pipe] += if step.is_along { amount } else { -amount }
+  }
+
+  amount
+}

@@ -1,0 +1,26 @@
+import ./completion { is_completion }
+import ./helpers { sheet_of, x }
+
+test "a flow fills in inner cells and totals" {
+  sheet = sheet_of([[x, 2, 5], [1, x, x], [x, 8, x]])
+  expect Network.balanced(sheet).filling(sheet).rows == [[3, 2, 5], [1, 6, 7], [4, 8, 12]]
+}
+
+test "flow that took a later row's only column is rerouted" {
+  sheet = sheet_of([[x, x, 4], [x, 0, 4], [4, 4, 8]])
+  expect is_completion(sheet, Network.balanced(sheet).filling(sheet))
+}
+
+test "a line that doesn't add up is blamed alone" {
+  sheet = sheet_of([[x, x, 5], [2, 2, 5], [5, 5, 10]])
+  expect Network.balanced(sheet) fails Blocked {
+    argument: Argument { rows: [0, -1, 0], columns: [0, 0, 0] },
+  }
+}
+
+test "a row and a column can each look fine, and still disagree" {
+  sheet = sheet_of([[x, 0, 0, 9], [x, x, x, 1], [0, x, x, 5], [5, 5, 5, 15]])
+  expect Network.balanced(sheet) fails Blocked {
+    argument: Argument { rows: [-1, 0, 0, 0], columns: [1, 0, 0, 0] },
+  }
+}
