@@ -1,7 +1,7 @@
 // An argument adds up some of a sheet's rows and columns, and takes others away. Each line says
 // what its blanks come to, so the argument says what some sum of blanks comes to, in every
 // completion. That's how a limit is shown to hold without trying every table.
-import ./completion { Filling, completes, has_shape }
+import ./completion { Filling, completes, filled }
 import ./sheet { Place, Sheet }
 
 part argument_proof

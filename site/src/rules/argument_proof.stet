@@ -1,13 +1,9 @@
 // Why an argument is sound: its remainder is the weighted sum of the blanks, in any completion.
 part of argument
 
-// A lemma's closures have to work on any index, so these three give 0 outside the table.
+// A lemma's closures have to work on any index, so these two give 0 outside the table.
 spec fn sign_at(signs: [Sign], i: Int) -> Int {
   if 0 <= i < signs.size { signs[i] } else { 0 }
-}
-
-spec fn filled(filling: Filling, r: Int, c: Int) -> Int {
-  if 0 <= r < filling.rows.size and 0 <= c < filling.rows[r].size { filling.rows[r][c] } else { 0 }
 }
 
 spec fn printed(sheet: Sheet, r: Int, c: Int) -> Int {

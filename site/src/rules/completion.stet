@@ -6,6 +6,11 @@ pub data Filling { rows: List<List<Int>> }
 
 pub fn Filling.at(self, place: Place) -> Int { @rows[place.row][place.column] }
 
+// This gives 0 outside the table, since a lemma's closures have to work on any index.
+pub spec fn filled(filling: Filling, r: Int, c: Int) -> Int {
+  if 0 <= r < filling.rows.size and 0 <= c < filling.rows[r].size { filling.rows[r][c] } else { 0 }
+}
+
 pub spec fn has_shape(sheet: Sheet, filling: Filling) -> Bool {
   filling.rows.size == sheet.height() and every row in filling.rows { row.size == sheet.width() }
 }

@@ -7,6 +7,8 @@ import ./argument { Argument, Sign, left_in_column, left_in_row }
 import ./completion { Filling }
 import ./sheet { Line, Place, Sheet }
 
+part stretching
+
 // A node is a position in `Sheet.lines`.
 pub type Node = Size
 

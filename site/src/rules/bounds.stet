@@ -1,0 +1,58 @@
+// The smallest and largest number that a blank could hold, and how tightly that pins it.
+import ./completion { Filling, completes }
+import ./growth { grows }
+import ./sheet { Place, Sheet }
+
+// `high` is none if the blank could be any size, as can happen when totals are blank too.
+pub data Bounds { low: Int, high: Int? }
+
+pub fn Bounds.allows(self, number: Int) -> Bool { @low <= number and number <= (@high else number) }
+
+// Some completed table has this number in this place.
+pub spec fn could_hold(sheet: Sheet, place: Place, number: Int) -> Bool {
+  require sheet.has(place)
+
+  any filling: Filling { completes(sheet, filling) and filling.at(place) == number }
+}
+
+// No completed table goes outside the bounds, and each bound is reached by one.
+pub spec fn are_exact(sheet: Sheet, place: Place, bounds: Bounds) -> Bool {
+  sheet.is_blank(place)
+    and (every filling: Filling {
+      if completes(sheet, filling) { bounds.allows(filling.at(place)) }
+    })
+    and could_hold(sheet, place, bounds.low)
+    and match bounds.high {
+      some(high) => could_hold(sheet, place, high)
+      none => any first: Filling {
+        any second: Filling { grows(sheet, place, first, second) }
+      }
+    }
+}
+
+pub table Tightness | label: Str | meaning: Str {
+  exposed           | "Exposed"  | "one value"
+  tight             | "Tight"    | "2 or 3 values"
+  narrow            | "Narrow"   | "4 to 10 values"
+  wide              | "Wide"     | "11 or more"
+  open              | "Open"     | "no upper limit"
+}
+
+pub fn Bounds.tightness(self) -> Tightness {
+  claim (result == :exposed) == (@high == @low)
+
+  high = @high else return :open
+  match high - @low {
+    0 => :exposed
+    1..=2 => :tight
+    3..=9 => :narrow
+    else => :wide
+  }
+}
+
+// Such as "4", "0–12" or "3+".
+pub fn Bounds.text(self) -> Text {
+  low = @low.with_commas()
+  high = @high else return "{low}+"
+  if high == @low { low } else { "{low}–{high.with_commas()}" }
+}

@@ -1,0 +1,48 @@
+// Moves one blank to an extreme, by sending flow round the loops that pass through its pipe.
+part of network
+
+// A blank that has no ceiling is raised by this much, as an example.
+const sample_rise = 1000
+
+fn Network.pipe_index(self, place: Place) -> Size {
+  @pipes_at[place.row].first_where(index => @pipes[index].place == place)
+    else panic("every blank has a pipe")
+}
+
+// Makes a blank as small as it can be. Returns what stops it there, or none if it has reached 0.
+pub fn Network.lower(edit self, sheet: Sheet, place: Place) -> Argument? {
+  index = @pipe_index(place)
+  (from, to) = (@pipes[index].from, @pipes[index].to)
+  while @flows[index] > 0 {
+    route = @way_round(index, from, to) else return @cut_between(sheet, index, from, to)
+    amount = @send(route, @flows[index])
+    @flows[index] -= amount
+  }
+
+  none
+}
+
+// Makes a blank as large as it can be. Returns what stops it there, or none if nothing does.
+pub fn Network.raise(edit self, sheet: Sheet, place: Place) -> Argument? {
+  index = @pipe_index(place)
+  (from, to) = (@pipes[index].from, @pipes[index].to)
+  loop {
+    route = @way_round(index, to, from) else return @cut_between(sheet, index, to, from)
+    room = @room(route)
+    amount = @send(route, room else sample_rise)
+    @flows[index] += amount
+    if room is none { return none }
+  }
+}
+
+fn Network.way_round(self, closed: Size, source: Node, sink: Node) -> List<Step>? {
+  search = @search(source, :downstream, closed, node => node == sink)
+  if search.found is none { none } else { search.route(@pipes) }
+}
+
+// There's a cut on each side of the bottleneck, and the one with fewer lines is easier to follow.
+fn Network.cut_between(self, sheet: Sheet, closed: Size, source: Node, sink: Node) -> Argument {
+  near = @search(source, :downstream, closed, _ => false)
+  far = @search(sink, :upstream, closed, _ => false)
+  if near.reached.size < far.reached.size { near.argument(sheet) } else { far.argument(sheet) }
+}
