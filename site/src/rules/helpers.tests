@@ -1,3 +1,4 @@
+import random
 import ./sheet { Count, Place, Sheet }
 
 // This stands for a blank in `sheet_of`.
@@ -13,3 +14,33 @@ pub fn sheet_of(rows: List<List<Int>>) -> Sheet {
 }
 
 pub fn at(row: Size, column: Size) -> Place { Place { row, column } }
+
+// A table of up to 4 by 4 small counts, with blanks among its cells and at times its totals. If
+// `may_be_wrong`, one number may have been changed.
+pub fn small_sheet(seed: u32, may_be_wrong: Bool) -> Sheet {
+  var rng = random.new(seed)
+  (height, width) = (1 + rng.below(4), 1 + rng.below(4))
+  var rows = List.filled(height + 1, List.filled(width + 1, 0))
+  for r in 0..height {
+    for c in 0..width {
+      count = rng.below(if height * width <= 4 { 12 } else { 3 })
+      for row in [r, height] {
+        for column in [c, width] { rows[row][column] += count }
+      }
+    }
+  }
+
+  if may_be_wrong {
+    rows[rng.below(height + 1)][rng.below(width + 1)] += rng.below(4)
+  }
+
+  // Blank totals leave many more tables to try, so only the smaller sheets have them.
+  hides_totals = height * width <= 6 and rng.below(2) == 0
+  for r in 0..=height {
+    for c in 0..=width {
+      if (hides_totals or (r < height and c < width)) and rng.below(10) < 6 { rows[r][c] = x }
+    }
+  }
+
+  sheet_of(rows)
+}

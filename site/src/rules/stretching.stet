@@ -26,9 +26,13 @@ pub fn Network.lower(edit self, sheet: Sheet, place: Place) -> Argument? {
 pub fn Network.raise(edit self, sheet: Sheet, place: Place) -> Argument? {
   index = @pipe_index(place)
   (from, to) = (@pipes[index].from, @pipes[index].to)
+  flows_at_first = @flows
   loop {
     route = @way_round(index, to, from) else return @cut_between(sheet, index, to, from)
     room = @room(route)
+
+    // An endless route is shown by itself, so that it's plain that no cell has to go down.
+    if room is none { @flows = flows_at_first }
     amount = @send(route, room else sample_rise)
     @flows[index] += amount
     if room is none { return none }

@@ -1,0 +1,91 @@
+// The analysis of a whole sheet: either the bounds of every blank, or why its totals can't be met.
+import ./argument { Argument }
+import ./bounds { Bounds, Tightness, are_exact }
+import ./completion { Filling, completes, is_completion }
+import ./extremes { Extremes }
+import ./network { Network }
+import ./sheet { Place, Sheet }
+
+pub type Audit {
+  pub readonly sheet: Sheet,
+  pub readonly blanks: Map<Place, Bounds>,
+  network: Network,
+}
+  claim any filling: Filling { completes(@sheet, filling) }
+  claim every place: Place { @blanks.has(place) == @sheet.is_blank(place) }
+  claim every place, bounds in @blanks { are_exact(@sheet, place, bounds) }
+
+pub type Contradiction { pub readonly sheet: Sheet, pub readonly argument: Argument }
+  claim every filling: Filling { not completes(@sheet, filling) }
+
+pub type Analysis = audited(Audit) | stopped(Contradiction)
+
+pub fn Analysis.is_of(self, sheet: Sheet) -> Bool {
+  match self {
+    :audited(audit) => audit.sheet == sheet
+    :stopped(contradiction) => contradiction.sheet == sheet
+  }
+}
+
+pub fn analyze(sheet: Sheet) -> Analysis {
+  claim result.is_of(sheet)
+  claim (result is :audited(_)) == any filling: Filling { completes(sheet, filling) }
+
+  network = Network.balanced(sheet) catch blocked {
+    if not blocked.argument.refutes(sheet) { panic("a blocked flow refutes the table") }
+    return :stopped(Contradiction { sheet, argument: blocked.argument })
+  }
+
+  if not is_completion(sheet, network.filling(sheet)) {
+    panic("a balanced flow completes the table")
+  }
+
+  :audited(Audit { sheet, blanks: bound_every_blank(sheet, network), network })
+}
+
+fn bound_every_blank(sheet: Sheet, network: Network) -> Map<Place, Bounds> {
+  claim every place: Place { result.has(place) == sheet.is_blank(place) }
+  claim every place, bounds in result { are_exact(sheet, place, bounds) }
+
+  var blanks = Map<Place, Bounds>()
+  for row in 0..sheet.height() {
+    for column in 0..sheet.width() {
+      place = Place { row, column }
+      if sheet.is_blank(place) {
+        blanks[place] = Extremes.find(copy sheet, copy network, place).bounds
+      }
+    }
+  }
+
+  blanks
+}
+
+// Two tables for each blank would be a lot to keep, so they're found again when they're wanted.
+pub fn Audit.extremes(self, place: Place) -> Extremes? {
+  claim (result is none) == not @sheet.is_blank(place)
+  claim if result is some(found) { identical(found.sheet, @sheet) and found.place == place }
+
+  if @sheet.is_blank(place) { Extremes.find(@sheet, @network, place) } else { none }
+}
+
+pub fn Audit.count(self, tightness: Tightness) -> Int {
+  @blanks.count((_, bounds) => bounds.tightness() == tightness)
+}
+
+// The harm would be to pass a blank that a reader can work out, or to raise a false alarm.
+pub proof fn is_exposed_just_when_given_away(audit: Audit, place: Place) {
+  require audit.sheet.is_blank(place)
+  claim audit.blanks.get(place) is some(bounds)
+    and (bounds.tightness() == :exposed) == is_given_away(audit.sheet, place)
+}
+
+// All the ways of completing the table agree about this cell.
+spec fn is_given_away(sheet: Sheet, place: Place) -> Bool {
+  require sheet.has(place)
+
+  every one: Filling {
+    every other: Filling {
+      if completes(sheet, one) and completes(sheet, other) { one.at(place) == other.at(place) }
+    }
+  }
+}

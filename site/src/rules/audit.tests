@@ -1,0 +1,128 @@
+import ./helpers { at, sheet_of, small_sheet, x }
+
+fn bounds_of(sheet: Sheet) -> Map<Place, Bounds>? {
+  if analyze(sheet) is :audited(audit) { audit.blanks } else { none }
+}
+
+test "a blank that joins two squares is exposed, though no line has a lone blank" {
+  sheet = sheet_of([
+    [x, x, 1, 1, 9],
+    [x, x, x, 1, 16],
+    [1, 1, x, x, 12],
+    [1, 1, x, x, 7],
+    [9, 10, 15, 10, 44],
+  ])
+  :audited(audit) = analyze(sheet) else panic("the table adds up")
+  expect audit.blanks.get(at(1, 2)) == Bounds { low: 7, high: 7 }
+  expect audit.count(:exposed) == 1 and audit.blanks.size == 9
+}
+
+test "a square of blanks is exposed if a row has nothing left to share" {
+  :audited(audit) = analyze(sheet_of([[x, x, 0], [x, x, 9], [4, 5, 9]])) else panic("it adds up")
+  expect audit.count(:exposed) == 4
+}
+
+test "totals that disagree with the grand total stop the analysis" {
+  expect bounds_of(sheet_of([[x, x, 5], [x, x, 7], [4, 8, 13]])) is none
+}
+
+// The model knows nothing of flows. It tries every number in every inner blank.
+
+// No small sheet has a published number that's this large.
+const huge = 500
+
+fn model(sheet: Sheet) -> Map<Place, Bounds>? {
+  var numbers = List.filled(sheet.height(), List.filled(sheet.width(), 0)), unknown = List<Place>()
+  for r in 0..sheet.height() - 1 {
+    for c in 0..sheet.width() - 1 {
+      if sheet.cells[r][c] is some(count) {
+        add(edit numbers, at(r, c), count)
+      } else {
+        unknown.push(at(r, c))
+      }
+    }
+  }
+
+  var seen = Map<Place, (Int, Int)>()
+  try_all(sheet, sheet.places(), unknown, edit numbers, edit seen)
+  if seen.size == 0 { return none }
+
+  var bounds = Map<Place, Bounds>()
+  for place, (low, high) in seen {
+    if sheet.is_blank(place) {
+      bounds[place] = Bounds { low, high: if high < huge { high } else { none } }
+    }
+  }
+
+  bounds
+}
+
+// Adds to an inner cell and to its three totals.
+fn add(edit numbers: List<List<Int>>, place: Place, amount: Int) {
+  for r in [place.row, numbers.size - 1] {
+    for c in [place.column, numbers[0].size - 1] { numbers[r][c] += amount }
+  }
+}
+
+fn try_all(
+  sheet: Sheet,
+  places: [Place],
+  unknown: [Place],
+  edit numbers: List<List<Int>>,
+  edit seen: Map<Place, (Int, Int)>,
+) {
+  if unknown.first() is some(place) {
+    for number in candidates(sheet, numbers, place) {
+      add(edit numbers, place, number)
+      try_all(sheet, places, unknown[1..], edit numbers, edit seen)
+      add(edit numbers, place, -number)
+    }
+
+    return
+  }
+
+  for place in places {
+    if sheet.cells[place.row][place.column] is some(count)
+        and count != numbers[place.row][place.column] {
+      return
+    }
+  }
+
+  for place in places {
+    number = numbers[place.row][place.column]
+    (low, high) = seen.get(place) else (number, number)
+    seen[place] = (min(low, number), max(high, number))
+  }
+}
+
+// Each number that doesn't take a published total too far.
+fn candidates(sheet: Sheet, numbers: [List<Int>], place: Place) -> List<Int> {
+  var rooms = List<Int>()
+  for r in [place.row, sheet.height() - 1] {
+    for c in [place.column, sheet.width() - 1] {
+      if sheet.cells[r][c] is some(total) { rooms.push(total - numbers[r][c]) }
+    }
+  }
+
+  room = rooms.min() else return [0, 1, huge]
+  List.filled_by(max(room + 1, 0), n => Int(n))
+}
+
+test "the analysis agrees with trying every table" (seed: u32, may_be_wrong: Bool) {
+  sheet = small_sheet(seed, may_be_wrong)
+  expect bounds_of(sheet) == model(sheet)
+}
+
+test "the first 400 small sheets agree too, and have every kind of outcome" {
+  var stopped = 0, grades = Set<Tightness>()
+  for seed in 0..400 {
+    sheet = small_sheet(u32(seed), seed % 2 == 0)
+    found = bounds_of(sheet)
+    expect found == model(sheet)
+    if found is none { stopped += 1 }
+    for _, bounds in found else Map() { grades.add(bounds.tightness()) }
+  }
+
+  expect stopped > 20
+  expect grades.size == Tightness.all.size
+}
