@@ -1,0 +1,143 @@
+// Reads a table that was pasted from a spreadsheet or saved as CSV.
+import csv
+import unicode
+import ./sheet { Count, Sheet }
+import ./wording { is_blank_mark, is_entry, read_count, says_total, suggests_total }
+
+// That's room for every six-digit industry in every province and territory.
+pub const max_cells = 20_000
+
+// `notes` tells the analyst about each guess that was made.
+pub data Reading { sheet: Sheet, notes: List<Text> }
+
+pub type Axis = row | column
+
+pub type Unreadable =
+  | no_table
+  | too_large
+  | bad_quotes(line: Int)
+  | uneven(row: Text, cells: Int, expected: Int)
+  | unnamed(Axis)
+  | two_totals(first: Text, second: Text)
+  | bad_entry(row: Text, column: Text, text: Text)
+
+pub fn Unreadable.message(self) -> Text {
+  match self {
+    :no_table => "That isn't a table yet. It needs a row and a column besides its totals, with tabs, commas or semicolons between the cells."
+    :too_large => "This page takes tables of up to {max_cells.with_commas()} cells."
+    :bad_quotes(line) => "Line {line} has a stray quotation mark or line break."
+    :uneven(row, cells, expected) => "The row that begins “{row}” has {cells.with_noun("cell", "cells")}, but the first row has {expected}."
+    :unnamed(axis) => "Give each {axis.name} a name, and call the one with the totals “Total”."
+    :two_totals(first, second) => "“{first}” and “{second}” both look like totals. Subtotals can't be checked here, so keep just the overall total."
+    :bad_entry(row, column, "") =>
+      "The cell for {row}, {column} is empty. Write 0 for none, or x for a blank."
+    :bad_entry(row, column, text) => "The cell for {row}, {column} says “{text}”. It has to be x, or a whole number from 0 to 999,999,999,999."
+  }
+}
+
+pub fn read_table(text: Str) -> Reading fails Unreadable {
+  var notes = List<Text>()
+  var grid = without_captions(split_cells(text), edit notes)
+  if grid.size < 2 { fail Unreadable.no_table }
+  square_up(edit grid)
+  if grid.all(row => row.all(cell => is_entry(cell))) { add_names(edit grid, edit notes) }
+  if grid.size < 3 or grid[0].size < 3 { fail Unreadable.no_table }
+  if (grid.size - 1) * (grid[0].size - 1) > max_cells { fail Unreadable.too_large }
+
+  row_names = names_from(grid[1..].map(row => row[0]), :row)
+  column_names = names_from(grid[0][1..], :column)
+  rows = totals_last(row_names, :row, edit notes)
+  columns = totals_last(column_names, :column, edit notes)
+  cells =
+    rows.map(r => columns.map(c => read_entry(grid[r + 1][c + 1], row_names[r], column_names[c])))
+  sheet = Sheet.from(rows.map(r => row_names[r]), columns.map(c => column_names[c]), cells)
+    else panic("the grid was squared up")
+  Reading { sheet, notes }
+}
+
+fn read_entry(text: Str, row: Str, column: Str) -> Count? {
+  if is_blank_mark(text) { return none }
+  read_count(text) else fail Unreadable.bad_entry(row, column, text)
+}
+
+// Splits the text into trimmed cells, leaving out empty rows.
+fn split_cells(text: Str) -> List<List<Text>> {
+  separator = csv.guess_separator(text)
+  leniency = csv.Leniency { quotes: :allow_stray, trim_around_quotes: true }
+  rows = csv.rows(csv.repair(text, separator, leniency), separator) catch error {
+    fail Unreadable.bad_quotes(error.line)
+  }
+
+  rows.map(row => row.map(cell => Text(unicode.trim(cell)))).filter(row => used_size(row) > 0)
+}
+
+// How many cells a row has, up to the last one that isn't empty.
+fn used_size(row: [Text]) -> Size {
+  last = row.find_last_where(cell => not cell.is_empty()) else return 0
+  last + 1
+}
+
+// A title above the table, or a footnote below it, has just one cell.
+fn without_captions(rows: [List<Text>], edit notes: List<Text>) -> List<List<Text>> {
+  first = rows.find_where(row => used_size(row) > 1) else return []
+  last = rows.find_last_where(row => used_size(row) > 1) else return []
+  left_out = rows.size - (last + 1 - first)
+  if left_out > 0 {
+    notes.push("Left out {left_out.with_noun("line", "lines")} of text above or below the table.")
+  }
+
+  rows[first..last + 1]
+}
+
+// Makes every row as long as the first. A spreadsheet may add empty cells at the end of a row, and
+// the empty corner is easily lost from the start of a paste.
+fn square_up(edit grid: List<List<Text>>) {
+  has_names = not grid[0].all(cell => is_entry(cell))
+  is_one_short = grid[1..].all(row => used_size(row) == used_size(grid[0]) + 1)
+  if has_names and is_one_short and not grid[0][0].is_empty() { grid[0].insert(0, "") }
+
+  width = used_size(grid[0])
+  for edit row in grid {
+    if row.size < width or used_size(row) > width {
+      fail Unreadable.uneven(row[0], used_size(row), width)
+    }
+
+    row.truncate(width)
+  }
+}
+
+// Names the rows and columns of a grid that has only numbers and blanks.
+fn add_names(edit grid: List<List<Text>>, edit notes: List<Text>) {
+  (height, width) = (grid.size, grid[0].size)
+  for r in 0..height {
+    grid[r].insert(0, if r == height - 1 { "Total" } else { "" })
+  }
+
+  grid.insert(0, List.filled(width, Text("")) + ["Total"])
+  notes.push("The table has no names, so its last row and column are taken as the totals.")
+}
+
+fn names_from(cells: [Text], axis: Axis) -> List<Text> {
+  if cells.all(cell => is_entry(cell)) { fail Unreadable.unnamed(axis) }
+  stand_in = if axis == :row { "Row" } else { "Column" }
+  List.filled_by(cells.size, at => if cells[at].is_empty() {
+    "{stand_in} {at + 1}"
+  } else {
+    cells[at]
+  })
+}
+
+// The positions of the names, with that of the totals moved to the end.
+fn totals_last(names: [Text], axis: Axis, edit notes: List<Text>) -> List<Size> {
+  positions = List.filled_by(names.size, at => Size(at))
+  named = positions.filter(at => says_total(names[at]))
+  if named is [first, second, ..] { fail Unreadable.two_totals(names[first], names[second]) }
+
+  last = Size(names.size - 1)
+  total = named.first() else positions.last_where(at => suggests_total(names[at])) else last
+  if named.is_empty() {
+    notes.push("“{names[total]}” is taken as the {axis.name} of totals.")
+  }
+
+  positions.filter(at => at != total) + [total]
+}

@@ -1,0 +1,72 @@
+import ./helpers { sheet_of, x }
+
+const small = sheet_of([[x, 1200, 1203], [4, x, 9], [7, 1205, 1212]]).cells
+
+test "a table is read with tabs, commas or semicolons" {
+  reading = read_table(
+    each(
+      "\tMines\tFarms\tTotal\nYukon\tx\t1,200\t1,203\nNunavut\t4\tX\t9\nTotal\t7\t1,205\t1,212\n",
+      "Mines\tFarms\tTotal\nYukon\tx\t1200\t1203\nNunavut\t4\tx\t9\nTotal\t7\t1205\t1212",
+      "Place, Mines, Farms, Total,\r\nYukon, x, \"1,200\", 1203,\r\n,,,,\r\nNunavut,4,x,9,\r\nTotal,7,1205,1212,",
+      ";Mines;Farms;Total\nYukon;x;1 200;1 203\nNunavut;4;×;9\nTotal;7;1 205;1 212",
+    )
+  )
+  expect reading.sheet.cells == small and reading.notes.is_empty()
+  expect reading.sheet.row_names == ["Yukon", "Nunavut", "Total"]
+  expect reading.sheet.column_names == ["Mines", "Farms", "Total"]
+}
+
+test "totals that come first are moved to the end, and captions are left out" {
+  reading = read_table("""
+    Business counts
+    Geography,"Total, all industries",Mines,Farms
+    Canada,1212,7,1205
+    Yukon,1203,x,1200
+    Nunavut,9,4,x
+    x suppressed to meet confidentiality requirements
+    """)
+  expect reading.sheet.cells == small
+  expect reading.sheet.row_names == ["Yukon", "Nunavut", "Canada"]
+  expect reading.notes == [
+    "Left out 2 lines of text above or below the table.",
+    "“Canada” is taken as the row of totals.",
+  ]
+}
+
+test "Canada is an ordinary row if another is called Total" {
+  expect read_table(",A,Total\nTotal,3,3\nMexico,1,1\nCanada,2,2").sheet.row_names
+    == ["Mexico", "Canada", "Total"]
+}
+
+test "bare numbers are given names" {
+  reading = read_table("x,1200,1203\n4,x,9\n7,1205,1212")
+  expect reading.sheet.cells == small and reading.notes.size == 1
+  expect reading.sheet.column_names == ["Column 1", "Column 2", "Total"]
+}
+
+test "each mistake is named" {
+  expect read_table(each("", "hello", "a,b", ",Total\nTotal,4")) fails Unreadable.no_table
+  expect read_table(",A,Total\nP,1,1\nQ,1\nTotal,2,2") fails Unreadable.uneven("Q", 2, 3)
+  expect read_table(",A,Total\nP,1,1,1\nTotal,1,1") fails Unreadable.uneven("P", 4, 3)
+  expect read_table(",A,Total\nP,,1\nTotal,1,1") fails Unreadable.bad_entry("P", "A", "")
+  expect read_table(",A,Total\nP,1,-1\nTotal,1,1") fails Unreadable.bad_entry("P", "Total", "-1")
+  expect read_table(",A,Total\nP,\"1,1\nTotal,1,1") fails Unreadable.bad_quotes(2)
+  expect read_table("P,1,1\nQ,x,2\nTotal,3,3") fails Unreadable.unnamed(:column)
+  expect read_table("A,B,Total\n1,x,3\n1,2,3") fails Unreadable.unnamed(:row)
+  expect read_table(",A,Total\nP,1,1\nEast total,1,1\nTotal,1,1") fails Unreadable.two_totals(
+    "East total",
+    "Total",
+  )
+}
+
+test "the largest table is read, and one more row is refused" {
+  row = "0,".repeat(99) + "0\n"
+  expect read_table(row.repeat(200)).sheet.height() == 200
+  expect read_table(row.repeat(201)) fails Unreadable.too_large
+}
+
+test "no jumble of cells makes the reader panic" (picks: List<u8>) {
+  pieces = ["x", "1", ",", ",", "\n", "\t", "Total", "\"", "é", " ", "1,1\n", ",A,B\n"]
+  text = picks.map(pick => pieces[pick % pieces.size]).join("")
+  _ = read_table(text) catch problem { expect not problem.message().is_empty() }
+}

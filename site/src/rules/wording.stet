@@ -1,0 +1,42 @@
+// How statistical tables spell their counts, blanks and totals, in English and in French.
+import unicode
+import ./sheet { Count }
+
+pub fn is_blank_mark(text: Str) -> Bool { text is "x" | "X" | "×" }
+
+// Reads digits that may be grouped in threes by commas or spaces. Any other grouping is refused,
+// since "1,5" is one and a half in French.
+pub fn read_count(text: Str) -> Count? {
+  grouped =
+    text.replace(" ", ",").replace("\u{a0}", ",").replace("\u{202f}", ",").replace("\u{2009}", ",")
+  groups = grouped.split(',').list()
+  if groups.size > 1 {
+    if groups[0].size is not 1..=3 or groups[0].starts_with("0") { return none }
+    if groups[1..].any(group => group.size != 3) { return none }
+  }
+
+  Count.of(try groups.join("").parse_digits(10))
+}
+
+pub fn is_entry(text: Str) -> Bool { is_blank_mark(text) or read_count(text) is not none }
+
+// The words of a name in lower case, without punctuation or the numbers of footnotes.
+fn words_of(name: Str) -> List<Text> {
+  var letters = ""
+  for letter in unicode.lower(name).chars {
+    letters.push_char(if unicode.is_letter(letter) { letter } else { ' ' })
+  }
+
+  letters.words().map(word => Text(word))
+}
+
+pub fn says_total(name: Str) -> Bool {
+  words_of(name).any(word => word is "total" | "totals" | "totaux" | "subtotal")
+}
+
+// These names stand for a total only if no other line says that it's one.
+pub fn suggests_total(name: Str) -> Bool {
+  words = words_of(name)
+  if words.has("other") or words.has("autres") { return false }
+  words is ["canada"] | ["sum"] | ["all" | "tous" | "toutes" | "ensemble", ..]
+}

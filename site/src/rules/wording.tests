@@ -1,0 +1,18 @@
+test "counts are read in English and French groupings" {
+  expect read_count(each("1234567", "1,234,567", "1 234 567", "1\u{a0}234\u{202f}567")) == 1_234_567
+  expect read_count("0") == 0
+  expect read_count("999,999,999,999") == 999_999_999_999
+}
+
+test "anything that isn't plainly a whole number is refused" {
+  expect read_count(
+    each("", "-3", "+3", "1.5", "1,5", "0,500", "12 34", ",123", "..", "12E", "1000000000000")
+  ) is none
+}
+
+test "totals are known by their names" {
+  expect says_total(each("Total", "GRAND TOTAL", "Total, all industries", "Total2", "Sous-total"))
+  expect not says_total(each("Totalisator operators", "Canada"))
+  expect suggests_total(each("Canada", "Canada 1", "All industries", "Ensemble des industries"))
+  expect not suggests_total(each("All other industries", "Atlantic Canada", "Alloys", ""))
+}
