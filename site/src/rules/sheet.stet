@@ -59,3 +59,11 @@ pub fn Sheet.lines(self) -> List<Line> {
 pub fn Sheet.holds_totals(self, line: Line) -> Bool {
   line == :row(@height() - 1) or line == :column(@width() - 1)
 }
+
+pub fn Sheet.is_total(self, place: Place) -> Bool {
+  @holds_totals(:row(place.row)) or @holds_totals(:column(place.column))
+}
+
+pub fn Sheet.name_of(self, place: Place) -> Text {
+  "{@row_names[place.row]}, {@column_names[place.column]}"
+}

@@ -1,0 +1,20 @@
+// Tables to try the page with. Their numbers are invented.
+import ./rules/reading { read_table }
+import ./rules/sheet { Sheet }
+
+const hidden_leak_csv: Str = embed "examples/hidden_leak.csv"
+const holding_csv: Str = embed "examples/holding.csv"
+const blank_totals_csv: Str = embed "examples/blank_totals.csv"
+const impossible_csv: Str = embed "examples/impossible.csv"
+
+pub table Example | title: Str                   | csv: Str {
+  hidden_leak     | "A leak that's hard to spot" | hidden_leak_csv
+  holding         | "Blanks that hold"           | holding_csv
+  blank_totals    | "Totals that are blank too"  | blank_totals_csv
+  impossible      | "Totals that can't be met"   | impossible_csv
+}
+
+pub fn Example.sheet(self) -> Sheet {
+  reading = read_table(@csv) catch _ { panic("every example can be read") }
+  reading.sheet
+}

@@ -1,0 +1,33 @@
+// A sheet's rows and columns under their names. The caller draws what's in each cell.
+import fields
+import extra/data_table
+import ../rules/sheet { Place, Sheet }
+
+data NamedRow { position: Size, name: Text }
+NamedRow is fields.Fields
+
+// The sheet's own columns aren't fields of a record, so each goes by its position.
+fn columns_of(sheet: Sheet) -> List<data_table.Column> {
+  [data_table.column("name", "", sortable: false)] + List.filled_by(
+    sheet.width(),
+    at => data_table.column("{at}", sheet.column_names[at], numeric: true, has_data: false),
+  )
+}
+
+pub view CrossTable(sheet: Sheet, label: Str, entry: view(Place)) {
+  live rows =
+    List.filled_by(sheet.height(), at => NamedRow { position: at, name: sheet.row_names[at] })
+  live columns = columns_of(sheet)
+  live table = data_table.table(@rows, row => "{row.position}", @columns, is_paged: false)
+
+  <data_table.Table table={@table} label={label} cards={false} class="cross-table pin-first">
+    view cell(row, field) {
+      if field.to_int() is some(column) {
+        place = Place { row: row.position, column: Size(column) }
+        if sheet.has(place) { entry(place) }
+      } else {
+        <span class.total-name={sheet.holds_totals(:row(row.position))}>{row.name}</span>
+      }
+    }
+  </data_table.Table>
+}

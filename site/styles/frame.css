@@ -1,0 +1,54 @@
+html, body { background: var(--paper) }
+
+.page { max-width: 90rem; margin-inline: auto; padding: 1.1rem clamp(0.75rem, 2.5vw, 2rem) 2.5rem }
+.page main { display: grid; grid-template-columns: minmax(0, 1fr); gap: 1rem; padding: 0 }
+.page :is(h1, h2, h3, p) { margin: 0 }
+.page h2 { font-family: var(--font-heading) }
+
+.masthead { display: flex; flex-wrap: wrap; align-items: center; gap: 0.75rem 0.9rem; margin-bottom: 1rem }
+.masthead hgroup { flex: 1 1 14rem }
+.masthead h1 { font-size: 1.75rem; line-height: 1.1 }
+.masthead p { color: var(--muted-foreground) }
+
+.logo {
+  display: grid;
+  place-items: center;
+  width: 2.9rem;
+  height: 2.9rem;
+  padding-bottom: 0.3rem;
+  border-radius: var(--radius);
+  background: var(--foreground);
+  color: var(--paper);
+  font: italic 700 2.1rem/1 var(--font-heading);
+}
+
+.verdict {
+  --tone: var(--success);
+  display: flex;
+  align-items: center;
+  gap: 0.9rem;
+  padding: 0.75rem 1.1rem;
+  border: 1px solid color-mix(in srgb, var(--tone) 35%, transparent);
+  border-radius: var(--radius);
+  background: color-mix(in srgb, var(--tone) 8%, var(--card));
+}
+.verdict-failed { --tone: var(--destructive) }
+.verdict-doubtful { --tone: var(--warning) }
+.verdict > svg { flex: none; width: 2.1rem; height: 2.1rem; color: var(--tone) }
+.verdict h2 { color: var(--tone); font-size: 1.4rem; line-height: 1.25 }
+
+.workbench { display: grid; grid-template-columns: minmax(0, 1fr); gap: 1rem; align-items: start }
+.workbench > section {
+  display: grid;
+  grid-template-columns: minmax(0, 1fr);
+  gap: 0.8rem;
+  padding: 1rem;
+  border: 1px solid var(--border);
+  border-radius: var(--radius);
+  background: var(--card);
+}
+.workbench h2 { font-size: 1.25rem; overflow-wrap: anywhere }
+
+@media (min-width: 64rem) {
+  .workbench { grid-template-columns: minmax(0, 8fr) minmax(0, 7fr) }
+}

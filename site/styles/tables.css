@@ -1,0 +1,30 @@
+.cross-table { --background: var(--card); font-variant-numeric: tabular-nums; scrollbar-gutter: auto }
+
+/* A column is as wide as it needs to be, since a number that's cut off would mislead. */
+.cross-table table { table-layout: auto; width: 100%; min-width: 0; font-size: inherit }
+.cross-table :is(th, td) { height: auto; max-width: none; overflow: visible; white-space: normal }
+.cross-table th { padding: 0.3rem 0.65rem 0.3rem 0.3rem; vertical-align: bottom; line-height: 1.2 }
+.cross-table td { padding: 2px }
+.cross-table td:first-child { padding-inline: 0.25rem 0.5rem; line-height: 1.15 }
+.cross-table :is(td:last-child, tr:has(.total-name) td) { background: var(--secondary); font-weight: 600 }
+
+@media screen {
+  .cross-table { max-height: max(72vh, 30rem) }
+}
+
+.cell { display: block; width: 100%; padding: 0.3rem 0.55rem; border-radius: 5px; text-align: end; white-space: nowrap }
+.cell.blank { background: var(--shade); color: var(--on-shade); font-weight: 600 }
+
+.legend { display: flex; flex-wrap: wrap; gap: 0.5rem 1.3rem; margin: 0; padding: 0; list-style: none }
+.legend li { display: flex; align-items: center; gap: 0.5rem; margin: 0; font-size: 0.8125rem; line-height: 1.2 }
+.legend small { display: block; color: var(--muted-foreground) }
+
+.swatch {
+  min-width: 1.9rem;
+  padding: 0.4rem 0.5rem;
+  border-radius: 5px;
+  background: var(--shade);
+  color: var(--on-shade);
+  font-weight: 600;
+  text-align: center;
+}
