@@ -1,6 +1,7 @@
 @import "stet/look";
 @import "./styles/frame.css";
 @import "./styles/tables.css";
+@import "./styles/inspector.css";
 
 @palette { color: #24507a; gray: warm }
 

@@ -1,4 +1,7 @@
 import ./desk
+import ./rules/audit { Audit }
+import ./rules/sheet { Place }
+import ./views/inspector { Inspector }
 import ./views/published { Legend, PublishedTable }
 import ./views/verdict { Verdict }
 
@@ -13,14 +16,21 @@ view Page() {
     </header>
     <main>
       if desk.analysis is :audited(audit) {
-        <Verdict audit={audit}/>
-        <div class="workbench">
-          <section class="published">
-            <PublishedTable audit={audit}/>
-            <Legend audit={audit}/>
-          </section>
-        </div>
+        <Workbench audit={audit}/>
       }
     </main>
+  </div>
+}
+
+view Workbench(audit: Audit) {
+  live selected = desk.chosen else audit.weakest() else Place { row: 0, column: 0 }
+
+  <Verdict audit={audit}/>
+  <div class="workbench">
+    <section class="published" aria-label="Your table">
+      <PublishedTable audit={audit} selected={@selected} on.select={desk.choose(value)}/>
+      <Legend audit={audit}/>
+    </section>
+    <Inspector audit={audit} place={@selected}/>
   </div>
 }

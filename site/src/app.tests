@@ -1,4 +1,5 @@
 import test_tabs { css, open_tab }
+import ./helpers { cell, shown }
 
 with test_tabs
 
@@ -16,4 +17,30 @@ test "the first table shows each blank's bounds, shaded by how tight they are" {
   expect tab.texts(css(".published .blank.shade-exposed")) == ["4"]
   expect tab.texts(css(".published .blank.shade-narrow")) == ["3–11", "0–8", "0–8"]
   expect tab.texts(css(".legend .swatch")) == ["1", "2", "3", "8"]
+}
+
+test "the exposed blank is selected at first, and one table reaches both of its bounds" {
+  tab = open_tab("/")
+  expect shown(tab, ".inspector h2") == "Nova Scotia, Brewing"
+  expect shown(tab, ".inspector .tag") == "Exposed"
+  expect tab.texts(css("figcaption")) == ["Smallest and largest: 4"]
+  expect shown(tab, "#lowest .target") == "4"
+}
+
+test "clicking a blank shows a completed table for each extreme" {
+  tab = open_tab("/")
+  tab.click("Manitoba, Brewing: narrow blank, 3–11")
+  expect tab.is_visible("This blank could be as small as 3 or as large as 11.")
+  expect tab.texts(css("figcaption")) == ["Smallest: 3", "Largest: 11"]
+  expect shown(tab, "#lowest td:nth-child(4)") == "14 11 4 23 186 241 3 8 92 178 760"
+  expect shown(tab, "#highest td:nth-child(4)") == "14 11 4 23 186 241 11 0 92 178 760"
+}
+
+test "the arrow keys move the selection, and stop at the edge" {
+  tab = open_tab("/")
+  tab.click(cell(1, 3))
+  for key in ["up", "up", "left"] { tab.press(key) }
+  expect tab.is_focused(cell(0, 2))
+  expect tab.is_visible("This cell is published as 14.")
+  expect tab.count(css("figcaption")) == 0
 }

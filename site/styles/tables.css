@@ -1,4 +1,4 @@
-.cross-table { --background: var(--card); font-variant-numeric: tabular-nums; scrollbar-gutter: auto }
+.cross-table { font-variant-numeric: tabular-nums; scrollbar-gutter: auto }
 
 /* A column is as wide as it needs to be, since a number that's cut off would mislead. */
 .cross-table table { table-layout: auto; width: 100%; min-width: 0; font-size: inherit }
@@ -28,3 +28,8 @@
   font-weight: 600;
   text-align: center;
 }
+
+button.cell { position: relative; min-height: 0; cursor: pointer; scroll-margin: 3rem 1rem 1rem 12rem }
+button.cell:hover { box-shadow: inset 0 0 0 1px var(--input) }
+button.cell[aria-pressed="true"] { outline: 2px solid var(--foreground); outline-offset: 0; box-shadow: inset 0 0 0 1px var(--card) }
+button.cell svg { display: inline; width: 0.95em; height: 0.95em; margin-inline-end: 0.4em; vertical-align: -0.12em }

@@ -14,13 +14,19 @@ fn columns_of(sheet: Sheet) -> List<data_table.Column> {
   )
 }
 
-pub view CrossTable(sheet: Sheet, label: Str, entry: view(Place)) {
+pub view CrossTable(id: HtmlName, sheet: Sheet, label: Str, entry: view(Place)) {
   live rows =
     List.filled_by(sheet.height(), at => NamedRow { position: at, name: sheet.row_names[at] })
   live columns = columns_of(sheet)
   live table = data_table.table(@rows, row => "{row.position}", @columns, is_paged: false)
 
-  <data_table.Table table={@table} label={label} cards={false} class="cross-table pin-first">
+  <data_table.Table
+    id={id}
+    table={@table}
+    label={label}
+    cards={false}
+    class="cross-table pin-first"
+  >
     view cell(row, field) {
       if field.to_int() is some(column) {
         place = Place { row: row.position, column: Size(column) }

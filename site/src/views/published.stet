@@ -1,18 +1,58 @@
 // The table as it would be published, with each blank shaded by how tightly it's pinned.
+import icons { Icon }
+import extra/data_table/cells
 import ../rules/audit { Audit }
-import ../rules/bounds { Tightness }
+import ../rules/bounds { Bounds, Tightness }
+import ../rules/sheet { Place, Sheet }
 import ./cross_table { CrossTable }
 
-pub view PublishedTable(audit: Audit) {
-  <CrossTable sheet={audit.sheet} label="The table as published">
+const rows_in_a_page = 10
+
+// The table is one stop for the Tab key, and the arrow keys move about in it.
+pub view PublishedTable(audit: Audit, selected: Place, on.select: Place) {
+  fn move_selection(event: KeyEvent) {
+    next = place_after(audit.sheet, selected, event) else return
+    event.prevent_default()
+    on.select(next)
+    Window.reveal_row("published-table", "{next.row}")
+    Window.focus("cell-{next.row}-{next.column}")
+  }
+
+  // On a narrow screen, the inspector is below the table.
+  fn inspect(place: Place) {
+    on.select(place)
+    Window.scroll_into_view("inspector-heading")
+  }
+
+  <CrossTable id="published-table" sheet={audit.sheet} label="The table as published">
     view entry(place) {
-      if audit.blanks.get(place) is some(bounds) {
-        <span class="cell blank shade-{bounds.tightness().name}">{bounds.text()}</span>
-      } else if audit.sheet.cells[place.row][place.column] is some(count) {
-        <span class="cell">{count.with_commas()}</span>
-      }
+      bounds = audit.blanks.get(place)
+      count = audit.sheet.cells[place.row][place.column]?.with_commas() else ""
+      <button
+        id="cell-{place.row}-{place.column}"
+        class="plain cell shade-{bounds?.tightness().name else "none"}"
+        class.blank={bounds is not none}
+        aria-label="{audit.sheet.name_of(place)}: {bounds.map(spoken) else count}"
+        aria-pressed={place == selected}
+        tabindex={if place == selected { 0 } else { -1 }}
+        on.click={inspect(place)}
+        on.keydown={move_selection(event)}
+      >
+        if bounds?.tightness() == :exposed { <Icon name={icons.eye}/> }
+        {bounds?.text() else count}
+      </button>
     }
   </CrossTable>
+}
+
+fn spoken(bounds: Bounds) -> Text { "{bounds.tightness().name} blank, {bounds.text()}" }
+
+fn place_after(sheet: Sheet, place: Place, event: KeyEvent) -> Place? {
+  if event.alt { return none }
+  move = try cells.move_for(event.key, event.ctrl or event.meta, false)
+  last = cells.Cell { line: sheet.height() - 1, column: sheet.width() - 1 }
+  next = cells.Cell { line: place.row, column: place.column }.after(move, last, rows_in_a_page)
+  Place { row: next.line, column: next.column }
 }
 
 pub view Legend(audit: Audit) {

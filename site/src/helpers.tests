@@ -1,0 +1,6 @@
+import test_tabs { BrowserTab, css }
+
+pub fn cell(row: Int, column: Int) -> Text { css("#cell-{row}-{column}") }
+
+// The texts of all that match a selector, with a space between them.
+pub fn shown(tab: BrowserTab, selector: Str) -> Text { tab.texts(css(selector)).join(" ") }
