@@ -2,6 +2,7 @@
 @import "./styles/frame.css";
 @import "./styles/tables.css";
 @import "./styles/inspector.css";
+@import "./styles/reasons.css";
 
 @palette { color: #24507a; gray: warm }
 

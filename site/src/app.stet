@@ -1,9 +1,5 @@
 import ./desk
-import ./rules/audit { Audit }
-import ./rules/sheet { Place }
-import ./views/inspector { Inspector }
-import ./views/published { Legend, PublishedTable }
-import ./views/verdict { Verdict }
+import ./views/workbench { Workbench }
 
 view Page() {
   <div class="page">
@@ -19,18 +15,5 @@ view Page() {
         <Workbench audit={audit}/>
       }
     </main>
-  </div>
-}
-
-view Workbench(audit: Audit) {
-  live selected = desk.chosen else audit.weakest() else Place { row: 0, column: 0 }
-
-  <Verdict audit={audit}/>
-  <div class="workbench">
-    <section class="published" aria-label="Your table">
-      <PublishedTable audit={audit} selected={@selected} on.select={desk.choose(value)}/>
-      <Legend audit={audit}/>
-    </section>
-    <Inspector audit={audit} place={@selected}/>
   </div>
 }

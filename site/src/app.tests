@@ -44,3 +44,30 @@ test "the arrow keys move the selection, and stop at the edge" {
   expect tab.is_visible("This cell is published as 14.")
   expect tab.count(css("figcaption")) == 0
 }
+
+test "the arithmetic shows how the exposed blank is worked out, and marks its lines" {
+  tab = open_tab("/")
+  expect tab.count(css(".marked")) == 0
+  tab.click("The arithmetic")
+  expect tab.texts(css(".reasons h3")) == ["Why it's exactly 4"]
+  expect shown(tab, ".ledger :is(.sign, b)") == "+ 16 + 2 + 18 − 18 − 14 = 4"
+  expect tab.texts(css(".ledger .term"))[3] == "Blanks in the Mining column 1,123 − 1,105 published"
+
+  // Three rows of 6 cells cross two columns of 11.
+  expect tab.count(css(".marked")) == 3 * 6 + 2 * 11 - 3 * 2
+}
+
+test "a blank with a range has a sum for each end" {
+  tab = open_tab("/")
+  tab.click("The arithmetic")
+  tab.click(cell(0, 3))
+  expect tab.texts(css(".reasons h3")) == ["Why it's at least 2", "Why it's at most 16"]
+  expect shown(tab, ".ledger :is(.sign, b)") == "+ 16 − 14 = 2 + 16 = 16"
+  expect tab.texts(css(".reasons p")) == [
+    "That's this blank minus “Prince Edward Island, Utilities” and “Nova Scotia, Utilities”, which can't be negative.",
+    "That's this blank plus “Newfoundland and Labrador, Utilities”, which can't be negative.",
+  ]
+
+  tab.click(cell(1, 3))
+  expect tab.texts(css(".reasons h3")) == ["Why it's at least 0", "Why it's at most 2"]
+}

@@ -2,7 +2,7 @@
 // what its blanks come to, so the argument says what some sum of blanks comes to, in every
 // completion. That's how a limit is shown to hold without trying every table.
 import ./completion { Filling, completes, filled }
-import ./sheet { Place, Sheet }
+import ./sheet { Line, Place, Sheet }
 
 part argument_proof
 
@@ -28,8 +28,15 @@ pub fn Argument.weight(self, row: Int, column: Int) -> Int {
 
 fn published(sheet: Sheet, row: Int, column: Int) -> Int { sheet.cells[row][column] else 0 }
 
-// A row's total less its published cells, which is what its blanks have to make up.
-pub fn left_in_row(sheet: Sheet, row: Int) -> Int {
+// A line's total less its published cells, which is what its blanks have to make up.
+pub fn left_in(sheet: Sheet, line: Line) -> Int {
+  match line {
+    :row(row) => left_in_row(sheet, row)
+    :column(column) => left_in_column(sheet, column)
+  }
+}
+
+fn left_in_row(sheet: Sheet, row: Int) -> Int {
   claim result == row_gap(sheet, row)
 
   var parts = 0
@@ -37,7 +44,7 @@ pub fn left_in_row(sheet: Sheet, row: Int) -> Int {
   published(sheet, row, sheet.width() - 1) - parts
 }
 
-pub fn left_in_column(sheet: Sheet, column: Int) -> Int {
+fn left_in_column(sheet: Sheet, column: Int) -> Int {
   claim result == column_gap(sheet, column)
 
   var parts = 0

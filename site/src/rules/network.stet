@@ -3,7 +3,7 @@
 // flows into each node as out of it.
 //
 // Nothing here is proved. It proposes fillings and arguments, which proved code then checks.
-import ./argument { Argument, Sign, left_in_column, left_in_row }
+import ./argument { Argument, Sign, left_in }
 import ./completion { Filling }
 import ./sheet { Line, Place, Sheet }
 
@@ -31,14 +31,7 @@ fn direction(sheet: Sheet, line: Line) -> Sign {
 }
 
 // How much more the blanks have to carry out of a line than into it.
-fn supply(sheet: Sheet, line: Line) -> Int {
-  left = match line {
-    :row(row) => left_in_row(sheet, row)
-    :column(column) => left_in_column(sheet, column)
-  }
-
-  direction(sheet, line) * left
-}
+fn supply(sheet: Sheet, line: Line) -> Int { direction(sheet, line) * left_in(sheet, line) }
 
 pub type Network { pipes: List<Pipe>, flows: List<Int>, pipes_at: List<List<Size>> }
 

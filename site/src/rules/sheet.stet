@@ -8,6 +8,10 @@ pub type Count = Int where 0 <= it <= max_count
 pub data Place { row: Size, column: Size }
 pub type Line = row(Size) | column(Size)
 
+pub fn Place.is_on_any(self, lines: [Line]) -> Bool {
+  lines.has(:row(@row)) or lines.has(:column(@column))
+}
+
 // The last row and the last column hold the totals. A blank is none, and a total may be blank too.
 pub type Sheet {
   pub readonly row_names: List<Text>,
@@ -33,6 +37,8 @@ pub fn Sheet.height(self) -> Size { @row_names.size }
 pub fn Sheet.width(self) -> Size { @column_names.size }
 
 pub fn Sheet.has(self, place: Place) -> Bool { place.row < @height() and place.column < @width() }
+
+pub fn Sheet.at(self, place: Place) -> Count? { @cells[place.row][place.column] }
 
 pub fn Sheet.is_blank(self, place: Place) -> Bool {
   @has(place) and @cells[place.row][place.column] is none
@@ -66,4 +72,19 @@ pub fn Sheet.is_total(self, place: Place) -> Bool {
 
 pub fn Sheet.name_of(self, place: Place) -> Text {
   "{@row_names[place.row]}, {@column_names[place.column]}"
+}
+
+// Such as "the Manitoba row".
+pub fn Sheet.describe(self, line: Line) -> Text {
+  match line {
+    :row(row) => "the {@row_names[row]} row"
+    :column(column) => "the {@column_names[column]} column"
+  }
+}
+
+pub fn Sheet.total_of(self, line: Line) -> Count? {
+  match line {
+    :row(row) => @cells[row][@width() - 1]
+    :column(column) => @cells[@height() - 1][column]
+  }
 }

@@ -1,25 +1,47 @@
 // All that's known about the selected cell.
+import widgets/tabs
 import ../rules/audit { Audit }
 import ../rules/bounds { Bounds }
 import ../rules/extremes { Extremes }
 import ../rules/sheet { Place }
 import ./completed { CompletedTables }
+import ./reasons { Reasons }
 
-pub view Inspector(audit: Audit, place: Place) {
-  live extremes = audit.extremes(place)
+pub table Evidence | label: Str {
+  tables           | "Completed tables"
+  reasons          | "The arithmetic"
+}
 
+// `extremes` is none if the cell is published.
+pub view Inspector(audit: Audit, place: Place, extremes: Extremes?, edit evidence: Evidence) {
   <section class="inspector" aria-label="The selected cell">
     <header id="inspector-heading">
       <h2>{audit.sheet.name_of(place)}</h2>
-      if @extremes is some(extremes) {
-        tightness = extremes.bounds.tightness()
+      if extremes is some(found) {
+        tightness = found.bounds.tightness()
         <span class="tag shade-{tightness.name}">{tightness.label}</span>
-        <p>{summary(extremes.bounds)}</p>
-      } else if audit.sheet.cells[place.row][place.column] is some(count) {
+        <p>{summary(found.bounds)}</p>
+      } else if audit.sheet.at(place) is some(count) {
         <p>"This cell is published as {count.with_commas()}."</p>
       }
     </header>
-    if @extremes is some(extremes) { <Evidence extremes={extremes}/> }
+    if extremes is some(found) {
+      <tabs.Tabs
+        id="evidence"
+        aria-label="Evidence"
+        items={Evidence.all}
+        selected={@evidence}
+        on.select={@evidence = value}
+      >
+        view label(choice) { {choice.label} }
+      </tabs.Tabs>
+      <tabs.Panel id="evidence">
+        match @evidence {
+          :tables => <CompletedTables extremes={found}/>
+          :reasons => <Reasons extremes={found}/>
+        }
+      </tabs.Panel>
+    }
   </section>
 }
 
@@ -31,8 +53,4 @@ fn summary(bounds: Bounds) -> Text {
       "This blank can only be {low}. Anyone with the table can work that out."
     some(high) => "This blank could be as small as {low} or as large as {high.with_commas()}."
   }
-}
-
-view Evidence(extremes: Extremes) {
-  <CompletedTables extremes={extremes}/>
 }

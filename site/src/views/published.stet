@@ -3,13 +3,13 @@ import icons { Icon }
 import extra/data_table/cells
 import ../rules/audit { Audit }
 import ../rules/bounds { Bounds, Tightness }
-import ../rules/sheet { Place, Sheet }
+import ../rules/sheet { Line, Place, Sheet }
 import ./cross_table { CrossTable }
 
 const rows_in_a_page = 10
 
 // The table is one stop for the Tab key, and the arrow keys move about in it.
-pub view PublishedTable(audit: Audit, selected: Place, on.select: Place) {
+pub view PublishedTable(audit: Audit, selected: Place, marked: [Line], on.select: Place) {
   fn move_selection(event: KeyEvent) {
     next = place_after(audit.sheet, selected, event) else return
     event.prevent_default()
@@ -27,11 +27,12 @@ pub view PublishedTable(audit: Audit, selected: Place, on.select: Place) {
   <CrossTable id="published-table" sheet={audit.sheet} label="The table as published">
     view entry(place) {
       bounds = audit.blanks.get(place)
-      count = audit.sheet.cells[place.row][place.column]?.with_commas() else ""
+      count = audit.sheet.at(place)?.with_commas() else ""
       <button
         id="cell-{place.row}-{place.column}"
         class="plain cell shade-{bounds?.tightness().name else "none"}"
         class.blank={bounds is not none}
+        class.marked={place.is_on_any(marked)}
         aria-label="{audit.sheet.name_of(place)}: {bounds.map(spoken) else count}"
         aria-pressed={place == selected}
         tabindex={if place == selected { 0 } else { -1 }}

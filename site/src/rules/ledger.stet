@@ -1,0 +1,57 @@
+// An argument set out as a sum that someone can check against the table by hand.
+import ./argument { Argument, left_in }
+import ./extremes { Extremes }
+import ./sheet { Count, Line, Place, Sheet }
+
+// If the line's total is published, `amount` is what its blanks add up to. Otherwise it's how much
+// that blank total is more than the line's other blanks.
+pub data Term { line: Line, is_added: Bool, total: Count?, amount: Int }
+
+// The terms come to `sum`, and `survivors` are the blanks that don't cancel out of them.
+pub data Ledger { terms: List<Term>, sum: Int, survivors: List<Place> }
+
+pub fn ledger_of(sheet: Sheet, argument: Argument) -> Ledger {
+  signs = argument.rows + argument.columns
+  var terms = List<Term>()
+  for at, line in sheet.lines() {
+    if signs[at] == 0 { continue }
+    total = sheet.total_of(line)
+    flip = if total is none { -1 } else { 1 }
+    terms.push(Term {
+      line,
+      is_added: signs[at] == flip,
+      total,
+      amount: flip * left_in(sheet, line),
+    })
+  }
+
+  terms.sort_by(term => not term.is_added)
+  survivors = sheet.blanks().filter(place => argument.weight(place.row, place.column) != 0)
+  Ledger { terms, sum: argument.remainder(sheet), survivors }
+}
+
+pub fn Ledger.lines(self) -> List<Line> { @terms.map(term => term.line) }
+
+pub table Limit | words: Str {
+  exactly       | "exactly"
+  at_least      | "at least"
+  at_most       | "at most"
+}
+
+pub data Reason { key limit: Limit, ledger: Ledger }
+
+// The sums behind a blank's bounds. A floor of 0 needs none, and nor does the lack of a ceiling.
+pub fn reasons_for(extremes: Extremes) -> List<Reason> {
+  var reasons = List<Reason>()
+  if extremes.floor is some(floor) {
+    reasons.push(Reason { limit: :at_least, ledger: ledger_of(extremes.sheet, floor.negated()) })
+  }
+
+  if extremes.ceiling is some(ceiling) {
+    reasons.push(Reason { limit: :at_most, ledger: ledger_of(extremes.sheet, ceiling) })
+  }
+
+  // A sum that leaves only this blank settles both bounds at once.
+  settling = reasons.first_where(reason => reason.ledger.survivors.size == 1) else return reasons
+  [Reason { limit: :exactly, ledger: settling.ledger }]
+}

@@ -1,0 +1,40 @@
+// The screen for a table whose totals can be met.
+import ../desk
+import ../rules/audit { Audit }
+import ../rules/extremes { Extremes }
+import ../rules/ledger { reasons_for }
+import ../rules/sheet { Line, Place }
+import ./inspector { Evidence, Inspector }
+import ./published { Legend, PublishedTable }
+import ./verdict { Verdict }
+
+pub view Workbench(audit: Audit) {
+  var evidence = Evidence.tables
+
+  live selected = desk.chosen else audit.weakest() else Place { row: 0, column: 0 }
+  live extremes = audit.extremes(@selected)
+  live marked = lines_in_evidence(@evidence, @extremes)
+
+  <Verdict audit={audit}/>
+  <div class="workbench">
+    <section class="published" aria-label="Your table">
+      <PublishedTable
+        audit={audit}
+        selected={@selected}
+        marked={@marked}
+        on.select={desk.choose(value)}
+      />
+      <Legend audit={audit}/>
+    </section>
+    <Inspector audit={audit} place={@selected} extremes={@extremes} evidence={edit @evidence}/>
+  </div>
+}
+
+// While the arithmetic is showing, the table marks the rows and columns that it uses.
+fn lines_in_evidence(evidence: Evidence, extremes: Extremes?) -> List<Line> {
+  if evidence == :reasons and extremes is some(found) {
+    reasons_for(found).flat_map(reason => reason.ledger.lines())
+  } else {
+    []
+  }
+}
