@@ -1,4 +1,6 @@
 import ./desk
+import ./views/stopped { Stopped }
+import ./views/toolbar { Toolbar }
 import ./views/workbench { Workbench }
 
 view Page() {
@@ -9,10 +11,12 @@ view Page() {
         <h1>"Do the Blanks Hold"</h1>
         <p>"See what a table's totals give away about its confidential cells."</p>
       </hgroup>
+      <Toolbar/>
     </header>
     <main>
-      if desk.analysis is :audited(audit) {
-        <Workbench audit={audit}/>
+      match desk.analysis {
+        :audited(audit) => <Workbench audit={audit}/>
+        :stopped(contradiction) => <Stopped contradiction={contradiction}/>
       }
     </main>
   </div>

@@ -1,5 +1,5 @@
 import test_tabs { css, open_tab }
-import ./helpers { cell, shown }
+import ./helpers { cell, open_example, shown }
 
 with test_tabs
 
@@ -70,4 +70,33 @@ test "a blank with a range has a sum for each end" {
 
   tab.click(cell(1, 3))
   expect tab.texts(css(".reasons h3")) == ["Why it's at least 0", "Why it's at most 2"]
+}
+
+test "totals that can't be met stop the analysis, and nothing is left of the last one" {
+  tab = open_tab("/")
+  open_example(tab, "Totals that can't be met")
+  expect shown(tab, ".verdict h2") == "These totals can't be met, so the analysis has stopped."
+  expect tab.count(css(".blank, .legend, .inspector")) == 0
+
+  // Sawmills and Shipyards leave 16 and 11 for the four blanks that two rows leave 17 and 13 for.
+  expect shown(tab, ".ledger :is(.sign, b)") == "+ 16 + 11 − 17 − 13 = −3"
+  expect tab.count(css(".marked")) == 2 * 5 + 2 * 6 - 2 * 2
+}
+
+test "a smaller table doesn't keep the last one's selection" {
+  tab = open_tab("/")
+  tab.click(cell(10, 5))
+  open_example(tab, "Blanks that hold")
+  expect shown(tab, ".verdict h2") == "Yes. The totals give away none of the 9 blanks."
+  expect tab.has_text(css(".verdict"), "This verdict covers this table alone.")
+  expect shown(tab, ".inspector h2") == "Manitoba, Dairies"
+}
+
+test "a blank whose totals are all blank has no largest value" {
+  tab = open_tab("/")
+  open_example(tab, "Totals that are blank too")
+  tab.click("Nunavut, Total: open blank, 109+")
+  expect tab.texts(css("figcaption")) == ["Smallest: 109", "No largest, but for example: 1,109"]
+  tab.click("The arithmetic")
+  expect tab.texts(css(".reasons h3")) == ["Why it's at least 109", "Why it has no upper limit"]
 }

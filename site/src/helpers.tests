@@ -4,3 +4,8 @@ pub fn cell(row: Int, column: Int) -> Text { css("#cell-{row}-{column}") }
 
 // The texts of all that match a selector, with a space between them.
 pub fn shown(tab: BrowserTab, selector: Str) -> Text { tab.texts(css(selector)).join(" ") }
+
+pub fn open_example(tab: BrowserTab, title: Str) {
+  tab.click("Examples")
+  tab.click(css("[role=menuitem]", text: title))
+}

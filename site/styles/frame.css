@@ -34,6 +34,7 @@ html, body { background: var(--paper) }
 }
 .verdict-failed { --tone: var(--destructive) }
 .verdict-doubtful { --tone: var(--warning) }
+.verdict-stopped { --tone: var(--foreground) }
 .verdict > svg { flex: none; width: 2.1rem; height: 2.1rem; color: var(--tone) }
 .verdict h2 { color: var(--tone); font-size: 1.4rem; line-height: 1.25 }
 
@@ -48,6 +49,10 @@ html, body { background: var(--paper) }
   background: var(--card);
 }
 .workbench h2 { font-size: 1.25rem; overflow-wrap: anywhere }
+
+.draft-header { display: flex; flex-wrap: wrap; align-items: center; gap: 0.2rem }
+.draft-header h2 { flex: 1 1 12rem }
+.draft-header p { flex-basis: 100%; color: var(--muted-foreground); font-size: 0.8125rem }
 
 @media (min-width: 64rem) {
   .workbench { grid-template-columns: minmax(0, 8fr) minmax(0, 7fr) }

@@ -4,6 +4,7 @@ import ../rules/audit { Audit }
 import ../rules/extremes { Extremes }
 import ../rules/ledger { reasons_for }
 import ../rules/sheet { Line, Place }
+import ./draft_header { DraftHeader }
 import ./inspector { Evidence, Inspector }
 import ./published { Legend, PublishedTable }
 import ./verdict { Verdict }
@@ -18,6 +19,7 @@ pub view Workbench(audit: Audit) {
   <Verdict audit={audit}/>
   <div class="workbench">
     <section class="published" aria-label="Your table">
+      <DraftHeader hint="Each x is shown as the range that it could hold. Click one to see how."/>
       <PublishedTable
         audit={audit}
         selected={@selected}

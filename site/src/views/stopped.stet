@@ -1,0 +1,65 @@
+// The screen for a table whose totals can't be met. It gives no bounds, only the reason.
+import icons { Icon }
+import ../rules/audit { Contradiction }
+import ../rules/ledger { Ledger, ledger_of }
+import ../rules/sheet { Sheet }
+import ./cross_table { CrossTable }
+import ./draft_header { DraftHeader }
+import ./reasons { LedgerSum, name_blanks }
+
+pub view Stopped(contradiction: Contradiction) {
+  live sheet = contradiction.sheet
+  live ledger = ledger_of(@sheet, contradiction.argument)
+  live lines = @ledger.lines()
+
+  <section class="verdict verdict-stopped" role="alert">
+    <Icon name={icons.octagon_pause}/>
+    <div>
+      <h2>"These totals can't be met, so the analysis has stopped."</h2>
+      <p>
+        "No whole numbers make this table add up, and nothing is said about whether its blanks hold."
+      </p>
+    </div>
+  </section>
+  <div class="workbench">
+    <section class="published" aria-label="Your table">
+      <DraftHeader hint="The lines that disagree are marked."/>
+      <CrossTable id="published-table" sheet={@sheet} label="The table as published">
+        view entry(place) {
+          <span class="cell" class.marked={place.is_on_any(@lines)}>
+            {@sheet.at(place)?.with_commas() else "x"}
+          </span>
+        }
+      </CrossTable>
+    </section>
+    <section class="conflict">
+      <h2>"Where it goes wrong"</h2>
+      if lone_fault(@sheet, @ledger) is some(fault) {
+        <p>{fault}</p>
+      } else {
+        <LedgerSum sheet={@sheet} ledger={@ledger}/>
+        <p>{shared_fault(@sheet, @ledger)}</p>
+      }
+      <p class="muted">
+        "Look for a mistyped number, a missing row or column, or a subtotal among the cells. "
+        "A table whose counts were rounded may not add up either."
+      </p>
+    </section>
+  </div>
+}
+
+// A line that's wrong all by itself needs no ledger.
+fn lone_fault(sheet: Sheet, ledger: Ledger) -> Text? {
+  [term] = ledger.terms else return none
+  total = try term.total
+  parts = (total - term.amount).with_commas()
+  "The published cells in {sheet.describe(term.line)} add up to {parts}, but its total is {total.with_commas()}."
+}
+
+fn shared_fault(sheet: Sheet, ledger: Ledger) -> Text {
+  if ledger.survivors.is_empty() {
+    "The same blanks are added and taken away, so nothing should be left."
+  } else {
+    "That's all there is for {name_blanks(sheet, ledger.survivors)}, but a count can't be negative."
+  }
+}
