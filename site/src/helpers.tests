@@ -9,3 +9,9 @@ pub fn open_example(tab: BrowserTab, title: Str) {
   tab.click("Examples")
   tab.click(css("[role=menuitem]", text: title))
 }
+
+pub fn check_table(tab: BrowserTab, text: Str) {
+  tab.click("Paste a table")
+  tab.type("Table", text)
+  tab.click("Check the blanks")
+}

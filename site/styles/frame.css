@@ -57,3 +57,9 @@ html, body { background: var(--paper) }
 @media (min-width: 64rem) {
   .workbench { grid-template-columns: minmax(0, 8fr) minmax(0, 7fr) }
 }
+
+dialog.editor { width: min(52rem, 100vw - 1.5rem); max-width: none }
+.editor form { max-width: none }
+.editor h2 { font-family: var(--font-heading); font-size: 1.35rem }
+.editor textarea { width: 100%; height: min(45vh, 22rem); field-sizing: fixed; overflow: auto; font: 0.8125rem/1.5 ui-monospace, monospace; white-space: pre; tab-size: 14 }
+.editor .preview { min-height: 2.8em; overflow-wrap: anywhere }

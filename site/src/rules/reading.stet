@@ -62,7 +62,9 @@ fn read_entry(text: Str, row: Str, column: Str) -> Count? {
 
 // Splits the text into trimmed cells, leaving out empty rows.
 fn split_cells(text: Str) -> List<List<Text>> {
-  separator = csv.guess_separator(text)
+  // A spreadsheet's tabs win, however many commas its names and numbers have.
+  has_tabs = text.lines().count(line => line.has('\t')) > 1
+  separator: csv.Separator = if has_tabs { '\t' } else { csv.guess_separator(text) }
   leniency = csv.Leniency { quotes: :allow_stray, trim_around_quotes: true }
   rows = csv.rows(csv.repair(text, separator, leniency), separator) catch error {
     fail Unreadable.bad_quotes(error.line)

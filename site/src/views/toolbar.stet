@@ -1,8 +1,10 @@
 // The ways to bring a table to the page.
 import icons { Icon }
+import uploads
 import widgets/menus
 import ../desk
 import ../examples { Example }
+import ../intake
 
 pub view Toolbar() {
   <div class="row toolbar">
@@ -14,5 +16,11 @@ pub view Toolbar() {
         </menus.MenuItem>
       }
     </menus.Menu>
+    <uploads.FileButton accept=".csv,.tsv,.txt" multiple={false} on.files={intake.open_file(value)}>
+      "Open a CSV"
+    </uploads.FileButton>
+    <button class="primary" on.click={intake.start_new()}>
+      <Icon name={icons.clipboard_paste}/>"Paste a table"
+    </button>
   </div>
 }

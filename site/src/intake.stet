@@ -1,0 +1,63 @@
+// Takes in a table that's typed, pasted or opened from a file.
+import widgets/toasts
+import ./desk { Draft }
+import ./rules/reading { read_table }
+import ./rules/writing { editable_text }
+
+const pasted_title = "Your table"
+
+// A table that the page can take is well under this size, so a larger file isn't read at all.
+const max_file_bytes = 2_000_000
+
+pub data Source { title: Text, text: Text }
+
+// What the editor starts from, while it's open.
+pub var editing: Source? = none
+
+pub fn start_new() { @editing = Source { title: pasted_title, text: "" } }
+
+pub fn edit_current() {
+  @editing = Source { title: desk.draft.title, text: editable_text(desk.sheet) }
+}
+
+pub fn close_editor() { @editing = none }
+
+// Analyzes the table, or shows it in the editor if it can't be read.
+pub fn submit(source: Source) {
+  reading = read_table(source.text) catch _ {
+    @editing = source
+    return
+  }
+
+  desk.open(Draft { title: source.title, notes: reading.notes, original: reading.sheet })
+  @editing = none
+}
+
+pub fn paste(text: Str) {
+  if @editing is not none or text.is_blank() { return }
+
+  // A spreadsheet also puts a picture of its cells on the clipboard, which isn't a file to open.
+  open_file.stop()
+  submit(Source { title: pasted_title, text })
+}
+
+pub action open_file(files: List<File>) {
+  restart if running
+
+  file = files.first() else return
+  title = Files.name(file)
+  if await text_of(file) is some(text) {
+    submit(Source { title, text })
+  } else {
+    toasts.show("“{title}” couldn't be opened. Choose a CSV file of under 2 MB.", kind: :error)
+  }
+}
+
+fn text_of(file: File) -> Text? {
+  if Files.size(file) > max_file_bytes { return none }
+  bytes = try await Files.read_bytes(file)
+
+  // A workbook has zero bytes in it, and Excel's plain CSV isn't UTF-8.
+  if bytes.has(0) { return none }
+  if bytes.utf8() is some(text) { Text(text) } else { Text.from_latin1(bytes) }
+}

@@ -1,0 +1,92 @@
+import test_tabs { css, open_tab }
+import ./helpers { check_table, open_example, shown }
+
+with test_tabs
+
+const square = "\tMines\tFarms\tTotal\nYukon\tx\tx\t10\nQuébec\tx\tx\t3\nTotal\t9\t4\t13\n"
+const square_bounds = "6–9 1–4 0–3 0–3"
+
+test "a table is previewed in the editor, and then analyzed" {
+  tab = open_tab("/")
+  tab.click("Paste a table")
+  expect tab.is_disabled("Check the blanks")
+  tab.type("Table", square.replace("10", "1.5"))
+  expect tab.has_text(css(".preview"), "The cell for Yukon, Total says “1.5”.")
+  expect tab.is_disabled("Check the blanks")
+  tab.type("Table", square)
+  expect shown(tab, ".preview") == "Found 2 rows and 2 columns, their totals, and 4 blanks."
+  tab.click("Check the blanks")
+  expect shown(tab, ".blank") == square_bounds and tab.count(css("dialog")) == 0
+}
+
+test "leaving the editor keeps the table that was open" {
+  tab = open_tab("/")
+  tab.click("Edit")
+  tab.type("Table", square)
+  tab.press("escape")
+  expect tab.count(css(".blank")) == 14
+  tab.click("Paste a table")
+  expect tab.value("Table") == ""
+}
+
+test "a paste on the page is analyzed at once, or opens the editor if it can't be read" {
+  tab = open_tab("/")
+  tab.paste("Edit", square)
+  expect shown(tab, ".blank") == square_bounds
+  tab.paste("Edit", "Dear Sam")
+  expect tab.value("Table") == "Dear Sam"
+  expect tab.has_text(css(".preview"), "That isn't a table yet.")
+}
+
+test "a file is opened, in UTF-8 or as Excel saves it" {
+  tab = open_tab("/")
+  tab.add_file("new.csv", "text/csv", "\u{feff}{square}".bytes)
+  tab.add_file("old.csv", "text/csv", square.bytes.replace("é", [0xe9]))
+  tab.type(css("input[type=file]"), "new.csv")
+  expect shown(tab, ".draft-header h2") == "new.csv" and shown(tab, ".blank") == square_bounds
+  tab.drop_files(css("h1"), ["old.csv"])
+  expect shown(tab, ".draft-header h2") == "old.csv"
+  expect shown(tab, "#published-table td:first-child span") == "Yukon Québec Total"
+}
+
+test "a workbook is refused" {
+  tab = open_tab("/")
+  tab.add_file("book.xlsx", "application/zip", [0x50, 0x4b, 3, 4, 0, 0])
+  tab.drop_files(css("h1"), ["book.xlsx"])
+  expect tab.has_text(css(".toast"), "“book.xlsx” couldn't be opened.")
+  expect tab.count(css(".blank")) == 14
+}
+
+test "a line that doesn't add up is named" {
+  tab = open_tab("/")
+  check_table(tab, square.replace("13", "14"))
+  expect tab.is_visible("The published cells in the Total row add up to 13, but its total is 14.")
+}
+
+test "correcting a mistyped number lets the analysis go on" {
+  tab = open_tab("/")
+  open_example(tab, "Totals that can't be met")
+  tab.click("Edit")
+  tab.type("Table", tab.value("Table").replace(" 17,", " 14,"))
+  tab.click("Check the blanks")
+  expect shown(tab, ".verdict h2") == "Yes. The totals give away none of the 8 blanks."
+}
+
+test "a table with tight blanks, or with none, doesn't get a plain yes" {
+  tab = open_tab("/")
+  check_table(tab, "x,x,1\nx,x,9\n5,5,10")
+  expect shown(tab, ".verdict h2")
+    == "Only just. None is exposed, but the totals narrow 4 of 4 blanks to 2 or 3 values."
+  check_table(tab, "1,1\n1,1")
+  expect shown(tab, ".verdict h2") == "The table adds up, and has no blanks to check."
+}
+
+test "nothing is kept after a reload" {
+  tab = open_tab("/")
+  check_table(tab, square)
+  tab.click("Paste a table")
+  tab.type("Table", square)
+  tab.reload()
+  tab.click("Paste a table")
+  expect tab.value("Table") == "" and tab.count(css(".blank")) == 14
+}

@@ -1,0 +1,17 @@
+import ./helpers { sheet_of, small_sheet, x }
+import ./reading { read_table }
+
+expect editable_text(sheet_of([[x, 1200], [7, 9]])) == "  , C0,   C1\nR0,  x, 1200\nR1,  7,    9\n"
+
+test "a table that's written for editing reads back the same" (seed: u32) {
+  sheet = small_sheet(seed, true)
+  expect read_table(editable_text(sheet)).sheet == sheet
+}
+
+test "so does one whose names have separators and quotes in them" {
+  sheet = read_table(
+    "\tOil, gas, coal, peat; 6\" pipe\tTotal, all\nQuébec, QC\tx\t1,000\nTotal, Canada\t1,000\tx"
+  ).sheet
+  expect sheet.column_names[0] == "Oil, gas, coal, peat; 6\" pipe"
+  expect read_table(editable_text(sheet)).sheet == sheet
+}

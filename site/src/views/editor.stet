@@ -1,0 +1,62 @@
+// The dialog in which a table is pasted or corrected.
+import widgets/dialog
+import ../intake { Source }
+import ../rules/reading { read_table }
+
+type Preview = empty | readable(Text) | unreadable(Text)
+
+fn preview_of(text: Str) -> Preview {
+  if text.is_blank() { return :empty }
+  reading = read_table(text) catch problem { return :unreadable(problem.message()) }
+  rows = (reading.sheet.height() - 1).with_noun("row", "rows")
+  columns = (reading.sheet.width() - 1).with_noun("column", "columns")
+  blanks = reading.sheet.blanks().size.with_noun("blank", "blanks")
+  :readable((["Found {rows} and {columns}, their totals, and {blanks}."] + reading.notes).join(" "))
+}
+
+const layout_hint = """
+  Province, Mining, Brewing, Total
+  Manitoba,      x,       x,    12
+  Alberta,       x,       x,    30
+  Total,        25,      17,    42
+  """
+
+pub view Editor(source: Source) {
+  var text = source.text
+
+  live preview = preview_of(@text)
+
+  <dialog.AlertDialog
+    class="editor"
+    aria-labelledby="editor-title"
+    on.close={intake.close_editor()}
+  >
+    <form on.submit={intake.submit(Source { title: source.title, text: @text })}>
+      <h2 id="editor-title">"The table, as it would be published"</h2>
+      <p class="muted">
+        "Copy it from a spreadsheet or a CSV file, with its names, a row of totals and a column of totals. "
+        "Write x in each confidential cell."
+      </p>
+      <textarea
+        aria-label="Table"
+        placeholder={layout_hint}
+        wrap="off"
+        spellcheck="false"
+        autocomplete="off"
+        autofocus
+        value={edit @text}
+      ></textarea>
+      <p class="preview" role="status">
+        match @preview {
+          :empty => "It stays in this tab, and isn't sent or saved."
+          :readable(summary) => <span class="success">{summary}</span>
+          :unreadable(message) => <span class="danger">{message}</span>
+        }
+      </p>
+      <footer>
+        <button type="button" on.click={intake.close_editor()}>"Cancel"</button>
+        <button class="primary" disabled={@preview is not :readable(_)}>"Check the blanks"</button>
+      </footer>
+    </form>
+  </dialog.AlertDialog>
+}
