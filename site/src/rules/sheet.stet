@@ -88,3 +88,9 @@ pub fn Sheet.total_of(self, line: Line) -> Count? {
     :column(column) => @cells[@height() - 1][column]
   }
 }
+
+pub fn Sheet.with_blanks(self, places: [Place]) -> Sheet {
+  var cells = @cells
+  for place in places { cells[place.row][place.column] = none }
+  Sheet { row_names: @row_names, column_names: @column_names, cells }
+}

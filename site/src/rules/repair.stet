@@ -1,0 +1,85 @@
+// Suggests published cells to blank, so that a tightly pinned blank has more room.
+//
+// A blank can move only if flow can go round a loop through it. So this starts from each extreme,
+// and looks for the cheapest loop that would take the blank past it, if published cells were pipes
+// too.
+import ./bounds { Bounds }
+import ./completion { Filling }
+import ./extremes { Extremes }
+import ./network { Network, Node, pipe_at }
+import ./sheet { Place, Sheet }
+
+// `bounds` are those that the blank would have if `places` were blank too.
+pub data Repair { places: List<Place>, bounds: Bounds }
+
+// The fields are compared in order. Readers would miss a total most. A zero is poor cover, since
+// they may know that it's one. After that, it's best to hide few cells, and then few businesses.
+type Cost { totals: Int = 0, zeros: Int = 0, cells: Int = 0, businesses: Int = 0 }
+Cost is Ordered
+
+type Detour { cost: Cost = Cost {}, places: List<Place> = [] }
+
+pub fn suggest_repair(extremes: Extremes) -> Repair? {
+  (sheet, place) = (extremes.sheet, extremes.place)
+  pipe = pipe_at(sheet, place)
+  upward = cheapest_detour(sheet, extremes.highest, place, pipe.to, pipe.from)
+  downward = if extremes.bounds.low > 0 {
+    cheapest_detour(sheet, extremes.lowest, place, pipe.from, pipe.to)
+  } else {
+    none
+  }
+
+  detours = [upward, downward].filter_map(detour => detour)
+  best = try detours.min_by(detour => detour.cost)
+
+  repaired = sheet.with_blanks(best.places)
+  network = Network.balanced(repaired) catch _ { panic("more blanks can't make totals disagree") }
+  places = best.places.sorted_by(added => (added.row, added.column))
+  Repair { places, bounds: Extremes.find(repaired, network, place).bounds }
+}
+
+// This is Dijkstra's search, through every cell but `closed`.
+fn cheapest_detour(
+  sheet: Sheet,
+  filling: Filling,
+  closed: Place,
+  source: Node,
+  sink: Node,
+) -> Detour? {
+  var frontier = Map<Node, Detour>(), settled = Set<Node>()
+  frontier[source] = Detour {}
+  loop {
+    (_, node) = try frontier.map((end, detour) => (detour.cost, end)).min()
+    detour = try frontier.swap_remove(node)
+    if node == sink { return detour }
+    settled.add(node)
+
+    for (next, place) in crossings(sheet, node) {
+      can_pass = pipe_at(sheet, place).from == node or filling.at(place) > 0
+      if settled.has(next) or place == closed or not can_pass { continue }
+      longer = detour.through(sheet, place)
+      if frontier.get(next) is some(known) and known.cost <= longer.cost { continue }
+      frontier[next] = longer
+    }
+  }
+}
+
+// The lines that cross this one, each with the cell where it does.
+fn crossings(sheet: Sheet, node: Node) -> List<(Node, Place)> {
+  if node < sheet.height() {
+    List.filled_by(
+      sheet.width(),
+      column => (Node(sheet.height() + column), Place { row: node, column }),
+    )
+  } else {
+    List.filled_by(sheet.height(), row => (Node(row), Place { row, column: node - sheet.height() }))
+  }
+}
+
+fn Detour.through(self, sheet: Sheet, place: Place) -> Detour {
+  count = sheet.at(place) else return self
+  var cost = Cost { ..@cost, cells: @cost.cells + 1, businesses: @cost.businesses + count }
+  if sheet.is_total(place) { cost.totals += 1 }
+  if count == 0 { cost.zeros += 1 }
+  Detour { cost, places: @places + [place] }
+}

@@ -1,0 +1,39 @@
+import ./audit { Audit, analyze }
+import ./helpers { at, sheet_of, small_sheet, x }
+
+fn audit_of(sheet: Sheet) -> Audit {
+  :audited(audit) = analyze(sheet) else panic("the table adds up")
+  audit
+}
+
+fn repair_corner(rows: List<List<Int>>) -> Repair? {
+  suggest_repair(try audit_of(sheet_of(rows)).extremes(at(0, 0)))
+}
+
+test "a lone blank is given the smallest square that has no zero in it" {
+  repair = repair_corner([[x, 0, 5, 50, 57], [4, 1, 6, 60, 71], [6, 1, 11, 110, 128]])
+  expect repair
+    == Repair { places: [at(0, 2), at(1, 0), at(1, 2)], bounds: Bounds { low: 0, high: 6 } }
+}
+
+test "totals are blanked only if nothing else will do" {
+  repair = repair_corner([[x, 3, 5], [2, 3, 5]])
+  expect repair
+    == Repair { places: [at(0, 1), at(1, 0), at(1, 1)], bounds: Bounds { low: 0, high: 5 } }
+}
+
+test "a repair widens its blank just as it says, and narrows no other" (seed: u32) {
+  before = audit_of(small_sheet(seed, false))
+  for place, bounds in before.blanks {
+    if bounds.high is none { continue }
+    repair = suggest_repair(before.extremes(place) else panic("it's a blank"))
+      else panic("a loop can always go through the totals")
+    after = audit_of(before.sheet.with_blanks(repair.places))
+    expect after.blanks.get(place) == repair.bounds and repair.bounds != bounds
+    for other, was in before.blanks {
+      expect after.blanks.get(other) is some(now)
+        and now.allows(was.low)
+        and now.allows(was.high else was.low)
+    }
+  }
+}
