@@ -17,7 +17,7 @@ pub var editing: Source? = none
 pub fn start_new() { @editing = Source { title: pasted_title, text: "" } }
 
 pub fn edit_current() {
-  @editing = Source { title: desk.draft.title, text: editable_text(desk.sheet) }
+  @editing = Source { title: pasted_title, text: editable_text(desk.sheet) }
 }
 
 pub fn close_editor() { @editing = none }

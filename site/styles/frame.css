@@ -25,8 +25,9 @@ html, body { background: var(--paper) }
 .verdict {
   --tone: var(--success);
   display: flex;
+  flex-wrap: wrap;
   align-items: center;
-  gap: 0.9rem;
+  gap: 0.4rem 0.9rem;
   padding: 0.75rem 1.1rem;
   border: 1px solid color-mix(in srgb, var(--tone) 35%, transparent);
   border-radius: var(--radius);
@@ -36,6 +37,7 @@ html, body { background: var(--paper) }
 .verdict-doubtful { --tone: var(--warning) }
 .verdict-stopped { --tone: var(--foreground) }
 .verdict > svg { flex: none; width: 2.1rem; height: 2.1rem; color: var(--tone) }
+.verdict > div { flex: 1 1 14rem }
 .verdict h2 { color: var(--tone); font-size: 1.4rem; line-height: 1.25 }
 
 .workbench { display: grid; grid-template-columns: minmax(0, 1fr); gap: 1rem; align-items: start }

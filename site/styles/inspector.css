@@ -27,3 +27,9 @@
 
 .key { display: flex; flex-wrap: wrap; gap: 0.2rem 0.9rem; color: var(--muted-foreground); font-size: 0.75rem }
 .key i { display: inline-block; width: 1em; height: 1em; margin-inline-end: 0.35em; border-radius: 3px; vertical-align: -0.15em }
+
+.remedy { display: flex; align-items: center; gap: 0.6rem; padding: 0.5rem 0.6rem 0.5rem 0.75rem; border-radius: var(--radius); background: var(--secondary) }
+.remedy p { flex: 1 }
+.remedy :is(svg, button, b) { flex: none; white-space: nowrap }
+.remedy.suggestion { background: var(--selected) }
+.remedy button { border: 1px solid var(--input); background: var(--card) }

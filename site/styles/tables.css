@@ -34,3 +34,9 @@ button.cell:hover { box-shadow: inset 0 0 0 1px var(--input) }
 button.cell[aria-pressed="true"] { outline: 2px solid var(--foreground); outline-offset: 0; box-shadow: inset 0 0 0 1px var(--card) }
 button.cell svg { display: inline; width: 0.95em; height: 0.95em; margin-inline-end: 0.4em; vertical-align: -0.12em }
 .cross-table td:has(.marked) { box-shadow: inset 0 0 0 100px light-dark(#3d7fd124, #6aa7f030) }
+
+/* A dot marks each blank that was added here, and the verdict's note about them. */
+.cell.added::before, .added-note::before { content: ""; display: inline-block; width: 6px; height: 6px; border-radius: 50%; background: currentColor }
+.cell.added::before { position: absolute; top: 4px; left: 4px }
+.added-note { font-weight: 600 }
+.added-note::before { margin: 0 0.4rem 2px 0 }

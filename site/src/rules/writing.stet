@@ -1,5 +1,6 @@
 // Writes a table out as text.
 import csv
+import extra/data_table/clipboard_text
 import ./sheet { Sheet }
 
 fn text_cells(sheet: Sheet) -> List<List<Text>> {
@@ -10,6 +11,8 @@ fn text_cells(sheet: Sheet) -> List<List<Text>> {
 
   rows
 }
+
+pub fn spreadsheet_text(sheet: Sheet) -> Text { clipboard_text.write(text_cells(sheet)) }
 
 // CSV whose columns line up, to be edited by hand and read again.
 pub fn editable_text(sheet: Sheet) -> Text {

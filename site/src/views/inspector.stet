@@ -6,6 +6,7 @@ import ../rules/extremes { Extremes }
 import ../rules/sheet { Place }
 import ./completed { CompletedTables }
 import ./reasons { Reasons }
+import ./remedy { Remedy }
 
 pub table Evidence | label: Str {
   tables           | "Completed tables"
@@ -14,7 +15,7 @@ pub table Evidence | label: Str {
 
 // `extremes` is none if the cell is published.
 pub view Inspector(audit: Audit, place: Place, extremes: Extremes?, edit evidence: Evidence) {
-  <section class="inspector" aria-label="The selected cell">
+  <section class="inspector" aria-label="The selected cell" tabindex="-1">
     <header id="inspector-heading">
       <h2>{audit.sheet.name_of(place)}</h2>
       if extremes is some(found) {
@@ -25,6 +26,7 @@ pub view Inspector(audit: Audit, place: Place, extremes: Extremes?, edit evidenc
         <p>"This cell is published as {count.with_commas()}."</p>
       }
     </header>
+    <Remedy place={place} extremes={extremes}/>
     if extremes is some(found) {
       <tabs.Tabs
         id="evidence"

@@ -9,7 +9,13 @@ import ./cross_table { CrossTable }
 const rows_in_a_page = 10
 
 // The table is one stop for the Tab key, and the arrow keys move about in it.
-pub view PublishedTable(audit: Audit, selected: Place, marked: [Line], on.select: Place) {
+pub view PublishedTable(
+  audit: Audit,
+  selected: Place,
+  added: [Place],
+  marked: [Line],
+  on.select: Place,
+) {
   fn move_selection(event: KeyEvent) {
     next = place_after(audit.sheet, selected, event) else return
     event.prevent_default()
@@ -32,6 +38,7 @@ pub view PublishedTable(audit: Audit, selected: Place, marked: [Line], on.select
         id="cell-{place.row}-{place.column}"
         class="plain cell shade-{bounds?.tightness().name else "none"}"
         class.blank={bounds is not none}
+        class.added={added.has(place)}
         class.marked={place.is_on_any(marked)}
         aria-label="{audit.sheet.name_of(place)}: {bounds.map(spoken) else count}"
         aria-pressed={place == selected}

@@ -22,7 +22,8 @@ fn headline(audit: Audit) -> Text {
   }
 }
 
-pub view Verdict(audit: Audit) {
+// `added` is how many of the blanks aren't in the analyst's own copy of the table.
+pub view Verdict(audit: Audit, added: Int) {
   live standing = standing_of(audit)
 
   <section class="verdict verdict-{@standing.name}" role="status">
@@ -38,5 +39,8 @@ pub view Verdict(audit: Audit) {
         "Other tables, or what a reader already knows, may reveal more."
       </p>
     </div>
+    if added > 0 {
+      <p class="added-note">"Counting {added.with_noun("blank", "blanks")} that you added here"</p>
+    }
   </section>
 }

@@ -16,13 +16,14 @@ pub view Workbench(audit: Audit) {
   live extremes = audit.extremes(@selected)
   live marked = lines_in_evidence(@evidence, @extremes)
 
-  <Verdict audit={audit}/>
+  <Verdict audit={audit} added={desk.draft.added.size}/>
   <div class="workbench">
     <section class="published" aria-label="Your table">
       <DraftHeader hint="Each x is shown as the range that it could hold. Click one to see how."/>
       <PublishedTable
         audit={audit}
         selected={@selected}
+        added={desk.draft.added}
         marked={@marked}
         on.select={desk.choose(value)}
       />

@@ -1,0 +1,56 @@
+import test_tabs { css, open_tab }
+import ./helpers { cell, check_table, open_example, shown }
+
+with test_tabs
+
+test "the suggested blank frees the exposed one, and Undo takes it back" {
+  tab = open_tab("/")
+  expect tab.is_disabled("Undo")
+
+  // The two provinces then share 15 breweries, and the island's row has room for 13.
+  expect shown(tab, ".suggestion p")
+    == "Blanking “Prince Edward Island, Brewing” too would widen it to 2–15."
+  tab.click("Try it")
+  expect shown(tab, "#cell-2-2") == "2–15" and shown(tab, ".added") == "0–13"
+  expect shown(tab, ".inspector h2") == "Nova Scotia, Brewing"
+  expect shown(tab, ".verdict h2") == "Yes. The totals give away none of the 15 blanks."
+  expect shown(tab, ".added-note") == "Counting 1 blank that you added here"
+
+  tab.press("ctrl+z")
+  expect shown(tab, "#cell-2-2") == "4" and shown(tab, ".added-note") == ""
+  tab.click("Redo")
+  expect shown(tab, "#cell-2-2") == "2–15"
+}
+
+test "a cell that's blanked alone is exposed, and can be published again" {
+  tab = open_tab("/")
+  tab.click(cell(4, 1))
+  tab.click("Blank this cell")
+  expect tab.texts(css(".blank.shade-exposed")) == ["4", "912"]
+  tab.click("Publish it again")
+  expect tab.is_visible("This cell is published as 912.")
+  tab.double_click("Blank this cell")
+  expect tab.count(css(".blank")) == 14
+}
+
+test "a copy has an x in every blank, and never its bounds" {
+  tab = open_tab("/")
+  check_table(tab, ",A,B,Total\nP,x,2,3\nQ,3,4,7\nTotal,4,6,10")
+  tab.click(cell(1, 1))
+  tab.click("Blank this cell")
+  tab.click("Copy")
+  expect tab.copied() == "\tA\tB\tTotal\r\nP\tx\t2\t3\r\nQ\t3\tx\t7\r\nTotal\t4\t6\t10\r\n"
+}
+
+test "Undo and Redo go between tables of different sizes" {
+  tab = open_tab("/")
+  check_table(tab, "x,1\n1,1")
+  open_example(tab, "Blanks that hold")
+  tab.click(cell(6, 4))
+  tab.click("Undo")
+  expect shown(tab, ".inspector h2") == "Row 1, Column 1"
+  tab.click("Undo")
+  tab.click(cell(10, 5))
+  tab.click("Redo")
+  expect shown(tab, ".inspector h2") == "Row 1, Column 1"
+}

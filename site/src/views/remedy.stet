@@ -1,0 +1,50 @@
+// The changes that can be tried on the selected cell.
+import icons { Icon }
+import ../desk
+import ../rules/extremes { Extremes }
+import ../rules/repair { suggest_repair }
+import ../rules/sheet { Place }
+
+// `extremes` is none if the cell is published.
+pub view Remedy(place: Place, extremes: Extremes?) {
+  if extremes is none or desk.draft.added.has(place) { <Trial place={place}/> }
+  if extremes is some(found) and found.bounds.tightness() is :exposed | :tight {
+    <Suggestion extremes={found}/>
+  }
+}
+
+view Trial(place: Place) {
+  live is_added = desk.draft.added.has(place)
+
+  fn toggle() {
+    desk.choose(place)
+    if @is_added { desk.publish(place) } else { desk.blank_out([place]) }
+  }
+
+  <div class="remedy">
+    <p>
+      if @is_added { "You blanked this cell here." } else { "See what changes if it's hidden too." }
+    </p>
+    <button class="small" on.click={toggle()}>
+      if @is_added { "Publish it again" } else { "Blank this cell" }
+    </button>
+  </div>
+}
+
+view Suggestion(extremes: Extremes) {
+  live suggested = suggest_repair(extremes)
+
+  fn accept(places: [Place]) {
+    desk.choose(extremes.place)
+    desk.blank_out(places)
+  }
+
+  repair = @suggested else return
+  names = repair.places.map(place => "“{extremes.sheet.name_of(place)}”").join(" and ")
+
+  <div class="remedy suggestion">
+    <Icon name={icons.lightbulb}/>
+    <p>"Blanking {names} too would widen it to "<b>{repair.bounds.text()}</b>"."</p>
+    <button class="small" on.click={accept(repair.places)}>"Try it"</button>
+  </div>
+}
