@@ -3,6 +3,7 @@
 @import "./styles/tables.css";
 @import "./styles/inspector.css";
 @import "./styles/reasons.css";
+@import "./styles/network.css";
 
 @palette { color: #24507a; gray: warm }
 

@@ -5,12 +5,14 @@ import ../rules/bounds { Bounds }
 import ../rules/extremes { Extremes }
 import ../rules/sheet { Place }
 import ./completed { CompletedTables }
+import ./flow { FlowNetwork }
 import ./reasons { Reasons }
 import ./remedy { Remedy }
 
 pub table Evidence | label: Str {
   tables           | "Completed tables"
   reasons          | "The arithmetic"
+  network          | "The network"
 }
 
 // `extremes` is none if the cell is published.
@@ -41,6 +43,7 @@ pub view Inspector(audit: Audit, place: Place, extremes: Extremes?, edit evidenc
         match @evidence {
           :tables => <CompletedTables extremes={found}/>
           :reasons => <Reasons extremes={found}/>
+          :network => <FlowNetwork audit={audit} extremes={found}/>
         }
       </tabs.Panel>
     }

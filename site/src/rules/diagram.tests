@@ -1,0 +1,18 @@
+import ./helpers { at, sheet_of, x }
+import ./network { Network }
+
+fn around_corner(rows: List<List<Int>>) -> Diagram {
+  sheet = sheet_of(rows)
+  diagram_of(Extremes.find(sheet, Network.balanced(sheet), at(0, 0)))
+}
+
+test "flow goes round a square, and a blank that isn't linked to it is left out" {
+  diagram = around_corner([[x, x, 1, 6], [x, x, 1, 6], [1, 1, x, 6], [6, 6, 6, 18]])
+  expect diagram.links.map(link => link.place) == [at(0, 0), at(0, 1), at(1, 0), at(1, 1)]
+  expect diagram.links.map(link => link.drift) == [:to_column, :to_row, :to_row, :to_column]
+}
+
+test "a large network is cut short, but keeps the selected blank" {
+  diagram = around_corner(List.filled(8, List.filled(8, x)))
+  expect diagram.links.size == 30 and diagram.linked == 64 and diagram.links[0].place == at(0, 0)
+}
