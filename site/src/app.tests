@@ -1,5 +1,5 @@
 import test_tabs { css, open_tab }
-import ./helpers { cell, open_example, shown }
+import ./helpers { cell, check_table, open_example, shown }
 
 with test_tabs
 
@@ -89,7 +89,9 @@ test "a smaller table doesn't keep the last one's selection" {
   open_example(tab, "Blanks that hold")
   expect shown(tab, ".verdict h2") == "Yes. The totals give away none of the 9 blanks."
   expect tab.has_text(css(".verdict"), "This verdict covers this table alone.")
-  expect shown(tab, ".inspector h2") == "Manitoba, Dairies"
+
+  // The tightest blank is selected. Wineries have 22 to share, and every other line has more.
+  expect shown(tab, ".inspector h2") == "Manitoba, Wineries"
 }
 
 test "a blank whose totals are all blank has no largest value" {
@@ -119,4 +121,23 @@ test "the network joins each blank's row to its column, and shows the loop that 
   open_example(tab, "Blanks that hold")
   expect shown(tab, ".junction text")
     == "Manitoba Saskatchewan Alberta Dairies Wineries Distilleries"
+}
+
+test "the list and its download have every blank, tightest first" {
+  tab = open_tab("/")
+  check_table(tab, ",A,B,Total\nP,x,2,x\nQ,1,x,7\nTotal,x,8,x")
+  expect shown(tab, ".blank-list tbody tr:first-child td") == "Q B 6 6 Exposed"
+  expect shown(tab, ".blank-list tbody tr:last-child td") == "Total Total 9 no limit Open"
+
+  tab.click("Inspect P, Total")
+  expect tab.is_visible("This blank is at least 2, and nothing published limits how large it is.")
+
+  tab.click("Download")
+  expect tab.downloads()[0].text().lines()[1..] == [
+    "Q,B,6,6,Exposed",
+    "P,A,0,no limit,Open",
+    "P,Total,2,no limit,Open",
+    "Total,A,1,no limit,Open",
+    "Total,Total,9,no limit,Open",
+  ]
 }

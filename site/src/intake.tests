@@ -43,9 +43,9 @@ test "a file is opened, in UTF-8 or as Excel saves it" {
   tab.add_file("new.csv", "text/csv", "\u{feff}{square}".bytes)
   tab.add_file("old.csv", "text/csv", square.bytes.replace("é", [0xe9]))
   tab.type(css("input[type=file]"), "new.csv")
-  expect shown(tab, ".draft-header h2") == "new.csv" and shown(tab, ".blank") == square_bounds
+  expect shown(tab, ".published h2") == "new.csv" and shown(tab, ".blank") == square_bounds
   tab.drop_files(css("h1"), ["old.csv"])
-  expect shown(tab, ".draft-header h2") == "old.csv"
+  expect shown(tab, ".published h2") == "old.csv"
   expect shown(tab, "#published-table td:first-child span") == "Yukon Québec Total"
 }
 

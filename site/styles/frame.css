@@ -52,11 +52,15 @@ html, body { background: var(--paper) }
 }
 .workbench h2 { font-size: 1.25rem; overflow-wrap: anywhere }
 
-.draft-header { display: flex; flex-wrap: wrap; align-items: center; gap: 0.2rem }
-.draft-header h2 { flex: 1 1 12rem }
-.draft-header p { flex-basis: 100%; color: var(--muted-foreground); font-size: 0.8125rem }
+.panel-header { display: flex; flex-wrap: wrap; align-items: center; gap: 0.2rem }
+.panel-header h2 { flex: 1 1 12rem }
+.panel-header p { flex-basis: 100%; color: var(--muted-foreground); font-size: 0.8125rem }
 
-@media (min-width: 64rem) {
+.workbench > .method { border-color: transparent; background: none }
+.method ul { margin: 0 }
+
+@media screen and (min-width: 64rem) {
+  .published { position: sticky; top: 1rem }
   .workbench { grid-template-columns: minmax(0, 8fr) minmax(0, 7fr) }
 }
 

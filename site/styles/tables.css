@@ -40,3 +40,5 @@ button.cell svg { display: inline; width: 0.95em; height: 0.95em; margin-inline-
 .cell.added::before { position: absolute; top: 4px; left: 4px }
 .added-note { font-weight: 600 }
 .added-note::before { margin: 0 0.4rem 2px 0 }
+
+.blank-list td { height: auto; padding-block: 0.3rem }

@@ -72,14 +72,6 @@ pub fn Audit.count(self, tightness: Tightness) -> Int {
   @blanks.count((_, bounds) => bounds.tightness() == tightness)
 }
 
-// The first of the blanks that are most tightly pinned.
-pub fn Audit.weakest(self) -> Place? {
-  @blanks
-    .map((place, bounds) => (place, Int(bounds.tightness())))
-    .min_by(blank => blank.1)
-    .map(blank => blank.0)
-}
-
 // The harm would be to pass a blank that a reader can work out, or to raise a false alarm.
 pub proof fn is_exposed_just_when_given_away(audit: Audit, place: Place) {
   require audit.sheet.is_blank(place)

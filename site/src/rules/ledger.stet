@@ -15,7 +15,7 @@ pub fn ledger_of(sheet: Sheet, argument: Argument) -> Ledger {
   var terms = List<Term>()
   for at, line in sheet.lines() {
     if signs[at] == 0 { continue }
-    total = sheet.total_of(line)
+    total = sheet.at(sheet.total_of(line))
     flip = if total is none { -1 } else { 1 }
     terms.push(Term {
       line,

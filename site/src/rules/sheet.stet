@@ -82,10 +82,10 @@ pub fn Sheet.describe(self, line: Line) -> Text {
   }
 }
 
-pub fn Sheet.total_of(self, line: Line) -> Count? {
+pub fn Sheet.total_of(self, line: Line) -> Place {
   match line {
-    :row(row) => @cells[row][@width() - 1]
-    :column(column) => @cells[@height() - 1][column]
+    :row(row) => Place { row, column: @width() - 1 }
+    :column(column) => Place { row: @height() - 1, column }
   }
 }
 

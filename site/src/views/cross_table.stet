@@ -2,6 +2,7 @@
 import fields
 import extra/data_table
 import ../rules/sheet { Place, Sheet }
+import ./scrolling { reveal_target }
 
 data NamedRow { position: Size, name: Text }
 NamedRow is fields.Fields
@@ -14,11 +15,20 @@ fn columns_of(sheet: Sheet) -> List<data_table.Column> {
   )
 }
 
-pub view CrossTable(id: HtmlName, sheet: Sheet, label: Str, entry: view(Place)) {
+// The table scrolls to its `target`, whose entry needs the class of that name.
+pub view CrossTable(id: HtmlName, sheet: Sheet, label: Str, target: Place?, entry: view(Place)) {
   live rows =
     List.filled_by(sheet.height(), at => NamedRow { position: at, name: sheet.row_names[at] })
   live columns = columns_of(sheet)
   live table = data_table.table(@rows, row => "{row.position}", @columns, is_paged: false)
+
+  task follow_target {
+    restart on target
+
+    if target is some(place) {
+      await reveal_target(id, F64(place.row) / F64(sheet.height()))
+    }
+  }
 
   <data_table.Table
     id={id}

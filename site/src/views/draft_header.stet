@@ -6,7 +6,7 @@ import ../intake
 import ../rules/writing { spreadsheet_text }
 
 pub view DraftHeader(hint: Str) {
-  <header class="draft-header">
+  <header class="panel-header">
     <h2>{desk.draft.title}</h2>
     <button
       class="ghost small icon"

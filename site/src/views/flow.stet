@@ -41,6 +41,7 @@ pub view FlowNetwork(audit: Audit, extremes: Extremes) {
           class="pipe shade-{bounds.tightness().name} drift-{link.drift.name}"
           class.chosen={link.place == extremes.place}
           d="M {rows_x} {from} C {middle_x} {from} {middle_x} {to} {columns_x} {to}"
+          role="presentation"
           on.click={desk.choose(link.place)}
         >
           <title>"{audit.sheet.name_of(link.place)}: {bounds.text()}"</title>

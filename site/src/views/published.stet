@@ -30,7 +30,12 @@ pub view PublishedTable(
     Window.scroll_into_view("inspector-heading")
   }
 
-  <CrossTable id="published-table" sheet={audit.sheet} label="The table as published">
+  <CrossTable
+    id="published-table"
+    sheet={audit.sheet}
+    label="The table as published"
+    target={selected}
+  >
     view entry(place) {
       bounds = audit.blanks.get(place)
       count = audit.sheet.at(place)?.with_commas() else ""
@@ -38,6 +43,7 @@ pub view PublishedTable(
         id="cell-{place.row}-{place.column}"
         class="plain cell shade-{bounds?.tightness().name else "none"}"
         class.blank={bounds is not none}
+        class.target={place == selected}
         class.added={added.has(place)}
         class.marked={place.is_on_any(marked)}
         aria-label="{audit.sheet.name_of(place)}: {bounds.map(spoken) else count}"

@@ -11,6 +11,7 @@ pub view Stopped(contradiction: Contradiction) {
   live sheet = contradiction.sheet
   live ledger = ledger_of(@sheet, contradiction.argument)
   live lines = @ledger.lines()
+  live first_total = @lines.first().map(line => @sheet.total_of(line))
 
   <section class="verdict verdict-stopped" role="alert">
     <Icon name={icons.octagon_pause}/>
@@ -24,9 +25,18 @@ pub view Stopped(contradiction: Contradiction) {
   <div class="workbench">
     <section class="published" aria-label="Your table">
       <DraftHeader hint="The lines that disagree are marked."/>
-      <CrossTable id="published-table" sheet={@sheet} label="The table as published">
+      <CrossTable
+        id="published-table"
+        sheet={@sheet}
+        label="The table as published"
+        target={@first_total}
+      >
         view entry(place) {
-          <span class="cell" class.marked={place.is_on_any(@lines)}>
+          <span
+            class="cell"
+            class.marked={place.is_on_any(@lines)}
+            class.target={@first_total == place}
+          >
             {@sheet.at(place)?.with_commas() else "x"}
           </span>
         }

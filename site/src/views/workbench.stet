@@ -2,17 +2,21 @@
 import ../desk
 import ../rules/audit { Audit }
 import ../rules/extremes { Extremes }
+import ../rules/findings { findings_of }
 import ../rules/ledger { reasons_for }
 import ../rules/sheet { Line, Place }
+import ./blank_list { BlankList }
 import ./draft_header { DraftHeader }
 import ./inspector { Evidence, Inspector }
+import ./method { Method }
 import ./published { Legend, PublishedTable }
 import ./verdict { Verdict }
 
 pub view Workbench(audit: Audit) {
   var evidence = Evidence.tables
 
-  live selected = desk.chosen else audit.weakest() else Place { row: 0, column: 0 }
+  live findings = findings_of(audit)
+  live selected = desk.chosen else @findings.first()?.place else Place { row: 0, column: 0 }
   live extremes = audit.extremes(@selected)
   live marked = lines_in_evidence(@evidence, @extremes)
 
@@ -30,6 +34,10 @@ pub view Workbench(audit: Audit) {
       <Legend audit={audit}/>
     </section>
     <Inspector audit={audit} place={@selected} extremes={@extremes} evidence={edit @evidence}/>
+  </div>
+  <div class="workbench">
+    <BlankList findings={@findings}/>
+    <Method/>
   </div>
 }
 

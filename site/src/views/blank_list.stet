@@ -1,0 +1,52 @@
+// Every blank in a list, which is how the weak ones are found in a large table.
+import browser
+import icons { Icon }
+import extra/data_table { DataTable }
+import ../desk
+import ../rules/findings { Finding, report_csv }
+import ../rules/sheet { Place }
+
+pub view BlankList(findings: List<Finding>) {
+  live columns = [
+    data_table.column("row", "Row", cell_class: "wrap"),
+    data_table.column("column", "Column", cell_class: "wrap"),
+    data_table.column("smallest", "Smallest"),
+    data_table.column("largest", "Largest"),
+    data_table.column("status", "Status", sortable: false, filter: true),
+  ]
+  live table =
+    data_table.table(findings, finding => "{finding.place.row}-{finding.place.column}", @columns)
+
+  <section class="blank-list">
+    <header class="panel-header">
+      <h2>"Every blank, tightest first"</h2>
+      <button
+        class="ghost small"
+        on.click={Files.download(File([report_csv(findings)], "blanks-confidential.csv"))}
+      >
+        <Icon name={icons.download}/>"Download"
+      </button>
+    </header>
+    <DataTable table={@table} label="Blanks" empty="This table has no blanks.">
+      view cell(finding, field) {
+        match field {
+          "row" => <button
+            class="link"
+            aria-label="Inspect {finding.row}, {finding.column}"
+            on.click={inspect(finding.place)}
+          >
+            {finding.row}
+          </button>
+          "largest" => "{finding.largest?.with_commas() else "no limit"}"
+          "status" => <span class="tag shade-{finding.status.lower_ascii()}">{finding.status}</span>
+          else => "{@table.cell_text(finding, field)}"
+        }
+      }
+    </DataTable>
+  </section>
+}
+
+fn inspect(place: Place) {
+  desk.choose(place)
+  Window.scroll_into_view("inspector-heading")
+}

@@ -1,0 +1,24 @@
+pub view Method() {
+  <section class="method">
+    <h2>"How the bounds are found"</h2>
+    <p>
+      "Think of each row as a reservoir that has to drain into the columns, and of each blank as a pipe. "
+      "The least and the most that can flow through a pipe are that blank's bounds. "
+      "Before a bound is shown, the page checks a completed table that reaches it, "
+      "and that no table can go past it."
+    </p>
+    <h2>"What the verdict leaves out"</h2>
+    <ul>
+      <li>
+        <b>"Other tables. "</b>"Another year or another breakdown can pin a blank that holds here."
+      </li>
+      <li>
+        <b>"What readers know. "</b>
+        "A blank may be 0 here. Someone who knows of a business in that cell, "
+        "or knows your rule for blanking, can narrow it further."
+      </li>
+      <li><b>"Rounding. "</b>"Every published number is taken to be exact."</li>
+    </ul>
+    <p class="muted">"Your table stays in this tab. It isn't sent anywhere, or saved."</p>
+  </section>
+}
