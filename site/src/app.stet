@@ -1,9 +1,11 @@
+import error_boundary { ErrorBoundary }
 import uploads
 import widgets/shortcuts
 import widgets/toasts
 import widgets/tooltips
 import ./desk
 import ./intake
+import ./rules/sheet { Sheet }
 import ./views/editor { Editor }
 import ./views/stopped { Stopped }
 import ./views/toolbar { Toolbar }
@@ -30,12 +32,7 @@ view Page() {
   <div on.keydown={press(event)} on.paste={if not event.in_text_field { intake.paste(event.text) }}>
     <uploads.DropZone class="page" on.files={intake.open_file(value)}>
       <Masthead/>
-      <main>
-        match desk.analysis {
-          :audited(audit) => <Workbench audit={audit}/>
-          :stopped(contradiction) => <Stopped contradiction={contradiction}/>
-        }
-      </main>
+      <main><Outcome/></main>
     </uploads.DropZone>
     if intake.editing is some(source) { <Editor key={source.text} source={source}/> }
     <toasts.ToastList/>
@@ -52,4 +49,34 @@ view Masthead() {
     </hgroup>
     <Toolbar/>
   </header>
+}
+
+view Outcome() {
+  // If a check ever refuses an answer, the last table's verdict mustn't stay on the screen.
+  var failed_on: Sheet? = none
+
+  if @failed_on == desk.sheet {
+    <p class="alert danger" role="alert">
+      "A fault in this page stopped the analysis, so this table has no verdict."
+    </p>
+  } else {
+    <ErrorBoundary on.failure={@failed_on = desk.sheet}>
+      match desk.analysis {
+        some(:audited(audit)) => <Workbench audit={audit}/>
+        some(:stopped(contradiction)) => <Stopped contradiction={contradiction}/>
+        none => <Working/>
+      }
+    </ErrorBoundary>
+  }
+}
+
+view Working() {
+  <section class="verdict verdict-working" role="status">
+    <span class="spinner"></span>
+    <div>
+      <h2>"Checking {desk.sheet.blanks().size.with_noun("blank", "blanks")}…"</h2>
+      <p>"Each one is checked against the whole table, so a large one takes a little while."</p>
+    </div>
+    <button on.click={desk.go_back()}>"Cancel"</button>
+  </section>
 }

@@ -1,8 +1,12 @@
 // The table that the analyst is working on, and what has been found out about it.
+import worker
 import extra/undo
 import ./examples { Example }
-import ./rules/audit { analyze }
+import ./rules/audit { Analysis, analyze }
 import ./rules/sheet { Place, Sheet }
+
+// The work grows as the cells times the blanks. Beyond this, it would make the page stutter.
+const most_work_at_once = 100_000
 
 // `notes` has the guesses that were made in reading the table, and `added` has the cells that have
 // been blanked since.
@@ -15,9 +19,29 @@ var history = undo.History<Draft>.new(max_steps: 100)
 pub var chosen: Place? = none
 
 pub live sheet = @draft.original.with_blanks(@draft.added)
-pub live analysis = analyze(@sheet)
 pub live can_undo = @history.can_undo()
 pub live can_redo = @history.can_redo()
+
+live is_large = @sheet.places().size * @sheet.blanks().size > most_work_at_once
+var from_worker: Analysis? = none
+
+// This is none until a large table is done, so that no table is shown with another one's verdict.
+pub live analysis: Analysis? = if not @is_large {
+  analyze(@sheet)
+} else if @from_worker is some(done) and done.is_of(@sheet) {
+  done
+} else {
+  none
+}
+
+task analyze_large_table {
+  run while @is_large
+  restart on @sheet
+
+  // If no worker can be started, it's better to be slow than to give no answer.
+  large = @sheet
+  @from_worker = await worker.run(() => analyze(large)) else analyze(large)
+}
 
 pub fn draft_of(example: Example) -> Draft {
   Draft {

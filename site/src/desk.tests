@@ -1,4 +1,4 @@
-import test_tabs { css, open_tab }
+import test_tabs { becomes_true, css, open_tab, wait }
 import ./helpers { cell, check_table, open_example, shown }
 
 with test_tabs
@@ -53,4 +53,29 @@ test "Undo and Redo go between tables of different sizes" {
   tab.click(cell(10, 5))
   tab.click("Redo")
   expect shown(tab, ".inspector h2") == "Row 1, Column 1"
+}
+
+// A table of 18 by 18 blanks, in which every row and column adds up to `total`.
+fn all_blank(total: Int) -> Text {
+  ("x,".repeat(18) + "{total}\n").repeat(18) + "{total},".repeat(18) + "{18 * total}"
+}
+
+test "a large table has no verdict until its own is ready" {
+  set_time_limit(120s)
+  tab = open_tab("/")
+  check_table(tab, all_blank(20))
+  expect becomes_true(5s, () => tab.is_visible("Yes. The totals give away none of the 324 blanks."))
+
+  check_table(tab, all_blank(0))
+  expect shown(tab, ".verdict h2") == "Checking 324 blanks…" and tab.count(css(".blank")) == 0
+  expect becomes_true(5s, () => tab.is_visible("No. The totals give away 324 of 324 blanks."))
+}
+
+test "a large table that's canceled doesn't come back later" {
+  set_time_limit(120s)
+  tab = open_tab("/")
+  check_table(tab, all_blank(20))
+  tab.click("Cancel")
+  wait(1s)
+  expect shown(tab, ".verdict h2") == "No. The totals give away 1 of 14 blanks."
 }

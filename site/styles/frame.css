@@ -35,7 +35,7 @@ html, body { background: var(--paper) }
 }
 .verdict-failed { --tone: var(--destructive) }
 .verdict-doubtful { --tone: var(--warning) }
-.verdict-stopped { --tone: var(--foreground) }
+.verdict-stopped, .verdict-working { --tone: var(--foreground) }
 .verdict > svg { flex: none; width: 2.1rem; height: 2.1rem; color: var(--tone) }
 .verdict > div { flex: 1 1 14rem }
 .verdict h2 { color: var(--tone); font-size: 1.4rem; line-height: 1.25 }

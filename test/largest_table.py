@@ -1,0 +1,56 @@
+#!/usr/bin/env python3
+"""Pastes a table of 20,000 cells into the built page, which analyzes it in a real worker."""
+import json
+import os
+import pathlib
+import sys
+
+sys.dont_write_bytecode = True
+from support import chromium
+
+ROWS, COLUMNS = 1249, 15
+
+
+def is_blank(row, column):
+    """Each pair of rows has a square of blanks, and the last row has one blank by itself."""
+    if row == ROWS - 1:
+        return column == COLUMNS - 1
+    return column in (row // 2 % 14, (row // 2 + 1) % 14)
+
+
+def table_text():
+    counts = [[5 + (7 * r + 3 * c) % 40 for c in range(COLUMNS)] for r in range(ROWS)]
+    counts[-1][-1] = 77
+    rows = [
+        ["x" if is_blank(r, c) else count for c, count in enumerate(row)] + [sum(row)]
+        for r, row in enumerate(counts)
+    ]
+    rows.append([sum(column) for column in zip(*counts)] + [sum(map(sum, counts))])
+    return "\n".join("\t".join(map(str, row)) for row in rows)
+
+
+def paste(tab, text):
+    tab.evaluate(f"""
+        const clipboardData = new DataTransfer();
+        clipboardData.setData("text/plain", {json.dumps(text)});
+        const event = new ClipboardEvent("paste", {{ clipboardData, bubbles: true }});
+        document.querySelector(".toolbar button").dispatchEvent(event);
+    """)
+
+
+def text_of(tab, selector):
+    return tab.wait_for(f"document.querySelector({json.dumps(selector)})?.textContent", 120)
+
+
+if not chromium.PROGRAM:
+    pathlib.Path(os.environ["SKIP_FILE"]).write_text("There's no Chromium here.")
+    sys.exit()
+
+with chromium.open_site(os.environ["SITE"]) as tab:
+    text_of(tab, ".legend")
+    paste(tab, table_text())
+
+    # This cell is drawn only once the table has scrolled to it, at the far end.
+    assert text_of(tab, f"#cell-{ROWS - 1}-{COLUMNS - 1}.shade-exposed") == "77"
+    assert text_of(tab, "#lowest .target") == "77"
+    assert text_of(tab, ".verdict h2") == "No. The totals give away 1 of 2,497 blanks."
