@@ -29,10 +29,13 @@ view Page() {
     }
   }
 
-  <div on.keydown={press(event)} on.paste={if not event.in_text_field { intake.paste(event.text) }}>
+  <div on.keydown={press(event)} on.paste={intake.paste(event)}>
     <uploads.DropZone class="page" on.files={intake.open_file(value)}>
-      <Masthead/>
-      <main><Outcome/></main>
+      // A spreadsheet's paste comes with a picture, so it's heard before the drop zone takes that.
+      <div on.paste={intake.paste(event)}>
+        <Masthead/>
+        <main><Outcome/></main>
+      </div>
     </uploads.DropZone>
     if intake.editing is some(source) { <Editor key={source.text} source={source}/> }
     <toasts.ToastList/>

@@ -33,12 +33,10 @@ pub fn submit(source: Source) {
   @editing = none
 }
 
-pub fn paste(text: Str) {
-  if @editing is not none or text.is_blank() { return }
-
-  // A spreadsheet also puts a picture of its cells on the clipboard, which isn't a file to open.
-  open_file.stop()
-  submit(Source { title: pasted_title, text })
+pub fn paste(event: TextEvent) {
+  if @editing is not none or event.in_text_field or event.text.is_blank() { return }
+  event.stop_propagation()
+  submit(Source { title: pasted_title, text: event.text })
 }
 
 pub action open_file(files: List<File>) {
