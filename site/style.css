@@ -18,4 +18,4 @@
 .shade-tight { --shade: light-dark(#f29a5c, #a5531c); --on-shade: light-dark(#3d1800, #fff); --line: #e67a30 }
 .shade-narrow { --shade: light-dark(#fbdf94, #5e4d17); --on-shade: light-dark(#453200, #ffeeb8); --line: #d3a521 }
 .shade-wide { --shade: light-dark(#d3ebe6, #1b3f3b); --on-shade: light-dark(#11443c, #c4eee6); --line: #55a79a }
-.shade-open { --shade: light-dark(#e6ecfa, #222c44); --on-shade: light-dark(#263c70, #cdd9fa); --line: #8aa0d6 }
+.shade-open { --shade: light-dark(#efe7fa, #322748); --on-shade: light-dark(#46306f, #e0d2fa); --line: #a58fd1 }

@@ -141,3 +141,14 @@ test "the list and its download have every blank, tightest first" {
     "Total,Total,9,no limit,Open",
   ]
 }
+
+test "the page fits a phone, where a tap on a blank brings its details into view" {
+  tab = open_tab("/")
+  tab.resize(360, 700)
+  tab.click(cell(2, 2))
+  expect tab.bounding_box(css(".inspector h2")).y < 600.0
+  for evidence in ["Completed tables", "The arithmetic", "The network"] {
+    tab.click(evidence)
+    expect not tab.overflows_horizontally(css("html"))
+  }
+}

@@ -44,16 +44,13 @@ task analyze_large_table {
 }
 
 pub fn draft_of(example: Example) -> Draft {
-  Draft {
-    title: example.title,
-    notes: ["This is an example, with invented counts."],
-    original: example.sheet(),
-  }
+  Draft { title: example.title, notes: ["These counts are invented."], original: example.sheet() }
 }
 
 pub fn open(next: Draft) {
   @history.change(edit @draft, it => it = copy next)
   @chosen = none
+  Window.scroll("html", 0, 0)
 }
 
 pub fn choose(place: Place) { @chosen = place }

@@ -59,6 +59,10 @@ html, body { background: var(--paper) }
 .workbench > .method { border-color: transparent; background: none }
 .method ul { margin: 0 }
 
+@media (max-width: 34rem) {
+  .published .panel-header h2 { flex-basis: 100% }
+}
+
 @media screen and (min-width: 64rem) {
   .published { position: sticky; top: 1rem }
   .workbench { grid-template-columns: minmax(0, 8fr) minmax(0, 7fr) }

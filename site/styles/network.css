@@ -1,5 +1,5 @@
-.network { margin: 0 }
-.network svg { display: block; width: 100%; max-width: 42rem; height: auto; margin-inline: auto }
+.network { margin: 0; overflow-x: auto }
+.network svg { display: block; width: 100%; min-width: 27rem; max-width: 42rem; height: auto; margin-inline: auto }
 .network figcaption { margin-top: 0.5rem; color: var(--muted-foreground); font-size: 0.8125rem }
 .network text { fill: var(--foreground); font-size: 13px; dominant-baseline: central }
 
@@ -23,8 +23,8 @@
 }
 
 @media (prefers-reduced-motion: no-preference) {
-  .drift-to_column { animation: drift 0.7s linear infinite }
-  .drift-to_row { animation: drift 0.7s linear infinite reverse }
+  .drift-to_column { animation: drift 0.7s linear 8 }
+  .drift-to_row { animation: drift 0.7s linear 8 reverse }
 }
 
 @keyframes drift { to { stroke-dashoffset: -14 } }

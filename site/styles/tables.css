@@ -1,3 +1,6 @@
+.page .data-table tr { --row-background: var(--card) }
+.page .data-table th { background: var(--card) }
+
 .cross-table { font-variant-numeric: tabular-nums; scrollbar-gutter: auto }
 
 /* A column is as wide as it needs to be, since a number that's cut off would mislead. */
@@ -15,7 +18,7 @@
 .cell { display: block; width: 100%; padding: 0.3rem 0.55rem; border-radius: 5px; text-align: end; white-space: nowrap }
 .cell.blank { background: var(--shade); color: var(--on-shade); font-weight: 600 }
 
-.legend { display: flex; flex-wrap: wrap; gap: 0.5rem 1.3rem; margin: 0; padding: 0; list-style: none }
+.legend { display: flex; flex-wrap: wrap; gap: 0.5rem 0.9rem; margin: 0; padding: 0; list-style: none }
 .legend li { display: flex; align-items: center; gap: 0.5rem; margin: 0; font-size: 0.8125rem; line-height: 1.2 }
 .legend small { display: block; color: var(--muted-foreground) }
 
@@ -42,3 +45,8 @@ button.cell svg { display: inline; width: 0.95em; height: 0.95em; margin-inline-
 .added-note::before { margin: 0 0.4rem 2px 0 }
 
 .blank-list td { height: auto; padding-block: 0.3rem }
+
+@media (max-width: 34rem) {
+  .cross-table, .cross-table th { font-size: 0.75rem }
+  .cross-table th, .cell { padding-inline: 0.3rem }
+}

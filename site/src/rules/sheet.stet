@@ -71,6 +71,7 @@ pub fn Sheet.is_total(self, place: Place) -> Bool {
 }
 
 pub fn Sheet.name_of(self, place: Place) -> Text {
+  if place.row == @height() - 1 and place.column == @width() - 1 { return "Grand total" }
   "{@row_names[place.row]}, {@column_names[place.column]}"
 }
 

@@ -43,7 +43,7 @@ pub view Inspector(audit: Audit, place: Place, extremes: Extremes?, edit evidenc
         match @evidence {
           :tables => <CompletedTables extremes={found}/>
           :reasons => <Reasons extremes={found}/>
-          :network => <FlowNetwork audit={audit} extremes={found}/>
+          :network => <FlowNetwork key="{place.row}-{place.column}" audit={audit} extremes={found}/>
         }
       </tabs.Panel>
     }

@@ -17,9 +17,7 @@ pub view Stopped(contradiction: Contradiction) {
     <Icon name={icons.octagon_pause}/>
     <div>
       <h2>"These totals can't be met, so the analysis has stopped."</h2>
-      <p>
-        "No whole numbers make this table add up, and nothing is said about whether its blanks hold."
-      </p>
+      <p>"No counts can make this table add up. Correct it to find out whether its blanks hold."</p>
     </div>
   </section>
   <div class="workbench">

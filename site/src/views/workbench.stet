@@ -23,7 +23,7 @@ pub view Workbench(audit: Audit) {
   <Verdict audit={audit} added={desk.draft.added.size}/>
   <div class="workbench">
     <section class="published" aria-label="Your table">
-      <DraftHeader hint="Each x is shown as the range that it could hold. Click one to see how."/>
+      <DraftHeader hint="Each x is shown as its possible range. Click one to see why."/>
       <PublishedTable
         audit={audit}
         selected={@selected}
