@@ -152,3 +152,8 @@ test "the page fits a phone, where a tap on a blank brings its details into view
     expect not tab.overflows_horizontally(css("html"))
   }
 }
+
+test "clicking and typing at random breaks nothing" {
+  set_time_limit(120s)
+  open_tab("/").run_random_steps(120)
+}

@@ -90,3 +90,10 @@ test "nothing is kept after a reload" {
   tab.click("Paste a table")
   expect tab.value("Table") == "" and tab.count(css(".blank")) == 14
 }
+
+test "a blank that would have to be negative is named" {
+  tab = open_tab("/")
+  check_table(tab, "x,0,0,9\nx,x,x,1\n0,x,x,5\n5,5,5,15")
+  expect shown(tab, ".ledger :is(.sign, b)") == "+ 5 − 9 = −4"
+  expect tab.is_visible("That's all there is for “Row 2, Column 1”, but a count can't be negative.")
+}
