@@ -9,6 +9,7 @@
 .cross-table th { padding: 0.3rem 0.65rem 0.3rem 0.3rem; vertical-align: bottom; line-height: 1.2 }
 .cross-table td { padding: 2px }
 .cross-table td:first-child { padding-inline: 0.25rem 0.5rem; line-height: 1.15 }
+.cross-table td:first-child span { display: block; width: max-content; max-width: min(13em, 23vw); overflow-wrap: anywhere }
 .cross-table :is(td:last-child, tr:has(.total-name) td) { background: var(--secondary); font-weight: 600 }
 
 @media screen {
