@@ -161,6 +161,8 @@ proof fn grid_covers(
   rows = range_list(0, height)
   columns = range_list(0, width)
   sum_by_rows_or_columns(rows, columns, down, r => along_row(width, down, r), column_sum)
+
+  // With the columns' terms regrouped by row, each row covers its own cell in this column.
   prove every r in rows {
     across(r, place.column) + down(r, place.column) <= row_sum(r) + along_row(width, down, r)
   } by {
