@@ -38,7 +38,11 @@ test "every blank's tables add up, keep what's published, and reach the bounds i
       continue
     }
 
-    bounds = "{read_back(tab, "lowest")[at]}–{read_back(tab, "highest")[at]}"
+    (lowest, highest) = (read_back(tab, "lowest"), read_back(tab, "highest"))
+    moved = List.filled_by(lowest.size, i => i).filter(i => lowest[i] != highest[i])
+    expect tab.texts(css("#lowest .moved")) == moved.map(i => "{lowest[i]}")
+
+    bounds = "{lowest[at]}–{highest[at]}"
     expect tab.texts(blank) == [bounds]
     expect "{shown(tab, "#lowest .target")}–{shown(tab, "#highest .target")}" == bounds
   }
