@@ -1,5 +1,5 @@
-.network { margin: 0; overflow-x: auto }
-.network svg { display: block; width: 100%; min-width: 27rem; max-width: 42rem; height: auto; margin-inline: auto }
+.network { margin: 0 }
+.network svg { display: block; width: 100%; max-width: 42rem; height: auto; margin-inline: auto }
 .network figcaption { margin-top: 0.5rem; color: var(--muted-foreground); font-size: 0.8125rem }
 .network text { fill: var(--foreground); font-size: 13px; dominant-baseline: central }
 
@@ -20,6 +20,11 @@
   font-weight: 700;
   text-anchor: middle;
   pointer-events: none;
+}
+
+@media (max-width: 34rem) {
+  .network svg { overflow: visible }
+  .network text { font-size: 15px }
 }
 
 @media (prefers-reduced-motion: no-preference) {
