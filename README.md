@@ -43,8 +43,8 @@ site/src/rules.
 | A blank is graded as exposed just when its bounds meet, which is just when all completed tables agree on it. | bounds.stet, audit.stet |
 | The analysis stops, with no bounds, just when no table satisfies the totals. | audit.stet |
 
-The verdict covers this table alone, and says so. The page has no way to send or save a table: the
-compiler holds it to the limits in package.stet.
+The verdict covers this table alone, and says so. A table leaves the tab only by Copy or Download: the
+limits in package.stet, which the compiler enforces, rule out requests, links and storage.
 
 These are only tested:
 
