@@ -1,7 +1,7 @@
 // An argument adds up some of a sheet's rows and columns, and takes others away. Each line says
 // what its blanks come to, so the argument says what some sum of blanks comes to, in every
 // completion. That's how a limit is shown to hold without trying every table.
-import ./completion { Filling, completes, filled }
+import ./completion { Guess, completes, filled }
 import ./sheet { Line, Place, Sheet }
 
 part argument_proof
@@ -82,17 +82,17 @@ fn Argument.subtracts_no_blank_but(self, sheet: Sheet, place: Place) -> Bool {
 pub fn Argument.limits(self, sheet: Sheet, place: Place, weight: Sign, limit: Int) -> Bool {
   require sheet.is_blank(place)
   claim if result {
-    every filling: Filling {
-      if completes(sheet, filling) { weight * filling.at(place) <= limit }
+    every guess: Guess {
+      if completes(sheet, guess) { weight * guess.at(place) <= limit }
     }
   }
 
   if not @suits(sheet) or not @subtracts_no_blank_but(sheet, place) { return false }
   if @weight(place.row, place.column) != weight { return false }
-  prove every filling: Filling {
-    if completes(sheet, filling) { weight * filling.at(place) <= exact_remainder(sheet, self) }
+  prove every guess: Guess {
+    if completes(sheet, guess) { weight * guess.at(place) <= exact_remainder(sheet, self) }
   } by {
-    remainder_covers(sheet, self, filling, place)
+    remainder_covers(sheet, self, guess, place)
   }
 
   @remainder(sheet) == limit
@@ -101,16 +101,16 @@ pub fn Argument.limits(self, sheet: Sheet, place: Place, weight: Sign, limit: In
 // Whether the argument has some blanks adding up to less than nothing.
 pub fn Argument.refutes(self, sheet: Sheet) -> Bool {
   claim if result {
-    every filling: Filling { not completes(sheet, filling) }
+    every guess: Guess { not completes(sheet, guess) }
   }
 
   corner = Place { row: 0, column: 0 }
   if not @suits(sheet) or not @subtracts_no_blank_but(sheet, corner) { return false }
   if sheet.is_blank(corner) and @weight(0, 0) < 0 { return false }
-  prove every filling: Filling {
-    if completes(sheet, filling) { exact_remainder(sheet, self) >= 0 }
+  prove every guess: Guess {
+    if completes(sheet, guess) { exact_remainder(sheet, self) >= 0 }
   } by {
-    remainder_covers(sheet, self, filling, corner)
+    remainder_covers(sheet, self, guess, corner)
   }
 
   @remainder(sheet) < 0

@@ -41,9 +41,9 @@ spec fn adds_other_blanks(sheet: Sheet, argument: Argument, place: Place) -> Boo
   }
 }
 
-// What the filling puts in a blank, and 0 for a published cell.
-spec fn hidden(sheet: Sheet, filling: Filling, r: Int, c: Int) -> Int {
-  filled(filling, r, c) - printed(sheet, r, c)
+// What the guess puts in a blank, and 0 for a published cell.
+spec fn hidden(sheet: Sheet, guess: Guess, r: Int, c: Int) -> Int {
+  filled(guess, r, c) - printed(sheet, r, c)
 }
 
 // A line's cells count for it, and its total, which comes last, counts against it.
@@ -81,46 +81,46 @@ proof fn parts_differ(
   if size > 0 { parts_differ(size - 1, sign, whole, shown, term) }
 }
 
-spec fn row_term(sheet: Sheet, argument: Argument, filling: Filling, r: Int, c: Int) -> Int {
-  sign_at(argument.rows, r) * signed(hidden(sheet, filling, r, c), c, sheet.width())
+spec fn row_term(sheet: Sheet, argument: Argument, guess: Guess, r: Int, c: Int) -> Int {
+  sign_at(argument.rows, r) * signed(hidden(sheet, guess, r, c), c, sheet.width())
 }
 
-spec fn column_term(sheet: Sheet, argument: Argument, filling: Filling, r: Int, c: Int) -> Int {
-  sign_at(argument.columns, c) * signed(hidden(sheet, filling, r, c), r, sheet.height())
+spec fn column_term(sheet: Sheet, argument: Argument, guess: Guess, r: Int, c: Int) -> Int {
+  sign_at(argument.columns, c) * signed(hidden(sheet, guess, r, c), r, sheet.height())
 }
 
 // No other blank takes anything from the remainder, so this one's share is at most all of it.
-proof fn remainder_covers(sheet: Sheet, argument: Argument, filling: Filling, place: Place) {
-  require completes(sheet, filling) and argument.suits(sheet) and sheet.has(place)
+proof fn remainder_covers(sheet: Sheet, argument: Argument, guess: Guess, place: Place) {
+  require completes(sheet, guess) and argument.suits(sheet) and sheet.has(place)
   require adds_other_blanks(sheet, argument, place)
-  claim argument.weight(place.row, place.column) * hidden(sheet, filling, place.row, place.column)
+  claim argument.weight(place.row, place.column) * hidden(sheet, guess, place.row, place.column)
     <= exact_remainder(sheet, argument)
 
   rows = range_list(0, sheet.height())
   columns = range_list(0, sheet.width())
   prove every r in rows {
-    columns.sum(c => row_term(sheet, argument, filling, r, c))
+    columns.sum(c => row_term(sheet, argument, guess, r, c))
       == sign_at(argument.rows, r) * row_gap(sheet, r)
   } by {
     line_balances(
       sheet.width(),
       sign_at(argument.rows, r),
-      c => filled(filling, r, c),
+      c => filled(guess, r, c),
       c => printed(sheet, r, c),
-      c => row_term(sheet, argument, filling, r, c),
+      c => row_term(sheet, argument, guess, r, c),
     )
   }
 
   prove every c in columns {
-    rows.sum(r => column_term(sheet, argument, filling, r, c))
+    rows.sum(r => column_term(sheet, argument, guess, r, c))
       == sign_at(argument.columns, c) * column_gap(sheet, c)
   } by {
     line_balances(
       sheet.height(),
       sign_at(argument.columns, c),
-      r => filled(filling, r, c),
+      r => filled(guess, r, c),
       r => printed(sheet, r, c),
-      r => column_term(sheet, argument, filling, r, c),
+      r => column_term(sheet, argument, guess, r, c),
     )
   }
 
@@ -128,8 +128,8 @@ proof fn remainder_covers(sheet: Sheet, argument: Argument, filling: Filling, pl
     sheet.height(),
     sheet.width(),
     place,
-    (r, c) => row_term(sheet, argument, filling, r, c),
-    (r, c) => column_term(sheet, argument, filling, r, c),
+    (r, c) => row_term(sheet, argument, guess, r, c),
+    (r, c) => column_term(sheet, argument, guess, r, c),
     r => sign_at(argument.rows, r) * row_gap(sheet, r),
     c => sign_at(argument.columns, c) * column_gap(sheet, c),
   )

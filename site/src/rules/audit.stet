@@ -1,7 +1,7 @@
 // The analysis of a whole sheet: either the bounds of every blank, or why its totals can't be met.
 import ./argument { Argument }
 import ./bounds { Bounds, Tightness, are_exact }
-import ./completion { Filling, completes, is_completion }
+import ./completion { Guess, completes, is_completion }
 import ./extremes { Extremes }
 import ./network { Network }
 import ./sheet { Place, Sheet }
@@ -11,12 +11,12 @@ pub type Audit {
   pub readonly blanks: Map<Place, Bounds>,
   network: Network,
 }
-  claim any filling: Filling { completes(@sheet, filling) }
+  claim any guess: Guess { completes(@sheet, guess) }
   claim every place: Place { @blanks.has(place) == @sheet.is_blank(place) }
   claim every place, bounds in @blanks { are_exact(@sheet, place, bounds) }
 
 pub type Contradiction { pub readonly sheet: Sheet, pub readonly argument: Argument }
-  claim every filling: Filling { not completes(@sheet, filling) }
+  claim every guess: Guess { not completes(@sheet, guess) }
 
 pub type Analysis = audited(Audit) | stopped(Contradiction)
 
@@ -29,7 +29,7 @@ pub fn Analysis.is_of(self, sheet: Sheet) -> Bool {
 
 pub fn analyze(sheet: Sheet) -> Analysis {
   claim result.is_of(sheet)
-  claim (result is :audited(_)) == any filling: Filling { completes(sheet, filling) }
+  claim (result is :audited(_)) == any guess: Guess { completes(sheet, guess) }
 
   network = Network.balanced(sheet) catch blocked {
     if not blocked.argument.refutes(sheet) { panic("a blocked flow refutes the table") }
@@ -83,8 +83,8 @@ pub proof fn is_exposed_just_when_given_away(audit: Audit, place: Place) {
 spec fn is_given_away(sheet: Sheet, place: Place) -> Bool {
   require sheet.has(place)
 
-  every one: Filling {
-    every other: Filling {
+  every one: Guess {
+    every other: Guess {
       if completes(sheet, one) and completes(sheet, other) { one.at(place) == other.at(place) }
     }
   }

@@ -1,31 +1,33 @@
 // The smallest and largest number that a blank could hold, and how tightly that pins it.
-import ./completion { Filling, completes }
+import ./completion { Guess, completes }
 import ./growth { grows }
 import ./sheet { Place, Sheet }
 
 // `high` is none if the blank could be any size, as can happen when totals are blank too.
 pub data Bounds { low: Int, high: Int? }
 
-pub fn Bounds.allows(self, number: Int) -> Bool { @low <= number and number <= (@high else number) }
+pub spec fn Bounds.allows(self, number: Int) -> Bool {
+  @low <= number and number <= (@high else number)
+}
 
 // Some completed table has this number in this place.
 pub spec fn could_hold(sheet: Sheet, place: Place, number: Int) -> Bool {
   require sheet.has(place)
 
-  any filling: Filling { completes(sheet, filling) and filling.at(place) == number }
+  any guess: Guess { completes(sheet, guess) and guess.at(place) == number }
 }
 
 // No completed table goes outside the bounds, and each bound is reached by one.
 pub spec fn are_exact(sheet: Sheet, place: Place, bounds: Bounds) -> Bool {
   sheet.is_blank(place)
-    and (every filling: Filling {
-      if completes(sheet, filling) { bounds.allows(filling.at(place)) }
+    and (every guess: Guess {
+      if completes(sheet, guess) { bounds.allows(guess.at(place)) }
     })
     and could_hold(sheet, place, bounds.low)
     and match bounds.high {
       some(high) => could_hold(sheet, place, high)
-      none => any first: Filling {
-        any second: Filling { grows(sheet, place, first, second) }
+      none => any first: Guess {
+        any second: Guess { grows(sheet, place, first, second) }
       }
     }
 }

@@ -6,22 +6,30 @@ pub data Filling { rows: List<List<Int>> }
 
 pub fn Filling.at(self, place: Place) -> Int { @rows[place.row][place.column] }
 
+// What a reader might suppose the cells to be. A Filling's numbers have 64 bits and these have no
+// limit, so a claim about every guess leaves out no table, however large its numbers are.
+pub spec data Guess { rows: List<List<Int>> }
+
+pub spec fn Filling.as_guess(self) -> Guess { Guess { rows: @rows } }
+
+pub spec fn Guess.at(self, place: Place) -> Int { filled(self, place.row, place.column) }
+
 // This gives 0 outside the table, since a lemma's closures have to work on any index.
-pub spec fn filled(filling: Filling, r: Int, c: Int) -> Int {
-  if 0 <= r < filling.rows.size and 0 <= c < filling.rows[r].size { filling.rows[r][c] } else { 0 }
+pub spec fn filled(guess: Guess, r: Int, c: Int) -> Int {
+  if 0 <= r < guess.rows.size and 0 <= c < guess.rows[r].size { guess.rows[r][c] } else { 0 }
 }
 
-pub spec fn has_shape(sheet: Sheet, filling: Filling) -> Bool {
-  filling.rows.size == sheet.height() and every row in filling.rows { row.size == sheet.width() }
+pub spec fn has_shape(sheet: Sheet, guess: Guess) -> Bool {
+  guess.rows.size == sheet.height() and every row in guess.rows { row.size == sheet.width() }
 }
 
-// The filling has no negative number, keeps every published cell and total, and adds up both ways.
-pub spec fn completes(sheet: Sheet, filling: Filling) -> Bool {
-  rows = filling.rows
+// The guess has no negative number, keeps every published cell and total, and adds up both ways.
+pub spec fn completes(sheet: Sheet, guess: Guess) -> Bool {
+  rows = guess.rows
   last_row = sheet.height() - 1
   last_column = sheet.width() - 1
 
-  has_shape(sheet, filling)
+  has_shape(sheet, guess)
     and (every r in 0..sheet.height() {
       every c in 0..sheet.width() {
         rows[r][c] >= 0 and if sheet.cells[r][c] is some(count) { rows[r][c] == count }
@@ -36,7 +44,7 @@ pub spec fn completes(sheet: Sheet, filling: Filling) -> Bool {
 }
 
 pub fn is_completion(sheet: Sheet, filling: Filling) -> Bool {
-  claim result == completes(sheet, filling)
+  claim result == completes(sheet, filling.as_guess())
 
   rows = filling.rows
   if rows.size != sheet.height() or rows.any(row => row.size != sheet.width()) { return false }

@@ -19,10 +19,10 @@ pub type Extremes {
   pub readonly ceiling: Argument?,
 }
   claim are_exact(@sheet, @place, @bounds)
-  claim completes(@sheet, @lowest) and @lowest.at(@place) == @bounds.low
-  claim completes(@sheet, @highest) and match @bounds.high {
+  claim completes(@sheet, @lowest.as_guess()) and @lowest.at(@place) == @bounds.low
+  claim completes(@sheet, @highest.as_guess()) and match @bounds.high {
     some(high) => @highest.at(@place) == high
-    none => grows(@sheet, @place, @lowest, @highest)
+    none => grows(@sheet, @place, @lowest.as_guess(), @highest.as_guess())
   }
 
 // `network` has to be this sheet's, and balanced.

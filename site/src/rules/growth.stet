@@ -1,9 +1,9 @@
 // What it takes to say that a blank has no upper limit.
-import ./completion { Filling, completes, filled, has_shape }
+import ./completion { Filling, Guess, completes, filled, has_shape }
 import ./sheet { Place, Sheet }
 
 // From one completed table to the other, this blank goes up and no cell goes down.
-pub spec fn grows(sheet: Sheet, place: Place, first: Filling, second: Filling) -> Bool {
+pub spec fn grows(sheet: Sheet, place: Place, first: Guess, second: Guess) -> Bool {
   sheet.has(place)
     and completes(sheet, first)
     and completes(sheet, second)
@@ -14,8 +14,9 @@ pub spec fn grows(sheet: Sheet, place: Place, first: Filling, second: Filling) -
 }
 
 pub fn is_growth(sheet: Sheet, place: Place, first: Filling, second: Filling) -> Bool {
-  proved require sheet.has(place) and completes(sheet, first) and completes(sheet, second)
-  claim if result { grows(sheet, place, first, second) }
+  proved require sheet.has(place)
+  proved require completes(sheet, first.as_guess()) and completes(sheet, second.as_guess())
+  claim if result { grows(sheet, place, first.as_guess(), second.as_guess()) }
 
   for r in 0..sheet.height() {
     for c in 0..sheet.width() {
@@ -27,13 +28,7 @@ pub fn is_growth(sheet: Sheet, place: Place, first: Filling, second: Filling) ->
 }
 
 // Such a step can always be taken again, which is why a blank that grows has no upper limit.
-pub proof fn keeps_growing(
-  sheet: Sheet,
-  place: Place,
-  first: Filling,
-  second: Filling,
-  third: Filling,
-) {
+pub proof fn keeps_growing(sheet: Sheet, place: Place, first: Guess, second: Guess, third: Guess) {
   require grows(sheet, place, first, second) and has_shape(sheet, third)
   require every r in 0..sheet.height() {
     every c in 0..sheet.width() { third.rows[r][c] == 2 * second.rows[r][c] - first.rows[r][c] }

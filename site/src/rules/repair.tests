@@ -6,6 +6,8 @@ fn audit_of(sheet: Sheet) -> Audit {
   audit
 }
 
+fn allows(bounds: Bounds, number: Int) -> Bool { bounds.low <= number <= (bounds.high else number) }
+
 fn repair_corner(rows: List<List<Int>>) -> Repair? {
   suggest_repair(try audit_of(sheet_of(rows)).extremes(at(0, 0)))
 }
@@ -32,8 +34,8 @@ test "a repair widens its blank just as it says, and narrows no other" (seed: u3
     expect after.blanks.get(place) == repair.bounds and repair.bounds != bounds
     for other, was in before.blanks {
       expect after.blanks.get(other) is some(now)
-        and now.allows(was.low)
-        and now.allows(was.high else was.low)
+        and allows(now, was.low)
+        and allows(now, was.high else was.low)
     }
   }
 }
