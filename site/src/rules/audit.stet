@@ -3,6 +3,7 @@ import ./argument { Argument }
 import ./bounds { Bounds, Tightness, are_exact }
 import ./completion { Guess, completes, is_completion }
 import ./extremes { Extremes }
+import ./growth { Limit, passes }
 import ./network { Network }
 import ./sheet { Place, Sheet }
 
@@ -77,6 +78,10 @@ pub proof fn is_exposed_just_when_given_away(audit: Audit, place: Place) {
   require audit.sheet.is_blank(place)
   claim audit.blanks.get(place) is some(bounds)
     and (bounds.tightness() == :exposed) == is_given_away(audit.sheet, place)
+
+  if audit.blanks.get(place) is some(bounds) and bounds.high is none {
+    passes(audit.sheet, place, Limit { number: bounds.low })
+  }
 }
 
 // All the ways of completing the table agree about this cell.

@@ -1,6 +1,6 @@
 // The smallest and largest number that a blank could hold, and how tightly that pins it.
 import ./completion { Guess, completes }
-import ./growth { grows }
+import ./growth { passes_every_number }
 import ./sheet { Place, Sheet }
 
 // `high` is none if the blank could be any size, as can happen when totals are blank too.
@@ -26,9 +26,7 @@ pub spec fn are_exact(sheet: Sheet, place: Place, bounds: Bounds) -> Bool {
     and could_hold(sheet, place, bounds.low)
     and match bounds.high {
       some(high) => could_hold(sheet, place, high)
-      none => any first: Guess {
-        any second: Guess { grows(sheet, place, first, second) }
-      }
+      none => passes_every_number(sheet, place)
     }
 }
 
