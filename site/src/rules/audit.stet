@@ -1,6 +1,6 @@
 // The analysis of a whole sheet: either the bounds of every blank, or why its totals can't be met.
 import ./argument { Argument }
-import ./bounds { Bounds, Tightness, are_exact }
+import ./bounds { Bounds, Tightness, are_exact, exact_bounds_agree }
 import ./completion { Guess, completes, is_completion }
 import ./extremes { Extremes }
 import ./growth { Limit, passes }
@@ -66,7 +66,13 @@ pub fn Audit.extremes(self, place: Place) -> Extremes? {
   claim (result is none) == not @sheet.is_blank(place)
   claim if result is some(found) { identical(found.sheet, @sheet) and found.place == place }
 
-  if @sheet.is_blank(place) { Extremes.find(@sheet, @network, place) } else { none }
+  // So the tables that a click shows reach the very bounds that are in the blank's cell.
+  claim if result is some(found) { @blanks.get(place) == found.bounds }
+
+  shown = try @blanks.get(place)
+  found = Extremes.find(@sheet, @network, place)
+  proof exact_bounds_agree(@sheet, place, shown, found.bounds)
+  found
 }
 
 pub fn Audit.count(self, tightness: Tightness) -> Int {

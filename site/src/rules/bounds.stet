@@ -1,6 +1,6 @@
 // The smallest and largest number that a blank could hold, and how tightly that pins it.
 import ./completion { Guess, completes }
-import ./growth { passes_every_number }
+import ./growth { Limit, passes, passes_every_number }
 import ./sheet { Place, Sheet }
 
 // `high` is none if the blank could be any size, as can happen when totals are blank too.
@@ -28,6 +28,15 @@ pub spec fn are_exact(sheet: Sheet, place: Place, bounds: Bounds) -> Bool {
       some(high) => could_hold(sheet, place, high)
       none => passes_every_number(sheet, place)
     }
+}
+
+// A blank has only one pair of exact bounds, however they're found.
+pub proof fn exact_bounds_agree(sheet: Sheet, place: Place, one: Bounds, other: Bounds) {
+  require are_exact(sheet, place, one) and are_exact(sheet, place, other)
+  claim one == other
+
+  if one.high is none and other.high is some(high) { passes(sheet, place, Limit { number: high }) }
+  if other.high is none and one.high is some(high) { passes(sheet, place, Limit { number: high }) }
 }
 
 pub table Tightness | label: Str | meaning: Str {
