@@ -9,6 +9,7 @@ with test_tabs
 test "the first table shows each blank's bounds, shaded by how tight they are" {
   tab = open_tab("/")
   expect tab.texts(css(".verdict h2")) == ["No. The totals give away 1 of 14 blanks."]
+  expect tab.count(css(".verdict-failed")) == 1
   expect tab.has_text(css(".verdict"), "This verdict covers this table alone.")
   expect tab.texts(css(".published .blank")) == [
     "2–16", "0–14", "0–2", "0–2", "4", "0–14", "0–14", "0–12", "6–17", "3–11", "0–8", "0–8", "0–11",

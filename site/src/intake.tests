@@ -77,6 +77,7 @@ test "a table with tight blanks, or with none, doesn't get a plain yes" {
   check_table(tab, "x,x,1\nx,x,9\n5,5,10")
   expect shown(tab, ".verdict h2")
     == "Only just. None is exposed, but the totals narrow 4 of 4 blanks to 2 or 3 values."
+  expect tab.count(css(".verdict-doubtful")) == 1
   check_table(tab, "1,1\n1,1")
   expect shown(tab, ".verdict h2") == "The table adds up, and has no blanks to check."
 }

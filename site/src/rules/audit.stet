@@ -90,13 +90,30 @@ pub proof fn is_exposed_just_when_given_away(audit: Audit, place: Place) {
   }
 }
 
-// All the ways of completing the table agree about this cell.
-spec fn is_given_away(sheet: Sheet, place: Place) -> Bool {
-  require sheet.has(place)
+pub proof fn is_tight_just_when_nearly_given_away(audit: Audit, place: Place) {
+  require audit.sheet.is_blank(place)
+  claim audit.blanks.get(place) is some(bounds)
+    and (bounds.tightness() is :exposed | :tight) == is_nearly_given_away(audit.sheet, place)
 
+  if audit.blanks.get(place) is some(bounds) and bounds.high is none {
+    passes(audit.sheet, place, Limit { number: bounds.low + 2 })
+  }
+}
+
+// All the ways of completing the table agree about this cell.
+pub spec fn is_given_away(sheet: Sheet, place: Place) -> Bool {
   every one: Guess {
     every other: Guess {
       if completes(sheet, one) and completes(sheet, other) { one.at(place) == other.at(place) }
+    }
+  }
+}
+
+// No two of them differ here by more than 2, which leaves at most 3 values.
+pub spec fn is_nearly_given_away(sheet: Sheet, place: Place) -> Bool {
+  every one: Guess {
+    every other: Guess {
+      if completes(sheet, one) and completes(sheet, other) { one.at(place) - other.at(place) <= 2 }
     }
   }
 }

@@ -49,6 +49,15 @@ pub table Tightness | label: Str | meaning: Str {
 
 pub fn Bounds.tightness(self) -> Tightness {
   claim (result == :exposed) == (@high == @low)
+  claim match @high {
+    none => result == :open
+    some(high) => if @low <= high {
+      values = high - @low + 1
+      (result == :tight) == (2 <= values <= 3)
+        and (result == :narrow) == (4 <= values <= 10)
+        and (result == :wide) == (values >= 11)
+    }
+  }
 
   high = @high else return :open
   match high - @low {

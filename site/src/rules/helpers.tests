@@ -1,4 +1,5 @@
 import random
+import ./audit { Audit, analyze }
 import ./sheet { Count, Place, Sheet }
 
 // This stands for a blank in `sheet_of`.
@@ -11,6 +12,11 @@ pub fn sheet_of(rows: List<List<Int>>) -> Sheet {
     List.filled_by(rows[0].size, c => "C{c}"),
     rows.map(row => row.map(number => Count.of(number))),
   ) else panic("a test's rows make a table")
+}
+
+pub fn audit_of(sheet: Sheet) -> Audit {
+  :audited(audit) = analyze(sheet) else panic("the table adds up")
+  audit
 }
 
 pub fn at(row: Size, column: Size) -> Place { Place { row, column } }

@@ -1,10 +1,4 @@
-import ./audit { Audit, analyze }
-import ./helpers { at, sheet_of, small_sheet, x }
-
-fn audit_of(sheet: Sheet) -> Audit {
-  :audited(audit) = analyze(sheet) else panic("the table adds up")
-  audit
-}
+import ./helpers { at, audit_of, sheet_of, small_sheet, x }
 
 fn allows(bounds: Bounds, number: Int) -> Bool { bounds.low <= number <= (bounds.high else number) }
 

@@ -1,26 +1,7 @@
 // The answer to the page's question, and how far it can be trusted.
 import icons { Icon }
 import ../rules/audit { Audit }
-
-type Standing = failed | doubtful | held | no_blanks
-
-fn standing_of(audit: Audit) -> Standing {
-  if audit.count(:exposed) > 0 { return :failed }
-  if audit.count(:tight) > 0 { return :doubtful }
-  if audit.blanks.size > 0 { :held } else { :no_blanks }
-}
-
-fn headline(audit: Audit) -> Text {
-  blanks = audit.blanks.size.with_noun("blank", "blanks")
-  (exposed, tight) = (audit.count(:exposed).with_commas(), audit.count(:tight).with_commas())
-  match standing_of(audit) {
-    :failed => "No. The totals give away {exposed} of {blanks}."
-    :doubtful =>
-      "Only just. None is exposed, but the totals narrow {tight} of {blanks} to 2 or 3 values."
-    :held => "Yes. The totals give away none of the {blanks}."
-    :no_blanks => "The table adds up, and has no blanks to check."
-  }
-}
+import ../rules/verdict { headline, standing_of }
 
 // `added` is how many of the blanks aren't in the analyst's own copy of the table.
 pub view Verdict(audit: Audit, added: Int) {

@@ -1,0 +1,22 @@
+import ./helpers { audit_of, sheet_of, x }
+
+fn headline_for(rows: List<List<Int>>) -> Text { headline(audit_of(sheet_of(rows))) }
+
+test "three values get only just, and four get a yes" {
+  expect headline_for([[x, x, 2], [x, x, 9], [5, 6, 11]])
+    == "Only just. None is exposed, but the totals narrow 4 of 4 blanks to 2 or 3 values."
+  expect headline_for([[x, x, 3], [x, x, 9], [6, 6, 12]])
+    == "Yes. The totals give away none of the 4 blanks."
+}
+
+test "the tightest blank decides, and only those like it are counted" {
+  expect headline_for([[x, x, 1], [x, x, 20], [x, x, 20], [20, 21, 41]])
+    == "Only just. None is exposed, but the totals narrow 2 of 6 blanks to 2 or 3 values."
+  expect headline_for([[x, x, 1], [x, x, 20], [x, 7, 20], [23, 18, 41]])
+    == "No. The totals give away 1 of 5 blanks."
+}
+
+test "a blank that can only be 0 is given away, and one with no upper limit isn't" {
+  expect headline_for([[x, 0], [0, 0]]) == "No. The totals give away 1 of 1 blank."
+  expect headline_for([[x, x], [x, x]]) == "Yes. The totals give away none of the 4 blanks."
+}
