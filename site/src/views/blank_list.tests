@@ -1,0 +1,53 @@
+import test_tabs { BrowserTab, css, open_tab, wait }
+import ../helpers { check_table }
+
+with test_tabs
+
+// Every inner cell is blank, and there are more of them than fit on one page of the list.
+const row_totals = [21, 22, 23, 24, 1000]
+const column_totals = [1045, 14, 13, 12, 5, 1]
+const grand_total = 1090
+
+fn open_table() -> BrowserTab {
+  rows = row_totals.map(total => "x,".repeat(column_totals.size) + "{total}\n")
+  tab = open_tab("/")
+  check_table(
+    tab,
+    rows.join("") + column_totals.map(total => "{total},").join("") + "{grand_total}",
+  )
+  tab
+}
+
+// In such a table a blank is at most its smaller total, and at least what the others can't hold.
+fn every_blank(separator: Str) -> List<Text> {
+  var lines = List<Text>()
+  for r, across in row_totals {
+    for c, down in column_totals {
+      (low, high) = (max(across + down - grand_total, 0), min(across, down))
+      status = if down == 1 { "Tight" } else if down == 5 { "Narrow" } else { "Wide" }
+      lines.push(["Row {r + 1}", "Column {c + 1}", "{low}", "{high}", status].join(separator))
+    }
+  }
+
+  lines.sorted()
+}
+
+fn listed(tab: BrowserTab) -> List<Text> {
+  tab.texts(css(".blank-list tbody tr")).map(row => row.replace(",", ""))
+}
+
+test "the list's pages have every blank once, with its own bounds" {
+  tab = open_table()
+  first_page = listed(tab)
+  tab.click("Next page")
+  expect (first_page + listed(tab)).sorted() == every_blank(" ")
+}
+
+test "the download has every blank, even while the list is searched" {
+  tab = open_table()
+  tab.type("Search", "Narrow")
+  wait(1s)
+  expect listed(tab).size == row_totals.size
+  tab.click("Download")
+  expect tab.downloads()[0].text().lines()[1..].map(line => Text(line)).sorted() == every_blank(",")
+}
