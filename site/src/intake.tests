@@ -38,6 +38,19 @@ test "a paste on the page is analyzed at once, or opens the editor if it can't b
   expect tab.has_text(css(".preview"), "That isn't a table yet.")
 }
 
+test "a table with a subtotal gets no verdict, and the editor says why" {
+  tab = open_tab("/")
+  tab.paste("Edit", ",A,Total\nP,x,1\nSubtotal,1,1\nCanada,1,1")
+  expect tab.has_text(css(".preview"), "“Subtotal” looks like a subtotal.")
+  expect tab.is_disabled("Check the blanks") and tab.count(css(".blank")) == 14
+}
+
+test "a guess about the totals is shown above the table" {
+  tab = open_tab("/")
+  tab.paste("Edit", square.replace("\nTotal", "\nCanada"))
+  expect tab.has_text(css(".published header"), "“Canada” is taken as the row of totals.")
+}
+
 test "a file is opened, in UTF-8 or as Excel saves it" {
   tab = open_tab("/")
   tab.add_file("new.csv", "text/csv", "\u{feff}{square}".bytes)

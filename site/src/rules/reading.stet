@@ -2,7 +2,9 @@
 import csv
 import unicode
 import ./sheet { Count, Sheet }
-import ./wording { is_blank_mark, is_entry, read_count, says_total, suggests_total }
+import ./wording { is_blank_mark, is_entry, read_count, says_subtotal, says_total, suggests_total }
+
+part totals
 
 // That's room for every six-digit industry in every province and territory.
 pub const max_cells = 20_000
@@ -18,6 +20,7 @@ pub type Unreadable =
   | bad_quotes(line: Int)
   | uneven(row: Text, cells: Int, expected: Int)
   | unnamed(Axis)
+  | subtotal(name: Text)
   | two_totals(first: Text, second: Text)
   | bad_entry(row: Text, column: Text, text: Text)
 
@@ -28,6 +31,7 @@ pub fn Unreadable.message(self) -> Text {
     :bad_quotes(line) => "Line {line} has a stray quotation mark or line break."
     :uneven(row, cells, expected) => "The row that begins “{row}” has {cells.with_noun("cell", "cells")}, but the first row has {expected}."
     :unnamed(axis) => "Give each {axis.name} a name, and call the one with the totals “Total”."
+    :subtotal(name) => "“{name}” looks like a subtotal. Subtotals can't be checked here, so keep just the overall total, and call it “Total”."
     :two_totals(first, second) => "“{first}” and “{second}” both look like totals. Subtotals can't be checked here, so keep just the overall total."
     :bad_entry(row, column, "") =>
       "The cell for {row}, {column} is empty. Write 0 for none, or x for a blank."
@@ -131,15 +135,7 @@ fn names_from(cells: [Text], axis: Axis) -> List<Text> {
 
 // The positions of the names, with that of the totals moved to the end.
 fn totals_last(names: [Text], axis: Axis, edit notes: List<Text>) -> List<Size> {
-  positions = List.filled_by(names.size, at => Size(at))
-  named = positions.filter(at => says_total(names[at]))
-  if named is [first, second, ..] { fail Unreadable.two_totals(names[first], names[second]) }
-
-  last = Size(names.size - 1)
-  total = named.first() else positions.last_where(at => suggests_total(names[at])) else last
-  if named.is_empty() {
-    notes.push("“{names[total]}” is taken as the {axis.name} of totals.")
-  }
-
-  positions.filter(at => at != total) + [total]
+  total = find_totals(names)
+  if note_on_totals(names, total, axis) is some(note) { notes.push(note) }
+  List.filled_by(names.size, at => Size(at)).filter(at => at != total) + [total]
 }

@@ -38,6 +38,23 @@ test "Canada is an ordinary row if another is called Total" {
     == ["Mexico", "Canada", "Total"]
 }
 
+test "a subtotal is refused, whatever the overall total is called" {
+  name = each("Subtotal", "Subtotals", "Sub-total", "Sous-total")
+  overall = each("Canada", "Total", "Country")
+  expect read_table(",A,Total\nP,1,1\n{name},1,1\n{overall},1,1") fails Unreadable.subtotal(name)
+  expect read_table(",A,{name},{overall}\nP,1,1,1\nTotal,1,1,1") fails Unreadable.subtotal(name)
+}
+
+test "a total that may be a subtotal is pointed out" {
+  names = each(
+    ["P", "Atlantic total", "Q", "Country"],
+    ["Atlantic total", "P", "Q", "Canada"],
+    ["Canada", "P", "Q", "Atlantic total"],
+  )
+  expect read_table(",A,Total" + names.map(name => "\n{name},1,1").join("")).notes
+    == ["“Atlantic total” is taken as the row of totals."]
+}
+
 test "bare numbers are given names" {
   reading = read_table("x,1200,1203\n4,x,9\n7,1205,1212")
   expect reading.sheet.cells == small and reading.notes.size == 1

@@ -31,7 +31,18 @@ fn words_of(name: Str) -> List<Text> {
 }
 
 pub fn says_total(name: Str) -> Bool {
-  words_of(name).any(word => word is "total" | "totals" | "totaux" | "subtotal")
+  words_of(name).any(word => word is "total" | "totals" | "totaux")
+}
+
+// A hyphen counts as a space.
+const subtotal_phrases: List<Text> = [
+  "subtotal", "subtotals", "sub total", "sub totals", "soustotal", "sous total", "sous totaux",
+  "total partiel", "totaux partiels",
+]
+
+pub fn says_subtotal(name: Str) -> Bool {
+  spaced = " {words_of(name).join(" ")} "
+  subtotal_phrases.any(phrase => spaced.contains(" {phrase} "))
 }
 
 // These names stand for a total only if no other line says that it's one.

@@ -16,3 +16,8 @@ test "totals are known by their names" {
   expect suggests_total(each("Canada", "Canada 1", "All industries", "Ensemble des industries"))
   expect not suggests_total(each("All other industries", "Atlantic Canada", "Alloys", ""))
 }
+
+test "so are subtotals, however they're spelled" {
+  expect says_subtotal(each("Subtotal", "SUBTOTALS", "Sub-total", "Sub total 2", "Atlantic (subtotal)", "Sous-total", "Sous‑totaux", "Total partiel"))
+  expect not says_subtotal(each("Total", "Sub shops", "Clubs, total", "Sous-traitance", ""))
+}
