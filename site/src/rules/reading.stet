@@ -4,6 +4,7 @@ import unicode
 import ./sheet { Count, Sheet }
 import ./wording { is_blank_mark, is_entry, read_count, says_subtotal, says_total, suggests_total }
 
+part layout
 part totals
 
 // That's room for every six-digit industry in every province and territory.
@@ -48,20 +49,8 @@ pub fn read_table(text: Str) -> Reading fails Unreadable {
   if grid.size < 3 or grid[0].size < 3 { fail Unreadable.no_table }
   if (grid.size - 1) * (grid[0].size - 1) > max_cells { fail Unreadable.too_large }
 
-  row_names = names_from(grid[1..].map(row => row[0]), :row)
-  column_names = names_from(grid[0][1..], :column)
-  rows = totals_last(row_names, :row, edit notes)
-  columns = totals_last(column_names, :column, edit notes)
-  cells =
-    rows.map(r => columns.map(c => read_entry(grid[r + 1][c + 1], row_names[r], column_names[c])))
-  sheet = Sheet.from(rows.map(r => row_names[r]), columns.map(c => column_names[c]), cells)
-    else panic("the grid was squared up")
+  sheet = sheet_from(grid, edit notes)
   Reading { sheet, notes }
-}
-
-fn read_entry(text: Str, row: Str, column: Str) -> Count? {
-  if is_blank_mark(text) { return none }
-  read_count(text) else fail Unreadable.bad_entry(row, column, text)
 }
 
 // Splits the text into trimmed cells, leaving out empty rows.
@@ -121,21 +110,4 @@ fn add_names(edit grid: List<List<Text>>, edit notes: List<Text>) {
 
   grid.insert(0, List.filled(width, Text("")) + ["Total"])
   notes.push("The table has no names, so its last row and column are taken as the totals.")
-}
-
-fn names_from(cells: [Text], axis: Axis) -> List<Text> {
-  if cells.all(cell => is_entry(cell)) { fail Unreadable.unnamed(axis) }
-  stand_in = if axis == :row { "Row" } else { "Column" }
-  List.filled_by(cells.size, at => if cells[at].is_empty() {
-    "{stand_in} {at + 1}"
-  } else {
-    cells[at]
-  })
-}
-
-// The positions of the names, with that of the totals moved to the end.
-fn totals_last(names: [Text], axis: Axis, edit notes: List<Text>) -> List<Size> {
-  total = find_totals(names)
-  if note_on_totals(names, total, axis) is some(note) { notes.push(note) }
-  List.filled_by(names.size, at => Size(at)).filter(at => at != total) + [total]
 }

@@ -18,6 +18,17 @@ test "totals are known by their names" {
 }
 
 test "so are subtotals, however they're spelled" {
-  expect says_subtotal(each("Subtotal", "SUBTOTALS", "Sub-total", "Sub total 2", "Atlantic (subtotal)", "Sous-total", "Sous‑totaux", "Total partiel"))
+  expect says_subtotal(
+    each(
+      "Subtotal",
+      "SUBTOTALS",
+      "Sub-total",
+      "Sub total 2",
+      "Atlantic (subtotal)",
+      "Sous-total",
+      "Sous‑totaux",
+      "Total partiel",
+    )
+  )
   expect not says_subtotal(each("Total", "Sub shops", "Clubs, total", "Sous-traitance", ""))
 }
