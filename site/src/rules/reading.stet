@@ -88,7 +88,10 @@ fn without_captions(rows: [List<Text>], edit notes: List<Text>) -> List<List<Tex
 // the empty corner is easily lost from the start of a paste.
 fn square_up(edit grid: List<List<Text>>) {
   has_names = not grid[0].all(cell => is_entry(cell))
-  is_one_short = grid[1..].all(row => used_size(row) == used_size(grid[0]) + 1)
+
+  // If the first row has as many cells as the next, it's the last column that lacks a name.
+  is_one_short =
+    grid[0].size < grid[1].size and grid[1..].all(row => used_size(row) == used_size(grid[0]) + 1)
   if has_names and is_one_short and not grid[0][0].is_empty() { grid[0].insert(0, "") }
 
   width = used_size(grid[0])

@@ -55,6 +55,11 @@ test "a total that may be a subtotal is pointed out" {
     == ["“Atlantic total” is taken as the row of totals."]
 }
 
+test "a last column with no name isn't mistaken for a lost corner, which would shift every name" {
+  text = "Province,Mines,Farms,\nP,1,x,3\nTotal,1,2,3"
+  expect read_table(text) fails Unreadable.uneven("P", 4, 3)
+}
+
 test "bare numbers are given names" {
   reading = read_table("x,1200,1203\n4,x,9\n7,1205,1212")
   expect reading.sheet.cells == small and reading.notes.size == 1
@@ -86,4 +91,100 @@ test "no jumble of cells makes the reader panic" (picks: List<u8>) {
   pieces = ["x", "1", ",", ",", "\n", "\t", "Total", "\"", "é", " ", "1,1\n", ",A,B\n"]
   text = picks.map(pick => pieces[pick % pieces.size]).join("")
   _ = read_table(text) catch problem { expect not problem.message().is_empty() }
+}
+
+// A paste is written out from these choices, with no help from the code that reads it.
+
+type Separator = tab | comma | semicolon
+type Lines = Int where 1 <= it <= 4
+
+// `total_at` wraps round, so the totals may come first, last or among the other lines.
+type Side { lines: Lines, total_at: u8, says_total: Bool }
+
+type Paste {
+  rows: Side,
+  columns: Side,
+  separator: Separator,
+  corner: Corner,
+  has_captions: Bool,
+  has_spare_column: Bool,
+  ends_lines_in_cr_lf: Bool,
+  groups_digits: Bool,
+  blanks: u32,
+}
+
+type Corner = titled | empty | lost
+
+const row_pool: List<Text> = ["Yukon", "Québec, QC", "Atlantic Canada", "All other regions"]
+const column_pool: List<Text> = ["Oil; gas", "2111", "6\" pipe", "Totalisators"]
+
+fn Side.total(self) -> Size { Size(@total_at % (@lines + 1)) }
+
+fn Side.names(self, pool: [Text], other_name: Str) -> List<Text> {
+  var names = List.filled_by(Size(@lines), at => pool[at])
+  names.insert(@total(), if @says_total { "Total" } else { other_name })
+  names
+}
+
+// No two cells have the same number, so one that strays is noticed.
+fn Paste.cell(self, row: Size, column: Size) -> Int? {
+  if (@blanks >> (5 * row + column)) % 2 == 1 { none } else { 1000 * (row + 1) + column }
+}
+
+fn Paste.text(self, row_names: [Text], column_names: [Text]) -> Text {
+  corner: List<Text> = match @corner {
+    :titled => ["Geography"]
+    :empty => [""]
+    :lost => []
+  }
+
+  var grid: List<List<Text>> = [corner + column_names]
+  for r, name in row_names {
+    grid.push(
+      [name] + List.filled_by(column_names.size, c => match @cell(r, c) {
+        some(count) => if @groups_digits { count.with_commas() } else { "{count}" }
+        none => "x"
+      })
+    )
+  }
+
+  separator = match @separator {
+    :tab => "\t"
+    :comma => ","
+    :semicolon => ";"
+  }
+
+  var lines = grid.map(
+    row => row.map(cell => quoted(cell, separator)).join(separator)
+      + if @has_spare_column { separator } else { "" }
+  )
+  if @has_captions { lines = [Text("Business counts")] + lines + ["x suppressed"] }
+  lines.join(if @ends_lines_in_cr_lf { "\r\n" } else { "\n" })
+}
+
+fn quoted(cell: Str, separator: Str) -> Text {
+  if cell.contains(separator) or cell.has('"') { "\"{cell.replace("\"", "\"\"")}\"" } else { cell }
+}
+
+test "however a table is pasted, each cell is found under its own two names" (paste: Paste) {
+  row_names = paste.rows.names(row_pool, "Canada")
+  column_names = paste.columns.names(column_pool, "All industries")
+  reading = read_table(paste.text(row_names, column_names))
+  sheet = reading.sheet
+
+  (total_row, total_column) = (row_names[paste.rows.total()], column_names[paste.columns.total()])
+  expect sheet.row_names == row_names.filter(name => name != total_row) + [total_row]
+  expect sheet.column_names == column_names.filter(name => name != total_column) + [total_column]
+  for r, row_name in sheet.row_names {
+    for c, column_name in sheet.column_names {
+      row = row_names.find(row_name) else panic("the names were compared")
+      column = column_names.find(column_name) else panic("the names were compared")
+      expect sheet.cells[r][c].map(count => Int(count)) == paste.cell(row, column)
+    }
+  }
+
+  notes = reading.notes.join(" ")
+  expect paste.rows.says_total or notes.contains("“Canada” is taken as the row of totals.")
+  expect paste.columns.says_total
+    or notes.contains("“All industries” is taken as the column of totals.")
 }

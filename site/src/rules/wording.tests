@@ -4,6 +4,11 @@ test "counts are read in English and French groupings" {
   expect read_count("999,999,999,999") == 999_999_999_999
 }
 
+test "every count reads back, plain or grouped" (count: Count) {
+  grouped = count.with_commas()
+  expect read_count(each("{count}", grouped, grouped.replace(",", " "))) == count
+}
+
 test "anything that isn't plainly a whole number is refused" {
   expect read_count(
     each("", "-3", "+3", "1.5", "1,5", "0,500", "12 34", ",123", "..", "12E", "1000000000000")
