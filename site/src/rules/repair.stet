@@ -3,7 +3,7 @@
 // A blank can move only if flow can go round a loop through it. So this starts from each extreme,
 // and looks for the cheapest loop that would take the blank past it, if published cells were pipes
 // too.
-import ./bounds { Bounds }
+import ./bounds { Bounds, are_exact }
 import ./completion { Filling }
 import ./extremes { Extremes }
 import ./network { Network, Node, pipe_at }
@@ -20,6 +20,10 @@ Cost is Ordered
 type Detour { cost: Cost = Cost {}, places: List<Place> = [] }
 
 pub fn suggest_repair(extremes: Extremes) -> Repair? {
+  claim if result is some(repair) {
+    are_exact(extremes.sheet.with_blanks(repair.places), extremes.place, repair.bounds)
+  }
+
   (sheet, place) = (extremes.sheet, extremes.place)
   pipe = pipe_at(sheet, place)
   upward = cheapest_detour(sheet, extremes.highest, place, pipe.to, pipe.from)
@@ -32,9 +36,9 @@ pub fn suggest_repair(extremes: Extremes) -> Repair? {
   detours = [upward, downward].filter_map(detour => detour)
   best = try detours.min_by(detour => detour.cost)
 
-  repaired = sheet.with_blanks(best.places)
-  network = Network.balanced(repaired) catch _ { panic("more blanks can't make totals disagree") }
   places = best.places.sorted_by(added => (added.row, added.column))
+  repaired = sheet.with_blanks(places)
+  network = Network.balanced(repaired) catch _ { panic("more blanks can't make totals disagree") }
   Repair { places, bounds: Extremes.find(repaired, network, place).bounds }
 }
 

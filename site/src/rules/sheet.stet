@@ -91,6 +91,13 @@ pub fn Sheet.total_of(self, line: Line) -> Place {
 }
 
 pub fn Sheet.with_blanks(self, places: [Place]) -> Sheet {
+  claim result.row_names == @row_names and result.column_names == @column_names
+  claim every place: Place {
+    if @has(place) {
+      result.at(place) == if places.has(place) { none } else { @at(place) }
+    }
+  }
+
   var cells = @cells
   for place in places { cells[place.row][place.column] = none }
   Sheet { row_names: @row_names, column_names: @column_names, cells }
