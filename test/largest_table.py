@@ -1,12 +1,12 @@
 #!/usr/bin/env python3
 """Pastes a table of 20,000 cells into the built page, which analyzes it in a real worker."""
-import json
 import os
 import pathlib
 import sys
 
 sys.dont_write_bytecode = True
 from support import chromium
+from support.page import paste, text_of
 
 ROWS, COLUMNS = 1249, 15
 
@@ -27,21 +27,6 @@ def table_text():
     ]
     rows.append([sum(column) for column in zip(*counts)] + [sum(map(sum, counts))])
     return "\n".join("\t".join(map(str, row)) for row in rows)
-
-
-def paste(tab, text):
-    """Pastes as a spreadsheet does, with a picture of the cells beside their text."""
-    tab.evaluate(f"""
-        const clipboardData = new DataTransfer();
-        clipboardData.setData("text/plain", {json.dumps(text)});
-        clipboardData.items.add(new File(["\\0"], "image.png", {{ type: "image/png" }}));
-        const event = new ClipboardEvent("paste", {{ clipboardData, bubbles: true }});
-        document.querySelector(".toolbar button").dispatchEvent(event);
-    """)
-
-
-def text_of(tab, selector):
-    return tab.wait_for(f"document.querySelector({json.dumps(selector)})?.textContent", 120)
 
 
 if not chromium.PROGRAM:

@@ -5,7 +5,6 @@ import widgets/toasts
 import widgets/tooltips
 import ./desk
 import ./intake
-import ./rules/sheet { Sheet }
 import ./views/editor { Editor }
 import ./views/stopped { Stopped }
 import ./views/toolbar { Toolbar }
@@ -56,14 +55,12 @@ view Masthead() {
 
 view Outcome() {
   // If a check ever refuses an answer, the last table's verdict mustn't stay on the screen.
-  var failed_on: Sheet? = none
-
-  if @failed_on == desk.sheet {
+  if desk.has_fault {
     <p class="alert danger" role="alert">
       "A fault in this page stopped the analysis, so this table has no verdict."
     </p>
   } else {
-    <ErrorBoundary on.failure={@failed_on = desk.sheet}>
+    <ErrorBoundary on.failure={desk.report_fault()}>
       match desk.analysis {
         some(:audited(audit)) => <Workbench audit={audit}/>
         some(:stopped(contradiction)) => <Stopped contradiction={contradiction}/>

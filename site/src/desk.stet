@@ -1,4 +1,5 @@
 // The table that the analyst is working on, and what has been found out about it.
+import tasks
 import worker
 import extra/undo
 import ./examples { Example }
@@ -25,6 +26,10 @@ pub live can_redo = @history.can_redo()
 live is_large = @sheet.places().size * @sheet.blanks().size > most_work_at_once
 var from_worker: Analysis? = none
 
+// A check that refuses an answer panics. This is the last table for which that happened.
+var failed_on: Sheet? = none
+pub live has_fault = @failed_on == @sheet
+
 // This is none until a large table is done, so that no table is shown with another one's verdict.
 pub live analysis: Analysis? = if not @is_large {
   analyze(@sheet)
@@ -38,10 +43,20 @@ task analyze_large_table {
   run while @is_large
   restart on @sheet
 
-  // If no worker can be started, it's better to be slow than to give no answer.
+  // No error boundary hears of a panic in a task, so the page would go on saying "Checking".
   large = @sheet
-  @from_worker = await worker.run(() => analyze(large)) else analyze(large)
+  @from_worker = await tasks.isolated(() => await analyze_in_worker(large)) catch _ {
+    @failed_on = large
+    return
+  }
 }
+
+// If no worker can be started, it's better to be slow than to give no answer.
+fn analyze_in_worker(large: Sheet) -> Analysis {
+  await worker.run(() => analyze(large)) else analyze(large)
+}
+
+pub fn report_fault() { @failed_on = @sheet }
 
 pub fn draft_of(example: Example) -> Draft {
   Draft { title: example.title, notes: ["These counts are invented."], original: example.sheet() }

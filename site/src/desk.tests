@@ -78,4 +78,8 @@ test "a large table that's canceled doesn't come back later" {
   tab.click("Cancel")
   wait(1s)
   expect shown(tab, ".verdict h2") == "No. The totals give away 1 of 14 blanks."
+
+  // Nor is being canceled taken for a fault.
+  tab.click("Redo")
+  expect shown(tab, ".verdict h2") == "Checking 324 blanks…"
 }
