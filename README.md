@@ -29,30 +29,51 @@ of the exposed cells in it, so keep it confidential.
 
 ## The rules, and what's proved
 
+The files named here are in site/src/rules. A proof is about the calls that return, so none of them
+says that an answer comes.
+
+### The analysis
+
 The flow search itself isn't proved. It proposes completed tables, and sums of rows and columns that
-no table can get past. **These rules are checked on every call, and the checks are proved right.** If
-one refused an answer, the page would report a fault and give no verdict. The files are in
-site/src/rules.
+no table can get past. **These rules are checked on every call, and the checks are proved right,** for
+tables whose numbers are of any size. If a check refuses an answer, the page reports a fault and gives
+no verdict.
 
 | Rule | Claims |
 |-|-|
 | Every completed table has nonnegative whole numbers, matches every published cell and total, and adds up both ways. | completion.stet, extremes.stet |
 | No such table puts a blank outside its bounds, and the tables that are found reach them. | bounds.stet, extremes.stet, argument.stet |
-| A blank has "no upper limit" only if some step raises it and can always be taken again. | growth.stet |
+| A blank has "no upper limit" only if, whatever number is named, some completed table has a larger one there. | growth.stet, bounds.stet |
 | Every blank gets bounds, and no published cell does. | audit.stet |
 | A blank is graded as exposed just when its bounds meet, which is just when all completed tables agree on it. | bounds.stet, audit.stet |
 | The analysis stops, with no bounds, just when no table satisfies the totals. | audit.stet |
+| The bounds that are found again for a clicked blank are those that its cell was given. | audit.stet |
+| The bounds that a suggestion promises are exact, for the table with its cells blanked. | repair.stet |
+
+### Before and after it
+
+These are proved outright, each up to the point in the last column.
+
+| Rule | Claims | Only tested |
+|-|-|-|
+| Once the text is cut into cells, each one stays under its own row and column when the totals are moved, and none is lost or added. | layout.stet | Cutting the text into cells, leaving out captions, supplying a lost corner or missing names, reading each number or x, and that a good table is accepted. |
+| A subtotal, or a second total, is refused. Otherwise the totals are the line that says so, or else the last such as "Canada", or else the last of all. | totals.stet | Which names say "total" or "subtotal", or are such as "Canada", and that a guess gets its note. |
+| Blanking more cells changes no other cell, and no name. | sheet.stet | Which cells a click or Undo leaves blanked. |
+| The verdict is "No" just when all completed tables agree on some blank. Otherwise it's "Only just" if they differ by at most 2 on some blank, and else "Yes", if there are any blanks. Its numbers count just those blanks, out of all. | verdict.stet | Its color. |
+| The shades go by how many whole numbers lie within the bounds, as the legend says. | bounds.stet | The legend's counts, and writing the bounds as "2–16". |
+| The list has every blank once, tightest first, with its own names, bounds and shade. The download has a row of the same for each. | findings.stet | Drawing the list in pages, and writing those rows as CSV. |
 
 The verdict covers this table alone, and says so. A table leaves the tab only by Copy or Download: the
 limits in package.stet, which the compiler enforces, rule out requests, links and storage.
 
-These are only tested:
+### Also only tested
 
 - That the search always ends with an answer that passes the checks. It's compared with trying every
   table, on generated small ones, and test/largest_table.py runs 20,000 cells through the built page.
-- Reading pasted text into a table, and writing it out again.
-- The shades other than exposed, the counts in the verdict, the worked arithmetic, the suggestions,
-  the drawing and the list.
+- That a refused answer gets a fault and no verdict. No table is known to cause one, so
+  test/refused_check.py builds the page with mistakes planted in the search. It sets each off for a
+  small table, in the worker, and with no worker.
+- Writing a table out again, the worked arithmetic, that a suggestion widens its blank, and the drawing.
 - That the page shows what the rules found, and for the table that's open. Page tests read it back.
 
 ## Decisions where the brief is silent
@@ -61,13 +82,17 @@ These are only tested:
   further than this page does. The page says so.
 - **Numbers are exact.** A rounded table that doesn't add up stops the analysis.
 - **Shades** go by the values that are left: one is exposed, 2 or 3 tight, 4 to 10 narrow, and more wide.
-- **Totals may be blank too.** There's one row and one column of them, and subtotals are refused where
-  their names give them away. Totals are found by a name with "Total" in it. Failing that, the page
-  takes one such as "Canada" or "All industries", or else the last, and says what it guessed. They're
-  shown and copied last, wherever they were.
+- **Totals may be blank too.** There's one row and one column of them, found by a name with "Total" in
+  it. Failing that, the page takes one such as "Canada" or "All industries", or else the last, and says
+  what it guessed. They're shown and copied last, wherever they were.
+- **Subtotals are refused where their names give them away:** by "Subtotal", "Sous-total" or the like,
+  or by a second name with "Total" in it. A lone "Atlantic total" can't be told from the overall total,
+  so it's taken as that. The page says so if it's among the other lines, or one of them is such as
+  "Canada". A subtotal that's just called "Atlantic" is taken as an ordinary line.
 - **A cell** is an x or a whole number below a trillion, which may be grouped by commas or spaces.
   Anything else, such as an empty cell or `..`, is refused by name. Lines with only one cell, above or
-  below the table, are left out with a note.
+  below the table, are left out with a note. If the first row is one cell shorter than the rest, it's
+  taken to have lost its empty corner.
 - **A table** has at most 20,000 cells. A large one is analyzed in a worker, and can be canceled. In
   one run, 920 by 13 with 3,577 blanks took 3 seconds, and 19,600 blanks took 25.
 - **A suggestion** widens one blank. It avoids totals, then zeros, and then hides as little as it can.
