@@ -45,6 +45,19 @@ test "a table with a subtotal gets no verdict, and the editor says why" {
   expect tab.is_disabled("Check the blanks") and tab.count(css(".blank")) == 14
 }
 
+// Canada has no mines, so every blank in that column is given away as 0.
+test "a table whose totals could be either of two lines gets no verdict" {
+  (above, below) = each(
+    ("Atlantic total,x,x,x\nQuébec,x,x,x", "Canada,0,30,30"),
+    ("Canada,0,30,30\nQuébec,x,x,x", "All territories,x,x,x"),
+    ("Nova Scotia,x,x,x\nAtlantic total,x,x,x\nQuébec,x,x,x", "National,0,30,30"),
+  )
+  tab = open_tab("/")
+  tab.paste("Edit", ",Mines,Farms,Total\n{above}\n{below}")
+  expect shown(tab, ".verdict h2") == "No. The totals give away 1 of 14 blanks."
+  expect tab.has_text(css(".preview"), "Subtotals can't be checked here")
+}
+
 test "a guess about the totals is shown above the table" {
   tab = open_tab("/")
   tab.paste("Edit", square.replace("\nTotal", "\nCanada"))
