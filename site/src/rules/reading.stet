@@ -2,7 +2,10 @@
 import csv
 import unicode
 import ./sheet { Count, Sheet }
-import ./wording { is_blank_mark, is_entry, read_count, says_subtotal, says_total, suggests_total }
+import ./wording {
+  is_blank_mark, is_entry, looks_like_total, may_be_subtotal, read_count, says_subtotal, says_total,
+  suggests_total,
+}
 
 part layout
 part totals

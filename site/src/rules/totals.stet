@@ -22,9 +22,12 @@ fn find_totals(names: [Text]) -> Size fails Unreadable {
   // The harm would be to count a total among the cells, or to take a subtotal for the whole.
   claim if succeeds {
     every at, name in names {
-      not says_subtotal(name) and (at == result or not says_total(name))
+      not says_subtotal(name) and (at == result or not looks_like_total(name))
     }
   }
+
+  // A subtotal has lines on both sides of it: its own parts, and the rest of the table.
+  claim if succeeds and may_be_subtotal(names[result]) { result == 0 or result == names.size - 1 }
 
   if names.first_where(name => says_subtotal(name)) is some(name) { fail Unreadable.subtotal(name) }
   first = names.find_where(name => says_total(name))
@@ -44,6 +47,9 @@ fn note_on_totals(names: [Text], total: Size, axis: Axis) -> Text? {
     == (says_total(names[total])
       and (total == 0 or total == names.size - 1)
       and every at, name in names { at == total or not suggests_total(name) })
+
+  // The harm would be to take a subtotal for the whole without a word.
+  claim if may_be_subtotal(names[total]) { result is not none }
 
   has_rival = names[..total].any(name => suggests_total(name))
     or names[total + 1..].any(name => suggests_total(name))

@@ -30,9 +30,9 @@ fn words_of(name: Str) -> List<Text> {
   letters.words().map(word => Text(word))
 }
 
-pub fn says_total(name: Str) -> Bool {
-  words_of(name).any(word => word is "total" | "totals" | "totaux")
-}
+fn is_total_word(word: Str) -> Bool { word is "total" | "totals" | "totaux" }
+
+pub fn says_total(name: Str) -> Bool { words_of(name).any(word => is_total_word(word)) }
 
 // A hyphen counts as a space.
 const subtotal_phrases: List<Text> = [
@@ -45,9 +45,18 @@ pub fn says_subtotal(name: Str) -> Bool {
   subtotal_phrases.any(phrase => spaced.contains(" {phrase} "))
 }
 
-// These names stand for a total only if no other line says that it's one.
-pub fn suggests_total(name: Str) -> Bool {
-  words = words_of(name)
+// A name such as "Canada" or "All industries" stands for a total without saying so.
+pub fn suggests_total(name: Str) -> Bool { stand_for_whole(words_of(name)) }
+
+fn stand_for_whole(words: [Text]) -> Bool {
   if words.has("other") or words.has("autres") { return false }
   words is ["canada"] | ["sum"] | ["all" | "tous" | "toutes" | "ensemble", ..]
+}
+
+pub fn looks_like_total(name: Str) -> Bool { says_total(name) or suggests_total(name) }
+
+// "Atlantic total" may be the total of just a part. "Grand total" and "Total, Canada" can't be.
+pub fn may_be_subtotal(name: Str) -> Bool {
+  rest = words_of(name).filter(word => not is_total_word(word) and word is not "grand" | "général")
+  says_total(name) and not rest.is_empty() and not stand_for_whole(rest)
 }
