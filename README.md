@@ -57,7 +57,7 @@ These are proved outright, each up to the point in the last column.
 | Rule | Claims | Only tested |
 |-|-|-|
 | Once the text is cut into cells, each one stays under its own row and column when the totals are moved, and none is lost or added. | layout.stet | Cutting the text into cells, leaving out captions, supplying a lost corner or missing names, reading each number or x, and that a good table is accepted. |
-| A subtotal, or a second total, is refused. Otherwise the totals are the line that says so, or else the last such as "Canada", or else the last of all. | totals.stet | Which names say "total" or "subtotal", or are such as "Canada", and that a guess gets its note. |
+| A table is refused if a line is called a subtotal, if two are named as totals, or if one such as "Atlantic total" is among the others. Otherwise the totals are the line that's named so, or else the last. | totals.stet | Which names are of each kind, and that a guess gets its note. |
 | Blanking more cells changes no other cell, and no name. | sheet.stet | Which cells a click or Undo leaves blanked. |
 | The verdict is "No" just when all completed tables agree on some blank. Otherwise it's "Only just" if they differ by at most 2 on some blank, and else "Yes", if there are any blanks. Its numbers count just those blanks, out of all. | verdict.stet | Its color. |
 | The shades go by how many whole numbers lie within the bounds, as the legend says. | bounds.stet | The legend's counts, and writing the bounds as "2–16". |
@@ -83,12 +83,12 @@ limits in package.stet, which the compiler enforces, rule out requests, links an
 - **Numbers are exact.** A rounded table that doesn't add up stops the analysis.
 - **Shades** go by the values that are left: one is exposed, 2 or 3 tight, 4 to 10 narrow, and more wide.
 - **Totals may be blank too.** There's one row and one column of them, found by a name with "Total" in
-  it. Failing that, the page takes one such as "Canada" or "All industries", or else the last, and says
-  what it guessed. They're shown and copied last, wherever they were.
+  it or one such as "Canada" or "All industries". Failing that, the page takes the last. Unless it's a
+  plain "Total" that comes first or last, the page says which it took. They're shown and copied last.
 - **Subtotals are refused where their names give them away:** by "Subtotal", "Sous-total" or the like,
-  or by a second name with "Total" in it. A lone "Atlantic total" can't be told from the overall total,
-  so it's taken as that. The page says so if it's among the other lines, or one of them is such as
-  "Canada". A subtotal that's just called "Atlantic" is taken as an ordinary line.
+  by a second name that could be the total's, or by one such as "Atlantic total" among the other lines.
+  So if "Canada" is an ordinary row above a "Total", it has to be renamed. A subtotal that's just called
+  "Atlantic" is taken as an ordinary line.
 - **A cell** is an x or a whole number below a trillion, which may be grouped by commas or spaces.
   Anything else, such as an empty cell or `..`, is refused by name. Lines with only one cell, above or
   below the table, are left out with a note. If the first row is one cell shorter than the rest, it's

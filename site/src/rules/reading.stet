@@ -4,7 +4,6 @@ import unicode
 import ./sheet { Count, Sheet }
 import ./wording {
   is_blank_mark, is_entry, looks_like_total, may_be_subtotal, read_count, says_subtotal, says_total,
-  suggests_total,
 }
 
 part layout
@@ -36,7 +35,7 @@ pub fn Unreadable.message(self) -> Text {
     :uneven(row, cells, expected) => "The row that begins “{row}” has {cells.with_noun("cell", "cells")}, but the first row has {expected}."
     :unnamed(axis) => "Give each {axis.name} a name, and call the one with the totals “Total”."
     :subtotal(name) => "“{name}” looks like a subtotal. Subtotals can't be checked here, so keep just the overall total, and call it “Total”."
-    :two_totals(first, second) => "“{first}” and “{second}” both look like totals. Subtotals can't be checked here, so keep just the overall total."
+    :two_totals(first, second) => "“{first}” and “{second}” both look like totals. Subtotals can't be checked here, so keep just the overall total. If one of them isn't a total at all, rename it."
     :bad_entry(row, column, "") =>
       "The cell for {row}, {column} is empty. Write 0 for none, or x for a blank."
     :bad_entry(row, column, text) => "The cell for {row}, {column} says “{text}”. It has to be x, or a whole number from 0 to 999,999,999,999."

@@ -33,9 +33,15 @@ test "totals that come first are moved to the end, and captions are left out" {
   ]
 }
 
-test "Canada is an ordinary row if another is called Total" {
-  expect read_table(",A,Total\nTotal,3,3\nMexico,1,1\nCanada,2,2").sheet.row_names
-    == ["Mexico", "Canada", "Total"]
+test "two lines that could be the totals are refused, in either order" {
+  other = each("Total", "Atlantic total", "All provinces")
+  (first, second) = each(("Canada", other), (other, "Canada"))
+  expect read_table(",A,Total\n{first},3,3\nP,1,1\n{second},2,2") fails Unreadable.two_totals(
+    first, second,
+  )
+  expect read_table(",{first},A,{second}\nP,3,1,2\nTotal,3,1,2") fails Unreadable.two_totals(
+    first, second,
+  )
 }
 
 test "a subtotal is refused, whatever the overall total is called" {
@@ -45,14 +51,12 @@ test "a subtotal is refused, whatever the overall total is called" {
   expect read_table(",A,{name},{overall}\nP,1,1,1\nTotal,1,1,1") fails Unreadable.subtotal(name)
 }
 
-test "a total that may be a subtotal is pointed out" {
-  names = each(
-    ["P", "Atlantic total", "Q", "Country"],
-    ["Atlantic total", "P", "Q", "Canada"],
-    ["Canada", "P", "Q", "Atlantic total"],
+test "a total that may be a subtotal is pointed out, or refused if it's among the other lines" {
+  edge = each("Atlantic total,1,1\nP,1,1\nCountry,1,1", "Country,1,1\nP,1,1\nAtlantic total,1,1")
+  expect read_table(",A,Total\n{edge}").notes == ["“Atlantic total” is taken as the row of totals."]
+  expect read_table(",A,Total\nP,1,1\nAtlantic total,1,1\nCountry,1,1") fails Unreadable.subtotal(
+    "Atlantic total"
   )
-  expect read_table(",A,Total" + names.map(name => "\n{name},1,1").join("")).notes
-    == ["“Atlantic total” is taken as the row of totals."]
 }
 
 test "a last column with no name isn't mistaken for a lost corner, which would shift every name" {

@@ -4,20 +4,11 @@ part of reading
 fn find_totals(names: [Text]) -> Size fails Unreadable {
   require names.size > 0
   claim fails
-    == (names.any(name => says_subtotal(name)) or names.count(name => says_total(name)) > 1)
+    == (names.any(name => says_subtotal(name))
+      or names.count(name => looks_like_total(name)) > 1
+      or any at in 1..names.size - 1 { may_be_subtotal(names[at]) })
   claim if succeeds { result < names.size }
-
-  // A name that says "Total" wins, then the last one such as "Canada", and then the last of all.
-  claim if succeeds {
-    if names.any(name => says_total(name)) {
-      says_total(names[result])
-    } else if names.any(name => suggests_total(name)) {
-      suggests_total(names[result])
-        and every at in result + 1..names.size { not suggests_total(names[at]) }
-    } else {
-      result == names.size - 1
-    }
-  }
+  claim if succeeds { looks_like_total(names[result]) or result == names.size - 1 }
 
   // The harm would be to count a total among the cells, or to take a subtotal for the whole.
   claim if succeeds {
@@ -26,34 +17,32 @@ fn find_totals(names: [Text]) -> Size fails Unreadable {
     }
   }
 
-  // A subtotal has lines on both sides of it: its own parts, and the rest of the table.
+  // A line with others on both sides of it is likely to be the total of just some of them.
   claim if succeeds and may_be_subtotal(names[result]) { result == 0 or result == names.size - 1 }
 
   if names.first_where(name => says_subtotal(name)) is some(name) { fail Unreadable.subtotal(name) }
-  first = names.find_where(name => says_total(name))
-    else return names.find_last_where(name => suggests_total(name)) else names.size - 1
-  if names[first + 1..].first_where(name => says_total(name)) is some(second) {
-    fail Unreadable.two_totals(names[first], second)
+  total = names.find_where(name => looks_like_total(name)) else return names.size - 1
+  if names[total + 1..].first_where(name => looks_like_total(name)) is some(second) {
+    fail Unreadable.two_totals(names[total], second)
   }
 
-  first
+  if 0 < total < names.size - 1 and may_be_subtotal(names[total]) {
+    fail Unreadable.subtotal(names[total])
+  }
+
+  total
 }
 
-// A name such as "Atlantic total" may be a subtotal's, if it's among the other lines or one of them
-// is called "Canada". So it's only with neither of those that the analyst needn't be told.
+// The analyst needn't be told about a plain "Total" that comes first or last.
 fn note_on_totals(names: [Text], total: Size, axis: Axis) -> Text? {
   require total < names.size
   claim (result is none)
     == (says_total(names[total])
-      and (total == 0 or total == names.size - 1)
-      and every at, name in names { at == total or not suggests_total(name) })
+      and not may_be_subtotal(names[total])
+      and (total == 0 or total == names.size - 1))
 
-  // The harm would be to take a subtotal for the whole without a word.
-  claim if may_be_subtotal(names[total]) { result is not none }
-
-  has_rival = names[..total].any(name => suggests_total(name))
-    or names[total + 1..].any(name => suggests_total(name))
+  name = names[total]
   is_at_edge = total == 0 or total == names.size - 1
-  if says_total(names[total]) and is_at_edge and not has_rival { return none }
-  "“{names[total]}” is taken as the {axis.name} of totals."
+  if says_total(name) and not may_be_subtotal(name) and is_at_edge { return none }
+  "“{name}” is taken as the {axis.name} of totals."
 }

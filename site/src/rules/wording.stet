@@ -46,7 +46,7 @@ pub fn says_subtotal(name: Str) -> Bool {
 }
 
 // A name such as "Canada" or "All industries" stands for a total without saying so.
-pub fn suggests_total(name: Str) -> Bool { stand_for_whole(words_of(name)) }
+fn suggests_total(name: Str) -> Bool { stand_for_whole(words_of(name)) }
 
 fn stand_for_whole(words: [Text]) -> Bool {
   if words.has("other") or words.has("autres") { return false }
@@ -57,6 +57,8 @@ pub fn looks_like_total(name: Str) -> Bool { says_total(name) or suggests_total(
 
 // "Atlantic total" may be the total of just a part. "Grand total" and "Total, Canada" can't be.
 pub fn may_be_subtotal(name: Str) -> Bool {
+  claim if result { looks_like_total(name) }
+
   rest = words_of(name).filter(word => not is_total_word(word) and word is not "grand" | "général")
   says_total(name) and not rest.is_empty() and not stand_for_whole(rest)
 }
