@@ -140,6 +140,13 @@ fn Paste.cell(self, row: Size, column: Size) -> Int? {
   if (@blanks >> (5 * row + column)) % 2 == 1 { none } else { 1000 * (row + 1) + column }
 }
 
+fn Paste.counts(self, height: Int, width: Int) -> List<List<Text>> {
+  List.filled_by(height, r => List.filled_by(width, c => match @cell(r, c) {
+    some(count) => if @groups_digits { count.with_commas() } else { "{count}" }
+    none => "x"
+  }))
+}
+
 fn Paste.text(self, row_names: [Text], column_names: [Text]) -> Text {
   corner: List<Text> = match @corner {
     :titled => ["Geography"]
@@ -147,16 +154,13 @@ fn Paste.text(self, row_names: [Text], column_names: [Text]) -> Text {
     :lost => []
   }
 
-  var grid: List<List<Text>> = [corner + column_names]
-  for r, name in row_names {
-    grid.push(
-      [name] + List.filled_by(column_names.size, c => match @cell(r, c) {
-        some(count) => if @groups_digits { count.with_commas() } else { "{count}" }
-        none => "x"
-      })
-    )
-  }
+  var grid = @counts(row_names.size, column_names.size)
+  for r, name in row_names { grid[r].insert(0, name) }
+  grid.insert(0, corner + column_names)
+  @joined(grid)
+}
 
+fn Paste.joined(self, grid: [List<Text>]) -> Text {
   separator = match @separator {
     :tab => "\t"
     :comma => ","
@@ -196,4 +200,26 @@ test "however a table is pasted, each cell is found under its own two names" (pa
   expect paste.rows.says_total or notes.contains("“Canada” is taken as the row of totals.")
   expect paste.columns.says_total
     or notes.contains("“All industries” is taken as the column of totals.")
+}
+
+type Missing = nothing | row_names | column_names | both
+
+test "one cell that isn't a count stops any verdict, whichever names are left out" (
+  paste: Paste,
+  missing: Missing,
+  row: u8,
+  column: u8,
+) {
+  var grid = paste.counts(paste.rows.lines + 1, paste.columns.lines + 1)
+  grid[row % grid.size][column % grid[0].size] = each("..", "F", "12E", "1.5")
+  if missing is :nothing | :column_names {
+    for r, name in paste.rows.names(row_pool, "Canada") { grid[r].insert(0, name) }
+  }
+
+  if missing is :nothing | :row_names {
+    corner: List<Text> = if missing == :nothing { ["Geography"] } else { [] }
+    grid.insert(0, corner + paste.columns.names(column_pool, "All industries"))
+  }
+
+  expect read_table(paste.joined(grid)) fails _
 }
