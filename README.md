@@ -85,6 +85,8 @@ limits in package.stet, which the compiler enforces, rule out requests, links an
 - **Totals may be blank too.** There's one row and one column of them, found by a name with "Total" in
   it or one such as "Canada" or "All industries". Failing that, the page takes the last. Unless it's a
   plain "Total" that comes first or last, the page says which it took. They're shown and copied last.
+- **A name** may be a number, such as an industry's code, if the totals are named too. Otherwise the
+  names are taken to be missing, and the table is refused unless it has no names at all.
 - **Subtotals are refused where their names give them away:** by "Subtotal", "Sous-total" or the like,
   by a second name that could be the total's, or by one such as "Atlantic total" among the other lines.
   So if "Canada" is an ordinary row above a "Total", it has to be renamed. A subtotal that's just called

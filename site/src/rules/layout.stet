@@ -60,7 +60,11 @@ fn sheet_from(grid: [List<Text>], edit notes: List<Text>) -> Sheet fails Unreada
 fn names_from(cells: [Text], axis: Axis) -> List<Text> {
   claim if succeeds { are_names_for(cells, result) }
 
-  if cells.all(cell => is_entry(cell)) { fail Unreadable.unnamed(axis) }
+  // A name may be a code, such as 2111. But with no name for the totals, it's more likely a count.
+  if cells.any(cell => is_entry(cell)) and not cells.any(cell => looks_like_total(cell)) {
+    fail Unreadable.unnamed(axis)
+  }
+
   stand_in = if axis == :row { "Row" } else { "Column" }
   List.filled_by(cells.size, at => if cells[at].is_empty() {
     "{stand_in} {at + 1}"
