@@ -64,6 +64,11 @@ test "a last column with no name isn't mistaken for a lost corner, which would s
   expect read_table(text) fails Unreadable.uneven("P", 4, 3)
 }
 
+test "a first row that's a cell short is pointed out, since any of its names may be the lost one" {
+  expect read_table("Province,Farms,Total\nP,1,x,3\nTotal,1,2,3").notes
+    == ["The first row is a cell short, so “Province” is taken to head the first column of counts."]
+}
+
 test "a row or a column of counts isn't taken for the names because one of its cells is odd" {
   expect read_table("Yukon,x,..,3\nP,x,x,9\nQ,x,x,9\nTotal,x,x,x") fails Unreadable.unnamed(:column)
   expect read_table("A,B,C,Total\n..,x,x,9\nx,x,x,9\n2,9,9,18") fails Unreadable.unnamed(:row)
