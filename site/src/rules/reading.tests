@@ -228,3 +228,18 @@ test "one cell that isn't a count stops any verdict, whichever names are left ou
 
   expect read_table(paste.joined(grid)) fails _
 }
+
+test "whichever heading is left out, no count goes under another's name without a note" (
+  paste: Paste,
+  lost: u8,
+) {
+  names = paste.columns.names(column_pool, "All industries")
+  var grid = paste.counts(2, names.size)
+  for r, name in ["Yukon", "Total"] { grid[r].insert(0, name) }
+  grid.insert(0, [Text("Geography")] + names)
+  whole = read_table(paste.joined(grid))
+
+  _ = grid[0].remove(lost % grid[0].size)
+  short = read_table(paste.joined(grid)) catch _ { return }
+  expect short.sheet == whole.sheet or short.notes.any(note => note.contains("first row"))
+}
