@@ -94,7 +94,7 @@ limits in package.stet, which the compiler enforces, rule out requests, links an
 - **A cell** is an x or a whole number below a trillion, which may be grouped by commas or spaces.
   Anything else, such as an empty cell or `..`, is refused by name. Lines with only one cell, above or
   below the table, are left out with a note. If the first row is one cell shorter than the rest, it's
-  taken to have lost its empty corner.
+  taken to have lost its empty corner, and a note says so.
 - **A table** has at most 20,000 cells. A large one is analyzed in a worker, and can be canceled. In
   one run, 920 by 13 with 3,577 blanks took 3 seconds, and 19,600 blanks took 25.
 - **A suggestion** widens one blank. It avoids totals, then zeros, and then hides as little as it can.

@@ -46,7 +46,7 @@ pub fn read_table(text: Str) -> Reading fails Unreadable {
   var notes = List<Text>()
   var grid = without_captions(split_cells(text), edit notes)
   if grid.size < 2 { fail Unreadable.no_table }
-  square_up(edit grid)
+  square_up(edit grid, edit notes)
   if grid.all(row => row.all(cell => is_entry(cell))) { add_names(edit grid, edit notes) }
   if grid.size < 3 or grid[0].size < 3 { fail Unreadable.no_table }
   if (grid.size - 1) * (grid[0].size - 1) > max_cells { fail Unreadable.too_large }
@@ -88,13 +88,18 @@ fn without_captions(rows: [List<Text>], edit notes: List<Text>) -> List<List<Tex
 
 // Makes every row as long as the first. A spreadsheet may add empty cells at the end of a row, and
 // the empty corner is easily lost from the start of a paste.
-fn square_up(edit grid: List<List<Text>>) {
+fn square_up(edit grid: List<List<Text>>, edit notes: List<Text>) {
   has_names = not grid[0].all(cell => is_entry(cell))
 
   // If the first row has as many cells as the next, it's the last column that lacks a name.
   is_one_short =
     grid[0].size < grid[1].size and grid[1..].all(row => used_size(row) == used_size(grid[0]) + 1)
-  if has_names and is_one_short and not grid[0][0].is_empty() { grid[0].insert(0, "") }
+  if has_names and is_one_short and not grid[0][0].is_empty() {
+    notes.push(
+      "The first row is a cell short, so “{grid[0][0]}” is taken to head the first column of counts."
+    )
+    grid[0].insert(0, "")
+  }
 
   width = used_size(grid[0])
   for edit row in grid {

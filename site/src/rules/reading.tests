@@ -6,7 +6,6 @@ test "a table is read with tabs, commas or semicolons" {
   reading = read_table(
     each(
       "\tMines\tFarms\tTotal\nYukon\tx\t1,200\t1,203\nNunavut\t4\tX\t9\nTotal\t7\t1,205\t1,212\n",
-      "Mines\tFarms\tTotal\nYukon\tx\t1200\t1203\nNunavut\t4\tx\t9\nTotal\t7\t1205\t1212",
       "Place, Mines, Farms, Total,\r\nYukon, x, \"1,200\", 1203,\r\n,,,,\r\nNunavut,4,x,9,\r\nTotal,7,1205,1212,",
       ";Mines;Farms;Total\nYukon;x;1 200;1 203\nNunavut;4;×;9\nTotal;7;1 205;1 212",
     )
@@ -62,6 +61,14 @@ test "a total that may be a subtotal is pointed out, or refused if it's among th
 test "a last column with no name isn't mistaken for a lost corner, which would shift every name" {
   text = "Province,Mines,Farms,\nP,1,x,3\nTotal,1,2,3"
   expect read_table(text) fails Unreadable.uneven("P", 4, 3)
+}
+
+test "a lost corner is supplied" {
+  reading =
+    read_table("Mines\tFarms\tTotal\nYukon\tx\t1200\t1203\nNunavut\t4\tx\t9\nTotal\t7\t1205\t1212")
+  expect reading.sheet.cells == small and reading.notes.size == 1
+  expect reading.sheet.row_names == ["Yukon", "Nunavut", "Total"]
+  expect reading.sheet.column_names == ["Mines", "Farms", "Total"]
 }
 
 test "a first row that's a cell short is pointed out, since any of its names may be the lost one" {
