@@ -15,3 +15,9 @@ test "so does one whose names have separators and quotes in them" {
   expect sheet.column_names[0] == "Oil, gas, coal, peat; 6\" pipe"
   expect read_table(editable_text(sheet)).sheet == sheet
 }
+
+test "so does one with another separator in every row's name" {
+  sheet =
+    read_table("\tOil; gas; coal; peat\tTotal\nQuebec; Québec\tx\t3\nTotal; Canada\t3\t3").sheet
+  expect read_table(editable_text(sheet)).sheet == sheet
+}
