@@ -1,5 +1,6 @@
 import ./helpers { sheet_of, small_sheet, x }
 import ./reading { read_table }
+import ./sheet { Sheet }
 
 expect editable_text(sheet_of([[x, 1200], [7, 9]])) == "  , C0,   C1\nR0,  x, 1200\nR1,  7,    9\n"
 
@@ -20,4 +21,35 @@ test "so does one with another separator in every row's name" {
   sheet =
     read_table("\tOil; gas; coal; peat\tTotal\nQuebec; Québec\tx\t3\nTotal; Canada\t3\t3").sheet
   expect read_table(editable_text(sheet)).sheet == sheet
+}
+
+type Mark = comma | semicolon | bar | tab | quote | line_break | accent
+
+table spelling(mark: Mark) -> Str {
+  :comma      => ","
+  :semicolon  => ";"
+  :bar        => "|"
+  :tab        => "\t"
+  :quote      => "\""
+  :line_break => "\n"
+  :accent     => "é"
+}
+
+fn names_with(marks: [Mark], size: Int) -> List<Text> {
+  ending = marks.map(mark => "{spelling(mark)}a").join("")
+  List.filled_by(size, at => if at == size - 1 { "Total 1{ending}" } else { "N{at}{ending}" })
+}
+
+test "whatever is in its names, a table reads back the same from Edit and from Copy" (
+  seed: u32,
+  in_rows: List<Mark>,
+  in_columns: List<Mark>,
+) {
+  counts = small_sheet(seed, true)
+  sheet = Sheet.from(
+    names_with(in_rows, counts.height()),
+    names_with(in_columns, counts.width()),
+    counts.cells,
+  ) else panic("there's a name for each line")
+  expect read_table(each(editable_text(sheet), spreadsheet_text(sheet))).sheet == sheet
 }
