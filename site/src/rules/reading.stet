@@ -42,9 +42,26 @@ pub fn Unreadable.message(self) -> Text {
   }
 }
 
+const separators: List<csv.Separator> = ['\t', ',', ';']
+
 pub fn read_table(text: Str) -> Reading fails Unreadable {
+  // A spreadsheet's tabs win, however many commas its names and numbers have.
+  has_tabs = text.lines().count(line => line.has('\t')) > 1
+  likeliest: csv.Separator = if has_tabs { '\t' } else { csv.guess_separator(text) }
+  read_with(text, likeliest) catch problem {
+    // Marks in the names can mislead that guess. The wrong one leaves no grid of counts.
+    for separator in separators {
+      if separator == likeliest { continue }
+      return read_with(text, separator) catch _ { continue }
+    }
+
+    fail problem
+  }
+}
+
+fn read_with(text: Str, separator: csv.Separator) -> Reading fails Unreadable {
   var notes = List<Text>()
-  var grid = without_captions(split_cells(text), edit notes)
+  var grid = without_captions(split_cells(text, separator), edit notes)
   if grid.size < 2 { fail Unreadable.no_table }
   square_up(edit grid, edit notes)
   if grid.all(row => row.all(cell => is_entry(cell))) { add_names(edit grid, edit notes) }
@@ -56,10 +73,7 @@ pub fn read_table(text: Str) -> Reading fails Unreadable {
 }
 
 // Splits the text into trimmed cells, leaving out empty rows.
-fn split_cells(text: Str) -> List<List<Text>> {
-  // A spreadsheet's tabs win, however many commas its names and numbers have.
-  has_tabs = text.lines().count(line => line.has('\t')) > 1
-  separator: csv.Separator = if has_tabs { '\t' } else { csv.guess_separator(text) }
+fn split_cells(text: Str, separator: csv.Separator) -> List<List<Text>> {
   leniency = csv.Leniency { quotes: :allow_stray, trim_around_quotes: true }
   rows = csv.rows(csv.repair(text, separator, leniency), separator) catch error {
     fail Unreadable.bad_quotes(error.line)
