@@ -29,6 +29,16 @@ test "leaving the editor keeps the table that was open" {
   expect tab.value("Table") == ""
 }
 
+test "a trip through Edit keeps the reminder of the blanks that were added here" {
+  tab = open_tab("/")
+  tab.click("Try it")
+  tab.click("Edit")
+  tab.click("Check the blanks")
+  expect shown(tab, ".verdict h2") == "Yes. The totals give away none of the 15 blanks."
+  expect shown(tab, ".added-note") == "Counting 1 blank that you added here"
+  expect shown(tab, ".published h2") == "A leak that's hard to spot"
+}
+
 test "a paste on the page is analyzed at once, or opens the editor if it can't be read" {
   tab = open_tab("/")
   tab.paste("Edit", square)
