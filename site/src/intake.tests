@@ -1,5 +1,5 @@
-import test_tabs { css, open_tab }
-import ./helpers { check_table, open_example, shown }
+import test_tabs { BrowserTab, css, open_tab }
+import ./helpers { cell, check_table, open_example, shown }
 
 with test_tabs
 
@@ -37,6 +37,42 @@ test "a trip through Edit keeps the reminder of the blanks that were added here"
   expect shown(tab, ".verdict h2") == "Yes. The totals give away none of the 15 blanks."
   expect shown(tab, ".added-note") == "Counting 1 blank that you added here"
   expect shown(tab, ".published h2") == "A leak that's hard to spot"
+}
+
+type Change = blank_a_cell | look_in_editor | rename | type_a_blank | undo
+
+fn make(tab: BrowserTab, change: Change) {
+  match change {
+    :blank_a_cell => {
+      tab.click(cell(2, 0))
+      if tab.is_visible("Blank this cell") { tab.click("Blank this cell") }
+    }
+    :look_in_editor => rewrite(tab, "", "")
+    :rename => rewrite(tab, "Yukon", "Nunavut")
+    :type_a_blank => rewrite(tab, "13", "x")
+    :undo => tab.click("Undo")
+  }
+}
+
+fn rewrite(tab: BrowserTab, was: Str, now: Str) {
+  tab.click("Edit")
+  if not was.is_empty() { tab.type("Table", tab.value("Table").replace(was, now)) }
+  tab.click("Check the blanks")
+}
+
+test "the verdict has a reminder just when its table isn't the one that was pasted" {
+  set_time_limit(120s)
+  first = each(Change.blank_a_cell, Change.look_in_editor, Change.rename, Change.type_a_blank)
+  second = each(Change.all)
+  tab = open_tab("/")
+  tab.paste("Edit", square)
+  for change in [first, second] {
+    make(tab, change)
+    if tab.is_visible("A leak that's hard to spot") { return }
+    tab.click("Copy")
+    is_changed = tab.copied() != square.replace("\n", "\r\n")
+    expect (tab.count(css(".added-note")) > 0) == is_changed
+  }
 }
 
 test "a paste on the page is analyzed at once, or opens the editor if it can't be read" {
