@@ -25,7 +25,8 @@ many values that leaves. Click one, or move to it with the arrow keys, to see:
 
 For an exposed or tight blank, the page suggests more cells to blank. You can try those or any other
 cell, undo, copy the revised table, and download every blank's bounds. That download has the values
-of the exposed cells in it, so keep it confidential.
+of the exposed cells in it, so keep it confidential. The verdict says when it counts blanks or edits
+that were made on the page, since your own copy doesn't have them.
 
 ## The rules, and what's proved
 

@@ -10,8 +10,14 @@ import ./rules/sheet { Place, Sheet }
 const most_work_at_once = 100_000
 
 // `notes` has the guesses that were made in reading the table, and `added` has the cells that have
-// been blanked since.
-pub data Draft { title: Text, notes: List<Text> = [], original: Sheet, added: List<Place> = [] }
+// been blanked since. If it `is_edited`, even `original` differs from the analyst's own copy.
+pub data Draft {
+  title: Text,
+  notes: List<Text> = [],
+  original: Sheet,
+  is_edited: Bool = false,
+  added: List<Place> = [],
+}
 
 pub var draft = draft_of(Example.hidden_leak)
 var history = undo.History<Draft>.new(max_steps: 100)

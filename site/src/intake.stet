@@ -22,14 +22,24 @@ pub fn edit_current() {
 
 pub fn close_editor() { @editing = none }
 
+// If nothing was changed, the open table keeps its title and the blanks that were added to it.
+pub fn finish_editing(text: Str) {
+  source = @editing else return
+  if text == source.text {
+    close_editor()
+  } else {
+    submit(Source { title: source.title, text }, is_edited: not source.text.is_empty())
+  }
+}
+
 // Analyzes the table, or shows it in the editor if it can't be read.
-pub fn submit(source: Source) {
+fn submit(source: Source, is_edited: Bool = false) {
   reading = read_table(source.text) catch _ {
     @editing = source
     return
   }
 
-  desk.open(Draft { title: source.title, notes: reading.notes, original: reading.sheet })
+  desk.open(Draft { title: source.title, notes: reading.notes, original: reading.sheet, is_edited })
   @editing = none
 }
 

@@ -39,39 +39,44 @@ test "a trip through Edit keeps the reminder of the blanks that were added here"
   expect shown(tab, ".published h2") == "A leak that's hard to spot"
 }
 
-type Change = blank_a_cell | look_in_editor | rename | type_a_blank | undo
+type Change = blank_a_cell | look_in_editor | rename | type_a_blank
 
 fn make(tab: BrowserTab, change: Change) {
-  match change {
-    :blank_a_cell => {
-      tab.click(cell(2, 0))
-      if tab.is_visible("Blank this cell") { tab.click("Blank this cell") }
-    }
-    :look_in_editor => rewrite(tab, "", "")
-    :rename => rewrite(tab, "Yukon", "Nunavut")
-    :type_a_blank => rewrite(tab, "13", "x")
-    :undo => tab.click("Undo")
+  if change == :blank_a_cell {
+    tab.click(cell(2, 0))
+    if tab.is_visible("Blank this cell") { tab.click("Blank this cell") }
+    return
   }
-}
 
-fn rewrite(tab: BrowserTab, was: Str, now: Str) {
   tab.click("Edit")
-  if not was.is_empty() { tab.type("Table", tab.value("Table").replace(was, now)) }
+  if change == :rename {
+    tab.type("Table", tab.value("Table").replace("Yukon", "Nunavut"))
+  }
+
+  if change == :type_a_blank { tab.type("Table", tab.value("Table").replace("13", "x")) }
   tab.click("Check the blanks")
 }
 
+fn expect_reminder_if_changed(tab: BrowserTab) {
+  is_as_pasted = tab.count(css(".blank")) == 4 and tab.has_text(css("#published-table"), "Yukon")
+  expect (tab.count(css(".added-note")) == 0) == is_as_pasted
+}
+
 test "the verdict has a reminder just when its table isn't the one that was pasted" {
-  set_time_limit(120s)
-  first = each(Change.blank_a_cell, Change.look_in_editor, Change.rename, Change.type_a_blank)
-  second = each(Change.all)
+  set_time_limit(180s)
+  first = each(Change.all)
   tab = open_tab("/")
   tab.paste("Edit", square)
-  for change in [first, second] {
-    make(tab, change)
-    if tab.is_visible("A leak that's hard to spot") { return }
-    tab.click("Copy")
-    is_changed = tab.copied() != square.replace("\n", "\r\n")
-    expect (tab.count(css(".added-note")) > 0) == is_changed
+  make(tab, first)
+  expect_reminder_if_changed(tab)
+  for second in Change.all {
+    make(tab, second)
+    expect_reminder_if_changed(tab)
+  }
+
+  for _ in 0..2 {
+    tab.click("Undo")
+    expect_reminder_if_changed(tab)
   }
 }
 

@@ -31,7 +31,7 @@ pub view Editor(source: Source) {
     aria-labelledby="editor-title"
     on.close={intake.close_editor()}
   >
-    <form on.submit={intake.submit(Source { title: source.title, text: @text })}>
+    <form on.submit={intake.finish_editing(@text)}>
       <h2 id="editor-title">"The table, as it would be published"</h2>
       <p class="muted">
         "Copy it from a spreadsheet or a CSV file, with its names, a row of totals and a column of totals. "

@@ -3,8 +3,8 @@ import icons { Icon }
 import ../rules/audit { Audit }
 import ../rules/verdict { headline, standing_of }
 
-// `added` is how many of the blanks aren't in the analyst's own copy of the table.
-pub view Verdict(audit: Audit, added: Int) {
+// The analyst's own copy of the table lacks the `added` blanks, and any edits.
+pub view Verdict(audit: Audit, added: Int, is_edited: Bool) {
   live standing = standing_of(audit)
 
   <section class="verdict verdict-{@standing.name}" role="status">
@@ -20,6 +20,7 @@ pub view Verdict(audit: Audit, added: Int) {
         "Other tables, or what a reader already knows, may reveal more."
       </p>
     </div>
+    if is_edited { <p class="added-note">"Counting the edits that you made here"</p> }
     if added > 0 {
       <p class="added-note">"Counting {added.with_noun("blank", "blanks")} that you added here"</p>
     }

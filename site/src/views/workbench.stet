@@ -20,7 +20,7 @@ pub view Workbench(audit: Audit) {
   live extremes = audit.extremes(@selected)
   live marked = lines_in_evidence(@evidence, @extremes)
 
-  <Verdict audit={audit} added={desk.draft.added.size}/>
+  <Verdict audit={audit} added={desk.draft.added.size} is_edited={desk.draft.is_edited}/>
   <div class="workbench">
     <section class="published" aria-label="Your table">
       <DraftHeader hint="Each x is shown as its possible range. Click one to see why."/>
