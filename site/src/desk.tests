@@ -83,3 +83,13 @@ test "a large table that's canceled doesn't come back later" {
   tab.click("Redo")
   expect shown(tab, ".verdict h2") == "Checking 324 blanks…"
 }
+
+test "canceling the check after an Undo goes back to the table that was showing" {
+  set_time_limit(120s)
+  tab = open_tab("/")
+  tab.paste("Edit", all_blank(20))
+  tab.paste("Cancel", "x,1\n1,1")
+  tab.click("Undo")
+  tab.click("Cancel")
+  expect shown(tab, ".verdict h2") == "No. The totals give away 1 of 1 blank."
+}
