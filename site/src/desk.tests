@@ -93,3 +93,29 @@ test "canceling the check after an Undo goes back to the table that was showing"
   tab.click("Cancel")
   expect shown(tab, ".verdict h2") == "No. The totals give away 1 of 1 blank."
 }
+
+test "however a check was started, Cancel goes back to the last table that was shown" {
+  set_time_limit(180s)
+  steps = each(
+    ["large", "larger"],
+    ["large", "small", "ctrl+z"],
+    ["large", "larger", "small", "ctrl+z", "ctrl+z", "ctrl+shift+z"],
+    ["large", "small", "ctrl+z", "larger"],
+    ["large", "ctrl+z", "ctrl+shift+z"],
+  )
+  tab = open_tab("/")
+  var last_shown = shown(tab, ".verdict h2")
+  for step in steps {
+    match step {
+      "small" => tab.paste(css("h1"), "x,1\n1,1")
+      "large" => tab.paste(css("h1"), all_blank(20))
+      "larger" => tab.paste(css("h1"), all_blank(21))
+      else => tab.press(step)
+    }
+
+    if not tab.is_visible("Cancel") { last_shown = shown(tab, ".verdict h2") }
+  }
+
+  tab.click("Cancel")
+  expect shown(tab, ".verdict h2") == last_shown
+}
