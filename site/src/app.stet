@@ -77,6 +77,6 @@ view Working() {
       <h2>"Checking {desk.sheet.blanks().size.with_noun("blank", "blanks")}…"</h2>
       <p>"Each one is checked against the whole table, so a large one takes a little while."</p>
     </div>
-    <button on.click={desk.go_back()}>"Cancel"</button>
+    <button on.click={desk.cancel_check()}>"Cancel"</button>
   </section>
 }

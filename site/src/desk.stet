@@ -57,6 +57,17 @@ task analyze_large_table {
   }
 }
 
+// Cancel goes back to this. A small table's analysis isn't read here, since it may panic.
+var last_shown = @draft
+live is_checking = @is_large and @analysis is none and not @has_fault
+
+task remember_what_is_shown {
+  run while not @is_checking
+  restart on @draft
+
+  @last_shown = @draft
+}
+
 // If no worker can be started, it's better to be slow than to give no answer.
 fn analyze_in_worker(large: Sheet) -> Analysis {
   await worker.run(() => analyze(large)) else analyze(large)
@@ -91,5 +102,14 @@ pub fn go_back() {
 pub fn go_forward() {
   was = @draft.original
   @history.redo(edit @draft)
+  if @draft.original != was { @chosen = none }
+}
+
+// The check may have been started by Undo, so the last table that was shown may lie either way.
+pub fn cancel_check() {
+  was = @draft.original
+  while @draft != @last_shown and @history.can_undo() { @history.undo(edit @draft) }
+  while @draft != @last_shown and @history.can_redo() { @history.redo(edit @draft) }
+  if @draft != @last_shown { open(@last_shown) }
   if @draft.original != was { @chosen = none }
 }

@@ -104,7 +104,7 @@ test "however a check was started, Cancel goes back to the last table that was s
     ["large", "ctrl+z", "ctrl+shift+z"],
   )
   tab = open_tab("/")
-  var last_shown = shown(tab, ".verdict h2")
+  var last_verdict = shown(tab, ".verdict h2")
   for step in steps {
     match step {
       "small" => tab.paste(css("h1"), "x,1\n1,1")
@@ -113,9 +113,9 @@ test "however a check was started, Cancel goes back to the last table that was s
       else => tab.press(step)
     }
 
-    if not tab.is_visible("Cancel") { last_shown = shown(tab, ".verdict h2") }
+    if not tab.is_visible("Cancel") { last_verdict = shown(tab, ".verdict h2") }
   }
 
   tab.click("Cancel")
-  expect shown(tab, ".verdict h2") == last_shown
+  expect shown(tab, ".verdict h2") == last_verdict
 }
