@@ -51,3 +51,11 @@ test "the download has every blank, even while the list is searched" {
   tab.click("Download")
   expect tab.downloads()[0].text().lines()[1..].map(line => Text(line)).sorted() == every_blank(",")
 }
+
+test "the last table's search doesn't hide the next one's exposed blank" {
+  tab = open_tab("/")
+  tab.type("Search", "Manitoba")
+  wait(1s)
+  tab.paste("Edit", ",A,Total\nP,x,1\nTotal,1,1")
+  expect listed(tab) == ["P A 1 1 Exposed"]
+}
