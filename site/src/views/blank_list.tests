@@ -59,3 +59,27 @@ test "the last table's search doesn't hide the next one's exposed blank" {
   tab.paste("Edit", ",A,Total\nP,x,1\nTotal,1,1")
   expect listed(tab) == ["P A 1 1 Exposed"]
 }
+
+test "however the list was arranged, another table's starts with its tightest blanks" {
+  set_time_limit(120s)
+  tab = open_table()
+  at_first = listed(tab)
+  tab.paste("Edit", "x,x,x,x,x,x,9\n".repeat(6) + "9,9,9,9,9,9,54")
+  match each("search", "page", "sort") {
+    "search" => tab.type("Search", "Row 2")
+    "page" => tab.click("Next page")
+    else => tab.click(css(".blank-list th button", text: "Row"))
+  }
+
+  wait(1s)
+  tab.click("Undo")
+  expect listed(tab) == at_first
+}
+
+test "trying a blank keeps the search" {
+  tab = open_tab("/")
+  tab.type("Search", "Brewing")
+  wait(1s)
+  tab.click("Try it")
+  expect listed(tab).size == 4
+}
