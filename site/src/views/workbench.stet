@@ -36,7 +36,7 @@ pub view Workbench(audit: Audit) {
     <Inspector audit={audit} place={@selected} extremes={@extremes} evidence={edit @evidence}/>
   </div>
   <div class="workbench">
-    <BlankList findings={@findings}/>
+    <BlankList key={desk.draft.original} findings={@findings}/>
     <Method/>
   </div>
 }
