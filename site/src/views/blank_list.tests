@@ -83,3 +83,9 @@ test "trying a blank keeps the search" {
   tab.click("Try it")
   expect listed(tab).size == 4
 }
+
+test "both bounds have their digits grouped, as they do in the table" {
+  tab = open_tab("/")
+  tab.paste("Edit", ",A,Total\nP,x,1200\nTotal,1200,1200")
+  expect tab.texts(css(".blank-list tbody tr")) == ["P A 1,200 1,200 Exposed"]
+}
