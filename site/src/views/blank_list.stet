@@ -37,6 +37,7 @@ pub view BlankList(findings: List<Finding>) {
           >
             {finding.row}
           </button>
+          "smallest" => "{finding.smallest.with_commas()}"
           "largest" => "{finding.largest?.with_commas() else "no limit"}"
           "status" => <span class="tag shade-{finding.status.lower_ascii()}">{finding.status}</span>
           else => "{@table.cell_text(finding, field)}"
