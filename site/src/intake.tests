@@ -29,6 +29,15 @@ test "leaving the editor keeps the table that was open" {
   expect tab.value("Table") == ""
 }
 
+test "Escape doesn't throw away what was typed in the editor" {
+  tab = open_tab("/")
+  tab.click("Paste a table")
+  tab.type("Table", square)
+  tab.press("escape")
+  tab.click("Keep editing")
+  expect tab.value("Table") == square
+}
+
 test "a trip through Edit keeps the reminder of the blanks that were added here" {
   tab = open_tab("/")
   tab.click("Try it")
