@@ -38,6 +38,35 @@ test "Escape doesn't throw away what was typed in the editor" {
   expect tab.value("Table") == square
 }
 
+test "each way out of the editor asks first, just when something was typed" {
+  set_time_limit(120s)
+  (has_typed, way_out) = (each(true, false), each("escape", "Cancel"))
+  tab = open_tab("/")
+  tab.click("Edit")
+  if has_typed { tab.type("Table", square) }
+  if way_out == "escape" { tab.press(way_out) } else { tab.click(way_out) }
+  expect tab.is_visible("Keep editing") == has_typed
+  expect tab.count(css("textarea")) == Int(has_typed)
+}
+
+test "a reload asks first, just when something was made on the page" {
+  set_time_limit(120s)
+  work = each("none", "typing", "a typed table", "a blank", "a blank in an earlier table")
+  tab = open_tab("/")
+  open_example(tab, "Totals that are blank too")
+  tab.click("Undo")
+  if work == "typing" {
+    tab.click("Edit")
+    tab.type("Table", square)
+  }
+
+  if work == "a typed table" { check_table(tab, square) }
+  if work.starts_with("a blank") { tab.click("Try it") }
+  if work.ends_with("earlier table") { open_example(tab, "Blanks that hold") }
+  tab.reload()
+  expect tab.browser_messages().has("Leave site?") == (work != "none")
+}
+
 test "a trip through Edit keeps the reminder of the blanks that were added here" {
   tab = open_tab("/")
   tab.click("Try it")
