@@ -1,5 +1,6 @@
 import error_boundary { ErrorBoundary }
 import uploads
+import widgets/dialog
 import widgets/shortcuts
 import widgets/toasts
 import widgets/tooltips
@@ -37,6 +38,7 @@ view Page() {
       </div>
     </uploads.DropZone>
     if intake.editing is some(source) { <Editor key={source.text} source={source}/> }
+    <dialog.ConfirmDialog/>
     <toasts.ToastList/>
     <tooltips.Tooltips/>
   </div>

@@ -1,4 +1,5 @@
 // The table that the analyst is working on, and what has been found out about it.
+import router
 import tasks
 import worker
 import extra/undo
@@ -73,6 +74,17 @@ fn analyze_in_worker(large: Sheet) -> Analysis {
   await worker.run(() => analyze(large)) else analyze(large)
 }
 
+// Nothing is saved, so what was typed or tried here would go with the page, as would its history.
+var has_work = false
+
+pub fn note_work() { @has_work = true }
+
+task protect_work {
+  run while @has_work
+
+  await router.ask_before_leaving("Leave, and lose the changes that you made here?")
+}
+
 pub fn report_fault() { @failed_on = @sheet }
 
 pub fn draft_of(example: Example) -> Draft {
@@ -87,7 +99,10 @@ pub fn open(next: Draft) {
 
 pub fn choose(place: Place) { @chosen = place }
 
-pub fn blank_out(places: [Place]) { @history.change(edit @draft, it => it.added.extend(places)) }
+pub fn blank_out(places: [Place]) {
+  @history.change(edit @draft, it => it.added.extend(places))
+  note_work()
+}
 
 pub fn publish(place: Place) {
   @history.change(edit @draft, it => it.added.retain(other => other != place))

@@ -28,6 +28,7 @@ pub fn finish_editing(text: Str) {
   if text == source.text {
     close_editor()
   } else {
+    desk.note_work()
     submit(Source { title: source.title, text }, is_edited: not source.text.is_empty())
   }
 }

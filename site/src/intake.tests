@@ -24,6 +24,7 @@ test "leaving the editor keeps the table that was open" {
   tab.click("Edit")
   tab.type("Table", square)
   tab.press("escape")
+  tab.click("Discard")
   expect tab.count(css(".blank")) == 14
   tab.click("Paste a table")
   expect tab.value("Table") == ""

@@ -1,4 +1,5 @@
 // The dialog in which a table is pasted or corrected.
+import router
 import widgets/dialog
 import ../intake { Source }
 import ../rules/reading { read_table }
@@ -21,15 +22,37 @@ const layout_hint = """
   Total,        25,      17,    42
   """
 
+fn confirm_discard() -> Bool {
+  await dialog.confirm(
+    "Discard what you typed?",
+    accept: "Discard",
+    decline: "Keep editing",
+    is_destructive: true,
+  )
+}
+
 pub view Editor(source: Source) {
   var text = source.text
 
   live preview = preview_of(@text)
+  live is_changed = @text != source.text
+
+  task protect_typing {
+    run while @is_changed
+
+    await router.ask_before_leaving("Leave, and lose what you typed?")
+  }
+
+  action leave() {
+    skip if running
+
+    if not @is_changed or await confirm_discard() { intake.close_editor() }
+  }
 
   <dialog.AlertDialog
     class="editor"
     aria-labelledby="editor-title"
-    on.close={intake.close_editor()}
+    on.close={leave()}
   >
     <form on.submit={intake.finish_editing(@text)}>
       <h2 id="editor-title">"The table, as it would be published"</h2>
@@ -54,7 +77,7 @@ pub view Editor(source: Source) {
         }
       </p>
       <footer>
-        <button type="button" on.click={intake.close_editor()}>"Cancel"</button>
+        <button type="button" on.click={leave()}>"Cancel"</button>
         <button class="primary" disabled={@preview is not :readable(_)}>"Check the blanks"</button>
       </footer>
     </form>
