@@ -165,6 +165,14 @@ test "a file is opened, in UTF-8 or as Excel saves it" {
   expect shown(tab, "#published-table td:first-child span") == "Yukon Québec Total"
 }
 
+test "Excel's apostrophes, dashes and œ are read as they were typed" {
+  tab = open_tab("/")
+  name = concat(["Main-d", [0x92, 0x9c], "uvre ", [0x96], " ventes"])
+  tab.add_file("old.csv", "text/csv", square.bytes.replace("Québec", name))
+  tab.drop_files(css("h1"), ["old.csv"])
+  expect shown(tab, "#published-table td:first-child span") == "Yukon Main-d’œuvre – ventes Total"
+}
+
 test "a workbook is refused" {
   tab = open_tab("/")
   tab.add_file("book.xlsx", "application/zip", [0x50, 0x4b, 3, 4, 0, 0])
