@@ -1,4 +1,5 @@
 // Takes in a table that's typed, pasted or opened from a file.
+import browser { TextDecoder }
 import widgets/toasts
 import ./desk { Draft }
 import ./rules/reading { read_table }
@@ -68,5 +69,5 @@ fn text_of(file: File) -> Text? {
 
   // A workbook has zero bytes in it, and Excel's plain CSV isn't UTF-8.
   if bytes.has(0) { return none }
-  if bytes.utf8() is some(text) { Text(text) } else { Text.from_latin1(bytes) }
+  if bytes.utf8() is some(text) { Text(text) } else { TextDecoder("windows-1252").decode(bytes) }
 }
