@@ -2,14 +2,17 @@
 import json
 
 
-def paste(tab, text):
-    """Pastes as a spreadsheet does, with a picture of the cells beside their text."""
-    tab.evaluate(f"""{{
+def paste(tab, text, selector=".toolbar button"):
+    """Pastes as a spreadsheet does, with a picture of the cells beside their text.
+
+    Returns whether the page left the browser free to put the text in a field.
+    """
+    return tab.evaluate(f"""{{
         const clipboardData = new DataTransfer();
         clipboardData.setData("text/plain", {json.dumps(text)});
         clipboardData.items.add(new File(["\\0"], "image.png", {{ type: "image/png" }}));
-        const event = new ClipboardEvent("paste", {{ clipboardData, bubbles: true }});
-        document.querySelector(".toolbar button").dispatchEvent(event);
+        const event = new ClipboardEvent("paste", {{ clipboardData, bubbles: true, cancelable: true }});
+        document.querySelector({json.dumps(selector)}).dispatchEvent(event);
     }}""")
 
 
