@@ -8,10 +8,28 @@ sys.dont_write_bytecode = True
 from support import chromium
 from support.page import paste, text_of
 
+FIELDS = ":is(textarea, input:not([type=file], [type=checkbox], [type=radio]))"
+
+
+def try_every_field(tab, within):
+    """A field keeps its paste, whether that's a name, a whole table or an empty cell."""
+    count = tab.evaluate(f"""[...document.querySelectorAll("{within} {FIELDS}")]
+        .map((field, at) => field.dataset.field = at).length""")
+    assert count > 0
+    for at in range(count):
+        for text in ["Manitoba", "x\t1\n1\t1\n", "\r\n"]:
+            assert paste(tab, text, f"{within} [data-field='{at}']"), (within, at, text)
+            assert text_of(tab, ".verdict h2") == "No. The totals give away 1 of 14 blanks."
+
+
 if not chromium.PROGRAM:
     pathlib.Path(os.environ["SKIP_FILE"]).write_text("There's no Chromium here.")
     sys.exit()
 
 with chromium.open_site(os.environ["SITE"]) as tab:
     text_of(tab, ".legend")
-    assert paste(tab, "Manitoba", ".blank-list input")
+    try_every_field(tab, "main")
+
+    tab.evaluate("document.querySelector('.toolbar .primary').click()")
+    text_of(tab, "dialog")
+    try_every_field(tab, "dialog")
