@@ -46,8 +46,9 @@ fn submit(source: Source, is_edited: Bool = false) {
 }
 
 pub fn paste(event: TextEvent) {
+  // A file that's pasted has no text, and is left for the drop zone. Nothing else may reach that.
+  if not event.text.is_empty() { event.stop_propagation() }
   if @editing is not none or event.in_text_field or event.text.is_blank() { return }
-  event.stop_propagation()
   submit(Source { title: pasted_title, text: event.text })
 }
 

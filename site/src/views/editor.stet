@@ -49,11 +49,7 @@ pub view Editor(source: Source) {
     if not @is_changed or await confirm_discard() { intake.close_editor() }
   }
 
-  <dialog.AlertDialog
-    class="editor"
-    aria-labelledby="editor-title"
-    on.close={leave()}
-  >
+  <dialog.AlertDialog class="editor" aria-labelledby="editor-title" on.close={leave()}>
     <form on.submit={intake.finish_editing(@text)}>
       <h2 id="editor-title">"The table, as it would be published"</h2>
       <p class="muted">

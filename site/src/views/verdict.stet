@@ -20,7 +20,9 @@ pub view Verdict(audit: Audit, added: Int, is_edited: Bool) {
         "Other tables, or what a reader already knows, may reveal more."
       </p>
     </div>
-    if is_edited { <p class="added-note">"Counting the edits that you made here"</p> }
+    if is_edited {
+      <p class="added-note">"Counting the edits that you made here"</p>
+    }
     if added > 0 {
       <p class="added-note">"Counting {added.with_noun("blank", "blanks")} that you added here"</p>
     }
