@@ -72,13 +72,15 @@ fn Network.empty(sheet: Sheet) -> Network {
 
 // Of the groups of lines that can't be balanced, the smallest is the easiest to check by hand.
 fn Network.smallest_blockage(self, unsent: [Int]) -> Search? {
-  var searches = List<Search>()
+  var smallest: Search? = none
   for node, amount in unsent {
     if amount == 0 { continue }
-    searches.push(@search(node, if amount > 0 { :downstream } else { :upstream }, none, _ => false))
+    search = @search(node, if amount > 0 { :downstream } else { :upstream }, none, _ => false)
+    if smallest is some(known) and known.reached.size <= search.reached.size { continue }
+    smallest = search
   }
 
-  searches.min_by(search => search.reached.size)
+  smallest
 }
 
 // The sheet, with each blank holding what its pipe carries.
