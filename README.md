@@ -61,7 +61,7 @@ These are proved outright, each up to the point in the last column.
 | A table is refused if a line is called a subtotal, if two are named as totals, or if one such as "Atlantic total" is among the others. Otherwise the totals are the line that's named so, or else the last. | totals.stet | Which names are of each kind, and that a guess gets its note. |
 | Blanking more cells changes no other cell, and no name. | sheet.stet | Which cells a click or Undo leaves blanked. |
 | The verdict is "No" just when all completed tables agree on some blank. Otherwise it's "Only just" if they differ by at most 2 on some blank, and else "Yes", if there are any blanks. Its numbers count just those blanks, out of all. | verdict.stet | Its color. |
-| The shades go by how many whole numbers lie within the bounds, as the legend says. | bounds.stet | The legend's counts, and writing the bounds as "2–16". |
+| The shades go by how many whole numbers lie within the bounds: one, 2 or 3, 4 to 10, or more. | bounds.stet | The legend's words and counts, and writing the bounds as "2–16". |
 | The list has every blank once, tightest first, with its own names, bounds and shade. The download has a row of the same for each. | findings.stet | Drawing the list in pages, and writing those rows as CSV. |
 
 The verdict covers this table alone, and says so. A table leaves the tab only by Copy or Download: the

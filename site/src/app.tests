@@ -18,6 +18,8 @@ test "the first table shows each blank's bounds, shaded by how tight they are" {
   expect tab.texts(css(".published .blank.shade-exposed")) == ["4"]
   expect tab.texts(css(".published .blank.shade-narrow")) == ["3–11", "0–8", "0–8"]
   expect tab.texts(css(".legend .swatch")) == ["1", "2", "3", "8"]
+  expect shown(tab, ".legend :is(b, small)")
+    == "Exposed one value Tight 2 or 3 values Narrow 4 to 10 values Wide 11 or more"
 }
 
 test "the exposed blank is selected at first, and one table reaches both of its bounds" {
