@@ -7,6 +7,22 @@ experimental, and has been tried only in Chromium.
     stet run        # serves the page
     stet release    # writes the site to site/dist
 
+## Open questions for the owner
+
+In each of these cases the page can say "Yes" for a table from which a reader could work out a blank.
+
+1. **Do your tables have subtotals with plain names,** such as "Atlantic" beside its provinces, or a
+   sector beside its industries? They're taken as ordinary lines. That stops the analysis if the totals
+   then disagree, but blank totals can hide it. The page warns of this only in general. The alternative
+   is a list of the regions and industry codes, by which to refuse such a table or check its subtotals.
+2. **Is a zero ever blanked?** The page allows a blank to be 0, as the brief does. If readers know that
+   it never is, then 4 by 4 blanks with totals of 4 are all given away as 1, where the page shows 0–4.
+   The alternative is a switch that makes each blank at least 1.
+3. **Should the page guess where the totals are?** If no line has a name that it knows for them, it takes
+   the last, and it takes a lone "Atlantic total" that comes first or last. Both get a note, and both
+   are wrong if the real totals are elsewhere, under a name such as "National". The alternative is to
+   refuse the table until one line is plainly called "Total".
+
 ## Using it
 
 Paste a table from a spreadsheet, or open or drop a CSV file, with an `x` in each confidential cell:
@@ -76,6 +92,7 @@ limits in package.stet, which the compiler enforces, rule out requests, links an
   small table, in the worker, and with no worker.
 - Writing a table out again, the worked arithmetic, that a suggestion widens its blank, and the drawing.
 - That the page shows what the rules found, and for the table that's open. Page tests read it back.
+- Undo and Cancel, the verdict's reminder of changes made here, and the questions before work is lost.
 
 ## Decisions where the brief is silent
 

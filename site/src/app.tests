@@ -22,6 +22,11 @@ test "the first table shows each blank's bounds, shaded by how tight they are" {
     == "Exposed one value Tight 2 or 3 values Narrow 4 to 10 values Wide 11 or more"
 }
 
+test "the page says what its verdict leaves out" {
+  expect open_tab("/").texts(css(".method li b"))
+    == ["Other tables.", "What readers know.", "Subtotals.", "Rounding."]
+}
+
 test "the exposed blank is selected at first, and one table reaches both of its bounds" {
   tab = open_tab("/")
   expect shown(tab, ".inspector h2") == "Nova Scotia, Brewing"

@@ -17,6 +17,11 @@ pub view Method() {
         "A blank may be 0 here. Someone who knows of a business in that cell, "
         "or knows your rule for blanking, can narrow it further."
       </li>
+      <li>
+        <b>"Subtotals. "</b>
+        "A line such as “Atlantic” is taken as an ordinary one. "
+        "If it adds up some of the others, it can give away a blank that holds here."
+      </li>
       <li><b>"Rounding. "</b>"Every published number is taken to be exact."</li>
     </ul>
     <p class="muted">"Your table stays in this tab. It isn't sent anywhere, or saved."</p>
