@@ -115,8 +115,8 @@ limits in package.stet, which the compiler enforces, rule out requests, links an
   taken to have lost its empty corner, and a note says so.
 - **A table** has at most 20,000 cells. A large one is analyzed in a worker, and can be canceled. In
   one run, 920 by 13 with 3,577 blanks took 3 seconds, and 19,600 blanks took 25.
-- **Nothing is saved.** So the page asks before the editor's text is discarded, and before it's closed or
-  reloaded once anything has been typed or tried.
+- **Nothing is saved.** So the editor asks before it discards what was typed. Once anything has been typed
+  or tried, the browser asks before the page is closed or reloaded.
 - **A suggestion** widens one blank. It avoids totals, then zeros, and then hides as little as it can.
   It doesn't look for the best pattern for the whole table.
 

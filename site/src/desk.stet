@@ -58,31 +58,9 @@ task analyze_large_table {
   }
 }
 
-// Cancel goes back to this. A small table's analysis isn't read here, since it may panic.
-var last_shown = @draft
-live is_checking = @is_large and @analysis is none and not @has_fault
-
-task remember_what_is_shown {
-  run while not @is_checking
-  restart on @draft
-
-  @last_shown = @draft
-}
-
 // If no worker can be started, it's better to be slow than to give no answer.
 fn analyze_in_worker(large: Sheet) -> Analysis {
   await worker.run(() => analyze(large)) else analyze(large)
-}
-
-// Nothing is saved, so what was typed or tried here would go with the page, as would its history.
-var has_work = false
-
-pub fn note_work() { @has_work = true }
-
-task protect_work {
-  run while @has_work
-
-  await router.ask_before_leaving("Leave, and lose the changes that you made here?")
 }
 
 pub fn report_fault() { @failed_on = @sheet }
@@ -120,6 +98,17 @@ pub fn go_forward() {
   if @draft.original != was { @chosen = none }
 }
 
+// Cancel goes back to this. A small table's analysis isn't read here, since it may panic.
+var last_shown = @draft
+live is_checking = @is_large and @analysis is none and not @has_fault
+
+task remember_what_is_shown {
+  run while not @is_checking
+  restart on @draft
+
+  @last_shown = @draft
+}
+
 // The check may have been started by Undo, so the last table that was shown may lie either way.
 pub fn cancel_check() {
   was = @draft.original
@@ -127,4 +116,15 @@ pub fn cancel_check() {
   while @draft != @last_shown and @history.can_redo() { @history.redo(edit @draft) }
   if @draft != @last_shown { open(@last_shown) }
   if @draft.original != was { @chosen = none }
+}
+
+// Nothing is saved, so what was typed or tried here would go with the page, as would its history.
+var has_work = false
+
+pub fn note_work() { @has_work = true }
+
+task protect_work {
+  run while @has_work
+
+  await router.ask_before_leaving("Leave, and lose the changes that you made here?")
 }
