@@ -7,22 +7,6 @@ experimental, and has been tried only in Chromium.
     stet run        # serves the page
     stet release    # writes the site to site/dist
 
-## Open questions for the owner
-
-In each of these cases the page can say "Yes" for a table from which a reader could work out a blank.
-
-1. **Do your tables have subtotals with plain names,** such as "Atlantic" beside its provinces, or a
-   sector beside its industries? They're taken as ordinary lines. That stops the analysis if the totals
-   then disagree, but blank totals can hide it. The page warns of this only in general. The alternative
-   is a list of the regions and industry codes, by which to refuse such a table or check its subtotals.
-2. **Is a zero ever blanked?** The page allows a blank to be 0, as the brief does. If readers know that
-   it never is, then 4 by 4 blanks with totals of 4 are all given away as 1, where the page shows 0–4.
-   The alternative is a switch that makes each blank at least 1.
-3. **Should the page guess where the totals are?** If no line has a name that it knows for them, it takes
-   the last, and it takes a lone "Atlantic total" that comes first or last. Both get a note, and both
-   are wrong if the real totals are elsewhere, under a name such as "National". The alternative is to
-   refuse the table until one line is plainly called "Total".
-
 ## Using it
 
 Paste a table from a spreadsheet, or open or drop a CSV file, with an `x` in each confidential cell:
@@ -43,6 +27,18 @@ For an exposed or tight blank, the page suggests more cells to blank. You can tr
 cell, undo, copy the revised table, and download every blank's bounds. That download has the values
 of the exposed cells in it, so keep it confidential. The verdict says when it counts blanks or edits
 that were made on the page, since your own copy doesn't have them.
+
+### "No blank is 0"
+
+Many releases never blank a zero, and their readers know it. For those, turn on this switch, which is
+beside the table. It starts off, and keeps its setting when the table changes, by Undo too.
+
+- While it's on, every blank is at least 1, blank totals too. The bounds, shades, verdict, completed
+  tables, arithmetic, network, suggestions, list and download all follow it.
+- The verdict always says whether a blank may be 0.
+- If the totals can be met only with a blank of 0, the analysis stops and says that the switch is why.
+- While it's on, a published 0 is never suggested and can't be blanked, and the page says why. If one
+  was blanked here earlier, it counts as at least 1 like any blank, and the verdict warns of it.
 
 ## The rules, and what's proved
 
@@ -94,11 +90,10 @@ limits in package.stet, which the compiler enforces, rule out requests, links an
 - That the page shows what the rules found, and for the table that's open. Page tests read it back.
 - Undo and Cancel, the verdict's reminder of changes made here, and the questions before work is lost.
 
-## Decisions where the brief is silent
+## Decisions and limits
 
-- **A blank may be 0.** If an agency never blanks a zero and readers know that, they can narrow blanks
-  further than this page does. The page says so.
-- **Numbers are exact.** A rounded table that doesn't add up stops the analysis.
+- **Numbers are exact,** with no allowance for rounding. A rounded table that doesn't add up stops the
+  analysis.
 - **Shades** go by the values that are left: one is exposed, 2 or 3 tight, 4 to 10 narrow, and more wide.
 - **Totals may be blank too.** There's one row and one column of them, found by a name with "Total" in
   it or one such as "Canada" or "All industries". Failing that, the page takes the last. Unless it's a
@@ -107,8 +102,10 @@ limits in package.stet, which the compiler enforces, rule out requests, links an
   names are taken to be missing, and the table is refused unless it has no names at all.
 - **Subtotals are refused where their names give them away:** by "Subtotal", "Sous-total" or the like,
   by a second name that could be the total's, or by one such as "Atlantic total" among the other lines.
-  So if "Canada" is an ordinary row above a "Total", it has to be renamed. A subtotal that's just called
-  "Atlantic" is taken as an ordinary line.
+  So if "Canada" is an ordinary row above a "Total", it has to be renamed.
+- **A subtotal with a plain name,** such as "Atlantic", is an ordinary line. That stops the analysis if
+  the totals then disagree, but blank totals can hide it, and then a "Yes" may be wrong. The page warns
+  of this in general.
 - **A cell** is an x or a whole number below a trillion, which may be grouped by commas or spaces.
   Anything else, such as an empty cell or `..`, is refused by name. Lines with only one cell, above or
   below the table, are left out with a note. If the first row is one cell shorter than the rest, it's
