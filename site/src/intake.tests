@@ -148,6 +148,21 @@ test "a table whose totals could be either of two lines gets no verdict" {
   expect tab.has_text(css(".preview"), "Subtotals can't be checked here")
 }
 
+test "a table whose totals have an unknown name gets no verdict until they're called Total" {
+  text = "Geo,A,B,Total\nNational,40,30,70\nMB,x,x,x\nAB,40,x,x\nSK,x,x,x"
+  tab = open_tab("/")
+  tab.paste("Edit", text)
+  expect shown(tab, ".verdict h2") == "No. The totals give away 1 of 14 blanks."
+  expect shown(tab, ".preview") == "No row is named as the totals. Call the overall one “Total”."
+  expect tab.is_disabled("Check the blanks")
+
+  tab.type("Table", text.replace("National", "Total"))
+  tab.click("Check the blanks")
+  expect shown(tab, ".verdict h2") == "No. The totals give away 2 of 8 blanks."
+  expect shown(tab, "#cell-0-0.shade-exposed, #cell-2-0.shade-exposed") == "0 0"
+  expect shown(tab, "#cell-1-2") == "40–70"
+}
+
 test "a guess about the totals is shown above the table" {
   tab = open_tab("/")
   tab.paste("Edit", square.replace("\nTotal", "\nCanada"))
