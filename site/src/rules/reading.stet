@@ -3,7 +3,8 @@ import csv
 import unicode
 import ./sheet { Count, Sheet }
 import ./wording {
-  is_blank_mark, is_entry, looks_like_total, may_be_subtotal, read_count, says_subtotal, says_total,
+  is_blank_mark, is_entry, looks_like_total, may_be_subtotal, names_the_whole, read_count,
+  says_subtotal, says_total,
 }
 
 part layout
@@ -13,7 +14,10 @@ part totals
 pub const max_cells = 20_000
 
 // `notes` tells the analyst about each guess that was made.
-pub data Reading { sheet: Sheet, notes: List<Text> }
+pub type Reading { pub readonly sheet: Sheet, pub readonly notes: List<Text> }
+  // No line is taken as the totals unless its name stands for the whole.
+  claim names_the_whole(@sheet.row_names[@sheet.height() - 1])
+  claim names_the_whole(@sheet.column_names[@sheet.width() - 1])
 
 pub type Axis = row | column
 

@@ -250,3 +250,37 @@ test "whichever heading is left out, no count goes under another's name without 
   short = read_table(paste.joined(grid)) catch _ { return }
   expect short.sheet == whole.sheet or short.notes.any(note => note.contains("first row"))
 }
+
+table Name    | text: Str         | is_whole: Bool | is_ordinary: Bool {
+  province    | "Manitoba"        | false          | true
+  unknown     | "National"        | false          | true
+  unnamed     | ""                | false          | true
+  total       | "Total"           | true           | false
+  country     | "Canada"          | true           | false
+  industries  | "All industries"  | true           | false
+  region      | "Atlantic total"  | false          | false
+  territories | "All territories" | false          | false
+  sector      | "Total 31-33"     | false          | false
+  subtotal    | "Subtotal"        | false          | false
+}
+
+test "a table is read just when one line is named for the whole, and the rest are ordinary" {
+  names: List<Name> = [each(Name.all), each(Name.all), each(Name.all)]
+  (axis, other) = each((Axis.row, "column"), (Axis.column, "row"))
+  texts = names.map(name => Text(name.text))
+  text = match axis {
+    :row => "Geo,A,Total\n" + texts.map(name => "{name},x,x\n").join("")
+    :column => "Geo,{texts.join(",")},B\nP,x,x,x,x\nTotal,x,x,x,x"
+  }
+
+  is_plain = names.count(name => name.is_whole) == 1 and names.count(name => name.is_ordinary) == 2
+  reading = read_table(text) catch problem {
+    message = problem.message()
+    expect not is_plain and message.contains("“Total”")
+    expect message.contains(" {axis.name}") and not message.contains(" {other}")
+    return
+  }
+
+  taken = if axis == :row { reading.sheet.row_names } else { reading.sheet.column_names }
+  expect is_plain and names.any(name => name.is_whole and taken.last() == name.text)
+}

@@ -55,6 +55,27 @@ fn stand_for_whole(words: [Text]) -> Bool {
 
 pub fn looks_like_total(name: Str) -> Bool { says_total(name) or suggests_total(name) }
 
+// "All provinces" isn't here, since it may leave out the territories.
+const wholes: List<Text> = [
+  "canada", "sum", "all", "all industries", "all sectors", "all businesses", "all sizes",
+  "all regions", "all provinces and territories", "ensemble", "ensemble du canada",
+  "ensemble des industries", "toutes industries", "toutes les industries",
+]
+
+// One digit is taken for a footnote. More may be a part's code or range, as in "Total 31-33".
+fn has_code(name: Str) -> Bool {
+  name.chars.list().count(mark => mark.is_digit() or mark is '<' | '>' | '≤' | '≥' | '+') > 1
+}
+
+// "Atlantic total" may be the total of just a part. "Grand total" and "Total, Canada" can't be.
+pub fn names_the_whole(name: Str) -> Bool {
+  claim if result { looks_like_total(name) }
+
+  rest = words_of(name)
+    .filter(word => not is_total_word(word) and word is not "grand" | "général" | "overall")
+  looks_like_total(name) and not has_code(name) and (rest.is_empty() or wholes.has(rest.join(" ")))
+}
+
 // "Atlantic total" may be the total of just a part. "Grand total" and "Total, Canada" can't be.
 pub fn may_be_subtotal(name: Str) -> Bool {
   claim if result { looks_like_total(name) }

@@ -51,3 +51,62 @@ test "a total that names a part may be a subtotal" {
     )
   )
 }
+
+test "every name that README.md gives for the whole is taken for it" {
+  whole = each(
+    "Canada",
+    "Sum",
+    "All",
+    "All industries",
+    "All sectors",
+    "All businesses",
+    "All sizes",
+    "All regions",
+    "All provinces and territories",
+    "Ensemble",
+    "Ensemble du Canada",
+    "Ensemble des industries",
+    "Toutes industries",
+    "Toutes les industries",
+  )
+  expect names_the_whole(each(whole, "Total, {whole}", "{whole} (total)", "{whole} 4"))
+}
+
+test "so is a total that names no part" {
+  expect names_the_whole(
+    each(
+      "Total",
+      "TOTALS",
+      "Totaux",
+      "Total 1",
+      "Total2",
+      "Grand total",
+      "Overall total",
+      "Total général",
+    )
+  )
+}
+
+test "a name that may stand for just a part isn't taken for the whole" {
+  part = each(
+    "Atlantic",
+    "Manufacturing",
+    "All other regions",
+    "All territories",
+    "All provinces",
+    "All Atlantic provinces",
+    "All manufacturing industries",
+    "All industries except mining",
+    "All-terrain vehicles",
+    "Ensemble des territoires",
+    "Canada excluding Quebec",
+    "21",
+    "31-33",
+    "1 to 4",
+    "5+",
+    "<5",
+  )
+  expect not names_the_whole(each(part, "Total, {part}", "{part} total"))
+}
+
+expect not names_the_whole(each("", "National", "Grand", "Général", "Subtotal", "Total partiel"))
