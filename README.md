@@ -70,7 +70,7 @@ These are proved outright, each up to the point in the last column.
 | Rule | Claims | Only tested |
 |-|-|-|
 | Once the text is cut into cells, each one stays under its own row and column when the totals are moved, and none is lost or added. | layout.stet | Cutting the text into cells, leaving out captions, supplying a lost corner or missing names, reading each number or x, and that a good table is accepted. |
-| A table is refused if a line is called a subtotal, if two are named as totals, or if one such as "Atlantic total" is among the others. Otherwise the totals are the line that's named so, or else the last. | totals.stet | Which names are of each kind, and that a guess gets its note. |
+| No line is taken as the totals unless its name is one for the whole. The totals are found just when one line has such a name, and no other looks like a total or a subtotal. | reading.stet, totals.stet | Which names are of each kind, the words of a refusal, and that only a table with no names is given a "Total". |
 | Blanking more cells changes no other cell, and no name. | sheet.stet | Which cells a click or Undo leaves blanked. |
 | The verdict is "No" just when all completed tables agree on some blank. Otherwise it's "Only just" if they differ by at most 2 on some blank, and else "Yes", if there are any blanks. Its numbers count just those blanks, out of all. | verdict.stet | Its color. |
 | The shades go by how many whole numbers lie within the bounds: one, 2 or 3, 4 to 10, or more. | bounds.stet | The legend's words and counts, and writing the bounds as "2–16". |
@@ -95,14 +95,22 @@ limits in package.stet, which the compiler enforces, rule out requests, links an
 - **Numbers are exact,** with no allowance for rounding. A rounded table that doesn't add up stops the
   analysis.
 - **Shades** go by the values that are left: one is exposed, 2 or 3 tight, 4 to 10 narrow, and more wide.
-- **Totals may be blank too.** There's one row and one column of them, found by a name with "Total" in
-  it or one such as "Canada" or "All industries". Failing that, the page takes the last. Unless it's a
-  plain "Total" that comes first or last, the page says which it took. They're shown and copied last.
+- **Totals may be blank too.** There's one row and one column of them, and they're never guessed. Unless
+  their name has "Total" in it and comes first or last, the page says which it took. They're shown and
+  copied last. A table with no names at all has its totals last, and gets a note that says so.
+- **The names for the totals** are these, whatever their capitals or punctuation. A table that lacks one,
+  in its rows or in its columns, is refused, and the refusal says which.
+  - Total, Totals, Totaux, Grand total, Overall total, and Total général.
+  - Canada, Sum, All, All industries, All sectors, All businesses, All sizes, All regions, All provinces
+    and territories, Ensemble, Ensemble du Canada, Ensemble des industries, and Toutes (les) industries.
+  - One of each, as in "Total, all industries".
+  - Any of those with a footnote of one digit. More could be a part's code, as in "Total 31-33".
 - **A name** may be a number, such as an industry's code, if the totals are named too. Otherwise the
   names are taken to be missing, and the table is refused unless it has no names at all.
-- **Subtotals are refused where their names give them away:** by "Subtotal", "Sous-total" or the like,
-  by a second name that could be the total's, or by one such as "Atlantic total" among the other lines.
-  So if "Canada" is an ordinary row above a "Total", it has to be renamed.
+- **A name that may be a part's total is refused wherever it stands.** That's "Subtotal", "Sous-total"
+  or the like, and any other that has "Total" in it or begins with "All", "Tous", "Toutes" or "Ensemble",
+  such as "Atlantic total" or "All provinces", though "All other industries" is an ordinary line. A
+  second name for the whole is refused too, so an ordinary "Canada" above a "Total" has to be renamed.
 - **A subtotal with a plain name,** such as "Atlantic", is an ordinary line. That stops the analysis if
   the totals then disagree, but blank totals can hide it, and then a "Yes" may be wrong. The page warns
   of this in general.

@@ -163,7 +163,7 @@ test "a table whose totals have an unknown name gets no verdict until they're ca
   expect shown(tab, "#cell-1-2") == "40–70"
 }
 
-test "a guess about the totals is shown above the table" {
+test "totals that aren't called Total are pointed out above the table" {
   tab = open_tab("/")
   tab.paste("Edit", square.replace("\nTotal", "\nCanada"))
   expect tab.has_text(css(".published header"), "“Canada” is taken as the row of totals.")

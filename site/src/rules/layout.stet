@@ -41,20 +41,25 @@ spec fn is_squared_up(grid: [List<Text>]) -> Bool {
 
 spec fn row_names_in(grid: [List<Text>]) -> [Text] { grid[1..].map(row => row[0]) }
 
-fn sheet_from(grid: [List<Text>], edit notes: List<Text>) -> Sheet fails Unreadable {
+fn read_grid(grid: [List<Text>], take notes: List<Text>) -> Reading fails Unreadable {
   proved require is_squared_up(grid)
   claim if succeeds {
-    is_read_from(result, grid, find_totals(row_names_in(grid)), find_totals(grid[0][1..]))
+    is_read_from(
+      result.sheet,
+      grid,
+      find_totals(row_names_in(grid), :row),
+      find_totals(grid[0][1..], :column),
+    )
   }
 
   (row_cells, column_cells) = (grid[1..].map(row => row[0]), grid[0][1..])
   row_names = names_from(row_cells, :row)
   column_names = names_from(column_cells, :column)
-  (total_row, total_column) = (find_totals(row_cells), find_totals(column_cells))
+  (total_row, total_column) = (find_totals(row_cells, :row), find_totals(column_cells, :column))
   if note_on_totals(row_names, total_row, :row) is some(note) { notes.push(note) }
   if note_on_totals(column_names, total_column, :column) is some(note) { notes.push(note) }
 
-  arrange(grid, row_names, column_names, total_row, total_column)
+  Reading { sheet: arrange(grid, row_names, column_names, total_row, total_column), notes }
 }
 
 fn names_from(cells: [Text], axis: Axis) -> List<Text> {

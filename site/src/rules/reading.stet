@@ -3,8 +3,7 @@ import csv
 import unicode
 import ./sheet { Count, Sheet }
 import ./wording {
-  is_blank_mark, is_entry, looks_like_total, may_be_subtotal, names_the_whole, read_count,
-  says_subtotal, says_total,
+  is_blank_mark, is_entry, looks_like_total, names_the_whole, read_count, says_subtotal, says_total,
 }
 
 part layout
@@ -27,9 +26,14 @@ pub type Unreadable =
   | bad_quotes(line: Int)
   | uneven(row: Text, cells: Int, expected: Int)
   | unnamed(Axis)
-  | subtotal(name: Text)
-  | two_totals(first: Text, second: Text)
+  | no_totals(Axis)
+  | subtotal(axis: Axis, name: Text)
+  | unclear_total(axis: Axis, name: Text)
+  | two_totals(axis: Axis, first: Text, second: Text)
   | bad_entry(row: Text, column: Text, text: Text)
+
+const subtotal_advice =
+  "Subtotals can't be checked here, so keep just the overall total, and call it “Total”."
 
 pub fn Unreadable.message(self) -> Text {
   match self {
@@ -38,8 +42,11 @@ pub fn Unreadable.message(self) -> Text {
     :bad_quotes(line) => "Line {line} has a stray quotation mark or line break."
     :uneven(row, cells, expected) => "The row that begins “{row}” has {cells.with_noun("cell", "cells")}, but the first row has {expected}."
     :unnamed(axis) => "Give each {axis.name} a name, and call the one with the totals “Total”."
-    :subtotal(name) => "“{name}” looks like a subtotal. Subtotals can't be checked here, so keep just the overall total, and call it “Total”."
-    :two_totals(first, second) => "“{first}” and “{second}” both look like totals. Subtotals can't be checked here, so keep just the overall total. If one of them isn't a total at all, rename it."
+    :no_totals(axis) => "No {axis.name} is named as the totals. Call the overall one “Total”."
+    :subtotal(axis, name) => "The {axis.name} “{name}” looks like a subtotal. {subtotal_advice}"
+    :unclear_total(axis, name) =>
+      "The {axis.name} “{name}” may be the total of just a part. {subtotal_advice}"
+    :two_totals(axis, first, second) => "The {axis.name}s “{first}” and “{second}” both look like totals. {subtotal_advice} If one of them isn't a total at all, rename it."
     :bad_entry(row, column, "") =>
       "The cell for {row}, {column} is empty. Write 0 for none, or x for a blank."
     :bad_entry(row, column, text) => "The cell for {row}, {column} says “{text}”. It has to be x, or a whole number from 0 to 999,999,999,999."
@@ -72,8 +79,7 @@ fn read_with(text: Str, separator: csv.Separator) -> Reading fails Unreadable {
   if grid.size < 3 or grid[0].size < 3 { fail Unreadable.no_table }
   if (grid.size - 1) * (grid[0].size - 1) > max_cells { fail Unreadable.too_large }
 
-  sheet = sheet_from(grid, edit notes)
-  Reading { sheet, notes }
+  read_grid(grid, notes)
 }
 
 // Splits the text into trimmed cells, leaving out empty rows.

@@ -36,25 +36,36 @@ test "two lines that could be the totals are refused, in either order" {
   other = each("Total", "Atlantic total", "All provinces")
   (first, second) = each(("Canada", other), (other, "Canada"))
   expect read_table(",A,Total\n{first},3,3\nP,1,1\n{second},2,2") fails Unreadable.two_totals(
-    first, second,
+    :row, first, second,
   )
   expect read_table(",{first},A,{second}\nP,3,1,2\nTotal,3,1,2") fails Unreadable.two_totals(
-    first, second,
+    :column, first, second,
   )
 }
 
 test "a subtotal is refused, whatever the overall total is called" {
   name = each("Subtotal", "Subtotals", "Sub-total", "Sous-total")
   overall = each("Canada", "Total", "Country")
-  expect read_table(",A,Total\nP,1,1\n{name},1,1\n{overall},1,1") fails Unreadable.subtotal(name)
-  expect read_table(",A,{name},{overall}\nP,1,1,1\nTotal,1,1,1") fails Unreadable.subtotal(name)
+  expect read_table(",A,Total\nP,1,1\n{name},1,1\n{overall},1,1") fails Unreadable.subtotal(
+    :row, name,
+  )
+  expect read_table(",A,{name},{overall}\nP,1,1,1\nTotal,1,1,1") fails Unreadable.subtotal(
+    :column, name,
+  )
 }
 
-test "a total that may be a subtotal is pointed out, or refused if it's among the other lines" {
-  edge = each("Atlantic total,1,1\nP,1,1\nCountry,1,1", "Country,1,1\nP,1,1\nAtlantic total,1,1")
-  expect read_table(",A,Total\n{edge}").notes == ["“Atlantic total” is taken as the row of totals."]
-  expect read_table(",A,Total\nP,1,1\nAtlantic total,1,1\nCountry,1,1") fails Unreadable.subtotal(
-    "Atlantic total"
+test "a total that may be a part's is refused, wherever it stands" {
+  rows = each(
+    "Atlantic total,1,1\nP,1,1\nCountry,1,1",
+    "P,1,1\nAtlantic total,1,1\nCountry,1,1",
+    "National,40,70\nON,40,x\nNS,x,x\nNB,x,x\nAtlantic total,x,x",
+  )
+  expect read_table(",A,Total\n{rows}") fails Unreadable.unclear_total(:row, "Atlantic total")
+}
+
+test "the last column isn't taken for the totals without a name that says so" {
+  expect read_table("Geo,A,B,C\nMB,x,x,12\nAB,x,x,30\nTotal,25,17,42") fails Unreadable.no_totals(
+    :column
   )
 }
 
@@ -97,6 +108,7 @@ test "each mistake is named" {
   expect read_table("P,1,1\nQ,x,2\nTotal,3,3") fails Unreadable.unnamed(:column)
   expect read_table("A,B,Total\n1,x,3\n1,2,3") fails Unreadable.unnamed(:row)
   expect read_table(",A,Total\nP,1,1\nEast total,1,1\nTotal,1,1") fails Unreadable.two_totals(
+    :row,
     "East total",
     "Total",
   )

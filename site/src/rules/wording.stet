@@ -45,10 +45,9 @@ pub fn says_subtotal(name: Str) -> Bool {
   subtotal_phrases.any(phrase => spaced.contains(" {phrase} "))
 }
 
-// A name such as "Canada" or "All industries" stands for a total without saying so.
-fn suggests_total(name: Str) -> Bool { stand_for_whole(words_of(name)) }
-
-fn stand_for_whole(words: [Text]) -> Bool {
+// A name such as "Canada" or "All territories" may be a total without saying so.
+fn suggests_total(name: Str) -> Bool {
+  words = words_of(name)
   if words.has("other") or words.has("autres") { return false }
   words is ["canada"] | ["sum"] | ["all" | "tous" | "toutes" | "ensemble", ..]
 }
@@ -69,17 +68,10 @@ fn has_code(name: Str) -> Bool {
 
 // "Atlantic total" may be the total of just a part. "Grand total" and "Total, Canada" can't be.
 pub fn names_the_whole(name: Str) -> Bool {
-  claim if result { looks_like_total(name) }
+  claim if result { looks_like_total(name) and not name.is_empty() }
 
+  if name.is_empty() { return false }
   rest = words_of(name)
     .filter(word => not is_total_word(word) and word is not "grand" | "général" | "overall")
   looks_like_total(name) and not has_code(name) and (rest.is_empty() or wholes.has(rest.join(" ")))
-}
-
-// "Atlantic total" may be the total of just a part. "Grand total" and "Total, Canada" can't be.
-pub fn may_be_subtotal(name: Str) -> Bool {
-  claim if result { looks_like_total(name) }
-
-  rest = words_of(name).filter(word => not is_total_word(word) and word is not "grand" | "général")
-  says_total(name) and not rest.is_empty() and not stand_for_whole(rest)
 }

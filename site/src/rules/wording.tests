@@ -38,20 +38,6 @@ test "so are subtotals, however they're spelled" {
   expect not says_subtotal(each("Total", "Sub shops", "Clubs, total", "Sous-traitance", ""))
 }
 
-test "a total that names a part may be a subtotal" {
-  expect may_be_subtotal(each("Atlantic total", "Total, manufacturing", "Total, all other regions"))
-  expect not may_be_subtotal(
-    each(
-      "Total 1",
-      "Grand total",
-      "Total général",
-      "Total, all industries",
-      "Canada total",
-      "Yukon",
-    )
-  )
-}
-
 test "every name that README.md gives for the whole is taken for it" {
   whole = each(
     "Canada",

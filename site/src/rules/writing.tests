@@ -5,7 +5,7 @@ import ./sheet { Sheet }
 expect editable_text(sheet_of([[x, 1200], [7, 9]])) == "  , C0,   C1\nR0,  x, 1200\nR1,  7,    9\n"
 
 test "a table that's written for editing reads back the same" (seed: u32) {
-  sheet = small_sheet(seed, true)
+  sheet = named_sheet(seed, [], [])
   expect read_table(editable_text(sheet)).sheet == sheet
 }
 
@@ -37,7 +37,19 @@ table spelling(mark: Mark) -> Str {
 
 fn names_with(marks: [Mark], size: Int) -> List<Text> {
   ending = marks.map(mark => "{spelling(mark)}a").join("")
-  List.filled_by(size, at => if at == size - 1 { "Total 1{ending}" } else { "N{at}{ending}" })
+
+  // Any more letters would make it the name of a part.
+  total = "Total {marks.filter(mark => mark != :accent).map(spelling).join("")}général"
+  List.filled_by(size, at => if at == size - 1 { total } else { "N{at}{ending}" })
+}
+
+fn named_sheet(seed: u32, in_rows: [Mark], in_columns: [Mark]) -> Sheet {
+  counts = small_sheet(seed, true)
+  Sheet.from(
+    names_with(in_rows, counts.height()),
+    names_with(in_columns, counts.width()),
+    counts.cells,
+  ) else panic("there's a name for each line")
 }
 
 test "whatever is in its names, a table reads back the same from Edit and from Copy" (
@@ -45,11 +57,6 @@ test "whatever is in its names, a table reads back the same from Edit and from C
   in_rows: List<Mark>,
   in_columns: List<Mark>,
 ) {
-  counts = small_sheet(seed, true)
-  sheet = Sheet.from(
-    names_with(in_rows, counts.height()),
-    names_with(in_columns, counts.width()),
-    counts.cells,
-  ) else panic("there's a name for each line")
+  sheet = named_sheet(seed, in_rows, in_columns)
   expect read_table(each(editable_text(sheet), spreadsheet_text(sheet))).sheet == sheet
 }
