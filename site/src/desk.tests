@@ -42,6 +42,17 @@ test "a copy has an x in every blank, and never its bounds" {
   expect tab.copied() == "\tA\tB\tTotal\r\nP\tx\t2\t3\r\nQ\t3\tx\t7\r\nTotal\t4\t6\t10\r\n"
 }
 
+test "a name that's kept from running as a formula is pasted back as it was" {
+  tab = open_tab("/")
+  tab.paste("Edit", "Geo,A,B,Total\n- Manitoba,x,x,12\n=Alberta,x,x,30\nTotal,25,17,42")
+  tab.click("Copy")
+  copied = tab.copied() else ""
+  expect copied.contains("'- Manitoba") and copied.contains("'=Alberta")
+  tab.paste("Edit", copied)
+  expect tab.texts(css("#published-table td:first-child span"))
+    == ["- Manitoba", "=Alberta", "Total"]
+}
+
 test "Undo and Redo go between tables of different sizes" {
   tab = open_tab("/")
   check_table(tab, "x,1\n1,1")
