@@ -23,7 +23,21 @@ test "so does one with another separator in every row's name" {
   expect read_table(editable_text(sheet)).sheet == sheet
 }
 
-type Mark = comma | semicolon | bar | tab | quote | line_break | accent
+type Mark =
+  | comma
+  | semicolon
+  | bar
+  | tab
+  | quote
+  | line_break
+  | accent
+  | apostrophe
+  | equals
+  | minus
+  | plus
+  | at_sign
+  | space
+  | digit
 
 table spelling(mark: Mark) -> Str {
   :comma      => ","
@@ -33,14 +47,28 @@ table spelling(mark: Mark) -> Str {
   :quote      => "\""
   :line_break => "\n"
   :accent     => "é"
+  :apostrophe => "'"
+  :equals     => "="
+  :minus      => "-"
+  :plus       => "+"
+  :at_sign    => "@"
+  :space      => " "
+  :digit      => "5"
 }
 
+// The marks come at the start of some names, and after a letter in the others.
 fn names_with(marks: [Mark], size: Int) -> List<Text> {
-  ending = marks.map(mark => "{spelling(mark)}a").join("")
+  (run, spaced) = (marks.map(spelling).join(""), marks.map(mark => "{spelling(mark)}a").join(""))
 
-  // Any more letters would make it the name of a part.
-  total = "Total {marks.filter(mark => mark != :accent).map(spelling).join("")}général"
-  List.filled_by(size, at => if at == size - 1 { total } else { "N{at}{ending}" })
+  // Any more letters or digits would make it the name of a part.
+  signs = marks.filter(mark => mark is not :accent | :digit | :plus).map(spelling).join("")
+  List.filled_by(size, at => if at == size - 1 {
+    "Total {signs}général"
+  } else if at % 2 == 0 {
+    Text("{run}N{at}".trim())
+  } else {
+    "N{at}{spaced}"
+  })
 }
 
 fn named_sheet(seed: u32, in_rows: [Mark], in_columns: [Mark]) -> Sheet {
@@ -59,4 +87,13 @@ test "whatever is in its names, a table reads back the same from Edit and from C
 ) {
   sheet = named_sheet(seed, in_rows, in_columns)
   expect read_table(each(editable_text(sheet), spreadsheet_text(sheet))).sheet == sheet
+}
+
+test "however a name begins, it's copied so that it reads back, and can't run as a formula" {
+  name = Text("{spelling(each(Mark.all))}{spelling(each(Mark.all))}=a".trim())
+  sheet =
+    Sheet.from([name, "Total"], [name, "Total"], [[none, 1], [1, 1]]) else panic("that's a table")
+  expect read_table(each(editable_text(sheet), spreadsheet_text(sheet))).sheet == sheet
+  expect csv.rows(spreadsheet_text(sheet), '\t')
+    .all(row => row.all(cell => cell.bytes.first() is not some('=' | '-' | '+' | '@')))
 }
