@@ -118,6 +118,8 @@ limits in package.stet, which the compiler enforces, rule out requests, links an
   Anything else, such as an empty cell or `..`, is refused by name. Lines with only one cell, above or
   below the table, are left out with a note. If the first row is one cell shorter than the rest, it's
   taken to have lost its empty corner, and a note says so.
+- **Copy** puts a `'` before a name that a spreadsheet would run as a formula. It's taken off again when
+  a table with tabs between its cells is read.
 - **A table** has at most 20,000 cells. A large one is analyzed in a worker, and can be canceled. In
   one run, 920 by 13 with 3,577 blanks took 3 seconds, and 19,600 blanks took 25.
 - **Nothing is saved.** So the editor asks before it discards what was typed. Once anything has been typed

@@ -89,7 +89,13 @@ fn split_cells(text: Str, separator: csv.Separator) -> List<List<Text>> {
     fail Unreadable.bad_quotes(error.line)
   }
 
-  rows.map(row => row.map(cell => Text(unicode.trim(cell)))).filter(row => used_size(row) > 0)
+  rows.map(row => row.map(cell => as_written(cell, separator))).filter(row => used_size(row) > 0)
+}
+
+// Copy writes tabs, and puts a ' before whatever a spreadsheet would run as a formula.
+fn as_written(cell: Str, separator: csv.Separator) -> Text {
+  unmarked = if separator == '\t' { csv.unescape_formula(cell) } else { Text(cell) }
+  unicode.trim(unmarked)
 }
 
 // How many cells a row has, up to the last one that isn't empty.
