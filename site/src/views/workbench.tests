@@ -33,3 +33,33 @@ test "Try it keeps the evidence and the focus in a large table" {
   expect shown(tab, "[role=tab][aria-selected=true]") == "The arithmetic"
   expect shown(tab, ".inspector h2") == "Row 1, Column 1" and tab.is_focused(css(".inspector"))
 }
+
+// Presses a key on a control, and checks the analyst's place once there's a verdict again.
+fn expect_place_kept(tab: BrowserTab, control: Str, key: Str, exposed: Str, focus: Str) {
+  tab.press_in(control, key)
+  await_verdict(tab, exposed)
+  expect tab.is_focused(focus)
+  expect tab.value("Search") == "Column 2"
+  if tab.count(css("[role=tab]")) > 0 {
+    expect shown(tab, "[role=tab][aria-selected=true]") == "The network"
+  }
+}
+
+test "however blanks are tried or taken back, a large table keeps its place as a small one does" {
+  set_time_limit(240s)
+  columns = each(4, 90)
+  (at_first, tried) = ("{columns} of {columns}", "{columns - 2} of {columns + 2}")
+  tab = open_fives(columns)
+  tab.type("Search", "Column 2")
+  wait(1s)
+  tab.click("The network")
+  expect_place_kept(tab, "Try it", "enter", tried, css(".inspector"))
+  expect_place_kept(tab, "Undo", "enter", at_first, "Undo")
+  expect_place_kept(tab, "The network", "ctrl+shift+z", tried, "The network")
+  expect_place_kept(tab, "Download", "ctrl+z", at_first, "Download")
+
+  tab.click(cell(0, columns))
+  one_more = "{columns + 1} of {columns + 1}"
+  expect_place_kept(tab, "Blank this cell", "enter", one_more, "Publish it again")
+  expect_place_kept(tab, cell(0, columns), "ctrl+z", at_first, cell(0, columns))
+}
