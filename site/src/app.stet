@@ -64,21 +64,9 @@ view Outcome() {
   } else {
     <ErrorBoundary on.failure={desk.report_fault()}>
       match desk.analysis {
-        some(:audited(audit)) => <Workbench audit={audit}/>
         some(:stopped(contradiction)) => <Stopped contradiction={contradiction}/>
-        none => <Working/>
+        else => <Workbench sheet={desk.sheet} audit={desk.analysis?.audit()}/>
       }
     </ErrorBoundary>
   }
-}
-
-view Working() {
-  <section class="verdict verdict-working" role="status">
-    <span class="spinner"></span>
-    <div>
-      <h2>"Checking {desk.sheet.blanks().size.with_noun("blank", "blanks")}…"</h2>
-      <p>"Each one is checked against the whole table, so a large one takes a little while."</p>
-    </div>
-    <button on.click={desk.cancel_check()}>"Cancel"</button>
-  </section>
 }

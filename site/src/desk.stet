@@ -102,6 +102,9 @@ pub fn go_forward() {
 var last_shown = @draft
 live is_checking = @is_large and @analysis is none and not @has_fault
 
+// A table that has only just been opened has no place in it to keep.
+pub live is_opening = @is_checking and @draft.original != @last_shown.original
+
 task remember_what_is_shown {
   run while not @is_checking
   restart on @draft

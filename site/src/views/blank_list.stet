@@ -6,7 +6,8 @@ import ../desk
 import ../rules/findings { Finding, report_csv }
 import ../rules/sheet { Place }
 
-pub view BlankList(findings: List<Finding>) {
+// `findings` is none during a check.
+pub view BlankList(findings: List<Finding>?) {
   live columns = [
     data_table.column("row", "Row", cell_class: "wrap"),
     data_table.column("column", "Column", cell_class: "wrap"),
@@ -17,13 +18,15 @@ pub view BlankList(findings: List<Finding>) {
   live table =
     data_table.table(findings, finding => "{finding.place.row}-{finding.place.column}", @columns)
 
+  fn download() {
+    found = findings else return
+    Files.download(File([report_csv(found)], "blanks-confidential.csv"))
+  }
+
   <section class="blank-list">
     <header class="panel-header">
       <h2>"Every blank, tightest first"</h2>
-      <button
-        class="ghost small"
-        on.click={Files.download(File([report_csv(findings)], "blanks-confidential.csv"))}
-      >
+      <button class="ghost small" aria-disabled={findings is none} on.click={download()}>
         <Icon name={icons.download}/>"Download"
       </button>
     </header>

@@ -3,7 +3,7 @@ import widgets/tabs
 import ../rules/audit { Audit }
 import ../rules/bounds { Bounds }
 import ../rules/extremes { Extremes }
-import ../rules/sheet { Place }
+import ../rules/sheet { Place, Sheet }
 import ./completed { CompletedTables }
 import ./flow { FlowNetwork }
 import ./reasons { Reasons }
@@ -15,21 +15,29 @@ pub table Evidence | label: Str {
   network          | "The network"
 }
 
-// `extremes` is none if the cell is published.
-pub view Inspector(audit: Audit, place: Place, extremes: Extremes?, edit evidence: Evidence) {
+// `extremes` is none if the cell is published. During a check, so is `audit`.
+pub view Inspector(
+  sheet: Sheet,
+  audit: Audit?,
+  place: Place,
+  extremes: Extremes?,
+  edit evidence: Evidence,
+) {
   <section class="inspector" aria-label="The selected cell" tabindex="-1">
     <header id="inspector-heading">
-      <h2>{audit.sheet.name_of(place)}</h2>
+      <h2>{sheet.name_of(place)}</h2>
       if extremes is some(found) {
         tightness = found.bounds.tightness()
         <span class="tag shade-{tightness.name}">{tightness.label}</span>
         <p>{summary(found.bounds)}</p>
-      } else if audit.sheet.at(place) is some(count) {
+      } else if sheet.at(place) is some(count) {
         <p>"This cell is published as {count.with_commas()}."</p>
+      } else {
+        <p>"This blank is being checked."</p>
       }
     </header>
-    <Remedy place={place} extremes={extremes}/>
-    if extremes is some(found) {
+    <Remedy sheet={sheet} place={place} extremes={extremes}/>
+    if sheet.is_blank(place) {
       <tabs.Tabs
         id="evidence"
         aria-label="Evidence"
@@ -40,10 +48,16 @@ pub view Inspector(audit: Audit, place: Place, extremes: Extremes?, edit evidenc
         view label(choice) { {choice.label} }
       </tabs.Tabs>
       <tabs.Panel id="evidence">
-        match @evidence {
-          :tables => <CompletedTables extremes={found}/>
-          :reasons => <Reasons extremes={found}/>
-          :network => <FlowNetwork key="{place.row}-{place.column}" audit={audit} extremes={found}/>
+        if audit is some(whole) and extremes is some(found) {
+          match @evidence {
+            :tables => <CompletedTables extremes={found}/>
+            :reasons => <Reasons extremes={found}/>
+            :network => <FlowNetwork
+              key="{place.row}-{place.column}"
+              audit={whole}
+              extremes={found}
+            />
+          }
         }
       </tabs.Panel>
     }

@@ -10,14 +10,15 @@ const rows_in_a_page = 10
 
 // The table is one stop for the Tab key, and the arrow keys move about in it.
 pub view PublishedTable(
-  audit: Audit,
+  sheet: Sheet,
+  audit: Audit?,
   selected: Place,
   added: [Place],
   marked: [Line],
   on.select: Place,
 ) {
   fn move_selection(event: KeyEvent) {
-    next = place_after(audit.sheet, selected, event) else return
+    next = place_after(sheet, selected, event) else return
     event.prevent_default()
     on.select(next)
     Window.reveal_row("published-table", "{next.row}")
@@ -30,15 +31,10 @@ pub view PublishedTable(
     Window.scroll_into_view("inspector-heading")
   }
 
-  <CrossTable
-    id="published-table"
-    sheet={audit.sheet}
-    label="The table as published"
-    target={selected}
-  >
+  <CrossTable id="published-table" sheet={sheet} label="The table as published" target={selected}>
     view entry(place) {
-      bounds = audit.blanks.get(place)
-      count = audit.sheet.at(place)?.with_commas() else ""
+      bounds = audit?.blanks.get(place)
+      count = sheet.at(place)?.with_commas() else "x"
       <button
         id="cell-{place.row}-{place.column}"
         class="plain cell shade-{bounds?.tightness().name else "none"}"
@@ -46,7 +42,7 @@ pub view PublishedTable(
         class.target={place == selected}
         class.added={added.has(place)}
         class.marked={place.is_on_any(marked)}
-        aria-label="{audit.sheet.name_of(place)}: {bounds.map(spoken) else count}"
+        aria-label="{sheet.name_of(place)}: {bounds.map(spoken) else count}"
         aria-pressed={place == selected}
         tabindex={if place == selected { 0 } else { -1 }}
         on.click={inspect(place)}

@@ -3,11 +3,11 @@ import icons { Icon }
 import ../desk
 import ../rules/extremes { Extremes }
 import ../rules/repair { suggest_repair }
-import ../rules/sheet { Place }
+import ../rules/sheet { Place, Sheet }
 
-// `extremes` is none if the cell is published.
-pub view Remedy(place: Place, extremes: Extremes?) {
-  if extremes is none or desk.draft.added.has(place) { <Trial place={place}/> }
+// `extremes` is none if the cell is published, or is still being checked.
+pub view Remedy(sheet: Sheet, place: Place, extremes: Extremes?) {
+  if not sheet.is_blank(place) or desk.draft.added.has(place) { <Trial place={place}/> }
   if extremes is some(found) and found.bounds.tightness() is :exposed | :tight {
     <Suggestion extremes={found}/>
   }

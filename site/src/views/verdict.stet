@@ -1,6 +1,7 @@
 // The answer to the page's question, and how far it can be trusted.
 import icons { Icon }
 import ../rules/audit { Audit }
+import ../rules/sheet { Sheet }
 import ../rules/verdict { headline, standing_of }
 
 // The analyst's own copy of the table lacks the `added` blanks, and any edits.
@@ -26,5 +27,16 @@ pub view Verdict(audit: Audit, added: Int, is_edited: Bool) {
     if added > 0 {
       <p class="added-note">"Counting {added.with_noun("blank", "blanks")} that you added here"</p>
     }
+  </section>
+}
+
+pub view Working(sheet: Sheet, on.cancel) {
+  <section class="verdict verdict-working" role="status">
+    <span class="spinner"></span>
+    <div>
+      <h2>"Checking {sheet.blanks().size.with_noun("blank", "blanks")}…"</h2>
+      <p>"Each one is checked against the whole table, so a large one takes a little while."</p>
+    </div>
+    <button on.click={on.cancel()}>"Cancel"</button>
   </section>
 }

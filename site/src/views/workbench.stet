@@ -1,39 +1,53 @@
-// The screen for a table whose totals can be met.
+// The screen for a table whose totals can be met, or that's still being checked.
 import ../desk
 import ../rules/audit { Audit }
 import ../rules/extremes { Extremes }
 import ../rules/findings { findings_of }
 import ../rules/ledger { reasons_for }
-import ../rules/sheet { Line, Place }
+import ../rules/sheet { Line, Place, Sheet }
 import ./blank_list { BlankList }
 import ./draft_header { DraftHeader }
 import ./inspector { Evidence, Inspector }
 import ./method { Method }
 import ./published { Legend, PublishedTable }
-import ./verdict { Verdict }
+import ./verdict { Verdict, Working }
 
-pub view Workbench(audit: Audit) {
+// `audit` is none during a check. The panels stay, without their bounds, so that the focus, the
+// evidence and the list's search aren't lost each time that a large table changes.
+pub view Workbench(sheet: Sheet, audit: Audit?) {
   var evidence = Evidence.tables
 
-  live findings = findings_of(audit)
-  live selected = desk.chosen else @findings.first()?.place else Place { row: 0, column: 0 }
-  live extremes = audit.extremes(@selected)
+  live findings = audit.map(found => findings_of(found))
+  live selected = desk.chosen else @findings?.first()?.place else Place { row: 0, column: 0 }
+  live extremes = audit?.extremes(@selected)
   live marked = lines_in_evidence(@evidence, @extremes)
 
-  <Verdict audit={audit} added={desk.draft.added.size} is_edited={desk.draft.is_edited}/>
+  if audit is some(found) {
+    <Verdict audit={found} added={desk.draft.added.size} is_edited={desk.draft.is_edited}/>
+  } else {
+    <Working sheet={sheet} on.cancel={desk.cancel_check()}/>
+  }
+  if desk.is_opening { return }
   <div class="workbench">
     <section class="published" aria-label="Your table">
       <DraftHeader hint="Each x is shown as its possible range. Click one to see why."/>
       <PublishedTable
+        sheet={sheet}
         audit={audit}
         selected={@selected}
         added={desk.draft.added}
         marked={@marked}
         on.select={desk.choose(value)}
       />
-      <Legend audit={audit}/>
+      if audit is some(found) { <Legend audit={found}/> }
     </section>
-    <Inspector audit={audit} place={@selected} extremes={@extremes} evidence={edit @evidence}/>
+    <Inspector
+      sheet={sheet}
+      audit={audit}
+      place={@selected}
+      extremes={@extremes}
+      evidence={edit @evidence}
+    />
   </div>
   <div class="workbench">
     <BlankList key={desk.draft.original} findings={@findings}/>

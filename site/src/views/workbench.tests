@@ -63,3 +63,13 @@ test "however blanks are tried or taken back, a large table keeps its place as a
   expect_place_kept(tab, "Blank this cell", "enter", one_more, "Publish it again")
   expect_place_kept(tab, cell(0, columns), "ctrl+z", at_first, cell(0, columns))
 }
+
+test "while a change is being checked, nothing is left of the last answer" {
+  set_time_limit(120s)
+  answer = css(".blank, .tag, .legend, .completed, .suggestion")
+  tab = open_fives(90)
+  expect tab.count(answer) > 90
+  tab.click("Try it")
+  expect shown(tab, ".verdict h2") == "Checking 92 blanks…" and tab.count(answer) == 0
+  expect shown(tab, "#cell-0-0") == "x" and tab.is_disabled("Download")
+}
