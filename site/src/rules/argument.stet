@@ -1,6 +1,8 @@
 // An argument adds up some of a sheet's rows and columns, and takes others away. Each line says
 // what its blanks come to, so the argument says what some sum of blanks comes to, in every
 // completion. That's how a limit is shown to hold without trying every table.
+//
+// If no blank is 0, each is sure to hold 1, and an argument is about what they hold beyond that.
 import ./completion { Guess, completes, filled }
 import ./sheet { Line, Place, Sheet }
 
@@ -26,9 +28,12 @@ pub fn Argument.weight(self, row: Int, column: Int) -> Int {
   across + down
 }
 
-fn published(sheet: Sheet, row: Int, column: Int) -> Int { sheet.cells[row][column] else 0 }
+// What a cell is sure to hold.
+fn assured(sheet: Sheet, row: Int, column: Int) -> Int {
+  if sheet.cells[row][column] is some(count) { count } else { sheet.least_blank() }
+}
 
-// A line's total less its published cells, which is what its blanks have to make up.
+// A line's total less what its cells are sure to hold, which is what its blanks have to make up.
 pub fn left_in(sheet: Sheet, line: Line) -> Int {
   match line {
     :row(row) => left_in_row(sheet, row)
@@ -40,16 +45,16 @@ fn left_in_row(sheet: Sheet, row: Int) -> Int {
   claim result == row_gap(sheet, row)
 
   var parts = 0
-  for column in 0..sheet.width() - 1 { parts += published(sheet, row, column) }
-  published(sheet, row, sheet.width() - 1) - parts
+  for column in 0..sheet.width() - 1 { parts += assured(sheet, row, column) }
+  assured(sheet, row, sheet.width() - 1) - parts
 }
 
 fn left_in_column(sheet: Sheet, column: Int) -> Int {
   claim result == column_gap(sheet, column)
 
   var parts = 0
-  for row in 0..sheet.height() - 1 { parts += published(sheet, row, column) }
-  published(sheet, sheet.height() - 1, column) - parts
+  for row in 0..sheet.height() - 1 { parts += assured(sheet, row, column) }
+  assured(sheet, sheet.height() - 1, column) - parts
 }
 
 // What the blanks come to when each is counted as often as its weight says.
@@ -90,15 +95,17 @@ pub fn Argument.limits(self, sheet: Sheet, place: Place, weight: Sign, limit: In
   if not @suits(sheet) or not @subtracts_no_blank_but(sheet, place) { return false }
   if @weight(place.row, place.column) != weight { return false }
   prove every guess: Guess {
-    if completes(sheet, guess) { weight * guess.at(place) <= exact_remainder(sheet, self) }
+    if completes(sheet, guess) {
+      weight * (guess.at(place) - sheet.least_blank()) <= exact_remainder(sheet, self)
+    }
   } by {
     remainder_covers(sheet, self, guess, place)
   }
 
-  @remainder(sheet) == limit
+  @remainder(sheet) + weight * sheet.least_blank() == limit
 }
 
-// Whether the argument has some blanks adding up to less than nothing.
+// Whether the argument has some blanks adding up to less than they're sure to hold.
 pub fn Argument.refutes(self, sheet: Sheet) -> Bool {
   claim if result {
     every guess: Guess { not completes(sheet, guess) }

@@ -6,9 +6,9 @@ spec fn sign_at(signs: [Sign], i: Int) -> Int {
   if 0 <= i < signs.size { signs[i] } else { 0 }
 }
 
-spec fn printed(sheet: Sheet, r: Int, c: Int) -> Int {
+spec fn known(sheet: Sheet, r: Int, c: Int) -> Int {
   if 0 <= r < sheet.cells.size and 0 <= c < sheet.cells[r].size {
-    sheet.cells[r][c] else 0
+    if sheet.cells[r][c] is some(count) { count } else { sheet.least_blank() }
   } else {
     0
   }
@@ -16,12 +16,12 @@ spec fn printed(sheet: Sheet, r: Int, c: Int) -> Int {
 
 spec fn row_gap(sheet: Sheet, r: Int) -> Int {
   last = sheet.width() - 1
-  printed(sheet, r, last) - range_list(0, last).sum(c => printed(sheet, r, c))
+  known(sheet, r, last) - range_list(0, last).sum(c => known(sheet, r, c))
 }
 
 spec fn column_gap(sheet: Sheet, c: Int) -> Int {
   last = sheet.height() - 1
-  printed(sheet, last, c) - range_list(0, last).sum(r => printed(sheet, r, c))
+  known(sheet, last, c) - range_list(0, last).sum(r => known(sheet, r, c))
 }
 
 spec fn exact_remainder(sheet: Sheet, argument: Argument) -> Int {
@@ -41,9 +41,9 @@ spec fn adds_other_blanks(sheet: Sheet, argument: Argument, place: Place) -> Boo
   }
 }
 
-// What the guess puts in a blank, and 0 for a published cell.
+// What the guess puts in a blank beyond its least, and 0 for a published cell.
 spec fn hidden(sheet: Sheet, guess: Guess, r: Int, c: Int) -> Int {
-  filled(guess, r, c) - printed(sheet, r, c)
+  filled(guess, r, c) - known(sheet, r, c)
 }
 
 // A line's cells count for it, and its total, which comes last, counts against it.
@@ -51,7 +51,7 @@ spec fn signed(value: Int, at: Int, size: Int) -> Int {
   if at == size - 1 { -value } else { value }
 }
 
-// In a line that adds up, the hidden parts make up the gap that the published ones leave.
+// In a line that adds up, the hidden parts make up the gap that the known ones leave.
 proof fn line_balances(
   size: Int,
   sign: Int,
@@ -106,7 +106,7 @@ proof fn remainder_covers(sheet: Sheet, argument: Argument, guess: Guess, place:
       sheet.width(),
       sign_at(argument.rows, r),
       c => filled(guess, r, c),
-      c => printed(sheet, r, c),
+      c => known(sheet, r, c),
       c => row_term(sheet, argument, guess, r, c),
     )
   }
@@ -119,7 +119,7 @@ proof fn remainder_covers(sheet: Sheet, argument: Argument, guess: Guess, place:
       sheet.height(),
       sign_at(argument.columns, c),
       r => filled(guess, r, c),
-      r => printed(sheet, r, c),
+      r => known(sheet, r, c),
       r => column_term(sheet, argument, guess, r, c),
     )
   }

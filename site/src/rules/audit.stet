@@ -1,10 +1,10 @@
 // The analysis of a whole sheet: either the bounds of every blank, or why its totals can't be met.
 import ./argument { Argument }
 import ./bounds { Bounds, Tightness, are_exact, exact_bounds_agree }
-import ./completion { Guess, completes, is_completion }
+import ./completion { Guess, completes, is_completion, meets_totals }
 import ./extremes { Extremes }
 import ./growth { Limit, passes }
-import ./network { Network }
+import ./network { Blocked, Network }
 import ./sheet { Place, Sheet }
 
 pub type Audit {
@@ -16,8 +16,15 @@ pub type Audit {
   claim every place: Place { @blanks.has(place) == @sheet.is_blank(place) }
   claim every place, bounds in @blanks { are_exact(@sheet, place, bounds) }
 
-pub type Contradiction { pub readonly sheet: Sheet, pub readonly argument: Argument }
+// If it `needs_a_zero`, the totals can be met, but only with a blank of 0. Otherwise the `argument`
+// holds even if blanks may be 0.
+pub type Contradiction {
+  pub readonly sheet: Sheet,
+  pub readonly argument: Argument,
+  pub readonly needs_a_zero: Bool,
+}
   claim every guess: Guess { not completes(@sheet, guess) }
+  claim @needs_a_zero == any guess: Guess { meets_totals(@sheet, guess) }
 
 pub type Analysis = audited(Audit) | stopped(Contradiction)
 
@@ -36,16 +43,41 @@ pub fn analyze(sheet: Sheet) -> Analysis {
   claim result.is_of(sheet)
   claim (result is :audited(_)) == any guess: Guess { completes(sheet, guess) }
 
+  network = checked_network(sheet) catch blocked {
+    return :stopped(contradiction_in(sheet, blocked.argument))
+  }
+
+  :audited(Audit { sheet, blanks: bound_every_blank(sheet, network), network })
+}
+
+fn checked_network(sheet: Sheet) -> Network fails Blocked {
+  claim succeeds == any guess: Guess { completes(sheet, guess) }
+
   network = Network.balanced(sheet) catch blocked {
     if not blocked.argument.refutes(sheet) { panic("a blocked flow refutes the table") }
-    return :stopped(Contradiction { sheet, argument: blocked.argument })
+    fail blocked
   }
 
   if not is_completion(sheet, network.filling(sheet)) {
     panic("a balanced flow completes the table")
   }
 
-  :audited(Audit { sheet, blanks: bound_every_blank(sheet, network), network })
+  network
+}
+
+fn contradiction_in(sheet: Sheet, argument: Argument) -> Contradiction {
+  proved require every guess: Guess { not completes(sheet, guess) }
+  claim identical(result.sheet, sheet)
+
+  if not sheet.rules_out_zero {
+    return Contradiction { sheet, argument, needs_a_zero: false }
+  }
+
+  _ = checked_network(sheet.ruling_out_zero(false)) catch blocked {
+    return Contradiction { sheet, argument: blocked.argument, needs_a_zero: false }
+  }
+
+  Contradiction { sheet, argument, needs_a_zero: true }
 }
 
 fn bound_every_blank(sheet: Sheet, network: Network) -> Map<Place, Bounds> {

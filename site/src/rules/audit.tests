@@ -26,6 +26,21 @@ test "totals that disagree with the grand total stop the analysis" {
   expect bounds_of(sheet_of([[x, x, 5], [x, x, 7], [4, 8, 13]])) is none
 }
 
+fn bounds_with_no_zero(rows: List<List<Int>>) -> Text {
+  found = bounds_of(sheet_of(rows).ruling_out_zero(true)) else return "stopped"
+  found.map((_, bounds) => bounds.text()).join(" ")
+}
+
+test "if no blank is 0, each one leaves less for the others" {
+  expect bounds_with_no_zero([[x, x, 12], [x, x, 30], [25, 17, 42]]) == "1–11 1–11 14–24 6–16"
+  expect bounds_with_no_zero([[x, x, 1], [x, x, 9], [4, 6, 10]]) == "stopped"
+}
+
+test "that goes for blank totals too" {
+  expect bounds_with_no_zero([[x, 0, x], [x, x, x], [x, x, x]]) == "1+ 1+ 1+ 1+ 2+ 2+ 1+ 3+"
+  expect bounds_with_no_zero([[0, 0, x], [1, 2, 3], [1, 2, x]]) == "stopped"
+}
+
 // The model knows nothing of flows. It tries every number in every inner blank.
 
 // No small sheet has a published number that's this large.
@@ -88,6 +103,11 @@ fn try_all(
     }
   }
 
+  if sheet.rules_out_zero
+      and places.any(place => sheet.is_blank(place) and numbers[place.row][place.column] == 0) {
+    return
+  }
+
   for place in places {
     number = numbers[place.row][place.column]
     (low, high) = seen.get(place) else (number, number)
@@ -109,14 +129,19 @@ fn candidates(sheet: Sheet, numbers: [List<Int>], place: Place) -> List<Int> {
 }
 
 test "the analysis agrees with trying every table" (seed: u32, may_be_wrong: Bool) {
-  sheet = small_sheet(seed, may_be_wrong)
+  plain = small_sheet(seed, may_be_wrong)
+  sheet = plain.ruling_out_zero(each(false, true))
   expect bounds_of(sheet) == model(sheet)
+  if analyze(sheet) is :stopped(contradiction) {
+    expect contradiction.needs_a_zero == (model(plain) is not none)
+  }
 }
 
 test "the first 400 small sheets agree too, and have every kind of outcome" {
+  rules_out_zero = each(false, true)
   var stopped = 0, grades = Set<Tightness>()
   for seed in 0..400 {
-    sheet = small_sheet(u32(seed), seed % 2 == 0)
+    sheet = small_sheet(u32(seed), seed % 2 == 0).ruling_out_zero(rules_out_zero)
     found = bounds_of(sheet)
     expect found == model(sheet)
     if found is none { stopped += 1 }

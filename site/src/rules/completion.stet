@@ -23,8 +23,21 @@ pub spec fn has_shape(sheet: Sheet, guess: Guess) -> Bool {
   guess.rows.size == sheet.height() and every row in guess.rows { row.size == sheet.width() }
 }
 
-// The guess has no negative number, keeps every published cell and total, and adds up both ways.
+// The guess meets the totals, and has no 0 in a blank if that's ruled out.
 pub spec fn completes(sheet: Sheet, guess: Guess) -> Bool {
+  meets_totals(sheet, guess) and if sheet.rules_out_zero { hides_no_zero(sheet, guess) }
+}
+
+pub spec fn hides_no_zero(sheet: Sheet, guess: Guess) -> Bool {
+  every r in 0..sheet.height() {
+    every c in 0..sheet.width() {
+      if sheet.cells[r][c] is none { filled(guess, r, c) != 0 }
+    }
+  }
+}
+
+// The guess has no negative number, keeps every published cell and total, and adds up both ways.
+pub spec fn meets_totals(sheet: Sheet, guess: Guess) -> Bool {
   rows = guess.rows
   last_row = sheet.height() - 1
   last_column = sheet.width() - 1
@@ -51,8 +64,12 @@ pub fn is_completion(sheet: Sheet, filling: Filling) -> Bool {
 
   for r in 0..sheet.height() {
     for c in 0..sheet.width() {
-      if rows[r][c] < 0 { return false }
-      if sheet.cells[r][c] is some(count) and rows[r][c] != count { return false }
+      is_allowed = match sheet.cells[r][c] {
+        some(count) => rows[r][c] == count
+        none => rows[r][c] >= sheet.least_blank()
+      }
+
+      if not is_allowed { return false }
     }
   }
 

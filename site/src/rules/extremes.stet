@@ -7,8 +7,8 @@ import ./growth { grows, is_growth }
 import ./network { Network }
 import ./sheet { Place, Sheet }
 
-// A blank that can be 0 needs no `floor`. If it has no `ceiling`, `highest` is just a larger
-// example.
+// A blank that can be as small as any blank needs no `floor`. If it has no `ceiling`, `highest` is
+// just a larger example.
 pub type Extremes {
   pub readonly sheet: Sheet,
   pub readonly place: Place,
@@ -23,6 +23,12 @@ pub type Extremes {
   claim completes(@sheet, @highest.as_guess()) and match @bounds.high {
     some(high) => @highest.at(@place) == high
     none => grows(@sheet, @place, @lowest.as_guess(), @highest.as_guess())
+  }
+  // The harm would be to pass a blank on the strength of a table that readers can rule out.
+  claim every place: Place {
+    if @sheet.rules_out_zero and @sheet.is_blank(place) {
+      @lowest.at(place) >= 1 and @highest.at(place) >= 1
+    }
   }
 
 // `network` has to be this sheet's, and balanced.
@@ -43,7 +49,7 @@ pub fn Extremes.find(take sheet: Sheet, take network: Network, place: Place) -> 
   is_lowest = if floor is some(argument) {
     argument.limits(sheet, place, -1, -low)
   } else {
-    low == 0
+    low == sheet.least_blank()
   }
 
   is_highest = match ceiling {

@@ -1,6 +1,7 @@
 // A sheet as a flow network. Each row and column is a node, and each blank is a pipe between its
 // row and its column, which carries the number that it hides. A table adds up just when as much
-// flows into each node as out of it.
+// flows into each node as out of it. If no blank is 0, a pipe carries what its blank holds
+// beyond 1.
 //
 // Nothing here is proved. It proposes fillings and arguments, which proved code then checks.
 import ./argument { Argument, Sign, left_in }
@@ -83,10 +84,13 @@ fn Network.smallest_blockage(self, unsent: [Int]) -> Search? {
   smallest
 }
 
-// The sheet, with each blank holding what its pipe carries.
+// The sheet, with each blank holding its least and what its pipe carries.
 pub fn Network.filling(self, sheet: Sheet) -> Filling {
   var rows = sheet.cells.map(row => row.map(cell => Int(cell else 0)))
-  for index, pipe in @pipes { rows[pipe.place.row][pipe.place.column] = @flows[index] }
+  for index, pipe in @pipes {
+    rows[pipe.place.row][pipe.place.column] = sheet.least_blank() + @flows[index]
+  }
+
   Filling { rows }
 }
 

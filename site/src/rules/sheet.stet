@@ -17,6 +17,8 @@ pub type Sheet {
   pub readonly row_names: List<Text>,
   pub readonly column_names: List<Text>,
   pub readonly cells: List<List<Count?>>,
+  // Whether readers know that no blank is 0.
+  pub readonly rules_out_zero: Bool = false,
 }
   claim @row_names.size >= 2 and @column_names.size >= 2
   claim @cells.size == @row_names.size
@@ -39,6 +41,11 @@ pub fn Sheet.width(self) -> Size { @column_names.size }
 pub fn Sheet.has(self, place: Place) -> Bool { place.row < @height() and place.column < @width() }
 
 pub fn Sheet.at(self, place: Place) -> Count? { @cells[place.row][place.column] }
+
+// The least that any blank can hold.
+pub fn Sheet.least_blank(self) -> Int {
+  if @rules_out_zero { 1 } else { 0 }
+}
 
 pub fn Sheet.is_blank(self, place: Place) -> Bool {
   @has(place) and @cells[place.row][place.column] is none
@@ -92,6 +99,7 @@ pub fn Sheet.total_of(self, line: Line) -> Place {
 
 pub fn Sheet.with_blanks(self, places: [Place]) -> Sheet {
   claim result.row_names == @row_names and result.column_names == @column_names
+  claim result.rules_out_zero == @rules_out_zero
   claim every place: Place {
     if @has(place) {
       result.at(place) == if places.has(place) { none } else { @at(place) }
@@ -100,5 +108,16 @@ pub fn Sheet.with_blanks(self, places: [Place]) -> Sheet {
 
   var cells = @cells
   for place in places { cells[place.row][place.column] = none }
-  Sheet { row_names: @row_names, column_names: @column_names, cells }
+  Sheet {
+    row_names: @row_names,
+    column_names: @column_names,
+    cells,
+    rules_out_zero: @rules_out_zero,
+  }
+}
+
+pub fn Sheet.ruling_out_zero(self, rules_out_zero: Bool) -> Sheet {
+  claim identical(result, Sheet { ..self, rules_out_zero })
+
+  Sheet { ..self, rules_out_zero }
 }

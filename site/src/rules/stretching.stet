@@ -9,7 +9,7 @@ fn Network.pipe_index(self, place: Place) -> Size {
     else panic("every blank has a pipe")
 }
 
-// Makes a blank as small as it can be. Returns what stops it there, or none if it has reached 0.
+// Makes a blank as small as it can be. Returns what stops it there, or none if its pipe is empty.
 pub fn Network.lower(edit self, sheet: Sheet, place: Place) -> Argument? {
   index = @pipe_index(place)
   (from, to) = (@pipes[index].from, @pipes[index].to)
