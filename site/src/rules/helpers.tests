@@ -23,7 +23,7 @@ pub fn at(row: Size, column: Size) -> Place { Place { row, column } }
 
 // A table of up to 4 by 4 small counts, with blanks among its cells and at times its totals. If
 // `may_be_wrong`, one number may have been changed.
-pub fn small_sheet(seed: u32, may_be_wrong: Bool) -> Sheet {
+pub fn small_sheet(seed: u32, may_be_wrong: Bool, hides_zeros: Bool = true) -> Sheet {
   var rng = random.new(seed)
   (height, width) = (1 + rng.below(4), 1 + rng.below(4))
   var rows = List.filled(height + 1, List.filled(width + 1, 0))
@@ -44,9 +44,15 @@ pub fn small_sheet(seed: u32, may_be_wrong: Bool) -> Sheet {
   hides_totals = height * width <= 6 and rng.below(2) == 0
   for r in 0..=height {
     for c in 0..=width {
-      if (hides_totals or (r < height and c < width)) and rng.below(10) < 6 { rows[r][c] = x }
+      may_hide = (hides_totals or (r < height and c < width)) and (hides_zeros or rows[r][c] > 0)
+      if may_hide and rng.below(10) < 6 { rows[r][c] = x }
     }
   }
 
   sheet_of(rows)
+}
+
+// Such a table from a release that never blanks a zero, as its readers know.
+pub fn with_no_blank_zero(seed: u32) -> Sheet {
+  small_sheet(seed, false, hides_zeros: false).ruling_out_zero(true)
 }

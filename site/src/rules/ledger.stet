@@ -11,6 +11,8 @@ pub data Term { line: Line, is_added: Bool, total: Count?, amount: Int }
 pub data Ledger { terms: List<Term>, sum: Int, survivors: List<Place> }
 
 pub fn ledger_of(sheet: Sheet, argument: Argument) -> Ledger {
+  // The sum has only the numbers that are in the table.
+  published = sheet.ruling_out_zero(false)
   signs = argument.rows + argument.columns
   var terms = List<Term>()
   for at, line in sheet.lines() {
@@ -21,13 +23,13 @@ pub fn ledger_of(sheet: Sheet, argument: Argument) -> Ledger {
       line,
       is_added: signs[at] == flip,
       total,
-      amount: flip * left_in(sheet, line),
+      amount: flip * left_in(published, line),
     })
   }
 
   terms.sort_by(term => not term.is_added)
   survivors = sheet.blanks().filter(place => argument.weight(place.row, place.column) != 0)
-  Ledger { terms, sum: argument.remainder(sheet), survivors }
+  Ledger { terms, sum: argument.remainder(published), survivors }
 }
 
 pub fn Ledger.lines(self) -> List<Line> { @terms.map(term => term.line) }
@@ -38,20 +40,29 @@ pub table Limit | words: Str {
   at_most       | "at most"
 }
 
-pub data Reason { key limit: Limit, ledger: Ledger }
+// The other blanks in the sum hold at least `others_least`, which takes it to the `bound`.
+pub data Reason { key limit: Limit, ledger: Ledger, others_least: Int, bound: Int }
 
-// The sums behind a blank's bounds. A floor of 0 needs none, and nor does the lack of a ceiling.
+fn reason_from(sheet: Sheet, limit: Limit, argument: Argument) -> Reason {
+  ledger = ledger_of(sheet, argument)
+  others_least = (ledger.survivors.size - 1) * sheet.least_blank()
+  bound = if limit == :at_least { ledger.sum + others_least } else { ledger.sum - others_least }
+  Reason { limit, ledger, others_least, bound }
+}
+
+// The sums behind a blank's bounds. The floor that every blank has needs none, and nor does the
+// lack of a ceiling.
 pub fn reasons_for(extremes: Extremes) -> List<Reason> {
   var reasons = List<Reason>()
   if extremes.floor is some(floor) {
-    reasons.push(Reason { limit: :at_least, ledger: ledger_of(extremes.sheet, floor.negated()) })
+    reasons.push(reason_from(extremes.sheet, :at_least, floor.negated()))
   }
 
   if extremes.ceiling is some(ceiling) {
-    reasons.push(Reason { limit: :at_most, ledger: ledger_of(extremes.sheet, ceiling) })
+    reasons.push(reason_from(extremes.sheet, :at_most, ceiling))
   }
 
   // A sum that leaves only this blank settles both bounds at once.
   settling = reasons.first_where(reason => reason.ledger.survivors.size == 1) else return reasons
-  [Reason { limit: :exactly, ledger: settling.ledger }]
+  [Reason { ..settling, limit: :exactly }]
 }

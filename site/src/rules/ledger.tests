@@ -1,19 +1,21 @@
 import ./audit { analyze }
-import ./helpers { small_sheet }
+import ./helpers { audit_of, small_sheet, with_no_blank_zero }
 
 fn adds_up(ledger: Ledger) -> Bool {
   ledger.sum == ledger.terms.sum(term => if term.is_added { term.amount } else { -term.amount })
 }
 
 test "each reason adds up to its bound, and is true of both completed tables" (seed: u32) {
-  :audited(audit) = analyze(small_sheet(seed, false)) else panic("the table adds up")
+  audit = audit_of(each(small_sheet(seed, false), with_no_blank_zero(seed)))
   for place, bounds in audit.blanks {
     extremes = audit.extremes(place) else panic("it's a blank")
     for reason in reasons_for(extremes) {
       ledger = reason.ledger
       expect adds_up(ledger) and ledger.survivors.has(place)
-      if reason.limit != :at_most { expect ledger.sum == bounds.low }
-      if reason.limit != :at_least { expect bounds.high == ledger.sum }
+      if reason.limit != :at_most { expect reason.bound == bounds.low }
+      if reason.limit != :at_least { expect bounds.high == reason.bound }
+      expect reason.others_least == (reason.bound - ledger.sum).abs()
+      expect audit.sheet.rules_out_zero or reason.bound == ledger.sum
 
       for filling in [copy extremes.lowest, copy extremes.highest] {
         others = ledger.survivors.filter(other => other != place).sum(other => filling.at(other))
@@ -24,10 +26,17 @@ test "each reason adds up to its bound, and is true of both completed tables" (s
   }
 }
 
-test "a contradiction adds up to less than nothing" (seed: u32) {
-  sheet = small_sheet(seed, true)
+test "a contradiction adds up to less than nothing, or else to less than 1 for each blank" (
+  seed: u32,
+) {
+  sheet = small_sheet(seed, true).ruling_out_zero(each(false, true))
   if analyze(sheet) is :stopped(contradiction) {
     ledger = ledger_of(sheet, contradiction.argument)
-    expect adds_up(ledger) and ledger.sum < 0
+    expect adds_up(ledger)
+    expect if contradiction.needs_a_zero {
+      0 <= ledger.sum < ledger.survivors.size
+    } else {
+      ledger.sum < 0
+    }
   }
 }

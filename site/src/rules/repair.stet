@@ -24,10 +24,15 @@ pub fn suggest_repair(extremes: Extremes) -> Repair? {
     are_exact(extremes.sheet.with_blanks(repair.places), extremes.place, repair.bounds)
   }
 
+  // The harm would be to advise hiding a 0 from readers who are told that no blank is one.
+  claim if result is some(repair) and extremes.sheet.rules_out_zero {
+    every place in repair.places { extremes.sheet.has(place) and extremes.sheet.at(place) != 0 }
+  }
+
   (sheet, place) = (extremes.sheet, extremes.place)
   pipe = pipe_at(sheet, place)
   upward = cheapest_detour(sheet, extremes.highest, place, pipe.to, pipe.from)
-  downward = if extremes.bounds.low > 0 {
+  downward = if extremes.bounds.low > sheet.least_blank() {
     cheapest_detour(sheet, extremes.lowest, place, pipe.from, pipe.to)
   } else {
     none
@@ -42,6 +47,10 @@ pub fn suggest_repair(extremes: Extremes) -> Repair? {
   Repair { places, bounds: Extremes.find(repaired, network, place).bounds }
 }
 
+spec fn is_allowed(sheet: Sheet, detour: Detour) -> Bool {
+  every place in detour.places { sheet.has(place) and sheet.can_blank(place) }
+}
+
 // This is Dijkstra's search, through every cell but `closed`.
 fn cheapest_detour(
   sheet: Sheet,
@@ -50,17 +59,26 @@ fn cheapest_detour(
   source: Node,
   sink: Node,
 ) -> Detour? {
+  claim if result is some(detour) { is_allowed(sheet, detour) }
+
   var frontier = Map<Node, Detour>(), settled = Set<Node>()
   frontier[source] = Detour {}
   loop {
+    invariant every _, detour in frontier { is_allowed(sheet, detour) }
+
     (_, node) = try frontier.map((end, detour) => (detour.cost, end)).min()
     detour = try frontier.swap_remove(node)
     if node == sink { return detour }
     settled.add(node)
 
     for (next, place) in crossings(sheet, node) {
-      can_pass = pipe_at(sheet, place).from == node or filling.at(place) > 0
-      if settled.has(next) or place == closed or not can_pass { continue }
+      invariant every _, other in frontier { is_allowed(sheet, other) }
+
+      can_pass = pipe_at(sheet, place).from == node or filling.at(place) > sheet.least_blank()
+      if settled.has(next) or place == closed or not can_pass or not sheet.can_blank(place) {
+        continue
+      }
+
       longer = detour.through(sheet, place)
       if frontier.get(next) is some(known) and known.cost <= longer.cost { continue }
       frontier[next] = longer

@@ -1,4 +1,4 @@
-import ./helpers { at, audit_of, sheet_of, small_sheet, x }
+import ./helpers { at, audit_of, sheet_of, small_sheet, with_no_blank_zero, x }
 
 fn allows(bounds: Bounds, number: Int) -> Bool { bounds.low <= number <= (bounds.high else number) }
 
@@ -18,8 +18,25 @@ test "totals are blanked only if nothing else will do" {
     == Repair { places: [at(0, 1), at(1, 0), at(1, 1)], bounds: Bounds { low: 0, high: 5 } }
 }
 
+fn repair_with_no_zero(rows: List<List<Int>>) -> Repair? {
+  suggest_repair(try audit_of(sheet_of(rows).ruling_out_zero(true)).extremes(at(0, 0)))
+}
+
+test "if no blank is 0, totals are blanked in place of a zero" {
+  rows: List<List<Int>> = [[x, 0, 2], [x, 5, 8], [5, 5, 10]]
+  expect repair_corner(rows)
+    == Repair { places: [at(0, 1), at(1, 1)], bounds: Bounds { low: 0, high: 2 } }
+  expect repair_with_no_zero(rows)
+    == Repair { places: [at(0, 2), at(1, 2)], bounds: Bounds { low: 1, high: 4 } }
+}
+
+test "if no blank is 0, a published 1 has nothing to give to a blank of 1" {
+  expect repair_with_no_zero([[x, 1, 6, 8], [x, 2, 3, 9], [5, 3, 9, 17]])
+    == Repair { places: [at(0, 2), at(1, 2)], bounds: Bounds { low: 1, high: 4 } }
+}
+
 test "a repair widens its blank just as it says, and narrows no other" (seed: u32) {
-  before = audit_of(small_sheet(seed, false))
+  before = audit_of(each(small_sheet(seed, false), with_no_blank_zero(seed)))
   for place, bounds in before.blanks {
     if bounds.high is none { continue }
     repair = suggest_repair(before.extremes(place) else panic("it's a blank"))

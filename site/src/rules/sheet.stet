@@ -51,6 +51,11 @@ pub fn Sheet.is_blank(self, place: Place) -> Bool {
   @has(place) and @cells[place.row][place.column] is none
 }
 
+// A 0 can't be hidden where readers know that no blank is 0.
+pub fn Sheet.can_blank(self, place: Place) -> Bool {
+  not (@rules_out_zero and @has(place) and @at(place) == 0)
+}
+
 // Every place, in reading order.
 pub fn Sheet.places(self) -> List<Place> {
   var places = List<Place>()
