@@ -7,7 +7,6 @@ import widgets/tooltips
 import ./desk
 import ./intake
 import ./views/editor { Editor }
-import ./views/stopped { Stopped }
 import ./views/toolbar { Toolbar }
 import ./views/workbench { Workbench }
 
@@ -63,10 +62,7 @@ view Outcome() {
     </p>
   } else {
     <ErrorBoundary on.failure={desk.report_fault()}>
-      match desk.analysis {
-        some(:stopped(contradiction)) => <Stopped contradiction={contradiction}/>
-        else => <Workbench sheet={desk.sheet} audit={desk.analysis?.audit()}/>
-      }
+      <Workbench sheet={desk.sheet} analysis={desk.analysis}/>
     </ErrorBoundary>
   }
 }

@@ -35,10 +35,6 @@ pub fn Analysis.is_of(self, sheet: Sheet) -> Bool {
   }
 }
 
-pub fn Analysis.audit(self) -> Audit? {
-  if self is :audited(audit) { audit } else { none }
-}
-
 pub fn analyze(sheet: Sheet) -> Analysis {
   claim result.is_of(sheet)
   claim (result is :audited(_)) == any guess: Guess { completes(sheet, guess) }

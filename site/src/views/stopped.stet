@@ -1,59 +1,41 @@
-// The screen for a table whose totals can't be met. It gives no bounds, only the reason.
-import icons { Icon }
+// What's shown for a table whose totals can't be met. There are no bounds, only the reason.
 import ../rules/audit { Contradiction }
 import ../rules/ledger { Ledger, ledger_of }
 import ../rules/sheet { Sheet }
 import ./cross_table { CrossTable }
-import ./draft_header { DraftHeader }
 import ./reasons { LedgerSum, name_blanks }
 
-pub view Stopped(contradiction: Contradiction) {
+pub view StoppedTable(contradiction: Contradiction) {
   live sheet = contradiction.sheet
-  live ledger = ledger_of(@sheet, contradiction.argument)
-  live lines = @ledger.lines()
+  live lines = ledger_of(@sheet, contradiction.argument).lines()
   live first_total = @lines.first().map(line => @sheet.total_of(line))
 
-  <section class="verdict verdict-stopped" role="alert">
-    <Icon name={icons.octagon_pause}/>
-    <div>
-      <h2>"These totals can't be met, so the analysis has stopped."</h2>
-      <p>"No counts can make this table add up. Correct it to find out whether its blanks hold."</p>
-    </div>
+  <CrossTable id="published-table" sheet={@sheet} label="The table as published" target={@first_total}>
+    view entry(place) {
+      <span class="cell" class.marked={place.is_on_any(@lines)} class.target={@first_total == place}>
+        {@sheet.at(place)?.with_commas() else "x"}
+      </span>
+    }
+  </CrossTable>
+}
+
+pub view Conflict(contradiction: Contradiction) {
+  live sheet = contradiction.sheet
+  live ledger = ledger_of(@sheet, contradiction.argument)
+
+  <section class="conflict">
+    <h2>"Where it goes wrong"</h2>
+    if lone_fault(@sheet, @ledger) is some(fault) {
+      <p>{fault}</p>
+    } else {
+      <LedgerSum sheet={@sheet} ledger={@ledger}/>
+      <p>{shared_fault(@sheet, @ledger)}</p>
+    }
+    <p class="muted">
+      "Look for a mistyped number, a missing row or column, or a subtotal among the cells. "
+      "A table whose counts were rounded may not add up either."
+    </p>
   </section>
-  <div class="workbench">
-    <section class="published" aria-label="Your table">
-      <DraftHeader hint="The lines that disagree are marked."/>
-      <CrossTable
-        id="published-table"
-        sheet={@sheet}
-        label="The table as published"
-        target={@first_total}
-      >
-        view entry(place) {
-          <span
-            class="cell"
-            class.marked={place.is_on_any(@lines)}
-            class.target={@first_total == place}
-          >
-            {@sheet.at(place)?.with_commas() else "x"}
-          </span>
-        }
-      </CrossTable>
-    </section>
-    <section class="conflict">
-      <h2>"Where it goes wrong"</h2>
-      if lone_fault(@sheet, @ledger) is some(fault) {
-        <p>{fault}</p>
-      } else {
-        <LedgerSum sheet={@sheet} ledger={@ledger}/>
-        <p>{shared_fault(@sheet, @ledger)}</p>
-      }
-      <p class="muted">
-        "Look for a mistyped number, a missing row or column, or a subtotal among the cells. "
-        "A table whose counts were rounded may not add up either."
-      </p>
-    </section>
-  </div>
 }
 
 // A line that's wrong all by itself needs no ledger.

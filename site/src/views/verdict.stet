@@ -30,6 +30,16 @@ pub view Verdict(audit: Audit, added: Int, is_edited: Bool) {
   </section>
 }
 
+pub view Stopped() {
+  <section class="verdict verdict-stopped" role="alert">
+    <Icon name={icons.octagon_pause}/>
+    <div>
+      <h2>"These totals can't be met, so the analysis has stopped."</h2>
+      <p>"No counts can make this table add up. Correct it to find out whether its blanks hold."</p>
+    </div>
+  </section>
+}
+
 pub view Working(sheet: Sheet, on.cancel) {
   <section class="verdict verdict-working" role="status">
     <span class="spinner"></span>

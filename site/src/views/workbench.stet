@@ -1,6 +1,6 @@
-// The screen for a table whose totals can be met, or that's still being checked.
+// The screen for the table that's open.
 import ../desk
-import ../rules/audit { Audit }
+import ../rules/audit { Analysis }
 import ../rules/extremes { Extremes }
 import ../rules/findings { findings_of }
 import ../rules/ledger { reasons_for }
@@ -10,49 +10,71 @@ import ./draft_header { DraftHeader }
 import ./inspector { Evidence, Inspector }
 import ./method { Method }
 import ./published { Legend, PublishedTable }
-import ./verdict { Verdict, Working }
+import ./stopped { Conflict, StoppedTable }
+import ./verdict { Stopped, Verdict, Working }
 
-// `audit` is none during a check. The panels stay, without their bounds, so that the focus, the
+// `analysis` is none during a check. The panels stay, without their bounds, so that the focus, the
 // evidence and the list's search aren't lost each time that a large table changes.
-pub view Workbench(sheet: Sheet, audit: Audit?) {
+pub view Workbench(sheet: Sheet, analysis: Analysis?) {
   var evidence = Evidence.tables
 
-  live findings = audit.map(found => findings_of(found))
+  live audit = if analysis is some(:audited(found)) { found } else { none }
+  live contradiction = if analysis is some(:stopped(found)) { found } else { none }
+  live findings = @audit.map(found => findings_of(found))
   live selected = desk.chosen else @findings?.first()?.place else Place { row: 0, column: 0 }
-  live extremes = audit?.extremes(@selected)
+  live extremes = @audit?.extremes(@selected)
   live marked = lines_in_evidence(@evidence, @extremes)
-
-  if audit is some(found) {
-    <Verdict audit={found} added={desk.draft.added.size} is_edited={desk.draft.is_edited}/>
+  live hint = if @contradiction is none {
+    "Each x is shown as its possible range. Click one to see why."
   } else {
-    <Working sheet={sheet} on.cancel={desk.cancel_check()}/>
+    "The lines that disagree are marked."
+  }
+
+  match analysis {
+    some(:audited(found)) => <Verdict
+      audit={found}
+      added={desk.draft.added.size}
+      is_edited={desk.draft.is_edited}
+    />
+    some(:stopped(_)) => <Stopped/>
+    none => <Working sheet={sheet} on.cancel={desk.cancel_check()}/>
   }
   if desk.is_opening { return }
   <div class="workbench">
     <section class="published" aria-label="Your table">
-      <DraftHeader hint="Each x is shown as its possible range. Click one to see why."/>
-      <PublishedTable
-        sheet={sheet}
-        audit={audit}
-        selected={@selected}
-        added={desk.draft.added}
-        marked={@marked}
-        on.select={desk.choose(value)}
-      />
-      if audit is some(found) { <Legend audit={found}/> }
+      <DraftHeader hint={@hint}/>
+      if @contradiction is some(contradiction) {
+        <StoppedTable contradiction={contradiction}/>
+      } else {
+        <PublishedTable
+          sheet={sheet}
+          audit={@audit}
+          selected={@selected}
+          added={desk.draft.added}
+          marked={@marked}
+          on.select={desk.choose(value)}
+        />
+      }
+      if @audit is some(audit) { <Legend audit={audit}/> }
     </section>
-    <Inspector
-      sheet={sheet}
-      audit={audit}
-      place={@selected}
-      extremes={@extremes}
-      evidence={edit @evidence}
-    />
+    if @contradiction is some(contradiction) {
+      <Conflict contradiction={contradiction}/>
+    } else {
+      <Inspector
+        sheet={sheet}
+        audit={@audit}
+        place={@selected}
+        extremes={@extremes}
+        evidence={edit @evidence}
+      />
+    }
   </div>
-  <div class="workbench">
-    <BlankList key={desk.draft.original} findings={@findings}/>
-    <Method/>
-  </div>
+  if @contradiction is none {
+    <div class="workbench">
+      <BlankList key={desk.draft.original} findings={@findings}/>
+      <Method/>
+    </div>
+  }
 }
 
 // While the arithmetic is showing, the table marks the rows and columns that it uses.

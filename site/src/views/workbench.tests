@@ -1,5 +1,5 @@
-import test_tabs { BrowserTab, becomes_true, css, open_tab, wait }
-import ../helpers { cell, shown }
+import test_tabs { BrowserTab, becomes_true, css, open_tab, role, wait }
+import ../helpers { cell, open_example, shown }
 
 with test_tabs
 
@@ -54,7 +54,7 @@ test "however blanks are tried or taken back, a large table keeps its place as a
   wait(1s)
   tab.click("The network")
   expect_place_kept(tab, "Try it", "enter", tried, css(".inspector"))
-  expect_place_kept(tab, "Undo", "enter", at_first, "Undo")
+  expect_place_kept(tab, role(:button, "Undo"), "enter", at_first, role(:button, "Undo"))
   expect_place_kept(tab, "The network", "ctrl+shift+z", tried, "The network")
   expect_place_kept(tab, "Download", "ctrl+z", at_first, "Download")
 
@@ -72,4 +72,14 @@ test "while a change is being checked, nothing is left of the last answer" {
   tab.click("Try it")
   expect shown(tab, ".verdict h2") == "Checking 92 blanks…" and tab.count(answer) == 0
   expect shown(tab, "#cell-0-0") == "x" and tab.is_disabled("Download")
+}
+
+test "the table's buttons keep the focus when the analysis stops or goes on" {
+  tab = open_tab("/")
+  open_example(tab, "Totals that can't be met")
+  open_example(tab, "Blanks that hold")
+  tab.press_in(role(:button, "Undo"), "enter")
+  expect tab.count(css(".verdict-stopped")) == 1 and tab.is_focused(role(:button, "Undo"))
+  tab.press_in("Edit", "ctrl+z")
+  expect tab.count(css(".verdict-failed")) == 1 and tab.is_focused("Edit")
 }
