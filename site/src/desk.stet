@@ -26,7 +26,10 @@ var history = undo.History<Draft>.new(max_steps: 100)
 // The cell that was last clicked, if any.
 pub var chosen: Place? = none
 
-pub live sheet = @draft.original.with_blanks(@draft.added)
+// The switch "No blank is 0". It isn't part of the draft, since it stays when the table changes.
+pub var rules_out_zero = false
+
+pub live sheet = @draft.original.with_blanks(@draft.added).ruling_out_zero(@rules_out_zero)
 pub live can_undo = @history.can_undo()
 pub live can_redo = @history.can_redo()
 
@@ -77,6 +80,8 @@ pub fn open(next: Draft) {
 
 pub fn choose(place: Place) { @chosen = place }
 
+pub fn rule_out_zero(is_on: Bool) { @rules_out_zero = is_on }
+
 pub fn blank_out(places: [Place]) {
   @history.change(edit @draft, it => it.added.extend(places))
   note_work()
@@ -98,8 +103,9 @@ pub fn go_forward() {
   if @draft.original != was { @chosen = none }
 }
 
-// Cancel goes back to this. A small table's analysis isn't read here, since it may panic.
+// Cancel goes back to these. A small table's analysis isn't read here, since it may panic.
 var last_shown = @draft
+var last_ruled_out_zero = @rules_out_zero
 live is_checking = @is_large and @analysis is none and not @has_fault
 
 // A table that has only just been opened has no place in it to keep.
@@ -107,14 +113,16 @@ pub live is_opening = @is_checking and @draft.original != @last_shown.original
 
 task remember_what_is_shown {
   run while not @is_checking
-  restart on @draft
+  restart on @draft, @rules_out_zero
 
   @last_shown = @draft
+  @last_ruled_out_zero = @rules_out_zero
 }
 
 // The check may have been started by Undo, so the last table that was shown may lie either way.
 pub fn cancel_check() {
   was = @draft.original
+  @rules_out_zero = @last_ruled_out_zero
   while @draft != @last_shown and @history.can_undo() { @history.undo(edit @draft) }
   while @draft != @last_shown and @history.can_redo() { @history.redo(edit @draft) }
   if @draft != @last_shown { open(@last_shown) }

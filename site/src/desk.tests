@@ -1,5 +1,5 @@
 import test_tabs { becomes_true, css, open_tab, wait }
-import ./helpers { cell, check_table, open_example, shown }
+import ./helpers { cell, check_table, flip_switch, open_example, shown }
 
 with test_tabs
 
@@ -113,6 +113,7 @@ test "however a check was started, Cancel goes back to the last table that was s
     ["large", "larger", "small", "ctrl+z", "ctrl+z", "ctrl+shift+z"],
     ["large", "small", "ctrl+z", "larger"],
     ["large", "ctrl+z", "ctrl+shift+z"],
+    ["switch", "large"],
   )
   tab = open_tab("/")
   var last_verdict = shown(tab, ".verdict h2")
@@ -121,6 +122,7 @@ test "however a check was started, Cancel goes back to the last table that was s
       "small" => tab.paste(css("h1"), "x,1\n1,1")
       "large" => tab.paste(css("h1"), all_blank(20))
       "larger" => tab.paste(css("h1"), all_blank(21))
+      "switch" => flip_switch(tab)
       else => tab.press(step)
     }
 

@@ -1,4 +1,4 @@
-import test_tabs { BrowserTab, css }
+import test_tabs { BrowserTab, css, role }
 
 pub fn cell(row: Int, column: Int) -> Text { css("#cell-{row}-{column}") }
 
@@ -15,3 +15,5 @@ pub fn check_table(tab: BrowserTab, text: Str) {
   tab.type("Table", text)
   tab.click("Check the blanks")
 }
+
+pub fn flip_switch(tab: BrowserTab) { tab.click(role(:switch, "No blank is 0")) }

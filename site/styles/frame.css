@@ -54,6 +54,7 @@ html, body { background: var(--paper) }
 
 .panel-header { display: flex; flex-wrap: wrap; align-items: center; gap: 0.2rem }
 .panel-header h2 { flex: 1 1 12rem }
+.zero-switch { margin-inline-end: auto; padding-inline-end: 0.75rem; white-space: nowrap }
 .panel-header p { flex-basis: 100%; color: var(--muted-foreground); font-size: 0.8125rem }
 
 .workbench > .method { border-color: transparent; background: none }

@@ -77,10 +77,11 @@ fn report_rows(findings: [Finding]) -> List<List<Text>> {
   })
 }
 
-pub fn report_csv(findings: [Finding]) -> Text {
+pub fn report_csv(audit: Audit) -> Text {
+  scope = if audit.sheet.rules_out_zero { "alone if no blank is 0" } else { "alone" }
   var writer = csv.Writer.for_people(',')
-  writer.write_row(["Row", "Column", "Smallest", "Largest", "Status in this table alone"])
-  for row in report_rows(findings) { writer.write_row(row) }
+  writer.write_row(["Row", "Column", "Smallest", "Largest", "Status in this table {scope}"])
+  for row in report_rows(findings_of(audit)) { writer.write_row(row) }
 
   // Excel needs this mark to read accents.
   "\u{feff}{writer.take_text()}"

@@ -1,13 +1,11 @@
-import ./helpers { audit_of, small_sheet }
+import ./helpers { audit_of, small_sheet, with_no_blank_zero }
 import ./sheet { Sheet }
 
 // The download's rows as a spreadsheet would read them, without the headings.
-fn downloaded(audit: Audit) -> List<List<Text>> {
-  csv.rows(report_csv(findings_of(audit)), ',')[1..]
-}
+fn downloaded(audit: Audit) -> List<List<Text>> { csv.rows(report_csv(audit), ',')[1..] }
 
 test "the download reads back as every blank once, with its own bounds" (seed: u32) {
-  audit = audit_of(small_sheet(seed, false))
+  audit = audit_of(each(small_sheet(seed, false), with_no_blank_zero(seed)))
   expected = audit.blanks.map((place, bounds) => [
     "R{place.row}",
     "C{place.column}",

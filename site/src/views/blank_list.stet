@@ -3,11 +3,12 @@ import browser
 import icons { Icon }
 import extra/data_table { DataTable }
 import ../desk
+import ../rules/audit { Audit }
 import ../rules/findings { Finding, report_csv }
 import ../rules/sheet { Place }
 
-// `findings` is none during a check.
-pub view BlankList(findings: List<Finding>?) {
+// Both are none during a check.
+pub view BlankList(audit: Audit?, findings: List<Finding>?) {
   live columns = [
     data_table.column("row", "Row", cell_class: "wrap"),
     data_table.column("column", "Column", cell_class: "wrap"),
@@ -19,14 +20,14 @@ pub view BlankList(findings: List<Finding>?) {
     data_table.table(findings, finding => "{finding.place.row}-{finding.place.column}", @columns)
 
   fn download() {
-    found = findings else return
+    found = audit else return
     Files.download(File([report_csv(found)], "blanks-confidential.csv"))
   }
 
   <section class="blank-list">
     <header class="panel-header">
       <h2>"Every blank, tightest first"</h2>
-      <button class="ghost small" aria-disabled={findings is none} on.click={download()}>
+      <button class="ghost small" aria-disabled={audit is none} on.click={download()}>
         <Icon name={icons.download}/>"Download"
       </button>
     </header>

@@ -8,6 +8,16 @@ import ../rules/writing { spreadsheet_text }
 pub view DraftHeader(hint: Str) {
   <header class="panel-header">
     <h2>{desk.draft.title}</h2>
+    <label class="zero-switch">
+      <input
+        type="checkbox"
+        role="switch"
+        data-tip="Turn this on if readers know that a zero is never blanked"
+        checked={desk.rules_out_zero}
+        on.change={desk.rule_out_zero(checked)}
+      />
+      "No blank is 0"
+    </label>
     <button
       class="ghost small icon"
       aria-label="Undo"

@@ -84,6 +84,7 @@ fn shortened(name: Str, longest: Size) -> Text {
 
 fn caption(extremes: Extremes, diagram: Diagram) -> Text {
   var text = "Each line is a blank, which carries its count between a row and a column. "
+  if extremes.sheet.rules_out_zero { text += "No blank is 0, so each has to carry at least 1. " }
   if extremes.bounds.tightness() == :exposed {
     text += "No flow can be sent round a loop through this one, so it can't change."
   } else {

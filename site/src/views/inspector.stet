@@ -29,7 +29,7 @@ pub view Inspector(
       if extremes is some(found) {
         tightness = found.bounds.tightness()
         <span class="tag shade-{tightness.name}">{tightness.label}</span>
-        <p>{summary(found.bounds)}</p>
+        <p>{summary(found.bounds, sheet.rules_out_zero)}</p>
       } else if sheet.at(place) is some(count) {
         <p>"This cell is published as {count.with_commas()}."</p>
       } else {
@@ -64,12 +64,13 @@ pub view Inspector(
   </section>
 }
 
-fn summary(bounds: Bounds) -> Text {
+fn summary(bounds: Bounds, rules_out_zero: Bool) -> Text {
+  reader = if rules_out_zero { "who knows that no blank is 0" } else { "with the table" }
   low = bounds.low.with_commas()
   match bounds.high {
     none => "This blank is at least {low}, and nothing published limits how large it is."
     some(high) if high == bounds.low =>
-      "This blank can only be {low}. Anyone with the table can work that out."
+      "This blank can only be {low}. Anyone {reader} can work that out."
     some(high) => "This blank could be as small as {low} or as large as {high.with_commas()}."
   }
 }

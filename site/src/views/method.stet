@@ -1,4 +1,4 @@
-pub view Method() {
+pub view Method(rules_out_zero: Bool) {
   <section class="method">
     <h2>"How the bounds are found"</h2>
     <p>
@@ -14,7 +14,11 @@ pub view Method() {
       </li>
       <li>
         <b>"What readers know. "</b>
-        "A blank may be 0 here. Someone who knows of a business in that cell, "
+        if rules_out_zero {
+          "Every blank is at least 1 here. Someone who knows of more businesses in that cell, "
+        } else {
+          "A blank may be 0 here. Someone who knows of a business in that cell, "
+        }
         "or knows your rule for blanking, can narrow it further."
       </li>
       <li>

@@ -1,6 +1,6 @@
 // The arithmetic by which a reader of the table would reach a blank's bounds.
 import ../rules/extremes { Extremes }
-import ../rules/ledger { Ledger, Limit, Term, reasons_for }
+import ../rules/ledger { Ledger, Reason, Term, reasons_for }
 import ../rules/sheet { Place, Sheet }
 
 const most_blanks_named = 3
@@ -10,14 +10,17 @@ pub view Reasons(extremes: Extremes) {
 
   <div class="reasons">
     if @reasons.all(reason => reason.limit == :at_most) {
-      <article><h3>"Why it's at least 0"</h3><p>"A count can't be negative."</p></article>
+      <article>
+        <h3>"Why it's at least {extremes.sheet.least_blank()}"</h3>
+        <p>if extremes.sheet.rules_out_zero { "No blank is 0." } else { "A count can't be negative." }</p>
+      </article>
     }
     for reason in @reasons {
       others = reason.ledger.survivors.filter(place => place != extremes.place)
       <article>
-        <h3>"Why it's {reason.limit.words} {reason.ledger.sum.with_commas()}"</h3>
+        <h3>"Why it's {reason.limit.words} {reason.bound.with_commas()}"</h3>
         <LedgerSum sheet={extremes.sheet} ledger={reason.ledger}/>
-        <p>{conclusion(reason.limit, name_blanks(extremes.sheet, others))}</p>
+        <p>{conclusion(reason, name_blanks(extremes.sheet, others))}</p>
       </article>
     }
     if extremes.bounds.high is none {
@@ -31,12 +34,18 @@ pub view Reasons(extremes: Extremes) {
   </div>
 }
 
-fn conclusion(limit: Limit, others: Str) -> Text {
-  match limit {
-    :exactly => "This is the only blank that's left in that sum."
-    :at_least => "That's this blank minus {others}, which can't be negative."
-    :at_most => "That's this blank plus {others}, which can't be negative."
+fn conclusion(reason: Reason, others: Str) -> Text {
+  (word, sign) = match reason.limit {
+    :exactly => return "This is the only blank that's left in that sum."
+    :at_least => ("minus", "+")
+    :at_most => ("plus", "−")
   }
+
+  lead = "That's this blank {word} {others}"
+  if reason.others_least == 0 { return "{lead}, which can't be negative." }
+  least = reason.others_least.with_commas()
+  worked = "{with_minus_sign(reason.ledger.sum)} {sign} {least} = {reason.bound.with_commas()}"
+  "{lead}, which must come to at least {least}, since no blank is 0. So it's {reason.limit.words} {worked}."
 }
 
 pub fn name_blanks(sheet: Sheet, places: [Place]) -> Text {

@@ -25,7 +25,10 @@ pub view Conflict(contradiction: Contradiction) {
 
   <section class="conflict">
     <h2>"Where it goes wrong"</h2>
-    if lone_fault(@sheet, @ledger) is some(fault) {
+    if contradiction.needs_a_zero {
+      <LedgerSum sheet={@sheet} ledger={@ledger}/>
+      <p>{shortfall(@sheet, @ledger)}</p>
+    } else if lone_fault(@sheet, @ledger) is some(fault) {
       <p>{fault}</p>
     } else {
       <LedgerSum sheet={@sheet} ledger={@ledger}/>
@@ -52,4 +55,11 @@ fn shared_fault(sheet: Sheet, ledger: Ledger) -> Text {
   } else {
     "That's all there is for {name_blanks(sheet, ledger.survivors)}, but a count can't be negative."
   }
+}
+
+fn shortfall(sheet: Sheet, ledger: Ledger) -> Text {
+  names = name_blanks(sheet, ledger.survivors)
+  if ledger.survivors.size == 1 { return "That leaves nothing for {names}, but no blank is 0." }
+  least = ledger.survivors.size.with_commas()
+  "With no blank of 0, {names} come to at least {least}, so they can't add up to {ledger.sum.with_commas()}."
 }

@@ -1,6 +1,6 @@
 // The answer to the page's question, and how far it can be trusted.
 import icons { Icon }
-import ../rules/audit { Audit }
+import ../rules/audit { Audit, Contradiction }
 import ../rules/sheet { Sheet }
 import ../rules/verdict { headline, standing_of }
 
@@ -17,6 +17,7 @@ pub view Verdict(audit: Audit, added: Int, is_edited: Bool) {
     <div>
       <h2>{headline(audit)}</h2>
       <p>
+        <ZeroRule sheet={audit.sheet}/>
         "This verdict covers this table alone. "
         "Other tables, or what a reader already knows, may reveal more."
       </p>
@@ -30,12 +31,20 @@ pub view Verdict(audit: Audit, added: Int, is_edited: Bool) {
   </section>
 }
 
-pub view Stopped() {
+pub view Stopped(contradiction: Contradiction) {
   <section class="verdict verdict-stopped" role="alert">
     <Icon name={icons.octagon_pause}/>
     <div>
       <h2>"These totals can't be met, so the analysis has stopped."</h2>
-      <p>"No counts can make this table add up. Correct it to find out whether its blanks hold."</p>
+      <p>
+        <ZeroRule sheet={contradiction.sheet}/>
+        if contradiction.needs_a_zero {
+          "That switch is why: these totals can be met only with a blank of 0. "
+          "Turn it off, or correct the table."
+        } else {
+          "No counts can make this table add up. Correct it to find out whether its blanks hold."
+        }
+      </p>
     </div>
   </section>
 }
@@ -45,8 +54,17 @@ pub view Working(sheet: Sheet, on.cancel) {
     <span class="spinner"></span>
     <div>
       <h2>"Checking {sheet.blanks().size.with_noun("blank", "blanks")}…"</h2>
-      <p>"Each one is checked against the whole table, so a large one takes a little while."</p>
+      <p>
+        <ZeroRule sheet={sheet}/>
+        "Each one is checked against the whole table, so a large one takes a little while."
+      </p>
     </div>
     <button on.click={on.cancel()}>"Cancel"</button>
   </section>
+}
+
+view ZeroRule(sheet: Sheet) {
+  <b class="zero-rule">
+    if sheet.rules_out_zero { "“No blank is 0” is on, so every blank is at least 1. " } else { "A blank may be 0. " }
+  </b>
 }

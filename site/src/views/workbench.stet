@@ -36,7 +36,7 @@ pub view Workbench(sheet: Sheet, analysis: Analysis?) {
       added={desk.draft.added.size}
       is_edited={desk.draft.is_edited}
     />
-    some(:stopped(_)) => <Stopped/>
+    some(:stopped(found)) => <Stopped contradiction={found}/>
     none => <Working sheet={sheet} on.cancel={desk.cancel_check()}/>
   }
   if desk.is_opening { return }
@@ -71,8 +71,8 @@ pub view Workbench(sheet: Sheet, analysis: Analysis?) {
   </div>
   if @contradiction is none {
     <div class="workbench">
-      <BlankList key={desk.draft.original} findings={@findings}/>
-      <Method/>
+      <BlankList key={desk.draft.original} audit={@audit} findings={@findings}/>
+      <Method rules_out_zero={sheet.rules_out_zero}/>
     </div>
   }
 }

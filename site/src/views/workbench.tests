@@ -1,5 +1,5 @@
 import test_tabs { BrowserTab, becomes_true, css, open_tab, role, wait }
-import ../helpers { cell, open_example, shown }
+import ../helpers { cell, flip_switch, open_example, shown }
 
 with test_tabs
 
@@ -57,6 +57,7 @@ test "however blanks are tried or taken back, a large table keeps its place as a
   expect_place_kept(tab, role(:button, "Undo"), "enter", at_first, role(:button, "Undo"))
   expect_place_kept(tab, "The network", "ctrl+shift+z", tried, "The network")
   expect_place_kept(tab, "Download", "ctrl+z", at_first, "Download")
+  expect_place_kept(tab, role(:switch), "space", at_first, role(:switch))
 
   tab.click(cell(0, columns))
   one_more = "{columns + 1} of {columns + 1}"
@@ -82,4 +83,14 @@ test "the table's buttons keep the focus when the analysis stops or goes on" {
   expect tab.count(css(".verdict-stopped")) == 1 and tab.is_focused(role(:button, "Undo"))
   tab.press_in("Edit", "ctrl+z")
   expect tab.count(css(".verdict-failed")) == 1 and tab.is_focused("Edit")
+}
+
+test "the switch has a large table checked again, and Cancel turns it back" {
+  set_time_limit(120s)
+  tab = open_fives(90)
+  flip_switch(tab)
+  expect shown(tab, ".verdict h2") == "Checking 90 blanks…" and tab.count(css(".blank")) == 0
+  tab.click("Cancel")
+  await_verdict(tab, "90 of 90")
+  expect not tab.is_checked(role(:switch)) and shown(tab, ".zero-rule") == "A blank may be 0."
 }
