@@ -11,13 +11,20 @@ import ./rules/sheet { Place, Sheet }
 const most_work_at_once = 100_000
 
 // `notes` has the guesses that were made in reading the table, and `added` has the cells that have
-// been blanked since. If it `is_edited`, even `original` differs from the analyst's own copy.
+// been blanked since. If it `is_edited`, even `original` differs from the analyst's own copy, and
+// `edited_zeros` has the blanks in it that were published as 0 there.
 pub data Draft {
   title: Text,
   notes: List<Text> = [],
   original: Sheet,
   is_edited: Bool = false,
+  edited_zeros: List<Place> = [],
   added: List<Place> = [],
+}
+
+// The cells that the analyst's own copy has as 0, whether or not they're blank now.
+pub fn Draft.zeros(self) -> List<Place> {
+  @original.places().filter(place => @original.at(place) == 0) + @edited_zeros
 }
 
 pub var draft = draft_of(Example.hidden_leak)
@@ -30,6 +37,7 @@ pub var chosen: Place? = none
 pub var rules_out_zero = false
 
 pub live sheet = @draft.original.with_blanks(@draft.added).ruling_out_zero(@rules_out_zero)
+pub live blanked_zeros = @draft.zeros().filter(place => @sheet.is_blank(place))
 pub live can_undo = @history.can_undo()
 pub live can_redo = @history.can_redo()
 

@@ -3,6 +3,7 @@ import browser { TextDecoder }
 import widgets/toasts
 import ./desk { Draft }
 import ./rules/reading { read_table }
+import ./rules/revision { follow }
 import ./rules/writing { editable_text }
 
 const pasted_title = "Your table"
@@ -10,7 +11,8 @@ const pasted_title = "Your table"
 // A table that the page can take is well under this size, so a larger file isn't read at all.
 const max_file_bytes = 2_000_000
 
-pub data Source { title: Text, text: Text }
+// If it `is_current`, it's the table that's open.
+pub data Source { title: Text, text: Text, is_current: Bool = false }
 
 // What the editor starts from, while it's open.
 pub var editing: Source? = none
@@ -18,7 +20,7 @@ pub var editing: Source? = none
 pub fn start_new() { @editing = Source { title: pasted_title, text: "" } }
 
 pub fn edit_current() {
-  @editing = Source { title: pasted_title, text: editable_text(desk.sheet) }
+  @editing = Source { title: pasted_title, text: editable_text(desk.sheet), is_current: true }
 }
 
 pub fn close_editor() { @editing = none }
@@ -30,7 +32,7 @@ pub fn finish_editing(text: Str) {
     close_editor()
   } else {
     desk.note_work()
-    submit(Source { title: source.title, text }, is_edited: not source.text.is_empty())
+    submit(Source { ..source, text }, is_edited: not source.text.is_empty())
   }
 }
 
@@ -41,7 +43,14 @@ fn submit(source: Source, is_edited: Bool = false) {
     return
   }
 
-  desk.open(Draft { title: source.title, notes: reading.notes, original: reading.sheet, is_edited })
+  zeros = if source.is_current { follow(desk.draft.zeros(), desk.sheet, reading.sheet) } else { [] }
+  desk.open(Draft {
+    title: source.title,
+    notes: reading.notes,
+    original: reading.sheet,
+    is_edited,
+    edited_zeros: zeros.filter(place => reading.sheet.is_blank(place)),
+  })
   @editing = none
 }
 

@@ -46,7 +46,12 @@ pub view DraftHeader(hint: Str) {
     >
       <Icon name={icons.clipboard_copy}/>"Copy"
     </button>
-    <p>{(desk.draft.notes + [hint]).join(" ")}</p>
+    <p>
+      {(desk.draft.notes + [hint]).join(" ")}
+      if desk.rules_out_zero {
+        " Since no blank is 0, a published 0 is never suggested and can't be blanked."
+      }
+    </p>
   </header>
 }
 

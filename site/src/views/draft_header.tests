@@ -101,3 +101,74 @@ test "the switch isn't blamed for totals that can't be met without it" {
   expect tab.has_text(css(".verdict"), "{switch_is_on} No counts can make this table add up.")
   expect shown(tab, ".conflict") == reason
 }
+
+const with_zero = "Geo,A,B,Total\nP,x,0,2\nQ,x,5,8\nTotal,5,5,10"
+const zero_warning = "A published 0 was blanked here, in “P, B”."
+
+test "while it's on, a published 0 isn't suggested and can't be blanked" {
+  tab = open_tab("/")
+  tab.paste("Edit", with_zero)
+  expect shown(tab, "#cell-0-0.shade-exposed") == "2"
+  expect shown(tab, ".suggestion p") == "Blanking “P, B” and “Q, B” too would widen it to 0–2."
+  flip_switch(tab)
+  expect shown(tab, ".suggestion p")
+    == "Blanking “P, Total” and “Q, Total” too would widen it to 1–4."
+  expect tab.has_text(css(".published header"), "a published 0 is never suggested")
+
+  tab.click(cell(0, 1))
+  expect tab.has_text(css(".remedy"), "It can't be blanked while “No blank is 0” is on")
+  expect not tab.is_visible("Blank this cell")
+  tab.click(cell(1, 1))
+  expect tab.is_visible("Blank this cell")
+}
+
+test "the verdict warns of a 0 that was blanked earlier, until it's published again" {
+  tab = open_tab("/")
+  tab.paste("Edit", with_zero)
+  tab.click("Try it")
+  expect tab.count(css(".zero-warning")) == 0
+  flip_switch(tab)
+  expect tab.has_text(css(".verdict-failed"), zero_warning)
+  tab.click(cell(0, 1))
+  tab.click("Publish it again")
+  expect tab.count(css(".zero-warning")) == 0 and not tab.is_visible("Blank this cell")
+  tab.click("Undo")
+  expect tab.has_text(css(".verdict"), zero_warning)
+}
+
+test "it warns too if that 0 stops the analysis" {
+  tab = open_tab("/")
+  tab.paste("Edit", with_zero)
+  tab.click(cell(0, 1))
+  tab.click("Blank this cell")
+  flip_switch(tab)
+  expect tab.has_text(css(".verdict-stopped"), zero_warning)
+}
+
+fn edit_to(tab: BrowserTab, text: Str) {
+  tab.click("Edit")
+  tab.type("Table", text)
+  tab.click("Check the blanks")
+}
+
+test "the warning follows the 0 through Edit, whether it was blanked there or before" {
+  set_time_limit(120s)
+  tab = open_tab("/")
+  tab.paste("Edit", with_zero)
+  if each(true, false) { tab.click("Try it") }
+  flip_switch(tab)
+  edit_to(tab, "Geo,A,B,Total\nP,x,x,2\nQuébec,x,x,8\nTotal,5,5,10")
+  expect tab.has_text(css(".verdict"), zero_warning)
+  edit_to(tab, "Geo,B,A,Total\nQuébec,x,x,8\nP,x,x,2\nTotal,5,5,10")
+  expect tab.has_text(css(".verdict"), zero_warning)
+  edit_to(tab, with_zero)
+  expect tab.count(css(".zero-warning")) == 0
+}
+
+test "another table isn't warned of the last one's zeros, even if it had to be corrected" {
+  tab = open_with_switch_on(with_zero)
+  tab.paste("Edit", "Geo,A,B,Total\nP,x,x,2\nQ,x,x,8\nNational,5,5,10")
+  tab.type("Table", tab.value("Table").replace("National", "Total"))
+  tab.click("Check the blanks")
+  expect tab.count(css(".blank")) == 4 and tab.count(css(".zero-warning")) == 0
+}

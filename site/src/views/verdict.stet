@@ -1,11 +1,12 @@
 // The answer to the page's question, and how far it can be trusted.
 import icons { Icon }
 import ../rules/audit { Audit, Contradiction }
-import ../rules/sheet { Sheet }
+import ../rules/sheet { Place, Sheet }
 import ../rules/verdict { headline, standing_of }
+import ./reasons { name_blanks }
 
 // The analyst's own copy of the table lacks the `added` blanks, and any edits.
-pub view Verdict(audit: Audit, added: Int, is_edited: Bool) {
+pub view Verdict(audit: Audit, added: Int, is_edited: Bool, blanked_zeros: [Place]) {
   live standing = standing_of(audit)
 
   <section class="verdict verdict-{@standing.name}" role="status">
@@ -21,6 +22,7 @@ pub view Verdict(audit: Audit, added: Int, is_edited: Bool) {
         "This verdict covers this table alone. "
         "Other tables, or what a reader already knows, may reveal more."
       </p>
+      <ZeroWarning sheet={audit.sheet} blanked_zeros={blanked_zeros}/>
     </div>
     if is_edited {
       <p class="added-note">"Counting the edits that you made here"</p>
@@ -31,7 +33,7 @@ pub view Verdict(audit: Audit, added: Int, is_edited: Bool) {
   </section>
 }
 
-pub view Stopped(contradiction: Contradiction) {
+pub view Stopped(contradiction: Contradiction, blanked_zeros: [Place]) {
   <section class="verdict verdict-stopped" role="alert">
     <Icon name={icons.octagon_pause}/>
     <div>
@@ -45,6 +47,7 @@ pub view Stopped(contradiction: Contradiction) {
           "No counts can make this table add up. Correct it to find out whether its blanks hold."
         }
       </p>
+      <ZeroWarning sheet={contradiction.sheet} blanked_zeros={blanked_zeros}/>
     </div>
   </section>
 }
@@ -67,4 +70,14 @@ view ZeroRule(sheet: Sheet) {
   <b class="zero-rule">
     if sheet.rules_out_zero { "“No blank is 0” is on, so every blank is at least 1. " } else { "A blank may be 0. " }
   </b>
+}
+
+view ZeroWarning(sheet: Sheet, blanked_zeros: [Place]) {
+  if not sheet.rules_out_zero or blanked_zeros.is_empty() { return }
+
+  <p class="alert warning zero-warning">
+    "A published 0 was blanked here, in {name_blanks(sheet, blanked_zeros)}. "
+    "It's counted as at least 1, so don't rely on this verdict. "
+    "Publish it again, or turn off “No blank is 0”."
+  </p>
 }

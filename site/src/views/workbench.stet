@@ -35,8 +35,9 @@ pub view Workbench(sheet: Sheet, analysis: Analysis?) {
       audit={found}
       added={desk.draft.added.size}
       is_edited={desk.draft.is_edited}
+      blanked_zeros={desk.blanked_zeros}
     />
-    some(:stopped(found)) => <Stopped contradiction={found}/>
+    some(:stopped(found)) => <Stopped contradiction={found} blanked_zeros={desk.blanked_zeros}/>
     none => <Working sheet={sheet} on.cancel={desk.cancel_check()}/>
   }
   if desk.is_opening { return }
