@@ -1,7 +1,8 @@
 .page .data-table tr { --row-background: var(--card) }
 .page .data-table th { background: var(--card) }
 
-.cross-table { font-variant-numeric: tabular-nums; scrollbar-gutter: auto }
+/* What scrolls under the pinned lines would show again in any padding. */
+.cross-table { margin-inline: 0; padding-inline: 0; font-variant-numeric: tabular-nums; scrollbar-gutter: auto }
 
 /* A column is as wide as it needs to be, since a number that's cut off would mislead. */
 .cross-table table { table-layout: auto; width: 100%; min-width: 0; font-size: inherit }
