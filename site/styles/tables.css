@@ -11,10 +11,19 @@
 .cross-table td { padding: 2px }
 .cross-table td:first-child { padding-inline: 0.25rem 0.5rem; line-height: 1.15 }
 .cross-table td:first-child span { display: block; width: max-content; max-width: min(13em, 23vw); overflow-wrap: anywhere }
-.cross-table :is(td:last-child, tr:has(.total-name) td) { background: var(--secondary); font-weight: 600 }
+.cross-table :is(td:last-child, .totals td) { background: var(--secondary); font-weight: 600 }
 
 @media screen {
   .cross-table { max-height: max(72vh, 30rem) }
+}
+
+/* A narrow screen has no room for the totals to stay in view as well as the names. */
+@media screen and (min-width: 64rem) {
+  .cross-table { max-height: max(100vh - 17.5rem, 30rem) }
+  .cross-table :is(th, td):last-child { position: sticky; right: 0; border-inline-start: 1px solid var(--border) }
+  .cross-table td:last-child { z-index: 1 }
+  .cross-table th:last-child { z-index: 3 }
+  .cross-table .totals { position: sticky; bottom: 0; z-index: 2; box-shadow: 0 -1px var(--border) }
 }
 
 .cell { display: block; width: 100%; padding: 0.3rem 0.55rem; border-radius: 5px; text-align: end; white-space: nowrap }

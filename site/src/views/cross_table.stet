@@ -30,6 +30,7 @@ pub view CrossTable(id: HtmlName, sheet: Sheet, label: Str, target: Place?, entr
     }
   }
 
+  // Only the rows in view are drawn, so the totals are drawn apart, to be pinned in view.
   <data_table.Table
     id={id}
     table={@table}
@@ -37,13 +38,42 @@ pub view CrossTable(id: HtmlName, sheet: Sheet, label: Str, target: Place?, entr
     cards={false}
     class="cross-table pin-first"
   >
-    view cell(row, field) {
-      if field.to_int() is some(column) {
-        place = Place { row: row.position, column: Size(column) }
-        if sheet.has(place) { entry(place) }
-      } else {
-        <span class.total-name={sheet.holds_totals(:row(row.position))}>{row.name}</span>
+    view body() {
+      <data_table.Rows table={@table}>
+        view row(index, row) {
+          if not sheet.holds_totals(:row(row.record.position)) {
+            <CrossRow table={@table} index={index} row={row} sheet={sheet} entry={entry}/>
+          }
+        }
+      </data_table.Rows>
+      last = Size(sheet.height() - 1)
+      if @table.row_at(last) is some(totals) {
+        <CrossRow table={@table} index={last} row={totals} sheet={sheet} entry={entry}/>
       }
     }
   </data_table.Table>
+}
+
+view CrossRow(
+  table: data_table.table<NamedRow>,
+  index: Size,
+  row: data_table.Row<NamedRow>,
+  sheet: Sheet,
+  entry: view(Place),
+) {
+  <data_table.TableRow
+    table={table}
+    index={index}
+    row={row}
+    class.totals={sheet.holds_totals(:row(row.record.position))}
+  >
+    view cell(named, field) {
+      if field.to_int() is some(column) {
+        place = Place { row: named.position, column: Size(column) }
+        if sheet.has(place) { entry(place) }
+      } else {
+        <span>{named.name}</span>
+      }
+    }
+  </data_table.TableRow>
 }

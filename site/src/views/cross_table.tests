@@ -1,4 +1,5 @@
 import test_tabs { BrowserTab, css, open_tab, wait }
+import ../helpers { cell }
 
 with test_tabs
 
@@ -30,4 +31,48 @@ test "nothing that's scrolled can show to the left of the row names" {
     expect tab.bounding_box(css("{id} th:nth-child(2)")).x < left
     expect tab.bounding_boxes(css("{id} :is(th, td):first-child")).all(name => name.x == left)
   }
+}
+
+fn is_within(tab: BrowserTab, inner: Str, outer: Str) -> Bool {
+  (part, whole) = (tab.bounding_box(css(inner)), tab.bounding_box(css(outer)))
+  whole.x <= part.x <= whole.x + whole.width - part.width + 1.0
+    and whole.y <= part.y <= whole.y + whole.height - part.height + 1.0
+}
+
+test "on a wide screen the totals stay in view, however tall the table is and wherever it's scrolled" {
+  set_time_limit(180s)
+  rows = each(13, 200)
+  tab = open_industries(rows, 1440)
+  for id in boxes {
+    for distance in [0.0, 400.0] {
+      tab.scroll_by(css(id), distance, 5.0 * distance)
+      wait(100ms)
+      expect tab.texts(css("{id} .totals td:last-child")) == [(100 * rows).with_commas()]
+      expect is_within(tab, "{id} .totals td:last-child", id)
+      expect is_within(tab, "{id} .totals td:first-child", id)
+      expect is_within(tab, "{id} th:last-child", id)
+    }
+  }
+}
+
+test "the arrow keys never leave the selected cell under the names or the totals" {
+  set_time_limit(180s)
+  tab = open_industries(60, 1440)
+  tab.click(cell(0, 0))
+  keys = List.filled(7, Text("right"))
+    + ["pagedown"]
+    + List.filled(9, Text("down"))
+    + ["pagedown", "up", "left"]
+  for key in keys {
+    tab.press(key)
+    wait(100ms)
+    selected = tab.bounding_box(css("#published-table .target"))
+    pinned =
+      tab.bounding_boxes(css("#published-table :is(th, .totals td, td:first-child, td:last-child)"))
+    expect is_within(tab, "#published-table .target", "#published-table")
+    expect not pinned.any(line => line.overlaps(selected))
+  }
+
+  tab.press("ctrl+end")
+  expect tab.is_focused(cell(60, 20))
 }

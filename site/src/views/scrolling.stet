@@ -10,19 +10,24 @@ pub fn reveal_target(id: Str, depth: F64) {
     box = page.rect("#{id}") else return
     table = page.rect("#{id} table") else return
     corner = page.rect("#{id} th") else return
+    grand_total = page.rect("#{id} .totals td:last-child") else return
     cell = page.rect("#{id} .target") else {
       Window.scroll(id, 0, pixels(table.height * depth - box.height / 2.0))
       continue
     }
 
-    // The names stay in place along the top and the left, and cover what scrolls under them.
-    is_in_view = corner.x + corner.width <= cell.x <= box.x + box.width - cell.width
-      and corner.y + corner.height <= cell.y <= box.y + box.height - cell.height
-    if is_in_view { return }
-
-    left = cell.x - table.x - (corner.width + box.width - cell.width) / 2.0
-    Window.scroll(id, pixels(left), pixels(cell.y - table.y - box.height / 2.0))
+    // The names, and on a wide screen the totals, stay in place and cover what scrolls under them.
+    across = shift(cell.x, cell.width, corner.x + corner.width, grand_total.x, box.x + box.width)
+    down = shift(cell.y, cell.height, corner.y + corner.height, grand_total.y, box.y + box.height)
+    if across == 0.0 and down == 0.0 { return }
+    Window.scroll(id, pixels(box.x - table.x + across), pixels(box.y - table.y + down))
   }
+}
+
+// How far to scroll along one axis to put a cell in the middle, or 0 if it's in view already.
+fn shift(start: F64, size: F64, names_end: F64, totals_start: F64, box_end: F64) -> F64 {
+  end = if start < totals_start { min(totals_start, box_end) } else { box_end }
+  if names_end <= start <= end - size { 0.0 } else { start - (names_end + end - size) / 2.0 }
 }
 
 fn pixels(distance: F64) -> Int { distance.to_int_clamped(0, 1 << 30) }
