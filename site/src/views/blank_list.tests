@@ -89,3 +89,13 @@ test "both bounds have their digits grouped, as they do in the table" {
   tab.paste("Edit", ",A,Total\nP,x,1200\nTotal,1200,1200")
   expect tab.texts(css(".blank-list tbody tr")) == ["P A 1,200 1,200 Exposed"]
 }
+
+test "on a phone each blank takes two lines, with nothing left out or overlapping" {
+  tab = open_table()
+  at_first = listed(tab)
+  tab.resize(390, 800)
+  expect listed(tab) == at_first and not tab.overflows_horizontally(css("html"))
+  expect tab.bounding_boxes(css(".blank-list tbody tr")).all(entry => entry.height < 64.0)
+  parts = tab.bounding_boxes(css(".blank-list tbody td"))
+  expect parts.all(part => parts.count(other => other.overlaps(part)) == 1)
+}
