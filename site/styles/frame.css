@@ -55,14 +55,14 @@ html, body { background: var(--paper) }
 
 .panel-header { display: flex; flex-wrap: wrap; align-items: center; gap: 0.2rem }
 .panel-header h2 { flex: 1 1 12rem }
-.zero-switch { margin-inline-end: auto; padding-inline-end: 0.75rem; white-space: nowrap }
+.zero-switch { padding-inline-end: 0.75rem; white-space: nowrap }
 .panel-header p { flex-basis: 100%; color: var(--muted-foreground); font-size: 0.8125rem }
 
 .workbench > .method { border-color: transparent; background: none }
 .method ul { margin: 0 }
 
 @media (max-width: 34rem) {
-  .published .panel-header h2 { flex-basis: 100% }
+  .published .panel-header h2, .zero-switch { flex-basis: 100% }
 }
 
 @media screen and (min-width: 64rem) {
