@@ -31,7 +31,8 @@ pub view PublishedTable(
     Window.scroll_into_view("inspector-heading")
   }
 
-  <CrossTable id="published-table" sheet={sheet} label="The table as published" target={selected}>
+  // The columns' widths change with their bounds, so the selection is found again after a check.
+  <CrossTable id="published-table" sheet={sheet} label="The table as published" target={if audit is none { none } else { selected }}>
     view entry(place) {
       bounds = audit?.blanks.get(place)
       count = sheet.at(place)?.with_commas() else "x"

@@ -3,14 +3,14 @@ import ../helpers { cell, flip_switch, open_example, shown }
 
 with test_tabs
 
-// A table of 5s with 13 rows, whose first row is blank but for its total.
-fn open_fives(columns: Int) -> BrowserTab {
+// A table with 13 rows of the same count, whose first row is blank but for its total.
+fn open_table(columns: Int, count: Int = 5) -> BrowserTab {
   tab = open_tab("/")
   tab.paste(
     "Edit",
-    ("x,".repeat(columns) + "{5 * columns}\n")
-      + ("5,".repeat(columns) + "{5 * columns}\n").repeat(12)
-      + ("65,".repeat(columns) + "{65 * columns}"),
+    ("x,".repeat(columns) + "{count * columns}\n")
+      + ("{count},".repeat(columns) + "{count * columns}\n").repeat(12)
+      + ("{13 * count},".repeat(columns) + "{13 * count * columns}"),
   )
   await_verdict(tab, "{columns} of {columns}")
   tab
@@ -25,7 +25,7 @@ fn await_verdict(tab: BrowserTab, exposed: Str) {
 
 test "Try it keeps the evidence and the focus in a large table" {
   set_time_limit(180s)
-  tab = open_fives(100)
+  tab = open_table(100)
   tab.click(cell(0, 0))
   tab.click("The arithmetic")
   tab.press_in("Try it", "enter")
@@ -49,7 +49,7 @@ test "however blanks are tried or taken back, a large table keeps its place as a
   set_time_limit(240s)
   columns = each(4, 90)
   (at_first, tried) = ("{columns} of {columns}", "{columns - 2} of {columns + 2}")
-  tab = open_fives(columns)
+  tab = open_table(columns)
   tab.type("Search", "Column 2")
   wait(1s)
   tab.click("The network")
@@ -68,7 +68,7 @@ test "however blanks are tried or taken back, a large table keeps its place as a
 test "while a change is being checked, nothing is left of the last answer" {
   set_time_limit(120s)
   answer = css(".blank, .tag, .legend, .completed, .suggestion")
-  tab = open_fives(90)
+  tab = open_table(90)
   expect tab.count(answer) > 90
   tab.click("Try it")
   expect shown(tab, ".verdict h2") == "Checking 92 blanks…" and tab.count(answer) == 0
@@ -87,10 +87,22 @@ test "the table's buttons keep the focus when the analysis stops or goes on" {
 
 test "the switch has a large table checked again, and Cancel turns it back" {
   set_time_limit(120s)
-  tab = open_fives(90)
+  tab = open_table(90)
   flip_switch(tab)
   expect shown(tab, ".verdict h2") == "Checking 90 blanks…" and tab.count(css(".blank")) == 0
   tab.click("Cancel")
   await_verdict(tab, "90 of 90")
   expect not tab.is_checked(role(:switch)) and shown(tab, ".zero-rule") == "A blank may be 0."
+}
+
+// A column is narrower with an x in it than with bounds, so the table shifts during a check.
+test "the selected blank is back in view after a check" {
+  set_time_limit(180s)
+  tab = open_table(90, count: 50_000)
+  tab.resize(1440, 900)
+  tab.click(cell(0, 88))
+  tab.click("Try it")
+  await_verdict(tab, "88 of 92")
+  wait(1s)
+  expect tab.bounding_box(cell(0, 88)).overlaps(tab.bounding_box(css("#published-table")))
 }
