@@ -38,7 +38,9 @@ beside the table. It starts off, and keeps its setting when the table changes, b
 - The verdict always says whether a blank may be 0.
 - If the totals can be met only with a blank of 0, the analysis stops and says that the switch is why.
 - While it's on, a published 0 is never suggested and can't be blanked, and the page says why. If one
-  was blanked here earlier, it counts as at least 1 like any blank, and the verdict warns of it.
+  was blanked here earlier, or has an x typed over it in Edit, it counts as at least 1 like any blank,
+  and the verdict warns of it.
+- The download's last heading says when it was on.
 
 ## The rules, and what's proved
 
@@ -49,17 +51,18 @@ says that an answer comes.
 
 The flow search itself isn't proved. It proposes completed tables, and sums of rows and columns that
 no table can get past. **These rules are checked on every call, and the checks are proved right,** for
-tables whose numbers are of any size. If a check refuses an answer, the page reports a fault and gives
+tables whose numbers are of any size, with the switch on or off. If a check refuses an answer, the page reports a fault and gives
 no verdict.
 
 | Rule | Claims |
 |-|-|
-| Every completed table has nonnegative whole numbers, matches every published cell and total, and adds up both ways. | completion.stet, extremes.stet |
+| Every completed table has nonnegative whole numbers, matches every published cell and total, and adds up both ways. With the switch on, it has no 0 in a blank. | completion.stet, extremes.stet |
 | No such table puts a blank outside its bounds, and the tables that are found reach them. | bounds.stet, extremes.stet, argument.stet |
 | A blank has "no upper limit" only if, whatever number is named, some completed table has a larger one there. | growth.stet, bounds.stet |
 | Every blank gets bounds, and no published cell does. | audit.stet |
 | A blank is graded as exposed just when its bounds meet, which is just when all completed tables agree on it. | bounds.stet, audit.stet |
-| The analysis stops, with no bounds, just when no table satisfies the totals. | audit.stet |
+| The analysis stops, with no bounds, just when there's no such table. | audit.stet |
+| The switch is found to be why just when a table with a 0 in a blank would have met the totals. | audit.stet |
 | The bounds that are found again for a clicked blank are those that its cell was given. | audit.stet |
 | The bounds that a suggestion promises are exact, for the table with its cells blanked. | repair.stet |
 
@@ -72,6 +75,7 @@ These are proved outright, each up to the point in the last column.
 | Once the text is cut into cells, each one stays under its own row and column when the totals are moved, and none is lost or added. | layout.stet | Cutting the text into cells, leaving out captions, supplying a lost corner or missing names, reading each number or x, and that a good table is accepted. |
 | No line is taken as the totals unless its name is one for the whole. The totals are found just when one line has such a name, and no other looks like a total or a subtotal. | reading.stet, totals.stet | Which names are of each kind, the words of a refusal, and that only a table with no names is given a "Total". |
 | Blanking more cells changes no other cell, and no name. | sheet.stet | Which cells a click or Undo leaves blanked. |
+| With the switch on, no suggestion blanks a published 0. | repair.stet | That a suggestion is made at all, that a 0 can't be blanked by hand, and the warning of one that was. |
 | The verdict is "No" just when all completed tables agree on some blank. Otherwise it's "Only just" if they differ by at most 2 on some blank, and else "Yes", if there are any blanks. Its numbers count just those blanks, out of all. | verdict.stet | Its color. |
 | The shades go by how many whole numbers lie within the bounds: one, 2 or 3, 4 to 10, or more. | bounds.stet | The legend's words and counts, and writing the bounds as "2–16". |
 | The list has every blank once, tightest first, with its own names, bounds and shade. The download has a row of the same for each. | findings.stet | Drawing the list in pages, and writing those rows as CSV. |
@@ -87,7 +91,9 @@ limits in package.stet, which the compiler enforces, rule out requests, links an
   test/refused_check.py builds the page with mistakes planted in the search. It sets each off for a
   small table, in the worker, and with no worker.
 - Writing a table out again, the worked arithmetic, that a suggestion widens its blank, and the drawing.
-- That the page shows what the rules found, and for the table that's open. Page tests read it back.
+- That the page shows what the rules found, for the table that's open and the switch as it's set. Page
+  tests read it back.
+- That a large table keeps the analyst's place, that the totals stay in view, and the list on a phone.
 - Undo and Cancel, the verdict's reminder of changes made here, and the questions before work is lost.
 
 ## Decisions and limits
@@ -122,6 +128,10 @@ limits in package.stet, which the compiler enforces, rule out requests, links an
   a table with tabs between its cells is read.
 - **A table** has at most 20,000 cells. A large one is analyzed in a worker, and can be canceled. In
   one run, 920 by 13 with 3,577 blanks took 3 seconds, and 19,600 blanks took 25.
+- **While a change to a large table is checked,** it's shown with an x in each blank, and keeps the
+  focus, the evidence and the list's search. Cancel goes back to the last answer that was shown, and
+  puts the switch back as it was then.
+- **The totals stay in view** as a table scrolls, in a window that's at least 1,024 pixels wide.
 - **Nothing is saved.** So the editor asks before it discards what was typed. Once anything has been typed
   or tried, the browser asks before the page is closed or reloaded.
 - **A suggestion** widens one blank. It avoids totals, then zeros, and then hides as little as it can.

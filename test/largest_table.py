@@ -41,3 +41,9 @@ with chromium.open_site(os.environ["SITE"]) as tab:
     assert text_of(tab, f"#cell-{ROWS - 1}-{COLUMNS - 1}.shade-exposed") == "77"
     assert text_of(tab, "#lowest .target") == "77"
     assert text_of(tab, ".verdict h2") == "No. The totals give away 1 of 2,497 blanks."
+
+    # No count is below 5, so ruling out 0 exposes no more.
+    tab.evaluate("document.querySelector('[role=switch]').click()")
+    tab.wait_for("document.querySelector('.verdict-failed')?.textContent.includes('is on')", 120)
+    assert text_of(tab, ".verdict h2") == "No. The totals give away 1 of 2,497 blanks."
+    assert text_of(tab, "#lowest .target") == "77"

@@ -51,6 +51,7 @@ fn submit(source: Source, is_edited: Bool = false) {
     is_edited,
     edited_zeros: zeros.filter(place => reading.sheet.is_blank(place)),
   })
+
   @editing = none
 }
 

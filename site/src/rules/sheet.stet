@@ -122,7 +122,5 @@ pub fn Sheet.with_blanks(self, places: [Place]) -> Sheet {
 }
 
 pub fn Sheet.ruling_out_zero(self, rules_out_zero: Bool) -> Sheet {
-  claim identical(result, Sheet { ..self, rules_out_zero })
-
   Sheet { ..self, rules_out_zero }
 }

@@ -54,7 +54,7 @@ pub view Editor(source: Source) {
       <h2 id="editor-title">"The table, as it would be published"</h2>
       <p class="muted">
         "Copy it from a spreadsheet or a CSV file, with its names, a row of totals and a column of totals. "
-        "Write x in each confidential cell."
+        "Call each of those “Total”, and write x in each confidential cell."
       </p>
       <textarea
         aria-label="Table"

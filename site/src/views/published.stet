@@ -32,7 +32,12 @@ pub view PublishedTable(
   }
 
   // The columns' widths change with their bounds, so the selection is found again after a check.
-  <CrossTable id="published-table" sheet={sheet} label="The table as published" target={if audit is none { none } else { selected }}>
+  <CrossTable
+    id="published-table"
+    sheet={sheet}
+    label="The table as published"
+    target={if audit is none { none } else { selected }}
+  >
     view entry(place) {
       bounds = audit?.blanks.get(place)
       count = sheet.at(place)?.with_commas() else "x"

@@ -12,7 +12,13 @@ pub view Reasons(extremes: Extremes) {
     if @reasons.all(reason => reason.limit == :at_most) {
       <article>
         <h3>"Why it's at least {extremes.sheet.least_blank()}"</h3>
-        <p>if extremes.sheet.rules_out_zero { "No blank is 0." } else { "A count can't be negative." }</p>
+        <p>
+          if extremes.sheet.rules_out_zero {
+            "No blank is 0."
+          } else {
+            "A count can't be negative."
+          }
+        </p>
       </article>
     }
     for reason in @reasons {

@@ -8,7 +8,9 @@ import ../rules/sheet { Place, Sheet }
 // `extremes` is none if the cell is published, or is still being checked.
 pub view Remedy(sheet: Sheet, place: Place, extremes: Extremes?) {
   if not sheet.can_blank(place) {
-    <p class="remedy">"It can't be blanked while “No blank is 0” is on, since readers would take it for at least 1."</p>
+    <p class="remedy">
+      "It can't be blanked while “No blank is 0” is on, since readers would take it for at least 1."
+    </p>
   } else if not sheet.is_blank(place) or desk.draft.added.has(place) {
     <Trial place={place}/>
   }

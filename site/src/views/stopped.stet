@@ -10,9 +10,18 @@ pub view StoppedTable(contradiction: Contradiction) {
   live lines = ledger_of(@sheet, contradiction.argument).lines()
   live first_total = @lines.first().map(line => @sheet.total_of(line))
 
-  <CrossTable id="published-table" sheet={@sheet} label="The table as published" target={@first_total}>
+  <CrossTable
+    id="published-table"
+    sheet={@sheet}
+    label="The table as published"
+    target={@first_total}
+  >
     view entry(place) {
-      <span class="cell" class.marked={place.is_on_any(@lines)} class.target={@first_total == place}>
+      <span
+        class="cell"
+        class.marked={place.is_on_any(@lines)}
+        class.target={@first_total == place}
+      >
         {@sheet.at(place)?.with_commas() else "x"}
       </span>
     }

@@ -68,7 +68,11 @@ pub view Working(sheet: Sheet, on.cancel) {
 
 view ZeroRule(sheet: Sheet) {
   <b class="zero-rule">
-    if sheet.rules_out_zero { "“No blank is 0” is on, so every blank is at least 1. " } else { "A blank may be 0. " }
+    if sheet.rules_out_zero {
+      "“No blank is 0” is on, so every blank is at least 1. "
+    } else {
+      "A blank may be 0. "
+    }
   </b>
 }
 
