@@ -51,8 +51,8 @@ says that an answer comes.
 
 The flow search itself isn't proved. It proposes completed tables, and sums of rows and columns that
 no table can get past. **These rules are checked on every call, and the checks are proved right,** for
-tables whose numbers are of any size, with the switch on or off. If a check refuses an answer, the page reports a fault and gives
-no verdict.
+tables whose numbers are of any size, with the switch on or off. If a check refuses an answer, the page
+reports a fault and gives no verdict.
 
 | Rule | Claims |
 |-|-|

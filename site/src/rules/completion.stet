@@ -59,17 +59,19 @@ pub spec fn meets_totals(sheet: Sheet, guess: Guess) -> Bool {
 pub fn is_completion(sheet: Sheet, filling: Filling) -> Bool {
   claim result == completes(sheet, filling.as_guess())
 
+  fits_totals(sheet, filling) and not (sheet.rules_out_zero and hides_a_zero(sheet, filling))
+}
+
+fn fits_totals(sheet: Sheet, filling: Filling) -> Bool {
+  claim result == meets_totals(sheet, filling.as_guess())
+
   rows = filling.rows
   if rows.size != sheet.height() or rows.any(row => row.size != sheet.width()) { return false }
 
   for r in 0..sheet.height() {
     for c in 0..sheet.width() {
-      is_allowed = match sheet.cells[r][c] {
-        some(count) => rows[r][c] == count
-        none => rows[r][c] >= sheet.least_blank()
-      }
-
-      if not is_allowed { return false }
+      if rows[r][c] < 0 { return false }
+      if sheet.cells[r][c] is some(count) and rows[r][c] != count { return false }
     }
   }
 
@@ -86,4 +88,17 @@ pub fn is_completion(sheet: Sheet, filling: Filling) -> Bool {
   }
 
   true
+}
+
+fn hides_a_zero(sheet: Sheet, filling: Filling) -> Bool {
+  proved require has_shape(sheet, filling.as_guess())
+  claim result == not hides_no_zero(sheet, filling.as_guess())
+
+  for r in 0..sheet.height() {
+    for c in 0..sheet.width() {
+      if sheet.cells[r][c] is none and filling.rows[r][c] == 0 { return true }
+    }
+  }
+
+  false
 }
