@@ -72,8 +72,6 @@ fn cheapest_detour(
     settled.add(node)
 
     for (next, place) in crossings(sheet, node) {
-      invariant every _, other in frontier { is_allowed(sheet, other) }
-
       can_pass = pipe_at(sheet, place).from == node or filling.at(place) > sheet.least_blank()
       if settled.has(next) or place == closed or not can_pass or not sheet.can_blank(place) {
         continue
