@@ -28,6 +28,29 @@ cell, undo, copy the revised table, and download every blank's bounds. That down
 of the exposed cells in it, so keep it confidential. The verdict says when it counts blanks or edits
 that were made on the page, since your own copy doesn't have them.
 
+### Subtotals
+
+A subtotal is a row or a column that has parts, and it's exactly their sum. Parts may have parts. The
+totals add up the lines that are part of no subtotal. The names alone say which is which:
+
+    Province, Mining, Brewing, Total        Industry,               MB, AB, Total
+    Atlantic,      4,       8,    12        Food [311],              x,  x,     6
+    .NS,           x,       x,     5        Paper [322],             x,  x,    14
+    .NB,           x,       x,     7        Manufacturing [31-33],   9,  x,    20
+    ON,            x,       x,    30        Mining [21],             x,  x,    22
+    Total,        25,      17,    42        Total,                  12, 30,    42
+
+- **Dots.** A name that begins with dots is a part of the nearest line before it with fewer dots. It's
+  refused unless there is such a line, with just one dot fewer, and that isn't the totals.
+- **Codes.** On a side that has no dots, a name may end in a code of two or more digits in square
+  brackets. It's a part of the line with the longest shorter code that begins its own, wherever that
+  stands. A range of two-digit codes counts as each of them. Two lines with the same code are refused.
+- Subtotals may be in the rows or in the columns. A table with both is refused, and is warned that a
+  check without some of them can give a wrong "Yes".
+- A subtotal's cells may be published or blank, and a blank one is treated like any other. Everything
+  that the page finds follows every subtotal, and the verdict says how many it counted.
+- Lines keep their order, with the totals last. Dots aren't shown in names, but Edit and Copy keep them.
+
 ### "No blank is 0"
 
 Many releases never blank a zero, and their readers know it. For those, turn on this switch, which is
@@ -113,29 +136,31 @@ limits in package.stet, which the compiler enforces, rule out requests, links an
   - Any of those with a footnote of one digit. More could be a part's code, as in "Total 31-33".
 - **A name** may be a number, such as an industry's code, if the totals are named too. Otherwise the
   names are taken to be missing, and the table is refused unless it has no names at all.
-- **A name that may be a part's total is refused wherever it stands.** That's "Subtotal", "Sous-total"
-  or the like, and any other that has "Total" in it or begins with "All", "Tous", "Toutes" or "Ensemble",
-  such as "Atlantic total" or "All provinces", though "All other industries" is an ordinary line. A
-  second name for the whole is refused too, so an ordinary "Canada" above a "Total" has to be renamed.
-- **A subtotal with a plain name,** such as "Atlantic", is an ordinary line. That stops the analysis if
-  the totals then disagree, but blank totals can hide it, and then a "Yes" may be wrong. The page warns
-  of this in general.
+- **A name that may be a part's total is refused unless its line has parts,** and the refusal says how
+  to mark them. That's "Subtotal", "Sous-total" or the like, and any other that has "Total" in it or
+  begins with "All", "Tous", "Toutes" or "Ensemble", such as "Atlantic total" or "All provinces", though
+  "All other industries" is an ordinary line.
+- **A name for the whole is never a subtotal or a part.** A second one is refused, so an ordinary
+  "Canada" above a "Total" has to be renamed.
+- **A subtotal with a plain name and no marked parts,** such as "Atlantic", is an ordinary line. That
+  stops the analysis if the totals then disagree, but blank totals can hide it, and then a "Yes" may be
+  wrong. The page warns of this in general, and says how to mark the parts.
 - **A cell** is an x or a whole number below a trillion, which may be grouped by commas or spaces.
   Anything else, such as an empty cell or `..`, is refused by name. Lines with only one cell, above or
   below the table, are left out with a note. If the first row is one cell shorter than the rest, it's
   taken to have lost its empty corner, and a note says so.
 - **Copy** puts a `'` before a name that a spreadsheet would run as a formula. It's taken off again when
   a table with tabs between its cells is read.
-- **A table** has at most 20,000 cells. A large one is analyzed in a worker, and can be canceled. In
-  one run, 920 by 13 with 3,577 blanks took 3 seconds, and 19,600 blanks took 25.
+- **A table** has at most 20,000 cells, subtotals included. A large one is analyzed in a worker, and can
+  be canceled. In one run, 920 by 13 with 3,577 blanks took 3 seconds, and 19,600 blanks took 25.
 - **While a change to a large table is checked,** it's shown with an x in each blank, and keeps the
   focus, the evidence and the list's search. Cancel goes back to the last answer that was shown, and
   puts the switch back as it was then.
 - **The totals stay in view** as a table scrolls, in a window that's at least 1,024 pixels wide.
 - **Nothing is saved.** So the editor asks before it discards what was typed. Once anything has been typed
   or tried, the browser asks before the page is closed or reloaded.
-- **A suggestion** widens one blank. It avoids totals, then zeros, and then hides as little as it can.
-  It doesn't look for the best pattern for the whole table.
+- **A suggestion** widens one blank. It avoids totals, then subtotals, then zeros, and then hides as
+  little as it can. It doesn't look for the best pattern for the whole table.
 
 ## Stet's parts
 
