@@ -36,11 +36,10 @@ pub spec fn hides_no_zero(sheet: Sheet, guess: Guess) -> Bool {
   }
 }
 
-// The guess has no negative number, keeps every published cell and total, and adds up both ways.
+// The guess has no negative number, keeps every published cell, subtotal and total, and adds up
+// both ways.
 pub spec fn meets_totals(sheet: Sheet, guess: Guess) -> Bool {
   rows = guess.rows
-  last_row = sheet.height() - 1
-  last_column = sheet.width() - 1
 
   has_shape(sheet, guess)
     and (every r in 0..sheet.height() {
@@ -48,12 +47,29 @@ pub spec fn meets_totals(sheet: Sheet, guess: Guess) -> Bool {
         rows[r][c] >= 0 and if sheet.cells[r][c] is some(count) { rows[r][c] == count }
       }
     })
-    and (every r in 0..sheet.height() {
-      range_list(0, last_column).sum(c => rows[r][c]) == rows[r][last_column]
-    })
-    and (every c in 0..sheet.width() {
-      range_list(0, last_row).sum(r => rows[r][c]) == rows[last_row][c]
-    })
+    and adds_up_across(sheet, guess)
+    and adds_up_down(sheet, guess)
+}
+
+// In each row, the total and every subtotal is the sum of its parts.
+pub spec fn adds_up_across(sheet: Sheet, guess: Guess) -> Bool {
+  every whole in 0..sheet.width() {
+    every r in 0..sheet.height() {
+      if sheet.column_outline.is_sum(whole) {
+        sheet.column_outline.parts[whole].sum(c => filled(guess, r, c)) == filled(guess, r, whole)
+      }
+    }
+  }
+}
+
+pub spec fn adds_up_down(sheet: Sheet, guess: Guess) -> Bool {
+  every whole in 0..sheet.height() {
+    every c in 0..sheet.width() {
+      if sheet.row_outline.is_sum(whole) {
+        sheet.row_outline.parts[whole].sum(r => filled(guess, r, c)) == filled(guess, whole, c)
+      }
+    }
+  }
 }
 
 pub fn is_completion(sheet: Sheet, filling: Filling) -> Bool {
@@ -75,16 +91,32 @@ fn fits_totals(sheet: Sheet, filling: Filling) -> Bool {
     }
   }
 
-  for r in 0..sheet.height() {
-    var sum = 0
-    for c in 0..sheet.width() - 1 { sum += rows[r][c] }
-    if sum != rows[r][sheet.width() - 1] { return false }
+  sums_fit_across(sheet, filling) and sums_fit_down(sheet, filling)
+}
+
+fn sums_fit_across(sheet: Sheet, filling: Filling) -> Bool {
+  proved require has_shape(sheet, filling.as_guess())
+  claim result == adds_up_across(sheet, filling.as_guess())
+
+  for whole, parts in sheet.column_outline.parts {
+    if not sheet.column_outline.is_sum(whole) { continue }
+    for row in filling.rows {
+      if parts.sum(c => row[c]) != row[whole] { return false }
+    }
   }
 
-  for c in 0..sheet.width() {
-    var sum = 0
-    for r in 0..sheet.height() - 1 { sum += rows[r][c] }
-    if sum != rows[sheet.height() - 1][c] { return false }
+  true
+}
+
+fn sums_fit_down(sheet: Sheet, filling: Filling) -> Bool {
+  proved require has_shape(sheet, filling.as_guess())
+  claim result == adds_up_down(sheet, filling.as_guess())
+
+  for whole, parts in sheet.row_outline.parts {
+    if not sheet.row_outline.is_sum(whole) { continue }
+    for c in 0..sheet.width() {
+      if parts.sum(r => filling.rows[r][c]) != filling.rows[whole][c] { return false }
+    }
   }
 
   true

@@ -1,5 +1,6 @@
 import random
 import ./audit { Audit, analyze }
+import ./outline { Outline }
 import ./sheet { Count, Place, Sheet }
 
 // This stands for a blank in `sheet_of`.
@@ -12,6 +13,23 @@ pub fn sheet_of(rows: List<List<Int>>) -> Sheet {
     List.filled_by(rows[0].size, c => "C{c}"),
     rows.map(row => row.map(number => Count.of(number))),
   ) else panic("a test's rows make a table")
+}
+
+// `wholes` has the row that each is a part of, for all but the last.
+pub fn nested(wholes: List<Size>, rows: List<List<Int>>) -> Sheet {
+  sheet_of(rows).outlined(Outline.of(wholes), Outline.flat(rows[0].size))
+    else panic("the columns have no subtotals")
+}
+
+pub fn turned<T: Copy + Owned>(rows: [List<T>]) -> List<List<T>> {
+  List.filled_by(rows[0].size, c => rows.map(row => row[c]))
+}
+
+// The same table, with its rows as columns.
+pub fn on_its_side(sheet: Sheet) -> Sheet {
+  plain = Sheet.from(sheet.column_names, sheet.row_names, turned(sheet.cells))
+  plain?.outlined(sheet.column_outline, sheet.row_outline)?.ruling_out_zero(sheet.rules_out_zero)
+    else panic("it's still a table")
 }
 
 pub fn audit_of(sheet: Sheet) -> Audit {

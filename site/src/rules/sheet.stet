@@ -1,4 +1,5 @@
 // A table as it would be published, with some of its cells blanked out.
+import ./outline { Outline }
 
 // The limit keeps the sum of a whole table far inside an Int.
 pub const max_count = 999_999_999_999
@@ -17,12 +18,17 @@ pub type Sheet {
   pub readonly row_names: List<Text>,
   pub readonly column_names: List<Text>,
   pub readonly cells: List<List<Count?>>,
+  pub readonly row_outline: Outline,
+  pub readonly column_outline: Outline,
   // Whether readers know that no blank is 0.
   pub readonly rules_out_zero: Bool = false,
 }
   claim @row_names.size >= 2 and @column_names.size >= 2
   claim @cells.size == @row_names.size
   claim every row in @cells { row.size == @column_names.size }
+  claim @row_outline.size() == @row_names.size and @column_outline.size() == @column_names.size
+  // With subtotals both ways, a table isn't a flow network.
+  claim not (@row_outline.has_subtotals() and @column_outline.has_subtotals())
 
 // Returns none unless the cells fill the named rows and columns, of which there are two or more.
 pub fn Sheet.from(
@@ -32,7 +38,16 @@ pub fn Sheet.from(
 ) -> Sheet? {
   if row_names.size < 2 or column_names.size < 2 or cells.size != row_names.size { return none }
   if cells.any(row => row.size != column_names.size) { return none }
-  Sheet { row_names, column_names, cells }
+  (row_outline, column_outline) = (Outline.flat(row_names.size), Outline.flat(column_names.size))
+  Sheet { row_names, column_names, cells, row_outline, column_outline }
+}
+
+// Returns none if that would give it subtotals both ways.
+pub fn Sheet.outlined(self, take row_outline: Outline, take column_outline: Outline) -> Sheet? {
+  require row_outline.size() == @height() and column_outline.size() == @width()
+
+  if row_outline.has_subtotals() and column_outline.has_subtotals() { return none }
+  Sheet { ..self, row_outline, column_outline }
 }
 
 pub fn Sheet.height(self) -> Size { @row_names.size }
@@ -104,6 +119,7 @@ pub fn Sheet.total_of(self, line: Line) -> Place {
 
 pub fn Sheet.with_blanks(self, places: [Place]) -> Sheet {
   claim result.row_names == @row_names and result.column_names == @column_names
+  claim result.row_outline == @row_outline and result.column_outline == @column_outline
   claim result.rules_out_zero == @rules_out_zero
   claim every place: Place {
     if @has(place) {
@@ -117,6 +133,8 @@ pub fn Sheet.with_blanks(self, places: [Place]) -> Sheet {
     row_names: @row_names,
     column_names: @column_names,
     cells,
+    row_outline: @row_outline,
+    column_outline: @column_outline,
     rules_out_zero: @rules_out_zero,
   }
 }
