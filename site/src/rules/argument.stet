@@ -1,9 +1,10 @@
-// An argument adds up some of a sheet's rows and columns, and takes others away. Each line says
+// An argument adds up some of the sums in a sheet's lines, and takes others away. Each line says
 // what its blanks come to, so the argument says what some sum of blanks comes to, in every
 // completion. That's how a limit is shown to hold without trying every table.
 //
 // If no blank is 0, each is sure to hold 1, and an argument is about what they hold beyond that.
 import ./completion { Guess, completes, filled }
+import ./outline { Outline }
 import ./sheet { Line, Place, Sheet }
 
 part argument_proof
@@ -11,21 +12,59 @@ part argument_proof
 // A line is added, taken away or not used.
 pub type Sign = Int where -1 <= it <= 1
 
-pub data Argument { rows: List<Sign>, columns: List<Sign> }
+// The signs go by each line's `whole`, and then by its `at`. Any that are left off are 0.
+pub data Argument { rows: List<List<Sign>>, columns: List<List<Sign>> }
+
+pub fn Argument.of(sheet: Sheet, terms: [(Line, Sign)]) -> Argument {
+  var rows = List.filled(sheet.width(), List<Sign>())
+  var columns = List.filled(sheet.height(), List<Sign>())
+  for (line, sign) in terms {
+    edit signs = if line.axis == :row { rows[line.whole] } else { columns[line.whole] }
+    if signs.is_empty() { signs = List.filled(sheet.outline(line.axis).size(), 0) }
+    signs[line.at] = sign
+  }
+
+  Argument { rows, columns }
+}
+
+fn sign_in(signs: [List<Sign>], whole: Int, at: Int) -> Sign {
+  if 0 <= whole < signs.size and 0 <= at < signs[whole].size { signs[whole][at] } else { 0 }
+}
+
+pub fn Argument.sign(self, line: Line) -> Sign {
+  sign_in(if line.axis == :row { @rows } else { @columns }, line.whole, line.at)
+}
 
 pub fn Argument.suits(self, sheet: Sheet) -> Bool {
-  @rows.size == sheet.height() and @columns.size == sheet.width()
+  are_for_sums(@rows, sheet.column_outline) and are_for_sums(@columns, sheet.row_outline)
+}
+
+fn are_for_sums(signs: [List<Sign>], outline: Outline) -> Bool {
+  if signs.size != outline.size() { return false }
+  for whole, used in signs {
+    if not used.is_empty() and not outline.is_sum(whole) { return false }
+  }
+
+  true
 }
 
 pub fn Argument.negated(self) -> Argument {
-  Argument { rows: @rows.map(sign => Sign(-sign)), columns: @columns.map(sign => Sign(-sign)) }
+  Argument {
+    rows: @rows.map(signs => signs.map(sign => Sign(-sign))),
+    columns: @columns.map(signs => signs.map(sign => Sign(-sign))),
+  }
 }
 
-// How many times the argument counts a cell. A total counts against the line that it adds up.
-pub fn Argument.weight(self, row: Int, column: Int) -> Int {
-  across = if column == @columns.size - 1 { -@rows[row] } else { @rows[row] }
-  down = if row == @rows.size - 1 { -@columns[column] } else { @columns[column] }
-  across + down
+// How many times the argument counts a cell.
+pub fn Argument.weight(self, sheet: Sheet, row: Int, column: Int) -> Int {
+  share(@rows, sheet.column_outline, row, column) + share(@columns, sheet.row_outline, column, row)
+}
+
+// A cell counts for the sum that it's a part of, and against any that it's the total of.
+fn share(signs: [List<Sign>], outline: Outline, at: Int, crossing: Int) -> Int {
+  is_part = 0 <= crossing < outline.wholes.size
+  as_part: Int = if is_part { sign_in(signs, outline.wholes[crossing], at) } else { 0 }
+  as_part - sign_in(signs, crossing, at)
 }
 
 // What a cell is sure to hold.
@@ -35,26 +74,24 @@ fn assured(sheet: Sheet, row: Int, column: Int) -> Int {
 
 // A line's total less what its cells are sure to hold, which is what its blanks have to make up.
 pub fn left_in(sheet: Sheet, line: Line) -> Int {
-  match line {
-    :row(row) => left_in_row(sheet, row)
-    :column(column) => left_in_column(sheet, column)
+  match line.axis {
+    :row => left_in_row(sheet, line.at, line.whole)
+    :column => left_in_column(sheet, line.at, line.whole)
   }
 }
 
-fn left_in_row(sheet: Sheet, row: Int) -> Int {
-  claim result == row_gap(sheet, row)
+fn left_in_row(sheet: Sheet, row: Int, whole: Int) -> Int {
+  claim result == row_gap(sheet, row, whole)
 
-  var parts = 0
-  for column in 0..sheet.width() - 1 { parts += assured(sheet, row, column) }
-  assured(sheet, row, sheet.width() - 1) - parts
+  parts = sheet.column_outline.parts[whole].sum(column => assured(sheet, row, column))
+  assured(sheet, row, whole) - parts
 }
 
-fn left_in_column(sheet: Sheet, column: Int) -> Int {
-  claim result == column_gap(sheet, column)
+fn left_in_column(sheet: Sheet, column: Int, whole: Int) -> Int {
+  claim result == column_gap(sheet, column, whole)
 
-  var parts = 0
-  for row in 0..sheet.height() - 1 { parts += assured(sheet, row, column) }
-  assured(sheet, sheet.height() - 1, column) - parts
+  parts = sheet.row_outline.parts[whole].sum(row => assured(sheet, row, column))
+  assured(sheet, whole, column) - parts
 }
 
 // What the blanks come to when each is counted as often as its weight says.
@@ -63,9 +100,33 @@ pub fn Argument.remainder(self, sheet: Sheet) -> Int {
   claim result == exact_remainder(sheet, self)
 
   var across = 0, down = 0
-  for row in 0..sheet.height() { across += @rows[row] * left_in_row(sheet, row) }
-  for column in 0..sheet.width() { down += @columns[column] * left_in_column(sheet, column) }
+  for row in 0..sheet.height() { across += left_across(sheet, @rows, row) }
+  for column in 0..sheet.width() { down += left_down(sheet, @columns, column) }
   across + down
+}
+
+fn left_across(sheet: Sheet, signs: [List<Sign>], row: Int) -> Int {
+  claim result == gaps_across(sheet, signs, row)
+
+  var left = 0
+  for whole in 0..sheet.width() {
+    sign = sign_in(signs, whole, row)
+    if sign != 0 { left += sign * left_in_row(sheet, row, whole) }
+  }
+
+  left
+}
+
+fn left_down(sheet: Sheet, signs: [List<Sign>], column: Int) -> Int {
+  claim result == gaps_down(sheet, signs, column)
+
+  var left = 0
+  for whole in 0..sheet.height() {
+    sign = sign_in(signs, whole, column)
+    if sign != 0 { left += sign * left_in_column(sheet, column, whole) }
+  }
+
+  left
 }
 
 fn Argument.subtracts_no_blank_but(self, sheet: Sheet, place: Place) -> Bool {
@@ -75,7 +136,9 @@ fn Argument.subtracts_no_blank_but(self, sheet: Sheet, place: Place) -> Bool {
   for row in 0..sheet.height() {
     for column in 0..sheet.width() {
       is_other = row != place.row or column != place.column
-      if is_other and sheet.cells[row][column] is none and @weight(row, column) < 0 { return false }
+      if is_other and sheet.cells[row][column] is none and @weight(sheet, row, column) < 0 {
+        return false
+      }
     }
   }
 
@@ -93,7 +156,7 @@ pub fn Argument.limits(self, sheet: Sheet, place: Place, weight: Sign, limit: In
   }
 
   if not @suits(sheet) or not @subtracts_no_blank_but(sheet, place) { return false }
-  if @weight(place.row, place.column) != weight { return false }
+  if @weight(sheet, place.row, place.column) != weight { return false }
   prove every guess: Guess {
     if completes(sheet, guess) {
       weight * (guess.at(place) - sheet.least_blank()) <= exact_remainder(sheet, self)
@@ -113,7 +176,7 @@ pub fn Argument.refutes(self, sheet: Sheet) -> Bool {
 
   corner = Place { row: 0, column: 0 }
   if not @suits(sheet) or not @subtracts_no_blank_but(sheet, corner) { return false }
-  if sheet.is_blank(corner) and @weight(0, 0) < 0 { return false }
+  if sheet.is_blank(corner) and @weight(sheet, 0, 0) < 0 { return false }
   prove every guess: Guess {
     if completes(sheet, guess) { exact_remainder(sheet, self) >= 0 }
   } by {

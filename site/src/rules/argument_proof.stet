@@ -1,11 +1,7 @@
 // Why an argument is sound: its remainder is the weighted sum of the blanks, in any completion.
 part of argument
 
-// A lemma's closures have to work on any index, so these two give 0 outside the table.
-spec fn sign_at(signs: [Sign], i: Int) -> Int {
-  if 0 <= i < signs.size { signs[i] } else { 0 }
-}
-
+// A lemma's closures have to work on any index, so this gives 0 outside the table.
 spec fn known(sheet: Sheet, r: Int, c: Int) -> Int {
   if 0 <= r < sheet.cells.size and 0 <= c < sheet.cells[r].size {
     if sheet.cells[r][c] is some(count) { count } else { sheet.least_blank() }
@@ -14,19 +10,34 @@ spec fn known(sheet: Sheet, r: Int, c: Int) -> Int {
   }
 }
 
-spec fn row_gap(sheet: Sheet, r: Int) -> Int {
-  last = sheet.width() - 1
-  known(sheet, r, last) - range_list(0, last).sum(c => known(sheet, r, c))
+// How far a total is above its parts.
+spec fn gap(outline: Outline, whole: Int, value: fn(Int) -> Int) -> Int {
+  if 0 <= whole < outline.parts.size {
+    value(whole) - outline.parts[whole].sum(at => value(at))
+  } else {
+    0
+  }
 }
 
-spec fn column_gap(sheet: Sheet, c: Int) -> Int {
-  last = sheet.height() - 1
-  known(sheet, last, c) - range_list(0, last).sum(r => known(sheet, r, c))
+spec fn row_gap(sheet: Sheet, r: Int, whole: Int) -> Int {
+  gap(sheet.column_outline, whole, c => known(sheet, r, c))
+}
+
+spec fn column_gap(sheet: Sheet, c: Int, whole: Int) -> Int {
+  gap(sheet.row_outline, whole, r => known(sheet, r, c))
+}
+
+spec fn gaps_across(sheet: Sheet, signs: [List<Sign>], r: Int) -> Int {
+  range_list(0, sheet.width()).sum(whole => sign_in(signs, whole, r) * row_gap(sheet, r, whole))
+}
+
+spec fn gaps_down(sheet: Sheet, signs: [List<Sign>], c: Int) -> Int {
+  range_list(0, sheet.height()).sum(whole => sign_in(signs, whole, c) * column_gap(sheet, c, whole))
 }
 
 spec fn exact_remainder(sheet: Sheet, argument: Argument) -> Int {
-  range_list(0, sheet.height()).sum(r => sign_at(argument.rows, r) * row_gap(sheet, r))
-    + range_list(0, sheet.width()).sum(c => sign_at(argument.columns, c) * column_gap(sheet, c))
+  range_list(0, sheet.height()).sum(r => gaps_across(sheet, argument.rows, r))
+    + range_list(0, sheet.width()).sum(c => gaps_down(sheet, argument.columns, c))
 }
 
 spec fn adds_other_blanks(sheet: Sheet, argument: Argument, place: Place) -> Bool {
@@ -35,7 +46,7 @@ spec fn adds_other_blanks(sheet: Sheet, argument: Argument, place: Place) -> Boo
   every r in 0..sheet.height() {
     every c in 0..sheet.width() {
       if (r != place.row or c != place.column) and sheet.cells[r][c] is none {
-        argument.weight(r, c) >= 0
+        argument.weight(sheet, r, c) >= 0
       }
     }
   }
@@ -46,81 +57,72 @@ spec fn hidden(sheet: Sheet, guess: Guess, r: Int, c: Int) -> Int {
   filled(guess, r, c) - known(sheet, r, c)
 }
 
-// A line's cells count for it, and its total, which comes last, counts against it.
-spec fn signed(value: Int, at: Int, size: Int) -> Int {
-  if at == size - 1 { -value } else { value }
-}
-
-// In a line that adds up, the hidden parts make up the gap that the known ones leave.
+// In a line that adds up, the hidden parts make up the gaps that the known ones leave.
 proof fn line_balances(
-  size: Int,
-  sign: Int,
-  whole: fn(Int) -> Int,
+  outline: Outline,
+  signs: [List<Sign>],
+  at: Int,
+  all: fn(Int) -> Int,
   shown: fn(Int) -> Int,
   term: fn(Int) -> Int,
+  signed_gap: fn(Int) -> Int,
 ) {
-  require size >= 1 and range_list(0, size - 1).sum(whole) == whole(size - 1)
-  require every i in 0..size { term(i) == sign * signed(whole(i) - shown(i), i, size) }
-  claim range_list(0, size).sum(term)
-    == sign * (shown(size - 1) - range_list(0, size - 1).sum(shown))
+  require every i in 0..outline.size() { sign_in(signs, i, at) == 0 or gap(outline, i, all) == 0 }
+  require every i in 0..outline.size() {
+    term(i) == share(signs, outline, at, i) * (all(i) - shown(i))
+  }
 
-  parts_differ(size - 1, sign, whole, shown, term)
-}
+  require every i in 0..outline.size() {
+    signed_gap(i) == sign_in(signs, i, at) * gap(outline, i, shown)
+  }
 
-proof fn parts_differ(
-  size: Int,
-  sign: Int,
-  whole: fn(Int) -> Int,
-  shown: fn(Int) -> Int,
-  term: fn(Int) -> Int,
-) {
-  require size >= 0 and every i in 0..size { term(i) == sign * (whole(i) - shown(i)) }
-  claim range_list(0, size).sum(term)
-    == sign * (range_list(0, size).sum(whole) - range_list(0, size).sum(shown))
-
-  if size > 0 { parts_differ(size - 1, sign, whole, shown, term) }
+  claim range_list(0, outline.size()).sum(term) == range_list(0, outline.size()).sum(signed_gap)
 }
 
 spec fn row_term(sheet: Sheet, argument: Argument, guess: Guess, r: Int, c: Int) -> Int {
-  sign_at(argument.rows, r) * signed(hidden(sheet, guess, r, c), c, sheet.width())
+  share(argument.rows, sheet.column_outline, r, c) * hidden(sheet, guess, r, c)
 }
 
 spec fn column_term(sheet: Sheet, argument: Argument, guess: Guess, r: Int, c: Int) -> Int {
-  sign_at(argument.columns, c) * signed(hidden(sheet, guess, r, c), r, sheet.height())
+  share(argument.columns, sheet.row_outline, c, r) * hidden(sheet, guess, r, c)
 }
 
 // No other blank takes anything from the remainder, so this one's share is at most all of it.
 proof fn remainder_covers(sheet: Sheet, argument: Argument, guess: Guess, place: Place) {
   require completes(sheet, guess) and argument.suits(sheet) and sheet.has(place)
   require adds_other_blanks(sheet, argument, place)
-  claim argument.weight(place.row, place.column) * hidden(sheet, guess, place.row, place.column)
+  claim argument.weight(sheet, place.row, place.column)
+      * hidden(sheet, guess, place.row, place.column)
     <= exact_remainder(sheet, argument)
 
   rows = range_list(0, sheet.height())
   columns = range_list(0, sheet.width())
   prove every r in rows {
-    columns.sum(c => row_term(sheet, argument, guess, r, c))
-      == sign_at(argument.rows, r) * row_gap(sheet, r)
+    columns.sum(c => row_term(sheet, argument, guess, r, c)) == gaps_across(sheet, argument.rows, r)
   } by {
     line_balances(
-      sheet.width(),
-      sign_at(argument.rows, r),
+      sheet.column_outline,
+      argument.rows,
+      r,
       c => filled(guess, r, c),
       c => known(sheet, r, c),
       c => row_term(sheet, argument, guess, r, c),
+      whole => sign_in(argument.rows, whole, r) * row_gap(sheet, r, whole),
     )
   }
 
   prove every c in columns {
     rows.sum(r => column_term(sheet, argument, guess, r, c))
-      == sign_at(argument.columns, c) * column_gap(sheet, c)
+      == gaps_down(sheet, argument.columns, c)
   } by {
     line_balances(
-      sheet.height(),
-      sign_at(argument.columns, c),
+      sheet.row_outline,
+      argument.columns,
+      c,
       r => filled(guess, r, c),
       r => known(sheet, r, c),
       r => column_term(sheet, argument, guess, r, c),
+      whole => sign_in(argument.columns, whole, c) * column_gap(sheet, c, whole),
     )
   }
 
@@ -130,8 +132,8 @@ proof fn remainder_covers(sheet: Sheet, argument: Argument, guess: Guess, place:
     place,
     (r, c) => row_term(sheet, argument, guess, r, c),
     (r, c) => column_term(sheet, argument, guess, r, c),
-    r => sign_at(argument.rows, r) * row_gap(sheet, r),
-    c => sign_at(argument.columns, c) * column_gap(sheet, c),
+    r => gaps_across(sheet, argument.rows, r),
+    c => gaps_down(sheet, argument.columns, c),
   )
 }
 

@@ -1,4 +1,4 @@
-import ./helpers { at, sheet_of, small_sheet, x }
+import ./helpers { at, sheet_of, small_nested_sheet, small_sheet, x }
 
 fn bounds_of(sheet: Sheet) -> Map<Place, Bounds>? {
   if analyze(sheet) is :audited(audit) { audit.blanks } else { none }
@@ -41,7 +41,7 @@ test "that goes for blank totals too" {
   expect bounds_with_no_zero([[0, 0, x], [1, 2, 3], [1, 2, x]]) == "stopped"
 }
 
-// The model knows nothing of flows. It tries every number in every inner blank.
+// The model knows nothing of flows. It tries every number in every blank that has no parts.
 
 // No small sheet has a published number that's this large.
 const huge = 500
@@ -50,8 +50,9 @@ fn model(sheet: Sheet) -> Map<Place, Bounds>? {
   var numbers = List.filled(sheet.height(), List.filled(sheet.width(), 0)), unknown = List<Place>()
   for r in 0..sheet.height() - 1 {
     for c in 0..sheet.width() - 1 {
+      if sheet.row_outline.wholes.has(r) or sheet.column_outline.wholes.has(c) { continue }
       if sheet.cells[r][c] is some(count) {
-        add(edit numbers, at(r, c), count)
+        add(sheet, edit numbers, at(r, c), count)
       } else {
         unknown.push(at(r, c))
       }
@@ -72,10 +73,15 @@ fn model(sheet: Sheet) -> Map<Place, Bounds>? {
   bounds
 }
 
-// Adds to an inner cell and to its three totals.
-fn add(edit numbers: List<List<Int>>, place: Place, amount: Int) {
-  for r in [place.row, numbers.size - 1] {
-    for c in [place.column, numbers[0].size - 1] { numbers[r][c] += amount }
+// A line, what it's a part of, what that's a part of, and so on up to the totals.
+fn upward(wholes: [Size], line: Size) -> List<Size> {
+  if wholes.get(line) is some(whole) { [line] + upward(wholes, whole) } else { [line] }
+}
+
+// Adds to an inner cell, and to every subtotal and total that counts it.
+fn add(sheet: Sheet, edit numbers: List<List<Int>>, place: Place, amount: Int) {
+  for r in upward(sheet.row_outline.wholes, place.row) {
+    for c in upward(sheet.column_outline.wholes, place.column) { numbers[r][c] += amount }
   }
 }
 
@@ -88,9 +94,9 @@ fn try_all(
 ) {
   if unknown.first() is some(place) {
     for number in candidates(sheet, numbers, place) {
-      add(edit numbers, place, number)
+      add(sheet, edit numbers, place, number)
       try_all(sheet, places, unknown[1..], edit numbers, edit seen)
-      add(edit numbers, place, -number)
+      add(sheet, edit numbers, place, -number)
     }
 
     return
@@ -118,8 +124,8 @@ fn try_all(
 // Each number that doesn't take a published total too far.
 fn candidates(sheet: Sheet, numbers: [List<Int>], place: Place) -> List<Int> {
   var rooms = List<Int>()
-  for r in [place.row, sheet.height() - 1] {
-    for c in [place.column, sheet.width() - 1] {
+  for r in upward(sheet.row_outline.wholes, place.row) {
+    for c in upward(sheet.column_outline.wholes, place.column) {
       if sheet.cells[r][c] is some(total) { rooms.push(total - numbers[r][c]) }
     }
   }
@@ -129,7 +135,7 @@ fn candidates(sheet: Sheet, numbers: [List<Int>], place: Place) -> List<Int> {
 }
 
 test "the analysis agrees with trying every table" (seed: u32, may_be_wrong: Bool) {
-  plain = small_sheet(seed, may_be_wrong)
+  plain = each(small_sheet(seed, may_be_wrong), small_nested_sheet(seed, may_be_wrong))
   sheet = plain.ruling_out_zero(each(false, true))
   expect bounds_of(sheet) == model(sheet)
   if analyze(sheet) is :stopped(contradiction) {
@@ -138,10 +144,16 @@ test "the analysis agrees with trying every table" (seed: u32, may_be_wrong: Boo
 }
 
 test "the first 400 small sheets agree too, and have every kind of outcome" {
-  rules_out_zero = each(false, true)
+  (rules_out_zero, is_nested) = (each(false, true), each(false, true))
   var stopped = 0, grades = Set<Tightness>()
   for seed in 0..400 {
-    sheet = small_sheet(u32(seed), seed % 2 == 0).ruling_out_zero(rules_out_zero)
+    plain = if is_nested {
+      small_nested_sheet(u32(seed), seed % 2 == 0)
+    } else {
+      small_sheet(u32(seed), seed % 2 == 0)
+    }
+
+    sheet = plain.ruling_out_zero(rules_out_zero)
     found = bounds_of(sheet)
     expect found == model(sheet)
     if found is none { stopped += 1 }

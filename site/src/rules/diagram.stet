@@ -1,6 +1,6 @@
 // Picks the part of the network to draw round a blank, and puts its rows and columns in order.
 import ./extremes { Extremes }
-import ./network { pipe_at }
+import ./network { ends_of }
 import ./sheet { Place }
 
 // Any more would be a tangle.
@@ -60,7 +60,7 @@ fn linked_blanks(extremes: Extremes) -> List<Place> {
 fn drift_at(extremes: Extremes, place: Place) -> Drift {
   change = extremes.highest.at(place) - extremes.lowest.at(place)
   if change == 0 { return :still }
-  leaves_row = pipe_at(extremes.sheet, place).from == place.row
+  leaves_row = ends_of(extremes.sheet, place).0.axis == :row
   if (change > 0) == leaves_row { :to_column } else { :to_row }
 }
 

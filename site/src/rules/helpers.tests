@@ -1,4 +1,5 @@
 import random
+import ./argument { Argument, Sign }
 import ./audit { Audit, analyze }
 import ./outline { Outline }
 import ./sheet { Count, Place, Sheet }
@@ -30,6 +31,14 @@ pub fn on_its_side(sheet: Sheet) -> Sheet {
   plain = Sheet.from(sheet.column_names, sheet.row_names, turned(sheet.cells))
   plain?.outlined(sheet.column_outline, sheet.row_outline)?.ruling_out_zero(sheet.rules_out_zero)
     else panic("it's still a table")
+}
+
+// An argument about whole rows and columns, for a sheet with no subtotals.
+pub fn by_lines(rows: List<Sign>, columns: List<Sign>) -> Argument {
+  Argument {
+    rows: List.filled(columns.size - 1, List<Sign>()) + [rows],
+    columns: List.filled(rows.size - 1, List<Sign>()) + [columns],
+  }
 }
 
 pub fn audit_of(sheet: Sheet) -> Audit {
@@ -73,4 +82,48 @@ pub fn small_sheet(seed: u32, may_be_wrong: Bool, hides_zeros: Bool = true) -> S
 // Such a table from a release that never blanks a zero, as its readers know.
 pub fn with_no_blank_zero(seed: u32) -> Sheet {
   small_sheet(seed, false, hides_zeros: false).ruling_out_zero(true)
+}
+
+// A small table with subtotals among its rows or its columns, in any order and at times nested.
+pub fn small_nested_sheet(seed: u32, may_be_wrong: Bool, hides_zeros: Bool = true) -> Sheet {
+  var rng = random.new(seed)
+  (leaves, subtotals, width) = (1 + rng.below(3), 1 + rng.below(3), 1 + rng.below(2))
+  height = leaves + subtotals
+
+  // In this order, a line can only be a part of a later one. Those that get no parts hold counts.
+  var order = List.filled_by(height, at => Size(at)), wholes = List.filled(height, Size(height))
+  rng.shuffle(edit order)
+  for rank, row in order {
+    first = max(rank + 1, leaves)
+    pick = first + rng.below(height + 1 - first)
+    if pick < height { wholes[row] = order[pick] }
+  }
+
+  var rows = List.filled(height + 1, List.filled(width + 1, 0))
+  for row in order {
+    if not wholes.has(row) {
+      for c in 0..width {
+        rows[row][c] = rng.below(if height * width <= 6 { 7 } else { 3 })
+      }
+
+      rows[row][width] = rows[row].sum()
+    }
+
+    for c in 0..=width { rows[wholes[row]][c] += rows[row][c] }
+  }
+
+  if may_be_wrong {
+    rows[rng.below(height + 1)][rng.below(width + 1)] += rng.below(4)
+  }
+
+  hides_totals = rng.below(2) == 0
+  for r in 0..=height {
+    for c in 0..=width {
+      may_hide = (hides_totals or (r < height and c < width)) and (hides_zeros or rows[r][c] > 0)
+      if may_hide and rng.below(10) < 6 { rows[r][c] = x }
+    }
+  }
+
+  sheet = nested(wholes, rows).ruling_out_zero(not hides_zeros)
+  if rng.below(2) == 0 { sheet } else { on_its_side(sheet) }
 }

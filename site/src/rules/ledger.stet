@@ -13,22 +13,21 @@ pub data Ledger { terms: List<Term>, sum: Int, survivors: List<Place> }
 pub fn ledger_of(sheet: Sheet, argument: Argument) -> Ledger {
   // The sum has only the numbers that are in the table.
   published = sheet.ruling_out_zero(false)
-  signs = argument.rows + argument.columns
   var terms = List<Term>()
-  for at, line in sheet.lines() {
-    if signs[at] == 0 { continue }
-    total = sheet.at(sheet.total_of(line))
+  for line in sheet.lines() {
+    if argument.sign(line) == 0 { continue }
+    total = sheet.at(line.total())
     flip = if total is none { -1 } else { 1 }
     terms.push(Term {
       line,
-      is_added: signs[at] == flip,
+      is_added: argument.sign(line) == flip,
       total,
       amount: flip * left_in(published, line),
     })
   }
 
   terms.sort_by(term => not term.is_added)
-  survivors = sheet.blanks().filter(place => argument.weight(place.row, place.column) != 0)
+  survivors = sheet.blanks().filter(place => argument.weight(sheet, place.row, place.column) != 0)
   Ledger { terms, sum: argument.remainder(published), survivors }
 }
 

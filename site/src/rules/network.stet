@@ -3,6 +3,10 @@
 // flows into each node as out of it. If no blank is 0, a pipe carries what its blank holds
 // beyond 1.
 //
+// With subtotals in the rows, a column has a node for each of its sums. A subtotal's cell is a pipe
+// from the sum of its parts to the sum that it's a part of. The subtotal's own row needs no node,
+// since it adds up whenever its parts do. It's the same the other way round.
+//
 // Nothing here is proved. It proposes fillings and arguments, which proved code then checks.
 import ./argument { Argument, Sign, left_in }
 import ./completion { Filling }
@@ -10,31 +14,44 @@ import ./sheet { Line, Place, Sheet }
 
 part stretching
 
-// A node is a position in `Sheet.lines`.
-pub type Node = Size
+// A node is a position in a network's `lines`.
+type Node = Size
 
-pub data Pipe { place: Place, from: Node, to: Node }
+type Pipe { place: Place, from: Node, to: Node }
 
-// An inner cell flows from its row to its column. The column's total carries that on to the row of
-// totals, the grand total to the column of totals, and each row's total back to its row.
-pub fn pipe_at(sheet: Sheet, place: Place) -> Pipe {
-  (row, column) = (place.row, Node(sheet.height() + place.column))
-  if sheet.holds_totals(:row(place.row)) == sheet.holds_totals(:column(place.column)) {
-    Pipe { place, from: row, to: column }
+// The lines that a cell flows from and to. An inner cell flows from its row to its column. The
+// column's total carries that on to the row of totals, the grand total to the column of totals, and
+// each row's total back to its row.
+pub fn ends_of(sheet: Sheet, place: Place) -> (Line, Line) {
+  (rows, columns) = (sheet.row_outline, sheet.column_outline)
+  across = Line { axis: :row, at: place.row, whole: columns.whole_of(place.column) }
+  down = Line { axis: :column, at: place.column, whole: rows.whole_of(place.row) }
+  (one, other) = if rows.is_subtotal(place.row) {
+    (Line { ..down, whole: place.row }, down)
+  } else if columns.is_subtotal(place.column) {
+    (Line { ..across, whole: place.column }, across)
   } else {
-    Pipe { place, from: column, to: row }
+    (across, down)
   }
+
+  leaves_one = (direction(sheet, one) == 1) != (place == one.total())
+  if leaves_one { (one, other) } else { (other, one) }
 }
 
 // This is 1 for a line whose parts flow out of it, and -1 for one whose parts flow in.
 fn direction(sheet: Sheet, line: Line) -> Sign {
-  if (line is :row(_)) != sheet.holds_totals(line) { 1 } else { -1 }
+  if (line.axis == :row) != (line.at == sheet.outline(line.axis).totals()) { 1 } else { -1 }
 }
 
 // How much more the blanks have to carry out of a line than into it.
 fn supply(sheet: Sheet, line: Line) -> Int { direction(sheet, line) * left_in(sheet, line) }
 
-pub type Network { pipes: List<Pipe>, flows: List<Int>, pipes_at: List<List<Size>> }
+pub type Network {
+  lines: List<Line>,
+  pipes: List<Pipe>,
+  flows: List<Int>,
+  pipes_at: List<List<Size>>,
+}
 
 // No flow meets the totals, for this reason.
 pub data Blocked { argument: Argument }
@@ -42,7 +59,7 @@ pub data Blocked { argument: Argument }
 // Returns the sheet's network, with a flow that meets every total.
 pub fn Network.balanced(sheet: Sheet) -> Network fails Blocked {
   var network = Network.empty(sheet)
-  var unsent = sheet.lines().map(line => supply(sheet, line))
+  var unsent = network.lines.map(line => supply(sheet, line))
   for source in 0..unsent.size {
     while unsent[source] > 0 {
       search = network.search(source, :downstream, none, node => unsent[node] < 0)
@@ -54,21 +71,28 @@ pub fn Network.balanced(sheet: Sheet) -> Network fails Blocked {
   }
 
   if network.smallest_blockage(unsent) is some(search) {
-    fail Blocked { argument: search.argument(sheet) }
+    fail Blocked { argument: search.argument(sheet, network.lines) }
   }
 
   network
 }
 
 fn Network.empty(sheet: Sheet) -> Network {
-  pipes = sheet.blanks().map(place => pipe_at(sheet, place))
-  var pipes_at = List.filled(sheet.height() + sheet.width(), List<Size>())
+  lines = sheet.lines().filter(line => not sheet.outline(line.axis).is_subtotal(line.at))
+  var nodes = Map<Line, Node>()
+  for node, line in lines { nodes[line] = node }
+  pipes = sheet.blanks().map(place => {
+    (from, to) = ends_of(sheet, place)
+    Pipe { place, from: nodes[from], to: nodes[to] }
+  })
+
+  var pipes_at = List.filled(lines.size, List<Size>())
   for index, pipe in pipes {
     pipes_at[pipe.from].push(index)
     pipes_at[pipe.to].push(index)
   }
 
-  Network { flows: List.filled(pipes.size, 0), pipes, pipes_at }
+  Network { flows: List.filled(pipes.size, 0), lines, pipes, pipes_at }
 }
 
 // Of the groups of lines that can't be balanced, the smallest is the easiest to check by hand.
@@ -145,15 +169,13 @@ fn Search.route(self, pipes: [Pipe]) -> List<Step> {
 
 // A search that gets stuck has found a cut. In the sum of its lines, the blanks inside it cancel
 // out, which leaves just those that cross it.
-fn Search.argument(self, sheet: Sheet) -> Argument {
-  lines = sheet.lines()
-  var signs = List<Sign>.filled(lines.size, 0)
-  for node in @reached {
+fn Search.argument(self, sheet: Sheet, lines: [Line]) -> Argument {
+  terms = @reached.map(node => {
     outward = direction(sheet, lines[node])
-    signs[node] = if @heading == :upstream { outward } else { -outward }
-  }
+    (lines[node], Sign(if @heading == :upstream { outward } else { -outward }))
+  })
 
-  Argument { rows: signs[..sheet.height()], columns: signs[sheet.height()..] }
+  Argument.of(sheet, terms)
 }
 
 // The most that a route can take, or none if there's no limit.

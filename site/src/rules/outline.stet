@@ -36,6 +36,11 @@ pub fn Outline.size(self) -> Size { @parts.size }
 
 pub fn Outline.totals(self) -> Size { @wholes.size }
 
+// The totals are part of nothing, so they count as their own whole.
+pub fn Outline.whole_of(self, at: Size) -> Size {
+  if at == @totals() { at } else { @wholes[at] }
+}
+
 pub fn Outline.is_subtotal(self, at: Int) -> Bool { at < @totals() and not @parts[at].is_empty() }
 
 pub fn Outline.is_sum(self, at: Int) -> Bool { at == @totals() or @is_subtotal(at) }

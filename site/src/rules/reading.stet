@@ -1,7 +1,7 @@
 // Reads a table that was pasted from a spreadsheet or saved as CSV.
 import csv
 import unicode
-import ./sheet { Count, Sheet }
+import ./sheet { Axis, Count, Sheet }
 import ./wording {
   is_blank_mark, is_entry, looks_like_total, names_the_whole, read_count, says_subtotal, says_total,
 }
@@ -17,8 +17,6 @@ pub type Reading { pub readonly sheet: Sheet, pub readonly notes: List<Text> }
   // No line is taken as the totals unless its name stands for the whole.
   claim names_the_whole(@sheet.row_names[@sheet.height() - 1])
   claim names_the_whole(@sheet.column_names[@sheet.width() - 1])
-
-pub type Axis = row | column
 
 pub type Unreadable =
   | no_table

@@ -6,8 +6,8 @@
 import ./bounds { Bounds, are_exact }
 import ./completion { Filling }
 import ./extremes { Extremes }
-import ./network { Network, Node, pipe_at }
-import ./sheet { Place, Sheet }
+import ./network { Network, ends_of }
+import ./sheet { Line, Place, Sheet }
 
 // `bounds` are those that the blank would have if `places` were blank too.
 pub data Repair { places: List<Place>, bounds: Bounds }
@@ -30,10 +30,10 @@ pub fn suggest_repair(extremes: Extremes) -> Repair? {
   }
 
   (sheet, place) = (extremes.sheet, extremes.place)
-  pipe = pipe_at(sheet, place)
-  upward = cheapest_detour(sheet, extremes.highest, place, pipe.to, pipe.from)
+  (from, to) = ends_of(sheet, place)
+  upward = cheapest_detour(sheet, extremes.highest, place, to, from)
   downward = if extremes.bounds.low > sheet.least_blank() {
-    cheapest_detour(sheet, extremes.lowest, place, pipe.from, pipe.to)
+    cheapest_detour(sheet, extremes.lowest, place, from, to)
   } else {
     none
   }
@@ -56,23 +56,26 @@ fn cheapest_detour(
   sheet: Sheet,
   filling: Filling,
   closed: Place,
-  source: Node,
-  sink: Node,
+  source: Line,
+  sink: Line,
 ) -> Detour? {
   claim if result is some(detour) { is_allowed(sheet, detour) }
 
-  var frontier = Map<Node, Detour>(), settled = Set<Node>()
+  var frontier = Map<Line, Detour>(), settled = Set<Line>()
   frontier[source] = Detour {}
   loop {
     invariant every _, detour in frontier { is_allowed(sheet, detour) }
 
-    (_, node) = try frontier.map((end, detour) => (detour.cost, end)).min()
+    ends = frontier.map((end, detour) => (detour.cost, end))
+    (_, node) = try ends.min_by(((cost, end)) => (cost, Int(end.axis), end.at, end.whole))
     detour = try frontier.swap_remove(node)
     if node == sink { return detour }
     settled.add(node)
 
-    for (next, place) in crossings(sheet, node) {
-      can_pass = pipe_at(sheet, place).from == node or filling.at(place) > sheet.least_blank()
+    for place in sheet.cells_of(node) {
+      (from, to) = ends_of(sheet, place)
+      next = if from == node { to } else { from }
+      can_pass = from == node or filling.at(place) > sheet.least_blank()
       if settled.has(next) or place == closed or not can_pass or not sheet.can_blank(place) {
         continue
       }
@@ -81,18 +84,6 @@ fn cheapest_detour(
       if frontier.get(next) is some(known) and known.cost <= longer.cost { continue }
       frontier[next] = longer
     }
-  }
-}
-
-// The lines that cross this one, each with the cell where it does.
-fn crossings(sheet: Sheet, node: Node) -> List<(Node, Place)> {
-  if node < sheet.height() {
-    List.filled_by(
-      sheet.width(),
-      column => (Node(sheet.height() + column), Place { row: node, column }),
-    )
-  } else {
-    List.filled_by(sheet.height(), row => (Node(row), Place { row, column: node - sheet.height() }))
   }
 }
 

@@ -7,11 +7,20 @@ pub const max_count = 999_999_999_999
 pub type Count = Int where 0 <= it <= max_count
 
 pub data Place { row: Size, column: Size }
-pub type Line = row(Size) | column(Size)
+pub type Axis = row | column
 
-pub fn Place.is_on_any(self, lines: [Line]) -> Bool {
-  lines.has(:row(@row)) or lines.has(:column(@column))
+// One sum in the row or the column `at`, whose total is where that crosses `whole`. Without
+// subtotals, it's all of that row or column.
+pub data Line { axis: Axis, at: Size, whole: Size }
+
+pub fn Line.place(self, crossing: Size) -> Place {
+  match @axis {
+    :row => Place { row: @at, column: crossing }
+    :column => Place { row: crossing, column: @at }
+  }
 }
+
+pub fn Line.total(self) -> Place { @place(@whole) }
 
 // The last row and the last column hold the totals. A blank is none, and a total may be blank too.
 pub type Sheet {
@@ -83,18 +92,48 @@ pub fn Sheet.places(self) -> List<Place> {
 
 pub fn Sheet.blanks(self) -> List<Place> { @places().filter(place => @is_blank(place)) }
 
-// The rows, and then the columns.
-pub fn Sheet.lines(self) -> List<Line> {
-  List.filled_by(@height(), row => Line.row(row))
-    + List.filled_by(@width(), column => Line.column(column))
+pub fn Sheet.outline(self, axis: Axis) -> read Outline {
+  if axis == :row { @row_outline } else { @column_outline }
 }
 
-pub fn Sheet.holds_totals(self, line: Line) -> Bool {
-  line == :row(@height() - 1) or line == :column(@width() - 1)
+// The outline of the columns that cross a row, or of the rows that cross a column.
+pub fn Sheet.crossing(self, axis: Axis) -> read Outline {
+  if axis == :row { @column_outline } else { @row_outline }
+}
+
+// The sums in the rows, and then those in the columns.
+pub fn Sheet.lines(self) -> List<Line> {
+  var lines = List<Line>()
+  for axis in Axis.all {
+    for whole in 0..@crossing(axis).size() {
+      if not @crossing(axis).is_sum(whole) { continue }
+      for at in 0..@outline(axis).size() { lines.push(Line { axis, at, whole }) }
+    }
+  }
+
+  lines
+}
+
+// A line's parts, and then its total.
+pub fn Sheet.cells_of(self, line: Line) -> List<Place> {
+  @crossing(line.axis).parts[line.whole].map(at => line.place(at)) + [line.total()]
+}
+
+pub fn Sheet.is_on_any(self, place: Place, lines: [Line]) -> Bool {
+  lines.any(line => {
+    (at, crossing) = if line.axis == :row {
+      (place.row, place.column)
+    } else {
+      (place.column, place.row)
+    }
+
+    at == line.at
+      and (line.whole == crossing or line.whole == @crossing(line.axis).whole_of(crossing))
+  })
 }
 
 pub fn Sheet.is_total(self, place: Place) -> Bool {
-  @holds_totals(:row(place.row)) or @holds_totals(:column(place.column))
+  place.row == @row_outline.totals() or place.column == @column_outline.totals()
 }
 
 pub fn Sheet.name_of(self, place: Place) -> Text {
@@ -104,16 +143,9 @@ pub fn Sheet.name_of(self, place: Place) -> Text {
 
 // Such as "the Manitoba row".
 pub fn Sheet.describe(self, line: Line) -> Text {
-  match line {
-    :row(row) => "the {@row_names[row]} row"
-    :column(column) => "the {@column_names[column]} column"
-  }
-}
-
-pub fn Sheet.total_of(self, line: Line) -> Place {
-  match line {
-    :row(row) => Place { row, column: @width() - 1 }
-    :column(column) => Place { row: @height() - 1, column }
+  match line.axis {
+    :row => "the {@row_names[line.at]} row"
+    :column => "the {@column_names[line.at]} column"
   }
 }
 

@@ -5,8 +5,7 @@ part of network
 const sample_rise = 1000
 
 fn Network.pipe_index(self, place: Place) -> Size {
-  @pipes_at[place.row].first_where(index => @pipes[index].place == place)
-    else panic("every blank has a pipe")
+  @pipes.find_where(pipe => pipe.place == place) else panic("every blank has a pipe")
 }
 
 // Makes a blank as small as it can be. Returns what stops it there, or none if its pipe is empty.
@@ -48,5 +47,6 @@ fn Network.way_round(self, closed: Size, source: Node, sink: Node) -> List<Step>
 fn Network.cut_between(self, sheet: Sheet, closed: Size, source: Node, sink: Node) -> Argument {
   near = @search(source, :downstream, closed, _ => false)
   far = @search(sink, :upstream, closed, _ => false)
-  if near.reached.size < far.reached.size { near.argument(sheet) } else { far.argument(sheet) }
+  smaller = if near.reached.size < far.reached.size { near } else { far }
+  smaller.argument(sheet, @lines)
 }

@@ -41,7 +41,7 @@ pub view CrossTable(id: HtmlName, sheet: Sheet, label: Str, target: Place?, entr
     view body() {
       <data_table.Rows table={@table}>
         view row(index, row) {
-          if not sheet.holds_totals(:row(row.record.position)) {
+          if row.record.position != sheet.row_outline.totals() {
             <CrossRow table={@table} index={index} row={row} sheet={sheet} entry={entry}/>
           }
         }
@@ -65,7 +65,7 @@ view CrossRow(
     table={table}
     index={index}
     row={row}
-    class.totals={sheet.holds_totals(:row(row.record.position))}
+    class.totals={row.record.position == sheet.row_outline.totals()}
   >
     view cell(named, field) {
       if field.to_int() is some(column) {

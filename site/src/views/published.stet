@@ -47,7 +47,7 @@ pub view PublishedTable(
         class.blank={bounds is not none}
         class.target={place == selected}
         class.added={added.has(place)}
-        class.marked={place.is_on_any(marked)}
+        class.marked={sheet.is_on_any(place, marked)}
         aria-label="{sheet.name_of(place)}: {bounds.map(spoken) else count}"
         aria-pressed={place == selected}
         tabindex={if place == selected { 0 } else { -1 }}

@@ -8,7 +8,7 @@ import ./reasons { LedgerSum, name_blanks }
 pub view StoppedTable(contradiction: Contradiction) {
   live sheet = contradiction.sheet
   live lines = ledger_of(@sheet, contradiction.argument).lines()
-  live first_total = @lines.first().map(line => @sheet.total_of(line))
+  live first_total = @lines.first().map(line => line.total())
 
   <CrossTable
     id="published-table"
@@ -19,7 +19,7 @@ pub view StoppedTable(contradiction: Contradiction) {
     view entry(place) {
       <span
         class="cell"
-        class.marked={place.is_on_any(@lines)}
+        class.marked={@sheet.is_on_any(place, @lines)}
         class.target={@first_total == place}
       >
         {@sheet.at(place)?.with_commas() else "x"}
