@@ -128,10 +128,10 @@ test "a paste on the page is analyzed at once, or opens the editor if it can't b
   expect tab.has_text(css(".preview"), "That isn't a table yet.")
 }
 
-test "a table with a subtotal gets no verdict, and the editor says why" {
+test "a table with an unmarked subtotal gets no verdict, and the editor says why" {
   tab = open_tab("/")
   tab.paste("Edit", ",A,Total\nP,x,1\nSubtotal,1,1\nCanada,1,1")
-  expect tab.has_text(css(".preview"), "“Subtotal” looks like a subtotal.")
+  expect tab.has_text(css(".preview"), "“Subtotal” looks like a subtotal, but has no parts.")
   expect tab.is_disabled("Check the blanks") and tab.count(css(".blank")) == 14
 }
 
@@ -145,7 +145,7 @@ test "a table whose totals could be either of two lines gets no verdict" {
   tab = open_tab("/")
   tab.paste("Edit", ",Mines,Farms,Total\n{above}\n{below}")
   expect shown(tab, ".verdict h2") == "No. The totals give away 1 of 14 blanks."
-  expect tab.has_text(css(".preview"), "Subtotals can't be checked here")
+  expect tab.has_text(css(".preview"), "To mark a subtotal's parts, put them after it")
 }
 
 test "a table whose totals have an unknown name gets no verdict until they're called Total" {

@@ -47,19 +47,20 @@ fn read_grid(grid: [List<Text>], take notes: List<Text>) -> Reading fails Unread
     is_read_from(
       result.sheet,
       grid,
-      find_totals(row_names_in(grid), :row),
-      find_totals(grid[0][1..], :column),
+      totals_among(row_names_in(grid), :row),
+      totals_among(grid[0][1..], :column),
     )
   }
 
   (row_cells, column_cells) = (grid[1..].map(row => row[0]), grid[0][1..])
   row_names = names_from(row_cells, :row)
   column_names = names_from(column_cells, :column)
-  (total_row, total_column) = (find_totals(row_cells, :row), find_totals(column_cells, :column))
+  (total_row, total_column) = (totals_among(row_cells, :row), totals_among(column_cells, :column))
   if note_on_totals(row_names, total_row, :row) is some(note) { notes.push(note) }
   if note_on_totals(column_names, total_column, :column) is some(note) { notes.push(note) }
 
-  Reading { sheet: arrange(grid, row_names, column_names, total_row, total_column), notes }
+  plain = arrange(grid, row_names, column_names, total_row, total_column)
+  Reading { sheet: with_subtotals(plain), notes }
 }
 
 fn names_from(cells: [Text], axis: Axis) -> List<Text> {

@@ -1,12 +1,15 @@
 // Reads a table that was pasted from a spreadsheet or saved as CSV.
 import csv
 import unicode
+import ./marks { dots_in }
+import ./outline { Outline }
 import ./sheet { Axis, Count, Sheet }
 import ./wording {
   is_blank_mark, is_entry, looks_like_total, names_the_whole, read_count, says_subtotal, says_total,
 }
 
 part layout
+part nesting
 part totals
 
 // That's room for every six-digit industry in every province and territory.
@@ -28,10 +31,16 @@ pub type Unreadable =
   | subtotal(axis: Axis, name: Text)
   | unclear_total(axis: Axis, name: Text)
   | two_totals(axis: Axis, first: Text, second: Text)
+  | stray_part(axis: Axis, name: Text)
+  | part_of_totals(axis: Axis, name: Text, totals: Text)
+  | totals_as_part(axis: Axis, name: Text)
+  | subtotals_both_ways
   | bad_entry(row: Text, column: Text, text: Text)
 
+pub const how_to_mark_parts = "put them after it with a dot before each name, as in “.Nova Scotia”"
+
 const subtotal_advice =
-  "Subtotals can't be checked here, so keep just the overall total, and call it “Total”."
+  "To mark a subtotal's parts, {how_to_mark_parts}. Call the overall total “Total”."
 
 pub fn Unreadable.message(self) -> Text {
   match self {
@@ -41,10 +50,15 @@ pub fn Unreadable.message(self) -> Text {
     :uneven(row, cells, expected) => "The row that begins “{row}” has {cells.with_noun("cell", "cells")}, but the first row has {expected}."
     :unnamed(axis) => "Give each {axis.name} a name, and call the one with the totals “Total”."
     :no_totals(axis) => "No {axis.name} is named as the totals. Call the overall one “Total”."
-    :subtotal(axis, name) => "The {axis.name} “{name}” looks like a subtotal. {subtotal_advice}"
+    :subtotal(axis, name) =>
+      "The {axis.name} “{name}” looks like a subtotal, but has no parts. {subtotal_advice}"
     :unclear_total(axis, name) =>
       "The {axis.name} “{name}” may be the total of just a part. {subtotal_advice}"
     :two_totals(axis, first, second) => "The {axis.name}s “{first}” and “{second}” both look like totals. {subtotal_advice} If one of them isn't a total at all, rename it."
+    :stray_part(axis, name) => "The {axis.name} “{name}” begins with dots, so it's a part of the nearest {axis.name} before it with fewer. There has to be one, with just one dot fewer."
+    :part_of_totals(axis, name, totals) => "The {axis.name} “{name}” is marked as a part of “{totals}”, which is a name for the totals. They add up the {axis.name}s that have no dots. If “{totals}” is a subtotal, rename it."
+    :totals_as_part(axis, name) => "The {axis.name} “{name}” has a name for the totals, which can't be a part of anything. Take off its dots, or rename it."
+    :subtotals_both_ways => "This table has subtotals in both its rows and its columns, and this page can follow them only one way. A check without some of them can give a wrong “Yes”, since a reader has them all."
     :bad_entry(row, column, "") =>
       "The cell for {row}, {column} is empty. Write 0 for none, or x for a blank."
     :bad_entry(row, column, text) => "The cell for {row}, {column} says “{text}”. It has to be x, or a whole number from 0 to 999,999,999,999."

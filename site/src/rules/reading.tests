@@ -121,7 +121,7 @@ test "the largest table is read, and one more row is refused" {
 }
 
 test "no jumble of cells makes the reader panic" (picks: List<u8>) {
-  pieces = ["x", "1", ",", ",", "\n", "\t", "Total", "\"", "é", " ", "1,1\n", ",A,B\n"]
+  pieces = ["x", "1", ",", ",", "\n", "\t", "Total", "\"", "é", " ", ".", "1,1\n", ",A,B\n"]
   text = picks.map(pick => pieces[pick % pieces.size]).join("")
   _ = read_table(text) catch problem { expect not problem.message().is_empty() }
 }
@@ -295,4 +295,82 @@ test "a table is read just when one line is named for the whole, and the rest ar
 
   taken = if axis == :row { reading.sheet.row_names } else { reading.sheet.column_names }
   expect is_plain and names.any(name => name.is_whole and taken.last() == name.text)
+}
+
+// A table of blanks, with these names on one side.
+fn with_names(axis: Axis, names: [Text]) -> Text {
+  if axis == :row {
+    return "Geo\tA\tTotal\n" + names.map(name => "{name}\tx\tx\n").join("")
+  }
+
+  blanks = "\tx".repeat(names.size)
+  "Geo\t{names.join("\t")}\nA{blanks}\nTotal{blanks}"
+}
+
+// Each subtotal with its parts, and then the totals with theirs.
+fn sums(axis: Axis, names: List<Text>) -> List<Text> {
+  sheet = read_table(with_names(axis, names)).sheet
+  (outline, kept) =
+    (sheet.outline(axis), if axis == :row { sheet.row_names } else { sheet.column_names })
+  expect not sheet.crossing(axis).has_subtotals()
+  var found = List<Text>()
+  for whole, parts in outline.parts {
+    if not parts.is_empty() {
+      found.push("{kept[whole]} = {parts.map(at => kept[at]).join(" + ")}")
+    }
+  }
+
+  found
+}
+
+fn refusal(axis: Axis, names: List<Text>) -> Unreadable? {
+  _ = read_table(with_names(axis, names)) catch problem { return problem }
+  none
+}
+
+test "a name with dots is a part of the nearest line before it with fewer, wherever the totals are" {
+  var names: List<Text> = [
+    "West", ".Prairies total", "..MB", "..SK", ".BC", "ON", "Subtotal", ".NS",
+  ]
+  names.insert(each(0, 5, 6, 8), "Canada")
+  expect sums(each(Axis.all), names) == [
+    "West = .Prairies total + .BC",
+    ".Prairies total = ..MB + ..SK",
+    "Subtotal = .NS",
+    "Canada = West + ON + Subtotal",
+  ]
+}
+
+test "a part with no subtotal just above it is refused by name" {
+  axis = each(Axis.all)
+  expect refusal(axis, [".NS", "ON", "Total"]) == :stray_part(axis, ".NS")
+  expect refusal(axis, ["West", "..MB", "Total"]) == :stray_part(axis, "..MB")
+  expect refusal(axis, ["A", ".B", "..C", "West", "..MB", "Total"]) == :stray_part(axis, "..MB")
+}
+
+test "a name for the whole is never a subtotal or a part" {
+  axis = each(Axis.all)
+  under_canada = Unreadable.part_of_totals(axis, ".NS", "Canada")
+  expect refusal(axis, ["Canada", ".NS", ".NB"]) == under_canada
+  expect refusal(axis, ["Canada", ".NS", ".NB", "Total"]) == under_canada
+  expect refusal(axis, ["Atlantic", ".NB", "Canada", ".NS"]) == under_canada
+  expect refusal(axis, ["West", ".MB", ".Total"]) == :totals_as_part(axis, ".Total")
+}
+
+test "a name for a subtotal is refused unless it has parts, with advice on marking them" {
+  (axis, name) = (each(Axis.all), each("Atlantic total", "Subtotal", "All provinces"))
+  expect sums(axis, [name, ".NS", ".NB", "Total"])[0] == "{name} = .NS + .NB"
+  sides: List<List<Text>> = [["NS", "NB", name, "Total"], ["East", ".NS", ".{name}", "Total"]]
+  for names in sides {
+    message = refusal(axis, names)?.message() else ""
+    expect message.contains("{name}”") and message.contains("To mark a subtotal's parts")
+  }
+
+  expect refusal(axis, [name, ".NS", ".NB"]) == :no_totals(axis)
+}
+
+test "subtotals both ways are refused, with a warning against leaving some out" {
+  text = "Geo,Goods,.Food,Total\nAtlantic,1,1,1\n.NS,1,1,1\nTotal,1,1,1"
+  expect read_table(text) fails Unreadable.subtotals_both_ways
+  expect Unreadable.subtotals_both_ways.message().contains("can give a wrong “Yes”")
 }

@@ -1,6 +1,10 @@
 // Decides by their names which row, or which column, holds the totals.
 part of reading
 
+fn totals_among(names: [Text], axis: Axis) -> Size fails Unreadable {
+  find_totals(but_for_subtotals(names, axis), axis)
+}
+
 fn find_totals(names: [Text], axis: Axis) -> Size fails Unreadable {
   claim succeeds
     == (names.any(name => names_the_whole(name))
