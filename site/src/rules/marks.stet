@@ -13,3 +13,23 @@ pub fn without_dots(name: Str) -> Str {
 pub fn dots_in(name: Str) -> Int {
   name[..name.size - without_dots(name).size].replace("…", "...").bytes.count(mark => mark == '.')
 }
+
+fn is_code(text: Str) -> Bool { text.size >= 2 and text.bytes.all(mark => mark.is_digit()) }
+
+// The code that a name ends in, as in "Food [311]", or each of those in a range such as [31-33].
+pub fn codes_in(name: Str) -> List<Text> {
+  unclosed = name.strip_suffix("]") else return []
+  (_, some(inside)) = unclosed.cut_last('[') else return []
+  (first, rest) = inside.replace("–", "-").replace("‑", "-").cut('-')
+  if not is_code(first) { return [] }
+  last = rest else return [first]
+  if first.size != 2 or last.size != 2 { return [] }
+  (some(low), some(high)) = (first.parse_digits(10), last.parse_digits(10)) else return []
+  List.filled_by(max(Int(high) + 1 - Int(low), 0), step => (Int(low) + step).zero_pad(2))
+}
+
+// The shorter codes that begin a name's own, longest first.
+pub fn codes_above(name: Str) -> List<Text> {
+  [code] = codes_in(name) else return []
+  List.filled_by(code.size - 2, dropped => Text(code[..code.size - 1 - dropped]))
+}

@@ -3,3 +3,26 @@ test "only the dots that a name begins with are counted, and taken off" {
   name = each("St. John's", "Québec…", "5.", "")
   expect dots_in("{dots}{name}") == count and without_dots("{dots}{name}") == name
 }
+
+test "a code has two or more digits, and ends the name in square brackets" {
+  expect codes_in(each("Food [311]", "[311]", "Food [2] [311]")) == ["311"]
+  expect codes_in(each("Goods [31-33]", "Goods [31–33]")) == ["31", "32", "33"]
+  expect codes_in("Farms [08-10]") == ["08", "09", "10"]
+  expect codes_in(
+    each(
+      "Food",
+      "Food [3]",
+      "Food (311)",
+      "[311] Food",
+      "311]",
+      "[31A]",
+      "[]",
+      "[311-312]",
+      "[33-31]",
+      "[31-]",
+    )
+  ).is_empty()
+}
+
+expect codes_above("Bakeries [31181]") == ["3118", "311", "31"]
+expect codes_above(each("Mining [21]", "Goods [31-33]", "Goods")).is_empty()

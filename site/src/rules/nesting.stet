@@ -3,7 +3,8 @@ part of reading
 
 // For each line, the subtotal that it's a part of, if any.
 fn wholes_from(names: [Text], axis: Axis) -> List<Size?> fails Unreadable {
-  wholes = wholes_by_dots(names, axis)
+  has_dots = names.any(name => dots_in(name) > 0)
+  wholes = if has_dots { wholes_by_dots(names, axis) } else { wholes_by_codes(names, axis) }
   for at, marked in wholes {
     whole = marked else continue
     if names_the_whole(names[whole]) {
@@ -29,6 +30,26 @@ fn wholes_by_dots(names: [Text], axis: Axis) -> List<Size?> fails Unreadable {
   }
 
   wholes
+}
+
+fn wholes_by_codes(names: [Text], axis: Axis) -> List<Size?> fails Unreadable {
+  owners = owners_of_codes(names, axis)
+  names.map(name => owners.get(try codes_above(name).first_where(code => owners.has(code))))
+}
+
+fn owners_of_codes(names: [Text], axis: Axis) -> Map<Text, Size> fails Unreadable {
+  var owners = Map<Text, Size>()
+  for at, name in names {
+    for code in codes_in(name) {
+      if owners.get(code) is some(first) {
+        fail Unreadable.same_code(axis, names[first], name, code)
+      }
+
+      owners[code] = at
+    }
+  }
+
+  owners
 }
 
 // A line that has parts is a subtotal, however much its name may look like the totals'.

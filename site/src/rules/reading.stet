@@ -1,7 +1,7 @@
 // Reads a table that was pasted from a spreadsheet or saved as CSV.
 import csv
 import unicode
-import ./marks { dots_in }
+import ./marks { codes_above, codes_in, dots_in }
 import ./outline { Outline }
 import ./sheet { Axis, Count, Sheet }
 import ./wording {
@@ -34,10 +34,11 @@ pub type Unreadable =
   | stray_part(axis: Axis, name: Text)
   | part_of_totals(axis: Axis, name: Text, totals: Text)
   | totals_as_part(axis: Axis, name: Text)
+  | same_code(axis: Axis, first: Text, second: Text, code: Text)
   | subtotals_both_ways
   | bad_entry(row: Text, column: Text, text: Text)
 
-pub const how_to_mark_parts = "put them after it with a dot before each name, as in “.Nova Scotia”"
+pub const how_to_mark_parts = "put them after it with a dot before each name, as in “.Nova Scotia”, or else end the names in codes, so that “Food [311]” is a part of “Manufacturing [31-33]”"
 
 const subtotal_advice =
   "To mark a subtotal's parts, {how_to_mark_parts}. Call the overall total “Total”."
@@ -58,6 +59,8 @@ pub fn Unreadable.message(self) -> Text {
     :stray_part(axis, name) => "The {axis.name} “{name}” begins with dots, so it's a part of the nearest {axis.name} before it with fewer. There has to be one, with just one dot fewer."
     :part_of_totals(axis, name, totals) => "The {axis.name} “{name}” is marked as a part of “{totals}”, which is a name for the totals. They add up the {axis.name}s that have no dots. If “{totals}” is a subtotal, rename it."
     :totals_as_part(axis, name) => "The {axis.name} “{name}” has a name for the totals, which can't be a part of anything. Take off its dots, or rename it."
+    :same_code(axis, first, second, code) =>
+      "The {axis.name}s “{first}” and “{second}” both have the code {code}. Give each its own."
     :subtotals_both_ways => "This table has subtotals in both its rows and its columns, and this page can follow them only one way. A check without some of them can give a wrong “Yes”, since a reader has them all."
     :bad_entry(row, column, "") =>
       "The cell for {row}, {column} is empty. Write 0 for none, or x for a blank."

@@ -121,7 +121,10 @@ test "the largest table is read, and one more row is refused" {
 }
 
 test "no jumble of cells makes the reader panic" (picks: List<u8>) {
-  pieces = ["x", "1", ",", ",", "\n", "\t", "Total", "\"", "é", " ", ".", "1,1\n", ",A,B\n"]
+  pieces = [
+    "x", "1", ",", ",", "\n", "\t", "Total", "\"", "é", " ", ".", "[11]", "[111]", "1,1\n",
+    ",A,B\n",
+  ]
   text = picks.map(pick => pieces[pick % pieces.size]).join("")
   _ = read_table(text) catch problem { expect not problem.message().is_empty() }
 }
@@ -370,7 +373,30 @@ test "a name for a subtotal is refused unless it has parts, with advice on marki
 }
 
 test "subtotals both ways are refused, with a warning against leaving some out" {
-  text = "Geo,Goods,.Food,Total\nAtlantic,1,1,1\n.NS,1,1,1\nTotal,1,1,1"
+  text = "Geo,{each("Goods,.Food", "Food [311],Goods [31-33]")},Total\nAtlantic,1,1,1\n.NS,1,1,1\nTotal,1,1,1"
   expect read_table(text) fails Unreadable.subtotals_both_ways
   expect Unreadable.subtotals_both_ways.message().contains("can give a wrong “Yes”")
+}
+
+test "a name with a code is a part of the longest shorter code that begins it, wherever that is" {
+  names: List<Text> = [
+    "Bread [31181]", "Food [311]", "Total", "Paper [322]", "Total [31-33]", "Mining [21]", "Other",
+    "Shops [445]",
+  ]
+  expect sums(each(Axis.all), names) == [
+    "Food [311] = Bread [31181]",
+    "Total [31-33] = Food [311] + Paper [322]",
+    "Total = Total [31-33] + Mining [21] + Other + Shops [445]",
+  ]
+}
+
+test "codes mean nothing on a side that has dots" {
+  expect sums(each(Axis.all), ["A [31]", ".B [21]", "C [311]", "D [31]", "Total"])
+    == ["A [31] = .B [21]", "Total = A [31] + C [311] + D [31]"]
+}
+
+test "two lines with the same code are refused by name" {
+  (axis, second) = (each(Axis.all), each("Manufacturing [31-33]", "Drink [31]"))
+  expect refusal(axis, ["Food [31]", second, "Total"])
+    == :same_code(axis, "Food [31]", second, "31")
 }

@@ -1,4 +1,5 @@
-import ./helpers { sheet_of, small_sheet, x }
+import ./helpers { on_its_side, sheet_of, small_nested_sheet, small_sheet, x }
+import ./outline { Outline }
 import ./reading { read_table }
 import ./sheet { Sheet }
 
@@ -96,4 +97,39 @@ test "however a name begins, it's copied so that it reads back, and can't run as
   expect read_table(each(editable_text(sheet), spreadsheet_text(sheet))).sheet == sheet
   expect csv.rows(spreadsheet_text(sheet), '\t')
     .all(row => row.all(cell => cell.bytes.first() is not some('=' | '-' | '+' | '@')))
+}
+
+// A line's code is its whole's, and one more digit.
+fn code_for(outline: Outline, at: Size) -> Text {
+  if at == outline.totals() { "1" } else { "{code_for(outline, outline.wholes[at])}{at}" }
+}
+
+fn coded_names(outline: Outline) -> List<Text> {
+  List.filled_by(outline.totals(), at => "N{at} [{code_for(outline, at)}]") + ["Total"]
+}
+
+test "a table whose parts have codes reads back with the same subtotals and parts" (seed: u32) {
+  counts = small_nested_sheet(seed, true)
+  (rows, columns) = (counts.row_outline, counts.column_outline)
+  sheet = Sheet.from(coded_names(rows), coded_names(columns), counts.cells)?.outlined(rows, columns)
+    else panic("there's a name for each line")
+  expect read_table(each(editable_text(sheet), spreadsheet_text(sheet))).sheet == sheet
+}
+
+test "so does one with dots, whatever follows them" (steps: [u8; 6], marks: [Mark; 3]) {
+  var dots = -1, wholes = List<Size>(), latest = List<Size>()
+  var names = names_with(marks, steps.size + 1)
+  for at, step in steps {
+    dots = Int(step) % (dots + 2)
+    latest.truncate(dots)
+    wholes.push(latest.last() else Size(steps.size))
+    latest.push(at)
+    names[at] = ".".repeat(dots) + names[at]
+  }
+
+  upright = Sheet.from(names, ["A", "Total"], List.filled(names.size, [none, 1]))
+      ?.outlined(Outline.of(wholes), Outline.flat(2))
+    else panic("there's a name for each line")
+  sheet = each(upright, on_its_side(upright))
+  expect read_table(each(editable_text(sheet), spreadsheet_text(sheet))).sheet == sheet
 }
