@@ -12,9 +12,17 @@ import ./sheet { Line, Place, Sheet }
 // `bounds` are those that the blank would have if `places` were blank too.
 pub data Repair { places: List<Place>, bounds: Bounds }
 
-// The fields are compared in order. Readers would miss a total most. A zero is poor cover, since
-// they may know that it's one. After that, it's best to hide few cells, and then few businesses.
-type Cost { totals: Int = 0, zeros: Int = 0, cells: Int = 0, businesses: Int = 0 }
+// The fields are compared in order. Readers would miss a total most, and then a subtotal. A zero is
+// poor cover, since they may know that it's one. After that, it's best to hide few cells, and then
+// few businesses.
+type Cost {
+  totals: Int = 0,
+  subtotals: Int = 0,
+  zeros: Int = 0,
+  cells: Int = 0,
+  businesses: Int = 0,
+}
+
 Cost is Ordered
 
 type Detour { cost: Cost = Cost {}, places: List<Place> = [] }
@@ -91,6 +99,7 @@ fn Detour.through(self, sheet: Sheet, place: Place) -> Detour {
   count = sheet.at(place) else return self
   var cost = Cost { ..@cost, cells: @cost.cells + 1, businesses: @cost.businesses + count }
   if sheet.is_total(place) { cost.totals += 1 }
+  if sheet.is_subtotal(place) { cost.subtotals += 1 }
   if count == 0 { cost.zeros += 1 }
   Detour { cost, places: @places + [place] }
 }

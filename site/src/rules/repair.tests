@@ -1,4 +1,7 @@
-import ./helpers { at, audit_of, sheet_of, small_sheet, with_no_blank_zero, x }
+import ./helpers {
+  at, audit_of, nested, on_its_side, sheet_of, small_nested_sheet, small_sheet, with_no_blank_zero,
+  x,
+}
 
 fn allows(bounds: Bounds, number: Int) -> Bool { bounds.low <= number <= (bounds.high else number) }
 
@@ -35,8 +38,29 @@ test "if no blank is 0, a published 1 has nothing to give to a blank of 1" {
     == Repair { places: [at(0, 2), at(1, 2)], bounds: Bounds { low: 1, high: 4 } }
 }
 
+test "a zero is blanked in place of a subtotal, and a subtotal in place of a total" {
+  sheet = nested([4, 0, 0, 4], [[2, 9, 11], [x, x, 5], [0, 6, 6], [x, x, 10], [6, 15, 21]])
+  expect repair_at(sheet, at(1, 0))
+    == Repair { places: [at(2, 0), at(2, 1)], bounds: Bounds { low: 0, high: 2 } }
+  expect repair_at(on_its_side(sheet), at(0, 1))
+    == Repair { places: [at(0, 2), at(1, 2)], bounds: Bounds { low: 0, high: 2 } }
+  expect repair_at(sheet.ruling_out_zero(true), at(1, 0))
+    == Repair { places: [at(0, 0), at(0, 1)], bounds: Bounds { low: 1, high: 4 } }
+}
+
+fn repair_at(sheet: Sheet, place: Place) -> Repair? {
+  suggest_repair(try audit_of(sheet).extremes(place))
+}
+
 test "a repair widens its blank just as it says, and narrows no other" (seed: u32) {
-  before = audit_of(each(small_sheet(seed, false), with_no_blank_zero(seed)))
+  before = audit_of(
+    each(
+      small_sheet(seed, false),
+      with_no_blank_zero(seed),
+      small_nested_sheet(seed, false),
+      small_nested_sheet(seed, false, hides_zeros: false),
+    )
+  )
   for place, bounds in before.blanks {
     if bounds.high is none { continue }
     repair = suggest_repair(before.extremes(place) else panic("it's a blank"))

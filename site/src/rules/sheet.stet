@@ -136,6 +136,10 @@ pub fn Sheet.is_total(self, place: Place) -> Bool {
   place.row == @row_outline.totals() or place.column == @column_outline.totals()
 }
 
+pub fn Sheet.is_subtotal(self, place: Place) -> Bool {
+  @row_outline.is_subtotal(place.row) or @column_outline.is_subtotal(place.column)
+}
+
 pub fn Sheet.name_of(self, place: Place) -> Text {
   if place.row == @height() - 1 and place.column == @width() - 1 { return "Grand total" }
   "{@row_names[place.row]}, {@column_names[place.column]}"
