@@ -71,9 +71,8 @@ fn names_from(cells: [Text], axis: Axis) -> List<Text> {
     fail Unreadable.unnamed(axis)
   }
 
-  stand_in = if axis == :row { "Row" } else { "Column" }
   List.filled_by(cells.size, at => if cells[at].is_empty() {
-    "{stand_in} {at + 1}"
+    stand_in_name(axis, at)
   } else {
     cells[at]
   })

@@ -45,4 +45,8 @@ pub fn Outline.is_subtotal(self, at: Int) -> Bool { at < @totals() and not @part
 
 pub fn Outline.is_sum(self, at: Int) -> Bool { at == @totals() or @is_subtotal(at) }
 
+pub fn Outline.subtotals(self) -> List<Size> {
+  List.filled_by(@totals(), at => Size(at)).filter(at => @is_subtotal(at))
+}
+
 pub fn Outline.has_subtotals(self) -> Bool { @wholes.any(whole => whole != @totals()) }

@@ -3,7 +3,7 @@ import csv
 import unicode
 import ./marks { codes_above, codes_in, dots_in }
 import ./outline { Outline }
-import ./sheet { Axis, Count, Sheet }
+import ./sheet { Axis, Count, Sheet, stand_in_name }
 import ./wording {
   is_blank_mark, is_entry, looks_like_total, names_the_whole, read_count, says_subtotal, says_total,
 }

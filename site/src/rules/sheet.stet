@@ -1,4 +1,5 @@
 // A table as it would be published, with some of its cells blanked out.
+import ./marks { without_dots }
 import ./outline { Outline }
 
 // The limit keeps the sum of a whole table far inside an Int.
@@ -24,6 +25,7 @@ pub fn Line.total(self) -> Place { @place(@whole) }
 
 // The last row and the last column hold the totals. A blank is none, and a total may be blank too.
 pub type Sheet {
+  // These have any dots that they were pasted with. `label` gives a name as it's shown.
   pub readonly row_names: List<Text>,
   pub readonly column_names: List<Text>,
   pub readonly cells: List<List<Count?>>,
@@ -101,6 +103,10 @@ pub fn Sheet.crossing(self, axis: Axis) -> read Outline {
   if axis == :row { @column_outline } else { @row_outline }
 }
 
+pub fn Sheet.subtotal_count(self) -> Int {
+  @row_outline.subtotals().size + @column_outline.subtotals().size
+}
+
 // The sums in the rows, and then those in the columns.
 pub fn Sheet.lines(self) -> List<Line> {
   var lines = List<Line>()
@@ -140,17 +146,23 @@ pub fn Sheet.is_subtotal(self, place: Place) -> Bool {
   @row_outline.is_subtotal(place.row) or @column_outline.is_subtotal(place.column)
 }
 
+pub fn Sheet.label(self, axis: Axis, at: Size) -> Text {
+  name = without_dots(if axis == :row { @row_names[at] } else { @column_names[at] })
+  if name.is_empty() { stand_in_name(axis, at) } else { name }
+}
+
+pub fn stand_in_name(axis: Axis, at: Int) -> Text {
+  if axis == :row { "Row {at + 1}" } else { "Column {at + 1}" }
+}
+
 pub fn Sheet.name_of(self, place: Place) -> Text {
   if place.row == @height() - 1 and place.column == @width() - 1 { return "Grand total" }
-  "{@row_names[place.row]}, {@column_names[place.column]}"
+  "{@label(:row, place.row)}, {@label(:column, place.column)}"
 }
 
 // Such as "the Manitoba row".
 pub fn Sheet.describe(self, line: Line) -> Text {
-  match line.axis {
-    :row => "the {@row_names[line.at]} row"
-    :column => "the {@column_names[line.at]} column"
-  }
+  "the {@label(line.axis, line.at)} {line.axis.name}"
 }
 
 pub fn Sheet.with_blanks(self, places: [Place]) -> Sheet {

@@ -11,14 +11,14 @@ NamedRow is fields.Fields
 fn columns_of(sheet: Sheet) -> List<data_table.Column> {
   [data_table.column("name", "", sortable: false)] + List.filled_by(
     sheet.width(),
-    at => data_table.column("{at}", sheet.column_names[at], numeric: true, has_data: false),
+    at => data_table.column("{at}", sheet.label(:column, at), numeric: true, has_data: false),
   )
 }
 
 // The table scrolls to its `target`, whose entry needs the class of that name.
 pub view CrossTable(id: HtmlName, sheet: Sheet, label: Str, target: Place?, entry: view(Place)) {
   live rows =
-    List.filled_by(sheet.height(), at => NamedRow { position: at, name: sheet.row_names[at] })
+    List.filled_by(sheet.height(), at => NamedRow { position: at, name: sheet.label(:row, at) })
   live columns = columns_of(sheet)
   live table = data_table.table(@rows, row => "{row.position}", @columns, is_paged: false)
 

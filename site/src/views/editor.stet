@@ -12,7 +12,10 @@ fn preview_of(text: Str) -> Preview {
   rows = (reading.sheet.height() - 1).with_noun("row", "rows")
   columns = (reading.sheet.width() - 1).with_noun("column", "columns")
   blanks = reading.sheet.blanks().size.with_noun("blank", "blanks")
-  :readable((["Found {rows} and {columns}, their totals, and {blanks}."] + reading.notes).join(" "))
+  var found = "Found {rows} and {columns}, their totals, and {blanks}."
+  subtotals = reading.sheet.subtotal_count()
+  if subtotals > 0 { found += " That includes {subtotals.with_noun("subtotal", "subtotals")}." }
+  :readable(([found] + reading.notes).join(" "))
 }
 
 const layout_hint = """
@@ -56,6 +59,19 @@ pub view Editor(source: Source) {
         "Copy it from a spreadsheet or a CSV file, with its names, a row of totals and a column of totals. "
         "Call each of those “Total”, and write x in each confidential cell."
       </p>
+      <div class="muted marking">
+        <p>"Keep any subtotals, in the rows or in the columns, and mark their parts in one of two ways."</p>
+        <ul>
+          <li>
+            <b>"Dots. "</b>
+            "Put the parts after their subtotal, each with one more dot before its name: “West”, “.Prairies”, “..Manitoba”."
+          </li>
+          <li>
+            <b>"Codes. "</b>
+            "If that side has no dots, end the names in codes, in any order: “Food [311]” is a part of “Manufacturing [31-33]”."
+          </li>
+        </ul>
+      </div>
       <textarea
         aria-label="Table"
         placeholder={layout_hint}

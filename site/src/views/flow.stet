@@ -49,14 +49,14 @@ pub view FlowNetwork(audit: Audit, extremes: Extremes) {
       }
       for row in @diagram.rows {
         <Junction
-          name={audit.sheet.row_names[row]}
+          name={audit.sheet.label(:row, row)}
           is_row={true}
           y={level(@diagram, @diagram.rows, row)}
         />
       }
       for column in @diagram.columns {
         <Junction
-          name={audit.sheet.column_names[column]}
+          name={audit.sheet.label(:column, column)}
           is_row={false}
           y={level(@diagram, @diagram.columns, column)}
         />

@@ -1,3 +1,5 @@
+import ../rules/reading { how_to_mark_parts }
+
 pub view Method(rules_out_zero: Bool) {
   <section class="method">
     <h2>"How the bounds are found"</h2>
@@ -23,8 +25,9 @@ pub view Method(rules_out_zero: Bool) {
       </li>
       <li>
         <b>"Subtotals. "</b>
-        "A line such as “Atlantic” is taken as an ordinary one. "
-        "If it adds up some of the others, it can give away a blank that holds here."
+        "A line such as “Atlantic” is taken as an ordinary one, unless its parts are marked. "
+        "If it adds up some of the others, it can give away a blank that holds here. "
+        "To mark them, {how_to_mark_parts}."
       </li>
       <li><b>"Rounding. "</b>"Every published number is taken to be exact."</li>
     </ul>

@@ -19,6 +19,7 @@ pub view Verdict(audit: Audit, added: Int, is_edited: Bool, blanked_zeros: [Plac
       <h2>{headline(audit)}</h2>
       <p>
         <ZeroRule sheet={audit.sheet}/>
+        <SubtotalCount sheet={audit.sheet}/>
         "This verdict covers this table alone. "
         "Other tables, or what a reader already knows, may reveal more."
       </p>
@@ -40,6 +41,7 @@ pub view Stopped(contradiction: Contradiction, blanked_zeros: [Place]) {
       <h2>"These totals can't be met, so the analysis has stopped."</h2>
       <p>
         <ZeroRule sheet={contradiction.sheet}/>
+        <SubtotalCount sheet={contradiction.sheet}/>
         if contradiction.needs_a_zero {
           "That switch is why: these totals can be met only with a blank of 0. "
           "Turn it off, or correct the table."
@@ -74,6 +76,14 @@ view ZeroRule(sheet: Sheet) {
       "A blank may be 0. "
     }
   </b>
+}
+
+view SubtotalCount(sheet: Sheet) {
+  live count = sheet.subtotal_count()
+
+  if @count > 0 {
+    <b class="subtotal-count">"{@count.with_noun("subtotal", "subtotals")} counted. "</b>
+  }
 }
 
 view ZeroWarning(sheet: Sheet, blanked_zeros: [Place]) {
