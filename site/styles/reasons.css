@@ -10,6 +10,9 @@
 .ledger .term { display: flex; flex-wrap: wrap; align-items: baseline; justify-content: space-between; column-gap: 1rem }
 .ledger small { color: var(--muted-foreground) }
 
+.subtotals-used { flex-basis: 100%; margin: 0; padding: 0; border: 0; color: var(--muted-foreground); font-size: 0.8125rem }
+.subtotals-used summary { padding: 0; font-weight: inherit }
+
 .ledger li.sum {
   position: sticky;
   bottom: 0;

@@ -4,8 +4,9 @@ import ./extremes { Extremes }
 import ./sheet { Count, Line, Place, Sheet }
 
 // If the line's total is published, `amount` is what its blanks add up to. Otherwise it's how much
-// that blank total is more than the line's other blanks.
-pub data Term { line: Line, is_added: Bool, total: Count?, amount: Int }
+// that blank total is more than the line's other blanks. It counts the `subtotals` that cross the
+// line in place of their parts.
+pub data Term { line: Line, is_added: Bool, total: Count?, amount: Int, subtotals: List<Size> }
 
 // The terms come to `sum`, and `survivors` are the blanks that don't cancel out of them.
 pub data Ledger { terms: List<Term>, sum: Int, survivors: List<Place> }
@@ -17,12 +18,14 @@ pub fn ledger_of(sheet: Sheet, argument: Argument) -> Ledger {
   for line in sheet.lines() {
     if argument.sign(line) == 0 { continue }
     total = sheet.at(line.total())
+    crossing = sheet.crossing(line.axis)
     flip = if total is none { -1 } else { 1 }
     terms.push(Term {
       line,
       is_added: argument.sign(line) == flip,
       total,
       amount: flip * left_in(published, line),
+      subtotals: crossing.parts[line.whole].filter(part => crossing.is_subtotal(part)),
     })
   }
 

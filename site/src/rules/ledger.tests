@@ -1,12 +1,19 @@
 import ./audit { analyze }
-import ./helpers { audit_of, small_sheet, with_no_blank_zero }
+import ./helpers { audit_of, small_nested_sheet, small_sheet, with_no_blank_zero }
 
 fn adds_up(ledger: Ledger) -> Bool {
   ledger.sum == ledger.terms.sum(term => if term.is_added { term.amount } else { -term.amount })
 }
 
 test "each reason adds up to its bound, and is true of both completed tables" (seed: u32) {
-  audit = audit_of(each(small_sheet(seed, false), with_no_blank_zero(seed)))
+  audit = audit_of(
+    each(
+      small_sheet(seed, false),
+      with_no_blank_zero(seed),
+      small_nested_sheet(seed, false),
+      small_nested_sheet(seed, false, hides_zeros: false),
+    )
+  )
   for place, bounds in audit.blanks {
     extremes = audit.extremes(place) else panic("it's a blank")
     for reason in reasons_for(extremes) {
@@ -29,7 +36,8 @@ test "each reason adds up to its bound, and is true of both completed tables" (s
 test "a contradiction adds up to less than nothing, or else to less than 1 for each blank" (
   seed: u32,
 ) {
-  sheet = small_sheet(seed, true).ruling_out_zero(each(false, true))
+  sheet =
+    each(small_sheet(seed, true), small_nested_sheet(seed, true)).ruling_out_zero(each(false, true))
   if analyze(sheet) is :stopped(contradiction) {
     ledger = ledger_of(sheet, contradiction.argument)
     expect adds_up(ledger)

@@ -10,6 +10,10 @@ pub type Count = Int where 0 <= it <= max_count
 pub data Place { row: Size, column: Size }
 pub type Axis = row | column
 
+pub fn Axis.other(self) -> Axis {
+  if self == :row { :column } else { :row }
+}
+
 // One sum in the row or the column `at`, whose total is where that crosses `whole`. Without
 // subtotals, it's all of that row or column.
 pub data Line { axis: Axis, at: Size, whole: Size }
@@ -99,9 +103,7 @@ pub fn Sheet.outline(self, axis: Axis) -> read Outline {
 }
 
 // The outline of the columns that cross a row, or of the rows that cross a column.
-pub fn Sheet.crossing(self, axis: Axis) -> read Outline {
-  if axis == :row { @column_outline } else { @row_outline }
-}
+pub fn Sheet.crossing(self, axis: Axis) -> read Outline { @outline(axis.other()) }
 
 pub fn Sheet.subtotal_count(self) -> Int {
   @row_outline.subtotals().size + @column_outline.subtotals().size
@@ -118,6 +120,10 @@ pub fn Sheet.lines(self) -> List<Line> {
   }
 
   lines
+}
+
+pub fn Sheet.is_within_subtotal(self, line: Line) -> Bool {
+  @crossing(line.axis).is_subtotal(line.whole)
 }
 
 // A line's parts, and then its total.
@@ -160,9 +166,14 @@ pub fn Sheet.name_of(self, place: Place) -> Text {
   "{@label(:row, place.row)}, {@label(:column, place.column)}"
 }
 
-// Such as "the Manitoba row".
+// Such as "the Manitoba row", or "the Mining column within Atlantic".
 pub fn Sheet.describe(self, line: Line) -> Text {
-  "the {@label(line.axis, line.at)} {line.axis.name}"
+  name = "the {@label(line.axis, line.at)} {line.axis.name}"
+  if @is_within_subtotal(line) {
+    "{name} within {@label(line.axis.other(), line.whole)}"
+  } else {
+    name
+  }
 }
 
 pub fn Sheet.with_blanks(self, places: [Place]) -> Sheet {

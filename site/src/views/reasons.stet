@@ -4,9 +4,11 @@ import ../rules/ledger { Ledger, Reason, Term, reasons_for }
 import ../rules/sheet { Place, Sheet }
 
 const most_blanks_named = 3
+const most_subtotals_unfolded = 4
 
 pub view Reasons(extremes: Extremes) {
   live reasons = reasons_for(extremes)
+  live kinds = if extremes.sheet.subtotal_count() > 0 { "subtotal and total" } else { "total" }
 
   <div class="reasons">
     if @reasons.all(reason => reason.limit == :at_most) {
@@ -33,7 +35,7 @@ pub view Reasons(extremes: Extremes) {
       <article>
         <h3>"Why it has no upper limit"</h3>
         <p>
-          "It can grow along with other blanks, and every total that would show that is blank too."
+          "It can grow along with other blanks, and every {@kinds} that would show that is blank too."
         </p>
       </article>
     }
@@ -67,7 +69,9 @@ pub view LedgerSum(sheet: Sheet, ledger: Ledger) {
         <span class="sign">
           if term.is_added { "+" } else { "−" }
         </span>
-        <span class="term">"{title} "<small>{detail}</small></span>
+        <div class="term">
+          "{title} "<small>{detail}</small><SubtotalsUsed sheet={sheet} term={term}/>
+        </div>
         <b>{with_minus_sign(term.amount)}</b>
       </li>
     }
@@ -79,10 +83,36 @@ pub view LedgerSum(sheet: Sheet, ledger: Ledger) {
   </ul>
 }
 
+// To check a sum by hand, one has to know which of its line's cells it leaves out.
+pub view SubtotalsUsed(sheet: Sheet, term: Term) {
+  live names = term.subtotals.map(at => {
+    count = sheet.at(term.line.place(at))?.with_commas() else "blank"
+    "{sheet.label(term.line.axis.other(), at)} ({count})"
+  })
+
+  if @names.size > most_subtotals_unfolded {
+    <details class="subtotals-used">
+      <summary>"This counts {@names.size.with_commas()} subtotals, and not their parts."</summary>
+      {@names.join(", ")}
+    </details>
+  } else if not @names.is_empty() {
+    <div class="subtotals-used">
+      "This counts {@names.join(" and ")}, and not {if @names.size == 1 { "its" } else { "their" }} parts."
+    </div>
+  }
+}
+
+pub fn kind_of_total(sheet: Sheet, term: Term) -> Str {
+  if sheet.is_within_subtotal(term.line) { "subtotal" } else { "total" }
+}
+
 fn explain(sheet: Sheet, term: Term) -> (Text, Text) {
   line = sheet.describe(term.line)
   total = term.total
-    else return ("The blank total of {line}, less any other blanks in it", "its published cells")
+    else return (
+      "The blank {kind_of_total(sheet, term)} of {line}, less any other blanks in it",
+      "its published cells",
+    )
   ("Blanks in {line}", "{total.with_commas()} − {(total - term.amount).with_commas()} published")
 }
 

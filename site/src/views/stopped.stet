@@ -3,7 +3,7 @@ import ../rules/audit { Contradiction }
 import ../rules/ledger { Ledger, ledger_of }
 import ../rules/sheet { Sheet }
 import ./cross_table { CrossTable }
-import ./reasons { LedgerSum, name_blanks }
+import ./reasons { LedgerSum, SubtotalsUsed, kind_of_total, name_blanks }
 
 pub view StoppedTable(contradiction: Contradiction) {
   live sheet = contradiction.sheet
@@ -39,12 +39,13 @@ pub view Conflict(contradiction: Contradiction) {
       <p>{shortfall(@sheet, @ledger)}</p>
     } else if lone_fault(@sheet, @ledger) is some(fault) {
       <p>{fault}</p>
+      <SubtotalsUsed sheet={@sheet} term={@ledger.terms[0]}/>
     } else {
       <LedgerSum sheet={@sheet} ledger={@ledger}/>
       <p>{shared_fault(@sheet, @ledger)}</p>
     }
     <p class="muted">
-      "Look for a mistyped number, a missing row or column, or a subtotal among the cells. "
+      "Look for a mistyped number, a missing row or column, or a subtotal whose parts aren't marked. "
       "A table whose counts were rounded may not add up either."
     </p>
   </section>
@@ -55,7 +56,7 @@ fn lone_fault(sheet: Sheet, ledger: Ledger) -> Text? {
   [term] = ledger.terms else return none
   total = try term.total
   parts = (total - term.amount).with_commas()
-  "The published cells in {sheet.describe(term.line)} add up to {parts}, but its total is {total.with_commas()}."
+  "The published cells in {sheet.describe(term.line)} add up to {parts}, but its {kind_of_total(sheet, term)} is {total.with_commas()}."
 }
 
 fn shared_fault(sheet: Sheet, ledger: Ledger) -> Text {
