@@ -16,15 +16,19 @@ pub type Sign = Int where -1 <= it <= 1
 pub data Argument { rows: List<List<Sign>>, columns: List<List<Sign>> }
 
 pub fn Argument.of(sheet: Sheet, terms: [(Line, Sign)]) -> Argument {
-  var rows = List.filled(sheet.width(), List<Sign>())
-  var columns = List.filled(sheet.height(), List<Sign>())
-  for (line, sign) in terms {
-    edit signs = if line.axis == :row { rows[line.whole] } else { columns[line.whole] }
-    if signs.is_empty() { signs = List.filled(sheet.outline(line.axis).size(), 0) }
-    signs[line.at] = sign
+  var argument = Argument {
+    rows: List.filled(sheet.width(), List<Sign>()),
+    columns: List.filled(sheet.height(), List<Sign>()),
   }
 
-  Argument { rows, columns }
+  for (line, sign) in terms { argument.set(sheet, line, sign) }
+  argument
+}
+
+pub fn Argument.set(edit self, sheet: Sheet, line: Line, sign: Sign) {
+  edit signs = if line.axis == :row { @rows[line.whole] } else { @columns[line.whole] }
+  if signs.is_empty() { signs = List.filled(sheet.outline(line.axis).size(), 0) }
+  signs[line.at] = sign
 }
 
 fn sign_in(signs: [List<Sign>], whole: Int, at: Int) -> Sign {

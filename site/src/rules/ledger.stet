@@ -2,6 +2,7 @@
 import ./argument { Argument, left_in }
 import ./extremes { Extremes }
 import ./sheet { Count, Line, Place, Sheet }
+import ./shortening { shortened }
 
 // If the line's total is published, `amount` is what its blanks add up to. Otherwise it's how much
 // that blank total is more than the line's other blanks. It counts the `subtotals` that cross the
@@ -11,7 +12,9 @@ pub data Term { line: Line, is_added: Bool, total: Count?, amount: Int, subtotal
 // The terms come to `sum`, and `survivors` are the blanks that don't cancel out of them.
 pub data Ledger { terms: List<Term>, sum: Int, survivors: List<Place> }
 
-pub fn ledger_of(sheet: Sheet, argument: Argument) -> Ledger {
+pub fn ledger_of(sheet: Sheet, found: Argument) -> Ledger {
+  argument = shortened(sheet, found)
+
   // The sum has only the numbers that are in the table.
   published = sheet.ruling_out_zero(false)
   var terms = List<Term>()

@@ -45,6 +45,17 @@ pub fn Outline.is_subtotal(self, at: Int) -> Bool { at < @totals() and not @part
 
 pub fn Outline.is_sum(self, at: Int) -> Bool { at == @totals() or @is_subtotal(at) }
 
+// How many subtotals a line is under.
+pub fn Outline.depth(self, at: Size) -> Size {
+  var depth: Size = 0, whole = @whole_of(at)
+  while whole != @totals() {
+    depth += 1
+    whole = @wholes[whole]
+  }
+
+  depth
+}
+
 pub fn Outline.subtotals(self) -> List<Size> {
   List.filled_by(@totals(), at => Size(at)).filter(at => @is_subtotal(at))
 }
