@@ -5,6 +5,7 @@
 
 .junction circle { fill: var(--card); stroke: var(--foreground); stroke-width: 2 }
 .row-junction text { text-anchor: end }
+.network .within { fill: var(--muted-foreground); font-size: 11px }
 
 .pipe { fill: none; stroke: var(--line); stroke-width: 3.5; cursor: pointer }
 .pipe.drift-still:not(.chosen, :hover) { opacity: 0.55; stroke-width: 2.5 }

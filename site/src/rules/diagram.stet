@@ -1,80 +1,102 @@
 // Picks the part of the network to draw round a blank, and puts its rows and columns in order.
 import ./extremes { Extremes }
 import ./network { ends_of }
-import ./sheet { Place }
+import ./sheet { Axis, Line, Place, Sheet }
 
 // Any more would be a tangle.
 const most_links = 30
 const untangling_rounds = 6
 
 // Which way flow is sent through a blank, as the selected one goes from its smallest to its
-// largest.
+// largest. It's `to_column` if that's from a link's `start` to its `end`.
 pub type Drift = still | to_column | to_row
 
-pub data Link { key place: Place, drift: Drift }
+// A link runs from a row to a column, unless its blank is a subtotal, which joins two sums on the
+// same side.
+pub data Link { key place: Place, start: Line, end: Line, drift: Drift }
 
 // `rows` and `columns` are from the top down. `linked` also counts the blanks that weren't drawn.
-pub data Diagram { rows: List<Size>, columns: List<Size>, links: List<Link>, linked: Size }
+pub data Diagram { rows: List<Line>, columns: List<Line>, links: List<Link>, linked: Size }
 
 pub fn diagram_of(extremes: Extremes) -> Diagram {
-  var links = linked_blanks(extremes).map(place => Link { place, drift: drift_at(extremes, place) })
+  var links = linked_blanks(extremes)
   linked = links.size
   links.sort_by(link => link.drift == :still)
   links.truncate(most_links)
 
-  places = links.map(link => link.place)
-  var rows = distinct(places.map(place => place.row))
-  var columns = distinct(places.map(place => place.column))
+  var rows = lines_of(links, :row), columns = lines_of(links, :column)
   for _ in 0..untangling_rounds {
-    columns.sort_by(
-      column => mean_position(
-        places.filter(place => place.column == column).map(place => place.row),
-        rows,
-      )
-    )
-    rows.sort_by(
-      row => mean_position(
-        places.filter(place => place.row == row).map(place => place.column),
-        columns,
-      )
-    )
+    columns.sort_by(column => mean_position(column, links, rows))
+    rows.sort_by(row => mean_position(row, links, columns))
   }
 
   Diagram { rows, columns, links, linked }
 }
 
-// The blanks that can be reached from this one by way of shared rows and columns, nearest first.
-fn linked_blanks(extremes: Extremes) -> List<Place> {
-  var linked: List<Place> = [extremes.place]
-  var rest = extremes.sheet.blanks().filter(place => place != extremes.place)
-  loop {
-    rows = Set.of(linked.map(place => place.row))
-    columns = Set.of(linked.map(place => place.column))
-    next = rest.filter(place => rows.has(place.row) or columns.has(place.column))
-    if next.is_empty() { return linked }
-    rest.retain(place => not rows.has(place.row) and not columns.has(place.column))
-    linked.extend(next)
+// The names of the subtotals that are in the sums that are drawn, as their parts or their totals.
+pub fn Diagram.subtotals(self, sheet: Sheet) -> List<Text> {
+  var names = List<Text>()
+  for axis in Axis.all {
+    outline = sheet.outline(axis)
+    wholes = Set.of((if axis == :row { @columns } else { @rows }).map(line => line.whole))
+    for at in outline.subtotals() {
+      if wholes.has(at) or wholes.has(outline.whole_of(at)) { names.push(sheet.label(axis, at)) }
+    }
   }
+
+  names
 }
 
-fn drift_at(extremes: Extremes, place: Place) -> Drift {
+// The blanks that can be reached from this one by way of shared sums, nearest first.
+fn linked_blanks(extremes: Extremes) -> List<Link> {
+  var linked: List<Link> = [link_at(extremes, extremes.place)]
+  others = extremes.sheet.blanks().filter(place => place != extremes.place)
+  var rest = others.map(place => link_at(extremes, place))
+  var lines = Set<Line>(), done = 0
+  while done < linked.size {
+    for link in linked[done..] {
+      lines.add(link.start)
+      lines.add(link.end)
+    }
+
+    done = linked.size
+    linked.extend(rest.filter(link => lines.has(link.start) or lines.has(link.end)))
+    rest.retain(link => not lines.has(link.start) and not lines.has(link.end))
+  }
+
+  linked
+}
+
+fn link_at(extremes: Extremes, place: Place) -> Link {
+  (from, to) = ends_of(extremes.sheet, place)
+  (start, end) = if from.axis == :row { (from, to) } else { (to, from) }
   change = extremes.highest.at(place) - extremes.lowest.at(place)
-  if change == 0 { return :still }
-  leaves_row = ends_of(extremes.sheet, place).0.axis == :row
-  if (change > 0) == leaves_row { :to_column } else { :to_row }
+  if change == 0 { return Link { place, start, end, drift: :still } }
+  Link {
+    place,
+    start,
+    end,
+    drift: if (change > 0) == (start == from) { :to_column } else { :to_row },
+  }
 }
 
-fn distinct(lines: [Size]) -> List<Size> {
-  var found = List<Size>()
-  for line in lines.sorted() {
-    if found.last() != line { found.push(line) }
+fn lines_of(links: [Link], axis: Axis) -> List<Line> {
+  var found = List<Line>()
+  for link in links {
+    for line in [link.start, link.end] {
+      if line.axis == axis and not found.has(line) { found.push(line) }
+    }
   }
 
-  found
+  found.sorted_by(line => (line.at, line.whole))
 }
 
-// Fewer links cross if each line is level with its neighbours. The result is in hundredths.
-fn mean_position(neighbours: [Size], order: [Size]) -> Int {
-  100 * neighbours.sum(line => Int(order.find(line) else panic("every line is in the order")))
-    / neighbours.size
+// Fewer links cross if each line is level with its neighbours on the other side. The result is in
+// hundredths. A line that has none there goes last.
+fn mean_position(line: Line, links: [Link], other_side: [Line]) -> Int {
+  positions = links
+    .filter(link => link.start == line or link.end == line)
+    .filter_map(link => other_side.find(if link.start == line { link.end } else { link.start }))
+  if positions.is_empty() { return 100 * other_side.size }
+  100 * positions.sum(position => Int(position)) / positions.size
 }

@@ -1,4 +1,4 @@
-import ./helpers { at, sheet_of, x }
+import ./helpers { at, audit_of, sheet_of, small_nested_sheet, x }
 import ./network { Network }
 
 fn around_corner(rows: List<List<Int>>) -> Diagram {
@@ -15,4 +15,23 @@ test "flow goes round a square, and a blank that isn't linked to it is left out"
 test "a large network is cut short, but keeps the selected blank" {
   diagram = around_corner(List.filled(8, List.filled(8, x)))
   expect diagram.links.size == 30 and diagram.linked == 64 and diagram.links[0].place == at(0, 0)
+}
+
+test "with subtotals, each link joins two sums that have its blank, and flow that comes in goes out" (
+  seed: u32,
+) {
+  audit = audit_of(small_nested_sheet(seed, false))
+  for place, _ in audit.blanks {
+    extremes = audit.extremes(place) else panic("it's a blank")
+    diagram = diagram_of(extremes)
+    var gains = Map.of(diagram.rows + diagram.columns, line => (line, 0))
+    for link in diagram.links {
+      expect [link.start, link.end].all(line => audit.sheet.cells_of(line).has(link.place))
+      moved = (extremes.highest.at(link.place) - extremes.lowest.at(link.place)).abs()
+      gains[link.end] += if link.drift == :to_column { moved } else { -moved }
+      gains[link.start] -= if link.drift == :to_column { moved } else { -moved }
+    }
+
+    expect diagram.links[0].place == place and gains.all((_, gain) => gain == 0)
+  }
 }

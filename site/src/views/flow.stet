@@ -1,80 +1,113 @@
 // The flow network round the selected blank, with rows on the left and columns on the right.
 import ../desk
 import ../rules/audit { Audit }
-import ../rules/diagram { Diagram, diagram_of }
+import ../rules/diagram { Diagram, Link, diagram_of }
 import ../rules/extremes { Extremes }
-import ../rules/sheet { Place }
+import ../rules/sheet { Line, Sheet }
+import ./reasons { kinds_of_total, most_subtotals_unfolded }
 
 const width = 560
 const rows_x = 190
 const columns_x = 420
 const middle_x = (rows_x + columns_x) / 2
+const widest_arc = 150
 
 // These are in characters. The whole name is in a tooltip.
 const longest_row_name = 26
 const longest_column_name = 17
 
-fn height_of(diagram: Diagram) -> Int {
+// A sum within a subtotal has a second line of text, which names that.
+fn height_of(diagram: Diagram, sheet: Sheet) -> Int {
   count = max(diagram.rows.size, diagram.columns.size)
-  count * if count > 8 { 26 } else { 48 }
+  least = if (diagram.rows + diagram.columns).any(line => sheet.is_within_subtotal(line)) {
+    38
+  } else {
+    26
+  }
+
+  count * if count > 8 { least } else { 48 }
 }
 
-fn level(diagram: Diagram, side: [Size], line: Size) -> Int {
+data Point { x: Int, y: Int }
+
+fn point_of(diagram: Diagram, height: Int, line: Line) -> Point {
+  side = if line.axis == :row { diagram.rows[..] } else { diagram.columns[..] }
+  x = if line.axis == :row { rows_x } else { columns_x }
   position = side.find(line) else panic("the diagram has the lines of all its links")
-  height_of(diagram) * (2 * position + 1) / (2 * side.size)
+  Point { x, y: height * (2 * position + 1) / (2 * side.size) }
 }
 
-fn ends(diagram: Diagram, place: Place) -> (Int, Int) {
-  (level(diagram, diagram.rows, place.row), level(diagram, diagram.columns, place.column))
+// The curve is pulled toward `bend_x` at both of its ends.
+data Curve { from: Point, to: Point, bend_x: Int }
+
+fn curve_of(diagram: Diagram, height: Int, link: Link) -> Curve {
+  (from, to) = (point_of(diagram, height, link.start), point_of(diagram, height, link.end))
+  if from.x != to.x { return Curve { from, to, bend_x: middle_x } }
+  arc = min(50 + (from.y - to.y).abs() / 4, widest_arc)
+  Curve { from, to, bend_x: if from.x == rows_x { rows_x + arc } else { columns_x - arc } }
+}
+
+fn Curve.middle(self) -> Point {
+  Point { x: (@from.x + 6 * @bend_x + @to.x) / 8, y: (@from.y + @to.y) / 2 }
 }
 
 pub view FlowNetwork(audit: Audit, extremes: Extremes) {
   live diagram = diagram_of(extremes)
+  live height = height_of(@diagram, audit.sheet)
+  live subtotals = @diagram.subtotals(audit.sheet)
 
   <figure class="network">
-    <svg viewBox="0 0 {width} {height_of(@diagram)}" role="img" aria-label="The flow network">
+    <svg viewBox="0 0 {width} {@height}" role="img" aria-label="The flow network">
       // The selected blank comes first in the list, and has to be drawn on top.
       for link in @diagram.links.reversed() {
         bounds = audit.blanks.get(link.place) else continue
-        (from, to) = ends(@diagram, link.place)
+        Curve { from, to, bend_x } = curve_of(@diagram, @height, link)
         <path
           class="pipe shade-{bounds.tightness().name} drift-{link.drift.name}"
           class.chosen={link.place == extremes.place}
-          d="M {rows_x} {from} C {middle_x} {from} {middle_x} {to} {columns_x} {to}"
+          d="M {from.x} {from.y} C {bend_x} {from.y} {bend_x} {to.y} {to.x} {to.y}"
           role="presentation"
           on.click={desk.choose(link.place)}
         >
           <title>"{audit.sheet.name_of(link.place)}: {bounds.text()}"</title>
         </path>
       }
-      for row in @diagram.rows {
-        <Junction
-          name={audit.sheet.label(:row, row)}
-          is_row={true}
-          y={level(@diagram, @diagram.rows, row)}
-        />
+      for line in @diagram.rows + @diagram.columns key line {
+        <Junction sheet={audit.sheet} line={line} point={point_of(@diagram, @height, line)}/>
       }
-      for column in @diagram.columns {
-        <Junction
-          name={audit.sheet.label(:column, column)}
-          is_row={false}
-          y={level(@diagram, @diagram.columns, column)}
-        />
+      chosen = @diagram.links.first_where(link => link.place == extremes.place)
+      if chosen.map(link => curve_of(@diagram, @height, link).middle()) is some(middle) {
+        <text class="pipe-label" x={middle.x} y={middle.y}>{extremes.bounds.text()}</text>
       }
-      (left, right) = ends(@diagram, extremes.place)
-      <text class="pipe-label" x={middle_x} y={(left + right) / 2}>{extremes.bounds.text()}</text>
     </svg>
     <figcaption>{caption(extremes, @diagram)}</figcaption>
   </figure>
+  if not @subtotals.is_empty() {
+    <details class="subtotals-used" open={@subtotals.size <= most_subtotals_unfolded}>
+      <summary>"These sums use {@subtotals.size.with_noun("subtotal", "subtotals")}."</summary>
+      {@subtotals.join(", ")}
+    </details>
+  }
 }
 
-view Junction(name: Str, is_row: Bool, y: Int) {
-  <g class="junction" class.row-junction={is_row}>
-    <title>{name}</title>
-    <circle cx={if is_row { rows_x } else { columns_x }} cy={y} r="6"/>
-    <text x={if is_row { rows_x - 13 } else { columns_x + 13 }} y={y}>
-      {shortened(name, if is_row { longest_row_name } else { longest_column_name })}
-    </text>
+view Junction(sheet: Sheet, line: Line, point: Point) {
+  live is_row = line.axis == :row
+  live name = sheet.label(line.axis, line.at)
+  live within = "within {sheet.label(line.axis.other(), line.whole)}"
+  live longest: Size = if @is_row { longest_row_name } else { longest_column_name }
+  live x = if @is_row { point.x - 13 } else { point.x + 13 }
+
+  <g class="junction" class.row-junction={@is_row}>
+    <title>
+      {if sheet.is_within_subtotal(line) { "{@name} {@within}" } else { @name }}
+    </title>
+    <circle cx={point.x} cy={point.y} r="6"/>
+    if sheet.is_within_subtotal(line) {
+      <text x={@x} y={point.y - 7}>{shortened(@name, @longest)}</text>
+      <text class="within" x={@x} y={point.y + 8}>{shortened(@within, @longest + 5)}</text>
+    } else {
+      <text x={@x} y={point.y}>{shortened(@name, @longest)}</text>
+    }
   </g>
 }
 
@@ -84,11 +117,15 @@ fn shortened(name: Str, longest: Size) -> Text {
 
 fn caption(extremes: Extremes, diagram: Diagram) -> Text {
   var text = "Each line is a blank, which carries its count between a row and a column. "
+  if diagram.links.any(link => link.start.axis == link.end.axis) {
+    text += "A blank subtotal carries the sum of its parts on to the sum that it's a part of. "
+  }
+
   if extremes.sheet.rules_out_zero { text += "No blank is 0, so each has to carry at least 1. " }
   if extremes.bounds.tightness() == :exposed {
     text += "No flow can be sent round a loop through this one, so it can't change."
   } else {
-    text += "Sending flow round the dashed lines changes this one, and leaves every published total as it is."
+    text += "Sending flow round the dashed lines changes this one, and leaves every published {kinds_of_total(extremes.sheet)} as it is."
   }
 
   if diagram.links.size < diagram.linked {

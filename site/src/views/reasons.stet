@@ -4,11 +4,10 @@ import ../rules/ledger { Ledger, Reason, Term, reasons_for }
 import ../rules/sheet { Place, Sheet }
 
 const most_blanks_named = 3
-const most_subtotals_unfolded = 4
+pub const most_subtotals_unfolded = 4
 
 pub view Reasons(extremes: Extremes) {
   live reasons = reasons_for(extremes)
-  live kinds = if extremes.sheet.subtotal_count() > 0 { "subtotal and total" } else { "total" }
 
   <div class="reasons">
     if @reasons.all(reason => reason.limit == :at_most) {
@@ -35,7 +34,7 @@ pub view Reasons(extremes: Extremes) {
       <article>
         <h3>"Why it has no upper limit"</h3>
         <p>
-          "It can grow along with other blanks, and every {@kinds} that would show that is blank too."
+          "It can grow along with other blanks, and every {kinds_of_total(extremes.sheet)} that would show that is blank too."
         </p>
       </article>
     }
@@ -100,6 +99,11 @@ pub view SubtotalsUsed(sheet: Sheet, term: Term) {
       "This counts {@names.join(" and ")}, and not {if @names.size == 1 { "its" } else { "their" }} parts."
     </div>
   }
+}
+
+// What a sentence about all of a sheet's sums calls them.
+pub fn kinds_of_total(sheet: Sheet) -> Str {
+  if sheet.subtotal_count() > 0 { "subtotal and total" } else { "total" }
 }
 
 pub fn kind_of_total(sheet: Sheet, term: Term) -> Str {
