@@ -10,6 +10,7 @@
 :root {
   --radius: 8px;
   --font-heading: "Iowan Old Style", Charter, Georgia, "Liberation Serif", serif;
+  --subtotal: light-dark(#f6f1e4, #26231c);
   --paper: light-dark(#f7f4ee, #151412);
 }
 

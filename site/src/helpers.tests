@@ -25,6 +25,7 @@ pub fn open_pasted(table: Str) -> BrowserTab {
   tab
 }
 
-pub const regions = "Geo,A,B,Total / Atlantic,4,8,12 / .NS,x,x,5 / .NB,x,x,7 / ON,x,x,30 / Canada,25,17,42"
+pub const regions =
+  "Geo,A,B,Total / Atlantic,4,8,12 / .NS,x,x,5 / .NB,x,x,7 / ON,x,x,30 / Canada,25,17,42"
 
 pub const sectors = "Geo,Food [311],Paper [322],Manufacturing [31-33],Mining [21],Total / MB,x,x,9,x,12 / AB,x,x,x,x,30 / Total,6,14,20,22,42"

@@ -73,7 +73,7 @@ html, body { background: var(--paper) }
 dialog.editor { width: min(52rem, 100vw - 1.5rem); max-width: none }
 .editor form { max-width: none }
 .editor h2 { font-family: var(--font-heading); font-size: 1.35rem }
-.editor textarea { width: 100%; height: min(45vh, 22rem); field-sizing: fixed; overflow: auto; font: 0.8125rem/1.5 ui-monospace, monospace; white-space: pre; tab-size: 14 }
+.editor textarea { width: 100%; height: min(35vh, 22rem); field-sizing: fixed; overflow: auto; font: 0.8125rem/1.5 ui-monospace, monospace; white-space: pre; tab-size: 14 }
 .editor .preview { min-height: 2.8em; overflow-wrap: anywhere }
-.editor .marking { font-size: 0.875rem }
-.editor .marking :is(ul, li) { margin-block: 0.15rem 0 }
+.editor p.muted { margin-block: 0 }
+.editor .marking :is(p, ul, li) { margin-block: 0 }

@@ -11,7 +11,19 @@
 .cross-table td { padding: 2px }
 .cross-table td:first-child { padding-inline: 0.25rem 0.5rem; line-height: 1.15 }
 .cross-table td:first-child span { display: block; width: max-content; max-width: min(13em, 23vw); overflow-wrap: anywhere }
+.cross-table :is(.subtotal, .subtotal td) { background: var(--subtotal); font-weight: 700 }
 .cross-table :is(td:last-child, .totals td) { background: var(--secondary); font-weight: 600 }
+
+/* A part has a rule beside it for each subtotal that it's under. */
+.row-name {
+  padding-inline-start: calc(var(--depth) * 0.85em);
+  background: repeating-linear-gradient(to right, transparent 0 0.2em, var(--input) 0 calc(0.2em + 1px), transparent 0 0.85em)
+    0 0 / calc(var(--depth) * 0.85em) 100% no-repeat;
+}
+.part-of { display: block; color: var(--muted-foreground); font-size: 0.8em; font-weight: 400 }
+.row-name .part-of { width: max-content; max-width: min(16em, 23vw); overflow-wrap: anywhere }
+.row-name.evident { position: relative }
+.row-name.evident .part-of { position: absolute; width: 1px; height: 1px; overflow: hidden; clip-path: inset(50%) }
 
 @media screen {
   .cross-table { max-height: max(72vh, 30rem) }

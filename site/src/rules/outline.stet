@@ -56,6 +56,16 @@ pub fn Outline.depth(self, at: Size) -> Size {
   depth
 }
 
+// Whether the nearest line before this one that's less deep is the subtotal that it's a part of.
+pub fn Outline.follows_its_whole(self, at: Size) -> Bool {
+  depth = @depth(at)
+  for earlier in reverse 0..at {
+    if @depth(earlier) < depth { return earlier == @whole_of(at) }
+  }
+
+  false
+}
+
 pub fn Outline.subtotals(self) -> List<Size> {
   List.filled_by(@totals(), at => Size(at)).filter(at => @is_subtotal(at))
 }

@@ -27,7 +27,9 @@ pub view CompletedTables(extremes: Extremes) {
         <span><i class="filled moved"></i>"changes with it"</span>
       }
       <span><i class="filled"></i>"other blanks"</span>
-      <span>"Every published cell and total is kept."</span>
+      <span>
+        "Every published cell{if extremes.sheet.subtotal_count() > 0 { ", subtotal" } else { "" }} and total is kept."
+      </span>
     </p>
   </div>
 }

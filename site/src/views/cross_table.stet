@@ -1,8 +1,11 @@
 // A sheet's rows and columns under their names. The caller draws what's in each cell.
 import fields
 import extra/data_table
-import ../rules/sheet { Place, Sheet }
+import ../rules/sheet { Axis, Place, Sheet }
 import ./scrolling { reveal_target }
+
+// Any more would leave a phone no room for the counts.
+const most_indents = 4
 
 data NamedRow { position: Size, name: Text }
 NamedRow is fields.Fields
@@ -11,7 +14,13 @@ NamedRow is fields.Fields
 fn columns_of(sheet: Sheet) -> List<data_table.Column> {
   [data_table.column("name", "", sortable: false)] + List.filled_by(
     sheet.width(),
-    at => data_table.column("{at}", sheet.label(:column, at), numeric: true, has_data: false),
+    at => data_table.column(
+      "{at}",
+      sheet.label(:column, at),
+      numeric: true,
+      cell_class: if sheet.column_outline.is_subtotal(at) { "subtotal" } else { none },
+      has_data: false,
+    ),
   )
 }
 
@@ -38,6 +47,17 @@ pub view CrossTable(id: HtmlName, sheet: Sheet, label: Str, target: Place?, entr
     cards={false}
     class="cross-table pin-first"
   >
+    view header(index, column) {
+      outline = sheet.column_outline
+      if column.field.to_int() is some(at) and at < outline.totals() and outline.has_subtotals() {
+        <th scope="col" class="numeric" class.subtotal={outline.is_subtotal(at)}>
+          <span>{column.label}</span>
+          <PartOf sheet={sheet} axis={:column} at={Size(at)}/>
+        </th>
+      } else {
+        <data_table.Header table={@table} index={index} column={column}/>
+      }
+    }
     view body() {
       <data_table.Rows table={@table}>
         view row(index, row) {
@@ -66,14 +86,34 @@ view CrossRow(
     index={index}
     row={row}
     class.totals={row.record.position == sheet.row_outline.totals()}
+    class.subtotal={sheet.row_outline.is_subtotal(row.record.position)}
   >
     view cell(named, field) {
       if field.to_int() is some(column) {
         place = Place { row: named.position, column: Size(column) }
         if sheet.has(place) { entry(place) }
       } else {
-        <span>{named.name}</span>
+        <RowName sheet={sheet} row={named}/>
       }
     }
   </data_table.TableRow>
+}
+
+// If a row is listed under its subtotal, an indent says it all. One with a code may be anywhere.
+view RowName(sheet: Sheet, row: NamedRow) {
+  live depth = sheet.row_outline.depth(row.position)
+  live is_evident = @depth <= most_indents and sheet.row_outline.follows_its_whole(row.position)
+
+  <div class="row-name" class.evident={@is_evident} style.--depth="{min(@depth, most_indents)}">
+    <span>{row.name}</span>
+    <PartOf sheet={sheet} axis={:row} at={row.position}/>
+  </div>
+}
+
+view PartOf(sheet: Sheet, axis: Axis, at: Size) {
+  live whole = sheet.outline(axis).whole_of(at)
+
+  if sheet.outline(axis).is_subtotal(@whole) {
+    <small class="part-of">"part of {sheet.label(axis, @whole)}"</small>
+  }
 }

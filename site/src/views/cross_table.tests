@@ -1,5 +1,5 @@
 import test_tabs { BrowserTab, css, open_tab, wait }
-import ../helpers { cell }
+import ../helpers { cell, open_pasted, regions, sectors, shown }
 
 with test_tabs
 
@@ -75,4 +75,34 @@ test "the arrow keys never leave the selected cell under the names or the totals
 
   tab.press("ctrl+end")
   expect tab.is_focused(cell(60, 20))
+}
+
+test "subtotal rows stand out over their indented parts, in the completed tables too" {
+  tab = open_pasted(regions)
+  tab.click(cell(1, 0))
+  for id in boxes {
+    expect shown(tab, "{id} td:first-child span") == "Atlantic NS NB ON Canada"
+    expect shown(tab, "{id} tr.subtotal span:not(.cell)") == "Atlantic"
+    lefts = tab.bounding_boxes(css("{id} td:first-child span")).map(name => name.x)
+    expect lefts[0] < lefts[1] and lefts[1] == lefts[2] and lefts[3] == lefts[0]
+  }
+}
+
+test "a column says what it's a part of, and keeps its pasted place" {
+  tab = open_pasted(sectors)
+  tab.click(cell(0, 0))
+  for id in boxes {
+    expect shown(tab, "{id} th :is(span, small)").trim()
+      == "Food [311] part of Manufacturing [31-33] Paper [322] part of Manufacturing [31-33] Manufacturing [31-33] Mining [21] Total"
+    expect shown(tab, "{id} th.subtotal") == "Manufacturing [31-33]"
+    expect shown(tab, "{id} td.subtotal").ends_with("9 11 20")
+  }
+}
+
+test "so does a row, unless it's listed under its subtotal" {
+  tab = open_pasted(
+    "Geo,A,Total / Mines [21],1,1 / Oil [211],x,x / Food [311],x,x / Goods [31-33],2,2 / Total,3,3"
+  )
+  expect shown(tab, "#published-table .row-name:not(.evident) :is(span, small)")
+    == "Mines [21] Food [311] part of Goods [31-33] Goods [31-33] Total"
 }

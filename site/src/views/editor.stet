@@ -14,7 +14,10 @@ fn preview_of(text: Str) -> Preview {
   blanks = reading.sheet.blanks().size.with_noun("blank", "blanks")
   var found = "Found {rows} and {columns}, their totals, and {blanks}."
   subtotals = reading.sheet.subtotal_count()
-  if subtotals > 0 { found += " That includes {subtotals.with_noun("subtotal", "subtotals")}." }
+  if subtotals > 0 {
+    found += " That includes {subtotals.with_noun("subtotal", "subtotals")}."
+  }
+
   :readable(([found] + reading.notes).join(" "))
 }
 
@@ -60,7 +63,9 @@ pub view Editor(source: Source) {
         "Call each of those “Total”, and write x in each confidential cell."
       </p>
       <div class="muted marking">
-        <p>"Keep any subtotals, in the rows or in the columns, and mark their parts in one of two ways."</p>
+        <p>
+          "Keep any subtotals, in the rows or in the columns, and mark their parts in one of two ways."
+        </p>
         <ul>
           <li>
             <b>"Dots. "</b>

@@ -82,7 +82,7 @@ view SubtotalCount(sheet: Sheet) {
   live count = sheet.subtotal_count()
 
   if @count > 0 {
-    <b class="subtotal-count">"{@count.with_noun("subtotal", "subtotals")} counted. "</b>
+    <b class="subtotal-count">"The check counted {@count.with_noun("subtotal", "subtotals")}. "</b>
   }
 }
 

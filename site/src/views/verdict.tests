@@ -7,7 +7,7 @@ fn verdict(tab: BrowserTab) -> Text { shown(tab, ".verdict :is(h2, .subtotal-cou
 
 test "a region's subtotal gives away blanks that hold without it" {
   tab = open_pasted(regions)
-  expect verdict(tab) == "No. The totals give away 2 of 6 blanks. 1 subtotal counted."
+  expect verdict(tab) == "No. The totals give away 2 of 6 blanks. The check counted 1 subtotal."
   expect shown(tab, ".blank") == "0–4 1–5 0–4 3–7 21 9"
   tab.click(cell(3, 0))
   expect shown(tab, ".suggestion p")
@@ -21,7 +21,7 @@ test "a region's subtotal gives away blanks that hold without it" {
 
 test "a sector's subtotal is found by its code, and its blank is treated like any other" {
   tab = open_pasted(sectors)
-  expect verdict(tab) == "No. The totals give away 3 of 7 blanks. 1 subtotal counted."
+  expect verdict(tab) == "No. The totals give away 3 of 7 blanks. The check counted 1 subtotal."
   expect shown(tab, ".blank") == "0–6 3–9 3 0–6 5–11 11 19"
   tab.click("AB, Manufacturing [31-33]: exposed blank, 11")
   expect shown(tab, "#lowest .target") == "11"
@@ -44,7 +44,8 @@ test "nested subtotals give the same answers after Copy or Edit" {
     tab.click("Check the blanks")
   }
 
-  expect verdict(tab) == "Yes. The totals give away none of the 10 blanks. 2 subtotals counted."
+  expect verdict(tab)
+    == "Yes. The totals give away none of the 10 blanks. The check counted 2 subtotals."
   expect shown(tab, ".blank") == "7–15 15–23 7–15 5–13 0–8 0–8 0–8 2–10 0–8 32–40"
   flip_switch(tab)
   expect shown(tab, "#cell-0-0") == "9–14"
@@ -96,7 +97,7 @@ test "a suggestion blanks a 0 before a subtotal, unless no blank is 0" {
 test "in the example, only a subtotal gives a blank away" {
   tab = open_tab("/")
   open_example(tab, "A subtotal that gives one away")
-  expect verdict(tab) == "No. The totals give away 1 of 11 blanks. 2 subtotals counted."
+  expect verdict(tab) == "No. The totals give away 1 of 11 blanks. The check counted 2 subtotals."
   tab.click("Edit")
   rows = tab.value("Table")
     .lines()
