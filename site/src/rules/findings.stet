@@ -19,8 +19,8 @@ pub Finding is fields.Fields
 spec fn is_true_to(audit: Audit, finding: Finding) -> Bool {
   place = finding.place
   audit.sheet.has(place)
-    and finding.row == audit.sheet.label(:row, place.row)
-    and finding.column == audit.sheet.label(:column, place.column)
+    and finding.row == audit.sheet.row_labels[place.row]
+    and finding.column == audit.sheet.column_labels[place.column]
     and audit.blanks.get(place) is some(bounds)
     and finding.smallest == bounds.low
     and finding.largest == bounds.high
@@ -43,8 +43,8 @@ pub fn findings_of(audit: Audit) -> List<Finding> {
 
   var findings = audit.blanks.map((place, bounds) => Finding {
     place,
-    row: audit.sheet.label(:row, place.row),
-    column: audit.sheet.label(:column, place.column),
+    row: audit.sheet.row_labels[place.row],
+    column: audit.sheet.column_labels[place.column],
     smallest: bounds.low,
     largest: bounds.high,
     status: bounds.tightness().label,

@@ -1,9 +1,10 @@
 // Reads a table that was pasted from a spreadsheet or saved as CSV.
 import csv
 import unicode
+import ./labels { stand_in_name }
 import ./marks { codes_above, codes_in, dots_in }
 import ./outline { Outline }
-import ./sheet { Axis, Count, Sheet, stand_in_name }
+import ./sheet { Axis, Count, Sheet }
 import ./wording {
   is_blank_mark, is_entry, looks_like_total, names_the_whole, read_count, says_subtotal, says_total,
 }

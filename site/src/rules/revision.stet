@@ -3,8 +3,8 @@ import ./sheet { Place, Sheet }
 
 // Where those `places` are in the edited sheet, if they're still there.
 pub fn follow(places: [Place], before: Sheet, after: Sheet) -> List<Place> {
-  rows = positions(before.row_names, after.row_names)
-  columns = positions(before.column_names, after.column_names)
+  rows = positions(before.row_labels, after.row_labels)
+  columns = positions(before.column_labels, after.column_labels)
   places.filter_map(place => Place { row: try rows[place.row], column: try columns[place.column] })
 }
 

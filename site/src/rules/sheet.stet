@@ -1,5 +1,5 @@
 // A table as it would be published, with some of its cells blanked out.
-import ./marks { without_dots }
+import ./labels { heading, labels_for }
 import ./outline { Outline }
 
 // The limit keeps the sum of a whole table far inside an Int.
@@ -29,12 +29,15 @@ pub fn Line.total(self) -> Place { @place(@whole) }
 
 // The last row and the last column hold the totals. A blank is none, and a total may be blank too.
 pub type Sheet {
-  // These have any dots that they were pasted with. `label` gives a name as it's shown.
+  // These have any dots that they were pasted with.
   pub readonly row_names: List<Text>,
   pub readonly column_names: List<Text>,
   pub readonly cells: List<List<Count?>>,
   pub readonly row_outline: Outline,
   pub readonly column_outline: Outline,
+  // What each line is called away from the table.
+  pub readonly row_labels: List<Text>,
+  pub readonly column_labels: List<Text>,
   // Whether readers know that no blank is 0.
   pub readonly rules_out_zero: Bool = false,
 }
@@ -42,6 +45,7 @@ pub type Sheet {
   claim @cells.size == @row_names.size
   claim every row in @cells { row.size == @column_names.size }
   claim @row_outline.size() == @row_names.size and @column_outline.size() == @column_names.size
+  claim @row_labels.size == @row_names.size and @column_labels.size == @column_names.size
   // With subtotals both ways, a table isn't a flow network.
   claim not (@row_outline.has_subtotals() and @column_outline.has_subtotals())
 
@@ -54,7 +58,9 @@ pub fn Sheet.from(
   if row_names.size < 2 or column_names.size < 2 or cells.size != row_names.size { return none }
   if cells.any(row => row.size != column_names.size) { return none }
   (row_outline, column_outline) = (Outline.flat(row_names.size), Outline.flat(column_names.size))
-  Sheet { row_names, column_names, cells, row_outline, column_outline }
+  row_labels = labels_for(row_names, row_outline, :row)
+  column_labels = labels_for(column_names, column_outline, :column)
+  Sheet { row_names, column_names, cells, row_outline, column_outline, row_labels, column_labels }
 }
 
 // Returns none if that would give it subtotals both ways.
@@ -62,7 +68,9 @@ pub fn Sheet.outlined(self, take row_outline: Outline, take column_outline: Outl
   require row_outline.size() == @height() and column_outline.size() == @width()
 
   if row_outline.has_subtotals() and column_outline.has_subtotals() { return none }
-  Sheet { ..self, row_outline, column_outline }
+  row_labels = labels_for(@row_names, row_outline, :row)
+  column_labels = labels_for(@column_names, column_outline, :column)
+  Sheet { ..self, row_outline, column_outline, row_labels, column_labels }
 }
 
 pub fn Sheet.height(self) -> Size { @row_names.size }
@@ -152,13 +160,12 @@ pub fn Sheet.is_subtotal(self, place: Place) -> Bool {
   @row_outline.is_subtotal(place.row) or @column_outline.is_subtotal(place.column)
 }
 
-pub fn Sheet.label(self, axis: Axis, at: Size) -> Text {
-  name = without_dots(if axis == :row { @row_names[at] } else { @column_names[at] })
-  if name.is_empty() { stand_in_name(axis, at) } else { name }
+pub fn Sheet.heading(self, axis: Axis, at: Size) -> Text {
+  heading(if axis == :row { @row_names } else { @column_names }, axis, at)
 }
 
-pub fn stand_in_name(axis: Axis, at: Int) -> Text {
-  if axis == :row { "Row {at + 1}" } else { "Column {at + 1}" }
+pub fn Sheet.label(self, axis: Axis, at: Size) -> Text {
+  if axis == :row { @row_labels[at] } else { @column_labels[at] }
 }
 
 pub fn Sheet.name_of(self, place: Place) -> Text {
@@ -179,6 +186,7 @@ pub fn Sheet.describe(self, line: Line) -> Text {
 pub fn Sheet.with_blanks(self, places: [Place]) -> Sheet {
   claim result.row_names == @row_names and result.column_names == @column_names
   claim result.row_outline == @row_outline and result.column_outline == @column_outline
+  claim result.row_labels == @row_labels and result.column_labels == @column_labels
   claim result.rules_out_zero == @rules_out_zero
   claim every place: Place {
     if @has(place) {
@@ -194,6 +202,8 @@ pub fn Sheet.with_blanks(self, places: [Place]) -> Sheet {
     cells,
     row_outline: @row_outline,
     column_outline: @column_outline,
+    row_labels: @row_labels,
+    column_labels: @column_labels,
     rules_out_zero: @rules_out_zero,
   }
 }

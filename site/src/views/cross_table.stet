@@ -16,7 +16,7 @@ fn columns_of(sheet: Sheet) -> List<data_table.Column> {
     sheet.width(),
     at => data_table.column(
       "{at}",
-      sheet.label(:column, at),
+      sheet.heading(:column, at),
       numeric: true,
       cell_class: if sheet.column_outline.is_subtotal(at) { "subtotal" } else { none },
       has_data: false,
@@ -27,7 +27,7 @@ fn columns_of(sheet: Sheet) -> List<data_table.Column> {
 // The table scrolls to its `target`, whose entry needs the class of that name.
 pub view CrossTable(id: HtmlName, sheet: Sheet, label: Str, target: Place?, entry: view(Place)) {
   live rows =
-    List.filled_by(sheet.height(), at => NamedRow { position: at, name: sheet.label(:row, at) })
+    List.filled_by(sheet.height(), at => NamedRow { position: at, name: sheet.heading(:row, at) })
   live columns = columns_of(sheet)
   live table = data_table.table(@rows, row => "{row.position}", @columns, is_paged: false)
 
@@ -114,6 +114,6 @@ view PartOf(sheet: Sheet, axis: Axis, at: Size) {
   live whole = sheet.outline(axis).whole_of(at)
 
   if sheet.outline(axis).is_subtotal(@whole) {
-    <small class="part-of">"part of {sheet.label(axis, @whole)}"</small>
+    <small class="part-of">"part of {sheet.heading(axis, @whole)}"</small>
   }
 }

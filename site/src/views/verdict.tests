@@ -114,3 +114,12 @@ test "the editor and the warning about plain names both say how to mark parts" {
     expect advice.contains("dot before") and advice.contains("“Food [311]” is a part of")
   }
 }
+
+test "parts with the same name can be told apart away from the table" {
+  tab = open_pasted("Geo,A,Total / West,3,3 / .Small,x,3 / East,4,4 / .Small,x,4 / Total,7,7")
+  expect shown(tab, "#published-table td:first-child span") == "West Small East Small Total"
+  expect shown(tab, ".inspector h2") == "Small (West), A"
+  tab.click("Download")
+  expect tab.downloads()[0].text().lines()[1..]
+    == ["Small (West),A,3,3,Exposed", "Small (East),A,4,4,Exposed"]
+}
