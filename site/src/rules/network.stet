@@ -46,11 +46,12 @@ fn direction(sheet: Sheet, line: Line) -> Sign {
 // How much more the blanks have to carry out of a line than into it.
 fn supply(sheet: Sheet, line: Line) -> Int { direction(sheet, line) * left_in(sheet, line) }
 
+// A network is copied for each blank, and only its flows change. The pipes are in reading order.
 pub type Network {
-  lines: List<Line>,
-  pipes: List<Pipe>,
+  lines: Frozen<List<Line>>,
+  pipes: Frozen<List<Pipe>>,
+  pipes_at: Frozen<List<List<Size>>>,
   flows: List<Int>,
-  pipes_at: List<List<Size>>,
 }
 
 // No flow meets the totals, for this reason.
@@ -92,7 +93,12 @@ fn Network.empty(sheet: Sheet) -> Network {
     pipes_at[pipe.to].push(index)
   }
 
-  Network { flows: List.filled(pipes.size, 0), lines, pipes, pipes_at }
+  Network {
+    flows: List.filled(pipes.size, 0),
+    lines: Frozen.of(lines),
+    pipes: Frozen.of(pipes),
+    pipes_at: Frozen.of(pipes_at),
+  }
 }
 
 // Of the groups of lines that can't be balanced, the smallest is the easiest to check by hand.

@@ -70,13 +70,13 @@ fn cheapest_detour(
   claim if result is some(detour) { is_allowed(sheet, detour) }
 
   var frontier = Map<Line, Detour>(), settled = Set<Line>()
+  var queue = Heap<(Cost, Line)>.of([(Cost {}, source)], is_sooner)
   frontier[source] = Detour {}
   loop {
     invariant every _, detour in frontier { is_allowed(sheet, detour) }
 
-    ends = frontier.map((end, detour) => (detour.cost, end))
-    (_, node) = try ends.min_by(((cost, end)) => (cost, Int(end.axis), end.at, end.whole))
-    detour = try frontier.swap_remove(node)
+    (_, node) = try queue.pop(is_sooner)
+    detour = frontier.swap_remove(node) else continue
     if node == sink { return detour }
     settled.add(node)
 
@@ -90,9 +90,16 @@ fn cheapest_detour(
 
       longer = detour.through(sheet, place)
       if frontier.get(next) is some(known) and known.cost <= longer.cost { continue }
+      queue.push((longer.cost, next), is_sooner)
       frontier[next] = longer
     }
   }
+}
+
+fn is_sooner(one: (Cost, Line), other: (Cost, Line)) -> Bool {
+  if one.0 != other.0 { return one.0 < other.0 }
+  (a, b) = (one.1, other.1)
+  (Int(a.axis), a.at, a.whole) < (Int(b.axis), b.at, b.whole)
 }
 
 fn Detour.through(self, sheet: Sheet, place: Place) -> Detour {

@@ -5,7 +5,7 @@ part of network
 const sample_rise = 1000
 
 fn Network.pipe_index(self, place: Place) -> Size {
-  @pipes.find_where(pipe => pipe.place == place) else panic("every blank has a pipe")
+  @pipes.partition_point(pipe => (pipe.place.row, pipe.place.column) < (place.row, place.column))
 }
 
 // Makes a blank as small as it can be. Returns what stops it there, or none if its pipe is empty.
