@@ -4,7 +4,7 @@
 //
 // If no blank is 0, each is sure to hold 1, and an argument is about what they hold beyond that.
 import ./completion { Guess, completes, filled }
-import ./outline { Outline }
+import ./outline { Outline, parts_among }
 import ./sheet { Line, Place, Sheet }
 
 part argument_proof
@@ -67,8 +67,8 @@ pub fn Argument.weight(self, sheet: Sheet, row: Int, column: Int) -> Int {
 // A cell counts for the sum that it's a part of, and against any that it's the total of.
 fn share(signs: [List<Sign>], outline: Outline, at: Int, crossing: Int) -> Int {
   is_part = 0 <= crossing < outline.wholes.size
-  as_part: Int = if is_part { sign_in(signs, outline.wholes[crossing], at) } else { 0 }
-  as_part - sign_in(signs, crossing, at)
+  for_whole: Int = if is_part { sign_in(signs, outline.wholes[crossing], at) } else { 0 }
+  for_whole - sign_in(signs, crossing, at)
 }
 
 // What a cell is sure to hold.

@@ -77,6 +77,135 @@ proof fn line_balances(
   }
 
   claim range_list(0, outline.size()).sum(term) == range_list(0, outline.size()).sum(signed_gap)
+
+  lines = range_list(0, outline.size())
+  prove every whole in lines {
+    lines.sum(part => as_part(outline, signs, at, whole, part, all(part) - shown(part)))
+      == signed_gap(whole) + sign_in(signs, whole, at) * (all(whole) - shown(whole))
+  } by {
+    parts_counted(
+      outline,
+      signs,
+      at,
+      whole,
+      all,
+      shown,
+      part => as_part(outline, signs, at, whole, part, all(part) - shown(part)),
+    )
+  }
+
+  prove every part in lines {
+    lines.sum(whole => as_part(outline, signs, at, whole, part, all(part) - shown(part)))
+      == term(part) + sign_in(signs, part, at) * (all(part) - shown(part))
+  } by {
+    counted_once(outline, signs, at, part, all(part) - shown(part), outline.size())
+  }
+
+  sum_by_rows_or_columns(
+    lines,
+    lines,
+    (whole, part) => as_part(outline, signs, at, whole, part, all(part) - shown(part)),
+    whole => signed_gap(whole) + sign_in(signs, whole, at) * (all(whole) - shown(whole)),
+    part => term(part) + sign_in(signs, part, at) * (all(part) - shown(part)),
+  )
+  same_difference(
+    outline.size(),
+    signed_gap,
+    term,
+    whole => signed_gap(whole) + sign_in(signs, whole, at) * (all(whole) - shown(whole)),
+    part => term(part) + sign_in(signs, part, at) * (all(part) - shown(part)),
+  )
+}
+
+// What a cell with this value gives to one sum, which is nothing unless it's a part of that.
+spec fn as_part(
+  outline: Outline,
+  signs: [List<Sign>],
+  at: Int,
+  whole: Int,
+  part: Int,
+  value: Int,
+) -> Int {
+  is_part = 0 <= part < outline.wholes.size and outline.wholes[part] == whole
+  if is_part { sign_in(signs, whole, at) * value } else { 0 }
+}
+
+proof fn parts_counted(
+  outline: Outline,
+  signs: [List<Sign>],
+  at: Int,
+  whole: Int,
+  all: fn(Int) -> Int,
+  shown: fn(Int) -> Int,
+  given: fn(Int) -> Int,
+) {
+  require 0 <= whole < outline.size()
+  require every part in 0..outline.size() {
+    given(part) == as_part(outline, signs, at, whole, part, all(part) - shown(part))
+  }
+
+  claim range_list(0, outline.size()).sum(given)
+    == sign_in(signs, whole, at)
+      * (outline.parts[whole].sum(i => all(i)) - outline.parts[whole].sum(i => shown(i)))
+
+  first_parts_counted(outline, signs, at, whole, all, shown, given, outline.wholes.size)
+}
+
+proof fn first_parts_counted(
+  outline: Outline,
+  signs: [List<Sign>],
+  at: Int,
+  whole: Int,
+  all: fn(Int) -> Int,
+  shown: fn(Int) -> Int,
+  given: fn(Int) -> Int,
+  size: Int,
+) {
+  require 0 <= size <= outline.wholes.size
+  require every part in 0..size {
+    given(part) == as_part(outline, signs, at, whole, part, all(part) - shown(part))
+  }
+
+  spec parts = parts_among(outline.wholes, whole, size)
+  claim range_list(0, size).sum(given)
+    == sign_in(signs, whole, at) * (parts.sum(i => all(i)) - parts.sum(i => shown(i)))
+
+  if size > 0 {
+    first_parts_counted(outline, signs, at, whole, all, shown, given, size - 1)
+  }
+}
+
+proof fn counted_once(
+  outline: Outline,
+  signs: [List<Sign>],
+  at: Int,
+  part: Int,
+  value: Int,
+  size: Int,
+) {
+  require size >= 0
+  claim range_list(0, size).sum(whole => as_part(outline, signs, at, whole, part, value))
+    == if 0 <= part < outline.wholes.size and outline.wholes[part] < size {
+      sign_in(signs, outline.wholes[part], at) * value
+    } else {
+      0
+    }
+
+  if size > 0 { counted_once(outline, signs, at, part, value, size - 1) }
+}
+
+proof fn same_difference(
+  size: Int,
+  f: fn(Int) -> Int,
+  g: fn(Int) -> Int,
+  more_f: fn(Int) -> Int,
+  more_g: fn(Int) -> Int,
+) {
+  require size >= 0 and every i in 0..size { more_f(i) - f(i) == more_g(i) - g(i) }
+  claim range_list(0, size).sum(more_f) - range_list(0, size).sum(f)
+    == range_list(0, size).sum(more_g) - range_list(0, size).sum(g)
+
+  if size > 0 { same_difference(size - 1, f, g, more_f, more_g) }
 }
 
 spec fn row_term(sheet: Sheet, argument: Argument, guess: Guess, r: Int, c: Int) -> Int {

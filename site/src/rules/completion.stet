@@ -1,4 +1,5 @@
 // What it means to fill in a sheet. Every claim about the range of a blank rests on `completes`.
+import ./outline { parts_among }
 import ./sheet { Place, Sheet }
 
 // A number for every cell of a sheet, totals included.
@@ -53,6 +54,7 @@ pub spec fn meets_totals(sheet: Sheet, guess: Guess) -> Bool {
 
 // In each row, the total and every subtotal is the sum of its parts.
 pub spec fn adds_up_across(sheet: Sheet, guess: Guess) -> Bool {
+  opaque
   every whole in 0..sheet.width() {
     every r in 0..sheet.height() {
       if sheet.column_outline.is_sum(whole) {
@@ -63,6 +65,7 @@ pub spec fn adds_up_across(sheet: Sheet, guess: Guess) -> Bool {
 }
 
 pub spec fn adds_up_down(sheet: Sheet, guess: Guess) -> Bool {
+  opaque
   every whole in 0..sheet.height() {
     every c in 0..sheet.width() {
       if sheet.row_outline.is_sum(whole) {
@@ -70,6 +73,35 @@ pub spec fn adds_up_down(sheet: Sheet, guess: Guess) -> Bool {
       }
     }
   }
+}
+
+// The harm would be to show a table in which a part is more than the subtotal that it's in.
+pub proof fn no_part_passes_its_whole(sheet: Sheet, guess: Guess, place: Place) {
+  require completes(sheet, guess) and sheet.has(place)
+  claim guess.at(place) <= filled(guess, sheet.row_outline.whole_of(place.row), place.column)
+  claim guess.at(place) <= filled(guess, place.row, sheet.column_outline.whole_of(place.column))
+
+  (r, c) = (place.row, place.column)
+  (rows, columns) = (sheet.row_outline, sheet.column_outline)
+  if r < rows.totals() {
+    counts_its_part(rows.wholes, r, rows.totals(), at => filled(guess, at, c))
+  }
+
+  if c < columns.totals() {
+    counts_its_part(columns.wholes, c, columns.totals(), at => filled(guess, r, at))
+  }
+}
+
+proof fn counts_its_part(wholes: [Size], part: Size, lines: Int, value: fn(Int) -> Int) {
+  require part < wholes.size
+    and 0 <= lines <= wholes.size
+    and every at in 0..lines { value(at) >= 0 }
+
+  spec parts = parts_among(wholes, wholes[part], lines)
+  claim parts.sum(at => value(at)) >= if part < lines { value(part) } else { 0 }
+  claim if part < lines { parts.size > 0 }
+
+  if lines > 0 { counts_its_part(wholes, part, lines - 1, value) }
 }
 
 pub fn is_completion(sheet: Sheet, filling: Filling) -> Bool {

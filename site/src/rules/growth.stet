@@ -85,23 +85,30 @@ proof fn keeps_growing(sheet: Sheet, place: Place, first: Guess, second: Guess, 
 
   claim grows(sheet, place, second, third)
 
-  prove every r in 0..sheet.height() {
-    range_list(0, sheet.width() - 1).sum(c => third.rows[r][c]) == third.rows[r][sheet.width() - 1]
+  prove every whole in 0..sheet.width() {
+    every r in 0..sheet.height() {
+      parts = sheet.column_outline.parts[whole]
+      parts.sum(c => filled(third, r, c))
+        == 2 * parts.sum(c => filled(second, r, c)) - parts.sum(c => filled(first, r, c))
+    }
   } by {
     sums_step(
-      sheet.width() - 1,
+      sheet.column_outline.parts[whole],
       c => filled(first, r, c),
       c => filled(second, r, c),
       c => filled(third, r, c),
     )
   }
 
-  prove every c in 0..sheet.width() {
-    range_list(0, sheet.height() - 1).sum(r => third.rows[r][c])
-      == third.rows[sheet.height() - 1][c]
+  prove every whole in 0..sheet.height() {
+    every c in 0..sheet.width() {
+      parts = sheet.row_outline.parts[whole]
+      parts.sum(r => filled(third, r, c))
+        == 2 * parts.sum(r => filled(second, r, c)) - parts.sum(r => filled(first, r, c))
+    }
   } by {
     sums_step(
-      sheet.height() - 1,
+      sheet.row_outline.parts[whole],
       r => filled(first, r, c),
       r => filled(second, r, c),
       r => filled(third, r, c),
@@ -110,14 +117,13 @@ proof fn keeps_growing(sheet: Sheet, place: Place, first: Guess, second: Guess, 
 }
 
 proof fn sums_step(
-  size: Int,
+  parts: [Size],
   first: fn(Int) -> Int,
   second: fn(Int) -> Int,
   third: fn(Int) -> Int,
 ) {
-  require size >= 0 and every i in 0..size { third(i) == 2 * second(i) - first(i) }
-  claim range_list(0, size).sum(third)
-    == 2 * range_list(0, size).sum(second) - range_list(0, size).sum(first)
+  require every i in parts { third(i) == 2 * second(i) - first(i) }
+  claim parts.sum(i => third(i)) == 2 * parts.sum(i => second(i)) - parts.sum(i => first(i))
 
-  if size > 0 { sums_step(size - 1, first, second, third) }
+  if parts.size > 0 { sums_step(parts[..parts.size - 1], first, second, third) }
 }

@@ -10,7 +10,7 @@ pub fn without_dots(name: Str) -> Str {
 }
 
 // A spreadsheet turns three dots into one "…".
-pub fn dots_in(name: Str) -> Int {
+pub fn dots_in(name: Str) -> Size {
   name[..name.size - without_dots(name).size].replace("…", "...").bytes.count(mark => mark == '.')
 }
 

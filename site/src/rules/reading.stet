@@ -21,6 +21,9 @@ pub type Reading { pub readonly sheet: Sheet, pub readonly notes: List<Text> }
   // No line is taken as the totals unless its name stands for the whole.
   claim names_the_whole(@sheet.row_names[@sheet.height() - 1])
   claim names_the_whole(@sheet.column_names[@sheet.width() - 1])
+  // The names alone say what adds up to what.
+  claim is_outlined_by(@sheet.row_outline, @sheet.row_names)
+  claim is_outlined_by(@sheet.column_outline, @sheet.column_names)
 
 pub type Unreadable =
   | no_table

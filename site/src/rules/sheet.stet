@@ -66,6 +66,14 @@ pub fn Sheet.from(
 // Returns none if that would give it subtotals both ways.
 pub fn Sheet.outlined(self, take row_outline: Outline, take column_outline: Outline) -> Sheet? {
   require row_outline.size() == @height() and column_outline.size() == @width()
+  claim (result is none) == (old row_outline.has_subtotals() and old column_outline.has_subtotals())
+  claim if result is some(sheet) {
+    sheet.row_names == @row_names
+      and sheet.column_names == @column_names
+      and sheet.cells == @cells
+      and sheet.row_outline == old row_outline
+      and sheet.column_outline == old column_outline
+  }
 
   if row_outline.has_subtotals() and column_outline.has_subtotals() { return none }
   row_labels = labels_for(@row_names, row_outline, :row)

@@ -2,6 +2,15 @@
 part of reading
 
 fn totals_among(names: [Text], axis: Axis) -> Size fails Unreadable {
+  claim if succeeds { result < names.size and names_the_whole(names[result]) }
+
+  // The harm would be to count a subtotal among the cells, because its parts weren't marked.
+  claim if succeeds {
+    every at, name in names {
+      if at != result and (looks_like_total(name) or says_subtotal(name)) { has_parts(names, at) }
+    }
+  }
+
   find_totals(but_for_subtotals(names, axis), axis)
 }
 
