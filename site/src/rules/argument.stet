@@ -3,7 +3,7 @@
 // completion. That's how a limit is shown to hold without trying every table.
 //
 // If no blank is 0, each is sure to hold 1, and an argument is about what they hold beyond that.
-import ./completion { Guess, completes, filled }
+import ./completion { Guess, adds_up_across, adds_up_down, completes, filled }
 import ./outline { Outline, parts_among }
 import ./sheet { Line, Place, Sheet }
 

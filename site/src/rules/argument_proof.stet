@@ -216,6 +216,38 @@ spec fn column_term(sheet: Sheet, argument: Argument, guess: Guess, r: Int, c: I
   share(argument.columns, sheet.row_outline, c, r) * hidden(sheet, guess, r, c)
 }
 
+proof fn row_balances(sheet: Sheet, argument: Argument, guess: Guess, r: Int) {
+  require adds_up_across(sheet, guess) and argument.suits(sheet) and 0 <= r < sheet.height()
+  claim range_list(0, sheet.width()).sum(c => row_term(sheet, argument, guess, r, c))
+    == gaps_across(sheet, argument.rows, r)
+
+  line_balances(
+    sheet.column_outline,
+    argument.rows,
+    r,
+    c => filled(guess, r, c),
+    c => known(sheet, r, c),
+    c => row_term(sheet, argument, guess, r, c),
+    whole => sign_in(argument.rows, whole, r) * row_gap(sheet, r, whole),
+  )
+}
+
+proof fn column_balances(sheet: Sheet, argument: Argument, guess: Guess, c: Int) {
+  require adds_up_down(sheet, guess) and argument.suits(sheet) and 0 <= c < sheet.width()
+  claim range_list(0, sheet.height()).sum(r => column_term(sheet, argument, guess, r, c))
+    == gaps_down(sheet, argument.columns, c)
+
+  line_balances(
+    sheet.row_outline,
+    argument.columns,
+    c,
+    r => filled(guess, r, c),
+    r => known(sheet, r, c),
+    r => column_term(sheet, argument, guess, r, c),
+    whole => sign_in(argument.columns, whole, c) * column_gap(sheet, c, whole),
+  )
+}
+
 // No other blank takes anything from the remainder, so this one's share is at most all of it.
 proof fn remainder_covers(sheet: Sheet, argument: Argument, guess: Guess, place: Place) {
   require completes(sheet, guess) and argument.suits(sheet) and sheet.has(place)
@@ -229,30 +261,14 @@ proof fn remainder_covers(sheet: Sheet, argument: Argument, guess: Guess, place:
   prove every r in rows {
     columns.sum(c => row_term(sheet, argument, guess, r, c)) == gaps_across(sheet, argument.rows, r)
   } by {
-    line_balances(
-      sheet.column_outline,
-      argument.rows,
-      r,
-      c => filled(guess, r, c),
-      c => known(sheet, r, c),
-      c => row_term(sheet, argument, guess, r, c),
-      whole => sign_in(argument.rows, whole, r) * row_gap(sheet, r, whole),
-    )
+    row_balances(sheet, argument, guess, r)
   }
 
   prove every c in columns {
     rows.sum(r => column_term(sheet, argument, guess, r, c))
       == gaps_down(sheet, argument.columns, c)
   } by {
-    line_balances(
-      sheet.row_outline,
-      argument.columns,
-      c,
-      r => filled(guess, r, c),
-      r => known(sheet, r, c),
-      r => column_term(sheet, argument, guess, r, c),
-      whole => sign_in(argument.columns, whole, c) * column_gap(sheet, c, whole),
-    )
+    column_balances(sheet, argument, guess, c)
   }
 
   grid_covers(

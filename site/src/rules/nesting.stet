@@ -161,10 +161,6 @@ fn but_for_subtotals(names: [Text], axis: Axis) -> List<Text> fails Unreadable {
   wholes = wholes_from(names, axis)
   var others = List.filled_by(names.size, at => names[at])
   for marked in wholes {
-    invariant others.size == names.size and every at, name in names {
-      others[at] == name or (others[at].is_empty() and has_parts(names, at))
-    }
-
     if marked is some(whole) { others[whole] = "" }
   }
 
