@@ -237,3 +237,12 @@ test "a blank that would have to be negative is named" {
   expect shown(tab, ".ledger :is(.sign, b)") == "+ 5 − 9 = −4"
   expect tab.is_visible("That's all there is for “Row 2, Column 1”, but a count can't be negative.")
 }
+
+test "a table with subtotals both ways gets no verdict, and a warning against leaving some out" {
+  rows = ["Atlantic", ".NS", ".NB", "ON", "Canada"].map(name => "{name},x,x,x,x,x").join("\n")
+  tab = open_tab("/")
+  tab.paste("Edit", "Geo,Food [311],Paper [322],Manufacturing [31-33],Mining [21],Total\n{rows}")
+  expect tab.has_text(css(".preview"), "subtotals in both its rows and its columns")
+  expect tab.has_text(css(".preview"), "A check without some of them can give a wrong “Yes”")
+  expect tab.is_disabled("Check the blanks") and tab.count(css(".blank")) == 14
+}
