@@ -31,7 +31,7 @@ pub fn Argument.set(edit self, sheet: Sheet, line: Line, sign: Sign) {
   signs[line.at] = sign
 }
 
-fn sign_in(signs: [List<Sign>], whole: Int, at: Int) -> Sign {
+inline fn sign_in(signs: [List<Sign>], whole: Int, at: Int) -> Sign {
   if 0 <= whole < signs.size and 0 <= at < signs[whole].size { signs[whole][at] } else { 0 }
 }
 
@@ -65,7 +65,7 @@ pub fn Argument.weight(self, sheet: Sheet, row: Int, column: Int) -> Int {
 }
 
 // A cell counts for the sum that it's a part of, and against any that it's the total of.
-fn share(signs: [List<Sign>], outline: Outline, at: Int, crossing: Int) -> Int {
+inline fn share(signs: [List<Sign>], outline: Outline, at: Int, crossing: Int) -> Int {
   is_part = 0 <= crossing < outline.wholes.size
   for_whole: Int = if is_part { sign_in(signs, outline.wholes[crossing], at) } else { 0 }
   for_whole - sign_in(signs, crossing, at)
@@ -104,16 +104,18 @@ pub fn Argument.remainder(self, sheet: Sheet) -> Int {
   claim result == exact_remainder(sheet, self)
 
   var across = 0, down = 0
-  for row in 0..sheet.height() { across += left_across(sheet, @rows, row) }
-  for column in 0..sheet.width() { down += left_down(sheet, @columns, column) }
+  for whole in 0..sheet.width() { across += left_across(sheet, @rows, whole) }
+  for whole in 0..sheet.height() { down += left_down(sheet, @columns, whole) }
+  proof gaps_regroup(sheet, self)
   across + down
 }
 
-fn left_across(sheet: Sheet, signs: [List<Sign>], row: Int) -> Int {
-  claim result == gaps_across(sheet, signs, row)
+fn left_across(sheet: Sheet, signs: [List<Sign>], whole: Int) -> Int {
+  claim result == row_gaps_to(sheet, signs, whole)
 
+  if signs[whole].is_empty() { return 0 }
   var left = 0
-  for whole in 0..sheet.width() {
+  for row in 0..sheet.height() {
     sign = sign_in(signs, whole, row)
     if sign != 0 { left += sign * left_in_row(sheet, row, whole) }
   }
@@ -121,11 +123,12 @@ fn left_across(sheet: Sheet, signs: [List<Sign>], row: Int) -> Int {
   left
 }
 
-fn left_down(sheet: Sheet, signs: [List<Sign>], column: Int) -> Int {
-  claim result == gaps_down(sheet, signs, column)
+fn left_down(sheet: Sheet, signs: [List<Sign>], whole: Int) -> Int {
+  claim result == column_gaps_to(sheet, signs, whole)
 
+  if signs[whole].is_empty() { return 0 }
   var left = 0
-  for whole in 0..sheet.height() {
+  for column in 0..sheet.width() {
     sign = sign_in(signs, whole, column)
     if sign != 0 { left += sign * left_in_column(sheet, column, whole) }
   }

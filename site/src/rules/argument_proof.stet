@@ -40,6 +40,36 @@ spec fn exact_remainder(sheet: Sheet, argument: Argument) -> Int {
     + range_list(0, sheet.width()).sum(c => gaps_down(sheet, argument.columns, c))
 }
 
+spec fn row_gaps_to(sheet: Sheet, signs: [List<Sign>], whole: Int) -> Int {
+  range_list(0, sheet.height()).sum(r => sign_in(signs, whole, r) * row_gap(sheet, r, whole))
+}
+
+spec fn column_gaps_to(sheet: Sheet, signs: [List<Sign>], whole: Int) -> Int {
+  range_list(0, sheet.width()).sum(c => sign_in(signs, whole, c) * column_gap(sheet, c, whole))
+}
+
+// The code adds the gaps up by their wholes, since it can skip most of those.
+proof fn gaps_regroup(sheet: Sheet, argument: Argument) {
+  claim exact_remainder(sheet, argument)
+    == range_list(0, sheet.width()).sum(whole => row_gaps_to(sheet, argument.rows, whole))
+      + range_list(0, sheet.height()).sum(whole => column_gaps_to(sheet, argument.columns, whole))
+
+  sum_by_rows_or_columns(
+    range_list(0, sheet.height()),
+    range_list(0, sheet.width()),
+    (r, whole) => sign_in(argument.rows, whole, r) * row_gap(sheet, r, whole),
+    r => gaps_across(sheet, argument.rows, r),
+    whole => row_gaps_to(sheet, argument.rows, whole),
+  )
+  sum_by_rows_or_columns(
+    range_list(0, sheet.width()),
+    range_list(0, sheet.height()),
+    (c, whole) => sign_in(argument.columns, whole, c) * column_gap(sheet, c, whole),
+    c => gaps_down(sheet, argument.columns, c),
+    whole => column_gaps_to(sheet, argument.columns, whole),
+  )
+}
+
 spec fn adds_other_blanks(sheet: Sheet, argument: Argument, place: Place) -> Bool {
   require argument.suits(sheet)
 

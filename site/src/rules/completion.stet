@@ -133,7 +133,9 @@ fn sums_fit_across(sheet: Sheet, filling: Filling) -> Bool {
   for whole, parts in sheet.column_outline.parts {
     if not sheet.column_outline.is_sum(whole) { continue }
     for row in filling.rows {
-      if parts.sum(c => row[c]) != row[whole] { return false }
+      var sum = 0
+      for c in parts { sum += row[c] }
+      if sum != row[whole] { return false }
     }
   }
 
@@ -147,7 +149,9 @@ fn sums_fit_down(sheet: Sheet, filling: Filling) -> Bool {
   for whole, parts in sheet.row_outline.parts {
     if not sheet.row_outline.is_sum(whole) { continue }
     for c in 0..sheet.width() {
-      if parts.sum(r => filling.rows[r][c]) != filling.rows[whole][c] { return false }
+      var sum = 0
+      for r in parts { sum += filling.rows[r][c] }
+      if sum != filling.rows[whole][c] { return false }
     }
   }
 
