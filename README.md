@@ -50,6 +50,10 @@ totals add up the lines that are part of no subtotal. The names alone say which 
 - A subtotal's cells may be published or blank, and a blank one is treated like any other. Everything
   that the page finds follows every subtotal, and the verdict says how many it counted.
 - Lines keep their order, with the totals last. Dots aren't shown in names, but Edit and Copy keep them.
+- Subtotals are bold and tinted. A row that's listed under its subtotal is indented, and any other part
+  says what it's a part of.
+- In the arithmetic and the network, "the Mining column within Atlantic" is Atlantic's parts in that
+  column. Plain "the Mining column" counts subtotals in place of their parts, and names them.
 
 ### "No blank is 0"
 
@@ -74,12 +78,12 @@ says that an answer comes.
 
 The flow search itself isn't proved. It proposes completed tables, and sums of rows and columns that
 no table can get past. **These rules are checked on every call, and the checks are proved right,** for
-tables whose numbers are of any size, with the switch on or off. If a check refuses an answer, the page
-reports a fault and gives no verdict.
+tables whose numbers are of any size, with subtotals or without, and with the switch on or off. If a
+check refuses an answer, the page reports a fault and gives no verdict.
 
 | Rule | Claims |
 |-|-|
-| Every completed table has nonnegative whole numbers, matches every published cell and total, and adds up both ways. With the switch on, it has no 0 in a blank. | completion.stet, extremes.stet |
+| Every completed table has nonnegative whole numbers, matches every published cell, subtotal and total, and adds up both ways. Each subtotal is the sum of its parts, and no part is more than it. With the switch on, it has no 0 in a blank. | completion.stet, extremes.stet, outline.stet |
 | No such table puts a blank outside its bounds, and the tables that are found reach them. | bounds.stet, extremes.stet, argument.stet |
 | A blank has "no upper limit" only if, whatever number is named, some completed table has a larger one there. | growth.stet, bounds.stet |
 | Every blank gets bounds, and no published cell does. | audit.stet |
@@ -96,12 +100,14 @@ These are proved outright, each up to the point in the last column.
 | Rule | Claims | Only tested |
 |-|-|-|
 | Once the text is cut into cells, each one stays under its own row and column when the totals are moved, and none is lost or added. | layout.stet | Cutting the text into cells, leaving out captions, supplying a lost corner or missing names, reading each number or x, and that a good table is accepted. |
-| No line is taken as the totals unless its name is one for the whole. The totals are found just when one line has such a name, and no other looks like a total or a subtotal. | reading.stet, totals.stet | Which names are of each kind, the words of a refusal, and that only a table with no names is given a "Total". |
-| Blanking more cells changes no other cell, and no name. | sheet.stet | Which cells a click or Undo leaves blanked. |
+| No line is taken as the totals unless its name is one for the whole. Any other line that looks like a total or a subtotal has parts. Leaving out lines that have parts, the totals are found just when one has such a name, and no other looks like a total or a subtotal. | reading.stet, totals.stet | Which names are of each kind, that every line with parts is left out, the words of a refusal, and that only a table with no names is given a "Total". |
+| In a table that's accepted, with its totals moved last, each line is a part of just the one that its dots or its code say. No name for the whole is a subtotal, and there are never subtotals both ways. | reading.stet, nesting.stet, sheet.stet | Counting a name's dots, reading its code and listing the shorter ones, that moving the totals changes no line's subtotal, and that a well-marked table is accepted. |
+| Two tables that are read with the same names have the same subtotals and parts. | nesting.stet | That Copy and Edit write the names so that they read back the same. |
+| Blanking more cells changes no other cell, no name, and no subtotal's parts. | sheet.stet | Which cells a click or Undo leaves blanked. |
 | With the switch on, no suggestion blanks a published 0. | repair.stet | That a suggestion is made at all, that a 0 can't be blanked by hand, and the warning of one that was. |
 | The verdict is "No" just when all completed tables agree on some blank. Otherwise it's "Only just" if they differ by at most 2 on some blank, and else "Yes", if there are any blanks. Its numbers count just those blanks, out of all. | verdict.stet | Its color. |
 | The shades go by how many whole numbers lie within the bounds: one, 2 or 3, 4 to 10, or more. | bounds.stet | The legend's words and counts, and writing the bounds as "2–16". |
-| The list has every blank once, tightest first, with its own names, bounds and shade. The download has a row of the same for each. | findings.stet | Drawing the list in pages, and writing those rows as CSV. |
+| The list has every blank once, tightest first, with its own names, bounds and shade. The download has a row of the same for each. | findings.stet | Taking the dots off those names and telling repeated ones apart, drawing the list in pages, and writing those rows as CSV. |
 
 The verdict covers this table alone, and says so. A table leaves the tab only by Copy or Download: the
 limits in package.stet, which the compiler enforces, rule out requests, links and storage.
@@ -109,11 +115,13 @@ limits in package.stet, which the compiler enforces, rule out requests, links an
 ### Also only tested
 
 - That the search always ends with an answer that passes the checks. It's compared with trying every
-  table, on generated small ones, and test/largest_table.py runs 20,000 cells through the built page.
+  table, on generated small ones with and without subtotals. test/largest_table.py and
+  test/many_subtotals.py run up to 20,000 cells through the built page.
 - That a refused answer gets a fault and no verdict. No table is known to cause one, so
   test/refused_check.py builds the page with mistakes planted in the search. It sets each off for a
   small table, in the worker, and with no worker.
-- Writing a table out again, the worked arithmetic, that a suggestion widens its blank, and the drawing.
+- Writing a table out again, the worked arithmetic, what a suggestion avoids and that it widens its
+  blank, the verdict's count of subtotals, and the drawing.
 - That the page shows what the rules found, for the table that's open and the switch as it's set. Page
   tests read it back.
 - That a large table keeps the analyst's place, that the totals stay in view, and the list on a phone.
@@ -140,6 +148,11 @@ limits in package.stet, which the compiler enforces, rule out requests, links an
   to mark them. That's "Subtotal", "Sous-total" or the like, and any other that has "Total" in it or
   begins with "All", "Tous", "Toutes" or "Ensemble", such as "Atlantic total" or "All provinces", though
   "All other industries" is an ordinary line.
+- **Dots** may have spaces between them, and "…" counts as three, since a spreadsheet makes it of them.
+- **A code** has to end its name, so "Food [311] 2" has none. Nor is "[311-312]" or "[33-31]" one. Those
+  are ordinary lines.
+- **A part whose name is repeated** has its subtotal's name added wherever it's named outside the table,
+  as in "Small (West)". That goes for the download too.
 - **A name for the whole is never a subtotal or a part.** A second one is refused, so an ordinary
   "Canada" above a "Total" has to be renamed.
 - **A subtotal with a plain name and no marked parts,** such as "Atlantic", is an ordinary line. That
@@ -153,6 +166,9 @@ limits in package.stet, which the compiler enforces, rule out requests, links an
   a table with tabs between its cells is read.
 - **A table** has at most 20,000 cells, subtotals included. A large one is analyzed in a worker, and can
   be canceled. In one run, 920 by 13 with 3,577 blanks took 3 seconds, and 19,600 blanks took 25.
+- **The time** goes by the cells times the blanks, and a subtotal's count as any others do. Most large
+  tables that were tried took 1 to 2 times as long as with their subtotals taken out. One whose
+  subtotals doubled both its cells and its blanks took 3.5 times as long.
 - **While a change to a large table is checked,** it's shown with an x in each blank, and keeps the
   focus, the evidence and the list's search. Cancel goes back to the last answer that was shown, and
   puts the switch back as it was then.
@@ -160,7 +176,8 @@ limits in package.stet, which the compiler enforces, rule out requests, links an
 - **Nothing is saved.** So the editor asks before it discards what was typed. Once anything has been typed
   or tried, the browser asks before the page is closed or reloaded.
 - **A suggestion** widens one blank. It avoids totals, then subtotals, then zeros, and then hides as
-  little as it can. It doesn't look for the best pattern for the whole table.
+  little as it can. A subtotal's own total counts as both. It doesn't look for the best pattern for the
+  whole table.
 
 ## Stet's parts
 
@@ -169,5 +186,7 @@ and the widgets dialog, menus, shortcuts, tabs, toasts and tooltips. It leaves t
 
 - data_table's `grid`, which edits and copies a record's fields, while a pasted table's columns aren't
   fields. The arrow keys use its proved `cells` rules instead.
+- data_table's groups, and extra/tree_view, which put parts under a heading that folds. Here lines keep
+  their pasted order, and subtotals may be columns.
 - extra/zoomable, since the drawing has at most 30 lines and fits as it is.
 - extra/panes, which fill a fixed parent, while this page scrolls as a whole and stacks on a phone.
