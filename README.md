@@ -28,6 +28,21 @@ cell, undo, copy the revised table, and download every blank's bounds. That down
 of the exposed cells in it, so keep it confidential. The verdict says when it counts blanks or edits
 that were made on the page, since your own copy doesn't have them.
 
+### Cover blanks
+
+The table's own x's are **confidential**. A blank that's added here, by "Try it" or by hand, is **cover**
+for them. A paste, or an edit that changes the text, makes every x confidential. If the table has no x of
+its own, the blanks that are added are the confidential ones, and there's no cover.
+
+- A cover blank is grey, and is called "Cover" in place of its shade. It has its dot, bounds, completed
+  tables, arithmetic and network like any other, and gets no suggestion.
+- **One whose bounds meet is still marked as exposed,** as SPEC.md says that every such blank is. It's
+  red, with the eye, and is called "Exposed cover". In every other way it's cover.
+- The legend counts cover apart from the shades, when there is any. The list and the download have it
+  last, tightest first.
+- The verdict and its numbers go by the confidential blanks, all of them. So a cell that has to stay
+  secret needs an x of its own, which Edit can give it.
+
 ### Subtotals
 
 A subtotal is a row or a column that has parts, and it's exactly their sum. Parts may have parts. The
@@ -149,8 +164,9 @@ limits in package.stet, which the compiler enforces, rule out requests, links an
   begins with "All", "Tous", "Toutes" or "Ensemble", such as "Atlantic total" or "All provinces", though
   "All other industries" is an ordinary line.
 - **Dots** may have spaces between them, and "…" counts as three, since a spreadsheet makes it of them.
-- **A code** has to end its name, so "Food [311] 2" has none. Nor is "[311-312]" or "[33-31]" one. Those
-  are ordinary lines.
+- **A code** has to end its name, but for footnote numbers, as in "Food [311] 2". Those are any numbers,
+  plain or superscript, with spaces or commas between them. So "Food [311] a" and "Food [311] (2)" have
+  no code. Nor is "[311-312]" or "[33-31]" one. Those are ordinary lines.
 - **A part whose name is repeated** has its subtotal's name added wherever it's named outside the table,
   as in "Small (West)". That goes for the download too.
 - **A name for the whole is never a subtotal or a part.** A second one is refused, so an ordinary
