@@ -16,9 +16,17 @@ pub fn dots_in(name: Str) -> Size {
 
 fn is_code(text: Str) -> Bool { text.size >= 2 and text.bytes.all(mark => mark.is_digit()) }
 
-// The code that a name ends in, as in "Food [311]", or each of those in a range such as [31-33].
+// Footnote numbers are written as " 3 4" or "²,³", with any of the spaces that group digits.
+fn is_footnote_mark(mark: Char) -> Bool {
+  mark is '0'..='9' | '⁰' | '¹' | '²' | '³' | '⁴'..='⁹'
+    or mark is ',' | ' ' | '\u{a0}' | '\u{202f}' | '\u{2009}'
+}
+
+// The code that a name ends in, but for any footnote numbers, as in "Food [311] 2". For a range
+// such as [31-33], it's each of those in it.
 pub fn codes_in(name: Str) -> List<Text> {
-  unclosed = name.strip_suffix("]") else return []
+  (unclosed, some(after)) = name.cut_last(']') else return []
+  if not after.chars.list().all(is_footnote_mark) { return [] }
   (_, some(inside)) = unclosed.cut_last('[') else return []
   (first, rest) = inside.replace("–", "-").replace("‑", "-").cut('-')
   if not is_code(first) { return [] }

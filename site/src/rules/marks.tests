@@ -24,5 +24,17 @@ test "a code has two or more digits, and ends the name in square brackets" {
   ).is_empty()
 }
 
+test "footnote numbers may follow a code" {
+  notes = each(" 2", "2", " 3 4", " 12", " 3,4", " 3, 4", "\u{a0}2", "²", " ¹⁰,⁴")
+  expect codes_in("Food [311]{notes}") == ["311"]
+  expect codes_in("Goods [31-33]{notes}") == ["31", "32", "33"]
+  expect codes_above("Bread [3118]{notes}") == ["311", "31"]
+}
+
+test "nothing else may follow a code" {
+  rest = each(" a", " 2a", " 2 firms", " firms 2", " 1-4", " 2.5", " 50+", " (2)", " [2]", " ½")
+  expect codes_in("Food [311]{rest}").is_empty()
+}
+
 expect codes_above("Bakeries [31181]") == ["3118", "311", "31"]
 expect codes_above(each("Mining [21]", "Goods [31-33]", "Goods")).is_empty()

@@ -396,7 +396,7 @@ test "codes mean nothing on a side that has dots" {
 }
 
 test "two lines with the same code are refused by name" {
-  (axis, second) = (each(Axis.all), each("Manufacturing [31-33]", "Drink [31]"))
+  (axis, second) = (each(Axis.all), each("Manufacturing [31-33]", "Drink [31]", "Food [31] 2"))
   expect refusal(axis, ["Food [31]", second, "Total"])
     == :same_code(axis, "Food [31]", second, "31")
 }

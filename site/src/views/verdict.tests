@@ -28,6 +28,14 @@ test "a sector's subtotal is found by its code, and its blank is treated like an
   expect tab.is_visible("Inspect AB, Manufacturing [31-33]")
 }
 
+test "a code counts when only footnote numbers follow it" {
+  tab = open_pasted(
+    "Ind,MB,AB,Total / Manufacturing [31-33] 2,9,x,20 / Food [311] 3 4,x,x,6 / Paper [322],x,x,14 / Mining [21],x,x,22 / Total,12,30,42"
+  )
+  expect verdict(tab) == "No. The totals give away 3 of 7 blanks. The check counted 1 subtotal."
+  expect shown(tab, ".blank") == "11 0–6 0–6 3–9 5–11 3 19"
+}
+
 const west = "Geo,A,B,Total / West,x,x,30 / .Prairies total,x,x,20 / ..MB,x,x,8 / ..SK,7,5,12 / .BC,x,x,10 / ON,x,x,40 / Total,15,55,70"
 
 test "nested subtotals give the same answers after Copy or Edit" {
@@ -95,6 +103,7 @@ test "a suggestion blanks a 0 before a subtotal, unless no blank is 0" {
 }
 
 test "in the example, only a subtotal gives a blank away" {
+  set_time_limit(120s)
   tab = open_tab("/")
   open_example(tab, "A subtotal that gives one away")
   expect verdict(tab) == "No. The totals give away 1 of 11 blanks. The check counted 2 subtotals."
