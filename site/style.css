@@ -20,3 +20,4 @@
 .shade-narrow { --shade: light-dark(#fbdf94, #5e4d17); --on-shade: light-dark(#453200, #ffeeb8); --line: #d3a521 }
 .shade-wide { --shade: light-dark(#d3ebe6, #1b3f3b); --on-shade: light-dark(#11443c, #c4eee6); --line: #55a79a }
 .shade-open { --shade: light-dark(#efe7fa, #322748); --on-shade: light-dark(#46306f, #e0d2fa); --line: #a58fd1 }
+.shade-cover { --shade: light-dark(#d4d4d4, #484848); --on-shade: light-dark(#303030, #ededed); --line: #909090 }

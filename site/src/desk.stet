@@ -5,6 +5,7 @@ import worker
 import extra/undo
 import ./examples { Example }
 import ./rules/audit { Analysis, analyze }
+import ./rules/cover { cover_among }
 import ./rules/sheet { Place, Sheet }
 
 // The work grows as the cells times the blanks. Beyond this, it would make the page stutter.
@@ -37,6 +38,7 @@ pub var chosen: Place? = none
 pub var rules_out_zero = false
 
 pub live sheet = @draft.original.with_blanks(@draft.added).ruling_out_zero(@rules_out_zero)
+pub live cover = cover_among(@draft.original, @draft.added)
 pub live blanked_zeros = @draft.zeros().filter(place => @sheet.is_blank(place))
 pub live can_undo = @history.can_undo()
 pub live can_redo = @history.can_redo()

@@ -1,9 +1,10 @@
 // The flow network round the selected blank, with rows on the left and columns on the right.
 import ../desk
 import ../rules/audit { Audit }
+import ../rules/cover { Grade }
 import ../rules/diagram { Diagram, Link, diagram_of }
 import ../rules/extremes { Extremes }
-import ../rules/sheet { Line, Sheet }
+import ../rules/sheet { Line, Place, Sheet }
 import ./reasons { kinds_of_total, most_subtotals_unfolded }
 
 const width = 560
@@ -51,7 +52,7 @@ fn Curve.middle(self) -> Point {
   Point { x: (@from.x + 6 * @bend_x + @to.x) / 8, y: (@from.y + @to.y) / 2 }
 }
 
-pub view FlowNetwork(audit: Audit, extremes: Extremes) {
+pub view FlowNetwork(audit: Audit, cover: Set<Place>, extremes: Extremes) {
   live diagram = diagram_of(extremes)
   live height = height_of(@diagram, audit.sheet)
   live subtotals = @diagram.subtotals(audit.sheet)
@@ -61,9 +62,10 @@ pub view FlowNetwork(audit: Audit, extremes: Extremes) {
       // The selected blank comes first in the list, and has to be drawn on top.
       for link in @diagram.links.reversed() {
         bounds = audit.blanks.get(link.place) else continue
+        grade = Grade.of(bounds, cover.has(link.place))
         Curve { from, to, bend_x } = curve_of(@diagram, @height, link)
         <path
-          class="pipe shade-{bounds.tightness().name} drift-{link.drift.name}"
+          class="pipe shade-{grade.shade()} drift-{link.drift.name}"
           class.chosen={link.place == extremes.place}
           d="M {from.x} {from.y} C {bend_x} {from.y} {bend_x} {to.y} {to.x} {to.y}"
           role="presentation"

@@ -2,6 +2,7 @@
 import widgets/tabs
 import ../rules/audit { Audit }
 import ../rules/bounds { Bounds }
+import ../rules/cover { Grade }
 import ../rules/extremes { Extremes }
 import ../rules/sheet { Place, Sheet }
 import ./completed { CompletedTables }
@@ -19,6 +20,7 @@ pub table Evidence | label: Str {
 pub view Inspector(
   sheet: Sheet,
   audit: Audit?,
+  cover: Set<Place>,
   place: Place,
   extremes: Extremes?,
   edit evidence: Evidence,
@@ -27,8 +29,8 @@ pub view Inspector(
     <header id="inspector-heading">
       <h2>{sheet.name_of(place)}</h2>
       if extremes is some(found) {
-        tightness = found.bounds.tightness()
-        <span class="tag shade-{tightness.name}">{tightness.label}</span>
+        grade = Grade.of(found.bounds, cover.has(place))
+        <span class="tag shade-{grade.shade()}">{grade.label()}</span>
         <p>{summary(found.bounds, sheet.rules_out_zero)}</p>
       } else if sheet.at(place) is some(count) {
         <p>"This cell is published as {count.with_commas()}."</p>
@@ -36,7 +38,7 @@ pub view Inspector(
         <p>"This blank is being checked."</p>
       }
     </header>
-    <Remedy sheet={sheet} place={place} extremes={extremes}/>
+    <Remedy sheet={sheet} place={place} is_cover={cover.has(place)} extremes={extremes}/>
     if sheet.is_blank(place) {
       <tabs.Tabs
         id="evidence"
@@ -55,6 +57,7 @@ pub view Inspector(
             :network => <FlowNetwork
               key="{place.row}-{place.column}"
               audit={whole}
+              cover={cover}
               extremes={found}
             />
           }

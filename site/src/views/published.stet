@@ -2,7 +2,8 @@
 import icons { Icon }
 import extra/data_table/cells
 import ../rules/audit { Audit }
-import ../rules/bounds { Bounds, Tightness }
+import ../rules/bounds { Tightness }
+import ../rules/cover { Grade, count_graded }
 import ../rules/sheet { Line, Place, Sheet }
 import ./cross_table { CrossTable }
 
@@ -14,6 +15,7 @@ pub view PublishedTable(
   audit: Audit?,
   selected: Place,
   added: [Place],
+  cover: Set<Place>,
   marked: [Line],
   on.select: Place,
 ) {
@@ -40,28 +42,31 @@ pub view PublishedTable(
   >
     view entry(place) {
       bounds = audit?.blanks.get(place)
-      count = sheet.at(place)?.with_commas() else "x"
+      grade = bounds.map(found => Grade.of(found, cover.has(place)))
+      text = bounds?.text() else sheet.at(place)?.with_commas() else "x"
       <button
         id="cell-{place.row}-{place.column}"
-        class="plain cell shade-{bounds?.tightness().name else "none"}"
+        class="plain cell shade-{grade?.shade() else "none"}"
         class.blank={bounds is not none}
         class.target={place == selected}
         class.added={added.has(place)}
         class.marked={sheet.is_on_any(place, marked)}
-        aria-label="{sheet.name_of(place)}: {bounds.map(spoken) else count}"
+        aria-label="{sheet.name_of(place)}: {spoken(grade, text)}"
         aria-pressed={place == selected}
         tabindex={if place == selected { 0 } else { -1 }}
         on.click={inspect(place)}
         on.keydown={move_selection(event)}
       >
         if bounds?.tightness() == :exposed { <Icon name={icons.eye}/> }
-        {bounds?.text() else count}
+        {text}
       </button>
     }
   </CrossTable>
 }
 
-fn spoken(bounds: Bounds) -> Text { "{bounds.tightness().name} blank, {bounds.text()}" }
+fn spoken(grade: Grade?, text: Str) -> Text {
+  if grade is some(found) { "{found.label().lower_ascii()} blank, {text}" } else { text }
+}
 
 fn place_after(sheet: Sheet, place: Place, event: KeyEvent) -> Place? {
   if event.alt { return none }
@@ -71,14 +76,16 @@ fn place_after(sheet: Sheet, place: Place, event: KeyEvent) -> Place? {
   Place { row: next.line, column: next.column }
 }
 
-pub view Legend(audit: Audit) {
+pub view Legend(audit: Audit, cover: Set<Place>) {
+  live grades = Tightness.all.map(shade => Grade.confidential(shade)) + [:exposed_cover, :cover]
+
   <ul class="legend" aria-label="Blanks by how tightly they are pinned">
-    for tightness in Tightness.all {
-      count = audit.count(tightness)
-      if tightness == :open and count == 0 { continue }
+    for grade in @grades key grade.label() {
+      count = count_graded(audit, cover, grade)
+      if count == 0 and grade is :confidential(:open) | :exposed_cover | :cover { continue }
       <li>
-        <span class="swatch shade-{tightness.name}">{count.with_commas()}</span>
-        <span><b>{tightness.label}</b><small>{tightness.meaning}</small></span>
+        <span class="swatch shade-{grade.shade()}">{count.with_commas()}</span>
+        <span><b>{grade.label()}</b><small>{grade.meaning()}</small></span>
       </li>
     }
   </ul>

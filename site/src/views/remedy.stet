@@ -6,7 +6,7 @@ import ../rules/repair { suggest_repair }
 import ../rules/sheet { Place, Sheet }
 
 // `extremes` is none if the cell is published, or is still being checked.
-pub view Remedy(sheet: Sheet, place: Place, extremes: Extremes?) {
+pub view Remedy(sheet: Sheet, place: Place, is_cover: Bool, extremes: Extremes?) {
   if not sheet.can_blank(place) {
     <p class="remedy">
       "It can't be blanked while “No blank is 0” is on, since readers would take it for at least 1."
@@ -14,7 +14,7 @@ pub view Remedy(sheet: Sheet, place: Place, extremes: Extremes?) {
   } else if not sheet.is_blank(place) or desk.draft.added.has(place) {
     <Trial place={place}/>
   }
-  if extremes is some(found) and found.bounds.tightness() is :exposed | :tight {
+  if not is_cover and extremes is some(found) and found.bounds.tightness() is :exposed | :tight {
     <Suggestion extremes={found}/>
   }
 }

@@ -52,11 +52,12 @@ pub view Workbench(sheet: Sheet, analysis: Analysis?) {
           audit={@audit}
           selected={@selected}
           added={desk.draft.added}
+          cover={desk.cover}
           marked={@marked}
           on.select={desk.choose(value)}
         />
       }
-      if @audit is some(audit) { <Legend audit={audit}/> }
+      if @audit is some(audit) { <Legend audit={audit} cover={desk.cover}/> }
     </section>
     if @contradiction is some(contradiction) {
       <Conflict contradiction={contradiction}/>
@@ -64,6 +65,7 @@ pub view Workbench(sheet: Sheet, analysis: Analysis?) {
       <Inspector
         sheet={sheet}
         audit={@audit}
+        cover={desk.cover}
         place={@selected}
         extremes={@extremes}
         evidence={edit @evidence}

@@ -1,0 +1,86 @@
+// Cover blanks, and all that follows them.
+import test_tabs { BrowserTab, css }
+import ../helpers { cell, flip_switch, open_pasted, regions, shown }
+
+with test_tabs
+
+const legend = ".legend :is(.swatch, b)"
+const snug = "Geo,A,B,C,Total / MB,x,x,1,3 / AB,x,x,1,31 / Total,15,17,2,34"
+
+fn try_it(tab: BrowserTab, row: Int, column: Int) {
+  tab.click(cell(row, column))
+  tab.click("Try it")
+}
+
+fn blank_by_hand(tab: BrowserTab, row: Int, column: Int) {
+  tab.click(cell(row, column))
+  tab.click("Blank this cell")
+}
+
+// "MB, C" and "AB, C" are its cover.
+fn open_covered() -> BrowserTab {
+  tab = open_pasted(snug)
+  try_it(tab, 0, 0)
+  tab
+}
+
+test "the blanks that are tried are grey, and are counted apart from the shades" {
+  tab = open_covered()
+  expect shown(tab, ".blank") == "0–3 0–3 0–2 12–15 14–17 0–2"
+  expect shown(tab, ".blank.shade-narrow") == "0–3 0–3 12–15 14–17"
+  expect shown(tab, ".blank.shade-cover.added") == "0–2 0–2"
+  expect shown(tab, legend) == "0 Exposed 0 Tight 4 Narrow 0 Wide 2 Cover"
+}
+
+test "a cover blank keeps its evidence, and gets no suggestion" {
+  set_time_limit(120s)
+  tab = open_covered()
+  tab.click("{each("MB", "AB")}, C: cover blank, 0–2")
+  expect shown(tab, ".inspector .tag.shade-cover") == "Cover"
+  expect tab.count(css(".suggestion")) == 0 and tab.is_visible("Publish it again")
+  expect tab.texts(css("figcaption")) == ["Smallest: 0", "Largest: 2"]
+  tab.click("The arithmetic")
+  expect tab.texts(css(".reasons h3")) == ["Why it's at least 0", "Why it's at most 2"]
+  tab.click("The network")
+  expect tab.count(css(".pipe.shade-cover")) == 2 and tab.count(css(".pipe.shade-narrow")) == 4
+  expect shown(tab, ".pipe-label") == "0–2"
+}
+
+test "a confidential blank that's still tight keeps its shade and its suggestion" {
+  tab = open_pasted("Geo,A,B,Total / MB,x,1,13 / AB,13,1,14 / Total,25,2,27")
+  try_it(tab, 0, 0)
+  expect shown(tab, ".blank.shade-cover") == "0–2 12–14 0–2"
+  expect shown(tab, "#cell-0-0.shade-tight") == "11–13" and tab.is_visible("Try it")
+}
+
+test "a subtotal can be cover, with the switch off or on" {
+  tab = open_pasted(regions)
+  try_it(tab, 3, 0)
+  expect shown(tab, ".subtotal .blank.shade-cover") == "0–12 0–12"
+  flip_switch(tab)
+  expect shown(tab, ".subtotal .blank.shade-cover") == "2–10 2–10"
+}
+
+test "a cell that's blanked by hand is cover" {
+  tab = open_pasted("Geo,A,B,C,Total / MB,x,x,5,17 / AB,x,x,x,40 / SK,x,x,x,30 / Total,35,32,20,87")
+  blank_by_hand(tab, 0, 2)
+  expect shown(tab, "#cell-0-2.shade-cover") == "0–17" and shown(tab, ".inspector .tag") == "Cover"
+}
+
+test "a cover blank whose bounds meet is still marked as exposed" {
+  tab = open_pasted(snug)
+  blank_by_hand(tab, 0, 2)
+  expect tab.is_visible("MB, C: exposed cover blank, 1")
+  expect tab.count(css("#cell-0-2.shade-exposed.added svg")) == 1
+  expect shown(tab, ".inspector .tag.shade-exposed") == "Exposed cover"
+  expect tab.count(css(".suggestion")) == 0
+  expect shown(tab, legend) == "0 Exposed 4 Tight 0 Narrow 0 Wide 1 Exposed cover"
+}
+
+test "in a table with no x of its own, the blanks that are added are confidential" {
+  set_time_limit(120s)
+  tab = open_pasted("Geo,A,B,Total / MB,1,1,2 / AB,14,16,30 / Total,15,17,32")
+  for at in 0..4 { blank_by_hand(tab, at / 2, at % 2) }
+  expect shown(tab, ".blank.shade-tight.added") == "0–2 0–2 13–15 15–17"
+  expect shown(tab, legend) == "0 Exposed 4 Tight 0 Narrow 0 Wide" and tab.is_visible("Try it")
+}
