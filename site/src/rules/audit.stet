@@ -1,6 +1,6 @@
 // The analysis of a whole sheet: either the bounds of every blank, or why its totals can't be met.
 import ./argument { Argument }
-import ./bounds { Bounds, Tightness, are_exact, exact_bounds_agree }
+import ./bounds { Bounds, are_exact, exact_bounds_agree }
 import ./completion { Guess, completes, is_completion, meets_totals }
 import ./extremes { Extremes }
 import ./growth { Limit, passes }
@@ -105,10 +105,6 @@ pub fn Audit.extremes(self, place: Place) -> Extremes? {
   found = Extremes.find(@sheet, @network, place)
   proof exact_bounds_agree(@sheet, place, shown, found.bounds)
   found
-}
-
-pub fn Audit.count(self, tightness: Tightness) -> Int {
-  @blanks.count((_, bounds) => bounds.tightness() == tightness)
 }
 
 // The harm would be to pass a blank that a reader can work out, or to raise a false alarm.

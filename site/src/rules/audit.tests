@@ -4,6 +4,10 @@ fn bounds_of(sheet: Sheet) -> Map<Place, Bounds>? {
   if analyze(sheet) is :audited(audit) { audit.blanks } else { none }
 }
 
+fn exposed_in(audit: Audit) -> Int {
+  audit.blanks.count((_, bounds) => bounds.tightness() == :exposed)
+}
+
 test "a blank that joins two squares is exposed, though no line has a lone blank" {
   sheet = sheet_of([
     [x, x, 1, 1, 9],
@@ -14,12 +18,12 @@ test "a blank that joins two squares is exposed, though no line has a lone blank
   ])
   :audited(audit) = analyze(sheet) else panic("the table adds up")
   expect audit.blanks.get(at(1, 2)) == Bounds { low: 7, high: 7 }
-  expect audit.count(:exposed) == 1 and audit.blanks.size == 9
+  expect exposed_in(audit) == 1 and audit.blanks.size == 9
 }
 
 test "a square of blanks is exposed if a row has nothing left to share" {
   :audited(audit) = analyze(sheet_of([[x, x, 0], [x, x, 9], [4, 5, 9]])) else panic("it adds up")
-  expect audit.count(:exposed) == 4
+  expect exposed_in(audit) == 4
 }
 
 test "totals that disagree with the grand total stop the analysis" {
@@ -145,7 +149,7 @@ test "the analysis agrees with trying every table" (seed: u32, may_be_wrong: Boo
 
 test "the first 400 small sheets agree too, and have every kind of outcome" {
   (rules_out_zero, is_nested) = (each(false, true), each(false, true))
-  var stopped = 0, grades = Set<Tightness>()
+  var stopped = 0, grades = Set<bounds.Tightness>()
   for seed in 0..400 {
     plain = if is_nested {
       small_nested_sheet(u32(seed), seed % 2 == 0)
@@ -161,5 +165,5 @@ test "the first 400 small sheets agree too, and have every kind of outcome" {
   }
 
   expect stopped > 20
-  expect grades.size == Tightness.all.size
+  expect grades.size == bounds.Tightness.all.size
 }

@@ -1,25 +1,29 @@
-// The answer to the page's question, for one table.
+// The answer to the page's question, for the confidential blanks of one table.
 import ./audit {
   Audit, is_exposed_just_when_given_away, is_given_away, is_nearly_given_away,
   is_tight_just_when_nearly_given_away,
 }
+import ./cover { count_graded, is_confidential }
 import ./sheet { Place }
 
 pub type Standing = failed | doubtful | held | no_blanks
 
 // These go by the tables that a reader could complete, and not by the bounds or their shades. The
 // keys of `audit.blanks` are the sheet's blanks, once each.
-spec fn given_away(audit: Audit) -> Int {
-  audit.blanks.keys().count(place => is_given_away(audit.sheet, place))
+spec fn given_away(audit: Audit, cover: Set<Place>) -> Int {
+  audit.blanks.keys().count(place => not cover.has(place) and is_given_away(audit.sheet, place))
 }
 
-spec fn nearly_given_away(audit: Audit) -> Int {
-  audit.blanks.keys().count(place => is_nearly_given_away(audit.sheet, place))
+spec fn nearly_given_away(audit: Audit, cover: Set<Place>) -> Int {
+  audit.blanks.keys()
+    .count(place => not cover.has(place) and is_nearly_given_away(audit.sheet, place))
 }
 
-pub proof fn counts_are_right(audit: Audit) {
-  claim audit.count(:exposed) == given_away(audit)
-  claim audit.count(:exposed) + audit.count(:tight) == nearly_given_away(audit)
+pub proof fn counts_are_right(audit: Audit, cover: Set<Place>) {
+  claim count_graded(audit, cover, :confidential(:exposed)) == given_away(audit, cover)
+  claim count_graded(audit, cover, :confidential(:exposed))
+      + count_graded(audit, cover, :confidential(:tight))
+    == nearly_given_away(audit, cover)
 
   prove every place, bounds in audit.blanks {
     (bounds.tightness() == :exposed) == is_given_away(audit.sheet, place)
@@ -30,41 +34,50 @@ pub proof fn counts_are_right(audit: Audit) {
   }
 }
 
-pub fn standing_of(audit: Audit) -> Standing {
-  spec sheet = audit.sheet
-  claim (result == :failed)
-    == any place: Place { sheet.is_blank(place) and is_given_away(sheet, place) }
-  claim (result is :failed | :doubtful)
-    == any place: Place { sheet.is_blank(place) and is_nearly_given_away(sheet, place) }
-  claim (result == :no_blanks) == every place: Place { not sheet.is_blank(place) }
-
-  proof counts_are_right(audit)
-  if audit.count(:exposed) > 0 { return :failed }
-  if audit.count(:tight) > 0 { return :doubtful }
-  if audit.blanks.size > 0 { :held } else { :no_blanks }
+fn confidential_count(audit: Audit, cover: Set<Place>) -> Int {
+  audit.blanks.count((place, _) => not cover.has(place))
 }
 
-pub fn headline(audit: Audit) -> Text {
-  spec all = audit.blanks.size.with_noun("blank", "blanks")
-  spec exposed_count = decimal_with_commas(given_away(audit))
-  spec tight_count = decimal_with_commas(nearly_given_away(audit))
-  claim result.starts_with("No. The totals give away " + exposed_count + " of " + all)
-    == (standing_of(audit) == :failed)
-  claim result.starts_with(
-    "Only just. None is exposed, but the totals narrow " + tight_count + " of " + all
-  ) == (standing_of(audit) == :doubtful)
-  claim result.starts_with("Yes. The totals give away none of the " + all)
-    == (standing_of(audit) == :held)
-
-  // The harm would be a "Yes" for a table that gives a blank away.
-  claim if result.starts_with("Yes") {
-    every place, _ in audit.blanks { not is_given_away(audit.sheet, place) }
+pub fn standing_of(audit: Audit, cover: Set<Place>) -> Standing {
+  spec sheet = audit.sheet
+  claim (result == :failed) == any place: Place {
+    is_confidential(sheet, cover, place) and is_given_away(sheet, place)
   }
 
-  proof counts_are_right(audit)
-  blanks = audit.blanks.size.with_noun("blank", "blanks")
-  (exposed, tight) = (audit.count(:exposed).with_commas(), audit.count(:tight).with_commas())
-  match standing_of(audit) {
+  claim (result is :failed | :doubtful) == any place: Place {
+    is_confidential(sheet, cover, place) and is_nearly_given_away(sheet, place)
+  }
+
+  claim (result == :no_blanks) == every place: Place { not is_confidential(sheet, cover, place) }
+
+  proof counts_are_right(audit, cover)
+  if count_graded(audit, cover, :confidential(:exposed)) > 0 { return :failed }
+  if count_graded(audit, cover, :confidential(:tight)) > 0 { return :doubtful }
+  if confidential_count(audit, cover) > 0 { :held } else { :no_blanks }
+}
+
+pub fn headline(audit: Audit, cover: Set<Place>) -> Text {
+  spec all = audit.blanks.keys().count(place => not cover.has(place)).with_noun("blank", "blanks")
+  spec exposed_count = decimal_with_commas(given_away(audit, cover))
+  spec tight_count = decimal_with_commas(nearly_given_away(audit, cover))
+  claim result.starts_with("No. The totals give away " + exposed_count + " of " + all)
+    == (standing_of(audit, cover) == :failed)
+  claim result.starts_with(
+    "Only just. None is exposed, but the totals narrow " + tight_count + " of " + all
+  ) == (standing_of(audit, cover) == :doubtful)
+  claim result.starts_with("Yes. The totals give away none of the " + all)
+    == (standing_of(audit, cover) == :held)
+
+  // The harm would be a "Yes" for a table that gives a confidential blank away.
+  claim if result.starts_with("Yes") {
+    every place, _ in audit.blanks { cover.has(place) or not is_given_away(audit.sheet, place) }
+  }
+
+  proof counts_are_right(audit, cover)
+  blanks = confidential_count(audit, cover).with_noun("blank", "blanks")
+  exposed = count_graded(audit, cover, :confidential(:exposed)).with_commas()
+  tight = count_graded(audit, cover, :confidential(:tight)).with_commas()
+  match standing_of(audit, cover) {
     :failed => "No. The totals give away {exposed} of {blanks}."
     :doubtful =>
       "Only just. None is exposed, but the totals narrow {tight} of {blanks} to 2 or 3 values."

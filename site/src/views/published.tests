@@ -17,6 +17,16 @@ fn blank_by_hand(tab: BrowserTab, row: Int, column: Int) {
   tab.click("Blank this cell")
 }
 
+fn verdict(tab: BrowserTab) -> Text { shown(tab, ".verdict :is(h2, .added-note)") }
+
+fn only_just(count: Str) -> Text {
+  "Only just. None is exposed, but the totals narrow {count} to 2 or 3 values."
+}
+
+fn yes(blanks: Int, added: Str) -> Text {
+  "Yes. The totals give away none of the {blanks} blanks. Counting {added} that you added here as cover"
+}
+
 // "MB, C" and "AB, C" are its cover.
 fn open_covered() -> BrowserTab {
   tab = open_pasted(snug)
@@ -30,6 +40,43 @@ test "the blanks that are tried are grey, and are counted apart from the shades"
   expect shown(tab, ".blank.shade-narrow") == "0–3 0–3 12–15 14–17"
   expect shown(tab, ".blank.shade-cover.added") == "0–2 0–2"
   expect shown(tab, legend) == "0 Exposed 0 Tight 4 Narrow 0 Wide 2 Cover"
+  expect verdict(tab) == yes(4, "2 blanks")
+  expect tab.has_text(css(".verdict-held"), "This verdict covers this table alone.")
+}
+
+test "Undo takes the cover away, and Redo brings it back" {
+  tab = open_covered()
+  tab.click("Undo")
+  expect verdict(tab) == only_just("4 of 4 blanks")
+  expect shown(tab, legend) == "0 Exposed 4 Tight 0 Narrow 0 Wide"
+  tab.click("Redo")
+  expect verdict(tab) == yes(4, "2 blanks")
+}
+
+test "an edit that changes nothing keeps the cover" {
+  tab = open_covered()
+  tab.click("Edit")
+  tab.click("Check the blanks")
+  expect verdict(tab) == yes(4, "2 blanks") and shown(tab, ".blank.shade-cover") == "0–2 0–2"
+}
+
+test "a paste, or an edit that changes the text, makes every x confidential" {
+  set_time_limit(120s)
+  tab = open_covered()
+  if each("Copy", "Edit") == "Copy" {
+    tab.click("Copy")
+    tab.paste("Edit", tab.copied() else "")
+  } else {
+    tab.click("Edit")
+    tab.type("Table", tab.value("Table") + "\n")
+    tab.click("Check the blanks")
+  }
+
+  expect shown(tab, ".verdict h2") == only_just("2 of 6 blanks")
+  expect shown(tab, legend) == "0 Exposed 2 Tight 4 Narrow 0 Wide"
+  expect tab.count(css(".shade-cover, .added")) == 0
+  tab.click("Undo")
+  expect verdict(tab) == yes(4, "2 blanks")
 }
 
 test "a cover blank keeps its evidence, and gets no suggestion" {
@@ -51,20 +98,24 @@ test "a confidential blank that's still tight keeps its shade and its suggestion
   try_it(tab, 0, 0)
   expect shown(tab, ".blank.shade-cover") == "0–2 12–14 0–2"
   expect shown(tab, "#cell-0-0.shade-tight") == "11–13" and tab.is_visible("Try it")
+  expect shown(tab, ".verdict-doubtful h2") == only_just("1 of 1 blank")
 }
 
 test "a subtotal can be cover, with the switch off or on" {
   tab = open_pasted(regions)
   try_it(tab, 3, 0)
   expect shown(tab, ".subtotal .blank.shade-cover") == "0–12 0–12"
+  expect verdict(tab) == yes(6, "2 blanks")
   flip_switch(tab)
   expect shown(tab, ".subtotal .blank.shade-cover") == "2–10 2–10"
+  expect verdict(tab) == yes(6, "2 blanks")
 }
 
 test "a cell that's blanked by hand is cover" {
   tab = open_pasted("Geo,A,B,C,Total / MB,x,x,5,17 / AB,x,x,x,40 / SK,x,x,x,30 / Total,35,32,20,87")
   blank_by_hand(tab, 0, 2)
   expect shown(tab, "#cell-0-2.shade-cover") == "0–17" and shown(tab, ".inspector .tag") == "Cover"
+  expect verdict(tab) == yes(8, "1 blank")
 }
 
 test "a cover blank whose bounds meet is still marked as exposed" {
@@ -75,6 +126,7 @@ test "a cover blank whose bounds meet is still marked as exposed" {
   expect shown(tab, ".inspector .tag.shade-exposed") == "Exposed cover"
   expect tab.count(css(".suggestion")) == 0
   expect shown(tab, legend) == "0 Exposed 4 Tight 0 Narrow 0 Wide 1 Exposed cover"
+  expect shown(tab, ".verdict h2") == only_just("4 of 4 blanks")
 }
 
 test "in a table with no x of its own, the blanks that are added are confidential" {
@@ -83,4 +135,5 @@ test "in a table with no x of its own, the blanks that are added are confidentia
   for at in 0..4 { blank_by_hand(tab, at / 2, at % 2) }
   expect shown(tab, ".blank.shade-tight.added") == "0–2 0–2 13–15 15–17"
   expect shown(tab, legend) == "0 Exposed 4 Tight 0 Narrow 0 Wide" and tab.is_visible("Try it")
+  expect verdict(tab) == "{only_just("4 of 4 blanks")} Counting 4 blanks that you added here"
 }

@@ -6,8 +6,8 @@ import ../rules/verdict { headline, standing_of }
 import ./reasons { name_blanks }
 
 // The analyst's own copy of the table lacks the `added` blanks, and any edits.
-pub view Verdict(audit: Audit, added: Int, is_edited: Bool, blanked_zeros: [Place]) {
-  live standing = standing_of(audit)
+pub view Verdict(audit: Audit, cover: Set<Place>, added: Int, is_edited: Bool, blanked_zeros: [Place]) {
+  live standing = standing_of(audit, cover)
 
   <section class="verdict verdict-{@standing.name}" role="status">
     match @standing {
@@ -16,7 +16,7 @@ pub view Verdict(audit: Audit, added: Int, is_edited: Bool, blanked_zeros: [Plac
       :held | :no_blanks => <Icon name={icons.shield_check}/>
     }
     <div>
-      <h2>{headline(audit)}</h2>
+      <h2>{headline(audit, cover)}</h2>
       <p>
         <ZeroRule sheet={audit.sheet}/>
         <SubtotalCount sheet={audit.sheet}/>
@@ -29,7 +29,10 @@ pub view Verdict(audit: Audit, added: Int, is_edited: Bool, blanked_zeros: [Plac
       <p class="added-note">"Counting the edits that you made here"</p>
     }
     if added > 0 {
-      <p class="added-note">"Counting {added.with_noun("blank", "blanks")} that you added here"</p>
+      <p class="added-note">
+        "Counting {added.with_noun("blank", "blanks")} that you added here"
+        if not cover.is_empty() { " as cover" }
+      </p>
     }
   </section>
 }

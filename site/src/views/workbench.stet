@@ -33,6 +33,7 @@ pub view Workbench(sheet: Sheet, analysis: Analysis?) {
   match analysis {
     some(:audited(found)) => <Verdict
       audit={found}
+      cover={desk.cover}
       added={desk.draft.added.size}
       is_edited={desk.draft.is_edited}
       blanked_zeros={desk.blanked_zeros}
