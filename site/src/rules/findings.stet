@@ -2,6 +2,8 @@
 import csv
 import fields
 import ./audit { Audit }
+import ./bounds { Bounds }
+import ./cover { Grade }
 import ./sheet { Place }
 
 pub data Finding {
@@ -11,12 +13,14 @@ pub data Finding {
   smallest: Int,
   largest: Int?,
   status: Text,
+  shade: Text,
+  is_cover: Bool,
 }
 
 pub Finding is fields.Fields
 
 // The finding has its own blank's names, bounds and shade.
-spec fn is_true_to(audit: Audit, finding: Finding) -> Bool {
+spec fn is_true_to(audit: Audit, cover: Set<Place>, finding: Finding) -> Bool {
   place = finding.place
   audit.sheet.has(place)
     and finding.row == audit.sheet.row_labels[place.row]
@@ -24,7 +28,14 @@ spec fn is_true_to(audit: Audit, finding: Finding) -> Bool {
     and audit.blanks.get(place) is some(bounds)
     and finding.smallest == bounds.low
     and finding.largest == bounds.high
-    and finding.status == bounds.tightness().label
+    and finding.is_cover == cover.has(place)
+    and finding.shade == Grade.of(bounds, finding.is_cover).shade()
+    and finding.status == status_for(bounds, finding.is_cover)
+}
+
+spec fn status_for(bounds: Bounds, is_cover: Bool) -> Str {
+  if not is_cover { return bounds.tightness().label }
+  if bounds.high == bounds.low { "Exposed cover" } else { "Cover" }
 }
 
 spec fn is_no_wider(one: Finding, other: Finding) -> Bool {
@@ -32,27 +43,39 @@ spec fn is_no_wider(one: Finding, other: Finding) -> Bool {
   one.largest is some(largest) and largest - one.smallest <= other_largest - other.smallest
 }
 
-// Every blank, with the most tightly pinned first.
-pub fn findings_of(audit: Audit) -> List<Finding> {
+spec fn are_in_order(one: Finding, next: Finding) -> Bool {
+  if one.is_cover == next.is_cover { is_no_wider(one, next) } else { next.is_cover }
+}
+
+// The confidential blanks and then the cover, each with the most tightly pinned first.
+pub fn findings_of(audit: Audit, cover: Set<Place>) -> List<Finding> {
   claim every place: Place {
     result.count(finding => finding.place == place) == Int(audit.sheet.is_blank(place))
   }
 
-  claim every finding in result { is_true_to(audit, finding) }
-  claim every i in 1..result.size { is_no_wider(result[i - 1], result[i]) }
+  claim every finding in result { is_true_to(audit, cover, finding) }
+  claim every i in 1..result.size { are_in_order(result[i - 1], result[i]) }
 
-  var findings = audit.blanks.map((place, bounds) => Finding {
-    place,
-    row: audit.sheet.row_labels[place.row],
-    column: audit.sheet.column_labels[place.column],
-    smallest: bounds.low,
-    largest: bounds.high,
-    status: bounds.tightness().label,
+  var findings = audit.blanks.map((place, bounds) => {
+    is_cover = cover.has(place)
+    grade = Grade.of(bounds, is_cover)
+    Finding {
+      place,
+      row: audit.sheet.row_labels[place.row],
+      column: audit.sheet.column_labels[place.column],
+      smallest: bounds.low,
+      largest: bounds.high,
+      status: grade.label(),
+      shade: grade.shade(),
+      is_cover,
+    }
   })
 
-  findings.sort_by(
-    finding => (finding.largest is none, (finding.largest else finding.smallest) - finding.smallest)
-  )
+  findings.sort_by(finding => {
+    room = (finding.largest else finding.smallest) - finding.smallest
+    (finding.is_cover, finding.largest is none, room)
+  })
+
   findings
 }
 
@@ -77,11 +100,11 @@ fn report_rows(findings: [Finding]) -> List<List<Text>> {
   })
 }
 
-pub fn report_csv(audit: Audit) -> Text {
+pub fn report_csv(audit: Audit, cover: Set<Place>) -> Text {
   scope = if audit.sheet.rules_out_zero { "alone if no blank is 0" } else { "alone" }
   var writer = csv.Writer.for_people(',')
   writer.write_row(["Row", "Column", "Smallest", "Largest", "Status in this table {scope}"])
-  for row in report_rows(findings_of(audit)) { writer.write_row(row) }
+  for row in report_rows(findings_of(audit, cover)) { writer.write_row(row) }
 
   // Excel needs this mark to read accents.
   "\u{feff}{writer.take_text()}"

@@ -1,8 +1,10 @@
-import ./helpers { audit_of, small_sheet, with_no_blank_zero }
+import ./helpers { at, audit_of, sheet_of, small_sheet, with_no_blank_zero, x }
 import ./sheet { Sheet }
 
 // The download's rows as a spreadsheet would read them, without the headings.
-fn downloaded(audit: Audit) -> List<List<Text>> { csv.rows(report_csv(audit), ',')[1..] }
+fn downloaded(audit: Audit, cover: [Place] = []) -> List<List<Text>> {
+  csv.rows(report_csv(audit, Set.of(cover)), ',')[1..]
+}
 
 test "the download reads back as every blank once, with its own bounds" (seed: u32) {
   audit = audit_of(each(small_sheet(seed, false), with_no_blank_zero(seed)))
@@ -15,6 +17,17 @@ test "the download reads back as every blank once, with its own bounds" (seed: u
   ])
   expect downloaded(audit).map(row => row.join("|")).sorted()
     == expected.map(row => row.join("|")).sorted()
+}
+
+test "cover comes last and tightest first, and says so if it's exposed" {
+  audit = audit_of(sheet_of([[x, x, 20], [x, x, 1], [x, 11, 21]]))
+  expect downloaded(audit, cover: [at(0, 0), at(1, 0), at(2, 0)]).map(row => row.join(" ")) == [
+    "R0 C1 10 11 Tight",
+    "R1 C1 0 1 Tight",
+    "R2 C0 10 10 Exposed cover",
+    "R0 C0 9 10 Cover",
+    "R1 C0 0 1 Cover",
+  ]
 }
 
 test "no name moves a bound to another column, or runs as a formula" {

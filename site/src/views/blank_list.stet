@@ -7,8 +7,8 @@ import ../rules/audit { Audit }
 import ../rules/findings { Finding, report_csv }
 import ../rules/sheet { Place }
 
-// Both are none during a check.
-pub view BlankList(audit: Audit?, findings: List<Finding>?) {
+// `audit` and `findings` are none during a check.
+pub view BlankList(audit: Audit?, cover: Set<Place>, findings: List<Finding>?) {
   live columns = [
     data_table.column("row", "Row", cell_class: "wrap"),
     data_table.column("column", "Column", cell_class: "wrap"),
@@ -21,12 +21,15 @@ pub view BlankList(audit: Audit?, findings: List<Finding>?) {
 
   fn download() {
     found = audit else return
-    Files.download(File([report_csv(found)], "blanks-confidential.csv"))
+    Files.download(File([report_csv(found, cover)], "blanks-confidential.csv"))
   }
 
   <section class="blank-list">
     <header class="panel-header">
-      <h2>"Every blank, tightest first"</h2>
+      <h2>
+        "Every blank, tightest first"
+        if not cover.is_empty() { ", with cover last" }
+      </h2>
       <button class="ghost small" aria-disabled={audit is none} on.click={download()}>
         <Icon name={icons.download}/>"Download"
       </button>
@@ -43,7 +46,7 @@ pub view BlankList(audit: Audit?, findings: List<Finding>?) {
           </button>
           "smallest" => "{finding.smallest.with_commas()}"
           "largest" => "{finding.largest?.with_commas() else "no limit"}"
-          "status" => <span class="tag shade-{finding.status.lower_ascii()}">{finding.status}</span>
+          "status" => <span class="tag shade-{finding.shade}">{finding.status}</span>
           else => "{@table.cell_text(finding, field)}"
         }
       }

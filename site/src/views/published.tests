@@ -44,6 +44,19 @@ test "the blanks that are tried are grey, and are counted apart from the shades"
   expect tab.has_text(css(".verdict-held"), "This verdict covers this table alone.")
 }
 
+test "the list and the download have the cover last, though it's tighter" {
+  tab = open_covered()
+  rows: List<Text> = [
+    "MB,A,0,3,Narrow", "MB,B,0,3,Narrow", "AB,A,12,15,Narrow", "AB,B,14,17,Narrow",
+    "MB,C,0,2,Cover", "AB,C,0,2,Cover",
+  ]
+  expect tab.texts(css(".blank-list tbody tr")) == rows.map(row => row.replace(",", " "))
+  expect shown(tab, ".blank-list .tag.shade-cover") == "Cover Cover"
+  expect shown(tab, ".blank-list h2") == "Every blank, tightest first, with cover last"
+  tab.click("Download")
+  expect tab.downloads()[0].text().lines()[1..].map(line => Text(line)) == rows
+}
+
 test "Undo takes the cover away, and Redo brings it back" {
   tab = open_covered()
   tab.click("Undo")
@@ -124,6 +137,7 @@ test "a cover blank whose bounds meet is still marked as exposed" {
   expect tab.is_visible("MB, C: exposed cover blank, 1")
   expect tab.count(css("#cell-0-2.shade-exposed.added svg")) == 1
   expect shown(tab, ".inspector .tag.shade-exposed") == "Exposed cover"
+  expect shown(tab, ".blank-list tr:last-child .tag.shade-exposed") == "Exposed cover"
   expect tab.count(css(".suggestion")) == 0
   expect shown(tab, legend) == "0 Exposed 4 Tight 0 Narrow 0 Wide 1 Exposed cover"
   expect shown(tab, ".verdict h2") == only_just("4 of 4 blanks")

@@ -20,7 +20,7 @@ pub view Workbench(sheet: Sheet, analysis: Analysis?) {
 
   live audit = if analysis is some(:audited(found)) { found } else { none }
   live contradiction = if analysis is some(:stopped(found)) { found } else { none }
-  live findings = @audit.map(found => findings_of(found))
+  live findings = @audit.map(found => findings_of(found, desk.cover))
   live selected = desk.chosen else @findings?.first()?.place else Place { row: 0, column: 0 }
   live extremes = @audit?.extremes(@selected)
   live marked = lines_in_evidence(@evidence, @extremes)
@@ -75,7 +75,7 @@ pub view Workbench(sheet: Sheet, analysis: Analysis?) {
   </div>
   if @contradiction is none {
     <div class="workbench">
-      <BlankList key={desk.draft.original} audit={@audit} findings={@findings}/>
+      <BlankList key={desk.draft.original} audit={@audit} cover={desk.cover} findings={@findings}/>
       <Method rules_out_zero={sheet.rules_out_zero}/>
     </div>
   }
