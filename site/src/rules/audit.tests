@@ -1,3 +1,4 @@
+import ./bounds { Tightness }
 import ./helpers { at, sheet_of, small_nested_sheet, small_sheet, x }
 
 fn bounds_of(sheet: Sheet) -> Map<Place, Bounds>? {
@@ -149,7 +150,7 @@ test "the analysis agrees with trying every table" (seed: u32, may_be_wrong: Boo
 
 test "the first 400 small sheets agree too, and have every kind of outcome" {
   (rules_out_zero, is_nested) = (each(false, true), each(false, true))
-  var stopped = 0, grades = Set<bounds.Tightness>()
+  var stopped = 0, grades = Set<Tightness>()
   for seed in 0..400 {
     plain = if is_nested {
       small_nested_sheet(u32(seed), seed % 2 == 0)
@@ -165,5 +166,5 @@ test "the first 400 small sheets agree too, and have every kind of outcome" {
   }
 
   expect stopped > 20
-  expect grades.size == bounds.Tightness.all.size
+  expect grades.size == Tightness.all.size
 }

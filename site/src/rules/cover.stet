@@ -10,7 +10,7 @@ pub fn cover_among(original: Sheet, added: [Place]) -> Set<Place> {
     result.has(place) == (has_its_own and added.has(place) and not original.is_blank(place))
   }
 
-  if not original.cells.any(row => row.has(none)) { return Set() }
+  if not original.has_blanks() { return Set() }
   Set.of(added.filter(place => not original.is_blank(place)))
 }
 
@@ -20,16 +20,14 @@ pub spec fn is_confidential(sheet: Sheet, cover: Set<Place>, place: Place) -> Bo
 
 // The harm would be to pass off a table's own x as cover, or to leave no blank to be judged.
 pub proof fn cover_hides_no_secret(original: Sheet, added: [Place]) {
-  require every place in added { original.has(place) }
-
-  spec sheet = original.with_blanks(added)
-  spec cover = cover_among(original, added)
-  claim every place: Place {
-    if original.is_blank(place) { is_confidential(sheet, cover, place) }
-  }
-
-  claim if not added.is_empty() {
-    any place: Place { is_confidential(sheet, cover, place) }
+  claim if original.with_blanks(added) returns sheet {
+    cover = cover_among(original, added)
+    (every place: Place {
+      if original.is_blank(place) { is_confidential(sheet, cover, place) }
+    })
+      and if added.any(place => original.has(place)) {
+        any place: Place { is_confidential(sheet, cover, place) }
+      }
   }
 }
 

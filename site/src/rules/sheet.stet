@@ -114,6 +114,18 @@ pub fn Sheet.places(self) -> List<Place> {
 
 pub fn Sheet.blanks(self) -> List<Place> { @places().filter(place => @is_blank(place)) }
 
+pub fn Sheet.has_blanks(self) -> Bool {
+  claim result == any place: Place { @is_blank(place) }
+
+  for row in 0..@height() {
+    for column in 0..@width() {
+      if @is_blank(Place { row, column }) { return true }
+    }
+  }
+
+  false
+}
+
 pub fn Sheet.outline(self, axis: Axis) -> read Outline {
   if axis == :row { @row_outline } else { @column_outline }
 }

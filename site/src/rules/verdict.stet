@@ -3,7 +3,8 @@ import ./audit {
   Audit, is_exposed_just_when_given_away, is_given_away, is_nearly_given_away,
   is_tight_just_when_nearly_given_away,
 }
-import ./cover { count_graded, is_confidential }
+import ./bounds { Tightness }
+import ./cover { is_confidential }
 import ./sheet { Place }
 
 pub type Standing = failed | doubtful | held | no_blanks
@@ -20,9 +21,8 @@ spec fn nearly_given_away(audit: Audit, cover: Set<Place>) -> Int {
 }
 
 pub proof fn counts_are_right(audit: Audit, cover: Set<Place>) {
-  claim count_graded(audit, cover, :confidential(:exposed)) == given_away(audit, cover)
-  claim count_graded(audit, cover, :confidential(:exposed))
-      + count_graded(audit, cover, :confidential(:tight))
+  claim count_shaded(audit, cover, :exposed) == given_away(audit, cover)
+  claim count_shaded(audit, cover, :exposed) + count_shaded(audit, cover, :tight)
     == nearly_given_away(audit, cover)
 
   prove every place, bounds in audit.blanks {
@@ -38,6 +38,10 @@ fn confidential_count(audit: Audit, cover: Set<Place>) -> Int {
   audit.blanks.count((place, _) => not cover.has(place))
 }
 
+fn count_shaded(audit: Audit, cover: Set<Place>, tightness: Tightness) -> Int {
+  audit.blanks.count((place, bounds) => not cover.has(place) and bounds.tightness() == tightness)
+}
+
 pub fn standing_of(audit: Audit, cover: Set<Place>) -> Standing {
   spec sheet = audit.sheet
   claim (result == :failed) == any place: Place {
@@ -51,8 +55,8 @@ pub fn standing_of(audit: Audit, cover: Set<Place>) -> Standing {
   claim (result == :no_blanks) == every place: Place { not is_confidential(sheet, cover, place) }
 
   proof counts_are_right(audit, cover)
-  if count_graded(audit, cover, :confidential(:exposed)) > 0 { return :failed }
-  if count_graded(audit, cover, :confidential(:tight)) > 0 { return :doubtful }
+  if count_shaded(audit, cover, :exposed) > 0 { return :failed }
+  if count_shaded(audit, cover, :tight) > 0 { return :doubtful }
   if confidential_count(audit, cover) > 0 { :held } else { :no_blanks }
 }
 
@@ -75,8 +79,8 @@ pub fn headline(audit: Audit, cover: Set<Place>) -> Text {
 
   proof counts_are_right(audit, cover)
   blanks = confidential_count(audit, cover).with_noun("blank", "blanks")
-  exposed = count_graded(audit, cover, :confidential(:exposed)).with_commas()
-  tight = count_graded(audit, cover, :confidential(:tight)).with_commas()
+  exposed = count_shaded(audit, cover, :exposed).with_commas()
+  tight = count_shaded(audit, cover, :tight).with_commas()
   match standing_of(audit, cover) {
     :failed => "No. The totals give away {exposed} of {blanks}."
     :doubtful =>

@@ -6,7 +6,13 @@ import ../rules/verdict { headline, standing_of }
 import ./reasons { name_blanks }
 
 // The analyst's own copy of the table lacks the `added` blanks, and any edits.
-pub view Verdict(audit: Audit, cover: Set<Place>, added: Int, is_edited: Bool, blanked_zeros: [Place]) {
+pub view Verdict(
+  audit: Audit,
+  cover: Set<Place>,
+  added: Int,
+  is_edited: Bool,
+  blanked_zeros: [Place],
+) {
   live standing = standing_of(audit, cover)
 
   <section class="verdict verdict-{@standing.name}" role="status">
