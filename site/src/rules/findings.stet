@@ -4,7 +4,8 @@ import fields
 import ./audit { Audit }
 import ./bounds { Bounds }
 import ./cover { Grade }
-import ./sheet { Place }
+import ./labels { is_plainly_named, own_name }
+import ./sheet { Place, Sheet }
 
 pub data Finding {
   place: Place,
@@ -33,6 +34,17 @@ spec fn is_true_to(audit: Audit, cover: Set<Place>, finding: Finding) -> Bool {
     and finding.status == status_for(bounds, finding.is_cover)
 }
 
+// This goes back to the names that were pasted, and not just to the labels that were made of them.
+spec fn has_its_own_names(sheet: Sheet, finding: Finding) -> Bool {
+  (row, column) = (finding.place.row, finding.place.column)
+  (if is_plainly_named(sheet.row_names, :row, row) {
+    finding.row == own_name(sheet.row_names, :row, row)
+  })
+    and (if is_plainly_named(sheet.column_names, :column, column) {
+      finding.column == own_name(sheet.column_names, :column, column)
+    })
+}
+
 spec fn status_for(bounds: Bounds, is_cover: Bool) -> Str {
   if not is_cover { return bounds.tightness().label }
   if bounds.high == bounds.low { "Exposed cover" } else { "Cover" }
@@ -54,6 +66,7 @@ pub fn findings_of(audit: Audit, cover: Set<Place>) -> List<Finding> {
   }
 
   claim every finding in result { is_true_to(audit, cover, finding) }
+  claim every finding in result { has_its_own_names(audit.sheet, finding) }
   claim every i in 1..result.size { are_in_order(result[i - 1], result[i]) }
 
   var findings = audit.blanks.map((place, bounds) => {

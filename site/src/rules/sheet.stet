@@ -1,5 +1,5 @@
 // A table as it would be published, with some of its cells blanked out.
-import ./labels { heading, labels_for }
+import ./labels { heading, keeps_plain_names, labels_for }
 import ./outline { Outline }
 
 // The limit keeps the sum of a whole table far inside an Int.
@@ -46,6 +46,8 @@ pub type Sheet {
   claim every row in @cells { row.size == @column_names.size }
   claim @row_outline.size() == @row_names.size and @column_outline.size() == @column_names.size
   claim @row_labels.size == @row_names.size and @column_labels.size == @column_names.size
+  claim keeps_plain_names(@row_labels, @row_names, :row)
+  claim keeps_plain_names(@column_labels, @column_names, :column)
   // With subtotals both ways, a table isn't a flow network.
   claim not (@row_outline.has_subtotals() and @column_outline.has_subtotals())
 
