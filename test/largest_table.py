@@ -47,3 +47,9 @@ with chromium.open_site(os.environ["SITE"]) as tab:
     tab.wait_for("document.querySelector('.verdict-failed')?.textContent.includes('is on')", 120)
     assert text_of(tab, ".verdict h2") == "No. The totals give away 1 of 2,497 blanks."
     assert text_of(tab, "#lowest .target") == "77"
+
+    # A loop needs three more corners. One is a blank of the row above, which leaves two for cover.
+    tab.evaluate("document.querySelector('.suggestion button').click()")
+    assert text_of(tab, ".added-note") == "Counting 2 blanks that you added here as cover"
+    assert text_of(tab, ".verdict h2") == "Yes. The totals give away none of the 2,497 blanks."
+    assert text_of(tab, ".legend .shade-cover") == "2"
