@@ -23,10 +23,10 @@ many values that leaves. Click one, or move to it with the arrow keys, to see:
 - **the arithmetic** by which a reader would get there, to check by hand;
 - **the network** of rows, columns and blanks, with the flow that moves it.
 
-For an exposed or tight blank, the page suggests more cells to blank. You can try those or any other
-cell, undo, copy the revised table, and download every blank's bounds. That download has the values
-of the exposed cells in it, so keep it confidential. The verdict says when it counts blanks or edits
-that were made on the page, since your own copy doesn't have them.
+For a confidential blank that's exposed or tight, the page suggests more cells to blank. You can try
+those or any other cell, undo, copy the revised table, and download every blank's bounds. That download
+has the values of the exposed cells in it, so keep it confidential. The verdict says when it rests on
+blanks or edits that were made on the page, since your own copy doesn't have them.
 
 ### Cover blanks
 
@@ -116,13 +116,15 @@ These are proved outright, each up to the point in the last column.
 |-|-|-|
 | Once the text is cut into cells, each one stays under its own row and column when the totals are moved, and none is lost or added. | layout.stet | Cutting the text into cells, leaving out captions, supplying a lost corner or missing names, reading each number or x, and that a good table is accepted. |
 | No line is taken as the totals unless its name is one for the whole. Any other line that looks like a total or a subtotal has parts. Leaving out lines that have parts, the totals are found just when one has such a name, and no other looks like a total or a subtotal. | reading.stet, totals.stet | Which names are of each kind, that every line with parts is left out, the words of a refusal, and that only a table with no names is given a "Total". |
-| In a table that's accepted, with its totals moved last, each line is a part of just the one that its dots or its code say. No name for the whole is a subtotal, and there are never subtotals both ways. | reading.stet, nesting.stet, sheet.stet | Counting a name's dots, reading its code and listing the shorter ones, that moving the totals changes no line's subtotal, and that a well-marked table is accepted. |
+| In a table that's accepted, with its totals moved last, each line is a part of just the one that its dots or its code say. No name for the whole is a subtotal, and there are never subtotals both ways. | reading.stet, nesting.stet, sheet.stet | Counting a name's dots, reading its code past any footnotes and listing the shorter ones, that moving the totals changes no line's subtotal, and that a well-marked table is accepted. |
 | Two tables that are read with the same names have the same subtotals and parts. | nesting.stet | That Copy and Edit write the names so that they read back the same. |
 | Blanking more cells changes no other cell, no name, and no subtotal's parts. | sheet.stet | Which cells a click or Undo leaves blanked. |
 | With the switch on, no suggestion blanks a published 0. | repair.stet | That a suggestion is made at all, that a 0 can't be blanked by hand, and the warning of one that was. |
-| The verdict is "No" just when all completed tables agree on some blank. Otherwise it's "Only just" if they differ by at most 2 on some blank, and else "Yes", if there are any blanks. Its numbers count just those blanks, out of all. | verdict.stet | Its color. |
+| The cover is just the blanks that were added to a table with an x of its own. No such x is ever cover, and a table that has blanks has a confidential one. | cover.stet, sheet.stet | That a paste or an edit makes every x the table's own, and that cover gets no suggestion. |
+| A blank whose bounds meet is called exposed and has that shade, even if it's cover, and no other blank is. A confidential blank is graded by its bounds alone. | cover.stet | That other cover is grey, and the legend's count of it. |
+| The verdict is "No" just when all completed tables agree on some confidential blank. Otherwise it's "Only just" if they differ by at most 2 on one, and else "Yes", if there are any. Its numbers count just those blanks, out of all the confidential ones. | verdict.stet | Its color. |
 | The shades go by how many whole numbers lie within the bounds: one, 2 or 3, 4 to 10, or more. | bounds.stet | The legend's words and counts, and writing the bounds as "2–16". |
-| The list has every blank once, tightest first, with its own names, bounds and shade. The download has a row of the same for each. | findings.stet | Taking the dots off those names and telling repeated ones apart, drawing the list in pages, and writing those rows as CSV. |
+| The list has every blank once, with its own bounds, and its shade or that it's cover. The confidential ones come before the cover, and each kind is tightest first. A blank has its row's and its column's names as they were read, if those have no dots and no other line is shown under the same one. The download has a row of the same for each. | findings.stet, labels.stet, sheet.stet | Taking the dots off other names, telling repeated ones apart, the "Row 3" that stands in for a missing one, drawing the list in pages, and writing those rows as CSV. |
 
 The verdict covers this table alone, and says so. A table leaves the tab only by Copy or Download: the
 limits in package.stet, which the compiler enforces, rule out requests, links and storage.
@@ -137,8 +139,8 @@ limits in package.stet, which the compiler enforces, rule out requests, links an
   small table, in the worker, and with no worker.
 - Writing a table out again, the worked arithmetic, what a suggestion avoids and that it widens its
   blank, the verdict's count of subtotals, and the drawing.
-- That the page shows what the rules found, for the table that's open and the switch as it's set. Page
-  tests read it back.
+- That the page shows what the rules found, for the table that's open, its cover, and the switch as it's
+  set. Page tests read it back.
 - That a large table keeps the analyst's place, that the totals stay in view, and the list on a phone.
 - Undo and Cancel, the verdict's reminder of changes made here, and the questions before work is lost.
 
