@@ -86,48 +86,68 @@ beside the table. It starts off, and keeps its setting when the table changes, b
 
 ## The rules, and what's proved
 
-The files named here are in site/src/rules. A proof is about the calls that return, so none of them
-says that an answer comes.
+The files named here are in site/src/rules. Three limits apply to every rule below:
+
+- **It's about the table as the page read it.** A subtotal whose parts aren't marked, or whose code isn't
+  recognized, isn't counted, and then a "Yes" may be wrong. The verdict covers this table alone, and
+  says so.
+- **It's about what the page works out, and not what it draws.** That the screen shows those answers, for
+  the table that's open, its cover and the switch as it's set, is only tested. REVIEWS.md has the bugs
+  that are known.
+- **It doesn't promise an answer.** It says that any answer that comes is right.
+
+A **possible table** is any way to fill in the blanks that keeps the first rule below. The completed
+tables that a click shows are examples.
 
 ### The analysis
 
-The flow search itself isn't proved. It proposes completed tables, and sums of rows and columns that
-no table can get past. **These rules are checked on every call, and the checks are proved right,** for
-tables whose numbers are of any size, with subtotals or without, and with the switch on or off. If a
-check refuses an answer, the page reports a fault and gives no verdict.
+The flow search isn't proved, so **these rules are checked on every call, and the checks are proved
+right.** That holds however large a blank could be, with subtotals or without, and with the switch on or
+off. If a check refuses an answer, the page reports a fault and gives no verdict.
 
 | Rule | Claims |
 |-|-|
 | Every completed table has nonnegative whole numbers, matches every published cell, subtotal and total, and adds up both ways. Each subtotal is the sum of its parts, and no part is more than it. With the switch on, it has no 0 in a blank. | completion.stet, extremes.stet, outline.stet |
-| No such table puts a blank outside its bounds, and the tables that are found reach them. | bounds.stet, extremes.stet, argument.stet |
-| A blank has "no upper limit" only if, whatever number is named, some completed table has a larger one there. | growth.stet, bounds.stet |
+| No possible table puts a blank outside its bounds, and the completed tables reach them. | bounds.stet, extremes.stet, argument.stet |
+| A blank has "no upper limit" only if it could be larger than any number. | growth.stet, bounds.stet |
 | Every blank gets bounds, and no published cell does. | audit.stet |
-| A blank is graded as exposed just when its bounds meet, which is just when all completed tables agree on it. | bounds.stet, audit.stet |
-| The analysis stops, with no bounds, just when there's no such table. | audit.stet |
-| The switch is found to be why just when a table with a 0 in a blank would have met the totals. | audit.stet |
-| The bounds that are found again for a clicked blank are those that its cell was given. | audit.stet |
-| The bounds that a suggestion promises are exact, for the table with its cells blanked. | repair.stet |
+| A blank's bounds meet just when all possible tables agree on it. | bounds.stet, audit.stet |
+| The analysis stops, with no bounds, just when there's no possible table. | audit.stet |
+| The switch is blamed for a stop just when the totals could be met with it off. | audit.stet |
+| Clicking a blank gives the same bounds that are in its cell. | audit.stet |
+| The bounds that a suggestion promises are exact, once its cells are blanked. | repair.stet |
 
-### Before and after it
+### Reading the table
 
-These are proved outright, each up to the point in the last column.
+These are proved outright, apart from what's in the last column.
 
 | Rule | Claims | Only tested |
 |-|-|-|
-| Once the text is cut into cells, each one stays under its own row and column when the totals are moved, and none is lost or added. | layout.stet | Cutting the text into cells, leaving out captions, supplying a lost corner or missing names, reading each number or x, and that a good table is accepted. |
-| No line is taken as the totals unless its name is one for the whole. Any other line that looks like a total or a subtotal has parts. Leaving out lines that have parts, the totals are found just when one has such a name, and no other looks like a total or a subtotal. | reading.stet, totals.stet | Which names are of each kind, that every line with parts is left out, the words of a refusal, and that only a table with no names is given a "Total". |
-| In a table that's accepted, with its totals moved last, each line is a part of just the one that its dots or its code say. No name for the whole is a subtotal, and there are never subtotals both ways. | reading.stet, nesting.stet, sheet.stet | Counting a name's dots, reading its code past any footnotes and listing the shorter ones, that moving the totals changes no line's subtotal, and that a well-marked table is accepted. |
-| Two tables that are read with the same names have the same subtotals and parts. | nesting.stet | That Copy and Edit write the names so that they read back the same. |
-| Blanking more cells changes no other cell, no name, and no subtotal's parts. | sheet.stet | Which cells a click or Undo leaves blanked. |
-| With the switch on, no suggestion blanks a published 0. | repair.stet | That a suggestion is made at all, that a 0 can't be blanked by hand, and the warning of one that was. |
-| The cover is just the blanks that were added to a table with an x of its own. No such x is ever cover, and a table that has blanks has a confidential one. | cover.stet, sheet.stet | That a paste or an edit makes every x the table's own, and that cover gets no suggestion. |
-| A blank whose bounds meet is called exposed and has that shade, even if it's cover, and no other blank is. A confidential blank is graded by its bounds alone. | cover.stet | That other cover is grey, and the legend's count of it. |
-| The verdict is "No" just when all completed tables agree on some confidential blank. Otherwise it's "Only just" if they differ by at most 2 on one, and else "Yes", if there are any. Its numbers count just those blanks, out of all the confidential ones. | verdict.stet | Its color. |
-| The shades go by how many whole numbers lie within the bounds: one, 2 or 3, 4 to 10, or more. | bounds.stet | The legend's words and counts, and writing the bounds as "2–16". |
-| The list has every blank once, with its own bounds, and its shade or that it's cover. The confidential ones come before the cover, and each kind is tightest first. A blank has its row's and its column's names as they were read, if those have no dots and no other line is shown under the same one. The download has a row of the same for each. | findings.stet, labels.stet, sheet.stet | Taking the dots off other names, telling repeated ones apart, the "Row 3" that stands in for a missing one, drawing the list in pages, and writing those rows as CSV. |
+| Each cell stays under its own row and column when the totals are moved last, and none is lost or added. | layout.stet | Cutting the text into cells, leaving out captions, supplying a lost corner or missing names, and reading each number or x. |
+| A line is taken as the totals only if it has one of the names for them. Any other line that looks like a total or a subtotal has to have parts, or the table is refused. | reading.stet, totals.stet | Which names are of each kind, and that only a table with no names is given a "Total". |
+| Each line is a part of just the subtotal that its dots or its code say. No subtotal has a name for the totals, and there are never subtotals both ways. | reading.stet, nesting.stet, sheet.stet | Reading the dots and the code in a name, which codes come above it, and that moving the totals changes no line's subtotal. |
+| Two tables with the same names, in the same order, have the same subtotals and parts. | nesting.stet | That Copy and Edit write the names so that they read back the same. |
 
-The verdict covers this table alone, and says so. A table leaves the tab only by Copy or Download: the
-limits in package.stet, which the compiler enforces, rule out requests, links and storage.
+That a good table is accepted, and what a refusal says, are only tested.
+
+### Cover, shades, the verdict and the list
+
+These too are proved outright, apart from what's in the last column.
+
+| Rule | Claims | Only tested |
+|-|-|-|
+| Blanking more cells changes no other cell, no name, and no subtotal's parts. | sheet.stet | Which cells a click or Undo leaves blanked. |
+| With the switch on, no suggestion blanks a published 0. | repair.stet | That a 0 can't be blanked by hand. The warning of one that was blanked, which an edit can lose (REVIEWS.md). |
+| A blank is cover just when it was added to a table with an x of its own. So such an x is never cover, and a table that has blanks has a confidential one. | cover.stet, sheet.stet | That a paste or an edit makes every x the table's own, and that cover gets no suggestion. |
+| A blank is called exposed, and has that shade, just when its bounds meet, even if it's cover. | cover.stet | |
+| A confidential blank is graded by how many values it could have: one, 2 or 3, 4 to 10, or more. | bounds.stet, cover.stet | That each grade but exposed gets the right word and shade, the legend, and writing the bounds as "2–16". |
+| The verdict is "No" if a confidential blank has only one possible value. Otherwise it's "Only just" if one has 2 or 3, and "Yes" if all have more. Its "3 of 7" counts just those blanks, out of all the confidential ones. **A "Yes" says nothing of cover, which may be exposed.** | verdict.stet | Its color, and the notes that go with it. |
+| The list has every blank once, with its own bounds and grade. The confidential ones come before the cover, and each kind is tightest first. The download has the same rows. | findings.stet | The list's pages and search, and writing the download as CSV. |
+| In the list and the download, a blank has its own row's and column's names, if those don't begin with dots and aren't repeated. | findings.stet, labels.stet, sheet.stet | Taking the dots off other names, telling repeated parts apart, and the "Row 3" that stands in for a missing name. |
+
+A table leaves the tab only by Copy or Download. The compiler enforces part of that: the limits in
+package.stet rule out requests, links and the browser's storage. They don't rule out other ways, such as
+cookies, though the code uses none.
 
 ### Also only tested
 
@@ -137,12 +157,10 @@ limits in package.stet, which the compiler enforces, rule out requests, links an
 - That a refused answer gets a fault and no verdict. No table is known to cause one, so
   test/refused_check.py builds the page with mistakes planted in the search. It sets each off for a
   small table, in the worker, and with no worker.
-- Writing a table out again, the worked arithmetic, what a suggestion avoids and that it widens its
-  blank, the verdict's count of subtotals, and the drawing.
-- That the page shows what the rules found, for the table that's open, its cover, and the switch as it's
-  set. Page tests read it back.
+- The table that Copy and Edit write, the worked arithmetic, and the drawing of the network.
+- That a suggestion is made at all, what it avoids, and that it widens its blank.
 - That a large table keeps the analyst's place, that the totals stay in view, and the list on a phone.
-- Undo and Cancel, the verdict's reminder of changes made here, and the questions before work is lost.
+- Undo and Cancel, and the questions before work is lost.
 
 ## Decisions and limits
 
