@@ -1,5 +1,59 @@
 # Reviews
 
+## 2027-01-08, of a021fd4
+
+Three more bugs, and none gives a wrong bound or verdict. The code hasn't changed since the review below,
+so its two bugs and four questions still stand.
+
+**Tried,** on the built page in Chromium, where that review didn't look:
+
+- 750 generated tables, many with subtotals, blank totals, the switch or a mistyped number. For the 412
+  that stopped, a separate script checked the sums in "Where it goes wrong". For the rest, it checked the
+  lines, labels, shades and loops in 952 drawings of the network. All were right.
+- Real key presses: paste and undo, in the editor and out of it, Escape again and again, and the arrow keys
+  in 900 rows. The list's sorting and search, a file dropped on the editor, and printing.
+- 15 odd files, with other encodings and line endings, cut short, doubled, or with HTML or line breaks in
+  their names.
+- Cancel with Undo, the switch and another paste, and the time for some 30 large tables.
+
+### Bugs
+
+**1. Blank totals make a large table take minutes.** Paste what this Python prints. It's 1,400 industries
+by 13 provinces, with an x for each count under 10, every third row's total and the territories' totals.
+
+    shares = [2, 1, 3, 3, 22, 39, 4, 4, 13, 15, 1, 1, 1]
+    rows = [[k * (1 + i * 37 % 50) // 10 for k in shares] for i in range(1400)]
+    for i, row in enumerate(rows):
+        print(*(n if n >= 10 else "x" for n in row), sum(row) if i % 3 else "x", sep=",")
+    totals = [sum(column) for column in zip(*rows)]
+    print(*totals[:10], "x", "x", "x", sum(totals), sep=",")
+
+- **Right:** about the 21 seconds that it takes with every total published. README.md says that the time
+  goes by the cells times the blanks, and the totals add only 470 blanks to 10,696.
+- **Seen:** 167 seconds, in each of two runs, and 166 more after blanking one cell. With 920 rows it took
+  51 seconds. Other tables with many blank row totals took 2 to 9 times as long as without them.
+
+**2. Cancel after Undo can go back too far, and then earlier work is lost.**
+
+1. Paste a table that's large enough to show "Checking…", such as that one with 300 rows. Blank two cells.
+2. Paste the same table again, to start afresh.
+3. Press Undo, and then Cancel while it's checking.
+4. Blank another cell, and then press Undo twice.
+
+- **Right:** the table with the two cover blanks comes back. It does if step 3 is Undo and then Redo, and
+  Cancel should only call off the Undo.
+- **Seen:** the opening example comes back, and neither Undo nor Redo reaches the two blanks again. Step 3
+  shows the right table, but has gone back to the first paste and not the second.
+
+**3. In print, an exposed blank isn't marked in the table.** Print the opening example, or save it as a PDF,
+without background graphics, which is Chromium's default.
+
+- **Right:** Nova Scotia, Brewing stands out. SPEC.md says that a blank whose bounds meet is always marked
+  as exposed.
+- **Seen:** it's a pale grey 4, with no red and no eye, and is the faintest number in the table. Only the
+  selected cell has a box round it, so in a table with 20 exposed blanks, 19 looked like faded published
+  counts. The verdict still says "No".
+
 ## 2027-01-08, of 54edf79
 
 Two bugs, and neither is in the bounds. A slash separates the lines of a paste.
