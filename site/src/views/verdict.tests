@@ -1,5 +1,6 @@
 import test_tabs { BrowserTab, css, open_tab }
 import ../helpers { cell, flip_switch, open_example, open_pasted, regions, sectors, shown }
+import ../rules/helpers as rule_helpers { turned }
 
 with test_tabs
 
@@ -131,4 +132,52 @@ test "parts with the same name can be told apart away from the table" {
   tab.click("Download")
   expect tab.downloads()[0].text().lines()[1..]
     == ["Small (West),A,3,3,Exposed", "Small (East),A,4,4,Exposed"]
+}
+
+const coded = "Ind,A,B,Total / Mfg [31-33],4,8,12 / Food [311],x,3,x / Paper [322],1,5,6 / Mining,x,x,x / Retail,x,x,x / Total,54,68,122"
+
+fn paste_lines(tab: BrowserTab, table: Str) { tab.paste("Edit", table.replace(" / ", "\n")) }
+
+fn on_its_side(table: Str) -> Text {
+  rows = table.split_text(" / ").map(row => row.split(',').map(entry => Text(entry)))
+  turned(rows).map(row => row.join(",")).join(" / ")
+}
+
+test "a code that's passed over is named, in a row or in a column" {
+  set_time_limit(120s)
+  tab = open_tab("/")
+  for code in ["[31-33]*", "[31-33] a", "[31-33] (2)", "[31-33] [2]", "[31-33] [12]", "[31 - 33]"] {
+    table = coded.replace("[31-33]", code)
+    for (axis, text) in [("row", table), ("column", on_its_side(table))] {
+      paste_lines(tab, text)
+      expect verdict(tab) == "Yes. The totals give away none of the 8 blanks."
+      expect shown(tab, ".code-warning").starts_with(
+        "A subtotal may have been missed. The {axis} “Mfg {code}” has digits in square brackets that weren't read as its code. A code "
+      )
+    }
+  }
+}
+
+test "a code that's read gets no warning, and nor does a footnote in brackets" {
+  tab = open_tab("/")
+  for table in [coded, coded.replace("33]", "33] 2"), coded.replace("Retail", "Retail [2]")] {
+    paste_lines(tab, table)
+    expect verdict(tab) == "No. The totals give away 2 of 8 blanks. The check counted 1 subtotal."
+    expect tab.count(css(".code-warning")) == 0
+  }
+}
+
+test "codes on a side with dots are passed over, and the verdict says so" {
+  tab = open_pasted(coded.replace(" / Retail", " / .Metal,x,x,x / .Other,x,x,x / Retail"))
+  expect verdict(tab)
+    == "Yes. The totals give away none of the 14 blanks. The check counted 1 subtotal."
+  expect shown(tab, ".code-warning")
+    == "A subtotal may have been missed. The row “Mfg [31-33]” has digits in square brackets that weren't read as its code. The same goes for 2 other lines. In the rows, only the dots were followed."
+}
+
+test "a stop warns of a code that was passed over too" {
+  tab = open_pasted(
+    "Ind,A,B,Total / Mfg [31-33]*,4,8,12 / Food [311],x,x,6 / Paper [322],x,x,6 / Total,4,8,12"
+  )
+  expect shown(tab, ".verdict-stopped .code-warning").contains("The row “Mfg [31-33]*”")
 }
