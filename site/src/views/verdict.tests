@@ -1,3 +1,4 @@
+import random
 import test_tabs { BrowserTab, css, open_tab }
 import ../helpers { cell, flip_switch, open_example, open_pasted, regions, sectors, shown }
 import ../rules/helpers as rule_helpers { turned }
@@ -180,4 +181,31 @@ test "a stop warns of a code that was passed over too" {
     "Ind,A,B,Total / Mfg [31-33]*,4,8,12 / Food [311],x,x,6 / Paper [322],x,x,6 / Total,4,8,12"
   )
   expect shown(tab, ".verdict-stopped .code-warning").contains("The row “Mfg [31-33]*”")
+}
+
+// This doesn't know which spellings are read. Mfg gives Food's two blanks away in all of them.
+test "however a subtotal's code is written, its leak is found or its line is named" {
+  set_time_limit(240s)
+  var rng = random.new(1)
+  tab = open_tab("/")
+  for _ in 0..40 {
+    name = [
+      ["Mfg ", "Mfg ", "", "Mfg [a] ", "Mfg [", "Mfg] "],
+      [
+        "[31-33]", "[31–33]", "[31]", "[ 31-33 ]", "[31 to 33]", "[311-339]", "[NAICS 31]",
+        "[3[1]33]",
+      ],
+      ["", "", " 2", "²", "†", " r", " [4]", " [45]", "]", " and more"],
+    ]
+      .map(pieces => pieces[rng.below(pieces.size)])
+      .join("")
+    parts = if rng.chance(0.25) { " / .Metal,x,x,x" } else { "" }
+    table = coded
+      .replace("Mfg [31-33]", name)
+      .replace("[322]", "[312]")
+      .replace(" / Retail", "{parts} / Retail")
+    paste_lines(tab, if rng.chance(0.5) { table } else { on_its_side(table) })
+    expect verdict(tab).starts_with("No. The totals give away 2 of")
+      or shown(tab, ".verdict .warning").contains("“{name}”")
+  }
 }
