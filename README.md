@@ -60,6 +60,10 @@ totals add up the lines that are part of no subtotal. The names alone say which 
 - **Codes.** On a side that has no dots, a name may end in a code of two or more digits in square
   brackets. It's a part of the line with the longest shorter code that begins its own, wherever that
   stands. A range of two-digit codes counts as each of them. Two lines with the same code are refused.
+- **A code that's passed over gets a warning,** in the verdict or the stop. That's whenever square
+  brackets in a line's name hold two digits together and aren't read as its code, as in "Mfg [31-33]*".
+  It says that a subtotal may have been missed, names the first such line, rows before columns, and counts
+  the others. If one is on a side with dots, it says that only the dots were followed there.
 - Subtotals may be in the rows or in the columns. A table with both is refused, and is warned that a
   check without some of them can give a wrong "Yes".
 - A subtotal's cells may be published or blank, and a blank one is treated like any other. Everything
@@ -126,6 +130,7 @@ These are proved outright, apart from what's in the last column.
 | Each cell stays under its own row and column when the totals are moved last, and none is lost or added. | layout.stet | Cutting the text into cells, leaving out captions, supplying a lost corner or missing names, and reading each number or x. |
 | A line is taken as the totals only if it has one of the names for them. Any other line that looks like a total or a subtotal has to have parts, or the table is refused. | reading.stet, totals.stet | Which names are of each kind, and that only a table with no names is given a "Total". |
 | Each line is a part of just the subtotal that its dots or its code say. No subtotal has a name for the totals, and there are never subtotals both ways. | reading.stet, nesting.stet, sheet.stet | Reading the dots and the code in a name, which codes come above it, and that moving the totals changes no line's subtotal. |
+| The warning of a code that was passed over comes just when such a code is found in some line's name. Two digits together in a pair of square brackets are always found, if those brackets have no others inside. | unread_codes.stet, marks.stet | Leaving out just the code that was read, and which lines the warning names and counts. |
 | Two tables with the same names, in the same order, have the same subtotals and parts. | nesting.stet | That Copy and Edit write the names so that they read back the same. |
 
 That a good table is accepted, and what a refusal says, are only tested.
@@ -186,7 +191,7 @@ cookies, though the code uses none.
 - **Dots** may have spaces between them, and "…" counts as three, since a spreadsheet makes it of them.
 - **A code** has to end its name, but for footnote numbers, as in "Food [311] 2". Those are any numbers,
   plain or superscript, with spaces or commas between them. So "Food [311] a" and "Food [311] (2)" have
-  no code. Nor is "[311-312]" or "[33-31]" one. Those are ordinary lines.
+  no code. Nor is "[311-312]" or "[33-31]" one. Those are ordinary lines, and get the warning.
 - **A part whose name is repeated** has its subtotal's name added wherever it's named outside the table,
   as in "Small (West)". That goes for the download too.
 - **A name for the whole is never a subtotal or a part.** A second one is refused, so an ordinary

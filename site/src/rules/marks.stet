@@ -41,3 +41,46 @@ pub fn codes_above(name: Str) -> List<Text> {
   [code] = codes_in(name) else return []
   List.filled_by(code.size - 2, dropped => Text(code[..code.size - 1 - dropped]))
 }
+
+// Whether square brackets in a name hold two digits together, and aren't read as its code. No code
+// is read on a side that has dots.
+pub fn has_unread_code(name: Str, side_has_dots: Bool) -> Bool {
+  is_read = not side_has_dots and not codes_in(name).is_empty()
+  has_bracketed_digits(if is_read { name.cut_last('[').0 } else { name })
+}
+
+// There's a "[" before `at`, with no "]" since.
+spec fn is_opened(text: [u8], at: Int) -> Bool {
+  require 0 <= at <= text.size
+
+  any open in 0..at {
+    text[open] == '[' and every later in open..at { text[later] != ']' }
+  }
+}
+
+fn has_bracketed_digits(text: [u8]) -> Bool {
+  claim every close in 0..text.size {
+    every at in 0..close {
+      if is_opened(text, at)
+          and text[at].is_digit()
+          and text[at + 1].is_digit()
+          and text[close] == ']' {
+        result
+      }
+    }
+  }
+
+  last_bracket = text.find_last(']') else return false
+  var depth = 0
+  for at in 0..last_bracket {
+    invariant depth >= 0 and if is_opened(text, at) { depth > 0 }
+
+    match text[at] {
+      '[' => depth += 1
+      ']' => depth = max(depth - 1, 0)
+      else => if depth > 0 and text[at].is_digit() and text[at + 1].is_digit() { return true }
+    }
+  }
+
+  false
+}

@@ -38,3 +38,19 @@ test "nothing else may follow a code" {
 
 expect codes_above("Bakeries [31181]") == ["3118", "311", "31"]
 expect codes_above(each("Mining [21]", "Goods [31-33]", "Goods")).is_empty()
+
+test "brackets with two digits together are unread, unless they're the name's code" {
+  name = each("[311] Food", "Food [31A]", "Food [33-31]", "Food [12] [311]", "Food [[2] 31]")
+  expect has_unread_code(name, each(true, false))
+}
+
+test "a code is unread just on a side with dots" {
+  side_has_dots = each(true, false)
+  name = each("Food [311]", "Food [311] 12", "Food [2] 12 [311]", "Goods [31–33]²")
+  expect has_unread_code(name, side_has_dots) == side_has_dots
+}
+
+test "other digits aren't taken for a code" {
+  name = each("Food 311", "Food (311)", "Food [3]", "Food [3-4]", "[a] 12 [b]", "311]", "[311", "")
+  expect not has_unread_code(name, each(true, false))
+}

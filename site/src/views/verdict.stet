@@ -2,6 +2,7 @@
 import icons { Icon }
 import ../rules/audit { Audit, Contradiction }
 import ../rules/sheet { Place, Sheet }
+import ../rules/unread_codes { code_warning }
 import ../rules/verdict { headline, standing_of }
 import ./reasons { name_blanks }
 
@@ -29,6 +30,7 @@ pub view Verdict(
         "This verdict covers this table alone. "
         "Other tables, or what a reader already knows, may reveal more."
       </p>
+      <CodeWarning sheet={audit.sheet}/>
       <ZeroWarning sheet={audit.sheet} blanked_zeros={blanked_zeros}/>
     </div>
     if is_edited {
@@ -58,6 +60,7 @@ pub view Stopped(contradiction: Contradiction, blanked_zeros: [Place]) {
           "No counts can make this table add up. Correct it to find out whether its blanks hold."
         }
       </p>
+      <CodeWarning sheet={contradiction.sheet}/>
       <ZeroWarning sheet={contradiction.sheet} blanked_zeros={blanked_zeros}/>
     </div>
   </section>
@@ -93,6 +96,10 @@ view SubtotalCount(sheet: Sheet) {
   if @count > 0 {
     <b class="subtotal-count">"The check counted {@count.with_noun("subtotal", "subtotals")}. "</b>
   }
+}
+
+view CodeWarning(sheet: Sheet) {
+  if code_warning(sheet) is some(warning) { <p class="alert warning code-warning">{warning}</p> }
 }
 
 view ZeroWarning(sheet: Sheet, blanked_zeros: [Place]) {
