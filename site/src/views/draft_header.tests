@@ -172,3 +172,51 @@ test "another table isn't warned of the last one's zeros, even if it had to be c
   tab.click("Check the blanks")
   expect tab.count(css(".blank")) == 4 and tab.count(css(".zero-warning")) == 0
 }
+
+const food_zero =
+  "Ind,MB,AB,SK,Total\nFood,x,x,0,12\nPaper,x,x,9,30\nMining,5,6,7,18\nTotal,20,24,16,60"
+
+const paper_zero =
+  "Ind,MB,AB,SK,Total\nFood,x,x,9,30\nPaper,x,x,0,12\nMining,5,6,7,18\nTotal,20,24,16,60"
+
+fn with_both_blanked(table: Str) -> Text { table.replace("x,0,", "x,x,").replace("x,9,", "x,x,") }
+
+fn under_a_subtotal(table: Str) -> Text {
+  table
+    .replace("Food", "Manufacturing [31-33],15,18,9,42\nFood [311]")
+    .replace("Paper", "Paper [322]")
+}
+
+test "the warning outlasts an edit that renames two rows and puts a subtotal above them" {
+  set_time_limit(120s)
+  tab = open_tab("/")
+  tab.paste("Edit", food_zero)
+  for row in 0..2 {
+    tab.click(cell(row, 2))
+    tab.click("Blank this cell")
+  }
+
+  flip_switch(tab)
+  expect shown(tab, ".zero-warning").contains("in “Food, SK”.")
+  edited = under_a_subtotal(with_both_blanked(food_zero))
+  edit_to(tab, edited)
+  expect shown(tab, ".verdict h2") == "Yes. The totals give away none of the 6 blanks."
+  expect shown(tab, ".zero-warning").contains("in “Food [311], SK”.")
+  edit_to(tab, edited.replace("Mining", "Mines"))
+  flip_switch(tab)
+  expect tab.count(css(".zero-warning")) == 0
+  flip_switch(tab)
+  expect shown(tab, ".zero-warning").contains("in “Food [311], SK”.")
+}
+
+test "if that edit types the x too, the warning names the 0 and not its neighbor" {
+  set_time_limit(120s)
+  tab = open_with_switch_on(paper_zero)
+  edit_to(tab, under_a_subtotal(with_both_blanked(paper_zero)))
+  expect shown(tab, ".zero-warning").contains("in “Paper [322], SK”.")
+  expect not shown(tab, ".zero-warning").contains("Food")
+  tab.click("Undo")
+  expect tab.count(css(".zero-warning")) == 0
+  edit_to(tab, paper_zero.replace("Paper", "Pulp"))
+  expect tab.is_visible("Pulp") and tab.count(css(".zero-warning")) == 0
+}
