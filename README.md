@@ -86,6 +86,13 @@ beside the table. It starts off, and keeps its setting when the table changes, b
 - While it's on, a published 0 is never suggested and can't be blanked, and the page says why. If one
   was blanked here earlier, or has an x typed over it in Edit, it counts as at least 1 like any blank,
   and the verdict warns of it.
+- **After an edit, the page recognizes a line that has kept its name and its numbers,** and the totals.
+  Dots, or a code that's added or dropped, don't change a name, and an x typed over a number doesn't change
+  that. A repeated name counts only while all the names on its side stay as they were. While they do, a
+  line with a name of its own may also have its numbers corrected.
+- If a 0's row or column isn't recognized, the page doesn't guess. It warns that the 0 may have been
+  blanked, by its old names, unless no blank could be that cell, or the 0 was published and the edit changed
+  only names. Later edits keep that warning. Undoing the edit clears it, and so does pasting a table afresh.
 - The download's last heading says when it was on.
 
 ## The rules, and what's proved
@@ -142,7 +149,7 @@ These too are proved outright, apart from what's in the last column.
 | Rule | Claims | Only tested |
 |-|-|-|
 | Blanking more cells changes no other cell, no name, and no subtotal's parts. | sheet.stet | Which cells a click or Undo leaves blanked. |
-| With the switch on, no suggestion blanks a published 0. | repair.stet | That a 0 can't be blanked by hand. The warning of one that was blanked, which an edit can lose (REVIEWS.md). |
+| With the switch on, no suggestion blanks a published 0. | repair.stet | That a 0 can't be blanked by hand. The warning of one that was blanked, and following it through an edit. |
 | A blank is cover just when it was added to a table with an x of its own. So such an x is never cover, and a table that has blanks has a confidential one. | cover.stet, sheet.stet | That a paste or an edit makes every x the table's own, and that cover gets no suggestion. |
 | A blank is called exposed, and has that shade, just when its bounds meet, even if it's cover. | cover.stet | |
 | A confidential blank is graded by how many values it could have: one, 2 or 3, 4 to 10, or more. | bounds.stet, cover.stet | That each grade but exposed gets the right word and shade, the legend, and writing the bounds as "2–16". |

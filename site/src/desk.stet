@@ -13,13 +13,15 @@ const most_work_at_once = 100_000
 
 // `notes` has the guesses that were made in reading the table, and `added` has the cells that have
 // been blanked since. If it `is_edited`, even `original` differs from the analyst's own copy, and
-// `edited_zeros` has the blanks in it that were published as 0 there.
+// `edited_zeros` has the blanks in it that were published as 0 there. `lost_zeros` has the old
+// names of any other 0s that an edit may have blanked.
 pub data Draft {
   title: Text,
   notes: List<Text> = [],
   original: Sheet,
   is_edited: Bool = false,
   edited_zeros: List<Place> = [],
+  lost_zeros: List<Text> = [],
   added: List<Place> = [],
 }
 

@@ -3,7 +3,7 @@ import browser { TextDecoder }
 import widgets/toasts
 import ./desk { Draft }
 import ./rules/reading { read_table }
-import ./rules/revision { follow }
+import ./rules/revision { Followed, follow }
 import ./rules/writing { editable_text }
 
 const pasted_title = "Your table"
@@ -43,13 +43,19 @@ fn submit(source: Source, is_edited: Bool = false) {
     return
   }
 
-  zeros = if source.is_current { follow(desk.draft.zeros(), desk.sheet, reading.sheet) } else { [] }
+  var zeros = Followed {}
+  if source.is_current {
+    zeros = follow(desk.draft.zeros(), desk.sheet, reading.sheet)
+    zeros.lost = desk.draft.lost_zeros + zeros.lost
+  }
+
   desk.open(Draft {
     title: source.title,
     notes: reading.notes,
     original: reading.sheet,
     is_edited,
-    edited_zeros: zeros.filter(place => reading.sheet.is_blank(place)),
+    edited_zeros: zeros.blanked,
+    lost_zeros: zeros.lost,
   })
 
   @editing = none

@@ -1,21 +1,91 @@
-// Follows cells from a sheet to an edited one, whose lines may have been added, moved or renamed.
-import ./sheet { Place, Sheet }
+// Follows 0s from a sheet to an edited one, whose lines may have been added, moved or renamed.
+import unicode
+import ./sheet { Axis, Count, Place, Sheet }
 
-// Where those `places` are in the edited sheet, if they're still there.
-pub fn follow(places: [Place], before: Sheet, after: Sheet) -> List<Place> {
-  rows = positions(before.row_labels, after.row_labels)
-  columns = positions(before.column_labels, after.column_labels)
-  places.filter_map(place => Place { row: try rows[place.row], column: try columns[place.column] })
+// `blanked` has the blanks in the edited sheet that were 0s. `lost` has the old names of the 0s
+// that couldn't be followed, and may be among its other blanks.
+pub data Followed { blanked: List<Place> = [], lost: List<Text> = [] }
+
+pub fn follow(zeros: [Place], before: Sheet, after: Sheet) -> Followed {
+  (rows, columns) = (recognize(before, after, :row), recognize(before, after, :column))
+
+  // A line that isn't recognized could have become any other that isn't, so those are all none.
+  (known_rows, known_columns) = (Set.of(rows), Set.of(columns))
+  blanks =
+    Set.of(after.blanks().map(at => (known(at.row, known_rows), known(at.column, known_columns))))
+
+  has_same_cells = before.cells == after.cells
+  var followed = Followed {}
+  for zero in zeros {
+    now = (rows[zero.row], columns[zero.column])
+    if not blanks.has(now) { continue }
+    if now is (some(row), some(column)) {
+      followed.blanked.push(Place { row, column })
+    } else if before.is_blank(zero) or not has_same_cells {
+      followed.lost.push(before.name_of(zero))
+    }
+  }
+
+  followed
 }
 
-// A line goes by its name. If that's gone, and a new one stands in its place, it has been renamed.
+fn known(line: Size, recognized: Set<Size?>) -> Size? {
+  if recognized.has(line) { line } else { none }
+}
+
+// Where each line is now, if it has kept its name and its numbers.
+fn recognize(before: Sheet, after: Sheet, axis: Axis) -> List<Size?> {
+  (old_names, new_names) = (labels(before, axis), labels(after, axis))
+  crossings = positions(labels(before, axis.other()), labels(after, axis.other()))
+
+  // If no name has come, gone or moved, a new number under a line's own name is a correction.
+  correctable = if old_names == new_names { sole_names(old_names) } else { Map() }
+  var lines = positions(old_names, new_names)
+  for at in 0..lines.size - 1 {
+    now = lines[at] else continue
+    if correctable.has(old_names[at]) { continue }
+    for crossing, matched in crossings {
+      number = entry(after, axis, now, matched else continue) else continue
+      if entry(before, axis, at, crossing) != number { lines[at] = none }
+    }
+  }
+
+  lines
+}
+
+fn entry(sheet: Sheet, axis: Axis, at: Size, crossing: Size) -> Count? {
+  if axis == :row { sheet.cells[at][crossing] } else { sheet.cells[crossing][at] }
+}
+
+fn labels(sheet: Sheet, axis: Axis) -> read List<Text> {
+  if axis == :row { sheet.row_labels } else { sheet.column_labels }
+}
+
+// Where each line's name is now. The totals are always last, whatever they're called.
 fn positions(before: [Text], after: [Text]) -> List<Size?> {
-  old_names = Set.of(before)
-  var named = Map<Text, Size>()
-  for at, name in after { named[name] = at }
-  List.filled_by(before.size, at => {
-    if after.get(at) == before[at] { return at }
-    if named.get(before[at]) is some(moved) { return moved }
-    if old_names.has(try after.get(at)) { none } else { at }
-  })
+  if before == after { return List.filled_by(before.size, at => Size(at)) }
+  (old_names, new_names) = (comparable(before, after), comparable(after, before))
+  (was_at, is_at) = (sole_names(old_names), sole_names(new_names))
+  old_names.map(name => if was_at.has(name) { is_at.get(name) } else { none })
+    + [Size(after.size - 1)]
+}
+
+// All but the totals' name. One that isn't among the `others` may just have gained or lost a code.
+fn comparable(names: [Text], others: [Text]) -> List<Text> {
+  kept = Set.of(others)
+  names[..names.size - 1].map(
+    name => Text(if kept.has(name) { name } else { unicode.trim(name.cut('[').0) })
+  )
+}
+
+// The names that aren't empty or repeated, and where each is.
+fn sole_names(names: [Text]) -> Map<Text, Size> {
+  var places = Map<Text, Size>(), repeated = Set<Text>()
+  for at, name in names {
+    if places.has(name) { repeated.add(name) }
+    places[name] = at
+  }
+
+  places.retain((name, _) => not name.is_empty() and not repeated.has(name))
+  places
 }

@@ -6,10 +6,12 @@ import ./sheet { Count }
 
 fn positions_after(names: List<Text>) -> List<Size?> { positions(["P", "Q", "Total"], names) }
 
-test "a line is followed when it's moved or renamed, and dropped when it's removed" {
+test "a name is followed when it's moved or given a code, but not when it's replaced or removed" {
   expect positions_after(["P", "Q", "Total"]) == [0, 1, 2]
   expect positions_after(["New", "Q", "P", "Total"]) == [2, 1, 3]
-  expect positions_after(["P", "Québec", "Canada"]) == [0, 1, 2]
+  expect positions_after(["P", "Québec", "Canada"]) == [0, none, 2]
+  expect positions_after(["New [31]", "P [311]", "Q [312]*", "Total"]) == [1, 2, 3]
+  expect positions_after(["P [311]", "P [312]", "Q", "Total"]) == [none, 2, 3]
   expect positions_after(["Q", "Total"]) == [none, 0, 1]
 }
 
@@ -22,14 +24,48 @@ fn with_rows(names: List<Text>) -> Sheet {
 }
 
 test "a line is followed when it's given dots" {
-  expect follow([at(0, 0)], with_rows(["NS", "NB"]), with_rows(["East", ".NS", ".NB"]))
+  expect follow([at(0, 0)], with_rows(["NS", "NB"]), with_rows(["East", ".NS", ".NB"])).blanked
     == [at(1, 0)]
 }
 
 test "parts with the same name are followed by their subtotals" {
   before = with_rows(["West", ".Small", "East", ".Small"])
   after = with_rows(["North", "West", ".Small", "East", ".Small"])
-  expect follow([at(1, 0), at(3, 0)], before, after) == [at(2, 0), at(4, 0)]
+  expect follow([at(1, 0), at(3, 0)], before, after).blanked == [at(2, 0), at(4, 0)]
+}
+
+// A slash separates the rows, and the first has a 0 under B, whether or not it's still published.
+fn follow_edit(before: Str, after: Str) -> Followed {
+  [old_sheet, new_sheet] = [before, after].map(rows => {
+    read_table("Geo,A,B,Total\n{rows.replace(" / ", "\n")}\nTotal,x,x,x").sheet
+  }) else panic("there are two")
+
+  follow([at(0, 1)], old_sheet, new_sheet)
+}
+
+test "a 0 is lost, and not guessed at, if its line is renamed or its name may have changed hands" {
+  after = each(
+    "Bread,x,x,3 / Q,x,9,12",
+    "Q,x,x,3 / P,x,9,12",
+    "P,x,9,15 / .Bread,x,x,3 / .Q,x,9,12",
+    "P,x,x,3 / P,x,9,12",
+  )
+  expect follow_edit("P,x,x,3 / Q,x,9,12", after) == Followed { lost: ["P, B"] }
+}
+
+test "a 0 is still followed when a number in its line is corrected" {
+  expect follow_edit("P,x,x,3 / Q,x,9,12", "P,x,x,4 / Q,x,9,12") == Followed { blanked: [at(0, 1)] }
+}
+
+test "a line whose name is repeated is followed only in its place, with its numbers" {
+  before = "P,x,x,3 / P,x,9,12"
+  expect follow_edit(before, "P,x,x,3 / P,x,x,13") == Followed { blanked: [at(0, 1)] }
+  expect follow_edit(before, "P,x,9,12 / P,x,x,3") == Followed { lost: ["P, B"] }
+}
+
+test "there's no warning if no blank could be the 0, or if only names changed while it was published" {
+  after = each("Bread,x,0,3 / Pulp,x,x,12", "Bread,x,0,4 / Q,x,x,12", "Q,x,x,12")
+  expect follow_edit("P,x,0,3 / Q,x,x,12", after) == Followed {}
 }
 
 // A line keeps its `id` whatever is done to it, so the test knows which became which.
@@ -82,11 +118,6 @@ fn is_disguised(before: [Tracked], after: [Tracked]) -> Bool {
     and before.map(line => line.id) != after.map(line => line.id)
 }
 
-// The cells that the verdict would name, and the old names that it would give.
-fn warned_of(zeros: [Place], before: Sheet, after: Sheet) -> (List<Place>, List<Text>) {
-  (follow(zeros, before, after).filter(place => after.is_blank(place)), [])
-}
-
 test "whatever an edit does, each blanked 0 is warned of, and no other cell is called one" (
   seed: u32,
 ) {
@@ -118,16 +149,16 @@ test "whatever an edit does, each blanked 0 is warned of, and no other cell is c
     }
 
     (before, after) = (first.sheet(), second.sheet())
-    (named, old_names) = warned_of(zeros, before, after)
+    followed = follow(zeros, before, after)
     var blanked = List<Place>()
     for zero in zeros {
       row = second.rows.find_where(line => line.id == zero.row) else continue
       column = second.columns.find_where(line => line.id == zero.column) else continue
       if not after.is_blank(at(row, column)) { continue }
       blanked.push(at(row, column))
-      expect named.has(at(row, column)) or old_names.has(before.name_of(zero))
+      expect followed.blanked.has(at(row, column)) or followed.lost.has(before.name_of(zero))
     }
 
-    expect named.all(place => blanked.has(place))
+    expect followed.blanked.all(place => blanked.has(place))
   }
 }

@@ -1,6 +1,6 @@
 // The switch "No blank is 0", and all that follows it.
 import test_tabs { BrowserTab, css, open_tab, role }
-import ../helpers { cell, flip_switch, open_example, shown }
+import ../helpers { cell, check_table, flip_switch, open_example, shown }
 
 with test_tabs
 
@@ -219,4 +219,32 @@ test "if that edit types the x too, the warning names the 0 and not its neighbor
   expect tab.count(css(".zero-warning")) == 0
   edit_to(tab, paper_zero.replace("Paper", "Pulp"))
   expect tab.is_visible("Pulp") and tab.count(css(".zero-warning")) == 0
+}
+
+test "a 0 that can't be followed is warned of by its old names, until that's cleared as it says" {
+  set_time_limit(120s)
+  tab = open_with_switch_on(paper_zero)
+  edited = with_both_blanked(paper_zero).replace("Paper", "Pulp")
+  edit_to(tab, edited)
+  warning = shown(tab, ".zero-warning")
+  expect warning.starts_with("A published 0 may have been blanked here, in what was “Paper, SK”.")
+  expect warning.contains("To clear this warning, undo that edit, or use “Paste a table”")
+  edit_to(tab, edited.replace("Mining,5", "Mines,4"))
+  expect shown(tab, ".verdict-stopped .zero-warning") == warning
+  flip_switch(tab)
+  expect tab.count(css(".zero-warning")) == 0
+  flip_switch(tab)
+  tab.click("Undo")
+  expect shown(tab, ".zero-warning") == warning
+  if each(true, false) { tab.click("Undo") } else { check_table(tab, paper_zero) }
+  expect tab.count(css(".zero-warning")) == 0
+}
+
+test "if many are lost, the first is named and the rest are a click away" {
+  table = "Geo,A,B,C,D,Total\nP,0,0,0,0,0\nQ,x,x,x,x,x\nTotal,x,x,x,x,x"
+  tab = open_with_switch_on(table)
+  edit_to(tab, table.replace("P,0,0,0,0,0", "R,x,x,x,x,x"))
+  expect tab.has_text(css(".zero-warning"), "in what was “P, A” or 4 other cells.")
+  tab.click(css(".zero-warning summary"))
+  expect tab.has_text(css(".zero-warning"), "“P, A”, “P, B”, “P, C”, “P, D”, “P, Total”")
 }

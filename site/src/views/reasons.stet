@@ -3,7 +3,7 @@ import ../rules/extremes { Extremes }
 import ../rules/ledger { Ledger, Reason, Term, reasons_for }
 import ../rules/sheet { Place, Sheet }
 
-const most_blanks_named = 3
+pub const most_blanks_named = 3
 pub const most_subtotals_unfolded = 4
 
 pub view Reasons(extremes: Extremes) {

@@ -4,7 +4,7 @@ import ../rules/audit { Audit, Contradiction }
 import ../rules/sheet { Place, Sheet }
 import ../rules/unread_codes { code_warning }
 import ../rules/verdict { headline, standing_of }
-import ./reasons { name_blanks }
+import ./reasons { most_blanks_named, name_blanks }
 
 // The analyst's own copy of the table lacks the `added` blanks, and any edits.
 pub view Verdict(
@@ -13,6 +13,7 @@ pub view Verdict(
   added: Int,
   is_edited: Bool,
   blanked_zeros: [Place],
+  lost_zeros: [Text],
 ) {
   live standing = standing_of(audit, cover)
 
@@ -32,6 +33,7 @@ pub view Verdict(
       </p>
       <CodeWarning sheet={audit.sheet}/>
       <ZeroWarning sheet={audit.sheet} blanked_zeros={blanked_zeros}/>
+      <LostZeroWarning sheet={audit.sheet} lost_zeros={lost_zeros}/>
     </div>
     if is_edited {
       <p class="added-note">"Counting the edits that you made here"</p>
@@ -45,7 +47,7 @@ pub view Verdict(
   </section>
 }
 
-pub view Stopped(contradiction: Contradiction, blanked_zeros: [Place]) {
+pub view Stopped(contradiction: Contradiction, blanked_zeros: [Place], lost_zeros: [Text]) {
   <section class="verdict verdict-stopped" role="alert">
     <Icon name={icons.octagon_pause}/>
     <div>
@@ -62,6 +64,7 @@ pub view Stopped(contradiction: Contradiction, blanked_zeros: [Place]) {
       </p>
       <CodeWarning sheet={contradiction.sheet}/>
       <ZeroWarning sheet={contradiction.sheet} blanked_zeros={blanked_zeros}/>
+      <LostZeroWarning sheet={contradiction.sheet} lost_zeros={lost_zeros}/>
     </div>
   </section>
 }
@@ -110,4 +113,28 @@ view ZeroWarning(sheet: Sheet, blanked_zeros: [Place]) {
     "It's counted as at least 1, so don't rely on this verdict. "
     "Publish it again, or turn off “No blank is 0”."
   </p>
+}
+
+view LostZeroWarning(sheet: Sheet, lost_zeros: [Text]) {
+  if not sheet.rules_out_zero or lost_zeros.is_empty() { return }
+
+  names = lost_zeros.map(name => "“{name}”")
+  is_many = names.size > most_blanks_named
+  cells = if is_many {
+    "{names[0]} or {(names.size - 1).with_commas()} other cells"
+  } else {
+    names.join(" or ")
+  }
+
+  <div class="alert warning zero-warning">
+    <p>
+      "A published 0 may have been blanked here, in what was {cells}. "
+      "The page can't tell which line became which in an edit. "
+      "A blanked 0 is counted as at least 1, so don't rely on this verdict. "
+      "To clear this warning, undo that edit, or use “Paste a table” for a copy that has every 0 published."
+    </p>
+    if is_many {
+      <details><summary>"All of their old names"</summary>{names.join(", ")}</details>
+    }
+  </div>
 }

@@ -37,8 +37,13 @@ pub view Workbench(sheet: Sheet, analysis: Analysis?) {
       added={desk.draft.added.size}
       is_edited={desk.draft.is_edited}
       blanked_zeros={desk.blanked_zeros}
+      lost_zeros={desk.draft.lost_zeros}
     />
-    some(:stopped(found)) => <Stopped contradiction={found} blanked_zeros={desk.blanked_zeros}/>
+    some(:stopped(found)) => <Stopped
+      contradiction={found}
+      blanked_zeros={desk.blanked_zeros}
+      lost_zeros={desk.draft.lost_zeros}
+    />
     none => <Working sheet={sheet} on.cancel={desk.cancel_check()}/>
   }
   if desk.is_opening { return }
