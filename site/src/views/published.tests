@@ -151,3 +151,36 @@ test "in a table with no x of its own, the blanks that are added are confidentia
   expect shown(tab, legend) == "0 Exposed 4 Tight 0 Narrow 0 Wide" and tab.is_visible("Try it")
   expect verdict(tab) == "{only_just("4 of 4 blanks")} Counting 4 blanks that you added here"
 }
+
+test "“Only just” doesn't say that none is exposed over exposed cover" {
+  tab = open_pasted(snug)
+  blank_by_hand(tab, 0, 2)
+  expect shown(tab, ".verdict h2")
+    == "Only just. No confidential blank is exposed, but the totals narrow 4 of 4 confidential blanks to 2 or 3 values."
+  expect shown(tab, ".cover-warning")
+    == "1 cover blank is exposed: “MB, C”. A cell that must stay secret needs its own x in the table that you paste."
+  blank_by_hand(tab, 1, 2)
+  expect shown(tab, ".verdict h2") == "Yes. The totals give away none of the 4 confidential blanks."
+  expect tab.count(css(".cover-warning")) == 0
+}
+
+test "“Yes” tells of exposed cover" {
+  tab = open_pasted("Geo,A,B,C,Total / MB,x,x,5,17 / AB,x,x,9,39 / Total,25,17,14,56")
+  blank_by_hand(tab, 0, 2)
+  expect shown(tab, ".verdict h2") == "Yes. The totals give away none of the 4 confidential blanks."
+  expect shown(tab, ".cover-warning").starts_with("1 cover blank is exposed: “MB, C”.")
+}
+
+test "“No” does too, and one confidential blank gets good English" {
+  set_time_limit(120s)
+  tab = open_pasted("Geo,A,B,Total / MB,x,10,22 / AB,13,11,24 / Total,25,21,46")
+  blank_by_hand(tab, 1, 1)
+  expect shown(tab, ".verdict h2") == "No. The totals give away 1 of 1 confidential blank."
+  expect shown(tab, ".cover-warning").starts_with("1 cover blank is exposed: “AB, B”.")
+  blank_by_hand(tab, 0, 1)
+  expect shown(tab, ".cover-warning")
+    .starts_with("2 cover blanks are exposed, and the first is “MB, B”.")
+  blank_by_hand(tab, 1, 0)
+  expect shown(tab, "#cell-0-0") == "1–22" and tab.count(css(".cover-warning")) == 0
+  expect shown(tab, ".verdict h2") == "Yes. The totals don't give away the one confidential blank."
+}
