@@ -77,6 +77,11 @@ pub fn headline(audit: Audit, cover: Set<Place>) -> Text {
     every place, _ in audit.blanks { cover.has(place) or not is_given_away(audit.sheet, place) }
   }
 
+  // Or words that seem to clear every blank, while any of them is given away.
+  claim if any place, _ in audit.blanks { is_given_away(audit.sheet, place) } {
+    result.starts_with("No.") or result.contains("confidential")
+  }
+
   proof counts_are_right(audit, cover)
   blanks = confidential_count(audit, cover).with_noun("blank", "blanks")
   exposed = count_shaded(audit, cover, :exposed).with_commas()

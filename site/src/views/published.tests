@@ -1,4 +1,5 @@
 // Cover blanks, and all that follows them.
+import random
 import test_tabs { BrowserTab, css }
 import ../helpers { cell, flip_switch, open_pasted, regions, shown }
 
@@ -183,4 +184,19 @@ test "“No” does too, and one confidential blank gets good English" {
   blank_by_hand(tab, 1, 0)
   expect shown(tab, "#cell-0-0") == "1–22" and tab.count(css(".cover-warning")) == 0
   expect shown(tab, ".verdict h2") == "Yes. The totals don't give away the one confidential blank."
+}
+
+test "whichever cells are blanked, the verdict counts every one that the table marks as exposed" {
+  set_time_limit(240s)
+  var rng = random.new(each(1, 2))
+  tab = open_pasted(snug)
+  for _ in 0..10 {
+    (row, column) = [(0, 2), (1, 2), (0, 3), (1, 3), (2, 0), (2, 2), (2, 3)][rng.below(7)]
+    tab.click(cell(row, column))
+    tab.click(css(".remedy:not(.suggestion) button"))
+    exposed = tab.count(css(".blank.shade-exposed"))
+    words = shown(tab, ".verdict")
+    expect exposed == 0 or not words.contains("None is exposed")
+    expect words.contains(" {exposed} cover blank") == (exposed > 0)
+  }
 }
