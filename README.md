@@ -40,8 +40,10 @@ its own, the blanks that are added are the confidential ones, and there's no cov
   red, with the eye, and is called "Exposed cover". In every other way it's cover.
 - The legend counts cover apart from the shades, when there is any. The list and the download have it
   last, tightest first.
-- The verdict and its numbers go by the confidential blanks, all of them. So a cell that has to stay
-  secret needs an x of its own, which Edit can give it.
+- "Yes", "Only just", "No" and their numbers go by the confidential blanks, all of them, and say so when
+  there's cover. So a cell that has to stay secret needs an x of its own, which Edit can give it.
+- If any cover is exposed, every verdict says that too. It counts those blanks, and names the first in
+  reading order.
 
 ### Subtotals
 
@@ -153,7 +155,8 @@ These too are proved outright, apart from what's in the last column.
 | A blank is cover just when it was added to a table with an x of its own. So such an x is never cover, and a table that has blanks has a confidential one. | cover.stet, sheet.stet | That a paste or an edit makes every x the table's own, and that cover gets no suggestion. |
 | A blank is called exposed, and has that shade, just when its bounds meet, even if it's cover. | cover.stet | |
 | A confidential blank is graded by how many values it could have: one, 2 or 3, 4 to 10, or more. | bounds.stet, cover.stet | That each grade but exposed gets the right word and shade, the legend, and writing the bounds as "2–16". |
-| The verdict is "No" if a confidential blank has only one possible value. Otherwise it's "Only just" if one has 2 or 3, and "Yes" if all have more. Its "3 of 7" counts just those blanks, out of all the confidential ones. **A "Yes" says nothing of cover, which may be exposed.** | verdict.stet | Its color, and the notes that go with it. |
+| The verdict is "No" if a confidential blank has only one possible value. Otherwise it's "Only just" if one has 2 or 3, and "Yes" if all have more. Its "3 of 7" counts just those blanks, out of all the confidential ones. If it isn't "No" while any blank has only one possible value, it says that it speaks of the confidential ones. | verdict.stet | Its color, and the notes that go with it. |
+| There's a warning of exposed cover just when some cover has only one possible value, and it counts just those blanks. | verdict.stet | Which of them it names. |
 | The list has every blank once, with its own bounds and grade. The confidential ones come before the cover, and each kind is tightest first. The download has the same rows. | findings.stet | The list's pages and search, and writing the download as CSV. |
 | In the list and the download, a blank has its own row's and column's names, if those don't begin with dots and aren't repeated. | findings.stet, labels.stet, sheet.stet | Taking the dots off other names, telling repeated parts apart, and the "Row 3" that stands in for a missing name. |
 

@@ -51,5 +51,6 @@ with chromium.open_site(os.environ["SITE"]) as tab:
     # A loop needs three more corners. One is a blank of the row above, which leaves two for cover.
     tab.evaluate("document.querySelector('.suggestion button').click()")
     assert text_of(tab, ".added-note") == "Counting 2 blanks that you added here as cover"
-    assert text_of(tab, ".verdict h2") == "Yes. The totals give away none of the 2,497 blanks."
+    verdict = "Yes. The totals give away none of the 2,497 confidential blanks."
+    assert text_of(tab, ".verdict h2") == verdict
     assert text_of(tab, ".legend .shade-cover") == "2"

@@ -13,7 +13,8 @@ test "the suggested blank frees the exposed one, and Undo takes it back" {
   tab.click("Try it")
   expect shown(tab, "#cell-2-2") == "2–15" and shown(tab, ".added") == "0–13"
   expect shown(tab, ".inspector h2") == "Nova Scotia, Brewing"
-  expect shown(tab, ".verdict h2") == "Yes. The totals give away none of the 14 blanks."
+  expect shown(tab, ".verdict h2")
+    == "Yes. The totals give away none of the 14 confidential blanks."
   expect shown(tab, ".added-note") == "Counting 1 blank that you added here as cover"
 
   tab.press("ctrl+z")

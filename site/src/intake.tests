@@ -73,7 +73,8 @@ test "a trip through Edit keeps the reminder of the blanks that were added here"
   tab.click("Try it")
   tab.click("Edit")
   tab.click("Check the blanks")
-  expect shown(tab, ".verdict h2") == "Yes. The totals give away none of the 14 blanks."
+  expect shown(tab, ".verdict h2")
+    == "Yes. The totals give away none of the 14 confidential blanks."
   expect shown(tab, ".added-note") == "Counting 1 blank that you added here as cover"
   expect shown(tab, ".published h2") == "A leak that's hard to spot"
 }

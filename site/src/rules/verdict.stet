@@ -61,16 +61,29 @@ pub fn standing_of(audit: Audit, cover: Set<Place>) -> Standing {
 }
 
 pub fn headline(audit: Audit, cover: Set<Place>) -> Text {
-  spec all = audit.blanks.keys().count(place => not cover.has(place)).with_noun("blank", "blanks")
+  spec total = audit.blanks.keys().count(place => not cover.has(place))
+  spec noun = if cover.is_empty() { "blank" } else { "confidential blank" }
+  spec all = decimal_with_commas(total) + " " + noun + if total == 1 { "" } else { "s" }
+  spec none_of_them = if cover.is_empty() { "None" } else { "No confidential blank" }
   spec exposed_count = decimal_with_commas(given_away(audit, cover))
   spec tight_count = decimal_with_commas(nearly_given_away(audit, cover))
-  claim result.starts_with("No. The totals give away " + exposed_count + " of " + all)
-    == (standing_of(audit, cover) == :failed)
-  claim result.starts_with(
-    "Only just. None is exposed, but the totals narrow " + tight_count + " of " + all
-  ) == (standing_of(audit, cover) == :doubtful)
-  claim result.starts_with("Yes. The totals give away none of the " + all)
-    == (standing_of(audit, cover) == :held)
+  claim result.starts_with("No.") == (standing_of(audit, cover) == :failed)
+  claim result.starts_with("Only just.") == (standing_of(audit, cover) == :doubtful)
+  claim result.starts_with("Yes.") == (standing_of(audit, cover) == :held)
+  claim match standing_of(audit, cover) {
+    :failed => result.starts_with("No. The totals give away " + exposed_count + " of " + all)
+    :doubtful => result.starts_with(
+      "Only just. "
+        + none_of_them
+        + " is exposed, but the totals narrow "
+        + tight_count
+        + " of "
+        + all
+    )
+    :held if total == 1 => result.starts_with("Yes. The totals don't give away the one " + noun)
+    :held => result.starts_with("Yes. The totals give away none of the " + all)
+    :no_blanks => true
+  }
 
   // The harm would be a "Yes" for a table that gives a confidential blank away.
   claim if result.starts_with("Yes") {
@@ -79,18 +92,59 @@ pub fn headline(audit: Audit, cover: Set<Place>) -> Text {
 
   // Or words that seem to clear every blank, while any of them is given away.
   claim if any place, _ in audit.blanks { is_given_away(audit.sheet, place) } {
-    result.starts_with("No.") or result.contains("confidential")
+    result.starts_with("No.")
+      or result.starts_with("Only just. No confidential blank")
+      or result.ends_with("confidential blank.")
+      or result.ends_with("confidential blanks.")
+      or result.ends_with("confidential blanks to check.")
   }
 
   proof counts_are_right(audit, cover)
-  blanks = confidential_count(audit, cover).with_noun("blank", "blanks")
+  count = confidential_count(audit, cover)
+  blank = if cover.is_empty() { "blank" } else { "confidential blank" }
+  blanks = "{count.with_commas()} {blank}{if count == 1 { "" } else { "s" }}"
+  not_one = if cover.is_empty() { "None" } else { "No confidential blank" }
   exposed = count_shaded(audit, cover, :exposed).with_commas()
   tight = count_shaded(audit, cover, :tight).with_commas()
   match standing_of(audit, cover) {
     :failed => "No. The totals give away {exposed} of {blanks}."
     :doubtful =>
-      "Only just. None is exposed, but the totals narrow {tight} of {blanks} to 2 or 3 values."
+      "Only just. {not_one} is exposed, but the totals narrow {tight} of {blanks} to 2 or 3 values."
+    :held if count == 1 => "Yes. The totals don't give away the one {blank}."
     :held => "Yes. The totals give away none of the {blanks}."
-    :no_blanks => "The table adds up, and has no blanks to check."
+    :no_blanks => "The table adds up, and has no {blank}s to check."
   }
+}
+
+// The cover that a reader can work out, in reading order.
+fn exposed_cover(audit: Audit, cover: Set<Place>) -> List<Place> {
+  claim result
+    == audit.blanks.keys().filter(place => cover.has(place) and is_given_away(audit.sheet, place))
+
+  prove every place, bounds in audit.blanks {
+    (bounds.tightness() == :exposed) == is_given_away(audit.sheet, place)
+  } by {
+    is_exposed_just_when_given_away(audit, place)
+  }
+
+  audit.blanks.keys()
+    .filter(place => cover.has(place) and audit.blanks[place].tightness() == :exposed)
+}
+
+pub fn cover_warning(audit: Audit, cover: Set<Place>) -> Text? {
+  spec count =
+    audit.blanks.keys().count(place => cover.has(place) and is_given_away(audit.sheet, place))
+  claim if result is some(text) {
+    text.starts_with(decimal_with_commas(count) + " cover blank")
+  }
+
+  // The harm would be to say nothing of cover that's given away, or to raise a false alarm.
+  claim (result is none) == every place, _ in audit.blanks {
+    not (cover.has(place) and is_given_away(audit.sheet, place))
+  }
+
+  exposed = exposed_cover(audit, cover)
+  first = audit.sheet.name_of(try exposed.first())
+  which = if exposed.size == 1 { " is exposed:" } else { "s are exposed, and the first is" }
+  "{exposed.size.with_commas()} cover blank{which} “{first}”. A cell that must stay secret needs its own x in the table that you paste."
 }

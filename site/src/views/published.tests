@@ -24,8 +24,12 @@ fn only_just(count: Str) -> Text {
   "Only just. None is exposed, but the totals narrow {count} to 2 or 3 values."
 }
 
+fn only_just_with_cover(count: Str) -> Text {
+  "Only just. No confidential blank is exposed, but the totals narrow {count} to 2 or 3 values."
+}
+
 fn yes(blanks: Int, added: Str) -> Text {
-  "Yes. The totals give away none of the {blanks} blanks. Counting {added} that you added here as cover"
+  "Yes. The totals give away none of the {blanks} confidential blanks. Counting {added} that you added here as cover"
 }
 
 // "MB, C" and "AB, C" are its cover.
@@ -112,7 +116,7 @@ test "a confidential blank that's still tight keeps its shade and its suggestion
   try_it(tab, 0, 0)
   expect shown(tab, ".blank.shade-cover") == "0–2 12–14 0–2"
   expect shown(tab, "#cell-0-0.shade-tight") == "11–13" and tab.is_visible("Try it")
-  expect shown(tab, ".verdict-doubtful h2") == only_just("1 of 1 blank")
+  expect shown(tab, ".verdict-doubtful h2") == only_just_with_cover("1 of 1 confidential blank")
 }
 
 test "a subtotal can be cover, with the switch off or on" {
@@ -141,7 +145,7 @@ test "a cover blank whose bounds meet is still marked as exposed" {
   expect shown(tab, ".blank-list tr:last-child .tag.shade-exposed") == "Exposed cover"
   expect tab.count(css(".suggestion")) == 0
   expect shown(tab, legend) == "0 Exposed 4 Tight 0 Narrow 0 Wide 1 Exposed cover"
-  expect shown(tab, ".verdict h2") == only_just("4 of 4 blanks")
+  expect shown(tab, ".verdict h2") == only_just_with_cover("4 of 4 confidential blanks")
 }
 
 test "in a table with no x of its own, the blanks that are added are confidential" {

@@ -1,9 +1,11 @@
 // The changes that can be tried on the selected cell.
 import icons { Icon }
+import page
 import ../desk
 import ../rules/extremes { Extremes }
 import ../rules/repair { suggest_repair }
 import ../rules/sheet { Place, Sheet }
+import ./scrolling { put_back }
 
 // `extremes` is none if the cell is published, or is still being checked.
 pub view Remedy(sheet: Sheet, place: Place, is_cover: Bool, extremes: Extremes?) {
@@ -20,9 +22,20 @@ pub view Remedy(sheet: Sheet, place: Place, is_cover: Bool, extremes: Extremes?)
 }
 
 view Trial(place: Place) {
+  var pressed_at: page.Rect? = none
+
   live is_added = desk.draft.added.has(place)
 
+  // The verdict may gain or lose a warning, which would move the button from under the pointer.
+  task stay_put {
+    restart on @is_added
+
+    if @pressed_at is some(was) { put_back(".remedy button", was) }
+    @pressed_at = none
+  }
+
   fn toggle() {
+    @pressed_at = page.rect(".remedy button")
     desk.choose(place)
     if @is_added { desk.publish(place) } else { desk.blank_out([place]) }
   }

@@ -3,7 +3,7 @@ import icons { Icon }
 import ../rules/audit { Audit, Contradiction }
 import ../rules/sheet { Place, Sheet }
 import ../rules/unread_codes { code_warning }
-import ../rules/verdict { headline, standing_of }
+import ../rules/verdict { cover_warning, headline, standing_of }
 import ./reasons { most_blanks_named, name_blanks }
 
 // The analyst's own copy of the table lacks the `added` blanks, and any edits.
@@ -31,6 +31,9 @@ pub view Verdict(
         "This verdict covers this table alone. "
         "Other tables, or what a reader already knows, may reveal more."
       </p>
+      if cover_warning(audit, cover) is some(warning) {
+        <p class="alert warning cover-warning">{warning}</p>
+      }
       <CodeWarning sheet={audit.sheet}/>
       <ZeroWarning sheet={audit.sheet} blanked_zeros={blanked_zeros}/>
       <LostZeroWarning sheet={audit.sheet} lost_zeros={lost_zeros}/>

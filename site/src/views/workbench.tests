@@ -29,7 +29,7 @@ test "Try it keeps the evidence and the focus in a large table" {
   tab.click(cell(0, 0))
   tab.click("The arithmetic")
   tab.press_in("Try it", "enter")
-  await_verdict(tab, "98 of 100")
+  await_verdict(tab, "98 of 100 confidential")
   expect shown(tab, "[role=tab][aria-selected=true]") == "The arithmetic"
   expect shown(tab, ".inspector h2") == "Row 1, Column 1" and tab.is_focused(css(".inspector"))
 }
@@ -48,7 +48,7 @@ fn expect_place_kept(tab: BrowserTab, control: Str, key: Str, exposed: Str, focu
 test "however blanks are tried or taken back, a large table keeps its place as a small one does" {
   set_time_limit(240s)
   columns = each(4, 90)
-  (at_first, tried) = ("{columns} of {columns}", "{columns - 2} of {columns}")
+  (at_first, tried) = ("{columns} of {columns}", "{columns - 2} of {columns} confidential")
   tab = open_table(columns)
   tab.type("Search", "Column 2")
   wait(1s)
@@ -60,7 +60,7 @@ test "however blanks are tried or taken back, a large table keeps its place as a
   expect_place_kept(tab, role(:switch), "space", at_first, role(:switch))
 
   tab.click(cell(0, columns))
-  expect_place_kept(tab, "Blank this cell", "enter", at_first, "Publish it again")
+  expect_place_kept(tab, "Blank this cell", "enter", "{at_first} confidential", "Publish it again")
   expect tab.count(css(".blank")) == columns + 1
   expect_place_kept(tab, cell(0, columns), "ctrl+z", at_first, cell(0, columns))
   expect tab.count(css(".blank")) == columns
@@ -103,7 +103,7 @@ test "the selected blank is back in view after a check" {
   tab.resize(1440, 900)
   tab.click(cell(0, 88))
   tab.click("Try it")
-  await_verdict(tab, "88 of 90")
+  await_verdict(tab, "88 of 90 confidential")
   wait(1s)
   expect tab.bounding_box(cell(0, 88)).overlaps(tab.bounding_box(css("#published-table")))
 }
