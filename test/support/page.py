@@ -18,3 +18,15 @@ def paste(tab, text, selector=".toolbar button"):
 
 def text_of(tab, selector):
     return tab.wait_for(f"document.querySelector({json.dumps(selector)})?.textContent", 120)
+
+
+def click(tab, selector):
+    """Waits for an element, clicks it, and waits for the page to be drawn again."""
+    text_of(tab, selector)
+    tab.evaluate(f"document.querySelector({json.dumps(selector)}).click()")
+    settle(tab)
+
+
+def settle(tab):
+    frames = "new Promise(done => requestAnimationFrame(() => requestAnimationFrame(done)))"
+    tab.call("Runtime.evaluate", expression=frames, awaitPromise=True)
