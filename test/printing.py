@@ -7,9 +7,21 @@ import sys
 
 sys.dont_write_bytecode = True
 from support import chromium
-from support.page import click, paste, text_of
+from support.page import click, paste, resize, text_of
 
 EXPOSED_COVER = "Geo,A,B,C,Total\nMB,x,x,5,17\nAB,x,x,9,39\nTotal,25,17,14,56"
+
+# Its last province has exposed blanks, at the right of the sheet of paper.
+PROVINCES = "\n".join(
+    [",".join(["Ind"] + [f"Saskatchewan {at}" for at in range(13)] + ["Total"])]
+    + [f"Industry {at} and its allied trades,{'1500,' * 12}x,19500" for at in range(2)]
+    + [f"Total,{'3000,' * 13}39000"]
+)
+
+SHADES = ["exposed", "tight", "narrow", "wide", "open", "cover"]
+
+# Chromium shrinks a page to fit Letter paper, up to about this many pixels of its content.
+PAPER_WIDTH, SHRUNK_WIDTH = 739, 900
 
 # How each match looks on paper, in black and white. A grey goes from 0 for black to 1 for white.
 LOOKS = """selector => {
@@ -58,6 +70,30 @@ def check_exposed(tab, cell):
         assert swatch["eye"] and "solid" in swatch["frame"], swatch
 
 
+def check_every_mark(tab):
+    """Whatever a mark means, it can be read, it's like its key, and it's like no other."""
+    for look in printed(tab, ".cell, .swatch, .tag"):
+        assert abs(look["ink"] - look["fill"]) > 0.4, look
+
+    keys = []
+    for shade in SHADES:
+        looks = printed(tab, f":is(.cell:not(.target), .swatch).shade-{shade}")
+        assert all(look == looks[0] for look in looks), (shade, looks)
+        keys += looks[:1]
+
+    for kind in [".target", ".moved:not(.target)", ":not(.moved, .target)"]:
+        looks = printed(tab, f".completed-tables .filled{kind}")
+        assert len({(look["fill"], *look["frame"]) for look in looks}) <= 1, (kind, looks)
+        assert all(look["fill"] < 0.97 or look["frame"] for look in looks), (kind, looks)
+
+    marks = [(key["fill"], key["frame"]) for key in keys + printed(tab, "#cell-0-0.shade-none")]
+    assert all(marks.count(mark) == 1 for mark in marks), marks
+    for look in printed(tab, ".published .cell:not(.shade-exposed)"):
+        assert not look["eye"] and "solid" not in look["frame"], look
+    for look in printed(tab, ":is(.cell, .swatch, .tag).shade-exposed"):
+        assert "solid" in look["frame"], look
+
+
 if not chromium.PROGRAM:
     pathlib.Path(os.environ["SKIP_FILE"]).write_text("There's no Chromium here.")
     sys.exit()
@@ -74,3 +110,16 @@ with chromium.open_site(os.environ["SITE"]) as tab:
     text_of(tab, ".cover-warning")
     click(tab, "#cell-0-0")
     check_exposed(tab, "#cell-0-2")
+    check_every_mark(tab)
+
+    for example in range(1, 6):
+        click(tab, "[aria-haspopup=menu]")
+        click(tab, f"[role=menuitem]:nth-child({example})")
+        check_every_mark(tab)
+
+    paste(tab, PROVINCES)
+    text_of(tab, "#cell-1-12.shade-exposed")
+    resize(tab, PAPER_WIDTH, 1000)
+    tab.call("Emulation.setEmulatedMedia", media="print")
+    edges = "[...document.querySelectorAll('.cell')].map(cell => cell.getBoundingClientRect().right)"
+    assert max(tab.evaluate(edges)) <= SHRUNK_WIDTH, tab.evaluate(edges)

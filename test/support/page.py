@@ -30,3 +30,9 @@ def click(tab, selector):
 def settle(tab):
     frames = "new Promise(done => requestAnimationFrame(() => requestAnimationFrame(done)))"
     tab.call("Runtime.evaluate", expression=frames, awaitPromise=True)
+
+
+def resize(tab, width, height):
+    size = {"width": width, "height": height, "deviceScaleFactor": 1, "mobile": False}
+    tab.call("Emulation.setDeviceMetricsOverride", **size)
+    settle(tab)
