@@ -97,6 +97,17 @@ beside the table. It starts off, and keeps its setting when the table changes, b
   only names. Later edits keep that warning. Undoing the edit clears it, and so does pasting a table afresh.
 - The download's last heading says when it was on.
 
+### On paper
+
+The page prints the same with background graphics or without.
+
+- An exposed blank, cover or not, is black in a heavy frame, with the eye, so it stands out without color.
+  The legend has the same mark, and the other shades print as they are on the screen.
+- The selected cell has a dashed frame, in the completed tables too, and their captions name it.
+- A table with nine or more columns, its totals included, has their names on their sides, so that 13
+  provinces fit across. A much wider one is still cut off at the edge of the paper. The verdict counts its
+  exposed blanks all the same, and the download has every one.
+
 ## The rules, and what's proved
 
 The files named here are in site/src/rules. Three limits apply to every rule below:
@@ -175,6 +186,7 @@ cookies, though the code uses none.
 - The table that Copy and Edit write, the worked arithmetic, and the drawing of the network.
 - That a suggestion is made at all, what it avoids, and that it widens its blank.
 - That a large table keeps the analyst's place, that the totals stay in view, and the list on a phone.
+- The marks on paper. test/printing.py reads them from the built page's styles for print.
 - Undo and Cancel, and the questions before work is lost.
 
 ## Decisions and limits

@@ -4,6 +4,7 @@
 @import "./styles/inspector.css";
 @import "./styles/reasons.css";
 @import "./styles/network.css";
+@import "./styles/print.css";
 
 @palette { color: #24507a; gray: warm }
 

@@ -58,7 +58,7 @@
 button.cell { position: relative; min-height: 0; cursor: pointer; scroll-margin: 3rem 1rem 1rem 12rem }
 button.cell:hover { box-shadow: inset 0 0 0 1px var(--input) }
 button.cell[aria-pressed="true"] { outline: 2px solid var(--foreground); outline-offset: 0; box-shadow: inset 0 0 0 1px var(--card) }
-button.cell svg { display: inline; width: 0.95em; height: 0.95em; margin-inline-end: 0.4em; vertical-align: -0.12em }
+:is(button.cell, .swatch) svg { display: inline; width: 0.95em; height: 0.95em; margin-inline-end: 0.4em; vertical-align: -0.12em }
 .cross-table td:has(.marked) { box-shadow: inset 0 0 0 100px light-dark(#3d7fd124, #6aa7f030) }
 
 /* A dot marks each blank that was added here, and the verdict's note about them. */

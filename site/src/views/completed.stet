@@ -36,7 +36,10 @@ pub view CompletedTables(extremes: Extremes) {
 
 view Completed(id: HtmlName, title: Str, extremes: Extremes, filling: Filling) {
   <figure class="completed">
-    <figcaption>"{title}: "<b>{filling.at(extremes.place).with_commas()}</b></figcaption>
+    <figcaption>
+      "{title}: "<b>{filling.at(extremes.place).with_commas()}</b>
+      <span class="paper-only">" in “{extremes.sheet.name_of(extremes.place)}”"</span>
+    </figcaption>
     <CrossTable
       id={id}
       sheet={extremes.sheet}

@@ -84,7 +84,12 @@ pub view Legend(audit: Audit, cover: Set<Place>) {
       count = count_graded(audit, cover, grade)
       if count == 0 and grade is :confidential(:open) | :exposed_cover | :cover { continue }
       <li>
-        <span class="swatch shade-{grade.shade()}">{count.with_commas()}</span>
+        <span class="swatch shade-{grade.shade()}">
+          if grade is :confidential(:exposed) | :exposed_cover {
+            <span class="paper-only"><Icon name={icons.eye}/></span>
+          }
+          {count.with_commas()}
+        </span>
         <span><b>{grade.label()}</b><small>{grade.meaning()}</small></span>
       </li>
     }
