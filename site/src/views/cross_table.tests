@@ -106,3 +106,32 @@ test "so does a row, unless it's listed under its subtotal" {
   expect shown(tab, "#published-table .row-name:not(.evident) :is(span, small)")
     == "Mines [21] Food [311] part of Goods [31-33] Goods [31-33] Total"
 }
+
+const repairs = "Commercial and industrial machinery and equipment (except automotive and electronic) repair and maintenance"
+
+fn open_repairs(name: Str) -> BrowserTab {
+  open_pasted(
+    "Geo;Automotive [8111];Electronic [8112];{name} [8113];{name} [81131];Household [8114];Personal [812];Religious [813];Total / MB;4;x;x;x;9;1;1;27 / AB;9;x;x;x;2;1;1;43 / Total;13;17;25;25;11;2;2;70"
+  )
+}
+
+test "long column names leave room for the rows of each table" {
+  set_time_limit(180s)
+  tab = open_repairs(repairs.repeat(each(1, 3)))
+  for (width, height) in [(1366, 768), (1440, 900), (1920, 1080)] {
+    tab.resize(width, height)
+    tab.click(cell(0, 1))
+    wait(1s)
+    expect shown(tab, "#cell-0-1") == "0–12"
+    for id in boxes {
+      expect shown(tab, "{id} td:first-child span") == "MB AB Total"
+      lines = tab.bounding_boxes(css("{id} :is(th, td):first-child"))
+      for at in 1..lines.size {
+        expect lines[at].y >= lines[at - 1].y + lines[at - 1].height - 1.0
+      }
+
+      expect is_within(tab, "{id} th:first-child", id)
+        and is_within(tab, "{id} .totals td:first-child", id)
+    }
+  }
+}
