@@ -41,7 +41,7 @@ class Tab:
         return byte
 
     def evaluate(self, script):
-        reply = self.call("Runtime.evaluate", expression=script, returnByValue=True)
+        reply = self.call("Runtime.evaluate", expression=script, returnByValue=True, awaitPromise=True)
         return reply.get("result", {}).get("value")
 
     def wait_for(self, script, seconds):

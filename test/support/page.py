@@ -28,8 +28,7 @@ def click(tab, selector):
 
 
 def settle(tab):
-    frames = "new Promise(done => requestAnimationFrame(() => requestAnimationFrame(done)))"
-    tab.call("Runtime.evaluate", expression=frames, awaitPromise=True)
+    tab.evaluate("new Promise(done => requestAnimationFrame(() => requestAnimationFrame(done)))")
 
 
 def resize(tab, width, height):
