@@ -186,6 +186,7 @@ cookies, though the code uses none.
 - The table that Copy and Edit write, the worked arithmetic, and the drawing of the network.
 - That a suggestion is made at all, what it avoids, and that it widens its blank.
 - That a large table keeps the analyst's place, that the totals stay in view, and the list on a phone.
+- That long names leave room for the rows. test/long_names.py tries them on four sizes of screen.
 - The marks on paper. test/printing.py reads them from the built page's styles for print.
 - Undo and Cancel, and the questions before work is lost.
 
@@ -236,6 +237,9 @@ cookies, though the code uses none.
   focus, the evidence and the list's search. Cancel goes back to the last answer that was shown, and
   puts the switch back as it was then.
 - **The totals stay in view** as a table scrolls, in a window that's at least 1,024 pixels wide.
+- **A long name is cut off** on the screen after a few lines, so that each table has room for three rows
+  besides its totals. A code at its end stays in view. It's whole in its tooltip, above the evidence for any
+  of its cells, in Edit, and on paper.
 - **Nothing is saved.** So the editor asks before it discards what was typed. Once anything has been typed
   or tried, the browser asks before the page is closed or reloaded.
 - **A suggestion** widens one blank. It avoids totals, then subtotals, then zeros, and then hides as

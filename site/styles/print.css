@@ -6,6 +6,7 @@
   /* Browsers leave backgrounds out unless they're told that these mean something. */
   .cell, .swatch, .tag, .key i, .added-note, .verdict .warning { print-color-adjust: exact; transition: none }
   .added-note { flex-basis: 100% }
+  .completed figcaption { break-after: avoid }
 
   /* The marks that matter most are dark lines, which need no color and no background. */
   :is(.cell, .swatch, .tag).shade-exposed { --shade: #ffdcdc; --on-shade: #000; border: 3px solid #7a0f18; font-weight: 700 }

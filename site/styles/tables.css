@@ -27,7 +27,17 @@
 
 @media screen {
   .cross-table { max-height: max(72vh, 30rem) }
+
+  /* Names stay in view, so each has only a few lines. That leaves room for three rows in any box. */
+  .cross-table :is(.words, .part-of) { display: -webkit-box; -webkit-box-orient: vertical; -webkit-line-clamp: var(--lines); overflow-y: clip }
+  .cross-table th { --lines: 4 }
+  .cross-table td, .cross-table th .part-of { --lines: 3 }
+  .cross-table td .part-of, .completed td .words:not(:only-child) { --lines: 2 }
+  .cross-table th > * { max-width: 13em; margin-inline-start: auto; overflow-wrap: break-word }
+  .cross-table th .name { display: block; min-width: min(var(--letters) * 0.2em, 13em) }
 }
+
+[role="tooltip"] { overflow-wrap: anywhere }
 
 /* A narrow screen has no room for the totals to stay in view as well as the names. */
 @media screen and (min-width: 64rem) {

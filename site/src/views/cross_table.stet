@@ -7,6 +7,11 @@ import ./scrolling { reveal_target }
 // Any more would leave a phone no room for the counts.
 const most_indents = 4
 
+// These are in characters. A short name always fits, and a long one may well be cut off.
+const longest_short_name = 12
+const shortest_long_name = 40
+const longest_code = 16
+
 data NamedRow { position: Size, name: Text }
 NamedRow is fields.Fields
 
@@ -48,10 +53,9 @@ pub view CrossTable(id: HtmlName, sheet: Sheet, label: Str, target: Place?, entr
     class="cross-table pin-first"
   >
     view header(index, column) {
-      outline = sheet.column_outline
-      if column.field.to_int() is some(at) and at < outline.totals() and outline.has_subtotals() {
-        <th scope="col" class="numeric" class.subtotal={outline.is_subtotal(at)}>
-          <span>{column.label}</span>
+      if column.field.to_int() is some(at) and at < sheet.width() {
+        <th scope="col" class="numeric" class.subtotal={sheet.column_outline.is_subtotal(at)}>
+          <Name name={column.label}/>
           <PartOf sheet={sheet} axis={:column} at={Size(at)}/>
         </th>
       } else {
@@ -105,15 +109,45 @@ view RowName(sheet: Sheet, row: NamedRow) {
   live is_evident = @depth <= most_indents and sheet.row_outline.follows_its_whole(row.position)
 
   <div class="row-name" class.evident={@is_evident} style.--depth="{min(@depth, most_indents)}">
-    <span>{row.name}</span>
+    <Name name={row.name}/>
     <PartOf sheet={sheet} axis={:row} at={row.position}/>
   </div>
+}
+
+// The style sheet cuts a name off after a few lines. Two long ones may differ only in their codes,
+// so those are kept apart.
+view Name(name: Str) {
+  live code_at = code_start(name) else name.size
+
+  <span
+    class="name"
+    style.--letters="{name.char_count()}"
+    data-tip={tip_for(name)}
+    data-tip-side="top"
+  >
+    <bdi class="words">{name[..@code_at]}</bdi>
+    if @code_at < name.size { <bdi>{name[@code_at..]}</bdi> }
+  </span>
+}
+
+fn code_start(name: Str) -> Size? {
+  at = try name.find_last('[')
+  if name.char_count() >= shortest_long_name and name[at..].char_count() <= longest_code {
+    at
+  } else {
+    none
+  }
+}
+
+fn tip_for(name: Str) -> Text? {
+  if name.char_count() > longest_short_name { Text(name) } else { none }
 }
 
 view PartOf(sheet: Sheet, axis: Axis, at: Size) {
   live whole = sheet.outline(axis).whole_of(at)
 
   if sheet.outline(axis).is_subtotal(@whole) {
-    <small class="part-of">"part of {sheet.heading(axis, @whole)}"</small>
+    text = "part of {sheet.heading(axis, @whole)}"
+    <small class="part-of" data-tip={tip_for(text)} data-tip-side="top">{text}</small>
   }
 }

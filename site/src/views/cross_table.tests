@@ -115,6 +115,21 @@ fn open_repairs(name: Str) -> BrowserTab {
   )
 }
 
+test "a name that's cut off keeps its code in view, and is whole in its tooltip" {
+  set_time_limit(120s)
+  name = repairs.repeat(3)
+  tab = open_repairs(name)
+  tab.resize(1920, 1080)
+  heading = "#published-table th:nth-child(5)"
+  expect shown(tab, "{heading} bdi:last-child") == "[81131]"
+  expect is_within(tab, "{heading} bdi:last-child", heading)
+  tab.hover(css("{heading} .name"))
+  wait(1s)
+  expect shown(tab, "[role=tooltip]") == "{name} [81131]"
+  tab.click(cell(0, 3))
+  expect shown(tab, ".inspector h2") == "MB, {name} [81131]"
+}
+
 test "long column names leave room for the rows of each table" {
   set_time_limit(180s)
   tab = open_repairs(repairs.repeat(each(1, 3)))
