@@ -38,7 +38,9 @@ html, body { background: var(--paper) }
 .verdict-stopped, .verdict-working { --tone: var(--foreground) }
 .verdict > svg { flex: none; width: 2.1rem; height: 2.1rem; color: var(--tone) }
 .verdict > div { flex: 1 1 14rem }
-.verdict .warning { margin-top: 0.4rem; overflow-wrap: anywhere }
+.verdict .warning { display: block; margin-top: 0.4rem; overflow-wrap: anywhere }
+.verdict details { padding: 0; border: 0 }
+.verdict summary { width: fit-content; padding-block: 0.3rem }
 .verdict h2 { color: var(--tone); font-size: 1.4rem; line-height: 1.25 }
 
 .workbench { display: grid; grid-template-columns: minmax(0, 1fr); gap: 1rem; align-items: start }
