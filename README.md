@@ -116,8 +116,8 @@ The files named here are in site/src/rules. Three limits apply to every rule bel
   recognized, isn't counted, and then a "Yes" may be wrong. The verdict covers this table alone, and
   says so.
 - **It's about what the page works out, and not what it draws.** That the screen shows those answers, for
-  the table that's open, its cover and the switch as it's set, is only tested. REVIEWS.md has the bugs
-  that are known.
+  the table that's open, its cover and the switch as it's set, is only tested. The faults that are
+  known are under "Decisions and limits".
 - **It doesn't promise an answer.** It says that any answer that comes is right.
 
 A **possible table** is any way to fill in the blanks that keeps the first rule below. The completed
@@ -233,9 +233,17 @@ cookies, though the code uses none.
 - **The time** goes by the cells times the blanks, and a subtotal's count as any others do. Most large
   tables that were tried took 1 to 2 times as long as with their subtotals taken out. One whose
   subtotals doubled both its cells and its blanks took 3.5 times as long.
+- **Many blank totals make a large table much slower** than that. One of 1,400 by 13 took 21 seconds with
+  its totals published, and 167 with 470 of them blank. Each change takes that long again.
 - **While a change to a large table is checked,** it's shown with an x in each blank, and keeps the
   focus, the evidence and the list's search. Cancel goes back to the last answer that was shown, and
   puts the switch back as it was then.
+- **Cancel after Undo can go back too far** if the same large table was pasted twice. It lands on the first
+  paste, and the next change then loses the blanks that were tried in between. Redo, in place of Cancel,
+  keeps them.
+- **An edit is followed only by what it shows.** Two lines that trade their names and look alike are taken
+  to have traded places, and numbers that move under unchanged names are taken as corrections. A line that's
+  deleted, and typed in again in a later edit, is a new one. The page then knows of no 0 in it.
 - **The totals stay in view** as a table scrolls, in a window that's at least 1,024 pixels wide.
 - **A long name is cut off** on the screen after a few lines, so that each table has room for three rows
   besides its totals. A code at its end stays in view. It's whole in its tooltip, above the evidence for any

@@ -1,5 +1,8 @@
 # Reviews
 
+Of the bugs below, two remain, and README.md gives them as limits: the time with many blank totals, and
+Cancel after Undo. The others are mended, and the owner has settled the four questions.
+
 ## 2027-01-08, of a021fd4
 
 Three more bugs, and none gives a wrong bound or verdict. The code hasn't changed since the review below,
