@@ -99,7 +99,7 @@ beside the table. It starts off, and keeps its setting when the table changes, b
 
 ### On paper
 
-The page prints the same with background graphics or without.
+These marks are printed with background graphics or without.
 
 - An exposed blank, cover or not, is black in a heavy frame, with the eye, so it stands out without color.
   The legend has the same mark, and the other shades print as they are on the screen.
@@ -150,7 +150,7 @@ These are proved outright, apart from what's in the last column.
 | Each cell stays under its own row and column when the totals are moved last, and none is lost or added. | layout.stet | Cutting the text into cells, leaving out captions, supplying a lost corner or missing names, and reading each number or x. |
 | A line is taken as the totals only if it has one of the names for them. Any other line that looks like a total or a subtotal has to have parts, or the table is refused. | reading.stet, totals.stet | Which names are of each kind, and that only a table with no names is given a "Total". |
 | Each line is a part of just the subtotal that its dots or its code say. No subtotal has a name for the totals, and there are never subtotals both ways. | reading.stet, nesting.stet, sheet.stet | Reading the dots and the code in a name, which codes come above it, and that moving the totals changes no line's subtotal. |
-| The warning of a code that was passed over comes just when such a code is found in some line's name. Two digits together in a pair of square brackets are always found, if those brackets have no others inside. | unread_codes.stet, marks.stet | Leaving out just the code that was read, and which lines the warning names and counts. |
+| The warning of a code that was passed over comes just when such a code is found in some line's name. Two digits together in a pair of square brackets are always found, if those brackets have no others inside. | unread_codes.stet, marks.stet | That nothing else is taken for such a code, leaving out just the one that was read, and which lines the warning names and counts. |
 | Two tables with the same names, in the same order, have the same subtotals and parts. | nesting.stet | That Copy and Edit write the names so that they read back the same. |
 
 That a good table is accepted, and what a refusal says, are only tested.
