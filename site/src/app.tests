@@ -1,5 +1,5 @@
 import test_tabs { css, open_tab }
-import ./helpers { cell, check_table, open_example, shown }
+import ./helpers { cell, check_table, downloaded, headline_of, open_example, shown }
 
 with test_tabs
 
@@ -83,7 +83,7 @@ test "a blank with a range has a sum for each end" {
 test "totals that can't be met stop the analysis, and nothing is left of the last one" {
   tab = open_tab("/")
   open_example(tab, "Totals that can't be met")
-  expect shown(tab, ".verdict h2") == "These totals can't be met, so the analysis has stopped."
+  expect headline_of(tab) == "These totals can't be met, so the analysis has stopped."
   expect tab.count(css(".blank, .legend, .inspector")) == 0
 
   // Sawmills and Shipyards leave 16 and 11 for the four blanks that two rows leave 17 and 13 for.
@@ -95,7 +95,7 @@ test "a smaller table doesn't keep the last one's selection" {
   tab = open_tab("/")
   tab.click(cell(10, 5))
   open_example(tab, "Blanks that hold")
-  expect shown(tab, ".verdict h2") == "Yes. The totals give away none of the 9 blanks."
+  expect headline_of(tab) == "Yes. The totals give away none of the 9 blanks."
   expect tab.has_text(css(".verdict"), "This verdict covers this table alone.")
 
   // The tightest blank is selected. Wineries have 22 to share, and every other line has more.
@@ -140,8 +140,7 @@ test "the list and its download have every blank, tightest first" {
   tab.click("Inspect P, Total")
   expect tab.is_visible("This blank is at least 2, and nothing published limits how large it is.")
 
-  tab.click("Download")
-  expect tab.downloads()[0].text().lines()[1..] == [
+  expect downloaded(tab)[1..] == [
     "Q,B,6,6,Exposed",
     "P,A,0,no limit,Open",
     "P,Total,2,no limit,Open",

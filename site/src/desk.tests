@@ -1,5 +1,8 @@
 import test_tabs { becomes_true, css, open_tab, wait }
-import ./helpers { cell, check_table, flip_switch, open_example, shown }
+import ./helpers {
+  blank_by_hand, cell, check_table, copied_table, flip_switch, headline_of, open_example,
+  open_pasted, paste_table, shown,
+}
 
 with test_tabs
 
@@ -13,8 +16,7 @@ test "the suggested blank frees the exposed one, and Undo takes it back" {
   tab.click("Try it")
   expect shown(tab, "#cell-2-2") == "2–15" and shown(tab, ".added") == "0–13"
   expect shown(tab, ".inspector h2") == "Nova Scotia, Brewing"
-  expect shown(tab, ".verdict h2")
-    == "Yes. The totals give away none of the 14 confidential blanks."
+  expect headline_of(tab) == "Yes. The totals give away none of the 14 confidential blanks."
   expect shown(tab, ".added-note") == "Counting 1 blank that you added here as cover"
 
   tab.press("ctrl+z")
@@ -25,8 +27,7 @@ test "the suggested blank frees the exposed one, and Undo takes it back" {
 
 test "a cell that's blanked alone is exposed, and can be published again" {
   tab = open_tab("/")
-  tab.click(cell(4, 1))
-  tab.click("Blank this cell")
+  blank_by_hand(tab, 4, 1)
   expect tab.texts(css(".blank.shade-exposed")) == ["4", "912"]
   tab.click("Publish it again")
   expect tab.is_visible("This cell is published as 912.")
@@ -37,19 +38,15 @@ test "a cell that's blanked alone is exposed, and can be published again" {
 test "a copy has an x in every blank, and never its bounds" {
   tab = open_tab("/")
   check_table(tab, ",A,B,Total\nP,x,2,3\nQ,3,4,7\nTotal,4,6,10")
-  tab.click(cell(1, 1))
-  tab.click("Blank this cell")
-  tab.click("Copy")
-  expect tab.copied() == "\tA\tB\tTotal\r\nP\tx\t2\t3\r\nQ\t3\tx\t7\r\nTotal\t4\t6\t10\r\n"
+  blank_by_hand(tab, 1, 1)
+  expect copied_table(tab) == "\tA\tB\tTotal\r\nP\tx\t2\t3\r\nQ\t3\tx\t7\r\nTotal\t4\t6\t10\r\n"
 }
 
 test "a name that's kept from running as a formula is pasted back as it was" {
-  tab = open_tab("/")
-  tab.paste("Edit", "Geo,A,B,Total\n- Manitoba,x,x,12\n=Alberta,x,x,30\nTotal,25,17,42")
-  tab.click("Copy")
-  copied = tab.copied() else ""
+  tab = open_pasted("Geo,A,B,Total\n- Manitoba,x,x,12\n=Alberta,x,x,30\nTotal,25,17,42")
+  copied = copied_table(tab)
   expect copied.contains("'- Manitoba") and copied.contains("'=Alberta")
-  tab.paste("Edit", copied)
+  paste_table(tab, copied)
   expect tab.texts(css("#published-table td:first-child span"))
     == ["- Manitoba", "=Alberta", "Total"]
 }
@@ -79,7 +76,7 @@ test "a large table has no verdict until its own is ready" {
   expect becomes_true(5s, () => tab.is_visible("Yes. The totals give away none of the 324 blanks."))
 
   check_table(tab, all_blank(0))
-  expect shown(tab, ".verdict h2") == "Checking 324 blanks…" and tab.count(css(".blank")) == 0
+  expect headline_of(tab) == "Checking 324 blanks…" and tab.count(css(".blank")) == 0
   expect becomes_true(5s, () => tab.is_visible("No. The totals give away 324 of 324 blanks."))
 }
 
@@ -89,21 +86,20 @@ test "a large table that's canceled doesn't come back later" {
   check_table(tab, all_blank(20))
   tab.click("Cancel")
   wait(1s)
-  expect shown(tab, ".verdict h2") == "No. The totals give away 1 of 14 blanks."
+  expect headline_of(tab) == "No. The totals give away 1 of 14 blanks."
 
   // Nor is being canceled taken for a fault.
   tab.click("Redo")
-  expect shown(tab, ".verdict h2") == "Checking 324 blanks…"
+  expect headline_of(tab) == "Checking 324 blanks…"
 }
 
 test "canceling the check after an Undo goes back to the table that was showing" {
   set_time_limit(120s)
-  tab = open_tab("/")
-  tab.paste("Edit", all_blank(20))
+  tab = open_pasted(all_blank(20))
   tab.paste("Cancel", "x,1\n1,1")
   tab.click("Undo")
   tab.click("Cancel")
-  expect shown(tab, ".verdict h2") == "No. The totals give away 1 of 1 blank."
+  expect headline_of(tab) == "No. The totals give away 1 of 1 blank."
 }
 
 test "however a check was started, Cancel goes back to the last table that was shown" {
@@ -117,7 +113,7 @@ test "however a check was started, Cancel goes back to the last table that was s
     ["switch", "large"],
   )
   tab = open_tab("/")
-  var last_verdict = shown(tab, ".verdict h2")
+  var last_verdict = headline_of(tab)
   for step in steps {
     match step {
       "small" => tab.paste(css("h1"), "x,1\n1,1")
@@ -127,9 +123,9 @@ test "however a check was started, Cancel goes back to the last table that was s
       else => tab.press(step)
     }
 
-    if not tab.is_visible("Cancel") { last_verdict = shown(tab, ".verdict h2") }
+    if not tab.is_visible("Cancel") { last_verdict = headline_of(tab) }
   }
 
   tab.click("Cancel")
-  expect shown(tab, ".verdict h2") == last_verdict
+  expect headline_of(tab) == last_verdict
 }

@@ -1,5 +1,8 @@
 import test_tabs { BrowserTab, css, open_tab }
-import ./helpers { cell, check_table, open_example, shown }
+import ./helpers {
+  cell, check_table, edit_nothing, edit_table, headline_of, open_example, open_pasted, paste_table,
+  shown,
+}
 
 with test_tabs
 
@@ -71,10 +74,8 @@ test "a reload asks first, just when something was made on the page" {
 test "a trip through Edit keeps the reminder of the blanks that were added here" {
   tab = open_tab("/")
   tab.click("Try it")
-  tab.click("Edit")
-  tab.click("Check the blanks")
-  expect shown(tab, ".verdict h2")
-    == "Yes. The totals give away none of the 14 confidential blanks."
+  edit_nothing(tab)
+  expect headline_of(tab) == "Yes. The totals give away none of the 14 confidential blanks."
   expect shown(tab, ".added-note") == "Counting 1 blank that you added here as cover"
   expect shown(tab, ".published h2") == "A leak that's hard to spot"
 }
@@ -82,19 +83,15 @@ test "a trip through Edit keeps the reminder of the blanks that were added here"
 type Change = blank_a_cell | look_in_editor | rename | type_a_blank
 
 fn make(tab: BrowserTab, change: Change) {
-  if change == :blank_a_cell {
-    tab.click(cell(2, 0))
-    if tab.is_visible("Blank this cell") { tab.click("Blank this cell") }
-    return
+  match change {
+    :blank_a_cell => {
+      tab.click(cell(2, 0))
+      if tab.is_visible("Blank this cell") { tab.click("Blank this cell") }
+    }
+    :look_in_editor => edit_nothing(tab)
+    :rename => edit_table(tab, text => text.replace("Yukon", "Nunavut"))
+    :type_a_blank => edit_table(tab, text => text.replace("13", "x"))
   }
-
-  tab.click("Edit")
-  if change == :rename {
-    tab.type("Table", tab.value("Table").replace("Yukon", "Nunavut"))
-  }
-
-  if change == :type_a_blank { tab.type("Table", tab.value("Table").replace("13", "x")) }
-  tab.click("Check the blanks")
 }
 
 fn expect_reminder_if_changed(tab: BrowserTab) {
@@ -105,8 +102,7 @@ fn expect_reminder_if_changed(tab: BrowserTab) {
 test "the verdict has a reminder just when its table isn't the one that was pasted" {
   set_time_limit(180s)
   first = each(Change.all)
-  tab = open_tab("/")
-  tab.paste("Edit", square)
+  tab = open_pasted(square)
   make(tab, first)
   expect_reminder_if_changed(tab)
   for second in Change.all {
@@ -121,17 +117,15 @@ test "the verdict has a reminder just when its table isn't the one that was past
 }
 
 test "a paste on the page is analyzed at once, or opens the editor if it can't be read" {
-  tab = open_tab("/")
-  tab.paste("Edit", square)
+  tab = open_pasted(square)
   expect shown(tab, ".blank") == square_bounds
-  tab.paste("Edit", "Dear Sam")
+  paste_table(tab, "Dear Sam")
   expect tab.value("Table") == "Dear Sam"
   expect tab.has_text(css(".preview"), "That isn't a table yet.")
 }
 
 test "a table with an unmarked subtotal gets no verdict, and the editor says why" {
-  tab = open_tab("/")
-  tab.paste("Edit", ",A,Total\nP,x,1\nSubtotal,1,1\nCanada,1,1")
+  tab = open_pasted(",A,Total\nP,x,1\nSubtotal,1,1\nCanada,1,1")
   expect tab.has_text(css(".preview"), "“Subtotal” looks like a subtotal, but has no parts.")
   expect tab.is_disabled("Check the blanks") and tab.count(css(".blank")) == 14
 }
@@ -143,30 +137,27 @@ test "a table whose totals could be either of two lines gets no verdict" {
     ("Canada,0,30,30\nQuébec,x,x,x", "All territories,x,x,x"),
     ("Nova Scotia,x,x,x\nAtlantic total,x,x,x\nQuébec,x,x,x", "National,0,30,30"),
   )
-  tab = open_tab("/")
-  tab.paste("Edit", ",Mines,Farms,Total\n{above}\n{below}")
-  expect shown(tab, ".verdict h2") == "No. The totals give away 1 of 14 blanks."
+  tab = open_pasted(",Mines,Farms,Total\n{above}\n{below}")
+  expect headline_of(tab) == "No. The totals give away 1 of 14 blanks."
   expect tab.has_text(css(".preview"), "To mark a subtotal's parts, put them after it")
 }
 
 test "a table whose totals have an unknown name gets no verdict until they're called Total" {
   text = "Geo,A,B,Total\nNational,40,30,70\nMB,x,x,x\nAB,40,x,x\nSK,x,x,x"
-  tab = open_tab("/")
-  tab.paste("Edit", text)
-  expect shown(tab, ".verdict h2") == "No. The totals give away 1 of 14 blanks."
+  tab = open_pasted(text)
+  expect headline_of(tab) == "No. The totals give away 1 of 14 blanks."
   expect shown(tab, ".preview") == "No row is named as the totals. Call the overall one “Total”."
   expect tab.is_disabled("Check the blanks")
 
   tab.type("Table", text.replace("National", "Total"))
   tab.click("Check the blanks")
-  expect shown(tab, ".verdict h2") == "No. The totals give away 2 of 8 blanks."
+  expect headline_of(tab) == "No. The totals give away 2 of 8 blanks."
   expect shown(tab, "#cell-0-0.shade-exposed, #cell-2-0.shade-exposed") == "0 0"
   expect shown(tab, "#cell-1-2") == "40–70"
 }
 
 test "totals that aren't called Total are pointed out above the table" {
-  tab = open_tab("/")
-  tab.paste("Edit", square.replace("\nTotal", "\nCanada"))
+  tab = open_pasted(square.replace("\nTotal", "\nCanada"))
   expect tab.has_text(css(".published header"), "“Canada” is taken as the row of totals.")
 }
 
@@ -206,20 +197,18 @@ test "a line that doesn't add up is named" {
 test "correcting a mistyped number lets the analysis go on" {
   tab = open_tab("/")
   open_example(tab, "Totals that can't be met")
-  tab.click("Edit")
-  tab.type("Table", tab.value("Table").replace(" 17,", " 14,"))
-  tab.click("Check the blanks")
-  expect shown(tab, ".verdict h2") == "Yes. The totals give away none of the 8 blanks."
+  edit_table(tab, text => text.replace(" 17,", " 14,"))
+  expect headline_of(tab) == "Yes. The totals give away none of the 8 blanks."
 }
 
 test "a table with tight blanks, or with none, doesn't get a plain yes" {
   tab = open_tab("/")
   check_table(tab, "x,x,1\nx,x,9\n5,5,10")
-  expect shown(tab, ".verdict h2")
+  expect headline_of(tab)
     == "Only just. None is exposed, but the totals narrow 4 of 4 blanks to 2 or 3 values."
   expect tab.count(css(".verdict-doubtful")) == 1
   check_table(tab, "1,1\n1,1")
-  expect shown(tab, ".verdict h2") == "The table adds up, and has no blanks to check."
+  expect headline_of(tab) == "The table adds up, and has no blanks to check."
 }
 
 test "nothing is kept after a reload" {
@@ -241,8 +230,7 @@ test "a blank that would have to be negative is named" {
 
 test "a table with subtotals both ways gets no verdict, and a warning against leaving some out" {
   rows = ["Atlantic", ".NS", ".NB", "ON", "Canada"].map(name => "{name},x,x,x,x,x").join("\n")
-  tab = open_tab("/")
-  tab.paste("Edit", "Geo,Food [311],Paper [322],Manufacturing [31-33],Mining [21],Total\n{rows}")
+  tab = open_pasted("Geo,Food [311],Paper [322],Manufacturing [31-33],Mining [21],Total\n{rows}")
   expect tab.has_text(css(".preview"), "subtotals in both its rows and its columns")
   expect tab.has_text(css(".preview"), "A check without some of them can give a wrong “Yes”")
   expect tab.is_disabled("Check the blanks") and tab.count(css(".blank")) == 14

@@ -1,5 +1,5 @@
 import test_tabs { BrowserTab, css, open_tab, wait }
-import ../helpers { check_table }
+import ../helpers { check_table, downloaded, open_pasted, paste_table }
 
 with test_tabs
 
@@ -48,15 +48,14 @@ test "the download has every blank, even while the list is searched" {
   tab.type("Search", "Narrow")
   wait(1s)
   expect listed(tab).size == row_totals.size
-  tab.click("Download")
-  expect tab.downloads()[0].text().lines()[1..].map(line => Text(line)).sorted() == every_blank(",")
+  expect downloaded(tab)[1..].sorted() == every_blank(",")
 }
 
 test "the last table's search doesn't hide the next one's exposed blank" {
   tab = open_tab("/")
   tab.type("Search", "Manitoba")
   wait(1s)
-  tab.paste("Edit", ",A,Total\nP,x,1\nTotal,1,1")
+  paste_table(tab, ",A,Total\nP,x,1\nTotal,1,1")
   expect listed(tab) == ["P A 1 1 Exposed"]
 }
 
@@ -64,7 +63,7 @@ test "however the list was arranged, another table's starts with its tightest bl
   set_time_limit(120s)
   tab = open_table()
   at_first = listed(tab)
-  tab.paste("Edit", "x,x,x,x,x,x,9\n".repeat(6) + "9,9,9,9,9,9,54")
+  paste_table(tab, "x,x,x,x,x,x,9\n".repeat(6) + "9,9,9,9,9,9,54")
   match each("search", "page", "sort") {
     "search" => tab.type("Search", "Row 2")
     "page" => tab.click("Next page")
@@ -85,8 +84,7 @@ test "trying a blank keeps the search" {
 }
 
 test "both bounds have their digits grouped, as they do in the table" {
-  tab = open_tab("/")
-  tab.paste("Edit", ",A,Total\nP,x,1200\nTotal,1200,1200")
+  tab = open_pasted(",A,Total\nP,x,1200\nTotal,1200,1200")
   expect tab.texts(css(".blank-list tbody tr")) == ["P A 1,200 1,200 Exposed"]
 }
 

@@ -1,5 +1,5 @@
 import test_tabs { BrowserTab, css, open_tab, wait }
-import ../helpers { cell, open_pasted, regions, sectors, shown }
+import ../helpers { cell, open_pasted, paste_table, regions, sectors, shown }
 
 with test_tabs
 
@@ -12,8 +12,8 @@ fn open_industries(rows: Int, screen_width: Int) -> BrowserTab {
   )
   tab = open_tab("/")
   tab.resize(screen_width, 900)
-  tab.paste(
-    "Edit",
+  paste_table(
+    tab,
     ",{headings},Total\n{lines.join("\n")}\nTotal,{"{5 * rows},".repeat(20)}{100 * rows}",
   )
   wait(1s)

@@ -1,6 +1,9 @@
 // The switch "No blank is 0", and all that follows it.
 import test_tabs { BrowserTab, css, open_tab, role }
-import ../helpers { cell, check_table, flip_switch, open_example, shown }
+import ../helpers {
+  blank_by_hand, cell, check_table, downloaded, edit_to, flip_switch, headline_of, open_example,
+  open_pasted, paste_table, shown,
+}
 
 with test_tabs
 
@@ -10,13 +13,12 @@ const square = "Geo,A,B,\"Total, all industries\"\nCanada,25,17,42\nMB,x,x,12\nA
 fn open_with_switch_on(text: Str) -> BrowserTab {
   tab = open_tab("/")
   flip_switch(tab)
-  tab.paste("Edit", text)
+  paste_table(tab, text)
   tab
 }
 
 test "the switch starts off, and takes 1 from each blank for each of the others" {
-  tab = open_tab("/")
-  tab.paste("Edit", each(square, "x,x,12\nx,x,30\n25,17,42"))
+  tab = open_pasted(each(square, "x,x,12\nx,x,30\n25,17,42"))
   expect not tab.is_checked(role(:switch)) and shown(tab, ".zero-rule") == "A blank may be 0."
   expect shown(tab, ".blank") == "0–12 0–12 13–25 5–17"
   expect tab.has_text(css(".method"), "A blank may be 0 here.")
@@ -26,11 +28,10 @@ test "the switch starts off, and takes 1 from each blank for each of the others"
 }
 
 test "it can turn a yes into a no, and back" {
-  tab = open_tab("/")
-  tab.paste("Edit", "x,x,x,x,4\n".repeat(4) + "4,4,4,4,16")
-  expect shown(tab, ".verdict h2") == "Yes. The totals give away none of the 16 blanks."
+  tab = open_pasted("x,x,x,x,4\n".repeat(4) + "4,4,4,4,16")
+  expect headline_of(tab) == "Yes. The totals give away none of the 16 blanks."
   flip_switch(tab)
-  expect shown(tab, ".verdict h2") == "No. The totals give away 16 of 16 blanks."
+  expect headline_of(tab) == "No. The totals give away 16 of 16 blanks."
   expect tab.texts(css(".blank.shade-exposed")) == List.filled(16, Text("1"))
   expect shown(tab, ".legend .swatch") == "16 0 0 0"
   expect tab.is_visible(
@@ -67,15 +68,13 @@ test "the completed tables, arithmetic, network, list and download follow it" {
   expect tab.has_text(css(".network figcaption"), "each has to carry at least 1.")
 
   expect shown(tab, ".blank-list tbody tr:first-child td") == "MB A 1 11 Wide"
-  tab.click("Download")
-  lines = tab.downloads()[0].text().lines()
+  lines = downloaded(tab)
   expect lines[0].ends_with("Status in this table alone if no blank is 0")
   expect lines[1..] == ["MB,A,1,11,Wide", "MB,B,1,11,Wide", "AB,A,14,24,Wide", "AB,B,6,16,Wide"]
 }
 
 test "totals that need a blank of 0 stop the analysis, which says that the switch is why" {
-  tab = open_tab("/")
-  tab.paste("Edit", "Geo,A,B,Total\nP,x,x,1\nQ,x,x,9\nTotal,4,6,10")
+  tab = open_pasted("Geo,A,B,Total\nP,x,x,1\nQ,x,x,9\nTotal,4,6,10")
   expect tab.count(css(".verdict-doubtful")) == 1 and shown(tab, ".blank") == "0–1 0–1 3–4 5–6"
   tab.press_in(role(:switch), "space")
   expect tab.has_text(css(".verdict-stopped"), "{switch_is_on} That switch is why")
@@ -106,8 +105,7 @@ const with_zero = "Geo,A,B,Total\nP,x,0,2\nQ,x,5,8\nTotal,5,5,10"
 const zero_warning = "A published 0 was blanked here, in “P, B”."
 
 test "while it's on, a published 0 isn't suggested and can't be blanked" {
-  tab = open_tab("/")
-  tab.paste("Edit", with_zero)
+  tab = open_pasted(with_zero)
   expect shown(tab, "#cell-0-0.shade-exposed") == "2"
   expect shown(tab, ".suggestion p") == "Blanking “P, B” and “Q, B” too would widen it to 0–2."
   flip_switch(tab)
@@ -123,8 +121,7 @@ test "while it's on, a published 0 isn't suggested and can't be blanked" {
 }
 
 test "the verdict warns of a 0 that was blanked earlier, until it's published again" {
-  tab = open_tab("/")
-  tab.paste("Edit", with_zero)
+  tab = open_pasted(with_zero)
   tab.click("Try it")
   expect tab.count(css(".zero-warning")) == 0
   flip_switch(tab)
@@ -137,24 +134,15 @@ test "the verdict warns of a 0 that was blanked earlier, until it's published ag
 }
 
 test "it warns too if that 0 stops the analysis" {
-  tab = open_tab("/")
-  tab.paste("Edit", with_zero)
-  tab.click(cell(0, 1))
-  tab.click("Blank this cell")
+  tab = open_pasted(with_zero)
+  blank_by_hand(tab, 0, 1)
   flip_switch(tab)
   expect tab.has_text(css(".verdict-stopped"), zero_warning)
 }
 
-fn edit_to(tab: BrowserTab, text: Str) {
-  tab.click("Edit")
-  tab.type("Table", text)
-  tab.click("Check the blanks")
-}
-
 test "the warning follows the 0 through Edit, whether it was blanked there or before" {
   set_time_limit(120s)
-  tab = open_tab("/")
-  tab.paste("Edit", with_zero)
+  tab = open_pasted(with_zero)
   if each(true, false) { tab.click("Try it") }
   flip_switch(tab)
   edit_to(tab, "Geo,A,B,Total\nP,x,x,2\nQuébec,x,x,8\nTotal,5,5,10")
@@ -167,7 +155,7 @@ test "the warning follows the 0 through Edit, whether it was blanked there or be
 
 test "another table isn't warned of the last one's zeros, even if it had to be corrected" {
   tab = open_with_switch_on(with_zero)
-  tab.paste("Edit", "Geo,A,B,Total\nP,x,x,2\nQ,x,x,8\nNational,5,5,10")
+  paste_table(tab, "Geo,A,B,Total\nP,x,x,2\nQ,x,x,8\nNational,5,5,10")
   tab.type("Table", tab.value("Table").replace("National", "Total"))
   tab.click("Check the blanks")
   expect tab.count(css(".blank")) == 4 and tab.count(css(".zero-warning")) == 0
@@ -189,18 +177,13 @@ fn under_a_subtotal(table: Str) -> Text {
 
 test "the warning outlasts an edit that renames two rows and puts a subtotal above them" {
   set_time_limit(120s)
-  tab = open_tab("/")
-  tab.paste("Edit", food_zero)
-  for row in 0..2 {
-    tab.click(cell(row, 2))
-    tab.click("Blank this cell")
-  }
-
+  tab = open_pasted(food_zero)
+  for row in 0..2 { blank_by_hand(tab, row, 2) }
   flip_switch(tab)
   expect shown(tab, ".zero-warning").contains("in “Food, SK”.")
   edited = under_a_subtotal(with_both_blanked(food_zero))
   edit_to(tab, edited)
-  expect shown(tab, ".verdict h2") == "Yes. The totals give away none of the 6 blanks."
+  expect headline_of(tab) == "Yes. The totals give away none of the 6 blanks."
   expect shown(tab, ".zero-warning").contains("in “Food [311], SK”.")
   edit_to(tab, edited.replace("Mining", "Mines"))
   flip_switch(tab)

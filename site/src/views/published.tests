@@ -1,7 +1,10 @@
 // Cover blanks, and all that follows them.
 import random
 import test_tabs { BrowserTab, css }
-import ../helpers { cell, flip_switch, open_pasted, regions, shown }
+import ../helpers {
+  blank_by_hand, cell, copied_table, downloaded, edit_nothing, edit_table, flip_switch, headline_of,
+  open_pasted, paste_table, regions, shown, verdict_of,
+}
 
 with test_tabs
 
@@ -12,13 +15,6 @@ fn try_it(tab: BrowserTab, row: Int, column: Int) {
   tab.click(cell(row, column))
   tab.click("Try it")
 }
-
-fn blank_by_hand(tab: BrowserTab, row: Int, column: Int) {
-  tab.click(cell(row, column))
-  tab.click("Blank this cell")
-}
-
-fn verdict(tab: BrowserTab) -> Text { shown(tab, ".verdict :is(h2, .added-note)") }
 
 fn only_just(count: Str) -> Text {
   "Only just. None is exposed, but the totals narrow {count} to 2 or 3 values."
@@ -45,7 +41,7 @@ test "the blanks that are tried are grey, and are counted apart from the shades"
   expect shown(tab, ".blank.shade-narrow") == "0–3 0–3 12–15 14–17"
   expect shown(tab, ".blank.shade-cover.added") == "0–2 0–2"
   expect shown(tab, legend) == "0 Exposed 0 Tight 4 Narrow 0 Wide 2 Cover"
-  expect verdict(tab) == yes(4, "2 blanks")
+  expect verdict_of(tab) == yes(4, "2 blanks")
   expect tab.has_text(css(".verdict-held"), "This verdict covers this table alone.")
 }
 
@@ -58,43 +54,38 @@ test "the list and the download have the cover last, though it's tighter" {
   expect tab.texts(css(".blank-list tbody tr")) == rows.map(row => row.replace(",", " "))
   expect shown(tab, ".blank-list .tag.shade-cover") == "Cover Cover"
   expect shown(tab, ".blank-list h2") == "Every blank, tightest first, with cover last"
-  tab.click("Download")
-  expect tab.downloads()[0].text().lines()[1..].map(line => Text(line)) == rows
+  expect downloaded(tab)[1..] == rows
 }
 
 test "Undo takes the cover away, and Redo brings it back" {
   tab = open_covered()
   tab.click("Undo")
-  expect verdict(tab) == only_just("4 of 4 blanks")
+  expect verdict_of(tab) == only_just("4 of 4 blanks")
   expect shown(tab, legend) == "0 Exposed 4 Tight 0 Narrow 0 Wide"
   tab.click("Redo")
-  expect verdict(tab) == yes(4, "2 blanks")
+  expect verdict_of(tab) == yes(4, "2 blanks")
 }
 
 test "an edit that changes nothing keeps the cover" {
   tab = open_covered()
-  tab.click("Edit")
-  tab.click("Check the blanks")
-  expect verdict(tab) == yes(4, "2 blanks") and shown(tab, ".blank.shade-cover") == "0–2 0–2"
+  edit_nothing(tab)
+  expect verdict_of(tab) == yes(4, "2 blanks") and shown(tab, ".blank.shade-cover") == "0–2 0–2"
 }
 
 test "a paste, or an edit that changes the text, makes every x confidential" {
   set_time_limit(120s)
   tab = open_covered()
   if each("Copy", "Edit") == "Copy" {
-    tab.click("Copy")
-    tab.paste("Edit", tab.copied() else "")
+    paste_table(tab, copied_table(tab))
   } else {
-    tab.click("Edit")
-    tab.type("Table", tab.value("Table") + "\n")
-    tab.click("Check the blanks")
+    edit_table(tab, text => text + "\n")
   }
 
-  expect shown(tab, ".verdict h2") == only_just("2 of 6 blanks")
+  expect headline_of(tab) == only_just("2 of 6 blanks")
   expect shown(tab, legend) == "0 Exposed 2 Tight 4 Narrow 0 Wide"
   expect tab.count(css(".shade-cover, .added")) == 0
   tab.click("Undo")
-  expect verdict(tab) == yes(4, "2 blanks")
+  expect verdict_of(tab) == yes(4, "2 blanks")
 }
 
 test "a cover blank keeps its evidence, and gets no suggestion" {
@@ -122,18 +113,19 @@ test "a confidential blank that's still tight keeps its shade and its suggestion
 test "a subtotal can be cover, with the switch off or on" {
   tab = open_pasted(regions)
   try_it(tab, 3, 0)
+  expected = "Yes. The totals give away none of the 6 confidential blanks. The check counted 1 subtotal. Counting 2 blanks that you added here as cover"
   expect shown(tab, ".subtotal .blank.shade-cover") == "0–12 0–12"
-  expect verdict(tab) == yes(6, "2 blanks")
+  expect verdict_of(tab) == expected
   flip_switch(tab)
   expect shown(tab, ".subtotal .blank.shade-cover") == "2–10 2–10"
-  expect verdict(tab) == yes(6, "2 blanks")
+  expect verdict_of(tab) == expected
 }
 
 test "a cell that's blanked by hand is cover" {
   tab = open_pasted("Geo,A,B,C,Total / MB,x,x,5,17 / AB,x,x,x,40 / SK,x,x,x,30 / Total,35,32,20,87")
   blank_by_hand(tab, 0, 2)
   expect shown(tab, "#cell-0-2.shade-cover") == "0–17" and shown(tab, ".inspector .tag") == "Cover"
-  expect verdict(tab) == yes(8, "1 blank")
+  expect verdict_of(tab) == yes(8, "1 blank")
 }
 
 test "a cover blank whose bounds meet is still marked as exposed" {
@@ -145,7 +137,7 @@ test "a cover blank whose bounds meet is still marked as exposed" {
   expect shown(tab, ".blank-list tr:last-child .tag.shade-exposed") == "Exposed cover"
   expect tab.count(css(".suggestion")) == 0
   expect shown(tab, legend) == "0 Exposed 4 Tight 0 Narrow 0 Wide 1 Exposed cover"
-  expect shown(tab, ".verdict h2") == only_just_with_cover("4 of 4 confidential blanks")
+  expect headline_of(tab) == only_just_with_cover("4 of 4 confidential blanks")
 }
 
 test "in a table with no x of its own, the blanks that are added are confidential" {
@@ -154,25 +146,25 @@ test "in a table with no x of its own, the blanks that are added are confidentia
   for at in 0..4 { blank_by_hand(tab, at / 2, at % 2) }
   expect shown(tab, ".blank.shade-tight.added") == "0–2 0–2 13–15 15–17"
   expect shown(tab, legend) == "0 Exposed 4 Tight 0 Narrow 0 Wide" and tab.is_visible("Try it")
-  expect verdict(tab) == "{only_just("4 of 4 blanks")} Counting 4 blanks that you added here"
+  expect verdict_of(tab) == "{only_just("4 of 4 blanks")} Counting 4 blanks that you added here"
 }
 
 test "“Only just” doesn't say that none is exposed over exposed cover" {
   tab = open_pasted(snug)
   blank_by_hand(tab, 0, 2)
-  expect shown(tab, ".verdict h2")
+  expect headline_of(tab)
     == "Only just. No confidential blank is exposed, but the totals narrow 4 of 4 confidential blanks to 2 or 3 values."
   expect shown(tab, ".cover-warning")
     == "1 cover blank is exposed: “MB, C”. A cell that must stay secret needs its own x in the table that you paste."
   blank_by_hand(tab, 1, 2)
-  expect shown(tab, ".verdict h2") == "Yes. The totals give away none of the 4 confidential blanks."
+  expect headline_of(tab) == "Yes. The totals give away none of the 4 confidential blanks."
   expect tab.count(css(".cover-warning")) == 0
 }
 
 test "“Yes” tells of exposed cover" {
   tab = open_pasted("Geo,A,B,C,Total / MB,x,x,5,17 / AB,x,x,9,39 / Total,25,17,14,56")
   blank_by_hand(tab, 0, 2)
-  expect shown(tab, ".verdict h2") == "Yes. The totals give away none of the 4 confidential blanks."
+  expect headline_of(tab) == "Yes. The totals give away none of the 4 confidential blanks."
   expect shown(tab, ".cover-warning").starts_with("1 cover blank is exposed: “MB, C”.")
 }
 
@@ -180,14 +172,14 @@ test "“No” does too, and one confidential blank gets good English" {
   set_time_limit(120s)
   tab = open_pasted("Geo,A,B,Total / MB,x,10,22 / AB,13,11,24 / Total,25,21,46")
   blank_by_hand(tab, 1, 1)
-  expect shown(tab, ".verdict h2") == "No. The totals give away 1 of 1 confidential blank."
+  expect headline_of(tab) == "No. The totals give away 1 of 1 confidential blank."
   expect shown(tab, ".cover-warning").starts_with("1 cover blank is exposed: “AB, B”.")
   blank_by_hand(tab, 0, 1)
   expect shown(tab, ".cover-warning")
     .starts_with("2 cover blanks are exposed, and the first is “MB, B”.")
   blank_by_hand(tab, 1, 0)
   expect shown(tab, "#cell-0-0") == "1–22" and tab.count(css(".cover-warning")) == 0
-  expect shown(tab, ".verdict h2") == "Yes. The totals don't give away the one confidential blank."
+  expect headline_of(tab) == "Yes. The totals don't give away the one confidential blank."
 }
 
 test "whichever cells are blanked, the verdict counts every one that the table marks as exposed" {

@@ -1,5 +1,5 @@
 import test_tabs { BrowserTab, css }
-import ../helpers { cell, open_pasted, regions, shown }
+import ../helpers { cell, headline_of, open_pasted, regions, shown }
 
 with test_tabs
 
@@ -43,7 +43,7 @@ test "a subtotal that's less than one of its parts stops the analysis, and its s
   tab = open_pasted(
     "Geo,A,B,Total / Atlantic,4,8,12 / .NS,5,x,x / .NB,x,x,x / ON,21,9,30 / Total,25,17,42"
   )
-  expect shown(tab, ".verdict h2") == "These totals can't be met, so the analysis has stopped."
+  expect headline_of(tab) == "These totals can't be met, so the analysis has stopped."
   expect tab.is_visible(
     "The published cells in the A column within Atlantic add up to 5, but its subtotal is 4."
   )

@@ -1,15 +1,16 @@
 import random
-import test_tabs { BrowserTab, css, open_tab }
-import ../helpers { cell, flip_switch, open_example, open_pasted, regions, sectors, shown }
+import test_tabs { css, open_tab }
+import ../helpers {
+  cell, copied_table, downloaded, edit_table, flip_switch, open_example, open_pasted, paste_table,
+  regions, sectors, shown, verdict_of,
+}
 import ../rules/helpers as rule_helpers { turned }
 
 with test_tabs
 
-fn verdict(tab: BrowserTab) -> Text { shown(tab, ".verdict :is(h2, .subtotal-count)") }
-
 test "a region's subtotal gives away blanks that hold without it" {
   tab = open_pasted(regions)
-  expect verdict(tab) == "No. The totals give away 2 of 6 blanks. The check counted 1 subtotal."
+  expect verdict_of(tab) == "No. The totals give away 2 of 6 blanks. The check counted 1 subtotal."
   expect shown(tab, ".blank") == "0–4 1–5 0–4 3–7 21 9"
   tab.click(cell(3, 0))
   expect shown(tab, ".suggestion p")
@@ -18,12 +19,12 @@ test "a region's subtotal gives away blanks that hold without it" {
   expect shown(tab, ".blank") == "1–3 2–4 1–3 4–6 21 9"
 
   without = open_pasted(regions.replace("Atlantic,4,8,12 / ", "").replace(".", ""))
-  expect verdict(without) == "Yes. The totals give away none of the 6 blanks."
+  expect verdict_of(without) == "Yes. The totals give away none of the 6 blanks."
 }
 
 test "a sector's subtotal is found by its code, and its blank is treated like any other" {
   tab = open_pasted(sectors)
-  expect verdict(tab) == "No. The totals give away 3 of 7 blanks. The check counted 1 subtotal."
+  expect verdict_of(tab) == "No. The totals give away 3 of 7 blanks. The check counted 1 subtotal."
   expect shown(tab, ".blank") == "0–6 3–9 3 0–6 5–11 11 19"
   tab.click("AB, Manufacturing [31-33]: exposed blank, 11")
   expect shown(tab, "#lowest .target") == "11"
@@ -34,7 +35,7 @@ test "a code counts when only footnote numbers follow it" {
   tab = open_pasted(
     "Ind,MB,AB,Total / Manufacturing [31-33] 2,9,x,20 / Food [311] 3 4,x,x,6 / Paper [322],x,x,14 / Mining [21],x,x,22 / Total,12,30,42"
   )
-  expect verdict(tab) == "No. The totals give away 3 of 7 blanks. The check counted 1 subtotal."
+  expect verdict_of(tab) == "No. The totals give away 3 of 7 blanks. The check counted 1 subtotal."
   expect shown(tab, ".blank") == "11 0–6 0–6 3–9 5–11 3 19"
 }
 
@@ -45,8 +46,7 @@ test "nested subtotals give the same answers after Copy or Edit" {
   trip = each("none", "Copy", "Edit", "a changed Edit")
   tab = open_pasted(west)
   if trip == "Copy" {
-    tab.click("Copy")
-    tab.paste("Edit", tab.copied() else "")
+    paste_table(tab, copied_table(tab))
   } else if trip != "none" {
     tab.click("Edit")
     expect shown(tab, ".preview").ends_with("and 10 blanks. That includes 2 subtotals.")
@@ -54,8 +54,9 @@ test "nested subtotals give the same answers after Copy or Edit" {
     tab.click("Check the blanks")
   }
 
-  expect verdict(tab)
-    == "Yes. The totals give away none of the 10 blanks. The check counted 2 subtotals."
+  reminder = if trip == "a changed Edit" { " Counting the edits that you made here" } else { "" }
+  expect verdict_of(tab)
+    == "Yes. The totals give away none of the 10 blanks. The check counted 2 subtotals.{reminder}"
   expect shown(tab, ".blank") == "7–15 15–23 7–15 5–13 0–8 0–8 0–8 2–10 0–8 32–40"
   flip_switch(tab)
   expect shown(tab, "#cell-0-0") == "9–14"
@@ -69,8 +70,7 @@ test "dots aren't shown in a name, on the page or in the download" {
     expect not [".MB", ".Prairies", ".BC"].any(name => tab.screen().contains(name))
   }
 
-  tab.click("Download")
-  expect tab.downloads()[0].text().lines()[3..6]
+  expect downloaded(tab)[3..6]
     == ["Prairies total,A,7,15,Narrow", "Prairies total,B,5,13,Narrow", "MB,A,0,8,Narrow"]
 }
 
@@ -86,7 +86,7 @@ test "the switch is named when it's why a subtotal can't be met" {
   tab = open_pasted(
     "Geo,A,B,Total / Atlantic,1,11,12 / .NS,x,x,5 / .NB,x,x,7 / ON,24,6,30 / Total,25,17,42"
   )
-  expect verdict(tab).starts_with("Only just.") and shown(tab, ".blank") == "0–1 4–5 0–1 6–7"
+  expect verdict_of(tab).starts_with("Only just.") and shown(tab, ".blank") == "0–1 4–5 0–1 6–7"
   flip_switch(tab)
   expect tab.has_text(css(".verdict-stopped"), "That switch is why")
 }
@@ -108,14 +108,16 @@ test "in the example, only a subtotal gives a blank away" {
   set_time_limit(120s)
   tab = open_tab("/")
   open_example(tab, "A subtotal that gives one away")
-  expect verdict(tab) == "No. The totals give away 1 of 11 blanks. The check counted 2 subtotals."
-  tab.click("Edit")
-  rows = tab.value("Table")
-    .lines()
-    .filter(row => not row.starts_with("Atlantic") and not row.starts_with("Prairies"))
-  tab.type("Table", rows.join("\n").replace(".", ""))
-  tab.click("Check the blanks")
-  expect verdict(tab) == "Yes. The totals give away none of the 11 blanks."
+  expect verdict_of(tab)
+    == "No. The totals give away 1 of 11 blanks. The check counted 2 subtotals."
+  edit_table(tab, text => {
+    rows = text.lines()
+      .filter(row => not row.starts_with("Atlantic") and not row.starts_with("Prairies"))
+    rows.join("\n").replace(".", "")
+  })
+
+  expect verdict_of(tab)
+    == "Yes. The totals give away none of the 11 blanks. Counting the edits that you made here"
 }
 
 test "the editor and the warning about plain names both say how to mark parts" {
@@ -130,14 +132,10 @@ test "parts with the same name can be told apart away from the table" {
   tab = open_pasted("Geo,A,Total / West,3,3 / .Small,x,3 / East,4,4 / .Small,x,4 / Total,7,7")
   expect shown(tab, "#published-table td:first-child span") == "West Small East Small Total"
   expect shown(tab, ".inspector h2") == "Small (West), A"
-  tab.click("Download")
-  expect tab.downloads()[0].text().lines()[1..]
-    == ["Small (West),A,3,3,Exposed", "Small (East),A,4,4,Exposed"]
+  expect downloaded(tab)[1..] == ["Small (West),A,3,3,Exposed", "Small (East),A,4,4,Exposed"]
 }
 
 const coded = "Ind,A,B,Total / Mfg [31-33],4,8,12 / Food [311],x,3,x / Paper [322],1,5,6 / Mining,x,x,x / Retail,x,x,x / Total,54,68,122"
-
-fn paste_lines(tab: BrowserTab, table: Str) { tab.paste("Edit", table.replace(" / ", "\n")) }
 
 fn on_its_side(table: Str) -> Text {
   rows = table.split_text(" / ").map(row => row.split(',').map(entry => Text(entry)))
@@ -150,8 +148,8 @@ test "a code that's passed over is named, in a row or in a column" {
   for code in ["[31-33]*", "[31-33] a", "[31-33] (2)", "[31-33] [2]", "[31-33] [12]", "[31 - 33]"] {
     table = coded.replace("[31-33]", code)
     for (axis, text) in [("row", table), ("column", on_its_side(table))] {
-      paste_lines(tab, text)
-      expect verdict(tab) == "Yes. The totals give away none of the 8 blanks."
+      paste_table(tab, text)
+      expect verdict_of(tab) == "Yes. The totals give away none of the 8 blanks."
       expect shown(tab, ".code-warning").starts_with(
         "A subtotal may have been missed. The {axis} “Mfg {code}” has digits in square brackets that weren't read as its code. A code "
       )
@@ -162,15 +160,16 @@ test "a code that's passed over is named, in a row or in a column" {
 test "a code that's read gets no warning, and nor does a footnote in brackets" {
   tab = open_tab("/")
   for table in [coded, coded.replace("33]", "33] 2"), coded.replace("Retail", "Retail [2]")] {
-    paste_lines(tab, table)
-    expect verdict(tab) == "No. The totals give away 2 of 8 blanks. The check counted 1 subtotal."
+    paste_table(tab, table)
+    expect verdict_of(tab)
+      == "No. The totals give away 2 of 8 blanks. The check counted 1 subtotal."
     expect tab.count(css(".code-warning")) == 0
   }
 }
 
 test "codes on a side with dots are passed over, and the verdict says so" {
   tab = open_pasted(coded.replace(" / Retail", " / .Metal,x,x,x / .Other,x,x,x / Retail"))
-  expect verdict(tab)
+  expect verdict_of(tab)
     == "Yes. The totals give away none of the 14 blanks. The check counted 1 subtotal."
   expect shown(tab, ".code-warning")
     == "A subtotal may have been missed. The row “Mfg [31-33]” has digits in square brackets that weren't read as its code. The same goes for 2 other lines. In the rows, only the dots were followed."
@@ -204,8 +203,8 @@ test "however a subtotal's code is written, its leak is found or its line is nam
       .replace("Mfg [31-33]", name)
       .replace("[322]", "[312]")
       .replace(" / Retail", "{parts} / Retail")
-    paste_lines(tab, if rng.chance(0.5) { table } else { on_its_side(table) })
-    expect verdict(tab).starts_with("No. The totals give away 2 of")
+    paste_table(tab, if rng.chance(0.5) { table } else { on_its_side(table) })
+    expect verdict_of(tab).starts_with("No. The totals give away 2 of")
       or shown(tab, ".verdict .warning").contains("“{name}”")
   }
 }

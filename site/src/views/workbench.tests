@@ -1,26 +1,21 @@
 import test_tabs { BrowserTab, becomes_true, css, open_tab, role, wait }
-import ../helpers { cell, flip_switch, open_example, shown }
+import ../helpers { cell, flip_switch, headline_of, open_example, open_pasted, shown }
 
 with test_tabs
 
 // A table with 13 rows of the same count, whose first row is blank but for its total.
 fn open_table(columns: Int, count: Int = 5) -> BrowserTab {
-  tab = open_tab("/")
-  tab.paste(
-    "Edit",
+  tab = open_pasted(
     ("x,".repeat(columns) + "{count * columns}\n")
       + ("{count},".repeat(columns) + "{count * columns}\n").repeat(12)
-      + ("{13 * count},".repeat(columns) + "{13 * count * columns}"),
+      + ("{13 * count},".repeat(columns) + "{13 * count * columns}")
   )
   await_verdict(tab, "{columns} of {columns}")
   tab
 }
 
 fn await_verdict(tab: BrowserTab, exposed: Str) {
-  expect becomes_true(
-    5s,
-    () => shown(tab, ".verdict h2") == "No. The totals give away {exposed} blanks.",
-  )
+  expect becomes_true(5s, () => headline_of(tab) == "No. The totals give away {exposed} blanks.")
 }
 
 test "Try it keeps the evidence and the focus in a large table" {
@@ -72,7 +67,7 @@ test "while a change is being checked, nothing is left of the last answer" {
   tab = open_table(90)
   expect tab.count(answer) > 90
   tab.click("Try it")
-  expect shown(tab, ".verdict h2") == "Checking 92 blanks…" and tab.count(answer) == 0
+  expect headline_of(tab) == "Checking 92 blanks…" and tab.count(answer) == 0
   expect shown(tab, "#cell-0-0") == "x" and tab.is_disabled("Download")
 }
 
@@ -90,7 +85,7 @@ test "the switch has a large table checked again, and Cancel turns it back" {
   set_time_limit(120s)
   tab = open_table(90)
   flip_switch(tab)
-  expect shown(tab, ".verdict h2") == "Checking 90 blanks…" and tab.count(css(".blank")) == 0
+  expect headline_of(tab) == "Checking 90 blanks…" and tab.count(css(".blank")) == 0
   tab.click("Cancel")
   await_verdict(tab, "90 of 90")
   expect not tab.is_checked(role(:switch)) and shown(tab, ".zero-rule") == "A blank may be 0."
