@@ -1,4 +1,4 @@
-import ./helpers { at, audit_of, sheet_of, small_sheet, with_no_blank_zero, x }
+import ./helpers { at, audit_of, sheet_of, small_sheet, x }
 import ./sheet { Sheet }
 
 // The download's rows as a spreadsheet would read them, without the headings.
@@ -7,7 +7,7 @@ fn downloaded(audit: Audit, cover: [Place] = []) -> List<List<Text>> {
 }
 
 test "the download reads back as every blank once, with its own bounds" (seed: u32) {
-  audit = audit_of(each(small_sheet(seed, false), with_no_blank_zero(seed)))
+  audit = audit_of(small_sheet(seed, false, rules_out_zero: each(false, true)))
   expected = audit.blanks.map((place, bounds) => [
     "R{place.row}",
     "C{place.column}",

@@ -49,8 +49,9 @@ pub fn audit_of(sheet: Sheet) -> Audit {
 pub fn at(row: Size, column: Size) -> Place { Place { row, column } }
 
 // A table of up to 4 by 4 small counts, with blanks among its cells and at times its totals. If
-// `may_be_wrong`, one number may have been changed.
-pub fn small_sheet(seed: u32, may_be_wrong: Bool, hides_zeros: Bool = true) -> Sheet {
+// `may_be_wrong`, one number may have been changed. If it `rules_out_zero`, no 0 is blanked, and
+// the switch is on.
+pub fn small_sheet(seed: u32, may_be_wrong: Bool, rules_out_zero: Bool = false) -> Sheet {
   var rng = random.new(seed)
   (height, width) = (1 + rng.below(4), 1 + rng.below(4))
   var rows = List.filled(height + 1, List.filled(width + 1, 0))
@@ -63,29 +64,16 @@ pub fn small_sheet(seed: u32, may_be_wrong: Bool, hides_zeros: Bool = true) -> S
     }
   }
 
-  if may_be_wrong {
-    rows[rng.below(height + 1)][rng.below(width + 1)] += rng.below(4)
-  }
+  if may_be_wrong { mistype(edit rows, edit rng) }
 
   // Blank totals leave many more tables to try, so only the smaller sheets have them.
   hides_totals = height * width <= 6 and rng.below(2) == 0
-  for r in 0..=height {
-    for c in 0..=width {
-      may_hide = (hides_totals or (r < height and c < width)) and (hides_zeros or rows[r][c] > 0)
-      if may_hide and rng.below(10) < 6 { rows[r][c] = x }
-    }
-  }
-
-  sheet_of(rows)
+  blank_some(edit rows, hides_totals, rules_out_zero, edit rng)
+  sheet_of(rows).ruling_out_zero(rules_out_zero)
 }
 
-// Such a table from a release that never blanks a zero, as its readers know.
-pub fn with_no_blank_zero(seed: u32) -> Sheet {
-  small_sheet(seed, false, hides_zeros: false).ruling_out_zero(true)
-}
-
-// A small table with subtotals among its rows or its columns, in any order and at times nested.
-pub fn small_nested_sheet(seed: u32, may_be_wrong: Bool, hides_zeros: Bool = true) -> Sheet {
+// Such a table with subtotals among its rows or its columns, in any order and at times nested.
+pub fn small_nested_sheet(seed: u32, may_be_wrong: Bool, rules_out_zero: Bool = false) -> Sheet {
   var rng = random.new(seed)
   (leaves, subtotals, width) = (1 + rng.below(3), 1 + rng.below(3), 1 + rng.below(2))
   height = leaves + subtotals
@@ -112,18 +100,40 @@ pub fn small_nested_sheet(seed: u32, may_be_wrong: Bool, hides_zeros: Bool = tru
     for c in 0..=width { rows[wholes[row]][c] += rows[row][c] }
   }
 
-  if may_be_wrong {
-    rows[rng.below(height + 1)][rng.below(width + 1)] += rng.below(4)
-  }
-
+  if may_be_wrong { mistype(edit rows, edit rng) }
   hides_totals = rng.below(2) == 0
-  for r in 0..=height {
-    for c in 0..=width {
-      may_hide = (hides_totals or (r < height and c < width)) and (hides_zeros or rows[r][c] > 0)
-      if may_hide and rng.below(10) < 6 { rows[r][c] = x }
+  blank_some(edit rows, hides_totals, rules_out_zero, edit rng)
+  sheet = nested(wholes, rows).ruling_out_zero(rules_out_zero)
+  if rng.below(2) == 0 { sheet } else { on_its_side(sheet) }
+}
+
+fn mistype(edit rows: List<List<Int>>, edit rng: random.Rng) {
+  (height, width) = (rows.size, rows[0].size)
+  rows[rng.below(height)][rng.below(width)] += rng.below(4)
+}
+
+fn blank_some(
+  edit rows: List<List<Int>>,
+  hides_totals: Bool,
+  keeps_zeros: Bool,
+  edit rng: random.Rng,
+) {
+  (last_row, last_column) = (rows.size - 1, rows[0].size - 1)
+  for r in 0..=last_row {
+    for c in 0..=last_column {
+      if (r == last_row or c == last_column) and not hides_totals { continue }
+      if rows[r][c] == 0 and keeps_zeros { continue }
+      if rng.below(10) < 6 { rows[r][c] = x }
     }
   }
+}
 
-  sheet = nested(wholes, rows).ruling_out_zero(not hides_zeros)
-  if rng.below(2) == 0 { sheet } else { on_its_side(sheet) }
+// Small tables that add up, with subtotals and without, and with the switch off and on.
+pub fn sound_sheets(seed: u32) -> List<Sheet> {
+  [
+    small_sheet(seed, false),
+    small_sheet(seed, false, rules_out_zero: true),
+    small_nested_sheet(seed, false),
+    small_nested_sheet(seed, false, rules_out_zero: true),
+  ]
 }

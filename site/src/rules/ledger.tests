@@ -1,19 +1,12 @@
 import ./audit { analyze }
-import ./helpers { audit_of, small_nested_sheet, small_sheet, with_no_blank_zero }
+import ./helpers { audit_of, small_nested_sheet, small_sheet, sound_sheets }
 
 fn adds_up(ledger: Ledger) -> Bool {
   ledger.sum == ledger.terms.sum(term => if term.is_added { term.amount } else { -term.amount })
 }
 
 test "each reason adds up to its bound, and is true of both completed tables" (seed: u32) {
-  audit = audit_of(
-    each(
-      small_sheet(seed, false),
-      with_no_blank_zero(seed),
-      small_nested_sheet(seed, false),
-      small_nested_sheet(seed, false, hides_zeros: false),
-    )
-  )
+  audit = audit_of(each(sound_sheets(seed)))
   for place, bounds in audit.blanks {
     extremes = audit.extremes(place) else panic("it's a blank")
     for reason in reasons_for(extremes) {

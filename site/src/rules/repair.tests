@@ -1,7 +1,4 @@
-import ./helpers {
-  at, audit_of, nested, on_its_side, sheet_of, small_nested_sheet, small_sheet, with_no_blank_zero,
-  x,
-}
+import ./helpers { at, audit_of, nested, on_its_side, sheet_of, sound_sheets, x }
 
 fn allows(bounds: Bounds, number: Int) -> Bool { bounds.low <= number <= (bounds.high else number) }
 
@@ -53,14 +50,7 @@ fn repair_at(sheet: Sheet, place: Place) -> Repair? {
 }
 
 test "a repair widens its blank just as it says, and narrows no other" (seed: u32) {
-  before = audit_of(
-    each(
-      small_sheet(seed, false),
-      with_no_blank_zero(seed),
-      small_nested_sheet(seed, false),
-      small_nested_sheet(seed, false, hides_zeros: false),
-    )
-  )
+  before = audit_of(each(sound_sheets(seed)))
   for place, bounds in before.blanks {
     if bounds.high is none { continue }
     repair = suggest_repair(before.extremes(place) else panic("it's a blank"))
