@@ -1,12 +1,6 @@
-#!/usr/bin/env python3
+#!/usr/bin/env -S python3 -B
 """Pastes a table of 20,000 cells into the built page, which analyzes it in a real worker."""
-import os
-import pathlib
-import sys
-
-sys.dont_write_bytecode = True
-from support import chromium
-from support.page import paste, text_of
+from support.page import open_page, paste, text_of
 
 ROWS, COLUMNS = 1249, 15
 
@@ -29,12 +23,7 @@ def table_text():
     return "\n".join("\t".join(map(str, row)) for row in rows)
 
 
-if not chromium.PROGRAM:
-    pathlib.Path(os.environ["SKIP_FILE"]).write_text("There's no Chromium here.")
-    sys.exit()
-
-with chromium.open_site(os.environ["SITE"]) as tab:
-    text_of(tab, ".legend")
+with open_page() as tab:
     paste(tab, table_text())
 
     # This cell is drawn only once the table has scrolled to it, at the far end.

@@ -1,14 +1,9 @@
-#!/usr/bin/env python3
+#!/usr/bin/env -S python3 -B
 """Gives the built page's tables names of every awkward kind, and sees which rows are in view."""
 import itertools
 import json
-import os
-import pathlib
-import sys
 
-sys.dont_write_bytecode = True
-from support import chromium
-from support.page import click, paste, resize, settle, text_of
+from support.page import click, open_page, paste, resize, settle, text_of
 
 WORDS = "Commercial and industrial machinery and equipment repair and maintenance "
 NAMES = ["Oil and gas", WORDS, WORDS * 12, "W" * 300, "a " * 150, "製造業" * 60]
@@ -48,12 +43,7 @@ def table_text(row_name, column_name, nests):
     return "\n".join("\t".join(row) for row in rows)
 
 
-if not chromium.PROGRAM:
-    pathlib.Path(os.environ["SKIP_FILE"]).write_text("There's no Chromium here.")
-    sys.exit()
-
-with chromium.open_site(os.environ["SITE"]) as tab:
-    text_of(tab, ".legend")
+with open_page() as tab:
     screens = itertools.cycle(SCREENS + SCREENS[1:2])
     for name, nests in itertools.product(NAMES, ["rows", "columns"]):
         for row_name in ["MB", name]:

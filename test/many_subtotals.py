@@ -1,12 +1,6 @@
-#!/usr/bin/env python3
+#!/usr/bin/env -S python3 -B
 """Pastes large tables with nested subtotals into the built page, up to 20,000 cells."""
-import os
-import pathlib
-import sys
-
-sys.dont_write_bytecode = True
-from support import chromium
-from support.page import paste, text_of
+from support.page import open_page, paste, text_of
 
 
 def industries(provinces):
@@ -32,8 +26,7 @@ def text(rows):
 
 
 def check(rows):
-    with chromium.open_site(os.environ["SITE"]) as tab:
-        text_of(tab, ".legend")
+    with open_page() as tab:
         paste(tab, text(rows))
         assert text_of(tab, ".subtotal-count").strip() == "The check counted 120 subtotals."
         assert text_of(tab, ".verdict h2") == "No. The totals give away 200 of 200 blanks."
@@ -42,16 +35,11 @@ def check(rows):
         assert text_of(tab, "#lowest .target") == "5"
 
 
-if not chromium.PROGRAM:
-    pathlib.Path(os.environ["SKIP_FILE"]).write_text("There's no Chromium here.")
-    sys.exit()
-
 assert len(industries(13)) == 1 + 921 and industries(13)[-1][-1] == 52_000
 check(industries(13))
 
 # One more province would pass the limit, though the table would fit without its subtotals.
 check(zip(*industries(20)))
-with chromium.open_site(os.environ["SITE"]) as tab:
-    text_of(tab, ".legend")
+with open_page() as tab:
     paste(tab, text(industries(21)))
     assert text_of(tab, ".preview") == "This page takes tables of up to 20,000 cells."

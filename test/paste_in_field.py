@@ -1,12 +1,6 @@
-#!/usr/bin/env python3
+#!/usr/bin/env -S python3 -B
 """Pastes a spreadsheet's cell into the page's fields. A page test's paste can't have its picture."""
-import os
-import pathlib
-import sys
-
-sys.dont_write_bytecode = True
-from support import chromium
-from support.page import paste, text_of
+from support.page import open_page, paste, text_of
 
 FIELDS = ":is(textarea, input:not([type=file], [type=checkbox], [type=radio]))"
 
@@ -22,12 +16,7 @@ def try_every_field(tab, within):
             assert text_of(tab, ".verdict h2") == "No. The totals give away 1 of 14 blanks."
 
 
-if not chromium.PROGRAM:
-    pathlib.Path(os.environ["SKIP_FILE"]).write_text("There's no Chromium here.")
-    sys.exit()
-
-with chromium.open_site(os.environ["SITE"]) as tab:
-    text_of(tab, ".legend")
+with open_page() as tab:
     try_every_field(tab, "main")
 
     tab.evaluate("document.querySelector('.toolbar .primary').click()")

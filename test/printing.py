@@ -1,13 +1,8 @@
-#!/usr/bin/env python3
+#!/usr/bin/env -S python3 -B
 """Reads the built page as it's printed, with the browser's default of no background graphics."""
 import json
-import os
-import pathlib
-import sys
 
-sys.dont_write_bytecode = True
-from support import chromium
-from support.page import click, paste, resize, text_of
+from support.page import click, open_page, paste, resize, text_of
 
 EXPOSED_COVER = "Geo,A,B,C,Total\nMB,x,x,5,17\nAB,x,x,9,39\nTotal,25,17,14,56"
 
@@ -94,11 +89,7 @@ def check_every_mark(tab):
         assert "solid" in look["frame"], look
 
 
-if not chromium.PROGRAM:
-    pathlib.Path(os.environ["SKIP_FILE"]).write_text("There's no Chromium here.")
-    sys.exit()
-
-with chromium.open_site(os.environ["SITE"]) as tab:
+with open_page() as tab:
     click(tab, "#cell-6-0")
     assert text_of(tab, "#highest .target") == "12"
     check_exposed(tab, "#cell-2-2")

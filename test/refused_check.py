@@ -1,19 +1,15 @@
-#!/usr/bin/env python3
+#!/usr/bin/env -S python3 -B
 """Checks that an answer which a check refuses gets a fault, and no verdict.
 
 No table is known to cause that, and a page test fails at any panic. So this builds a copy of the
 page with mistakes planted in its flow search, each of which is set off by the first row's name.
 """
-import os
 import pathlib
 import shutil
 import subprocess
-import sys
 import tempfile
 
-sys.dont_write_bytecode = True
-from support import chromium
-from support.page import paste, text_of
+from support.page import open_page, paste, text_of
 
 FAULT = "A fault in this page stopped the analysis, so this table has no verdict."
 
@@ -74,20 +70,14 @@ def try_cases(tab, size):
         shows(tab, verdict)
 
 
-if not chromium.PROGRAM:
-    pathlib.Path(os.environ["SKIP_FILE"]).write_text("There's no Chromium here.")
-    sys.exit()
-
 with tempfile.TemporaryDirectory() as folder:
     site = build_with_mistakes(pathlib.Path(folder))
-    with chromium.open_site(site) as tab:
-        text_of(tab, ".legend")
+    with open_page(site) as tab:
         try_cases(tab, SMALL)
         try_cases(tab, LARGE)
 
     print("With no script for the worker, the page does its work", flush=True)
     [worker_script] = site.glob("assets/worker*.js")
     worker_script.unlink()
-    with chromium.open_site(site) as tab:
-        text_of(tab, ".legend")
+    with open_page(site) as tab:
         try_cases(tab, LARGE)

@@ -1,5 +1,26 @@
-"""Steps on the page, for a tab that chromium.py has opened."""
+"""Opens the built page in Chromium, and takes steps on it.
+
+The scripts that import this run Python with -B, so that it leaves no cache in the project.
+"""
+import contextlib
 import json
+import os
+import pathlib
+import sys
+
+from . import chromium
+
+
+@contextlib.contextmanager
+def open_page(site=None):
+    """Gives a tab that shows the opening example, or skips the script if there's no Chromium."""
+    if not chromium.PROGRAM:
+        pathlib.Path(os.environ["SKIP_FILE"]).write_text("There's no Chromium here.")
+        sys.exit()
+
+    with chromium.open_site(site or os.environ["SITE"]) as tab:
+        text_of(tab, ".legend")
+        yield tab
 
 
 def paste(tab, text, selector=".toolbar button"):
