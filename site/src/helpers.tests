@@ -6,11 +6,20 @@ pub const regions =
 
 pub const sectors = "Geo,Food [311],Paper [322],Manufacturing [31-33],Mining [21],Total / MB,x,x,9,x,12 / AB,x,x,x,x,30 / Total,6,14,20,22,42"
 
+pub const with_zero = "Geo,A,B,Total / P,x,0,2 / Q,x,5,8 / Total,5,5,10"
+
 // A slash separates the lines.
 pub fn paste_table(tab: BrowserTab, table: Str) { tab.paste("Edit", table.replace(" / ", "\n")) }
 
 pub fn open_pasted(table: Str) -> BrowserTab {
   tab = open_tab("/")
+  paste_table(tab, table)
+  tab
+}
+
+pub fn open_with_switch_on(table: Str) -> BrowserTab {
+  tab = open_tab("/")
+  flip_switch(tab)
   paste_table(tab, table)
   tab
 }
