@@ -1,6 +1,11 @@
 // The steps and the tables that page tests share.
 import test_tabs { BrowserTab, css, open_tab, role }
 
+pub const square = "\tMines\tFarms\tTotal\nYukon\tx\tx\t10\nQuébec\tx\tx\t3\nTotal\t9\t4\t13\n"
+
+// Its four blanks are tight, until column C is blanked too.
+pub const snug = "Geo,A,B,C,Total / MB,x,x,1,3 / AB,x,x,1,31 / Total,15,17,2,34"
+
 pub const regions =
   "Geo,A,B,Total / Atlantic,4,8,12 / .NS,x,x,5 / .NB,x,x,7 / ON,x,x,30 / Canada,25,17,42"
 

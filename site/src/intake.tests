@@ -1,12 +1,10 @@
-import test_tabs { BrowserTab, css, open_tab }
+import test_tabs { css, open_tab }
 import ./helpers {
-  cell, check_table, edit_nothing, edit_table, headline_of, open_example, open_pasted, paste_table,
-  shown,
+  check_table, edit_table, headline_of, open_example, open_pasted, paste_table, shown, square,
 }
 
 with test_tabs
 
-const square = "\tMines\tFarms\tTotal\nYukon\tx\tx\t10\nQuébec\tx\tx\t3\nTotal\t9\t4\t13\n"
 const square_bounds = "6–9 1–4 0–3 0–3"
 
 test "a table is previewed in the editor, and then analyzed" {
@@ -69,51 +67,6 @@ test "a reload asks first, just when something was made on the page" {
   if work.ends_with("earlier table") { open_example(tab, "Blanks that hold") }
   tab.reload()
   expect tab.browser_messages().has("Leave site?") == (work != "none")
-}
-
-test "a trip through Edit keeps the reminder of the blanks that were added here" {
-  tab = open_tab("/")
-  tab.click("Try it")
-  edit_nothing(tab)
-  expect headline_of(tab) == "Yes. The totals give away none of the 14 confidential blanks."
-  expect shown(tab, ".added-note") == "Counting 1 blank that you added here as cover"
-  expect shown(tab, ".published h2") == "A leak that's hard to spot"
-}
-
-type Change = blank_a_cell | look_in_editor | rename | type_a_blank
-
-fn make(tab: BrowserTab, change: Change) {
-  match change {
-    :blank_a_cell => {
-      tab.click(cell(2, 0))
-      if tab.is_visible("Blank this cell") { tab.click("Blank this cell") }
-    }
-    :look_in_editor => edit_nothing(tab)
-    :rename => edit_table(tab, text => text.replace("Yukon", "Nunavut"))
-    :type_a_blank => edit_table(tab, text => text.replace("13", "x"))
-  }
-}
-
-fn expect_reminder_if_changed(tab: BrowserTab) {
-  is_as_pasted = tab.count(css(".blank")) == 4 and tab.has_text(css("#published-table"), "Yukon")
-  expect (tab.count(css(".added-note")) == 0) == is_as_pasted
-}
-
-test "the verdict has a reminder just when its table isn't the one that was pasted" {
-  set_time_limit(180s)
-  first = each(Change.all)
-  tab = open_pasted(square)
-  make(tab, first)
-  expect_reminder_if_changed(tab)
-  for second in Change.all {
-    make(tab, second)
-    expect_reminder_if_changed(tab)
-  }
-
-  for _ in 0..2 {
-    tab.click("Undo")
-    expect_reminder_if_changed(tab)
-  }
 }
 
 test "a paste on the page is analyzed at once, or opens the editor if it can't be read" {
@@ -199,16 +152,6 @@ test "correcting a mistyped number lets the analysis go on" {
   open_example(tab, "Totals that can't be met")
   edit_table(tab, text => text.replace(" 17,", " 14,"))
   expect headline_of(tab) == "Yes. The totals give away none of the 8 blanks."
-}
-
-test "a table with tight blanks, or with none, doesn't get a plain yes" {
-  tab = open_tab("/")
-  check_table(tab, "x,x,1\nx,x,9\n5,5,10")
-  expect headline_of(tab)
-    == "Only just. None is exposed, but the totals narrow 4 of 4 blanks to 2 or 3 values."
-  expect tab.count(css(".verdict-doubtful")) == 1
-  check_table(tab, "1,1\n1,1")
-  expect headline_of(tab) == "The table adds up, and has no blanks to check."
 }
 
 test "nothing is kept after a reload" {

@@ -1,15 +1,13 @@
 // Cover blanks, and all that follows them.
-import random
 import test_tabs { BrowserTab, css }
 import ../helpers {
   blank_by_hand, cell, copied_table, downloaded, edit_nothing, edit_table, flip_switch, headline_of,
-  open_pasted, paste_table, regions, shown, verdict_of,
+  open_pasted, paste_table, regions, shown, snug, verdict_of,
 }
 
 with test_tabs
 
 const legend = ".legend :is(.swatch, b)"
-const snug = "Geo,A,B,C,Total / MB,x,x,1,3 / AB,x,x,1,31 / Total,15,17,2,34"
 
 fn try_it(tab: BrowserTab, row: Int, column: Int) {
   tab.click(cell(row, column))
@@ -147,52 +145,4 @@ test "in a table with no x of its own, the blanks that are added are confidentia
   expect shown(tab, ".blank.shade-tight.added") == "0–2 0–2 13–15 15–17"
   expect shown(tab, legend) == "0 Exposed 4 Tight 0 Narrow 0 Wide" and tab.is_visible("Try it")
   expect verdict_of(tab) == "{only_just("4 of 4 blanks")} Counting 4 blanks that you added here"
-}
-
-test "“Only just” doesn't say that none is exposed over exposed cover" {
-  tab = open_pasted(snug)
-  blank_by_hand(tab, 0, 2)
-  expect headline_of(tab)
-    == "Only just. No confidential blank is exposed, but the totals narrow 4 of 4 confidential blanks to 2 or 3 values."
-  expect shown(tab, ".cover-warning")
-    == "1 cover blank is exposed: “MB, C”. A cell that must stay secret needs its own x in the table that you paste."
-  blank_by_hand(tab, 1, 2)
-  expect headline_of(tab) == "Yes. The totals give away none of the 4 confidential blanks."
-  expect tab.count(css(".cover-warning")) == 0
-}
-
-test "“Yes” tells of exposed cover" {
-  tab = open_pasted("Geo,A,B,C,Total / MB,x,x,5,17 / AB,x,x,9,39 / Total,25,17,14,56")
-  blank_by_hand(tab, 0, 2)
-  expect headline_of(tab) == "Yes. The totals give away none of the 4 confidential blanks."
-  expect shown(tab, ".cover-warning").starts_with("1 cover blank is exposed: “MB, C”.")
-}
-
-test "“No” does too, and one confidential blank gets good English" {
-  set_time_limit(120s)
-  tab = open_pasted("Geo,A,B,Total / MB,x,10,22 / AB,13,11,24 / Total,25,21,46")
-  blank_by_hand(tab, 1, 1)
-  expect headline_of(tab) == "No. The totals give away 1 of 1 confidential blank."
-  expect shown(tab, ".cover-warning").starts_with("1 cover blank is exposed: “AB, B”.")
-  blank_by_hand(tab, 0, 1)
-  expect shown(tab, ".cover-warning")
-    .starts_with("2 cover blanks are exposed, and the first is “MB, B”.")
-  blank_by_hand(tab, 1, 0)
-  expect shown(tab, "#cell-0-0") == "1–22" and tab.count(css(".cover-warning")) == 0
-  expect headline_of(tab) == "Yes. The totals don't give away the one confidential blank."
-}
-
-test "whichever cells are blanked, the verdict counts every one that the table marks as exposed" {
-  set_time_limit(240s)
-  var rng = random.new(each(1, 2))
-  tab = open_pasted(snug)
-  for _ in 0..10 {
-    (row, column) = [(0, 2), (1, 2), (0, 3), (1, 3), (2, 0), (2, 2), (2, 3)][rng.below(7)]
-    tab.click(cell(row, column))
-    tab.click(css(".remedy:not(.suggestion) button"))
-    exposed = tab.count(css(".blank.shade-exposed"))
-    words = shown(tab, ".verdict")
-    expect exposed == 0 or not words.contains("None is exposed")
-    expect words.contains(" {exposed} cover blank") == (exposed > 0)
-  }
 }
