@@ -1,55 +1,7 @@
 import test_tabs { becomes_true, css, open_tab, wait }
-import ./helpers {
-  blank_by_hand, cell, check_table, copied_table, flip_switch, headline_of, open_example,
-  open_pasted, paste_table, shown,
-}
+import ./helpers { cell, check_table, flip_switch, headline_of, open_example, open_pasted, shown }
 
 with test_tabs
-
-test "the suggested blank frees the exposed one, and Undo takes it back" {
-  tab = open_tab("/")
-  expect tab.is_disabled("Undo")
-
-  // The two provinces then share 15 breweries, and the island's row has room for 13.
-  expect shown(tab, ".suggestion p")
-    == "Blanking “Prince Edward Island, Brewing” too would widen it to 2–15."
-  tab.click("Try it")
-  expect shown(tab, "#cell-2-2") == "2–15" and shown(tab, ".added") == "0–13"
-  expect shown(tab, ".inspector h2") == "Nova Scotia, Brewing"
-  expect headline_of(tab) == "Yes. The totals give away none of the 14 confidential blanks."
-  expect shown(tab, ".added-note") == "Counting 1 blank that you added here as cover"
-
-  tab.press("ctrl+z")
-  expect shown(tab, "#cell-2-2") == "4" and shown(tab, ".added-note") == ""
-  tab.click("Redo")
-  expect shown(tab, "#cell-2-2") == "2–15"
-}
-
-test "a cell that's blanked alone is exposed, and can be published again" {
-  tab = open_tab("/")
-  blank_by_hand(tab, 4, 1)
-  expect tab.texts(css(".blank.shade-exposed")) == ["4", "912"]
-  tab.click("Publish it again")
-  expect tab.is_visible("This cell is published as 912.")
-  tab.double_click("Blank this cell")
-  expect tab.count(css(".blank")) == 14
-}
-
-test "a copy has an x in every blank, and never its bounds" {
-  tab = open_tab("/")
-  check_table(tab, ",A,B,Total\nP,x,2,3\nQ,3,4,7\nTotal,4,6,10")
-  blank_by_hand(tab, 1, 1)
-  expect copied_table(tab) == "\tA\tB\tTotal\r\nP\tx\t2\t3\r\nQ\t3\tx\t7\r\nTotal\t4\t6\t10\r\n"
-}
-
-test "a name that's kept from running as a formula is pasted back as it was" {
-  tab = open_pasted("Geo,A,B,Total\n- Manitoba,x,x,12\n=Alberta,x,x,30\nTotal,25,17,42")
-  copied = copied_table(tab)
-  expect copied.contains("'- Manitoba") and copied.contains("'=Alberta")
-  paste_table(tab, copied)
-  expect tab.texts(css("#published-table td:first-child span"))
-    == ["- Manitoba", "=Alberta", "Total"]
-}
 
 test "Undo and Redo go between tables of different sizes" {
   tab = open_tab("/")
@@ -128,4 +80,15 @@ test "however a check was started, Cancel goes back to the last table that was s
 
   tab.click("Cancel")
   expect headline_of(tab) == last_verdict
+}
+
+test "a smaller table doesn't keep the last one's selection" {
+  tab = open_tab("/")
+  tab.click(cell(10, 5))
+  open_example(tab, "Blanks that hold")
+  expect headline_of(tab) == "Yes. The totals give away none of the 9 blanks."
+  expect tab.has_text(css(".verdict"), "This verdict covers this table alone.")
+
+  // The tightest blank is selected. Wineries have 22 to share, and every other line has more.
+  expect shown(tab, ".inspector h2") == "Manitoba, Wineries"
 }

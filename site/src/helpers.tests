@@ -2,6 +2,7 @@
 import test_tabs { BrowserTab, css, open_tab, role }
 
 pub const square = "\tMines\tFarms\tTotal\nYukon\tx\tx\t10\nQuébec\tx\tx\t3\nTotal\t9\t4\t13\n"
+pub const square_bounds = "6–9 1–4 0–3 0–3"
 
 // Its four blanks are tight, until column C is blanked too.
 pub const snug = "Geo,A,B,C,Total / MB,x,x,1,3 / AB,x,x,1,31 / Total,15,17,2,34"

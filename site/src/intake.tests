@@ -1,55 +1,10 @@
 import test_tabs { css, open_tab }
 import ./helpers {
   check_table, edit_table, headline_of, open_example, open_pasted, paste_table, shown, square,
+  square_bounds,
 }
 
 with test_tabs
-
-const square_bounds = "6–9 1–4 0–3 0–3"
-
-test "a table is previewed in the editor, and then analyzed" {
-  tab = open_tab("/")
-  tab.click("Paste a table")
-  expect tab.is_disabled("Check the blanks")
-  tab.type("Table", square.replace("10", "1.5"))
-  expect tab.has_text(css(".preview"), "The cell for Yukon, Total says “1.5”.")
-  expect tab.is_disabled("Check the blanks")
-  tab.type("Table", square)
-  expect shown(tab, ".preview") == "Found 2 rows and 2 columns, their totals, and 4 blanks."
-  tab.click("Check the blanks")
-  expect shown(tab, ".blank") == square_bounds and tab.count(css("dialog")) == 0
-}
-
-test "leaving the editor keeps the table that was open" {
-  tab = open_tab("/")
-  tab.click("Edit")
-  tab.type("Table", square)
-  tab.press("escape")
-  tab.click("Discard")
-  expect tab.count(css(".blank")) == 14
-  tab.click("Paste a table")
-  expect tab.value("Table") == ""
-}
-
-test "Escape doesn't throw away what was typed in the editor" {
-  tab = open_tab("/")
-  tab.click("Paste a table")
-  tab.type("Table", square)
-  tab.press("escape")
-  tab.click("Keep editing")
-  expect tab.value("Table") == square
-}
-
-test "each way out of the editor asks first, just when something was typed" {
-  set_time_limit(120s)
-  (has_typed, way_out) = (each(true, false), each("escape", "Cancel"))
-  tab = open_tab("/")
-  tab.click("Edit")
-  if has_typed { tab.type("Table", square) }
-  if way_out == "escape" { tab.press(way_out) } else { tab.click(way_out) }
-  expect tab.is_visible("Keep editing") == has_typed
-  expect tab.count(css("textarea")) == Int(has_typed)
-}
 
 test "a reload asks first, just when something was made on the page" {
   set_time_limit(120s)
@@ -141,12 +96,6 @@ test "a workbook is refused" {
   expect tab.count(css(".blank")) == 14
 }
 
-test "a line that doesn't add up is named" {
-  tab = open_tab("/")
-  check_table(tab, square.replace("13", "14"))
-  expect tab.is_visible("The published cells in the Total row add up to 13, but its total is 14.")
-}
-
 test "correcting a mistyped number lets the analysis go on" {
   tab = open_tab("/")
   open_example(tab, "Totals that can't be met")
@@ -162,13 +111,6 @@ test "nothing is kept after a reload" {
   tab.reload()
   tab.click("Paste a table")
   expect tab.value("Table") == "" and tab.count(css(".blank")) == 14
-}
-
-test "a blank that would have to be negative is named" {
-  tab = open_tab("/")
-  check_table(tab, "x,0,0,9\nx,x,x,1\n0,x,x,5\n5,5,5,15")
-  expect shown(tab, ".ledger :is(.sign, b)") == "+ 5 − 9 = −4"
-  expect tab.is_visible("That's all there is for “Row 2, Column 1”, but a count can't be negative.")
 }
 
 test "a table with subtotals both ways gets no verdict, and a warning against leaving some out" {

@@ -1,7 +1,25 @@
 import test_tabs { BrowserTab, css, open_tab, wait }
-import ../helpers { check_table, downloaded, open_pasted, paste_table }
+import ../helpers { check_table, downloaded, open_pasted, paste_table, shown }
 
 with test_tabs
+
+test "the list and its download have every blank, tightest first" {
+  tab = open_tab("/")
+  check_table(tab, ",A,B,Total\nP,x,2,x\nQ,1,x,7\nTotal,x,8,x")
+  expect shown(tab, ".blank-list tbody tr:first-child td") == "Q B 6 6 Exposed"
+  expect shown(tab, ".blank-list tbody tr:last-child td") == "Total Total 9 no limit Open"
+
+  tab.click("Inspect P, Total")
+  expect tab.is_visible("This blank is at least 2, and nothing published limits how large it is.")
+
+  expect downloaded(tab)[1..] == [
+    "Q,B,6,6,Exposed",
+    "P,A,0,no limit,Open",
+    "P,Total,2,no limit,Open",
+    "Total,A,1,no limit,Open",
+    "Total,Total,9,no limit,Open",
+  ]
+}
 
 // Every inner cell is blank, and there are more of them than fit on one page of the list.
 const row_totals = [21, 22, 23, 24, 1000]

@@ -1,7 +1,27 @@
-import test_tabs { css }
-import ../helpers { cell, open_pasted, regions, sectors, shown }
+import test_tabs { css, open_tab }
+import ../helpers { cell, open_example, open_pasted, regions, sectors, shown }
 
 with test_tabs
+
+test "the network joins each blank's row to its column, and shows the loop that moves it" {
+  tab = open_tab("/")
+  tab.click("The network")
+  expect tab.count(css(".pipe")) == 14 and tab.count(css(".pipe.drift-still")) == 14
+  expect shown(tab, ".pipe-label") == "4"
+
+  from = tab.attribute(css(".junction text", text: "Nova Scotia"), "y") else ""
+  to = tab.attribute(css(".junction text", text: "Brewing"), "y") else ""
+  expect tab.attribute(css(".pipe.chosen.shade-exposed"), "d")
+    == "M 190 {from} C 305 {from} 305 {to} 420 {to}"
+
+  tab.click(cell(1, 3))
+  expect shown(tab, ".pipe-label") == "0–2"
+  expect tab.count(css(".drift-to_column")) == 2 and tab.count(css(".drift-to_row")) == 2
+
+  open_example(tab, "Blanks that hold")
+  expect shown(tab, ".junction text")
+    == "Manitoba Saskatchewan Alberta Dairies Wineries Distilleries"
+}
 
 test "the network has a sum for each subtotal, and names those that it uses" {
   tab = open_pasted(regions)

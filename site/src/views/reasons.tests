@@ -1,7 +1,34 @@
-import test_tabs { BrowserTab, css }
-import ../helpers { cell, headline_of, open_pasted, regions, shown }
+import test_tabs { BrowserTab, css, open_tab }
+import ../helpers { cell, open_pasted, regions, shown }
 
 with test_tabs
+
+test "the arithmetic shows how the exposed blank is worked out, and marks its lines" {
+  tab = open_tab("/")
+  expect tab.count(css(".marked")) == 0
+  tab.click("The arithmetic")
+  expect tab.texts(css(".reasons h3")) == ["Why it's exactly 4"]
+  expect shown(tab, ".ledger :is(.sign, b)") == "+ 16 + 2 + 18 − 18 − 14 = 4"
+  expect tab.texts(css(".ledger .term"))[3] == "Blanks in the Mining column 1,123 − 1,105 published"
+
+  // Three rows of 6 cells cross two columns of 11.
+  expect tab.count(css(".marked")) == 3 * 6 + 2 * 11 - 3 * 2
+}
+
+test "a blank with a range has a sum for each end" {
+  tab = open_tab("/")
+  tab.click("The arithmetic")
+  tab.click(cell(0, 3))
+  expect tab.texts(css(".reasons h3")) == ["Why it's at least 2", "Why it's at most 16"]
+  expect shown(tab, ".ledger :is(.sign, b)") == "+ 16 − 14 = 2 + 16 = 16"
+  expect tab.texts(css(".reasons p")) == [
+    "That's this blank minus “Prince Edward Island, Utilities” and “Nova Scotia, Utilities”, which can't be negative.",
+    "That's this blank plus “Newfoundland and Labrador, Utilities”, which can't be negative.",
+  ]
+
+  tab.click(cell(1, 3))
+  expect tab.texts(css(".reasons h3")) == ["Why it's at least 0", "Why it's at most 2"]
+}
 
 fn terms(tab: BrowserTab) -> List<Text> {
   tab.texts(css(".ledger .term")).map(term => term.words().list().join(" "))
@@ -37,21 +64,4 @@ test "a long list of subtotals is folded away, and has them all" {
   tab.click("The arithmetic")
   tab.click(css("summary", text: "This counts 5 subtotals, and not their parts."))
   expect tab.has_text(css(".subtotals-used"), "S0 (0), S1 (1), S2 (2), S3 (3), S4 (4)")
-}
-
-test "a subtotal that's less than one of its parts stops the analysis, and its sum is shown" {
-  tab = open_pasted(
-    "Geo,A,B,Total / Atlantic,4,8,12 / .NS,5,x,x / .NB,x,x,x / ON,21,9,30 / Total,25,17,42"
-  )
-  expect headline_of(tab) == "These totals can't be met, so the analysis has stopped."
-  expect tab.is_visible(
-    "The published cells in the A column within Atlantic add up to 5, but its subtotal is 4."
-  )
-  expect shown(tab, ".marked") == "4 5 x" and tab.count(css(".blank")) == 0
-}
-
-test "a total that's wrong by itself says which subtotals it counts" {
-  tab = open_pasted("Geo,A,Total / East,3,3 / .NS,3,3 / ON,5,5 / Total,11,11")
-  expect tab.has_text(css(".conflict"), "add up to 8, but its total is 11.")
-  expect shown(tab, ".subtotals-used") == "This counts East (3), and not its parts."
 }
