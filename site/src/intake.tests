@@ -88,6 +88,18 @@ test "Excel's apostrophes, dashes and œ are read as they were typed" {
   expect shown(tab, "#published-table td:first-child span") == "Yukon Main-d’œuvre – ventes Total"
 }
 
+test "a file of more than 2,000,000 bytes is refused, and the open table stays" {
+  set_time_limit(120s)
+  tab = open_tab("/")
+  tab.add_file("big.csv", "text/csv", "Geo,A,Total\nP,x,2\nTotal,2,2\n".pad_end(2_000_001).bytes)
+  tab.type(css("input[type=file]"), "big.csv")
+  expect tab.has_text(
+    css(".toast"),
+    "“big.csv” couldn't be opened. Choose a CSV file of under 2 MB.",
+  )
+  expect headline_of(tab) == "No. The totals give away 1 of 14 blanks."
+}
+
 test "a workbook is refused" {
   tab = open_tab("/")
   tab.add_file("book.xlsx", "application/zip", [0x50, 0x4b, 3, 4, 0, 0])

@@ -112,6 +112,20 @@ test "a 0 that can't be followed is warned of by its old names, until that's cle
   expect tab.count(css(".zero-warning")) == 0
 }
 
+test "if a few are lost, each is named, and there's no list to unfold" {
+  table = "Geo,A,B,C,Total / P,0,0,x,20 / Q,x,x,x,30 / Total,5,5,40,50"
+  tab = open_with_switch_on(table)
+  edit_to(tab, table.replace("P,0,0", "R,x,x"))
+  expect headline_of(tab) == "Yes. The totals give away none of the 6 blanks."
+  expect shown(tab, "#cell-0-2") == "12–18"
+  expect shown(tab, ".zero-warning")
+    .starts_with("A published 0 may have been blanked here, in what was “P, A” or “P, B”.")
+  expect tab.count(css(".zero-warning details")) == 0
+  tab.click("Undo")
+  expect headline_of(tab) == "No. The totals give away 4 of 4 blanks."
+  expect tab.count(css(".verdict .warning")) == 0
+}
+
 test "if many are lost, the first is named and the rest are a click away" {
   table = "Geo,A,B,C,D,Total\nP,0,0,0,0,0\nQ,x,x,x,x,x\nTotal,x,x,x,x,x"
   tab = open_with_switch_on(table)
@@ -119,4 +133,20 @@ test "if many are lost, the first is named and the rest are a click away" {
   expect tab.has_text(css(".zero-warning"), "in what was “P, A” or 4 other cells.")
   tab.click(css(".zero-warning summary"))
   expect tab.has_text(css(".zero-warning"), "“P, A”, “P, B”, “P, C”, “P, D”, “P, Total”")
+}
+
+test "three blanked 0s are named, and four are only counted" {
+  set_time_limit(120s)
+  tab = open_pasted("Geo,A,B,C,D,E,Total / P,0,0,0,0,x,20 / Q,x,x,x,x,x,40 / Total,5,5,5,5,40,60")
+  for column in 0..3 { blank_by_hand(tab, 0, column) }
+  flip_switch(tab)
+  expect shown(tab, ".zero-warning")
+    .starts_with("A published 0 was blanked here, in “P, A” and “P, B” and “P, C”.")
+  flip_switch(tab)
+  blank_by_hand(tab, 0, 3)
+  flip_switch(tab)
+  expect headline_of(tab) == "Yes. The totals give away none of the 6 confidential blanks."
+  expect shown(tab, ".zero-warning")
+    .starts_with("A published 0 was blanked here, in 4 of the blanks.")
+  expect shown(tab, "#cell-0-4") == "4–16"
 }

@@ -1,5 +1,5 @@
 import test_tabs { css, open_tab }
-import ../helpers { shown, square, square_bounds }
+import ../helpers { open_pasted, shown, square, square_bounds }
 
 with test_tabs
 
@@ -45,4 +45,23 @@ test "each way out of the editor asks first, just when something was typed" {
   if way_out == "escape" { tab.press(way_out) } else { tab.click(way_out) }
   expect tab.is_visible("Keep editing") == has_typed
   expect tab.count(css("textarea")) == Int(has_typed)
+}
+
+test "a refusal says what's wrong, and where" {
+  (table, refusal) = each(
+    (
+      "Geo,A,Total / P,,1 / Total,1,1",
+      "The cell for P, A is empty. Write 0 for none, or x for a blank.",
+    ),
+    (
+      "Geo,A,Total / P,1 / Total,1,1",
+      "The row that begins “P” has 2 cells, but the first row has 3.",
+    ),
+    (
+      "Geo,A,Total / Food [31],1,1 / Goods [31-33],1,1 / Total,2,2",
+      "The rows “Food [31]” and “Goods [31-33]” both have the code 31. Give each its own.",
+    ),
+  )
+  tab = open_pasted(table)
+  expect shown(tab, ".preview") == refusal and tab.is_disabled("Check the blanks")
 }

@@ -1,5 +1,5 @@
 import test_tabs { css, open_tab }
-import ../helpers { cell, open_example, open_pasted, regions, sectors, shown }
+import ../helpers { cell, headline_of, open_example, open_pasted, regions, sectors, shown }
 
 with test_tabs
 
@@ -48,4 +48,30 @@ test "a blank subtotal joins the sum of its parts to the sum that it's a part of
   overall = tab.attribute(css(".row-junction:not(:has(.within)) text", text: "AB"), "y") else ""
   path = tab.attribute(css(".pipe.chosen"), "d") else ""
   expect path.starts_with("M 190 {overall} ") and path.words().list()[8] == "190"
+}
+
+test "only 30 blanks are drawn, and the caption says so" {
+  tab = open_pasted("x,x,x,x,x,x,30 / ".repeat(6) + "30,30,30,30,30,30,180")
+  expect headline_of(tab) == "Yes. The totals give away none of the 36 blanks."
+  tab.click("The network")
+  expect tab.count(css(".pipe")) == 30
+  expect shown(tab, ".network figcaption").ends_with("Only 30 of the 36 linked blanks are drawn.")
+}
+
+test "a long name is cut short, and is whole in its tooltip" {
+  (row, column) = ("Newfoundland and Labrador offshore", "Transportation and warehousing")
+  tab = open_pasted("Geo,{column},B,Total / {row},x,x,12 / AB,x,x,30 / Total,25,17,42")
+  tab.click("The network")
+  expect tab.texts(css(".junction text"))
+    == ["Newfoundland and Labrador…", "AB", "Transportation a…", "B"]
+  expect tab.name_of(css(".junction", showing: "Newfoundland")) == row
+  expect tab.name_of(css(".junction", showing: "Transportation")) == column
+}
+
+test "a name with accents fits by its characters, but is cut by its bytes" {
+  tab = open_pasted(
+    "Geo,Électricité privée,Électricité rural,Total / P,x,x,12 / Q,x,x,30 / Total,25,17,42"
+  )
+  tab.click("The network")
+  expect tab.texts(css(".junction text"))[2..] == ["Électricité pr…", "Électricité rural"]
 }

@@ -43,3 +43,10 @@ test "a total that's wrong by itself says which subtotals it counts" {
   expect tab.has_text(css(".conflict"), "add up to 8, but its total is 11.")
   expect shown(tab, ".subtotals-used") == "This counts East (3), and not its parts."
 }
+
+test "totals that disagree, whatever the blanks hold, leave something where nothing should be" {
+  tab = open_pasted("Geo,A,B,Total / P,x,x,5 / Q,x,x,7 / Total,4,9,x")
+  expect shown(tab, ".conflict h2") == "Where it goes wrong"
+  expect shown(tab, ".ledger :is(.sign, b)") == "+ 12 − 13 = −1"
+  expect tab.is_visible("The same blanks are added and taken away, so nothing should be left.")
+}

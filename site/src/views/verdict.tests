@@ -1,8 +1,8 @@
 import random
 import test_tabs { BrowserTab, css, open_tab }
 import ../helpers {
-  blank_by_hand, cell, check_table, edit_nothing, edit_table, headline_of, open_pasted, paste_table,
-  shown, snug, square, verdict_of,
+  blank_by_hand, cell, check_table, downloaded, edit_nothing, edit_table, edit_to, flip_switch,
+  headline_of, open_pasted, paste_table, shown, snug, square, verdict_of,
 }
 import ../rules/helpers as rule_helpers { turned }
 
@@ -183,4 +183,22 @@ test "however a subtotal's code is written, its leak is found or its line is nam
     expect verdict_of(tab).starts_with("No. The totals give away 2 of")
       or shown(tab, ".verdict .warning").contains("“{name}”")
   }
+}
+
+test "the warnings of cover, codes and 0s come in that order, and then the reminders" {
+  set_time_limit(120s)
+  table = "Ind,A,B,C,Total / Food [311]*,x,x,0,12 / Paper,x,x,9,39 / Total,25,17,9,51"
+  tab = open_pasted(table)
+  edit_to(tab, table.replace("x,0,", "x,x,").replace("x,9,", "x,x,"))
+  blank_by_hand(tab, 2, 3)
+  flip_switch(tab)
+  expect headline_of(tab) == "Yes. The totals give away none of the 6 confidential blanks."
+  [cover, code, zero, edits, added] = tab.texts(css(".verdict :is(.warning, .added-note)"))
+    else panic("there are three warnings and two reminders")
+  expect cover.starts_with("1 cover blank is exposed: “Grand total”.")
+  expect code.starts_with("A subtotal may have been missed. The row “Food [311]*” has")
+  expect zero.starts_with("A published 0 was blanked here, in “Food [311]*, C”.")
+  expect edits == "Counting the edits that you made here"
+  expect added == "Counting 1 blank that you added here as cover"
+  expect downloaded(tab).last() == "Total,Total,51,51,Exposed cover"
 }
