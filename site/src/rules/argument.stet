@@ -1,42 +1,42 @@
-// An argument adds up some of the sums in a sheet's lines, and takes others away. Each line says
+// An argument adds up some of the sums in a sheet's lines, and takes others away. Each sum says
 // what its blanks come to, so the argument says what some sum of blanks comes to, in every
 // completion. That's how a limit is shown to hold without trying every table.
 //
 // If no blank is 0, each is sure to hold 1, and an argument is about what they hold beyond that.
 import ./completion { Guess, adds_up_across, adds_up_down, completes, filled }
 import ./outline { Outline, parts_among }
-import ./sheet { Line, Place, Sheet }
+import ./sheet { Place, Sheet, Sum }
 
 part argument_proof
 
-// A line is added, taken away or not used.
+// A sum is added, taken away or not used.
 pub type Sign = Int where -1 <= it <= 1
 
-// The signs go by each line's `whole`, and then by its `at`. Any that are left off are 0.
+// The signs go by each sum's `whole`, and then by its `at`. Any that are left off are 0.
 pub data Argument { rows: List<List<Sign>>, columns: List<List<Sign>> }
 
-pub fn Argument.of(sheet: Sheet, terms: [(Line, Sign)]) -> Argument {
+pub fn Argument.of(sheet: Sheet, terms: [(Sum, Sign)]) -> Argument {
   var argument = Argument {
     rows: List.filled(sheet.width(), List<Sign>()),
     columns: List.filled(sheet.height(), List<Sign>()),
   }
 
-  for (line, sign) in terms { argument.set(sheet, line, sign) }
+  for (sum, sign) in terms { argument.set(sheet, sum, sign) }
   argument
 }
 
-pub fn Argument.set(edit self, sheet: Sheet, line: Line, sign: Sign) {
-  edit signs = if line.axis == :row { @rows[line.whole] } else { @columns[line.whole] }
-  if signs.is_empty() { signs = List.filled(sheet.outline(line.axis).size(), 0) }
-  signs[line.at] = sign
+pub fn Argument.set(edit self, sheet: Sheet, sum: Sum, sign: Sign) {
+  edit signs = if sum.axis == :row { @rows[sum.whole] } else { @columns[sum.whole] }
+  if signs.is_empty() { signs = List.filled(sheet.outline(sum.axis).size(), 0) }
+  signs[sum.at] = sign
 }
 
 inline fn sign_in(signs: [List<Sign>], whole: Int, at: Int) -> Sign {
   if 0 <= whole < signs.size and 0 <= at < signs[whole].size { signs[whole][at] } else { 0 }
 }
 
-pub fn Argument.sign(self, line: Line) -> Sign {
-  sign_in(if line.axis == :row { @rows } else { @columns }, line.whole, line.at)
+pub fn Argument.sign(self, sum: Sum) -> Sign {
+  sign_in(if sum.axis == :row { @rows } else { @columns }, sum.whole, sum.at)
 }
 
 pub fn Argument.suits(self, sheet: Sheet) -> Bool {
@@ -76,11 +76,11 @@ fn assured(sheet: Sheet, row: Int, column: Int) -> Int {
   if sheet.cells[row][column] is some(count) { count } else { sheet.least_blank() }
 }
 
-// A line's total less what its cells are sure to hold, which is what its blanks have to make up.
-pub fn left_in(sheet: Sheet, line: Line) -> Int {
-  match line.axis {
-    :row => left_in_row(sheet, line.at, line.whole)
-    :column => left_in_column(sheet, line.at, line.whole)
+// A sum's total less what its cells are sure to hold, which is what its blanks have to make up.
+pub fn left_in(sheet: Sheet, sum: Sum) -> Int {
+  match sum.axis {
+    :row => left_in_row(sheet, sum.at, sum.whole)
+    :column => left_in_column(sheet, sum.at, sum.whole)
   }
 }
 

@@ -27,16 +27,16 @@ test "a row whose published cells pass its total is refuted" {
 const regional = nested([4, 0, 0, 4], [[4, 8, 12], [x, x, 5], [x, x, 7], [x, x, 30], [25, 17, 42]])
 
 test "a column has a sum for each subtotal, and one that counts those in place of their parts" {
-  within = Argument.of(regional, [(Line { axis: :column, at: 0, whole: 0 }, 1)])
+  within = Argument.of(regional, [(Sum { axis: :column, at: 0, whole: 0 }, 1)])
   expect within.limits(regional, at(1, 0), 1, 4) and not within.limits(regional, at(3, 0), 1, 4)
 
-  overall = Argument.of(regional, [(Line { axis: :column, at: 0, whole: 4 }, 1)])
+  overall = Argument.of(regional, [(Sum { axis: :column, at: 0, whole: 4 }, 1)])
   expect overall.limits(regional, at(3, 0), 1, 21) and not overall.limits(regional, at(1, 0), 1, 21)
   turned = Argument { rows: overall.columns, columns: overall.rows }
   expect turned.limits(on_its_side(regional), at(0, 3), 1, 21)
 }
 
 test "a line with no parts isn't a sum of nothing" {
-  empty = Argument.of(regional, [(Line { axis: :column, at: 0, whole: 3 }, -1)])
+  empty = Argument.of(regional, [(Sum { axis: :column, at: 0, whole: 3 }, -1)])
   expect not empty.limits(regional, at(3, 0), 1, 0)
 }

@@ -1,7 +1,7 @@
 // Picks the part of the network to draw round a blank, and puts its rows and columns in order.
 import ./extremes { Extremes }
 import ./network { ends_of }
-import ./sheet { Axis, Line, Place, Sheet }
+import ./sheet { Axis, Place, Sheet, Sum }
 
 // Any more would be a tangle.
 const most_links = 30
@@ -13,10 +13,10 @@ pub type Drift = still | to_column | to_row
 
 // A link runs from a row to a column, unless its blank is a subtotal, which joins two sums on the
 // same side.
-pub data Link { key place: Place, start: Line, end: Line, drift: Drift }
+pub data Link { key place: Place, start: Sum, end: Sum, drift: Drift }
 
 // `rows` and `columns` are from the top down. `linked` also counts the blanks that weren't drawn.
-pub data Diagram { rows: List<Line>, columns: List<Line>, links: List<Link>, linked: Size }
+pub data Diagram { rows: List<Sum>, columns: List<Sum>, links: List<Link>, linked: Size }
 
 pub fn diagram_of(extremes: Extremes) -> Diagram {
   var links = linked_blanks(extremes)
@@ -24,7 +24,7 @@ pub fn diagram_of(extremes: Extremes) -> Diagram {
   links.sort_by(link => link.drift == :still)
   links.truncate(most_links)
 
-  var rows = lines_of(links, :row), columns = lines_of(links, :column)
+  var rows = sums_of(links, :row), columns = sums_of(links, :column)
   for _ in 0..untangling_rounds {
     columns.sort_by(column => mean_position(column, links, rows))
     rows.sort_by(row => mean_position(row, links, columns))
@@ -38,7 +38,7 @@ pub fn Diagram.subtotals(self, sheet: Sheet) -> List<Text> {
   var names = List<Text>()
   for axis in Axis.all {
     outline = sheet.outline(axis)
-    wholes = Set.of((if axis == :row { @columns } else { @rows }).map(line => line.whole))
+    wholes = Set.of((if axis == :row { @columns } else { @rows }).map(sum => sum.whole))
     for at in outline.subtotals() {
       if wholes.has(at) or wholes.has(outline.whole_of(at)) { names.push(sheet.label(axis, at)) }
     }
@@ -52,16 +52,16 @@ fn linked_blanks(extremes: Extremes) -> List<Link> {
   var linked: List<Link> = [link_at(extremes, extremes.place)]
   others = extremes.sheet.blanks().filter(place => place != extremes.place)
   var rest = others.map(place => link_at(extremes, place))
-  var lines = Set<Line>(), done = 0
+  var sums = Set<Sum>(), done = 0
   while done < linked.size {
     for link in linked[done..] {
-      lines.add(link.start)
-      lines.add(link.end)
+      sums.add(link.start)
+      sums.add(link.end)
     }
 
     done = linked.size
-    linked.extend(rest.filter(link => lines.has(link.start) or lines.has(link.end)))
-    rest.retain(link => not lines.has(link.start) and not lines.has(link.end))
+    linked.extend(rest.filter(link => sums.has(link.start) or sums.has(link.end)))
+    rest.retain(link => not sums.has(link.start) and not sums.has(link.end))
   }
 
   linked
@@ -80,23 +80,23 @@ fn link_at(extremes: Extremes, place: Place) -> Link {
   }
 }
 
-fn lines_of(links: [Link], axis: Axis) -> List<Line> {
-  var found = List<Line>()
+fn sums_of(links: [Link], axis: Axis) -> List<Sum> {
+  var found = List<Sum>()
   for link in links {
-    for line in [link.start, link.end] {
-      if line.axis == axis and not found.has(line) { found.push(line) }
+    for sum in [link.start, link.end] {
+      if sum.axis == axis and not found.has(sum) { found.push(sum) }
     }
   }
 
-  found.sorted_by(line => (line.at, line.whole))
+  found.sorted_by(sum => (sum.at, sum.whole))
 }
 
-// Fewer links cross if each line is level with its neighbours on the other side. The result is in
-// hundredths. A line that has none there goes last.
-fn mean_position(line: Line, links: [Link], other_side: [Line]) -> Int {
+// Fewer links cross if each sum is level with its neighbours on the other side. The result is in
+// hundredths. A sum that has none there goes last.
+fn mean_position(sum: Sum, links: [Link], other_side: [Sum]) -> Int {
   positions = links
-    .filter(link => link.start == line or link.end == line)
-    .filter_map(link => other_side.find(if link.start == line { link.end } else { link.start }))
+    .filter(link => link.start == sum or link.end == sum)
+    .filter_map(link => other_side.find(if link.start == sum { link.end } else { link.start }))
   if positions.is_empty() { return 100 * other_side.size }
   100 * positions.sum(position => Int(position)) / positions.size
 }

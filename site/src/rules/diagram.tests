@@ -24,9 +24,9 @@ test "with subtotals, each link joins two sums that have its blank, and flow tha
   for place, _ in audit.blanks {
     extremes = audit.extremes(place) else panic("it's a blank")
     diagram = diagram_of(extremes)
-    var gains = Map.of(diagram.rows + diagram.columns, line => (line, 0))
+    var gains = Map.of(diagram.rows + diagram.columns, sum => (sum, 0))
     for link in diagram.links {
-      expect [link.start, link.end].all(line => audit.sheet.cells_of(line).has(link.place))
+      expect [link.start, link.end].all(sum => audit.sheet.cells_of(sum).has(link.place))
       moved = (extremes.highest.at(link.place) - extremes.lowest.at(link.place)).abs()
       gains[link.end] += if link.drift == :to_column { moved } else { -moved }
       gains[link.start] -= if link.drift == :to_column { moved } else { -moved }

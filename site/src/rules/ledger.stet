@@ -1,16 +1,16 @@
 // An argument set out as a sum that someone can check against the table by hand.
 import ./argument { Argument, left_in }
 import ./extremes { Extremes }
-import ./sheet { Count, Line, Place, Sheet }
+import ./sheet { Count, Place, Sheet, Sum }
 import ./shortening { shortened }
 
-// If the line's total is published, `amount` is what its blanks add up to. Otherwise it's how much
-// that blank total is more than the line's other blanks. It counts the `subtotals` that cross the
+// If the sum's total is published, `amount` is what its blanks add up to. Otherwise it's how much
+// that blank total is more than the sum's other blanks. It counts the `subtotals` that cross its
 // line in place of their parts.
-pub data Term { line: Line, is_added: Bool, total: Count?, amount: Int, subtotals: List<Size> }
+pub data Term { sum: Sum, is_added: Bool, total: Count?, amount: Int, subtotals: List<Size> }
 
-// The terms come to `sum`, and `survivors` are the blanks that don't cancel out of them.
-pub data Ledger { terms: List<Term>, sum: Int, survivors: List<Place> }
+// The terms come to `remainder`, and `survivors` are the blanks that don't cancel out of them.
+pub data Ledger { terms: List<Term>, remainder: Int, survivors: List<Place> }
 
 pub fn ledger_of(sheet: Sheet, found: Argument) -> Ledger {
   argument = shortened(sheet, found)
@@ -18,26 +18,26 @@ pub fn ledger_of(sheet: Sheet, found: Argument) -> Ledger {
   // The sum has only the numbers that are in the table.
   published = sheet.ruling_out_zero(false)
   var terms = List<Term>()
-  for line in sheet.lines() {
-    if argument.sign(line) == 0 { continue }
-    total = sheet.at(line.total())
-    crossing = sheet.crossing(line.axis)
+  for sum in sheet.sums() {
+    if argument.sign(sum) == 0 { continue }
+    total = sheet.at(sum.total())
+    crossing = sheet.crossing(sum.axis)
     flip = if total is none { -1 } else { 1 }
     terms.push(Term {
-      line,
-      is_added: argument.sign(line) == flip,
+      sum,
+      is_added: argument.sign(sum) == flip,
       total,
-      amount: flip * left_in(published, line),
-      subtotals: crossing.parts[line.whole].filter(part => crossing.is_subtotal(part)),
+      amount: flip * left_in(published, sum),
+      subtotals: crossing.parts[sum.whole].filter(part => crossing.is_subtotal(part)),
     })
   }
 
   terms.sort_by(term => not term.is_added)
   survivors = sheet.blanks().filter(place => argument.weight(sheet, place.row, place.column) != 0)
-  Ledger { terms, sum: argument.remainder(published), survivors }
+  Ledger { terms, remainder: argument.remainder(published), survivors }
 }
 
-pub fn Ledger.lines(self) -> List<Line> { @terms.map(term => term.line) }
+pub fn Ledger.sums(self) -> List<Sum> { @terms.map(term => term.sum) }
 
 pub table Limit | words: Str {
   exactly       | "exactly"
@@ -51,7 +51,12 @@ pub data Reason { key limit: Limit, ledger: Ledger, others_least: Int, bound: In
 fn reason_from(sheet: Sheet, limit: Limit, argument: Argument) -> Reason {
   ledger = ledger_of(sheet, argument)
   others_least = (ledger.survivors.size - 1) * sheet.least_blank()
-  bound = if limit == :at_least { ledger.sum + others_least } else { ledger.sum - others_least }
+  bound = if limit == :at_least {
+    ledger.remainder + others_least
+  } else {
+    ledger.remainder - others_least
+  }
+
   Reason { limit, ledger, others_least, bound }
 }
 

@@ -2,7 +2,8 @@ import ./audit { analyze }
 import ./helpers { audit_of, small_nested_sheet, small_sheet, sound_sheets }
 
 fn adds_up(ledger: Ledger) -> Bool {
-  ledger.sum == ledger.terms.sum(term => if term.is_added { term.amount } else { -term.amount })
+  ledger.remainder
+    == ledger.terms.sum(term => if term.is_added { term.amount } else { -term.amount })
 }
 
 test "each reason adds up to its bound, and is true of both completed tables" (seed: u32) {
@@ -14,13 +15,13 @@ test "each reason adds up to its bound, and is true of both completed tables" (s
       expect adds_up(ledger) and ledger.survivors.has(place)
       if reason.limit != :at_most { expect reason.bound == bounds.low }
       if reason.limit != :at_least { expect bounds.high == reason.bound }
-      expect reason.others_least == (reason.bound - ledger.sum).abs()
-      expect audit.sheet.rules_out_zero or reason.bound == ledger.sum
+      expect reason.others_least == (reason.bound - ledger.remainder).abs()
+      expect audit.sheet.rules_out_zero or reason.bound == ledger.remainder
 
       for filling in [copy extremes.lowest, copy extremes.highest] {
         others = ledger.survivors.filter(other => other != place).sum(other => filling.at(other))
         expect filling.at(place)
-          == ledger.sum + if reason.limit == :at_least { others } else { -others }
+          == ledger.remainder + if reason.limit == :at_least { others } else { -others }
       }
     }
   }
@@ -35,9 +36,9 @@ test "a contradiction adds up to less than nothing, or else to less than 1 for e
     ledger = ledger_of(sheet, contradiction.argument)
     expect adds_up(ledger)
     expect if contradiction.needs_a_zero {
-      0 <= ledger.sum < ledger.survivors.size
+      0 <= ledger.remainder < ledger.survivors.size
     } else {
-      ledger.sum < 0
+      ledger.remainder < 0
     }
   }
 }

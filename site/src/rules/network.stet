@@ -10,26 +10,26 @@
 // Nothing here is proved. It proposes fillings and arguments, which proved code then checks.
 import ./argument { Argument, Sign, left_in }
 import ./completion { Filling }
-import ./sheet { Line, Place, Sheet }
+import ./sheet { Place, Sheet, Sum }
 
 part stretching
 
-// A node is a position in a network's `lines`.
+// A node is a position in a network's `sums`.
 type Node = Size
 
 type Pipe { place: Place, from: Node, to: Node }
 
-// The lines that a cell flows from and to. An inner cell flows from its row to its column. The
+// The sums that a cell flows from and to. An inner cell flows from its row to its column. The
 // column's total carries that on to the row of totals, the grand total to the column of totals, and
 // each row's total back to its row.
-pub fn ends_of(sheet: Sheet, place: Place) -> (Line, Line) {
+pub fn ends_of(sheet: Sheet, place: Place) -> (Sum, Sum) {
   (rows, columns) = (sheet.row_outline, sheet.column_outline)
-  across = Line { axis: :row, at: place.row, whole: columns.whole_of(place.column) }
-  down = Line { axis: :column, at: place.column, whole: rows.whole_of(place.row) }
+  across = Sum { axis: :row, at: place.row, whole: columns.whole_of(place.column) }
+  down = Sum { axis: :column, at: place.column, whole: rows.whole_of(place.row) }
   (one, other) = if rows.is_subtotal(place.row) {
-    (Line { ..down, whole: place.row }, down)
+    (Sum { ..down, whole: place.row }, down)
   } else if columns.is_subtotal(place.column) {
-    (Line { ..across, whole: place.column }, across)
+    (Sum { ..across, whole: place.column }, across)
   } else {
     (across, down)
   }
@@ -38,17 +38,17 @@ pub fn ends_of(sheet: Sheet, place: Place) -> (Line, Line) {
   if leaves_one { (one, other) } else { (other, one) }
 }
 
-// This is 1 for a line whose parts flow out of it, and -1 for one whose parts flow in.
-fn direction(sheet: Sheet, line: Line) -> Sign {
-  if (line.axis == :row) != (line.at == sheet.outline(line.axis).totals()) { 1 } else { -1 }
+// This is 1 for a sum whose parts flow out of it, and -1 for one whose parts flow in.
+fn direction(sheet: Sheet, sum: Sum) -> Sign {
+  if (sum.axis == :row) != (sum.at == sheet.outline(sum.axis).totals()) { 1 } else { -1 }
 }
 
-// How much more the blanks have to carry out of a line than into it.
-fn supply(sheet: Sheet, line: Line) -> Int { direction(sheet, line) * left_in(sheet, line) }
+// How much more the blanks have to carry out of a sum than into it.
+fn supply(sheet: Sheet, sum: Sum) -> Int { direction(sheet, sum) * left_in(sheet, sum) }
 
 // A network is copied for each blank, and only its flows change. The pipes are in reading order.
 pub type Network {
-  lines: Frozen<List<Line>>,
+  sums: Frozen<List<Sum>>,
   pipes: Frozen<List<Pipe>>,
   pipes_at: Frozen<List<List<Size>>>,
   flows: List<Int>,
@@ -60,7 +60,7 @@ pub data Blocked { argument: Argument }
 // Returns the sheet's network, with a flow that meets every total.
 pub fn Network.balanced(sheet: Sheet) -> Network fails Blocked {
   var network = Network.empty(sheet)
-  var unsent = network.lines.map(line => supply(sheet, line))
+  var unsent = network.sums.map(sum => supply(sheet, sum))
   for source in 0..unsent.size {
     while unsent[source] > 0 {
       search = network.search(source, :downstream, none, node => unsent[node] < 0)
@@ -72,22 +72,22 @@ pub fn Network.balanced(sheet: Sheet) -> Network fails Blocked {
   }
 
   if network.smallest_blockage(unsent) is some(search) {
-    fail Blocked { argument: search.argument(sheet, network.lines) }
+    fail Blocked { argument: search.argument(sheet, network.sums) }
   }
 
   network
 }
 
 fn Network.empty(sheet: Sheet) -> Network {
-  lines = sheet.lines().filter(line => not sheet.outline(line.axis).is_subtotal(line.at))
-  var nodes = Map<Line, Node>()
-  for node, line in lines { nodes[line] = node }
+  sums = sheet.sums().filter(sum => not sheet.outline(sum.axis).is_subtotal(sum.at))
+  var nodes = Map<Sum, Node>()
+  for node, sum in sums { nodes[sum] = node }
   pipes = sheet.blanks().map(place => {
     (from, to) = ends_of(sheet, place)
     Pipe { place, from: nodes[from], to: nodes[to] }
   })
 
-  var pipes_at = List.filled(lines.size, List<Size>())
+  var pipes_at = List.filled(sums.size, List<Size>())
   for index, pipe in pipes {
     pipes_at[pipe.from].push(index)
     pipes_at[pipe.to].push(index)
@@ -95,13 +95,13 @@ fn Network.empty(sheet: Sheet) -> Network {
 
   Network {
     flows: List.filled(pipes.size, 0),
-    lines: Frozen.of(lines),
+    sums: Frozen.of(sums),
     pipes: Frozen.of(pipes),
     pipes_at: Frozen.of(pipes_at),
   }
 }
 
-// Of the groups of lines that can't be balanced, the smallest is the easiest to check by hand.
+// Of the groups of sums that can't be balanced, the smallest is the easiest to check by hand.
 fn Network.smallest_blockage(self, unsent: [Int]) -> Search? {
   var smallest: Search? = none
   for node, amount in unsent {
@@ -173,12 +173,12 @@ fn Search.route(self, pipes: [Pipe]) -> List<Step> {
   steps
 }
 
-// A search that gets stuck has found a cut. In the sum of its lines, the blanks inside it cancel
-// out, which leaves just those that cross it.
-fn Search.argument(self, sheet: Sheet, lines: [Line]) -> Argument {
+// A search that gets stuck has found a cut. When its sums are added up, the blanks inside it
+// cancel out, which leaves just those that cross it.
+fn Search.argument(self, sheet: Sheet, sums: [Sum]) -> Argument {
   terms = @reached.map(node => {
-    outward = direction(sheet, lines[node])
-    (lines[node], Sign(if @heading == :upstream { outward } else { -outward }))
+    outward = direction(sheet, sums[node])
+    (sums[node], Sign(if @heading == :upstream { outward } else { -outward }))
   })
 
   Argument.of(sheet, terms)

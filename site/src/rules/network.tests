@@ -12,7 +12,7 @@ test "flow that took a later row's only column is rerouted" {
 }
 
 fn signs_of(sheet: Sheet, argument: Argument) -> List<Sign> {
-  sheet.lines().map(line => argument.sign(line))
+  sheet.sums().map(sum => argument.sign(sum))
 }
 
 fn blame(sheet: Sheet) -> List<Sign>? {

@@ -7,7 +7,7 @@ import ./bounds { Bounds, are_exact }
 import ./completion { Filling }
 import ./extremes { Extremes }
 import ./network { Network, ends_of }
-import ./sheet { Line, Place, Sheet }
+import ./sheet { Place, Sheet, Sum }
 
 // `bounds` are those that the blank would have if `places` were blank too.
 pub data Repair { places: List<Place>, bounds: Bounds }
@@ -64,13 +64,13 @@ fn cheapest_detour(
   sheet: Sheet,
   filling: Filling,
   closed: Place,
-  source: Line,
-  sink: Line,
+  source: Sum,
+  sink: Sum,
 ) -> Detour? {
   claim if result is some(detour) { is_allowed(sheet, detour) }
 
-  var frontier = Map<Line, Detour>(), settled = Set<Line>()
-  var queue = Heap<(Cost, Line)>.of([(Cost {}, source)], is_sooner)
+  var frontier = Map<Sum, Detour>(), settled = Set<Sum>()
+  var queue = Heap<(Cost, Sum)>.of([(Cost {}, source)], is_sooner)
   frontier[source] = Detour {}
   loop {
     invariant every _, detour in frontier { is_allowed(sheet, detour) }
@@ -96,7 +96,7 @@ fn cheapest_detour(
   }
 }
 
-fn is_sooner(one: (Cost, Line), other: (Cost, Line)) -> Bool {
+fn is_sooner(one: (Cost, Sum), other: (Cost, Sum)) -> Bool {
   if one.0 != other.0 { return one.0 < other.0 }
   (a, b) = (one.1, other.1)
   (Int(a.axis), a.at, a.whole) < (Int(b.axis), b.at, b.whole)

@@ -14,18 +14,18 @@ pub fn Axis.other(self) -> Axis {
   if self == :row { :column } else { :row }
 }
 
-// One sum in the row or the column `at`, whose total is where that crosses `whole`. Without
-// subtotals, it's all of that row or column.
-pub data Line { axis: Axis, at: Size, whole: Size }
+// A line is a row or a column. This is one sum in the line `at`, whose total is where that crosses
+// `whole`. Without subtotals, it's all of that line.
+pub data Sum { axis: Axis, at: Size, whole: Size }
 
-pub fn Line.place(self, crossing: Size) -> Place {
+pub fn Sum.place(self, crossing: Size) -> Place {
   match @axis {
     :row => Place { row: @at, column: crossing }
     :column => Place { row: crossing, column: @at }
   }
 }
 
-pub fn Line.total(self) -> Place { @place(@whole) }
+pub fn Sum.total(self) -> Place { @place(@whole) }
 
 // The last row and the last column hold the totals. A blank is none, and a total may be blank too.
 pub type Sheet {
@@ -140,37 +140,36 @@ pub fn Sheet.subtotal_count(self) -> Int {
 }
 
 // The sums in the rows, and then those in the columns.
-pub fn Sheet.lines(self) -> List<Line> {
-  var lines = List<Line>()
+pub fn Sheet.sums(self) -> List<Sum> {
+  var sums = List<Sum>()
   for axis in Axis.all {
     for whole in 0..@crossing(axis).size() {
       if not @crossing(axis).is_sum(whole) { continue }
-      for at in 0..@outline(axis).size() { lines.push(Line { axis, at, whole }) }
+      for at in 0..@outline(axis).size() { sums.push(Sum { axis, at, whole }) }
     }
   }
 
-  lines
+  sums
 }
 
-pub fn Sheet.is_within_subtotal(self, line: Line) -> Bool {
-  @crossing(line.axis).is_subtotal(line.whole)
+pub fn Sheet.is_within_subtotal(self, sum: Sum) -> Bool {
+  @crossing(sum.axis).is_subtotal(sum.whole)
 }
 
-// A line's parts, and then its total.
-pub fn Sheet.cells_of(self, line: Line) -> List<Place> {
-  @crossing(line.axis).parts[line.whole].map(at => line.place(at)) + [line.total()]
+// A sum's parts, and then its total.
+pub fn Sheet.cells_of(self, sum: Sum) -> List<Place> {
+  @crossing(sum.axis).parts[sum.whole].map(at => sum.place(at)) + [sum.total()]
 }
 
-pub fn Sheet.is_on_any(self, place: Place, lines: [Line]) -> Bool {
-  lines.any(line => {
-    (at, crossing) = if line.axis == :row {
+pub fn Sheet.is_on_any(self, place: Place, sums: [Sum]) -> Bool {
+  sums.any(sum => {
+    (at, crossing) = if sum.axis == :row {
       (place.row, place.column)
     } else {
       (place.column, place.row)
     }
 
-    at == line.at
-      and (line.whole == crossing or line.whole == @crossing(line.axis).whole_of(crossing))
+    at == sum.at and (sum.whole == crossing or sum.whole == @crossing(sum.axis).whole_of(crossing))
   })
 }
 
@@ -196,10 +195,10 @@ pub fn Sheet.name_of(self, place: Place) -> Text {
 }
 
 // Such as "the Manitoba row", or "the Mining column within Atlantic".
-pub fn Sheet.describe(self, line: Line) -> Text {
-  name = "the {@label(line.axis, line.at)} {line.axis.name}"
-  if @is_within_subtotal(line) {
-    "{name} within {@label(line.axis.other(), line.whole)}"
+pub fn Sheet.describe(self, sum: Sum) -> Text {
+  name = "the {@label(sum.axis, sum.at)} {sum.axis.name}"
+  if @is_within_subtotal(sum) {
+    "{name} within {@label(sum.axis.other(), sum.whole)}"
   } else {
     name
   }

@@ -43,10 +43,10 @@ fn Network.way_round(self, closed: Size, source: Node, sink: Node) -> List<Step>
   if search.found is none { none } else { search.route(@pipes) }
 }
 
-// There's a cut on each side of the bottleneck, and the one with fewer lines is easier to follow.
+// There's a cut on each side of the bottleneck, and the one with fewer sums is easier to follow.
 fn Network.cut_between(self, sheet: Sheet, closed: Size, source: Node, sink: Node) -> Argument {
   near = @search(source, :downstream, closed, _ => false)
   far = @search(sink, :upstream, closed, _ => false)
   smaller = if near.reached.size < far.reached.size { near } else { far }
-  smaller.argument(sheet, @lines)
+  smaller.argument(sheet, @sums)
 }

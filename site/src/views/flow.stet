@@ -4,7 +4,7 @@ import ../rules/audit { Audit }
 import ../rules/cover { Grade }
 import ../rules/diagram { Diagram, Link, diagram_of }
 import ../rules/extremes { Extremes }
-import ../rules/sheet { Line, Place, Sheet }
+import ../rules/sheet { Place, Sheet, Sum }
 import ./reasons { kinds_of_total, most_subtotals_unfolded }
 
 const width = 560
@@ -20,7 +20,7 @@ const longest_column_name = 17
 // A sum within a subtotal has a second line of text, which names that.
 fn height_of(diagram: Diagram, sheet: Sheet) -> Int {
   count = max(diagram.rows.size, diagram.columns.size)
-  least = if (diagram.rows + diagram.columns).any(line => sheet.is_within_subtotal(line)) {
+  least = if (diagram.rows + diagram.columns).any(sum => sheet.is_within_subtotal(sum)) {
     38
   } else {
     26
@@ -31,10 +31,10 @@ fn height_of(diagram: Diagram, sheet: Sheet) -> Int {
 
 data Point { x: Int, y: Int }
 
-fn point_of(diagram: Diagram, height: Int, line: Line) -> Point {
-  side = if line.axis == :row { diagram.rows[..] } else { diagram.columns[..] }
-  x = if line.axis == :row { rows_x } else { columns_x }
-  position = side.find(line) else panic("the diagram has the lines of all its links")
+fn point_of(diagram: Diagram, height: Int, sum: Sum) -> Point {
+  side = if sum.axis == :row { diagram.rows[..] } else { diagram.columns[..] }
+  x = if sum.axis == :row { rows_x } else { columns_x }
+  position = side.find(sum) else panic("the diagram has the sums of all its links")
   Point { x, y: height * (2 * position + 1) / (2 * side.size) }
 }
 
@@ -74,8 +74,8 @@ pub view FlowNetwork(audit: Audit, cover: Set<Place>, extremes: Extremes) {
           <title>"{audit.sheet.name_of(link.place)}: {bounds.text()}"</title>
         </path>
       }
-      for line in @diagram.rows + @diagram.columns key line {
-        <Junction sheet={audit.sheet} line={line} point={point_of(@diagram, @height, line)}/>
+      for sum in @diagram.rows + @diagram.columns key sum {
+        <Junction sheet={audit.sheet} sum={sum} point={point_of(@diagram, @height, sum)}/>
       }
       chosen = @diagram.links.first_where(link => link.place == extremes.place)
       if chosen.map(link => curve_of(@diagram, @height, link).middle()) is some(middle) {
@@ -92,19 +92,19 @@ pub view FlowNetwork(audit: Audit, cover: Set<Place>, extremes: Extremes) {
   }
 }
 
-view Junction(sheet: Sheet, line: Line, point: Point) {
-  live is_row = line.axis == :row
-  live name = sheet.label(line.axis, line.at)
-  live within = "within {sheet.label(line.axis.other(), line.whole)}"
+view Junction(sheet: Sheet, sum: Sum, point: Point) {
+  live is_row = sum.axis == :row
+  live name = sheet.label(sum.axis, sum.at)
+  live within = "within {sheet.label(sum.axis.other(), sum.whole)}"
   live longest: Size = if @is_row { longest_row_name } else { longest_column_name }
   live x = if @is_row { point.x - 13 } else { point.x + 13 }
 
   <g class="junction" class.row-junction={@is_row}>
     <title>
-      {if sheet.is_within_subtotal(line) { "{@name} {@within}" } else { @name }}
+      {if sheet.is_within_subtotal(sum) { "{@name} {@within}" } else { @name }}
     </title>
     <circle cx={point.x} cy={point.y} r="6"/>
-    if sheet.is_within_subtotal(line) {
+    if sheet.is_within_subtotal(sum) {
       <text x={@x} y={point.y - 7}>{shortened(@name, @longest)}</text>
       <text class="within" x={@x} y={point.y + 8}>{shortened(@within, @longest + 5)}</text>
     } else {

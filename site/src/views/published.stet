@@ -4,7 +4,7 @@ import extra/data_table/cells
 import ../rules/audit { Audit }
 import ../rules/bounds { Tightness }
 import ../rules/cover { Grade, count_graded }
-import ../rules/sheet { Line, Place, Sheet }
+import ../rules/sheet { Place, Sheet, Sum }
 import ./cross_table { CrossTable }
 
 const rows_in_a_page = 10
@@ -16,7 +16,7 @@ pub view PublishedTable(
   selected: Place,
   added: [Place],
   cover: Set<Place>,
-  marked: [Line],
+  marked: [Sum],
   on.select: Place,
 ) {
   fn move_selection(event: KeyEvent) {

@@ -51,7 +51,8 @@ fn conclusion(reason: Reason, others: Str) -> Text {
   lead = "That's this blank {word} {others}"
   if reason.others_least == 0 { return "{lead}, which can't be negative." }
   least = reason.others_least.with_commas()
-  worked = "{with_minus_sign(reason.ledger.sum)} {sign} {least} = {reason.bound.with_commas()}"
+  worked =
+    "{with_minus_sign(reason.ledger.remainder)} {sign} {least} = {reason.bound.with_commas()}"
   "{lead}, which must come to at least {least}, since no blank is 0. So it's {reason.limit.words} {worked}."
 }
 
@@ -77,7 +78,7 @@ pub view LedgerSum(sheet: Sheet, ledger: Ledger) {
     <li class="sum">
       <span class="sign">"="</span>
       <span>"What's left"</span>
-      <b>{with_minus_sign(ledger.sum)}</b>
+      <b>{with_minus_sign(ledger.remainder)}</b>
     </li>
   </ul>
 }
@@ -85,8 +86,8 @@ pub view LedgerSum(sheet: Sheet, ledger: Ledger) {
 // To check a sum by hand, one has to know which of its line's cells it leaves out.
 pub view SubtotalsUsed(sheet: Sheet, term: Term) {
   live names = term.subtotals.map(at => {
-    count = sheet.at(term.line.place(at))?.with_commas() else "blank"
-    "{sheet.label(term.line.axis.other(), at)} ({count})"
+    count = sheet.at(term.sum.place(at))?.with_commas() else "blank"
+    "{sheet.label(term.sum.axis.other(), at)} ({count})"
   })
 
   if @names.size > most_subtotals_unfolded {
@@ -107,17 +108,17 @@ pub fn kinds_of_total(sheet: Sheet) -> Str {
 }
 
 pub fn kind_of_total(sheet: Sheet, term: Term) -> Str {
-  if sheet.is_within_subtotal(term.line) { "subtotal" } else { "total" }
+  if sheet.is_within_subtotal(term.sum) { "subtotal" } else { "total" }
 }
 
 fn explain(sheet: Sheet, term: Term) -> (Text, Text) {
-  line = sheet.describe(term.line)
+  name = sheet.describe(term.sum)
   total = term.total
     else return (
-      "The blank {kind_of_total(sheet, term)} of {line}, less any other blanks in it",
+      "The blank {kind_of_total(sheet, term)} of {name}, less any other blanks in it",
       "its published cells",
     )
-  ("Blanks in {line}", "{total.with_commas()} − {(total - term.amount).with_commas()} published")
+  ("Blanks in {name}", "{total.with_commas()} − {(total - term.amount).with_commas()} published")
 }
 
 fn with_minus_sign(number: Int) -> Text { number.with_commas().replace("-", "−") }

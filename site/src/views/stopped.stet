@@ -7,8 +7,8 @@ import ./reasons { LedgerSum, SubtotalsUsed, kind_of_total, name_blanks }
 
 pub view StoppedTable(contradiction: Contradiction) {
   live sheet = contradiction.sheet
-  live lines = ledger_of(@sheet, contradiction.argument).lines()
-  live first_total = @lines.first().map(line => line.total())
+  live sums = ledger_of(@sheet, contradiction.argument).sums()
+  live first_total = @sums.first().map(sum => sum.total())
 
   <CrossTable
     id="published-table"
@@ -19,7 +19,7 @@ pub view StoppedTable(contradiction: Contradiction) {
     view entry(place) {
       <span
         class="cell"
-        class.marked={@sheet.is_on_any(place, @lines)}
+        class.marked={@sheet.is_on_any(place, @sums)}
         class.target={@first_total == place}
       >
         {@sheet.at(place)?.with_commas() else "x"}
@@ -51,12 +51,12 @@ pub view Conflict(contradiction: Contradiction) {
   </section>
 }
 
-// A line that's wrong all by itself needs no ledger.
+// A sum that's wrong all by itself needs no ledger.
 fn lone_fault(sheet: Sheet, ledger: Ledger) -> Text? {
   [term] = ledger.terms else return none
   total = try term.total
   parts = (total - term.amount).with_commas()
-  "The published cells in {sheet.describe(term.line)} add up to {parts}, but its {kind_of_total(sheet, term)} is {total.with_commas()}."
+  "The published cells in {sheet.describe(term.sum)} add up to {parts}, but its {kind_of_total(sheet, term)} is {total.with_commas()}."
 }
 
 fn shared_fault(sheet: Sheet, ledger: Ledger) -> Text {
@@ -71,5 +71,5 @@ fn shortfall(sheet: Sheet, ledger: Ledger) -> Text {
   names = name_blanks(sheet, ledger.survivors)
   if ledger.survivors.size == 1 { return "That leaves nothing for {names}, but no blank is 0." }
   least = ledger.survivors.size.with_commas()
-  "With no blank of 0, {names} come to at least {least}, so they can't add up to {ledger.sum.with_commas()}."
+  "With no blank of 0, {names} come to at least {least}, so they can't add up to {ledger.remainder.with_commas()}."
 }

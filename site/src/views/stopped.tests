@@ -12,6 +12,7 @@ test "totals that can't be met stop the analysis, and nothing is left of the las
   // Sawmills and Shipyards leave 16 and 11 for the four blanks that two rows leave 17 and 13 for.
   expect shown(tab, ".ledger :is(.sign, b)") == "+ 16 + 11 − 17 − 13 = −3"
   expect tab.count(css(".marked")) == 2 * 5 + 2 * 6 - 2 * 2
+  expect tab.has_text(css(".published header"), "The lines that disagree are marked.")
 }
 
 test "a line that doesn't add up is named" {

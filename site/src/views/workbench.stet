@@ -4,7 +4,7 @@ import ../rules/audit { Analysis }
 import ../rules/extremes { Extremes }
 import ../rules/findings { findings_of }
 import ../rules/ledger { reasons_for }
-import ../rules/sheet { Line, Place, Sheet }
+import ../rules/sheet { Place, Sheet, Sum }
 import ./blank_list { BlankList }
 import ./draft_header { DraftHeader }
 import ./inspector { Evidence, Inspector }
@@ -23,7 +23,7 @@ pub view Workbench(sheet: Sheet, analysis: Analysis?) {
   live findings = @audit.map(found => findings_of(found, desk.cover))
   live selected = desk.chosen else @findings?.first()?.place else Place { row: 0, column: 0 }
   live extremes = @audit?.extremes(@selected)
-  live marked = lines_in_evidence(@evidence, @extremes)
+  live marked = sums_in_evidence(@evidence, @extremes)
   live hint = if @contradiction is none {
     "Each x is shown as its possible range. Click one to see why."
   } else {
@@ -87,9 +87,9 @@ pub view Workbench(sheet: Sheet, analysis: Analysis?) {
 }
 
 // While the arithmetic is showing, the table marks the rows and columns that it uses.
-fn lines_in_evidence(evidence: Evidence, extremes: Extremes?) -> List<Line> {
+fn sums_in_evidence(evidence: Evidence, extremes: Extremes?) -> List<Sum> {
   if evidence == :reasons and extremes is some(found) {
-    reasons_for(found).flat_map(reason => reason.ledger.lines())
+    reasons_for(found).flat_map(reason => reason.ledger.sums())
   } else {
     []
   }
