@@ -29,8 +29,8 @@
 }
 
 @media (prefers-reduced-motion: no-preference) {
-  .drift-to_column { animation: drift 0.7s linear 8 }
-  .drift-to_row { animation: drift 0.7s linear 8 reverse }
+  .drift-forward { animation: drift 0.7s linear 8 }
+  .drift-backward { animation: drift 0.7s linear 8 reverse }
 }
 
 @keyframes drift { to { stroke-dashoffset: -14 } }

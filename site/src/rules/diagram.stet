@@ -8,8 +8,8 @@ const most_links = 30
 const untangling_rounds = 6
 
 // Which way flow is sent through a blank, as the selected one goes from its smallest to its
-// largest. It's `to_column` if that's from a link's `start` to its `end`.
-pub type Drift = still | to_column | to_row
+// largest. It's `forward` if that's from a link's `start` to its `end`.
+pub type Drift = still | forward | backward
 
 // A link runs from a row to a column, unless its blank is a subtotal, which joins two sums on the
 // same side.
@@ -76,7 +76,7 @@ fn link_at(extremes: Extremes, place: Place) -> Link {
     place,
     start,
     end,
-    drift: if (change > 0) == (start == from) { :to_column } else { :to_row },
+    drift: if (change > 0) == (start == from) { :forward } else { :backward },
   }
 }
 

@@ -9,7 +9,7 @@ fn around_corner(rows: List<List<Int>>) -> Diagram {
 test "flow goes round a square, and a blank that isn't linked to it is left out" {
   diagram = around_corner([[x, x, 1, 6], [x, x, 1, 6], [1, 1, x, 6], [6, 6, 6, 18]])
   expect diagram.links.map(link => link.place) == [at(0, 0), at(0, 1), at(1, 0), at(1, 1)]
-  expect diagram.links.map(link => link.drift) == [:to_column, :to_row, :to_row, :to_column]
+  expect diagram.links.map(link => link.drift) == [:forward, :backward, :backward, :forward]
 }
 
 test "a large network is cut short, but keeps the selected blank" {
@@ -28,8 +28,8 @@ test "with subtotals, each link joins two sums that have its blank, and flow tha
     for link in diagram.links {
       expect [link.start, link.end].all(sum => audit.sheet.cells_of(sum).has(link.place))
       moved = (extremes.highest.at(link.place) - extremes.lowest.at(link.place)).abs()
-      gains[link.end] += if link.drift == :to_column { moved } else { -moved }
-      gains[link.start] -= if link.drift == :to_column { moved } else { -moved }
+      gains[link.end] += if link.drift == :forward { moved } else { -moved }
+      gains[link.start] -= if link.drift == :forward { moved } else { -moved }
     }
 
     expect diagram.links[0].place == place and gains.all((_, gain) => gain == 0)

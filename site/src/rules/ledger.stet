@@ -39,25 +39,26 @@ pub fn ledger_of(sheet: Sheet, found: Argument) -> Ledger {
 
 pub fn Ledger.sums(self) -> List<Sum> { @terms.map(term => term.sum) }
 
-pub table Limit | words: Str {
-  exactly       | "exactly"
-  at_least      | "at least"
-  at_most       | "at most"
+// How a blank stands to one of its bounds.
+pub table Relation | words: Str {
+  exactly          | "exactly"
+  at_least         | "at least"
+  at_most          | "at most"
 }
 
 // The other blanks in the sum hold at least `others_least`, which takes it to the `bound`.
-pub data Reason { key limit: Limit, ledger: Ledger, others_least: Int, bound: Int }
+pub data Reason { key relation: Relation, ledger: Ledger, others_least: Int, bound: Int }
 
-fn reason_from(sheet: Sheet, limit: Limit, argument: Argument) -> Reason {
+fn reason_from(sheet: Sheet, relation: Relation, argument: Argument) -> Reason {
   ledger = ledger_of(sheet, argument)
   others_least = (ledger.survivors.size - 1) * sheet.least_blank()
-  bound = if limit == :at_least {
+  bound = if relation == :at_least {
     ledger.remainder + others_least
   } else {
     ledger.remainder - others_least
   }
 
-  Reason { limit, ledger, others_least, bound }
+  Reason { relation, ledger, others_least, bound }
 }
 
 // The sums behind a blank's bounds. The floor that every blank has needs none, and nor does the
@@ -74,5 +75,5 @@ pub fn reasons_for(extremes: Extremes) -> List<Reason> {
 
   // A sum that leaves only this blank settles both bounds at once.
   settling = reasons.first_where(reason => reason.ledger.survivors.size == 1) else return reasons
-  [Reason { ..settling, limit: :exactly }]
+  [Reason { ..settling, relation: :exactly }]
 }

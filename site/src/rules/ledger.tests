@@ -13,15 +13,15 @@ test "each reason adds up to its bound, and is true of both completed tables" (s
     for reason in reasons_for(extremes) {
       ledger = reason.ledger
       expect adds_up(ledger) and ledger.survivors.has(place)
-      if reason.limit != :at_most { expect reason.bound == bounds.low }
-      if reason.limit != :at_least { expect bounds.high == reason.bound }
+      if reason.relation != :at_most { expect reason.bound == bounds.low }
+      if reason.relation != :at_least { expect bounds.high == reason.bound }
       expect reason.others_least == (reason.bound - ledger.remainder).abs()
       expect audit.sheet.rules_out_zero or reason.bound == ledger.remainder
 
       for filling in [copy extremes.lowest, copy extremes.highest] {
         others = ledger.survivors.filter(other => other != place).sum(other => filling.at(other))
         expect filling.at(place)
-          == ledger.remainder + if reason.limit == :at_least { others } else { -others }
+          == ledger.remainder + if reason.relation == :at_least { others } else { -others }
       }
     }
   }

@@ -126,10 +126,10 @@ pub fn Network.filling(self, sheet: Sheet) -> Filling {
 
 // A search goes downstream to find where more could be sent, or upstream for where it could come
 // from.
-type Heading = downstream | upstream
+type Course = downstream | upstream
 
 // `came_by` has the pipe by which each node was reached.
-type Search { heading: Heading, reached: List<Node>, came_by: List<Size?>, found: Node? }
+type Search { course: Course, reached: List<Node>, came_by: List<Size?>, found: Node? }
 
 // Flow can go along a pipe without limit, and against it by undoing what the pipe carries.
 type Step { pipe: Size, is_along: Bool }
@@ -138,7 +138,7 @@ type Step { pipe: Size, is_along: Bool }
 fn Network.search(
   self,
   start: Node,
-  heading: Heading,
+  course: Course,
   closed: Size?,
   is_goal: fn(Node) -> Bool,
 ) -> Search {
@@ -149,16 +149,16 @@ fn Network.search(
       pipe = @pipes[index]
       next = if pipe.from == node { pipe.to } else { pipe.from }
       if next == start or came_by[next] is not none or closed == index { continue }
-      is_along = (pipe.from == node) == (heading == :downstream)
+      is_along = (pipe.from == node) == (course == :downstream)
       if not is_along and @flows[index] == 0 { continue }
 
       came_by[next] = index
       reached.push(next)
-      if is_goal(next) { return Search { heading, reached, came_by, found: next } }
+      if is_goal(next) { return Search { course, reached, came_by, found: next } }
     }
   }
 
-  Search { heading, reached, came_by, found: none }
+  Search { course, reached, came_by, found: none }
 }
 
 // The steps to the node that a downstream search found, last first.
@@ -178,7 +178,7 @@ fn Search.route(self, pipes: [Pipe]) -> List<Step> {
 fn Search.argument(self, sheet: Sheet, sums: [Sum]) -> Argument {
   terms = @reached.map(node => {
     outward = direction(sheet, sums[node])
-    (sums[node], Sign(if @heading == :upstream { outward } else { -outward }))
+    (sums[node], Sign(if @course == :upstream { outward } else { -outward }))
   })
 
   Argument.of(sheet, terms)

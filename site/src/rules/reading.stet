@@ -5,7 +5,7 @@ import ./labels { stand_in_name }
 import ./marks { codes_above, codes_in, dots_in }
 import ./outline { Outline }
 import ./sheet { Axis, Count, Sheet }
-import ./wording {
+import ./spelling {
   is_blank_mark, is_entry, looks_like_total, names_the_whole, read_count, says_subtotal, says_total,
 }
 

@@ -13,7 +13,7 @@ const columns_x = 420
 const middle_x = (rows_x + columns_x) / 2
 const widest_arc = 150
 
-// These are in characters. The whole name is in a tooltip.
+// A name with more characters than this is cut short, and is whole in its tooltip.
 const longest_row_name = 26
 const longest_column_name = 17
 
@@ -105,15 +105,16 @@ view Junction(sheet: Sheet, sum: Sum, point: Point) {
     </title>
     <circle cx={point.x} cy={point.y} r="6"/>
     if sheet.is_within_subtotal(sum) {
-      <text x={@x} y={point.y - 7}>{shortened(@name, @longest)}</text>
-      <text class="within" x={@x} y={point.y + 8}>{shortened(@within, @longest + 5)}</text>
+      <text x={@x} y={point.y - 7}>{cut_to_fit(@name, @longest)}</text>
+      <text class="within" x={@x} y={point.y + 8}>{cut_to_fit(@within, @longest + 5)}</text>
     } else {
-      <text x={@x} y={point.y}>{shortened(@name, @longest)}</text>
+      <text x={@x} y={point.y}>{cut_to_fit(@name, @longest)}</text>
     }
   </g>
 }
 
-fn shortened(name: Str, longest: Size) -> Text {
+// The cut counts bytes, so a name with accents keeps a letter fewer for each.
+fn cut_to_fit(name: Str, longest: Size) -> Text {
   if name.char_count() <= longest { name } else { "{name.first_bytes(longest - 1)}…" }
 }
 

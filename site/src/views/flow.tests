@@ -16,7 +16,7 @@ test "the network joins each blank's row to its column, and shows the loop that 
 
   tab.click(cell(1, 3))
   expect shown(tab, ".pipe-label") == "0–2"
-  expect tab.count(css(".drift-to_column")) == 2 and tab.count(css(".drift-to_row")) == 2
+  expect tab.count(css(".drift-forward")) == 2 and tab.count(css(".drift-backward")) == 2
 
   open_example(tab, "Blanks that hold")
   expect shown(tab, ".junction text")

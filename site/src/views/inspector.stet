@@ -50,13 +50,13 @@ pub view Inspector(
         view label(choice) { {choice.label} }
       </tabs.Tabs>
       <tabs.Panel id="evidence">
-        if audit is some(whole) and extremes is some(found) {
+        if audit is some(audited) and extremes is some(found) {
           match @evidence {
             :tables => <CompletedTables extremes={found}/>
             :reasons => <Reasons extremes={found}/>
             :network => <FlowNetwork
               key="{place.row}-{place.column}"
-              audit={whole}
+              audit={audited}
               cover={cover}
               extremes={found}
             />

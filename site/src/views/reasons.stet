@@ -10,7 +10,7 @@ pub view Reasons(extremes: Extremes) {
   live reasons = reasons_for(extremes)
 
   <div class="reasons">
-    if @reasons.all(reason => reason.limit == :at_most) {
+    if @reasons.all(reason => reason.relation == :at_most) {
       <article>
         <h3>"Why it's at least {extremes.sheet.least_blank()}"</h3>
         <p>
@@ -25,7 +25,7 @@ pub view Reasons(extremes: Extremes) {
     for reason in @reasons {
       others = reason.ledger.survivors.filter(place => place != extremes.place)
       <article>
-        <h3>"Why it's {reason.limit.words} {reason.bound.with_commas()}"</h3>
+        <h3>"Why it's {reason.relation.words} {reason.bound.with_commas()}"</h3>
         <LedgerSum sheet={extremes.sheet} ledger={reason.ledger}/>
         <p>{conclusion(reason, name_blanks(extremes.sheet, others))}</p>
       </article>
@@ -42,7 +42,7 @@ pub view Reasons(extremes: Extremes) {
 }
 
 fn conclusion(reason: Reason, others: Str) -> Text {
-  (word, sign) = match reason.limit {
+  (word, sign) = match reason.relation {
     :exactly => return "This is the only blank that's left in that sum."
     :at_least => ("minus", "+")
     :at_most => ("plus", "−")
@@ -53,7 +53,7 @@ fn conclusion(reason: Reason, others: Str) -> Text {
   least = reason.others_least.with_commas()
   worked =
     "{with_minus_sign(reason.ledger.remainder)} {sign} {least} = {reason.bound.with_commas()}"
-  "{lead}, which must come to at least {least}, since no blank is 0. So it's {reason.limit.words} {worked}."
+  "{lead}, which must come to at least {least}, since no blank is 0. So it's {reason.relation.words} {worked}."
 }
 
 pub fn name_blanks(sheet: Sheet, places: [Place]) -> Text {

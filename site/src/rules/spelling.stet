@@ -55,7 +55,7 @@ fn suggests_total(name: Str) -> Bool {
 pub fn looks_like_total(name: Str) -> Bool { says_total(name) or suggests_total(name) }
 
 // "All provinces" isn't here, since it may leave out the territories.
-const wholes: List<Text> = [
+const names_for_the_whole: List<Text> = [
   "canada", "sum", "all", "all industries", "all sectors", "all businesses", "all sizes",
   "all regions", "all provinces and territories", "ensemble", "ensemble du canada",
   "ensemble des industries", "toutes industries", "toutes les industries",
@@ -73,5 +73,7 @@ pub fn names_the_whole(name: Str) -> Bool {
   if name.is_empty() { return false }
   rest = words_of(name)
     .filter(word => not is_total_word(word) and word is not "grand" | "général" | "overall")
-  looks_like_total(name) and not has_code(name) and (rest.is_empty() or wholes.has(rest.join(" ")))
+  looks_like_total(name)
+    and not has_code(name)
+    and (rest.is_empty() or names_for_the_whole.has(rest.join(" ")))
 }
