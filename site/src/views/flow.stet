@@ -4,8 +4,9 @@ import ../rules/audit { Audit }
 import ../rules/cover { Grade }
 import ../rules/diagram { Diagram, Link, diagram_of }
 import ../rules/extremes { Extremes }
+import ../rules/phrases { kinds_of_total }
 import ../rules/sheet { Place, Sheet, Sum }
-import ./reasons { kinds_of_total, most_subtotals_unfolded }
+import ./subtotals_used { SubtotalsInDiagram }
 
 const width = 560
 const rows_x = 190
@@ -55,7 +56,6 @@ fn Curve.middle(self) -> Point {
 pub view FlowNetwork(audit: Audit, cover: Set<Place>, extremes: Extremes) {
   live diagram = diagram_of(extremes)
   live height = height_of(@diagram, audit.sheet)
-  live subtotals = @diagram.subtotals(audit.sheet)
 
   <figure class="network">
     <svg viewBox="0 0 {width} {@height}" role="img" aria-label="The flow network">
@@ -84,12 +84,7 @@ pub view FlowNetwork(audit: Audit, cover: Set<Place>, extremes: Extremes) {
     </svg>
     <figcaption>{caption(extremes, @diagram)}</figcaption>
   </figure>
-  if not @subtotals.is_empty() {
-    <details class="subtotals-used" open={@subtotals.size <= most_subtotals_unfolded}>
-      <summary>"These sums use {@subtotals.size.with_noun("subtotal", "subtotals")}."</summary>
-      {@subtotals.join(", ")}
-    </details>
-  }
+  <SubtotalsInDiagram sheet={audit.sheet} diagram={@diagram}/>
 }
 
 view Junction(sheet: Sheet, sum: Sum, point: Point) {

@@ -3,6 +3,7 @@ import icons { Icon }
 import page
 import ../desk
 import ../rules/extremes { Extremes }
+import ../rules/phrases { name_each }
 import ../rules/repair { suggest_repair }
 import ../rules/sheet { Place, Sheet }
 import ./scrolling { put_back }
@@ -59,7 +60,7 @@ view Suggestion(extremes: Extremes) {
   }
 
   repair = @suggested else return
-  names = repair.places.map(place => "“{extremes.sheet.name_of(place)}”").join(" and ")
+  names = name_each(extremes.sheet, repair.places)
 
   <div class="remedy suggestion">
     <Icon name={icons.lightbulb}/>

@@ -1,9 +1,11 @@
 // What's shown for a table whose totals can't be met. There are no bounds, only the reason.
 import ../rules/audit { Contradiction }
 import ../rules/ledger { Ledger, ledger_of }
+import ../rules/phrases { kind_of_total, name_blanks }
 import ../rules/sheet { Sheet }
 import ./cross_table { CrossTable }
-import ./reasons { LedgerSum, SubtotalsUsed, kind_of_total, name_blanks }
+import ./subtotals_used { SubtotalsInTerm }
+import ./worked_ledger { WorkedLedger }
 
 pub view StoppedTable(contradiction: Contradiction) {
   live sheet = contradiction.sheet
@@ -35,13 +37,13 @@ pub view Conflict(contradiction: Contradiction) {
   <section class="conflict">
     <h2>"Where it goes wrong"</h2>
     if contradiction.needs_a_zero {
-      <LedgerSum sheet={@sheet} ledger={@ledger}/>
+      <WorkedLedger sheet={@sheet} ledger={@ledger}/>
       <p>{shortfall(@sheet, @ledger)}</p>
     } else if lone_fault(@sheet, @ledger) is some(fault) {
       <p>{fault}</p>
-      <SubtotalsUsed sheet={@sheet} term={@ledger.terms[0]}/>
+      <SubtotalsInTerm sheet={@sheet} term={@ledger.terms[0]}/>
     } else {
-      <LedgerSum sheet={@sheet} ledger={@ledger}/>
+      <WorkedLedger sheet={@sheet} ledger={@ledger}/>
       <p>{shared_fault(@sheet, @ledger)}</p>
     }
     <p class="muted">
@@ -56,7 +58,7 @@ fn lone_fault(sheet: Sheet, ledger: Ledger) -> Text? {
   [term] = ledger.terms else return none
   total = try term.total
   parts = (total - term.amount).with_commas()
-  "The published cells in {sheet.describe(term.sum)} add up to {parts}, but its {kind_of_total(sheet, term)} is {total.with_commas()}."
+  "The published cells in {sheet.describe(term.sum)} add up to {parts}, but its {kind_of_total(sheet, term.sum)} is {total.with_commas()}."
 }
 
 fn shared_fault(sheet: Sheet, ledger: Ledger) -> Text {

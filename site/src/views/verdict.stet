@@ -1,10 +1,10 @@
 // The answer to the page's question, and how far it can be trusted.
 import icons { Icon }
 import ../rules/audit { Audit, Contradiction }
+import ../rules/phrases { most_blanks_named, name_blanks }
 import ../rules/sheet { Place, Sheet }
 import ../rules/unread_codes { code_warning }
 import ../rules/verdict { cover_warning, headline, standing_of }
-import ./reasons { most_blanks_named, name_blanks }
 
 // The analyst's own copy of the table lacks the `added` blanks, and any edits.
 pub view Verdict(
