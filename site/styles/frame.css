@@ -5,6 +5,8 @@ html, body { background: var(--paper) }
 .page :is(h1, h2, h3, p) { margin: 0 }
 .page h2 { font-family: var(--font-heading) }
 
+[role="tooltip"] { overflow-wrap: anywhere }
+
 .masthead { display: flex; flex-wrap: wrap; align-items: center; gap: 0.75rem 0.9rem; margin-bottom: 1rem }
 .masthead hgroup { flex: 1 1 14rem }
 .masthead h1 { font-size: 1.75rem; line-height: 1.1 }
@@ -21,27 +23,6 @@ html, body { background: var(--paper) }
   color: var(--paper);
   font: italic 700 2.1rem/1 var(--font-heading);
 }
-
-.verdict {
-  --tone: var(--success);
-  display: flex;
-  flex-wrap: wrap;
-  align-items: center;
-  gap: 0.4rem 0.9rem;
-  padding: 0.75rem 1.1rem;
-  border: 1px solid color-mix(in srgb, var(--tone) 35%, transparent);
-  border-radius: var(--radius);
-  background: color-mix(in srgb, var(--tone) 8%, var(--card));
-}
-.verdict-failed { --tone: var(--destructive) }
-.verdict-doubtful { --tone: var(--warning) }
-.verdict-stopped, .verdict-working { --tone: var(--foreground) }
-.verdict > svg { flex: none; width: 2.1rem; height: 2.1rem; color: var(--tone) }
-.verdict > div { flex: 1 1 14rem }
-.verdict .warning { display: block; margin-top: 0.4rem; overflow-wrap: anywhere }
-.verdict details { padding: 0; border: 0 }
-.verdict summary { width: fit-content; padding-block: 0.3rem }
-.verdict h2 { color: var(--tone); font-size: 1.4rem; line-height: 1.25 }
 
 .workbench { display: grid; grid-template-columns: minmax(0, 1fr); gap: 1rem; align-items: start }
 .workbench > section {

@@ -37,8 +37,6 @@
   .cross-table th .name { display: block; min-width: min(var(--letters) * 0.2em, 13em) }
 }
 
-[role="tooltip"] { overflow-wrap: anywhere }
-
 /* A narrow screen has no room for the totals to stay in view as well as the names. */
 @media screen and (min-width: 64rem) {
   .cross-table { max-height: max(100vh - 17.5rem, 30rem) }
@@ -51,53 +49,10 @@
 .cell { display: block; width: 100%; padding: 0.3rem 0.55rem; border-radius: 5px; text-align: end; white-space: nowrap }
 .cell.blank { background: var(--shade); color: var(--on-shade); font-weight: 600 }
 
-.legend { display: flex; flex-wrap: wrap; gap: 0.5rem 0.9rem; margin: 0; padding: 0; list-style: none }
-.legend li { display: flex; align-items: center; gap: 0.5rem; margin: 0; font-size: 0.8125rem; line-height: 1.2 }
-.legend small { display: block; color: var(--muted-foreground) }
-
-.swatch {
-  min-width: 1.9rem;
-  padding: 0.4rem 0.5rem;
-  border-radius: 5px;
-  background: var(--shade);
-  color: var(--on-shade);
-  font-weight: 600;
-  text-align: center;
-}
-
 button.cell { position: relative; min-height: 0; cursor: pointer; scroll-margin: 3rem 1rem 1rem 12rem }
 button.cell:hover { box-shadow: inset 0 0 0 1px var(--input) }
 button.cell[aria-pressed="true"] { outline: 2px solid var(--foreground); outline-offset: 0; box-shadow: inset 0 0 0 1px var(--card) }
-:is(button.cell, .swatch) svg { display: inline; width: 0.95em; height: 0.95em; margin-inline-end: 0.4em; vertical-align: -0.12em }
 .cross-table td:has(.marked) { box-shadow: inset 0 0 0 100px light-dark(#3d7fd124, #6aa7f030) }
-
-/* A dot marks each blank that was added here, and the verdict's note about them. */
-.cell.added::before, .added-note::before { content: ""; display: inline-block; width: 6px; height: 6px; border-radius: 50%; background: currentColor }
-.cell.added::before { position: absolute; top: 4px; left: 4px }
-.added-note { font-weight: 600 }
-.added-note::before { margin: 0 0.4rem 2px 0 }
-
-.blank-list td { height: auto; padding-block: 0.3rem }
-
-/* At this width the list's rows become cards. Each gets two lines: its row and its status, and then
-   its column and its bounds. */
-@media screen and (max-width: 48rem) {
-  .blank-list tbody tr:has([data-label]) {
-    display: grid;
-    grid-template: "row status status" "column smallest largest" / minmax(0, 1fr) auto auto;
-    gap: 0.1rem 0;
-    align-items: baseline;
-    padding-block: 0.4rem;
-  }
-  .blank-list tr:has([data-label]) td { min-width: 0; margin: 0; padding: 0 }
-  .blank-list tr:has([data-label]) td::before { content: none }
-  .blank-list td[data-label="Row"] { grid-area: row }
-  .blank-list td[data-label="Column"] { grid-area: column; color: var(--muted-foreground); font-size: 0.8125rem }
-  .blank-list td[data-label="Status"] { grid-area: status; justify-self: end }
-  .blank-list td[data-label="Smallest"] { grid-area: smallest; justify-self: end }
-  .blank-list td[data-label="Smallest"]::after { content: "\a0to\a0" / "" }
-  .blank-list td[data-label="Largest"] { grid-area: largest }
-}
 
 @media (max-width: 34rem) {
   .cross-table, .cross-table th { font-size: 0.75rem }
