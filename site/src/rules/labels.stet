@@ -1,10 +1,22 @@
-// What the page calls each row and column.
+// What each row and column is called. A line goes by three things:
+//
+// - Its name is what was pasted, dots and all, as in ".Small". That says what it's a part of, so
+//   Edit and Copy write it.
+// - Its heading is that without the dots, as in "Small". Tables show it.
+// - Its label is its heading, with its subtotal's if that's needed to tell it from another part, as
+//   in "Small (West)". Sentences, the network, the list and the download use it.
 import ./marks { without_dots }
 import ./outline { Outline }
 import ./sheet { Axis }
 
-pub fn stand_in_name(axis: Axis, at: Int) -> Text {
+fn stand_in_name(axis: Axis, at: Int) -> Text {
   if axis == :row { "Row {at + 1}" } else { "Column {at + 1}" }
+}
+
+// A line that's pasted with no name is given one as it's read, so that it keeps it when the totals
+// move, and in Edit and Copy. A name of only dots has to stay as it is, so its heading gets one.
+pub fn or_stand_in(text: Str, axis: Axis, at: Int) -> Text {
+  if text.is_empty() { stand_in_name(axis, at) } else { text }
 }
 
 spec fn has_no_dots(name: Str) -> Bool { not name.starts_with(".") and not name.starts_with("…") }
@@ -29,16 +41,13 @@ pub spec fn keeps_plain_names(labels: [Text], names: [Text], axis: Axis) -> Bool
   }
 }
 
-// A line's name as it's shown in the table.
 pub fn heading(names: [Text], axis: Axis, at: Size) -> Text {
   claim if has_no_dots(names[at]) { result == own_name(names, axis, at) }
 
-  name = without_dots(names[at])
-  if name.is_empty() { stand_in_name(axis, at) } else { name }
+  or_stand_in(without_dots(names[at]), axis, at)
 }
 
-// Away from the table, a part whose name is repeated needs its subtotal's too, as in "Small
-// (West)".
+// A part whose heading is repeated gets its subtotal's too, and so on up while those are repeated.
 pub fn labels_for(names: [Text], outline: Outline, axis: Axis) -> List<Text> {
   claim result.size == names.size and keeps_plain_names(result, names, axis)
 

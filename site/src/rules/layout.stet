@@ -71,11 +71,7 @@ fn names_from(cells: [Text], axis: Axis) -> List<Text> {
     fail Unreadable.unnamed(axis)
   }
 
-  List.filled_by(cells.size, at => if cells[at].is_empty() {
-    stand_in_name(axis, at)
-  } else {
-    cells[at]
-  })
+  List.filled_by(cells.size, at => or_stand_in(cells[at], axis, at))
 }
 
 spec fn are_names_for(cells: [Text], names: [Text]) -> Bool {

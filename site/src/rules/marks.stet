@@ -1,4 +1,5 @@
-// How a name is spelled to say what its line is a part of.
+// The dots and the codes by which a name says what its line is a part of. Only this file takes a
+// name apart to find them.
 import unicode
 
 // Spaces may come between the dots.
@@ -14,6 +15,19 @@ pub fn dots_in(name: Str) -> Size {
   name[..name.size - without_dots(name).size].replace("…", "...").bytes.count(mark => mark == '.')
 }
 
+// Dots in any one name turn off the codes of its whole side.
+pub fn has_dots(names: [Text]) -> Bool { names.any(name => dots_in(name) > 0) }
+
+// A name up to its last "[", and from there on. If it has a code, that's in the second piece.
+pub fn split_at_code(name: Str) -> (Str, Str) {
+  at = name.find_last('[') else name.size
+  (name[..at], name[at..])
+}
+
+// What's left of a name whatever codes it gains or loses. This cuts at the first "[" and not the
+// last, since a code may be added after a footnote in brackets, and need not be one that's read.
+pub fn without_brackets(name: Str) -> Str { unicode.trim(name.cut('[').0) }
+
 fn is_code(text: Str) -> Bool { text.size >= 2 and text.bytes.all(mark => mark.is_digit()) }
 
 // Footnote numbers are written as " 3 4" or "²,³", with any of the spaces that group digits.
@@ -25,9 +39,9 @@ fn is_footnote_mark(mark: Char) -> Bool {
 // The code that a name ends in, but for any footnote numbers, as in "Food [311] 2". For a range
 // such as [31-33], it's each of those in it.
 pub fn codes_in(name: Str) -> List<Text> {
-  (unclosed, some(after)) = name.cut_last(']') else return []
+  opened = split_at_code(name).1.strip_prefix("[") else return []
+  (inside, some(after)) = opened.cut_last(']') else return []
   if not after.chars.list().all(is_footnote_mark) { return [] }
-  (_, some(inside)) = unclosed.cut_last('[') else return []
   (first, rest) = inside.replace("–", "-").replace("‑", "-").cut('-')
   if not is_code(first) { return [] }
   last = rest else return [first]
@@ -46,7 +60,7 @@ pub fn codes_above(name: Str) -> List<Text> {
 // is read on a side that has dots.
 pub fn has_unread_code(name: Str, side_has_dots: Bool) -> Bool {
   is_read = not side_has_dots and not codes_in(name).is_empty()
-  has_bracketed_digits(if is_read { name.cut_last('[').0 } else { name })
+  has_bracketed_digits(if is_read { split_at_code(name).0 } else { name })
 }
 
 // There's a "[" before `at`, with no "]" since.

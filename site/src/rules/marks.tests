@@ -4,6 +4,12 @@ test "only the dots that a name begins with are counted, and taken off" {
   expect dots_in("{dots}{name}") == count and without_dots("{dots}{name}") == name
 }
 
+test "a code is looked for in the last brackets, but an edit may change them all" {
+  expect split_at_code("Food [2] [311] 4") == ("Food [2] ", "[311] 4")
+  expect split_at_code("Food") == ("Food", "")
+  expect without_brackets(each("Food", "Food [2]", "Food [2] [311] 4", "Food [31")) == "Food"
+}
+
 test "a code has two or more digits, and ends the name in square brackets" {
   expect codes_in(each("Food [311]", "[311]", "Food [2] [311]")) == ["311"]
   expect codes_in(each("Goods [31-33]", "Goods [31–33]")) == ["31", "32", "33"]

@@ -83,8 +83,7 @@ fn wholes_from(names: [Text], axis: Axis) -> List<Size?> fails Unreadable {
     }
   }
 
-  has_dots = names.any(name => dots_in(name) > 0)
-  wholes = if has_dots { wholes_by_dots(names, axis) } else { wholes_by_codes(names, axis) }
+  wholes = if has_dots(names) { wholes_by_dots(names, axis) } else { wholes_by_codes(names, axis) }
   for at, marked in wholes {
     whole = marked else continue
     if names_the_whole(names[whole]) {

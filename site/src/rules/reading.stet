@@ -1,8 +1,8 @@
 // Reads a table that was pasted from a spreadsheet or saved as CSV.
 import csv
 import unicode
-import ./labels { stand_in_name }
-import ./marks { codes_above, codes_in, dots_in }
+import ./labels { or_stand_in }
+import ./marks { codes_above, codes_in, dots_in, has_dots }
 import ./outline { Outline }
 import ./sheet { Axis, Count, Sheet }
 import ./spelling {

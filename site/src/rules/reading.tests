@@ -296,7 +296,7 @@ test "a table is read just when one line is named for the whole, and the rest ar
     return
   }
 
-  taken = if axis == :row { reading.sheet.row_names } else { reading.sheet.column_names }
+  taken = reading.sheet.names(axis)
   expect is_plain and names.any(name => name.is_whole and taken.last() == name.text)
 }
 
@@ -313,8 +313,7 @@ fn with_names(axis: Axis, names: [Text]) -> Text {
 // Each subtotal with its parts, and then the totals with theirs.
 fn sums(axis: Axis, names: List<Text>) -> List<Text> {
   sheet = read_table(with_names(axis, names)).sheet
-  (outline, kept) =
-    (sheet.outline(axis), if axis == :row { sheet.row_names } else { sheet.column_names })
+  (outline, kept) = (sheet.outline(axis), sheet.names(axis))
   expect not sheet.crossing(axis).has_subtotals()
   var found = List<Text>()
   for whole, parts in outline.parts {

@@ -1,6 +1,6 @@
 // Follows 0s from a sheet to an edited one, whose lines may have been added, moved or renamed.
-import unicode
-import ./sheet { Axis, Count, Place, Sheet }
+import ./marks { without_brackets }
+import ./sheet { Axis, Place, Sheet }
 
 // `blanked` has the blanks in the edited sheet that were 0s. `lost` has the old names of the 0s
 // that couldn't be followed, and may be among its other blanks.
@@ -35,8 +35,8 @@ fn known(line: Size, recognized: Set<Size?>) -> Size? {
 
 // Where each line is now, if it has kept its name and its numbers.
 fn recognize(before: Sheet, after: Sheet, axis: Axis) -> List<Size?> {
-  (old_names, new_names) = (labels(before, axis), labels(after, axis))
-  crossings = positions(labels(before, axis.other()), labels(after, axis.other()))
+  (old_names, new_names) = (before.labels(axis), after.labels(axis))
+  crossings = positions(before.labels(axis.other()), after.labels(axis.other()))
 
   // If no name has come, gone or moved, a new number under a line's own name is a correction.
   correctable = if old_names == new_names { sole_names(old_names) } else { Map() }
@@ -45,20 +45,12 @@ fn recognize(before: Sheet, after: Sheet, axis: Axis) -> List<Size?> {
     now = lines[at] else continue
     if correctable.has(old_names[at]) { continue }
     for crossing, matched in crossings {
-      number = entry(after, axis, now, matched else continue) else continue
-      if entry(before, axis, at, crossing) != number { lines[at] = none }
+      number = after.at(axis.place(now, matched else continue)) else continue
+      if before.at(axis.place(at, crossing)) != number { lines[at] = none }
     }
   }
 
   lines
-}
-
-fn entry(sheet: Sheet, axis: Axis, at: Size, crossing: Size) -> Count? {
-  if axis == :row { sheet.cells[at][crossing] } else { sheet.cells[crossing][at] }
-}
-
-fn labels(sheet: Sheet, axis: Axis) -> read List<Text> {
-  if axis == :row { sheet.row_labels } else { sheet.column_labels }
 }
 
 // Where each line's name is now. The totals are always last, whatever they're called.
@@ -74,7 +66,7 @@ fn positions(before: [Text], after: [Text]) -> List<Size?> {
 fn comparable(names: [Text], others: [Text]) -> List<Text> {
   kept = Set.of(others)
   names[..names.size - 1].map(
-    name => Text(if kept.has(name) { name } else { unicode.trim(name.cut('[').0) })
+    name => Text(if kept.has(name) { name } else { without_brackets(name) })
   )
 }
 

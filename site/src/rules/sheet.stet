@@ -14,28 +14,30 @@ pub fn Axis.other(self) -> Axis {
   if self == :row { :column } else { :row }
 }
 
+// Where the line `at` on this axis meets one on the other.
+pub fn Axis.place(self, at: Size, crossing: Size) -> Place {
+  match self {
+    :row => Place { row: at, column: crossing }
+    :column => Place { row: crossing, column: at }
+  }
+}
+
 // A line is a row or a column. This is one sum in the line `at`, whose total is where that crosses
 // `whole`. Without subtotals, it's all of that line.
 pub data Sum { axis: Axis, at: Size, whole: Size }
 
-pub fn Sum.place(self, crossing: Size) -> Place {
-  match @axis {
-    :row => Place { row: @at, column: crossing }
-    :column => Place { row: crossing, column: @at }
-  }
-}
+pub fn Sum.place(self, crossing: Size) -> Place { @axis.place(@at, crossing) }
 
 pub fn Sum.total(self) -> Place { @place(@whole) }
 
 // The last row and the last column hold the totals. A blank is none, and a total may be blank too.
 pub type Sheet {
-  // These have any dots that they were pasted with.
+  // labels.stet says how a name, a heading and a label differ.
   pub readonly row_names: List<Text>,
   pub readonly column_names: List<Text>,
   pub readonly cells: List<List<Count?>>,
   pub readonly row_outline: Outline,
   pub readonly column_outline: Outline,
-  // What each line is called away from the table.
   pub readonly row_labels: List<Text>,
   pub readonly column_labels: List<Text>,
   // Whether readers know that no blank is 0.
@@ -181,13 +183,17 @@ pub fn Sheet.is_subtotal(self, place: Place) -> Bool {
   @row_outline.is_subtotal(place.row) or @column_outline.is_subtotal(place.column)
 }
 
-pub fn Sheet.heading(self, axis: Axis, at: Size) -> Text {
-  heading(if axis == :row { @row_names } else { @column_names }, axis, at)
+pub fn Sheet.names(self, axis: Axis) -> read List<Text> {
+  if axis == :row { @row_names } else { @column_names }
 }
 
-pub fn Sheet.label(self, axis: Axis, at: Size) -> Text {
-  if axis == :row { @row_labels[at] } else { @column_labels[at] }
+pub fn Sheet.heading(self, axis: Axis, at: Size) -> Text { heading(@names(axis), axis, at) }
+
+pub fn Sheet.labels(self, axis: Axis) -> read List<Text> {
+  if axis == :row { @row_labels } else { @column_labels }
 }
+
+pub fn Sheet.label(self, axis: Axis, at: Size) -> Text { @labels(axis)[at] }
 
 pub fn Sheet.name_of(self, place: Place) -> Text {
   if place.row == @height() - 1 and place.column == @width() - 1 { return "Grand total" }
@@ -217,16 +223,7 @@ pub fn Sheet.with_blanks(self, places: [Place]) -> Sheet {
 
   var cells = @cells
   for place in places { cells[place.row][place.column] = none }
-  Sheet {
-    row_names: @row_names,
-    column_names: @column_names,
-    cells,
-    row_outline: @row_outline,
-    column_outline: @column_outline,
-    row_labels: @row_labels,
-    column_labels: @column_labels,
-    rules_out_zero: @rules_out_zero,
-  }
+  Sheet { ..self, cells }
 }
 
 pub fn Sheet.ruling_out_zero(self, rules_out_zero: Bool) -> Sheet {

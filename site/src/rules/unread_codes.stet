@@ -1,8 +1,6 @@
 // The warning of codes that were passed over, each of which may have marked a subtotal.
-import ./marks { dots_in, has_unread_code }
+import ./marks { dots_in, has_dots, has_unread_code }
 import ./sheet { Axis, Sheet }
-
-fn has_dots(names: [Text]) -> Bool { names.any(name => dots_in(name) > 0) }
 
 fn unread_among(names: [Text]) -> List<Size> {
   side_has_dots = has_dots(names)
@@ -10,7 +8,8 @@ fn unread_among(names: [Text]) -> List<Size> {
 }
 
 spec fn are_all_read(names: [Text]) -> Bool {
-  every name in names { not has_unread_code(name, has_dots(names)) }
+  side_has_dots = any name in names { dots_in(name) > 0 }
+  every name in names { not has_unread_code(name, side_has_dots) }
 }
 
 pub fn code_warning(sheet: Sheet) -> Text? {

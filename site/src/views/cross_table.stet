@@ -1,6 +1,7 @@
 // A sheet's rows and columns under their names. The caller draws what's in each cell.
 import fields
 import extra/data_table
+import ../rules/marks { split_at_code }
 import ../rules/sheet { Axis, Place, Sheet }
 import ./scrolling { reveal_target }
 
@@ -55,7 +56,7 @@ pub view CrossTable(id: HtmlName, sheet: Sheet, label: Str, target: Place?, entr
     view header(index, column) {
       if column.field.to_int() is some(at) and at < sheet.width() {
         <th scope="col" class="numeric" class.subtotal={sheet.column_outline.is_subtotal(at)}>
-          <Name name={column.label}/>
+          <Heading heading={column.label}/>
           <PartOf sheet={sheet} axis={:column} at={Size(at)}/>
         </th>
       } else {
@@ -109,34 +110,28 @@ view RowName(sheet: Sheet, row: NamedRow) {
   live is_evident = @depth <= most_indents and sheet.row_outline.follows_its_whole(row.position)
 
   <div class="row-name" class.evident={@is_evident} style.--depth="{min(@depth, most_indents)}">
-    <Name name={row.name}/>
+    <Heading heading={row.name}/>
     <PartOf sheet={sheet} axis={:row} at={row.position}/>
   </div>
 }
 
-// The style sheet cuts a name off after a few lines. Two long ones may differ only in their codes,
-// so those are kept apart.
-view Name(name: Str) {
-  live code_at = code_start(name) else name.size
+// The style sheet cuts a heading's words off after a few lines. Two long ones may differ only at
+// the end, so short brackets there are kept in view, whether or not they were read as a code.
+view Heading(heading: Str) {
+  (words, code) = split_at_code(heading)
+  keeps_code = heading.char_count() >= shortest_long_name and 0 < code.char_count() <= longest_code
 
   <span
     class="name"
-    style.--letters="{name.char_count()}"
-    data-tip={tip_for(name)}
+    style.--letters="{heading.char_count()}"
+    data-tip={tip_for(heading)}
     data-tip-side="top"
   >
-    <bdi class="words">{name[..@code_at]}</bdi>
-    if @code_at < name.size { <bdi>{name[@code_at..]}</bdi> }
+    <bdi class="words">
+      {if keeps_code { words } else { heading }}
+    </bdi>
+    if keeps_code { <bdi>{code}</bdi> }
   </span>
-}
-
-fn code_start(name: Str) -> Size? {
-  at = try name.find_last('[')
-  if name.char_count() >= shortest_long_name and name[at..].char_count() <= longest_code {
-    at
-  } else {
-    none
-  }
 }
 
 fn tip_for(name: Str) -> Text? {
