@@ -6,31 +6,13 @@ import extra/undo
 import ./examples { Example }
 import ./rules/audit { Analysis, analyze }
 import ./rules/cover { cover_among }
+import ./rules/draft { Draft }
 import ./rules/sheet { Place, Sheet }
 
 // The work grows as the cells times the blanks. Beyond this, it would make the page stutter.
 const most_work_at_once = 100_000
 
-// `notes` has the guesses that were made in reading the table, and `added` has the cells that have
-// been blanked since. If it `is_edited`, even `original` differs from the analyst's own copy, and
-// `edited_zeros` has the blanks in it that were published as 0 there. `lost_zeros` has the old
-// names of any other 0s that an edit may have blanked.
-pub data Draft {
-  title: Text,
-  notes: List<Text> = [],
-  original: Sheet,
-  is_edited: Bool = false,
-  edited_zeros: List<Place> = [],
-  lost_zeros: List<Text> = [],
-  added: List<Place> = [],
-}
-
-// The cells that the analyst's own copy has as 0, whether or not they're blank now.
-pub fn Draft.zeros(self) -> List<Place> {
-  @original.places().filter(place => @original.at(place) == 0) + @edited_zeros
-}
-
-pub var draft = draft_of(Example.hidden_leak)
+pub var draft = Example.hidden_leak.draft()
 var history = undo.History<Draft>.new(max_steps: 100)
 
 // The cell that was last clicked, if any.
@@ -41,7 +23,6 @@ pub var rules_out_zero = false
 
 pub live sheet = @draft.original.with_blanks(@draft.added).ruling_out_zero(@rules_out_zero)
 pub live cover = cover_among(@draft.original, @draft.added)
-pub live blanked_zeros = @draft.zeros().filter(place => @sheet.is_blank(place))
 pub live can_undo = @history.can_undo()
 pub live can_redo = @history.can_redo()
 
@@ -79,10 +60,6 @@ fn analyze_in_worker(large: Sheet) -> Analysis {
 }
 
 pub fn report_fault() { @failed_on = @sheet }
-
-pub fn draft_of(example: Example) -> Draft {
-  Draft { title: example.title, notes: ["These counts are invented."], original: example.sheet() }
-}
 
 pub fn open(next: Draft) {
   @history.change(edit @draft, it => it = copy next)

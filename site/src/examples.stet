@@ -1,6 +1,7 @@
 // Tables to try the page with. Their numbers are invented.
+import ./rules/draft { Draft }
 import ./rules/reading { read_table }
-import ./rules/sheet { Sheet }
+import ./rules/zeros { Zeros }
 
 const hidden_leak_csv: Str = embed "examples/hidden_leak.csv"
 const holding_csv: Str = embed "examples/holding.csv"
@@ -16,7 +17,12 @@ pub table Example | title: Str                       | csv: Str {
   impossible      | "Totals that can't be met"       | impossible_csv
 }
 
-pub fn Example.sheet(self) -> Sheet {
+pub fn Example.draft(self) -> Draft {
   reading = read_table(@csv) catch _ { panic("every example can be read") }
-  reading.sheet
+  Draft {
+    title: @title,
+    notes: ["These counts are invented."],
+    original: reading.sheet,
+    zeros: Zeros.published_in(reading.sheet),
+  }
 }

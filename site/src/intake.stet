@@ -1,10 +1,11 @@
 // Takes in a table that's typed, pasted or opened from a file.
 import browser { TextDecoder }
 import widgets/toasts
-import ./desk { Draft }
+import ./desk
+import ./rules/draft { Draft }
 import ./rules/reading { read_table }
-import ./rules/revision { Followed, follow }
 import ./rules/writing { editable_text }
+import ./rules/zeros { Zeros }
 
 const pasted_title = "Your table"
 
@@ -43,21 +44,14 @@ fn submit(source: Source, is_edited: Bool = false) {
     return
   }
 
-  var zeros = Followed {}
-  if source.is_current {
-    zeros = follow(desk.draft.zeros(), desk.sheet, reading.sheet)
-    zeros.lost = desk.draft.lost_zeros + zeros.lost
+  original = reading.sheet
+  zeros = if source.is_current {
+    desk.draft.zeros.after_edit(desk.sheet, original)
+  } else {
+    Zeros.published_in(original)
   }
 
-  desk.open(Draft {
-    title: source.title,
-    notes: reading.notes,
-    original: reading.sheet,
-    is_edited,
-    edited_zeros: zeros.blanked,
-    lost_zeros: zeros.lost,
-  })
-
+  desk.open(Draft { title: source.title, notes: reading.notes, original, is_edited, zeros })
   @editing = none
 }
 

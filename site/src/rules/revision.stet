@@ -1,73 +1,92 @@
-// Follows 0s from a sheet to an edited one, whose lines may have been added, moved or renamed.
+// Recognizes a sheet's lines after an edit, which may have added, moved or renamed them. A line's
+// name here is its label, so dots don't change it.
 import ./marks { without_brackets }
 import ./sheet { Axis, Place, Sheet }
 
-// `blanked` has the blanks in the edited sheet that were 0s. `lost` has the old names of the 0s
-// that couldn't be followed, and may be among its other blanks.
-pub data Followed { blanked: List<Place> = [], lost: List<Text> = [] }
+pub type Revision {
+  // Where each of the old lines is now, or none if it isn't recognized.
+  rows: List<Size?>,
+  columns: List<Size?>,
+  // The row and the column of each blank in the edited sheet. A line that isn't recognized could
+  // have become any other that isn't, so those are all none here too.
+  blanks: Set<(Size?, Size?)>,
+}
 
-pub fn follow(zeros: [Place], before: Sheet, after: Sheet) -> Followed {
+pub fn Revision.new(before: Sheet, after: Sheet) -> Revision {
   (rows, columns) = (recognize(before, after, :row), recognize(before, after, :column))
-
-  // A line that isn't recognized could have become any other that isn't, so those are all none.
   (known_rows, known_columns) = (Set.of(rows), Set.of(columns))
-  blanks =
-    Set.of(after.blanks().map(at => (known(at.row, known_rows), known(at.column, known_columns))))
+  blanks = after.blanks().map(place => {
+    row: Size? = if known_rows.has(place.row) { place.row } else { none }
+    column: Size? = if known_columns.has(place.column) { place.column } else { none }
+    (row, column)
+  })
 
-  has_same_cells = before.cells == after.cells
-  var followed = Followed {}
-  for zero in zeros {
-    now = (rows[zero.row], columns[zero.column])
-    if not blanks.has(now) { continue }
-    if now is (some(row), some(column)) {
-      followed.blanked.push(Place { row, column })
-    } else if before.is_blank(zero) or not has_same_cells {
-      followed.lost.push(before.name_of(zero))
-    }
-  }
-
-  followed
+  Revision { rows, columns, blanks: Set.of(blanks) }
 }
 
-fn known(line: Size, recognized: Set<Size?>) -> Size? {
-  if recognized.has(line) { line } else { none }
+// Where a cell of the old sheet is now, if its row and its column are both recognized.
+pub fn Revision.place_of(self, was: Place) -> Place? {
+  Place { row: try @rows[was.row], column: try @columns[was.column] }
 }
 
-// Where each line is now, if it has kept its name and its numbers.
+// Whether any blank in the edited sheet could be this cell of the old one.
+pub fn Revision.could_be_blank(self, was: Place) -> Bool {
+  @blanks.has((@rows[was.row], @columns[was.column]))
+}
+
+// A line is recognized if it has kept its name and its numbers. The totals always are.
 fn recognize(before: Sheet, after: Sheet, axis: Axis) -> List<Size?> {
   (old_names, new_names) = (before.labels(axis), after.labels(axis))
-  crossings = positions(before.labels(axis.other()), after.labels(axis.other()))
+  crossings = match_names(before.labels(axis.other()), after.labels(axis.other()))
 
-  // If no name has come, gone or moved, a new number under a line's own name is a correction.
+  // While all the names stay as they were, a line with a name of its own may be corrected.
   correctable = if old_names == new_names { sole_names(old_names) } else { Map() }
-  var lines = positions(old_names, new_names)
-  for at in 0..lines.size - 1 {
-    now = lines[at] else continue
-    if correctable.has(old_names[at]) { continue }
-    for crossing, matched in crossings {
-      number = after.at(axis.place(now, matched else continue)) else continue
-      if before.at(axis.place(at, crossing)) != number { lines[at] = none }
-    }
+
+  var lines = match_names(old_names, new_names)
+  for was in 0..before.outline(axis).totals() {
+    now = lines[was] else continue
+    if correctable.has(old_names[was]) { continue }
+    if not keeps_numbers(before, after, axis, was, now, crossings) { lines[was] = none }
   }
 
   lines
 }
 
-// Where each line's name is now. The totals are always last, whatever they're called.
-fn positions(before: [Text], after: [Text]) -> List<Size?> {
+// Only the `crossings` that kept their names are compared, and an x typed over a number keeps it.
+fn keeps_numbers(
+  before: Sheet,
+  after: Sheet,
+  axis: Axis,
+  was: Size,
+  now: Size,
+  crossings: [Size?],
+) -> Bool {
+  for old_crossing, matched in crossings {
+    new_crossing = matched else continue
+    number = after.at(axis.place(now, new_crossing)) else continue
+    if before.at(axis.place(was, old_crossing)) != number { return false }
+  }
+
+  true
+}
+
+// Where each of the old names is now. The totals are always last, whatever they're called.
+fn match_names(before: [Text], after: [Text]) -> List<Size?> {
+  // A repeated name counts only while all the names stay as they were.
   if before == after { return List.filled_by(before.size, at => Size(at)) }
-  (old_names, new_names) = (comparable(before, after), comparable(after, before))
+
+  old_names = without_changed_codes(before[..before.size - 1], after)
+  new_names = without_changed_codes(after[..after.size - 1], before)
   (was_at, is_at) = (sole_names(old_names), sole_names(new_names))
   old_names.map(name => if was_at.has(name) { is_at.get(name) } else { none })
     + [Size(after.size - 1)]
 }
 
-// All but the totals' name. One that isn't among the `others` may just have gained or lost a code.
-fn comparable(names: [Text], others: [Text]) -> List<Text> {
-  kept = Set.of(others)
-  names[..names.size - 1].map(
-    name => Text(if kept.has(name) { name } else { without_brackets(name) })
-  )
+// A code that's added or dropped doesn't change a name. So any name that isn't among the `others`
+// just as it stands is compared without its code.
+fn without_changed_codes(names: [Text], others: [Text]) -> List<Text> {
+  unchanged = Set.of(others)
+  names.map(name => Text(if unchanged.has(name) { name } else { without_brackets(name) }))
 }
 
 // The names that aren't empty or repeated, and where each is.

@@ -11,9 +11,7 @@ pub view Toolbar() {
     <menus.Menu>
       view label() { "Examples"<Icon name={icons.chevron_down}/> }
       for example in Example.all {
-        <menus.MenuItem on.click={desk.open(desk.draft_of(example))}>
-          {example.title}
-        </menus.MenuItem>
+        <menus.MenuItem on.click={desk.open(example.draft())}>{example.title}</menus.MenuItem>
       }
     </menus.Menu>
     <uploads.FileButton accept=".csv,.tsv,.txt" multiple={false} on.files={intake.open_file(value)}>

@@ -1,20 +1,14 @@
 // The answer to the page's question, and how far it can be trusted.
 import icons { Icon }
 import ../rules/audit { Audit, Contradiction }
-import ../rules/phrases { most_blanks_named, name_blanks }
+import ../rules/draft { Draft }
 import ../rules/sheet { Place, Sheet }
 import ../rules/unread_codes { code_warning }
 import ../rules/verdict { cover_warning, headline, standing_of }
+import ../rules/zeros { Zeros }
 
-// The analyst's own copy of the table lacks the `added` blanks, and any edits.
-pub view Verdict(
-  audit: Audit,
-  cover: Set<Place>,
-  added: Int,
-  is_edited: Bool,
-  blanked_zeros: [Place],
-  lost_zeros: [Text],
-) {
+// The analyst's own copy of the table lacks the draft's added blanks, and any edits.
+pub view Verdict(audit: Audit, cover: Set<Place>, draft: Draft) {
   live standing = standing_of(audit, cover)
 
   <section class="verdict verdict-{@standing.name}" role="status">
@@ -34,23 +28,21 @@ pub view Verdict(
       if cover_warning(audit, cover) is some(warning) {
         <p class="alert warning cover-warning">{warning}</p>
       }
-      <CodeWarning sheet={audit.sheet}/>
-      <ZeroWarning sheet={audit.sheet} blanked_zeros={blanked_zeros}/>
-      <LostZeroWarning sheet={audit.sheet} lost_zeros={lost_zeros}/>
+      <SheetWarnings sheet={audit.sheet} zeros={draft.zeros}/>
     </div>
-    if is_edited {
+    if draft.is_edited {
       <p class="added-note">"Counting the edits that you made here"</p>
     }
-    if added > 0 {
+    if not draft.added.is_empty() {
       <p class="added-note">
-        "Counting {added.with_noun("blank", "blanks")} that you added here"
+        "Counting {draft.added.size.with_noun("blank", "blanks")} that you added here"
         if not cover.is_empty() { " as cover" }
       </p>
     }
   </section>
 }
 
-pub view Stopped(contradiction: Contradiction, blanked_zeros: [Place], lost_zeros: [Text]) {
+pub view Stopped(contradiction: Contradiction, draft: Draft) {
   <section class="verdict verdict-stopped" role="alert">
     <Icon name={icons.octagon_pause}/>
     <div>
@@ -65,9 +57,7 @@ pub view Stopped(contradiction: Contradiction, blanked_zeros: [Place], lost_zero
           "No counts can make this table add up. Correct it to find out whether its blanks hold."
         }
       </p>
-      <CodeWarning sheet={contradiction.sheet}/>
-      <ZeroWarning sheet={contradiction.sheet} blanked_zeros={blanked_zeros}/>
-      <LostZeroWarning sheet={contradiction.sheet} lost_zeros={lost_zeros}/>
+      <SheetWarnings sheet={contradiction.sheet} zeros={draft.zeros}/>
     </div>
   </section>
 }
@@ -104,40 +94,18 @@ view SubtotalCount(sheet: Sheet) {
   }
 }
 
-view CodeWarning(sheet: Sheet) {
+// The sheet that was checked may not be the one that's meant, whether it got a verdict or a stop.
+view SheetWarnings(sheet: Sheet, zeros: Zeros) {
   if code_warning(sheet) is some(warning) { <p class="alert warning code-warning">{warning}</p> }
-}
-
-view ZeroWarning(sheet: Sheet, blanked_zeros: [Place]) {
-  if not sheet.rules_out_zero or blanked_zeros.is_empty() { return }
-
-  <p class="alert warning zero-warning">
-    "A published 0 was blanked here, in {name_blanks(sheet, blanked_zeros)}. "
-    "It's counted as at least 1, so don't rely on this verdict. "
-    "Publish it again, or turn off “No blank is 0”."
-  </p>
-}
-
-view LostZeroWarning(sheet: Sheet, lost_zeros: [Text]) {
-  if not sheet.rules_out_zero or lost_zeros.is_empty() { return }
-
-  names = lost_zeros.map(name => "“{name}”")
-  is_many = names.size > most_blanks_named
-  cells = if is_many {
-    "{names[0]} or {(names.size - 1).with_commas()} other cells"
-  } else {
-    names.join(" or ")
+  if zeros.blanked_warning(sheet) is some(warning) {
+    <p class="alert warning zero-warning">{warning}</p>
   }
-
-  <div class="alert warning zero-warning">
-    <p>
-      "A published 0 may have been blanked here, in what was {cells}. "
-      "The page can't tell which line became which in an edit. "
-      "A blanked 0 is counted as at least 1, so don't rely on this verdict. "
-      "To clear this warning, undo that edit, or use “Paste a table” for a copy that has every 0 published."
-    </p>
-    if is_many {
-      <details><summary>"All of their old names"</summary>{names.join(", ")}</details>
-    }
-  </div>
+  if zeros.lost_warning(sheet) is some(warning) {
+    <div class="alert warning zero-warning">
+      <p>{warning.text}</p>
+      if warning.all_names is some(names) {
+        <details><summary>"All of their old names"</summary>{names}</details>
+      }
+    </div>
+  }
 }

@@ -31,19 +31,8 @@ pub view Workbench(sheet: Sheet, analysis: Analysis?) {
   }
 
   match analysis {
-    some(:audited(found)) => <Verdict
-      audit={found}
-      cover={desk.cover}
-      added={desk.draft.added.size}
-      is_edited={desk.draft.is_edited}
-      blanked_zeros={desk.blanked_zeros}
-      lost_zeros={desk.draft.lost_zeros}
-    />
-    some(:stopped(found)) => <Stopped
-      contradiction={found}
-      blanked_zeros={desk.blanked_zeros}
-      lost_zeros={desk.draft.lost_zeros}
-    />
+    some(:audited(found)) => <Verdict audit={found} cover={desk.cover} draft={desk.draft}/>
+    some(:stopped(found)) => <Stopped contradiction={found} draft={desk.draft}/>
     none => <Working sheet={sheet} on.cancel={desk.cancel_check()}/>
   }
   if desk.is_opening { return }
