@@ -4,6 +4,7 @@ import widgets/dialog
 import widgets/shortcuts
 import widgets/toasts
 import widgets/tooltips
+import ./checking
 import ./desk
 import ./intake
 import ./views/editor { Editor }
@@ -56,13 +57,13 @@ view Masthead() {
 
 view Outcome() {
   // If a check ever refuses an answer, the last table's verdict mustn't stay on the screen.
-  if desk.has_fault {
+  if checking.has_fault {
     <p class="alert danger" role="alert">
       "A fault in this page stopped the analysis, so this table has no verdict."
     </p>
   } else {
-    <ErrorBoundary on.failure={desk.report_fault()}>
-      <Workbench sheet={desk.sheet} analysis={desk.analysis}/>
+    <ErrorBoundary on.failure={checking.report_fault()}>
+      <Workbench sheet={desk.sheet} analysis={checking.analysis}/>
     </ErrorBoundary>
   }
 }

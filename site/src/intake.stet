@@ -2,6 +2,7 @@
 import browser { TextDecoder }
 import widgets/toasts
 import ./desk
+import ./leaving
 import ./rules/draft { Draft }
 import ./rules/reading { read_table }
 import ./rules/writing { editable_text }
@@ -32,7 +33,7 @@ pub fn finish_editing(text: Str) {
   if text == source.text {
     close_editor()
   } else {
-    desk.note_work()
+    leaving.note_work()
     submit(Source { ..source, text }, is_edited: not source.text.is_empty())
   }
 }

@@ -1,28 +1,9 @@
 import test_tabs { css, open_tab }
 import ./helpers {
-  check_table, edit_table, headline_of, open_example, open_pasted, paste_table, shown, square,
-  square_bounds,
+  edit_table, headline_of, open_example, open_pasted, paste_table, shown, square, square_bounds,
 }
 
 with test_tabs
-
-test "a reload asks first, just when something was made on the page" {
-  set_time_limit(120s)
-  work = each("none", "typing", "a typed table", "a blank", "a blank in an earlier table")
-  tab = open_tab("/")
-  open_example(tab, "Totals that are blank too")
-  tab.click("Undo")
-  if work == "typing" {
-    tab.click("Edit")
-    tab.type("Table", square)
-  }
-
-  if work == "a typed table" { check_table(tab, square) }
-  if work.starts_with("a blank") { tab.click("Try it") }
-  if work.ends_with("earlier table") { open_example(tab, "Blanks that hold") }
-  tab.reload()
-  expect tab.browser_messages().has("Leave site?") == (work != "none")
-}
 
 test "a paste on the page is analyzed at once, or opens the editor if it can't be read" {
   tab = open_pasted(square)
@@ -113,16 +94,6 @@ test "correcting a mistyped number lets the analysis go on" {
   open_example(tab, "Totals that can't be met")
   edit_table(tab, text => text.replace(" 17,", " 14,"))
   expect headline_of(tab) == "Yes. The totals give away none of the 8 blanks."
-}
-
-test "nothing is kept after a reload" {
-  tab = open_tab("/")
-  check_table(tab, square)
-  tab.click("Paste a table")
-  tab.type("Table", square)
-  tab.reload()
-  tab.click("Paste a table")
-  expect tab.value("Table") == "" and tab.count(css(".blank")) == 14
 }
 
 test "a table with subtotals both ways gets no verdict, and a warning against leaving some out" {

@@ -1,4 +1,5 @@
 // The screen for the table that's open.
+import ../checking
 import ../desk
 import ../rules/audit { Analysis }
 import ../rules/extremes { Extremes }
@@ -33,9 +34,9 @@ pub view Workbench(sheet: Sheet, analysis: Analysis?) {
   match analysis {
     some(:audited(found)) => <Verdict audit={found} cover={desk.cover} draft={desk.draft}/>
     some(:stopped(found)) => <Stopped contradiction={found} draft={desk.draft}/>
-    none => <Working sheet={sheet} on.cancel={desk.cancel_check()}/>
+    none => <Working sheet={sheet} on.cancel={checking.cancel()}/>
   }
-  if desk.is_opening { return }
+  if checking.is_opening { return }
   <div class="workbench">
     <section class="published" aria-label="Your table">
       <DraftHeader hint={@hint}/>
