@@ -6,10 +6,3 @@ test "added blanks are cover just if the table has an x of its own, which never 
   expect cover_among(sheet_of([[1, 1], [1, x]]), added) == Set.of(added[..1])
   expect cover_among(sheet_of([[1, 1], [1, 1]]), added).is_empty()
 }
-
-test "cover has no shade of its own, unless its bounds meet" {
-  high: Int? = each(131, 132, 139, 500, none)
-  expect Grade.of(Bounds { low: 130, high }, true) == :cover
-  expect Grade.of(Bounds { low: 130, high: 130 }, true) == :exposed_cover
-  expect Grade.of(Bounds { low: 130, high: 132 }, false) == :confidential(:tight)
-}

@@ -3,7 +3,7 @@ import csv
 import fields
 import ./audit { Audit }
 import ./bounds { Bounds }
-import ./cover { Grade }
+import ./grades { Grade, GradedAudit }
 import ./labels { is_plainly_named, own_name }
 import ./sheet { Place, Sheet }
 
@@ -13,14 +13,12 @@ pub data Finding {
   column: Text,
   smallest: Int,
   largest: Int?,
-  status: Text,
-  shade: Text,
-  is_cover: Bool,
+  grade: Grade,
 }
 
 pub Finding is fields.Fields
 
-// The finding has its own blank's names, bounds and shade.
+// The finding has its own blank's names, bounds and grade.
 spec fn is_true_to(audit: Audit, cover: Set<Place>, finding: Finding) -> Bool {
   place = finding.place
   audit.sheet.has(place)
@@ -29,9 +27,9 @@ spec fn is_true_to(audit: Audit, cover: Set<Place>, finding: Finding) -> Bool {
     and audit.blanks.get(place) is some(bounds)
     and finding.smallest == bounds.low
     and finding.largest == bounds.high
-    and finding.is_cover == cover.has(place)
-    and finding.shade == Grade.of(bounds, finding.is_cover).shade()
-    and finding.status == status_for(bounds, finding.is_cover)
+    and finding.grade == Grade.of(bounds, cover.has(place))
+    and finding.grade.is_cover() == cover.has(place)
+    and finding.grade.label() == status_for(bounds, cover.has(place))
 }
 
 // This goes back to the names that were pasted, and not just to the labels that were made of them.
@@ -56,37 +54,36 @@ spec fn is_no_wider(one: Finding, other: Finding) -> Bool {
 }
 
 spec fn are_in_order(one: Finding, next: Finding) -> Bool {
-  if one.is_cover == next.is_cover { is_no_wider(one, next) } else { next.is_cover }
+  if one.grade.is_cover() == next.grade.is_cover() {
+    is_no_wider(one, next)
+  } else {
+    next.grade.is_cover()
+  }
 }
 
 // The confidential blanks and then the cover, each with the most tightly pinned first.
-pub fn findings_of(audit: Audit, cover: Set<Place>) -> List<Finding> {
+pub fn findings_of(graded: GradedAudit) -> List<Finding> {
+  spec audit = graded.audit
   claim every place: Place {
     result.count(finding => finding.place == place) == Int(audit.sheet.is_blank(place))
   }
 
-  claim every finding in result { is_true_to(audit, cover, finding) }
+  claim every finding in result { is_true_to(audit, graded.cover, finding) }
   claim every finding in result { has_its_own_names(audit.sheet, finding) }
   claim every i in 1..result.size { are_in_order(result[i - 1], result[i]) }
 
-  var findings = audit.blanks.map((place, bounds) => {
-    is_cover = cover.has(place)
-    grade = Grade.of(bounds, is_cover)
-    Finding {
-      place,
-      row: audit.sheet.row_labels[place.row],
-      column: audit.sheet.column_labels[place.column],
-      smallest: bounds.low,
-      largest: bounds.high,
-      status: grade.label(),
-      shade: grade.shade(),
-      is_cover,
-    }
+  var findings = graded.audit.blanks.map((place, bounds) => Finding {
+    place,
+    row: graded.sheet().row_labels[place.row],
+    column: graded.sheet().column_labels[place.column],
+    smallest: bounds.low,
+    largest: bounds.high,
+    grade: graded.grades[place],
   })
 
   findings.sort_by(finding => {
     room = (finding.largest else finding.smallest) - finding.smallest
-    (finding.is_cover, finding.largest is none, room)
+    (finding.grade.is_cover(), finding.largest is none, room)
   })
 
   findings
@@ -99,7 +96,7 @@ fn report_rows(findings: [Finding]) -> List<List<Text>> {
     result[at] is [row, column, smallest, largest, status]
       and row == finding.row
       and column == finding.column
-      and status == finding.status
+      and status == finding.grade.label()
       and parsed_int(smallest) == finding.smallest
       and match finding.largest {
         some(high) => parsed_int(largest) == high
@@ -109,15 +106,15 @@ fn report_rows(findings: [Finding]) -> List<List<Text>> {
 
   findings.map(finding => {
     largest = finding.largest.map(high => "{high}") else "no limit"
-    [finding.row, finding.column, "{finding.smallest}", largest, finding.status]
+    [finding.row, finding.column, "{finding.smallest}", largest, finding.grade.label()]
   })
 }
 
-pub fn report_csv(audit: Audit, cover: Set<Place>) -> Text {
-  scope = if audit.sheet.rules_out_zero { "alone if no blank is 0" } else { "alone" }
+pub fn report_csv(graded: GradedAudit) -> Text {
+  scope = if graded.sheet().rules_out_zero { "alone if no blank is 0" } else { "alone" }
   var writer = csv.Writer.for_people(',')
   writer.write_row(["Row", "Column", "Smallest", "Largest", "Status in this table {scope}"])
-  for row in report_rows(findings_of(audit, cover)) { writer.write_row(row) }
+  for row in report_rows(findings_of(graded)) { writer.write_row(row) }
 
   // Excel needs this mark to read accents.
   "\u{feff}{writer.take_text()}"

@@ -3,7 +3,7 @@ import ./sheet { Sheet }
 
 // The download's rows as a spreadsheet would read them, without the headings.
 fn downloaded(audit: Audit, cover: [Place] = []) -> List<List<Text>> {
-  csv.rows(report_csv(audit, Set.of(cover)), ',')[1..]
+  csv.rows(report_csv(GradedAudit(audit, Set.of(cover))), ',')[1..]
 }
 
 test "the download reads back as every blank once, with its own bounds" (seed: u32) {

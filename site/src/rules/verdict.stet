@@ -3,8 +3,8 @@ import ./audit {
   Audit, is_exposed_just_when_given_away, is_given_away, is_nearly_given_away,
   is_tight_just_when_nearly_given_away,
 }
-import ./bounds { Tightness }
 import ./cover { is_confidential }
+import ./grades { GradedAudit }
 import ./sheet { Place }
 
 pub type Standing = failed | doubtful | held | no_blanks
@@ -20,9 +20,11 @@ spec fn nearly_given_away(audit: Audit, cover: Set<Place>) -> Int {
     .count(place => not cover.has(place) and is_nearly_given_away(audit.sheet, place))
 }
 
-pub proof fn counts_are_right(audit: Audit, cover: Set<Place>) {
-  claim count_shaded(audit, cover, :exposed) == given_away(audit, cover)
-  claim count_shaded(audit, cover, :exposed) + count_shaded(audit, cover, :tight)
+pub proof fn counts_are_right(graded: GradedAudit) {
+  spec audit = graded.audit
+  spec cover = graded.cover
+  claim graded.count(:confidential(:exposed)) == given_away(audit, cover)
+  claim graded.count(:confidential(:exposed)) + graded.count(:confidential(:tight))
     == nearly_given_away(audit, cover)
 
   prove every place, bounds in audit.blanks {
@@ -34,15 +36,13 @@ pub proof fn counts_are_right(audit: Audit, cover: Set<Place>) {
   }
 }
 
-fn confidential_count(audit: Audit, cover: Set<Place>) -> Int {
-  audit.blanks.count((place, _) => not cover.has(place))
+fn confidential_count(graded: GradedAudit) -> Int {
+  graded.grades.count((_, grade) => not grade.is_cover())
 }
 
-fn count_shaded(audit: Audit, cover: Set<Place>, tightness: Tightness) -> Int {
-  audit.blanks.count((place, bounds) => not cover.has(place) and bounds.tightness() == tightness)
-}
-
-pub fn standing_of(audit: Audit, cover: Set<Place>) -> Standing {
+pub fn standing_of(graded: GradedAudit) -> Standing {
+  spec audit = graded.audit
+  spec cover = graded.cover
   spec sheet = audit.sheet
   claim (result == :failed) == any place: Place {
     is_confidential(sheet, cover, place) and is_given_away(sheet, place)
@@ -54,23 +54,25 @@ pub fn standing_of(audit: Audit, cover: Set<Place>) -> Standing {
 
   claim (result == :no_blanks) == every place: Place { not is_confidential(sheet, cover, place) }
 
-  proof counts_are_right(audit, cover)
-  if count_shaded(audit, cover, :exposed) > 0 { return :failed }
-  if count_shaded(audit, cover, :tight) > 0 { return :doubtful }
-  if confidential_count(audit, cover) > 0 { :held } else { :no_blanks }
+  proof counts_are_right(graded)
+  if graded.count(:confidential(:exposed)) > 0 { return :failed }
+  if graded.count(:confidential(:tight)) > 0 { return :doubtful }
+  if confidential_count(graded) > 0 { :held } else { :no_blanks }
 }
 
-pub fn headline(audit: Audit, cover: Set<Place>) -> Text {
+pub fn headline(graded: GradedAudit) -> Text {
+  spec audit = graded.audit
+  spec cover = graded.cover
   spec total = audit.blanks.keys().count(place => not cover.has(place))
   spec noun = if cover.is_empty() { "blank" } else { "confidential blank" }
   spec all = decimal_with_commas(total) + " " + noun + if total == 1 { "" } else { "s" }
   spec none_of_them = if cover.is_empty() { "None" } else { "No confidential blank" }
   spec exposed_count = decimal_with_commas(given_away(audit, cover))
   spec tight_count = decimal_with_commas(nearly_given_away(audit, cover))
-  claim result.starts_with("No.") == (standing_of(audit, cover) == :failed)
-  claim result.starts_with("Only just.") == (standing_of(audit, cover) == :doubtful)
-  claim result.starts_with("Yes.") == (standing_of(audit, cover) == :held)
-  claim match standing_of(audit, cover) {
+  claim result.starts_with("No.") == (standing_of(graded) == :failed)
+  claim result.starts_with("Only just.") == (standing_of(graded) == :doubtful)
+  claim result.starts_with("Yes.") == (standing_of(graded) == :held)
+  claim match standing_of(graded) {
     :failed => result.starts_with("No. The totals give away " + exposed_count + " of " + all)
     :doubtful => result.starts_with(
       "Only just. "
@@ -99,14 +101,14 @@ pub fn headline(audit: Audit, cover: Set<Place>) -> Text {
       or result.ends_with("confidential blanks to check.")
   }
 
-  proof counts_are_right(audit, cover)
-  count = confidential_count(audit, cover)
-  blank = if cover.is_empty() { "blank" } else { "confidential blank" }
+  proof counts_are_right(graded)
+  count = confidential_count(graded)
+  blank = if graded.cover.is_empty() { "blank" } else { "confidential blank" }
   blanks = "{count.with_commas()} {blank}{if count == 1 { "" } else { "s" }}"
-  not_one = if cover.is_empty() { "None" } else { "No confidential blank" }
-  exposed = count_shaded(audit, cover, :exposed).with_commas()
-  tight = count_shaded(audit, cover, :tight).with_commas()
-  match standing_of(audit, cover) {
+  not_one = if graded.cover.is_empty() { "None" } else { "No confidential blank" }
+  exposed = graded.count(:confidential(:exposed)).with_commas()
+  tight = graded.count(:confidential(:tight)).with_commas()
+  match standing_of(graded) {
     :failed => "No. The totals give away {exposed} of {blanks}."
     :doubtful =>
       "Only just. {not_one} is exposed, but the totals narrow {tight} of {blanks} to 2 or 3 values."
@@ -117,7 +119,9 @@ pub fn headline(audit: Audit, cover: Set<Place>) -> Text {
 }
 
 // The cover that a reader can work out, in reading order.
-fn exposed_cover(audit: Audit, cover: Set<Place>) -> List<Place> {
+fn exposed_cover(graded: GradedAudit) -> List<Place> {
+  spec audit = graded.audit
+  spec cover = graded.cover
   claim result
     == audit.blanks.keys().filter(place => cover.has(place) and is_given_away(audit.sheet, place))
 
@@ -127,11 +131,12 @@ fn exposed_cover(audit: Audit, cover: Set<Place>) -> List<Place> {
     is_exposed_just_when_given_away(audit, place)
   }
 
-  audit.blanks.keys()
-    .filter(place => cover.has(place) and audit.blanks[place].tightness() == :exposed)
+  graded.grades.keys().filter(place => graded.grades[place] == :exposed_cover)
 }
 
-pub fn cover_warning(audit: Audit, cover: Set<Place>) -> Text? {
+pub fn cover_warning(graded: GradedAudit) -> Text? {
+  spec audit = graded.audit
+  spec cover = graded.cover
   spec count =
     audit.blanks.keys().count(place => cover.has(place) and is_given_away(audit.sheet, place))
   claim if result is some(text) {
@@ -143,8 +148,8 @@ pub fn cover_warning(audit: Audit, cover: Set<Place>) -> Text? {
     not (cover.has(place) and is_given_away(audit.sheet, place))
   }
 
-  exposed = exposed_cover(audit, cover)
-  first = audit.sheet.name_of(try exposed.first())
+  exposed = exposed_cover(graded)
+  first = graded.sheet().name_of(try exposed.first())
   which = if exposed.size == 1 { " is exposed:" } else { "s are exposed, and the first is" }
   "{exposed.size.with_commas()} cover blank{which} “{first}”. A cell that must stay secret needs its own x in the table that you paste."
 }

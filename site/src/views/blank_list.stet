@@ -3,34 +3,34 @@ import browser
 import icons { Icon }
 import extra/data_table { DataTable }
 import ../desk
-import ../rules/audit { Audit }
 import ../rules/findings { Finding, report_csv }
+import ../rules/grades { GradedAudit }
 import ../rules/sheet { Place }
 
-// `audit` and `findings` are none during a check.
-pub view BlankList(audit: Audit?, cover: Set<Place>, findings: List<Finding>?) {
+// `graded` and `findings` are none during a check.
+pub view BlankList(graded: GradedAudit?, findings: List<Finding>?, has_cover: Bool) {
   live columns = [
     data_table.column("row", "Row", cell_class: "wrap"),
     data_table.column("column", "Column", cell_class: "wrap"),
     data_table.column("smallest", "Smallest"),
     data_table.column("largest", "Largest"),
-    data_table.column("status", "Status", sortable: false, filter: true),
+    data_table.column("grade", "Status", sortable: false, filter: true),
   ]
   live table =
     data_table.table(findings, finding => "{finding.place.row}-{finding.place.column}", @columns)
 
   fn download() {
-    found = audit else return
-    Files.download(File([report_csv(found, cover)], "blanks-confidential.csv"))
+    found = graded else return
+    Files.download(File([report_csv(found)], "blanks-confidential.csv"))
   }
 
   <section class="blank-list">
     <header class="panel-header">
       <h2>
         "Every blank, tightest first"
-        if not cover.is_empty() { ", with cover last" }
+        if has_cover { ", with cover last" }
       </h2>
-      <button class="ghost small" aria-disabled={audit is none} on.click={download()}>
+      <button class="ghost small" aria-disabled={graded is none} on.click={download()}>
         <Icon name={icons.download}/>"Download"
       </button>
     </header>
@@ -46,7 +46,7 @@ pub view BlankList(audit: Audit?, cover: Set<Place>, findings: List<Finding>?) {
           </button>
           "smallest" => "{finding.smallest.with_commas()}"
           "largest" => "{finding.largest?.with_commas() else "no limit"}"
-          "status" => <span class="tag shade-{finding.shade}">{finding.status}</span>
+          "grade" => <span class="tag shade-{finding.grade.shade()}">{finding.grade.label()}</span>
           else => "{@table.cell_text(finding, field)}"
         }
       }

@@ -1,9 +1,8 @@
 // The flow network round the selected blank, with rows on the left and columns on the right.
 import ../desk
-import ../rules/audit { Audit }
-import ../rules/cover { Grade }
 import ../rules/diagram { Diagram, Link, diagram_of }
 import ../rules/extremes { Extremes }
+import ../rules/grades { GradedAudit }
 import ../rules/phrases { kinds_of_total }
 import ../rules/sheet { Place, Sheet, Sum }
 import ./subtotals_used { SubtotalsInDiagram }
@@ -53,16 +52,16 @@ fn Curve.middle(self) -> Point {
   Point { x: (@from.x + 6 * @bend_x + @to.x) / 8, y: (@from.y + @to.y) / 2 }
 }
 
-pub view FlowNetwork(audit: Audit, cover: Set<Place>, extremes: Extremes) {
+pub view FlowNetwork(graded: GradedAudit, extremes: Extremes) {
   live diagram = diagram_of(extremes)
-  live height = height_of(@diagram, audit.sheet)
+  live height = height_of(@diagram, extremes.sheet)
 
   <figure class="network">
     <svg viewBox="0 0 {width} {@height}" role="img" aria-label="The flow network">
       // The selected blank comes first in the list, and has to be drawn on top.
       for link in @diagram.links.reversed() {
-        bounds = audit.blanks.get(link.place) else continue
-        grade = Grade.of(bounds, cover.has(link.place))
+        bounds = graded.audit.blanks.get(link.place) else continue
+        grade = graded.grades[link.place]
         Curve { from, to, bend_x } = curve_of(@diagram, @height, link)
         <path
           class="pipe shade-{grade.shade()} drift-{link.drift.name}"
@@ -71,11 +70,11 @@ pub view FlowNetwork(audit: Audit, cover: Set<Place>, extremes: Extremes) {
           role="presentation"
           on.click={desk.choose(link.place)}
         >
-          <title>"{audit.sheet.name_of(link.place)}: {bounds.text()}"</title>
+          <title>"{extremes.sheet.name_of(link.place)}: {bounds.text()}"</title>
         </path>
       }
       for sum in @diagram.rows + @diagram.columns key sum {
-        <Junction sheet={audit.sheet} sum={sum} point={point_of(@diagram, @height, sum)}/>
+        <Junction sheet={extremes.sheet} sum={sum} point={point_of(@diagram, @height, sum)}/>
       }
       chosen = @diagram.links.first_where(link => link.place == extremes.place)
       if chosen.map(link => curve_of(@diagram, @height, link).middle()) is some(middle) {
@@ -84,7 +83,7 @@ pub view FlowNetwork(audit: Audit, cover: Set<Place>, extremes: Extremes) {
     </svg>
     <figcaption>{caption(extremes, @diagram)}</figcaption>
   </figure>
-  <SubtotalsInDiagram sheet={audit.sheet} diagram={@diagram}/>
+  <SubtotalsInDiagram sheet={extremes.sheet} diagram={@diagram}/>
 }
 
 view Junction(sheet: Sheet, sum: Sum, point: Point) {

@@ -1,9 +1,8 @@
 // All that's known about the selected cell.
 import widgets/tabs
-import ../rules/audit { Audit }
 import ../rules/bounds { Bounds }
-import ../rules/cover { Grade }
 import ../rules/extremes { Extremes }
+import ../rules/grades { GradedAudit }
 import ../rules/sheet { Place, Sheet }
 import ./completed { CompletedTables }
 import ./flow { FlowNetwork }
@@ -16,21 +15,21 @@ pub table Evidence | label: Str {
   network          | "The network"
 }
 
-// `extremes` is none if the cell is published. During a check, so is `audit`.
+// `extremes` is none if the cell is published. During a check, so is `graded`.
 pub view Inspector(
   sheet: Sheet,
-  audit: Audit?,
-  cover: Set<Place>,
+  graded: GradedAudit?,
   place: Place,
   extremes: Extremes?,
   edit evidence: Evidence,
 ) {
+  grade = graded?.grades.get(place)
+
   <section class="inspector" aria-label="The selected cell" tabindex="-1">
     <header id="inspector-heading">
       <h2>{sheet.name_of(place)}</h2>
-      if extremes is some(found) {
-        grade = Grade.of(found.bounds, cover.has(place))
-        <span class="tag shade-{grade.shade()}">{grade.label()}</span>
+      if extremes is some(found) and grade is some(own) {
+        <span class="tag shade-{own.shade()}">{own.label()}</span>
         <p>{summary(found.bounds, sheet.rules_out_zero)}</p>
       } else if sheet.at(place) is some(count) {
         <p>"This cell is published as {count.with_commas()}."</p>
@@ -38,7 +37,7 @@ pub view Inspector(
         <p>"This blank is being checked."</p>
       }
     </header>
-    <Remedy sheet={sheet} place={place} is_cover={cover.has(place)} extremes={extremes}/>
+    <Remedy sheet={sheet} place={place} grade={grade} extremes={extremes}/>
     if sheet.is_blank(place) {
       <tabs.Tabs
         id="evidence"
@@ -50,14 +49,13 @@ pub view Inspector(
         view label(choice) { {choice.label} }
       </tabs.Tabs>
       <tabs.Panel id="evidence">
-        if audit is some(audited) and extremes is some(found) {
+        if graded is some(graded_audit) and extremes is some(found) {
           match @evidence {
             :tables => <CompletedTables extremes={found}/>
             :reasons => <Reasons extremes={found}/>
             :network => <FlowNetwork
               key="{place.row}-{place.column}"
-              audit={audited}
-              cover={cover}
+              graded={graded_audit}
               extremes={found}
             />
           }

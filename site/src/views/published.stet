@@ -1,9 +1,7 @@
 // The table as it would be published, with each blank shaded by how tightly it's pinned.
 import icons { Icon }
 import extra/data_table/cells
-import ../rules/audit { Audit }
-import ../rules/bounds { Tightness }
-import ../rules/cover { Grade, count_graded }
+import ../rules/grades { Grade, GradedAudit }
 import ../rules/sheet { Place, Sheet, Sum }
 import ./cross_table { CrossTable }
 
@@ -12,10 +10,9 @@ const rows_in_a_page = 10
 // The table is one stop for the Tab key, and the arrow keys move about in it.
 pub view PublishedTable(
   sheet: Sheet,
-  audit: Audit?,
+  graded: GradedAudit?,
   selected: Place,
   added: [Place],
-  cover: Set<Place>,
   marked: [Sum],
   on.select: Place,
 ) {
@@ -38,11 +35,11 @@ pub view PublishedTable(
     id="published-table"
     sheet={sheet}
     label="The table as published"
-    target={if audit is none { none } else { selected }}
+    target={if graded is none { none } else { selected }}
   >
     view entry(place) {
-      bounds = audit?.blanks.get(place)
-      grade = bounds.map(found => Grade.of(found, cover.has(place)))
+      bounds = graded?.audit.blanks.get(place)
+      grade = graded?.grades.get(place)
       text = bounds?.text() else sheet.at(place)?.with_commas() else "x"
       <button
         id="cell-{place.row}-{place.column}"
@@ -57,7 +54,7 @@ pub view PublishedTable(
         on.click={inspect(place)}
         on.keydown={move_selection(event)}
       >
-        if bounds?.tightness() == :exposed { <Icon name={icons.eye}/> }
+        if grade?.is_exposed() == true { <Icon name={icons.eye}/> }
         {text}
       </button>
     }
@@ -74,24 +71,4 @@ fn place_after(sheet: Sheet, place: Place, event: KeyEvent) -> Place? {
   last = cells.Cell { line: sheet.height() - 1, column: sheet.width() - 1 }
   next = cells.Cell { line: place.row, column: place.column }.after(move, last, rows_in_a_page)
   Place { row: next.line, column: next.column }
-}
-
-pub view Legend(audit: Audit, cover: Set<Place>) {
-  live grades = Tightness.all.map(shade => Grade.confidential(shade)) + [:exposed_cover, :cover]
-
-  <ul class="legend" aria-label="Blanks by how tightly they are pinned">
-    for grade in @grades key grade.label() {
-      count = count_graded(audit, cover, grade)
-      if count == 0 and grade is :confidential(:open) | :exposed_cover | :cover { continue }
-      <li>
-        <span class="swatch shade-{grade.shade()}">
-          if grade is :confidential(:exposed) | :exposed_cover {
-            <span class="paper-only"><Icon name={icons.eye}/></span>
-          }
-          {count.with_commas()}
-        </span>
-        <span><b>{grade.label()}</b><small>{grade.meaning()}</small></span>
-      </li>
-    }
-  </ul>
 }

@@ -3,13 +3,14 @@ import icons { Icon }
 import page
 import ../desk
 import ../rules/extremes { Extremes }
+import ../rules/grades { Grade }
 import ../rules/phrases { name_each }
 import ../rules/repair { suggest_repair }
 import ../rules/sheet { Place, Sheet }
 import ./scrolling { put_back }
 
-// `extremes` is none if the cell is published, or is still being checked.
-pub view Remedy(sheet: Sheet, place: Place, is_cover: Bool, extremes: Extremes?) {
+// `grade` and `extremes` are none if the cell is published, or is still being checked.
+pub view Remedy(sheet: Sheet, place: Place, grade: Grade?, extremes: Extremes?) {
   if not sheet.can_blank(place) {
     <p class="remedy">
       "It can't be blanked while “No blank is 0” is on, since readers would take it for at least 1."
@@ -17,7 +18,7 @@ pub view Remedy(sheet: Sheet, place: Place, is_cover: Bool, extremes: Extremes?)
   } else if not sheet.is_blank(place) or desk.draft.added.has(place) {
     <Trial place={place}/>
   }
-  if not is_cover and extremes is some(found) and found.bounds.tightness() is :exposed | :tight {
+  if grade is some(:confidential(:exposed | :tight)) and extremes is some(found) {
     <Suggestion extremes={found}/>
   }
 }

@@ -1,15 +1,16 @@
 // The answer to the page's question, and how far it can be trusted.
 import icons { Icon }
-import ../rules/audit { Audit, Contradiction }
+import ../rules/audit { Contradiction }
 import ../rules/draft { Draft }
-import ../rules/sheet { Place, Sheet }
+import ../rules/grades { GradedAudit }
+import ../rules/sheet { Sheet }
 import ../rules/unread_codes { code_warning }
 import ../rules/verdict { cover_warning, headline, standing_of }
 import ../rules/zeros { Zeros }
 
 // The analyst's own copy of the table lacks the draft's added blanks, and any edits.
-pub view Verdict(audit: Audit, cover: Set<Place>, draft: Draft) {
-  live standing = standing_of(audit, cover)
+pub view Verdict(graded: GradedAudit, draft: Draft) {
+  live standing = standing_of(graded)
 
   <section class="verdict verdict-{@standing.name}" role="status">
     match @standing {
@@ -18,17 +19,17 @@ pub view Verdict(audit: Audit, cover: Set<Place>, draft: Draft) {
       :held | :no_blanks => <Icon name={icons.shield_check}/>
     }
     <div>
-      <h2>{headline(audit, cover)}</h2>
+      <h2>{headline(graded)}</h2>
       <p>
-        <ZeroRule sheet={audit.sheet}/>
-        <SubtotalCount sheet={audit.sheet}/>
+        <ZeroRule sheet={graded.sheet()}/>
+        <SubtotalCount sheet={graded.sheet()}/>
         "This verdict covers this table alone. "
         "Other tables, or what a reader already knows, may reveal more."
       </p>
-      if cover_warning(audit, cover) is some(warning) {
+      if cover_warning(graded) is some(warning) {
         <p class="alert warning cover-warning">{warning}</p>
       }
-      <SheetWarnings sheet={audit.sheet} zeros={draft.zeros}/>
+      <SheetWarnings sheet={graded.sheet()} zeros={draft.zeros}/>
     </div>
     if draft.is_edited {
       <p class="added-note">"Counting the edits that you made here"</p>
@@ -36,7 +37,7 @@ pub view Verdict(audit: Audit, cover: Set<Place>, draft: Draft) {
     if not draft.added.is_empty() {
       <p class="added-note">
         "Counting {draft.added.size.with_noun("blank", "blanks")} that you added here"
-        if not cover.is_empty() { " as cover" }
+        if not graded.cover.is_empty() { " as cover" }
       </p>
     }
   </section>

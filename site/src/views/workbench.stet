@@ -4,13 +4,15 @@ import ../desk
 import ../rules/audit { Analysis }
 import ../rules/extremes { Extremes }
 import ../rules/findings { findings_of }
+import ../rules/grades { GradedAudit }
 import ../rules/ledger { reasons_for }
 import ../rules/sheet { Place, Sheet, Sum }
 import ./blank_list { BlankList }
 import ./draft_header { DraftHeader }
 import ./inspector { Evidence, Inspector }
+import ./legend { Legend }
 import ./method { Method }
-import ./published { Legend, PublishedTable }
+import ./published { PublishedTable }
 import ./stopped { Conflict, StoppedTable }
 import ./verdict { Stopped, Verdict, Working }
 
@@ -19,11 +21,16 @@ import ./verdict { Stopped, Verdict, Working }
 pub view Workbench(sheet: Sheet, analysis: Analysis?) {
   var evidence = Evidence.tables
 
-  live audit = if analysis is some(:audited(found)) { found } else { none }
+  live graded = if analysis is some(:audited(found)) {
+    GradedAudit(found, desk.cover)
+  } else {
+    none
+  }
+
   live contradiction = if analysis is some(:stopped(found)) { found } else { none }
-  live findings = @audit.map(found => findings_of(found, desk.cover))
+  live findings = @graded.map(found => findings_of(found))
   live selected = desk.chosen else @findings?.first()?.place else Place { row: 0, column: 0 }
-  live extremes = @audit?.extremes(@selected)
+  live extremes = @graded?.audit.extremes(@selected)
   live marked = sums_in_evidence(@evidence, @extremes)
   live hint = if @contradiction is none {
     "Each x is shown as its possible range. Click one to see why."
@@ -31,10 +38,12 @@ pub view Workbench(sheet: Sheet, analysis: Analysis?) {
     "The lines that disagree are marked."
   }
 
-  match analysis {
-    some(:audited(found)) => <Verdict audit={found} cover={desk.cover} draft={desk.draft}/>
-    some(:stopped(found)) => <Stopped contradiction={found} draft={desk.draft}/>
-    none => <Working sheet={sheet} on.cancel={checking.cancel()}/>
+  if @graded is some(graded) {
+    <Verdict graded={graded} draft={desk.draft}/>
+  } else if @contradiction is some(contradiction) {
+    <Stopped contradiction={contradiction} draft={desk.draft}/>
+  } else {
+    <Working sheet={sheet} on.cancel={checking.cancel()}/>
   }
   if checking.is_opening { return }
   <div class="workbench">
@@ -45,23 +54,21 @@ pub view Workbench(sheet: Sheet, analysis: Analysis?) {
       } else {
         <PublishedTable
           sheet={sheet}
-          audit={@audit}
+          graded={@graded}
           selected={@selected}
           added={desk.draft.added}
-          cover={desk.cover}
           marked={@marked}
           on.select={desk.choose(value)}
         />
       }
-      if @audit is some(audit) { <Legend audit={audit} cover={desk.cover}/> }
+      if @graded is some(graded) { <Legend graded={graded}/> }
     </section>
     if @contradiction is some(contradiction) {
       <Conflict contradiction={contradiction}/>
     } else {
       <Inspector
         sheet={sheet}
-        audit={@audit}
-        cover={desk.cover}
+        graded={@graded}
         place={@selected}
         extremes={@extremes}
         evidence={edit @evidence}
@@ -70,7 +77,12 @@ pub view Workbench(sheet: Sheet, analysis: Analysis?) {
   </div>
   if @contradiction is none {
     <div class="workbench">
-      <BlankList key={desk.draft.original} audit={@audit} cover={desk.cover} findings={@findings}/>
+      <BlankList
+        key={desk.draft.original}
+        graded={@graded}
+        findings={@findings}
+        has_cover={not desk.cover.is_empty()}
+      />
       <Method rules_out_zero={sheet.rules_out_zero}/>
     </div>
   }
