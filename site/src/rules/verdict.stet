@@ -37,13 +37,14 @@ pub proof fn counts_are_right(graded: GradedAudit) {
 }
 
 fn confidential_count(graded: GradedAudit) -> Int {
+  claim result == graded.audit.blanks.keys().count(place => not graded.cover.has(place))
+
   graded.grades.count((_, grade) => not grade.is_cover())
 }
 
 pub fn standing_of(graded: GradedAudit) -> Standing {
-  spec audit = graded.audit
+  spec sheet = graded.audit.sheet
   spec cover = graded.cover
-  spec sheet = audit.sheet
   claim (result == :failed) == any place: Place {
     is_confidential(sheet, cover, place) and is_given_away(sheet, place)
   }
@@ -125,8 +126,9 @@ fn exposed_cover(graded: GradedAudit) -> List<Place> {
   claim result
     == audit.blanks.keys().filter(place => cover.has(place) and is_given_away(audit.sheet, place))
 
-  prove every place, bounds in audit.blanks {
-    (bounds.tightness() == :exposed) == is_given_away(audit.sheet, place)
+  prove every place in graded.grades.keys() {
+    (graded.grades[place] == :exposed_cover)
+      == (cover.has(place) and is_given_away(audit.sheet, place))
   } by {
     is_exposed_just_when_given_away(audit, place)
   }
