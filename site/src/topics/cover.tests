@@ -1,5 +1,5 @@
 // Cover blanks, and all that follows them.
-import test_tabs { BrowserTab, css }
+import test_tabs { BrowserTab, css, wait }
 import ../helpers {
   blank_by_hand, cell, copied_table, downloaded, edit_nothing, edit_table, flip_switch, headline_of,
   open_pasted, paste_table, regions, shown, snug, verdict_of,
@@ -136,6 +136,17 @@ test "a cover blank whose bounds meet is still marked as exposed" {
   expect tab.count(css(".suggestion")) == 0
   expect shown(tab, legend) == "0 Exposed 4 Tight 0 Narrow 0 Wide 1 Exposed cover"
   expect headline_of(tab) == only_just_with_cover("4 of 4 confidential blanks")
+}
+
+test "the list is searched by what a grade is called" {
+  tab = open_pasted(snug)
+  blank_by_hand(tab, 0, 2)
+  tab.type("Search", "Exposed cover")
+  wait(1s)
+  expect tab.texts(css(".blank-list tbody tr")) == ["MB C 1 1 Exposed cover"]
+  tab.type("Search", "confidential")
+  wait(1s)
+  expect tab.count(css(".blank-list .tag")) == 0
 }
 
 test "in a table with no x of its own, the blanks that are added are confidential" {
